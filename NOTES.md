@@ -1,0 +1,20 @@
+# Notes
+
+## Open questions
+- **What does an errand "add to the trip"?** SPEC.md doesn't say. Here it's the errand's service cost
+  plus its detour: how much more travel the trip takes with this stop than it would if the traveler
+  went straight to the end after the stop before. These shares add up to the whole extra cost. The
+  other reading, what skipping the errand would save, doesn't add up: two errands at one distant
+  mall would each seem to add no travel.
+- **Can a trip need the same kind twice?** SPEC.md says "one place of each required kind", so an
+  errand is a kind, and a trip that lists one twice is refused.
+
+## Rules that must always hold
+1. My route is one that I can travel: it goes from my start to my end, and never the wrong way down
+   a one-way road.
+2. Each of my errands is done exactly once, at a place on the route that offers it.
+3. No errand is done before one that I said must come first.
+4. No valid route is cheaper than mine, so passing a place never makes me stop there.
+5. The cost that I'm told is what the roads and the services cost, and what the errands add accounts
+   for all of the difference from going straight there.
+6. If there's a valid route, I get one. If an errand has no place that I can reach, I'm told which.
