@@ -1,0 +1,24 @@
+test "a road goes both ways unless it's one-way" {
+  town = Town.new(
+    3,
+    [Road { from: 0, to: 1, cost: 4 }, Road { from: 1, to: 2, cost: 7, is_one_way: true }],
+    [],
+  )
+
+  expect town.exits.map(links => links.map(link => Int(link.node))) == [[1].list(), [0, 2], []]
+  expect town.entrances.map(links => links.map(link => Int(link.node))) == [[1].list(), [0], [1]]
+  expect town.entrances[2] == [Link { road: 1, node: 1, cost: 7 }]
+}
+
+test "a node can offer several services" {
+  town = Town.new(2, [], [Service { node: 1, kind: "cash" }, Service { node: 1, kind: "mail" }])
+  expect town.services_at[0].is_empty() and town.services_at[1] == [0, 1]
+}
+
+test "a road or a service at a node that isn't there is refused" {
+  outside = each(-1, 2, Int.min_value(), Int.max_value())
+  road = Road { from: 0, to: 1, cost: 1 }
+  expect Town.new(2, [road, Road { ..road, from: outside }], []) fails :road_off_the_map(1)
+  expect Town.new(2, [Road { ..road, to: outside }], []) fails :road_off_the_map(0)
+  expect Town.new(2, [], [Service { node: outside, kind: "cash" }]) fails :service_off_the_map(0)
+}
