@@ -1,0 +1,34 @@
+// A set of a trip's errands, which are known by their positions in its list.
+
+// A set is one word, since the search keeps one for each state.
+pub const max_errands = 64
+
+pub type Errand = Int where 0 <= it < max_errands
+
+pub type ErrandSet { bits: u64 }
+
+pub ErrandSet is Equal
+pub ErrandSet is Ordered
+
+pub fn ErrandSet.empty() -> ErrandSet { ErrandSet { bits: 0 } }
+
+// The errands `0..count`.
+pub fn ErrandSet.first(count: Size) -> ErrandSet {
+  require count <= max_errands
+
+  var set = ErrandSet.empty()
+  for errand in 0..count { set = set.adding(errand) }
+  set
+}
+
+pub fn ErrandSet.is_empty(self) -> Bool { @bits == 0 }
+
+pub fn ErrandSet.has(self, errand: Errand) -> Bool { (@bits >> errand) & 1 == 1 }
+
+pub fn ErrandSet.adding(self, errand: Errand) -> ErrandSet {
+  ErrandSet { bits: @bits | (u64(1) << errand) }
+}
+
+pub fn ErrandSet.without(self, errand: Errand) -> ErrandSet {
+  ErrandSet { bits: @bits & ~(u64(1) << errand) }
+}
