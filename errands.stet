@@ -3,9 +3,23 @@
 
 pub module
 
+import ./checklist { Checklist }
+import ./route as routes
+import ./search
 import ./town as towns
+import ./trip as trips
 
 pub type Town = towns.Town
 pub type Road = towns.Road
 pub type Service = towns.Service
 pub type TownError = towns.TownError
+pub type Trip = trips.Trip
+pub type TripError = trips.TripError
+pub type Route = routes.Route
+pub type Stop = routes.Stop
+
+// Returns the cheapest route from the trip's start to its end that does each of its errands once.
+pub fn cheapest_route(town: Town, trip: Trip) -> Route fails TripError {
+  checklist = Checklist.new(town, trip)
+  search.find_route(town, trip, checklist) else fail :no_route
+}

@@ -53,6 +53,11 @@ pub fn Town.new(node_count: Size, take roads: List<Road>, take services: List<Se
 
 pub fn Town.has_node(self, node: Int) -> Bool { 0 <= node < @node_count }
 
+// Given one end of the road, returns the other.
+internal fn Road.other_end(self, node: Int) -> Int {
+  if node == @from { @to } else { @from }
+}
+
 fn Road.is_within(self, node_count: Size) -> Bool {
   0 <= @from < node_count and 0 <= @to < node_count
 }

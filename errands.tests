@@ -1,0 +1,68 @@
+// A street of nodes in a row, each 10 from the next.
+fn street(node_count: Size, services: List<Service>) -> Town {
+  roads = List.filled_by(node_count - 1, from => Road { from, to: from + 1, cost: 10 })
+  Town.new(node_count, roads, services)
+}
+
+fn at(node: Int, kind: Str, cost: u32 = 0) -> Service { Service { node, kind, cost } }
+
+fn visits(route: Route) -> Text {
+  route.stops.map(stop => "{stop.errand}@{stop.node}").join(" ")
+}
+
+test "with no errands, the route is the shortest path" {
+  roads = [
+    Road { from: 0, to: 2, cost: 9 },
+    Road { from: 0, to: 1, cost: 5 },
+    Road { from: 1, to: 0, cost: 3 },
+    Road { from: 1, to: 2, cost: 4 },
+  ]
+
+  route = cheapest_route(Town.new(3, roads, []), Trip { start: 0, end: 2 })
+  expect route.nodes == [0, 1, 2] and route.roads == [2, 3] and route.cost == 7
+}
+
+test "errands are done in the order that suits the route" {
+  town = street(4, [at(2, "cash", 1), at(1, "mail", 2)])
+  route = cheapest_route(town, Trip { start: 0, end: 3, errands: ["cash", "mail"] })
+  expect visits(route) == "mail@1 cash@2" and route.cost == 33
+}
+
+test "passing a place doesn't force a stop there" {
+  town = street(4, [at(1, "cash", 9), at(2, "cash", 2), at(2, "bread", 50)])
+  route = cheapest_route(town, Trip { start: 0, end: 3, errands: ["cash"] })
+  expect visits(route) == "cash@2" and route.cost == 32
+}
+
+test "a detour is taken only if the service is cheap enough to pay for it" {
+  trip = Trip { start: 0, end: 1, errands: ["cash"] }
+  expect visits(cheapest_route(street(3, [at(1, "cash", 21), at(2, "cash")]), trip)) == "cash@2"
+  expect visits(cheapest_route(street(3, [at(1, "cash", 19), at(2, "cash")]), trip)) == "cash@1"
+}
+
+test "a round trip can pass a node twice" {
+  route = cheapest_route(street(3, [at(2, "mail")]), Trip { start: 0, end: 0, errands: ["mail"] })
+  expect route.nodes == [0, 1, 2, 1, 0] and route.stops[0].position == 2
+}
+
+test "errands can be done without moving" {
+  town = street(1, [at(0, "cash", 3), at(0, "cash", 1), at(0, "mail", 4)])
+  route = cheapest_route(town, Trip { start: 0, end: 0, errands: ["cash", "mail"] })
+  expect route.nodes == [0] and route.cost == 5
+  expect route.stops.map(stop => stop.service).sorted() == [1, 2]
+}
+
+test "a one-way road is never taken backward" {
+  roads = [(0, 1), (1, 2), (2, 0)].map(((from, to)) => Road { from, to, cost: 1, is_one_way: true })
+  expect cheapest_route(Town.new(3, roads, []), Trip { start: 1, end: 0 }).nodes == [1, 2, 0]
+}
+
+test "costs add up past 32 bits" {
+  most = u32.max_value()
+  town = Town.new(2, [Road { from: 0, to: 1, cost: most }], [at(1, "cash", most)])
+  expect cheapest_route(town, Trip { start: 0, end: 0, errands: ["cash"] }).cost == 3 * Int(most)
+}
+
+test "there's no route if nobody offers an errand" {
+  expect cheapest_route(street(2, []), Trip { start: 0, end: 1, errands: ["cash"] }) fails :no_route
+}

@@ -1,0 +1,108 @@
+// The search for the cheapest route. Its states pair a node with the errands that are left, so that
+// stopping for a service is a step like any other, which the search may take or pass up.
+
+import ./checklist { Checklist }
+import ./errand_set { Errand, ErrandSet }
+import ./route { Route, Stop }
+import ./town { Town }
+import ./trip { Trip }
+
+data State { node: Size, left: ErrandSet }
+
+type Step = set_out | travel(Size) | serve(Size, Errand)
+
+// The cheapest way to a state that has been found so far: its cost and its last step.
+data Label { cost: Int, step: Step }
+
+// A state that's waiting for its steps to be tried.
+data Entry { cost: Int, state: State }
+
+type Search { labels: Map<State, Label> = Map(), queue: Heap<Entry> = Heap() }
+
+// Returns none if there's no route.
+pub fn find_route(town: Town, trip: Trip, checklist: Checklist) -> Route? {
+  var search = Search {}
+  first = State { node: trip.start, left: ErrandSet.first(checklist.errand_count) }
+  search.reach(first, Label { cost: 0, step: :set_out })
+
+  goal = State { node: trip.end, left: ErrandSet.empty() }
+  while search.queue.pop(comes_first) is some(entry) {
+    if search.labels[entry.state].cost < entry.cost { continue }
+    if entry.state == goal {
+      return route_of(town, trip, steps_to(town, search.labels, goal))
+    }
+
+    search.try_steps(town, checklist, entry.state, entry.cost)
+  }
+
+  none
+}
+
+fn comes_first(a: Entry, b: Entry) -> Bool { a.cost < b.cost }
+
+fn Search.try_steps(edit self, town: Town, checklist: Checklist, state: State, cost: Int) {
+  for service in town.services_at[state.node] {
+    errand = checklist.errand_of[service] else continue
+    if not state.left.has(errand) { continue }
+    label = Label { cost: cost + town.services[service].cost, step: :serve(service, errand) }
+    @reach(State { ..state, left: state.left.without(errand) }, label)
+  }
+
+  for link in town.exits[state.node] {
+    label = Label { cost: cost + link.cost, step: :travel(link.road) }
+    @reach(State { ..state, node: link.node }, label)
+  }
+}
+
+// Keeps this way to the state if it's cheaper than any before. It has to be strictly cheaper, or
+// roads that cost nothing could lead the labels round in a circle.
+fn Search.reach(edit self, state: State, label: Label) {
+  if @labels.get(state) is some(known) and known.cost <= label.cost { return }
+  @labels[state] = label
+  @queue.push(Entry { cost: label.cost, state }, comes_first)
+}
+
+// Follows the labels back from the goal, and returns their steps in the order that they're taken.
+fn steps_to(town: Town, labels: Map<State, Label>, goal: State) -> List<Step> {
+  var steps = List<Step>(), state = goal
+  loop {
+    step = labels[state].step
+    match step {
+      :set_out => return steps.reversed()
+      :travel(road) => state.node = town.roads[road].other_end(state.node)
+      :serve(_, errand) => state.left = state.left.adding(errand)
+    }
+
+    steps.push(step)
+  }
+}
+
+fn route_of(town: Town, trip: Trip, steps: [Step]) -> Route {
+  var route = Route { nodes: [trip.start], roads: [], stops: [], cost: 0 }
+  for step in steps {
+    position = route.roads.size
+    node = route.nodes[position]
+    match step {
+      :set_out => {}
+      :travel(road) => {
+        route.roads.push(road)
+        route.nodes.push(town.roads[road].other_end(node))
+        route.cost += town.roads[road].cost
+      }
+      :serve(service, errand) => {
+        service_cost = town.services[service].cost
+        route.stops.push(Stop {
+          errand: trip.errands[errand],
+          node,
+          position,
+          service,
+          service_cost,
+        })
+
+        route.cost += service_cost
+      }
+    }
+  }
+
+  route
+}
