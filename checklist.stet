@@ -1,6 +1,6 @@
 // A trip that has been checked against a town, with numbers in place of its errands' names.
 
-import ./errand_set { Errand, max_errands }
+import ./errand_set { Errand, ErrandSet, max_errands }
 import ./town { Town }
 import ./trip { Trip, TripError }
 
@@ -9,6 +9,12 @@ pub type Checklist {
 
   // For each of the town's services, the errand that it would do, if the trip has a use for it.
   pub readonly errand_of: List<Errand?>,
+
+  // For each errand, those that a condition puts before it.
+  pub readonly prerequisites: List<ErrandSet>,
+
+  // All of the errands, in one of the orders that the conditions permit.
+  pub readonly in_order: List<Errand>,
 }
 
 pub fn Checklist.new(town: Town, trip: Trip) -> Checklist fails TripError {
@@ -19,8 +25,60 @@ pub fn Checklist.new(town: Town, trip: Trip) -> Checklist fails TripError {
     if trip.errands[..errand].has(kind) { fail :repeated_errand(kind) }
   }
 
+  prerequisites = prerequisites_of(trip)
+  in_order = put_in_order(trip, prerequisites)
   errand_of = town.services.map(service => find_errand(trip, service.kind))
-  Checklist { errand_count: trip.errands.size, errand_of }
+  Checklist { errand_count: trip.errands.size, errand_of, prerequisites, in_order }
+}
+
+// Whether the errand can be done next.
+pub fn Checklist.is_ready(self, errand: Errand, left: ErrandSet) -> Bool {
+  left.has(errand) and not @prerequisites[errand].has_any(left)
 }
 
 fn find_errand(trip: Trip, kind: Text) -> Errand? { Errand(try trip.errands.find(kind)) }
+
+fn prerequisites_of(trip: Trip) -> List<ErrandSet> fails TripError {
+  var prerequisites = List.filled(trip.errands.size, ErrandSet.empty())
+  for condition in trip.order {
+    first = find_errand(trip, condition.first) else fail :unknown_errand(condition.first)
+    then = find_errand(trip, condition.then) else fail :unknown_errand(condition.then)
+    prerequisites[then] = prerequisites[then].adding(first)
+  }
+
+  prerequisites
+}
+
+fn put_in_order(trip: Trip, prerequisites: [ErrandSet]) -> List<Errand> fails TripError {
+  var in_order = List<Errand>(), left = ErrandSet.first(prerequisites.size)
+  while not left.is_empty() {
+    next = first_ready(prerequisites, left) else fail :circular_order(
+      find_circle(prerequisites, left).map(errand => trip.errands[errand])
+    )
+
+    in_order.push(next)
+    left = left.without(next)
+  }
+
+  in_order
+}
+
+fn first_ready(prerequisites: [ErrandSet], left: ErrandSet) -> Errand? {
+  for errand, before in prerequisites {
+    if left.has(errand) and not before.has_any(left) { return errand }
+  }
+
+  none
+}
+
+// Each errand in `stuck` waits for another that's in it, so going from one to what it waits for has
+// to come round to an errand for a second time.
+fn find_circle(prerequisites: [ErrandSet], stuck: ErrandSet) -> List<Errand> {
+  var chain = List<Errand>(), candidates = stuck
+  loop {
+    errand = candidates.lowest() else panic("a stuck errand waits for another")
+    if chain.find(errand) is some(at) { return [errand] + chain[at + 1..].reversed() }
+    chain.push(errand)
+    candidates = prerequisites[errand].intersection(stuck)
+  }
+}

@@ -25,6 +25,14 @@ pub fn ErrandSet.is_empty(self) -> Bool { @bits == 0 }
 
 pub fn ErrandSet.has(self, errand: Errand) -> Bool { (@bits >> errand) & 1 == 1 }
 
+pub fn ErrandSet.has_any(self, other: ErrandSet) -> Bool { @bits & other.bits != 0 }
+
+pub fn ErrandSet.lowest(self) -> Errand? { Errand.of(@bits.trailing_zeros()) }
+
+pub fn ErrandSet.intersection(self, other: ErrandSet) -> ErrandSet {
+  ErrandSet { bits: @bits & other.bits }
+}
+
 pub fn ErrandSet.adding(self, errand: Errand) -> ErrandSet {
   ErrandSet { bits: @bits | (u64(1) << errand) }
 }

@@ -66,3 +66,34 @@ test "costs add up past 32 bits" {
 test "there's no route if nobody offers an errand" {
   expect cheapest_route(street(2, []), Trip { start: 0, end: 1, errands: ["cash"] }) fails :no_route
 }
+
+fn cash_then_pharmacy(end: Int) -> Trip {
+  Trip {
+    start: 0,
+    end,
+    errands: ["pharmacy", "cash"],
+    order: [Before { first: "cash", then: "pharmacy" }],
+  }
+}
+
+test "a condition can make the route pass a place and come back to it" {
+  route = cheapest_route(street(4, [at(1, "pharmacy"), at(2, "cash")]), cash_then_pharmacy(3))
+  expect route.nodes == [0, 1, 2, 1, 2, 3] and visits(route) == "cash@2 pharmacy@1"
+  expect route.stops.map(stop => stop.position) == [2, 3]
+}
+
+test "a condition can change which place is best" {
+  town = street(4, [at(1, "pharmacy"), at(2, "cash"), at(3, "pharmacy", 5)])
+  expect visits(cheapest_route(town, cash_then_pharmacy(3))) == "cash@2 pharmacy@3"
+}
+
+test "a condition holds between errands at the same node" {
+  town = street(2, [at(1, "pharmacy"), at(1, "cash")])
+  expect visits(cheapest_route(town, cash_then_pharmacy(1))) == "cash@1 pharmacy@1"
+}
+
+test "there's no route if one-way roads rule out the order" {
+  roads = [Road { from: 0, to: 1, cost: 1, is_one_way: true }]
+  town = Town.new(2, roads, [at(0, "pharmacy"), at(1, "cash")])
+  expect cheapest_route(town, cash_then_pharmacy(1)) fails :no_route
+}

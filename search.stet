@@ -43,7 +43,7 @@ fn comes_first(a: Entry, b: Entry) -> Bool { a.cost < b.cost }
 fn Search.try_steps(edit self, town: Town, checklist: Checklist, state: State, cost: Int) {
   for service in town.services_at[state.node] {
     errand = checklist.errand_of[service] else continue
-    if not state.left.has(errand) { continue }
+    if not checklist.is_ready(errand, state.left) { continue }
     label = Label { cost: cost + town.services[service].cost, step: :serve(service, errand) }
     @reach(State { ..state, left: state.left.without(errand) }, label)
   }
