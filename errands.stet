@@ -23,5 +23,17 @@ pub type Stop = routes.Stop
 // in an order that meets its conditions.
 pub fn cheapest_route(town: Town, trip: Trip) -> Route fails TripError {
   checklist = Checklist.new(town, trip)
-  search.find_route(town, trip, checklist) else fail :no_route
+  search.find_route(town, trip, checklist) else fail why_no_route(town, trip)
+}
+
+fn why_no_route(town: Town, trip: Trip) -> TripError fails TripError {
+  if not has_route(town, trip, []) { return :unreachable_end }
+  unreachable = trip.errands.filter(kind => not has_route(town, trip, [kind]))
+  if unreachable.is_empty() { :conflicting_errands } else { :unreachable_errands(unreachable) }
+}
+
+// Whether the trip could be made with these errands in place of its own.
+fn has_route(town: Town, trip: Trip, take errands: List<Text>) -> Bool fails TripError {
+  simpler = Trip { start: trip.start, end: trip.end, errands }
+  search.find_route(town, simpler, Checklist.new(town, simpler)) is not none
 }

@@ -63,10 +63,6 @@ test "costs add up past 32 bits" {
   expect cheapest_route(town, Trip { start: 0, end: 0, errands: ["cash"] }).cost == 3 * Int(most)
 }
 
-test "there's no route if nobody offers an errand" {
-  expect cheapest_route(street(2, []), Trip { start: 0, end: 1, errands: ["cash"] }) fails :no_route
-}
-
 fn cash_then_pharmacy(end: Int) -> Trip {
   Trip {
     start: 0,
@@ -95,5 +91,37 @@ test "a condition holds between errands at the same node" {
 test "there's no route if one-way roads rule out the order" {
   roads = [Road { from: 0, to: 1, cost: 1, is_one_way: true }]
   town = Town.new(2, roads, [at(0, "pharmacy"), at(1, "cash")])
-  expect cheapest_route(town, cash_then_pharmacy(1)) fails :no_route
+  expect cheapest_route(town, cash_then_pharmacy(1)) fails :conflicting_errands
 }
+
+test "there's no route if two errands are down different one-way roads" {
+  pairs = [(0, 1), (1, 3), (0, 2), (2, 3)]
+  roads = pairs.map(((from, to)) => Road { from, to, cost: 1, is_one_way: true })
+  town = Town.new(4, roads, [at(1, "cash"), at(2, "mail")])
+  expect cheapest_route(town, Trip {
+    start: 0,
+    end: 3,
+    errands: ["cash", "mail"],
+  }) fails :conflicting_errands
+}
+
+test "every errand with no reachable place is named" {
+  // Node 2 has no way out, and node 3 has no way in. Nobody sells stamps.
+  roads = [
+    Road { from: 0, to: 1, cost: 1 },
+    Road { from: 1, to: 2, cost: 1, is_one_way: true },
+    Road { from: 3, to: 1, cost: 1, is_one_way: true },
+  ]
+
+  town = Town.new(4, roads, [at(2, "bread"), at(3, "mail"), at(2, "cash"), at(0, "cash")])
+  trip = Trip { start: 0, end: 1, errands: ["mail", "cash", "stamps", "bread"] }
+  expect cheapest_route(town, trip) fails :unreachable_errands(["mail", "stamps", "bread"])
+}
+
+test "an errand isn't blamed for an end that can't be reached" {
+  town = Town.new(2, [], [at(0, "cash")])
+  expect cheapest_route(town, Trip { start: 0, end: 1, errands: ["cash"] }) fails :unreachable_end
+}
+
+expect "{TripError.unreachable_errands(["mail", "bread"])}"
+  == "no reachable place offers mail or bread"

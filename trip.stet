@@ -18,7 +18,13 @@ pub type TripError =
   | unknown_errand(Text)
   // Each of these errands has to come before the next, and the last before the first.
   | circular_order(List<Text>)
-  | no_route
+  // No roads lead from the start to the end, even with no errands.
+  | unreachable_end
+  // These errands have no place that can be reached from the start, and from which the end can be.
+  | unreachable_errands(List<Text>)
+  // Each errand could be done alone, but one-way roads keep any route from doing all of them in a
+  // permitted order.
+  | conflicting_errands
 
 TripError is Shown {
   fn text(self) -> Text {
@@ -29,7 +35,9 @@ TripError is Shown {
       :unknown_errand(kind) => "a condition names \"{kind}\", which isn't one of the errands"
       :circular_order(kinds) =>
         "the order goes in a circle: {(kinds + kinds.first_items(1)).join(" before ")}"
-      :no_route => "no route does all of the errands in a permitted order"
+      :unreachable_end => "no roads lead from the start to the end"
+      :unreachable_errands(kinds) => "no reachable place offers {kinds.join(" or ")}"
+      :conflicting_errands => "no one route can do all of the errands in a permitted order"
     }
   }
 }
