@@ -1,0 +1,170 @@
+// Compares the package with a slow model, which tries every order of the errands and every place
+// for each. It's written from SPEC.md, and calls nothing of the package's.
+
+import random
+import ../errands { Before, Road, Route, Service, Town, Trip, cheapest_route }
+
+data Case { node_count: Size, roads: List<Road>, services: List<Service>, trip: Trip }
+
+// The least cost from each node to each other, by Floyd and Warshall's method.
+type Distances = List<List<Int?>>
+
+fn distances_in(case: Case) -> Distances {
+  count = case.node_count
+  var between: Distances = List.filled(count, List<Int?>.filled(count, none))
+  for node in 0..count { between[node][node] = 0 }
+  for road in case.roads {
+    between[road.from][road.to] = least(between[road.from][road.to], Int(road.cost))
+    if not road.is_one_way {
+      between[road.to][road.from] = least(between[road.to][road.from], Int(road.cost))
+    }
+  }
+
+  for middle in 0..count {
+    for from in 0..count {
+      for to in 0..count {
+        between[from][to] =
+          least(between[from][to], plus(between[from][middle], between[middle][to]))
+      }
+    }
+  }
+
+  between
+}
+
+fn least(a: Int?, b: Int?) -> Int? {
+  if a is some(x) and b is some(y) { min(x, y) } else { a else b }
+}
+
+fn plus(a: Int?, b: Int?) -> Int? { (try a) + (try b) }
+
+// The least cost of going from `node` to the end, and doing the errands in `left` on the way.
+fn least_cost(case: Case, between: Distances, node: Int, left: [Text]) -> Int? {
+  if left.is_empty() { return between[node][case.trip.end] }
+
+  var best: Int? = none
+  for service in case.services {
+    others = left.filter(kind => kind != service.kind)
+    must_wait = case.trip.order.any(rule => rule.then == service.kind and others.has(rule.first))
+    if left.has(service.kind) and not must_wait {
+      so_far = plus(between[node][service.node], Int(service.cost))
+      best = least(best, plus(so_far, least_cost(case, between, service.node, others)))
+    }
+  }
+
+  best
+}
+
+// Small costs make ties and free roads common, and few roads leave parts of the town cut off. The
+// conditions never go in a circle, which checklist.tests covers.
+fn random_case(seed: Int) -> Case {
+  var rng = random.new(seed)
+  node_count = rng.between(1, 12)
+  costs = [1, 4, 30, 1 << 32][rng.below(4)]
+  one_way_share = [0.0, 0.5, 1.0][rng.below(3)]
+  var roads = List.filled_by(rng.below(4 * node_count), _ => Road {
+    from: rng.below(node_count),
+    to: rng.below(node_count),
+    cost: u32(rng.below(costs)),
+    is_one_way: rng.chance(one_way_share),
+  })
+
+  // With no way back, errands often conflict.
+  is_downhill = rng.chance(0.25)
+  if is_downhill {
+    roads = roads.map(road => Road {
+      ..road,
+      from: min(road.from, road.to),
+      to: max(road.from, road.to),
+      is_one_way: true,
+    })
+  }
+
+  var kinds: List<Text> = ["cash", "mail", "pharmacy", "bread", "fuel"]
+  services = List.filled_by(rng.between(4, 14), index => Service {
+    node: rng.below(node_count),
+    kind: kinds[if index < kinds.size { index } else { rng.below(kinds.size) }],
+    cost: u32(rng.below(costs)),
+  })
+
+  rng.shuffle(edit kinds)
+  kinds.truncate(rng.below(kinds.size + 1))
+  var order = List<Before>()
+  for at, then in kinds {
+    for first in kinds[..at] {
+      if rng.chance(0.3) { order.push(Before { first, then }) }
+    }
+  }
+
+  rng.shuffle(edit kinds)
+  (start, end) = if is_downhill {
+    (0, node_count - 1)
+  } else {
+    (rng.below(node_count), rng.below(node_count))
+  }
+
+  Case { node_count, roads, services, trip: Trip { start, end, errands: kinds, order } }
+}
+
+fn expect_valid(case: Case, route: Route) {
+  trip = case.trip
+  expect route.nodes.first() == trip.start and route.nodes.last() == trip.end
+  expect route.roads.size == route.nodes.size - 1
+  for at, number in route.roads {
+    road = case.roads[number]
+    ends = (route.nodes[at], route.nodes[at + 1])
+    expect ends == (road.from, road.to) or (not road.is_one_way and ends == (road.to, road.from))
+  }
+
+  done = route.stops.map(stop => stop.errand)
+  expect done.sorted() == trip.errands.sorted()
+  expect route.stops.map(stop => stop.position).is_sorted()
+  for rule in trip.order {
+    expect (done.find(rule.first) else 99) < (done.find(rule.then) else -1)
+  }
+
+  for stop in route.stops {
+    service = case.services[stop.service]
+    expect service.kind == stop.errand and service.cost == stop.service_cost
+    expect service.node == stop.node and route.nodes[stop.position] == stop.node
+  }
+
+  travel = route.roads.sum(road => Int(case.roads[road].cost))
+  expect route.cost == travel + route.stops.sum(stop => stop.service_cost)
+}
+
+type Outcome = routed | unreachable_end | unreachable_errands | conflicting_errands
+
+fn compare(case: Case) -> Outcome {
+  town = Town.new(case.node_count, case.roads, case.services)
+  trip = case.trip
+  between = distances_in(case)
+  if least_cost(case, between, trip.start, trip.errands) is some(cost) {
+    route = cheapest_route(town, trip)
+    expect route.cost == cost
+    expect_valid(case, route)
+    return :routed
+  }
+
+  if between[trip.start][trip.end] is none {
+    expect cheapest_route(town, trip) fails :unreachable_end
+    return :unreachable_end
+  }
+
+  unreachable = trip.errands.filter(kind => least_cost(case, between, trip.start, [kind]) is none)
+  if unreachable.is_empty() {
+    expect cheapest_route(town, trip) fails :conflicting_errands
+    return :conflicting_errands
+  }
+
+  expect cheapest_route(town, trip) fails :unreachable_errands(unreachable)
+  :unreachable_errands
+}
+
+test "it agrees with the model on any small town" (seed: Int) { _ = compare(random_case(seed)) }
+
+test "it agrees with the model on 3,000 towns, which have every outcome" {
+  set_time_limit(120s)
+  outcomes = List.filled_by(3000, seed => compare(random_case(seed)))
+  for outcome in Outcome.all { expect outcomes.count(each => each == outcome) >= 20 }
+}
