@@ -1,7 +1,7 @@
 // A trip that has been checked against a town, with numbers in place of its errands' names.
 
 import ./errand_set { Errand, ErrandSet, max_errands }
-import ./town { Town }
+import ./town { Service, Town }
 import ./trip { Trip, TripError }
 
 pub type Checklist {
@@ -9,6 +9,9 @@ pub type Checklist {
 
   // For each of the town's services, the errand that it would do, if the trip has a use for it.
   pub readonly errand_of: List<Errand?>,
+
+  // For each errand, the least that any place charges for it.
+  pub readonly base_costs: List<u32>,
 
   // For each errand, those that a condition puts before it.
   pub readonly prerequisites: List<ErrandSet>,
@@ -28,12 +31,39 @@ pub fn Checklist.new(town: Town, trip: Trip) -> Checklist fails TripError {
   prerequisites = prerequisites_of(trip)
   in_order = put_in_order(trip, prerequisites)
   errand_of = town.services.map(service => find_errand(trip, service.kind))
-  Checklist { errand_count: trip.errands.size, errand_of, prerequisites, in_order }
+  base_costs = trip.errands.map(kind => base_cost(town, kind))
+  Checklist { errand_count: trip.errands.size, errand_of, base_costs, prerequisites, in_order }
 }
 
 // Whether the errand can be done next.
 pub fn Checklist.is_ready(self, errand: Errand, left: ErrandSet) -> Bool {
   left.has(errand) and not @prerequisites[errand].has_any(left)
+}
+
+// The errands that a condition puts after this one.
+pub fn Checklist.followers(self, errand: Errand) -> ErrandSet {
+  var followers = ErrandSet.empty()
+  for other, before in @prerequisites {
+    if before.has(errand) { followers = followers.adding(other) }
+  }
+
+  followers
+}
+
+// How much more a service costs than the cheapest for its errand. Every route pays each errand's
+// base cost, so routes can be compared by their roads and premiums alone.
+pub fn Checklist.premium(self, service: Service, errand: Errand) -> u32 {
+  service.cost - @base_costs[errand]
+}
+
+// If nobody offers this kind, the result is never used.
+fn base_cost(town: Town, kind: Text) -> u32 {
+  var least = u32.max_value()
+  for service in town.services {
+    if service.kind == kind { least = min(least, service.cost) }
+  }
+
+  least
 }
 
 fn find_errand(trip: Trip, kind: Text) -> Errand? { Errand(try trip.errands.find(kind)) }

@@ -1,4 +1,3 @@
-import ./town { Service }
 import ./trip { Before }
 
 fn corner() -> Town {

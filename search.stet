@@ -1,6 +1,8 @@
-// The search for the cheapest route. Its states pair a node with the errands that are left, so that
-// stopping for a service is a step like any other, which the search may take or pass up.
+// The search for the cheapest route, by A*. Its states pair a node with the errands that are left,
+// so stopping for a service is a step like any other, which the search may take or pass up. Its
+// costs count only a service's premium.
 
+import ./bounds { Bounds }
 import ./checklist { Checklist }
 import ./errand_set { Errand, ErrandSet }
 import ./route { Route, Stop }
@@ -14,16 +16,18 @@ type Step = set_out | travel(Size) | serve(Size, Errand)
 // The cheapest way to a state that has been found so far: its cost and its last step.
 data Label { cost: Int, step: Step }
 
-// A state that's waiting for its steps to be tried.
-data Entry { cost: Int, state: State }
+// A state that's waiting for its steps to be tried. The estimate is the cost of reaching it, plus
+// the bound on what remains.
+data Entry { estimate: Int, cost: Int, state: State }
 
 type Search { labels: Map<State, Label> = Map(), queue: Heap<Entry> = Heap() }
 
 // Returns none if there's no route.
 pub fn find_route(town: Town, trip: Trip, checklist: Checklist) -> Route? {
+  bounds = Bounds.new(town, checklist, trip.end)
   var search = Search {}
   first = State { node: trip.start, left: ErrandSet.first(checklist.errand_count) }
-  search.reach(first, Label { cost: 0, step: :set_out })
+  search.reach(bounds, first, Label { cost: 0, step: :set_out })
 
   goal = State { node: trip.end, left: ErrandSet.empty() }
   while search.queue.pop(comes_first) is some(entry) {
@@ -32,34 +36,47 @@ pub fn find_route(town: Town, trip: Trip, checklist: Checklist) -> Route? {
       return route_of(town, trip, steps_to(town, search.labels, goal))
     }
 
-    search.try_steps(town, checklist, entry.state, entry.cost)
+    search.try_steps(town, checklist, bounds, entry.state, entry.cost)
   }
 
   none
 }
 
-fn comes_first(a: Entry, b: Entry) -> Bool { a.cost < b.cost }
+// A tie goes to the state that's further along, so that the search follows one of many equally good
+// routes to its end, and doesn't advance all of them together.
+fn comes_first(a: Entry, b: Entry) -> Bool {
+  (a.estimate, a.state.left, b.cost) < (b.estimate, b.state.left, a.cost)
+}
 
-fn Search.try_steps(edit self, town: Town, checklist: Checklist, state: State, cost: Int) {
+fn Search.try_steps(
+  edit self,
+  town: Town,
+  checklist: Checklist,
+  bounds: Bounds,
+  state: State,
+  cost: Int,
+) {
   for service in town.services_at[state.node] {
     errand = checklist.errand_of[service] else continue
     if not checklist.is_ready(errand, state.left) { continue }
-    label = Label { cost: cost + town.services[service].cost, step: :serve(service, errand) }
-    @reach(State { ..state, left: state.left.without(errand) }, label)
+    premium = checklist.premium(town.services[service], errand)
+    label = Label { cost: cost + premium, step: :serve(service, errand) }
+    @reach(bounds, State { ..state, left: state.left.without(errand) }, label)
   }
 
   for link in town.exits[state.node] {
     label = Label { cost: cost + link.cost, step: :travel(link.road) }
-    @reach(State { ..state, node: link.node }, label)
+    @reach(bounds, State { ..state, node: link.node }, label)
   }
 }
 
 // Keeps this way to the state if it's cheaper than any before. It has to be strictly cheaper, or
 // roads that cost nothing could lead the labels round in a circle.
-fn Search.reach(edit self, state: State, label: Label) {
+fn Search.reach(edit self, bounds: Bounds, state: State, label: Label) {
   if @labels.get(state) is some(known) and known.cost <= label.cost { return }
+  rest = bounds.at(state.node, state.left) else return
   @labels[state] = label
-  @queue.push(Entry { cost: label.cost, state }, comes_first)
+  @queue.push(Entry { estimate: label.cost + rest, cost: label.cost, state }, comes_first)
 }
 
 // Follows the labels back from the goal, and returns their steps in the order that they're taken.

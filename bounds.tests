@@ -1,0 +1,29 @@
+import ./town { Road, Service }
+import ./trip { Before, Trip }
+
+// A street from 0 to 3, with a pharmacy at 1 and cash machines at 2 and 3. No road leads to 4.
+fn bounds_for(order: List<Before>) -> Bounds {
+  roads = List.filled_by(3, from => Road { from, to: from + 1, cost: 10 })
+  services = [
+    Service { node: 1, kind: "pharmacy", cost: 7 },
+    Service { node: 2, kind: "cash", cost: 5 },
+    Service { node: 3, kind: "cash", cost: 2 },
+  ]
+
+  town = Town.new(5, roads, services)
+  trip = Trip { start: 0, end: 0, errands: ["cash", "pharmacy"], order }
+  Bounds.new(town, Checklist.new(town, trip), 3)
+}
+
+test "the bound is that of the hardest errand left" {
+  bounds = bounds_for([])
+  expect bounds.at(2, ErrandSet.empty()) == 10
+  expect bounds.at(2, ErrandSet.first(1)) == 10
+  expect bounds.at(2, ErrandSet.first(2)) == 30
+  expect bounds.at(4, ErrandSet.empty()) is none
+}
+
+test "the bound knows that a condition means going back" {
+  expect bounds_for([]).at(0, ErrandSet.first(2)) == 30
+  expect bounds_for([Before { first: "cash", then: "pharmacy" }]).at(0, ErrandSet.first(2)) == 53
+}
