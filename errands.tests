@@ -125,3 +125,20 @@ test "an errand isn't blamed for an end that can't be reached" {
 
 expect "{TripError.unreachable_errands(["mail", "bread"])}"
   == "no reachable place offers mail or bread"
+
+test "the longest list is quick when its errands share a few places" {
+  // The two ends of the street are malls, and the bounds only see one of them at a time.
+  errands = List.filled_by(64, number => "errand {number}")
+  services = List.filled_by(64, number => at(number % 2 * 20, errands[number], 1))
+  route = cheapest_route(street(21, services), Trip { start: 10, end: 10, errands })
+  expect route.cost == 400 + 64 and route.stops.size == 64
+}
+
+test "the longest list can be in a fixed order" {
+  // Each errand is at the other end of the street from the one before.
+  errands = List.filled_by(64, number => "errand {number}")
+  services = List.filled_by(64, number => at(number % 2, errands[number]))
+  order = List.filled_by(63, number => Before { first: errands[number], then: errands[number + 1] })
+  route = cheapest_route(street(2, services), Trip { start: 0, end: 1, errands, order })
+  expect route.cost == 630 and route.stops.map(stop => stop.errand) == errands
+}

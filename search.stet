@@ -62,6 +62,10 @@ fn Search.try_steps(
     premium = checklist.premium(town.services[service], errand)
     label = Label { cost: cost + premium, step: :serve(service, errand) }
     @reach(bounds, State { ..state, left: state.left.without(errand) }, label)
+
+    // Nothing is gained by putting off an errand that's ready and is no cheaper elsewhere. Without
+    // this, a mall with n such errands would be left with each of their 2^n subsets.
+    if premium == 0 { return }
   }
 
   for link in town.exits[state.node] {
