@@ -142,3 +142,21 @@ test "the longest list can be in a fixed order" {
   route = cheapest_route(street(2, services), Trip { start: 0, end: 1, errands, order })
   expect route.cost == 630 and route.stops.map(stop => stop.errand) == errands
 }
+
+test "an errand on the way adds only its service, and one off the way adds its detour too" {
+  town = street(5, [at(1, "cash", 2), at(4, "mail", 3)])
+  route = cheapest_route(town, Trip {
+    start: 0,
+    end: 2,
+    errands: ["cash", "mail"],
+    order: [Before { first: "cash", then: "mail" }],
+  })
+
+  expect route.stops.map(stop => (stop.detour, stop.added())) == [(0, 2), (40, 43)]
+  expect route.direct_cost == 20 and route.cost == 65
+}
+
+test "errands that share a detour pay for it once" {
+  town = street(3, [at(2, "cash", 1), at(2, "pharmacy", 5)])
+  expect cheapest_route(town, cash_then_pharmacy(0)).stops.map(stop => stop.added()) == [41, 5]
+}

@@ -4,14 +4,12 @@
 
 import ./bounds { Bounds }
 import ./checklist { Checklist }
-import ./errand_set { Errand, ErrandSet }
-import ./route { Route, Stop }
+import ./errand_set { ErrandSet }
+import ./route { Route, Step, route_of }
 import ./town { Town }
 import ./trip { Trip }
 
 data State { node: Size, left: ErrandSet }
-
-type Step = set_out | travel(Size) | serve(Size, Errand)
 
 // The cheapest way to a state that has been found so far: its cost and its last step.
 data Label { cost: Int, step: Step }
@@ -33,7 +31,7 @@ pub fn find_route(town: Town, trip: Trip, checklist: Checklist) -> Route? {
   while search.queue.pop(comes_first) is some(entry) {
     if search.labels[entry.state].cost < entry.cost { continue }
     if entry.state == goal {
-      return route_of(town, trip, steps_to(town, search.labels, goal))
+      return route_of(town, trip, bounds.to_end, steps_to(town, search.labels, goal))
     }
 
     search.try_steps(town, checklist, bounds, entry.state, entry.cost)
@@ -96,34 +94,4 @@ fn steps_to(town: Town, labels: Map<State, Label>, goal: State) -> List<Step> {
 
     steps.push(step)
   }
-}
-
-fn route_of(town: Town, trip: Trip, steps: [Step]) -> Route {
-  var route = Route { nodes: [trip.start], roads: [], stops: [], cost: 0 }
-  for step in steps {
-    position = route.roads.size
-    node = route.nodes[position]
-    match step {
-      :set_out => {}
-      :travel(road) => {
-        route.roads.push(road)
-        route.nodes.push(town.roads[road].other_end(node))
-        route.cost += town.roads[road].cost
-      }
-      :serve(service, errand) => {
-        service_cost = town.services[service].cost
-        route.stops.push(Stop {
-          errand: trip.errands[errand],
-          node,
-          position,
-          service,
-          service_cost,
-        })
-
-        route.cost += service_cost
-      }
-    }
-  }
-
-  route
 }

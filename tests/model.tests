@@ -133,6 +133,20 @@ fn expect_valid(case: Case, route: Route) {
   expect route.cost == travel + route.stops.sum(stop => stop.service_cost)
 }
 
+// An errand adds the difference between going to the end after it, and after the stop before.
+fn expect_shares(case: Case, between: Distances, route: Route) {
+  end = case.trip.end
+  var previous = case.trip.start
+  expect between[previous][end] == route.direct_cost
+  for stop in route.stops {
+    by_way_of_stop = plus(between[previous][stop.node], between[stop.node][end])
+    expect by_way_of_stop == plus(between[previous][end], stop.detour)
+    previous = stop.node
+  }
+
+  expect route.cost == route.direct_cost + route.stops.sum(stop => stop.added())
+}
+
 type Outcome = routed | unreachable_end | unreachable_errands | conflicting_errands
 
 fn compare(case: Case) -> Outcome {
@@ -143,6 +157,7 @@ fn compare(case: Case) -> Outcome {
     route = cheapest_route(town, trip)
     expect route.cost == cost
     expect_valid(case, route)
+    expect_shares(case, between, route)
     return :routed
   }
 
