@@ -10,22 +10,35 @@ pub type ErrandSet { bits: u64 }
 pub ErrandSet is Equal
 pub ErrandSet is Ordered
 
-pub fn ErrandSet.empty() -> ErrandSet { ErrandSet { bits: 0 } }
+pub fn ErrandSet.empty() -> ErrandSet {
+  claim every errand: Errand { not result.has(errand) }
+
+  ErrandSet { bits: 0 }
+}
 
 // The errands `0..count`.
 pub fn ErrandSet.first(count: Size) -> ErrandSet {
   require count <= max_errands
+  claim every errand: Errand { result.has(errand) == (errand < count) }
 
   var set = ErrandSet.empty()
   for errand in 0..count { set = set.adding(errand) }
   set
 }
 
-pub fn ErrandSet.is_empty(self) -> Bool { @bits == 0 }
+pub fn ErrandSet.is_empty(self) -> Bool {
+  claim result == every errand: Errand { not @has(errand) }
+
+  @bits == 0
+}
 
 pub fn ErrandSet.has(self, errand: Errand) -> Bool { (@bits >> errand) & 1 == 1 }
 
-pub fn ErrandSet.has_any(self, other: ErrandSet) -> Bool { @bits & other.bits != 0 }
+pub fn ErrandSet.has_any(self, other: ErrandSet) -> Bool {
+  claim result == any errand: Errand { @has(errand) and other.has(errand) }
+
+  @bits & other.bits != 0
+}
 
 pub fn ErrandSet.lowest(self) -> Errand? { Errand.of(@bits.trailing_zeros()) }
 
@@ -34,9 +47,13 @@ pub fn ErrandSet.intersection(self, other: ErrandSet) -> ErrandSet {
 }
 
 pub fn ErrandSet.adding(self, errand: Errand) -> ErrandSet {
+  claim every other: Errand { result.has(other) == (other == errand or @has(other)) }
+
   ErrandSet { bits: @bits | (u64(1) << errand) }
 }
 
 pub fn ErrandSet.without(self, errand: Errand) -> ErrandSet {
+  claim every other: Errand { result.has(other) == (other != errand and @has(other)) }
+
   ErrandSet { bits: @bits & ~(u64(1) << errand) }
 }

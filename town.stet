@@ -20,6 +20,15 @@ pub type Town {
   internal readonly entrances: List<List<Link>>,
   internal readonly services_at: List<List<Size>>,
 }
+  claim @exits.size == @node_count
+    and @entrances.size == @node_count
+    and @services_at.size == @node_count
+  claim every road in @roads { 0 <= road.from < @node_count and 0 <= road.to < @node_count }
+  claim every service in @services { 0 <= service.node < @node_count }
+  claim has_only_roads(@exits, @roads)
+  claim has_every_road(@exits, @roads, false)
+  claim has_every_road(@entrances, @roads, true)
+  claim lists_services(@services_at, @services)
 
 // Each case has the position of the first road or service that names a node which isn't there.
 pub type TownError = road_off_the_map(Int) | service_off_the_map(Int)
@@ -37,6 +46,16 @@ TownError is Shown {
 // these lists.
 pub fn Town.new(node_count: Size, take roads: List<Road>, take services: List<Service>) -> Town
     fails TownError {
+  claim succeeds
+    == ((every road in old roads { 0 <= road.from < node_count and 0 <= road.to < node_count })
+      and every service in old services { 0 <= service.node < node_count })
+
+  claim if succeeds {
+    result.node_count == node_count
+      and result.roads == old roads
+      and result.services == old services
+  }
+
   if roads.find_where(road => not road.is_within(node_count)) is some(road) {
     fail :road_off_the_map(road)
   }
@@ -65,8 +84,16 @@ fn Road.is_within(self, node_count: Size) -> Bool {
 fn Road.reversed(self) -> Road { Road { ..self, from: @to, to: @from } }
 
 fn exits_by_node(node_count: Size, roads: [Road]) -> List<List<Link>> {
+  claim result.size == node_count
+  claim has_only_roads(result, roads)
+  claim has_every_road(result, roads, false)
+
   var exits = List.filled(node_count, List<Link>())
   for index, road in roads {
+    invariant exits.size == node_count
+    invariant has_only_roads(exits, roads)
+    invariant every i in 0..index { has_road(exits, roads[i], false) }
+
     exits[road.from].push(Link { road: index, node: road.to, cost: road.cost })
     if not road.is_one_way {
       exits[road.to].push(Link { road: index, node: road.from, cost: road.cost })
@@ -77,7 +104,48 @@ fn exits_by_node(node_count: Size, roads: [Road]) -> List<List<Link>> {
 }
 
 fn services_by_node(node_count: Size, services: [Service]) -> List<List<Size>> {
+  claim result.size == node_count and lists_services(result, services)
+
   var services_at = List.filled(node_count, List<Size>())
   for index, service in services { services_at[service.node].push(index) }
   services_at
+}
+
+// The claims are written in these terms, which are never compiled.
+
+// Whether a traveler may take this road from one node to the other.
+pub spec fn Road.leads(self, from: Int, to: Int) -> Bool {
+  (@from == from and @to == to) or (not @is_one_way and @from == to and @to == from)
+}
+
+pub spec fn has_only_roads(exits: [List<Link>], roads: [Road]) -> Bool {
+  every node in 0..exits.size {
+    every link in exits[node] {
+      link.road < roads.size
+        and roads[link.road].leads(node, link.node)
+        and link.cost == roads[link.road].cost
+    }
+  }
+}
+
+pub spec fn has_every_road(links: [List<Link>], roads: [Road], is_backward: Bool) -> Bool {
+  every index in 0..roads.size { has_road(links, roads[index], is_backward) }
+}
+
+pub spec fn has_road(links: [List<Link>], road: Road, is_backward: Bool) -> Bool {
+  (if not is_backward or not road.is_one_way { has_link(links, road.from, road.to, road.cost) })
+    and (if is_backward or not road.is_one_way { has_link(links, road.to, road.from, road.cost) })
+}
+
+pub spec fn has_link(links: [List<Link>], from: Int, to: Int, cost: Int) -> Bool {
+  0 <= from < links.size and any link in links[from] { link.node == to and link.cost == cost }
+}
+
+pub spec fn lists_services(services_at: [List<Size>], services: [Service]) -> Bool {
+  (every node in 0..services_at.size {
+    every index in services_at[node] { index < services.size and services[index].node == node }
+  })
+    and every index in 0..services.size {
+      0 <= services[index].node < services_at.size and services_at[services[index].node].has(index)
+    }
 }
