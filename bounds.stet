@@ -15,9 +15,9 @@ pub type Bounds {
   by_way_of: List<List<Cost?>>,
 }
 
-pub fn Bounds.new(town: Town, checklist: Checklist, end: Size) -> Bounds {
+pub fn Bounds.new(town: Town, checklist: Checklist) -> Bounds {
   var bounds = Bounds {
-    to_end: costs_to(town, [Target { node: end, cost: 0 }]),
+    to_end: costs_to(town, [Target { node: checklist.trip.end, cost: 0 }]),
     by_way_of: List.filled(checklist.errand_count, []),
   }
 

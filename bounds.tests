@@ -11,8 +11,8 @@ fn bounds_for(order: List<Before>) -> Bounds {
   ]
 
   town = Town.new(5, roads, services)
-  trip = Trip { start: 0, end: 0, errands: ["cash", "pharmacy"], order }
-  Bounds.new(town, Checklist.new(town, trip), 3)
+  trip = Trip { start: 0, end: 3, errands: ["cash", "pharmacy"], order }
+  Bounds.new(town, Checklist.new(town, trip))
 }
 
 test "the bound is that of the hardest errand left" {

@@ -5,6 +5,7 @@ import ./town { Service, Town }
 import ./trip { Trip, TripError }
 
 pub type Checklist {
+  pub readonly trip: Trip,
   pub readonly errand_count: Size,
 
   // For each of the town's services, the errand that it would do, if the trip has a use for it.
@@ -32,7 +33,14 @@ pub fn Checklist.new(town: Town, trip: Trip) -> Checklist fails TripError {
   in_order = put_in_order(trip, prerequisites)
   errand_of = town.services.map(service => find_errand(trip, service.kind))
   base_costs = trip.errands.map(kind => base_cost(town, kind))
-  Checklist { errand_count: trip.errands.size, errand_of, base_costs, prerequisites, in_order }
+  Checklist {
+    trip,
+    errand_count: trip.errands.size,
+    errand_of,
+    base_costs,
+    prerequisites,
+    in_order,
+  }
 }
 
 // Whether the errand can be done next.

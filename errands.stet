@@ -22,8 +22,7 @@ pub type Stop = routes.Stop
 // Returns the cheapest route from the trip's start to its end that does each of its errands once,
 // in an order that meets its conditions.
 pub fn cheapest_route(town: Town, trip: Trip) -> Route fails TripError {
-  checklist = Checklist.new(town, trip)
-  search.find_route(town, trip, checklist) else fail why_no_route(town, trip)
+  search.find_route(town, Checklist.new(town, trip)) else fail why_no_route(town, trip)
 }
 
 fn why_no_route(town: Town, trip: Trip) -> TripError fails TripError {
@@ -35,5 +34,5 @@ fn why_no_route(town: Town, trip: Trip) -> TripError fails TripError {
 // Whether the trip could be made with these errands in place of its own.
 fn has_route(town: Town, trip: Trip, take errands: List<Text>) -> Bool fails TripError {
   simpler = Trip { start: trip.start, end: trip.end, errands }
-  search.find_route(town, simpler, Checklist.new(town, simpler)) is not none
+  search.find_route(town, Checklist.new(town, simpler)) is not none
 }

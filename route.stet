@@ -1,9 +1,9 @@
 // The answer to a trip.
 
+import ./checklist { Checklist }
 import ./distances { Cost }
 import ./errand_set { Errand }
 import ./town { Town }
-import ./trip { Trip }
 
 pub data Route {
   // The nodes from the start to the end. `roads[i]` leads from `nodes[i]` to `nodes[i + 1]`, and is
@@ -45,7 +45,8 @@ pub type Step = set_out | travel(Size) | serve(Size, Errand)
 
 // Describes the route that takes these steps. `to_end` has each node's least cost to the trip's
 // end.
-pub fn route_of(town: Town, trip: Trip, to_end: [Cost?], steps: [Step]) -> Route {
+pub fn route_of(town: Town, checklist: Checklist, to_end: [Cost?], steps: [Step]) -> Route {
+  trip = checklist.trip
   direct_cost = cost_to_end(to_end, trip.start)
   var route = Route { nodes: [trip.start], roads: [], stops: [], cost: 0, direct_cost }
 

@@ -7,7 +7,6 @@ import ./checklist { Checklist }
 import ./errand_set { ErrandSet }
 import ./route { Route, Step, route_of }
 import ./town { Town }
-import ./trip { Trip }
 
 data State { node: Size, left: ErrandSet }
 
@@ -21,8 +20,9 @@ data Entry { estimate: Int, cost: Int, state: State }
 type Search { labels: Map<State, Label> = Map(), queue: Heap<Entry> = Heap() }
 
 // Returns none if there's no route.
-pub fn find_route(town: Town, trip: Trip, checklist: Checklist) -> Route? {
-  bounds = Bounds.new(town, checklist, trip.end)
+pub fn find_route(town: Town, checklist: Checklist) -> Route? {
+  trip = checklist.trip
+  bounds = Bounds.new(town, checklist)
   var search = Search {}
   first = State { node: trip.start, left: ErrandSet.first(checklist.errand_count) }
   search.reach(bounds, first, Label { cost: 0, step: :set_out })
@@ -31,7 +31,7 @@ pub fn find_route(town: Town, trip: Trip, checklist: Checklist) -> Route? {
   while search.queue.pop(comes_first) is some(entry) {
     if search.labels[entry.state].cost < entry.cost { continue }
     if entry.state == goal {
-      return route_of(town, trip, bounds.to_end, steps_to(town, search.labels, goal))
+      return route_of(town, checklist, bounds.to_end, steps_to(town, search.labels, goal))
     }
 
     search.try_steps(town, checklist, bounds, entry.state, entry.cost)
