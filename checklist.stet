@@ -2,7 +2,7 @@
 
 import ./errand_set { Errand, ErrandSet, max_errands }
 import ./town { Service, Town }
-import ./trip { Trip, TripError }
+import ./trip { Before, Trip, TripError }
 
 pub type Checklist {
   pub readonly trip: Trip,
@@ -20,12 +20,21 @@ pub type Checklist {
   // All of the errands, in one of the orders that the conditions permit.
   pub readonly in_order: List<Errand>,
 }
+  claim @errand_count == @trip.errands.size and @errand_count <= max_errands
+  claim @base_costs.size == @errand_count and @prerequisites.size == @errand_count
+  claim has_no_repeats(@trip.errands)
+  claim names_only_errands(@trip)
+  claim are_prerequisites(@prerequisites, @trip.errands, @trip.order)
 
 pub fn Checklist.new(town: Town, trip: Trip) -> Checklist fails TripError {
+  claim if succeeds { result.trip == trip and result.is_for(town) }
+
   if not town.has_node(trip.start) { fail :no_such_node(trip.start) }
   if not town.has_node(trip.end) { fail :no_such_node(trip.end) }
   if trip.errands.size > max_errands { fail :too_many_errands }
   for errand, kind in trip.errands {
+    invariant has_no_repeats(trip.errands[..errand])
+
     if trip.errands[..errand].has(kind) { fail :repeated_errand(kind) }
   }
 
@@ -50,6 +59,10 @@ pub fn Checklist.is_ready(self, errand: Errand, left: ErrandSet) -> Bool {
 
 // The errands that a condition puts after this one.
 pub fn Checklist.followers(self, errand: Errand) -> ErrandSet {
+  claim every other: Errand {
+    result.has(other) == (other < @errand_count and @prerequisites[other].has(errand))
+  }
+
   var followers = ErrandSet.empty()
   for other, before in @prerequisites {
     if before.has(errand) { followers = followers.adding(other) }
@@ -66,6 +79,10 @@ pub fn Checklist.premium(self, service: Service, errand: Errand) -> u32 {
 
 // If nobody offers this kind, the result is never used.
 fn base_cost(town: Town, kind: Text) -> u32 {
+  claim every service in town.services {
+    if service.kind == kind { result <= service.cost }
+  }
+
   var least = u32.max_value()
   for service in town.services {
     if service.kind == kind { least = min(least, service.cost) }
@@ -77,8 +94,14 @@ fn base_cost(town: Town, kind: Text) -> u32 {
 fn find_errand(trip: Trip, kind: Text) -> Errand? { Errand(try trip.errands.find(kind)) }
 
 fn prerequisites_of(trip: Trip) -> List<ErrandSet> fails TripError {
+  proved require trip.errands.size <= max_errands and has_no_repeats(trip.errands)
+  claim succeeds == names_only_errands(trip)
+  claim if succeeds { are_prerequisites(result, trip.errands, trip.order) }
+
   var prerequisites = List.filled(trip.errands.size, ErrandSet.empty())
-  for condition in trip.order {
+  for at, condition in trip.order {
+    invariant are_prerequisites(prerequisites, trip.errands, trip.order[..at])
+
     first = find_errand(trip, condition.first) else fail :unknown_errand(condition.first)
     then = find_errand(trip, condition.then) else fail :unknown_errand(condition.then)
     prerequisites[then] = prerequisites[then].adding(first)
@@ -119,4 +142,51 @@ fn find_circle(prerequisites: [ErrandSet], stuck: ErrandSet) -> List<Errand> {
     chain.push(errand)
     candidates = prerequisites[errand].intersection(stuck)
   }
+}
+
+// The claims are written in these terms, which are never compiled.
+
+// Whether the checklist was made for this town.
+pub spec fn Checklist.is_for(self, town: Town) -> Bool {
+  0 <= @trip.start < town.node_count
+    and 0 <= @trip.end < town.node_count
+    and @errand_of.size == town.services.size
+    and every index, service in town.services {
+      if @errand_of[index] is some(errand) {
+        errand < @errand_count
+          and @trip.errands[errand] == service.kind
+          and @base_costs[errand] <= service.cost
+      } else {
+        not @trip.errands.has(service.kind)
+      }
+    }
+}
+
+pub spec fn has_no_repeats(errands: [Text]) -> Bool {
+  every j in 0..errands.size {
+    every i in 0..j { errands[i] != errands[j] }
+  }
+}
+
+pub spec fn names_only_errands(trip: Trip) -> Bool {
+  every condition in trip.order {
+    trip.errands.has(condition.first) and trip.errands.has(condition.then)
+  }
+}
+
+pub spec fn are_prerequisites(
+  prerequisites: [ErrandSet],
+  errands: [Text],
+  order: [Before],
+) -> Bool {
+  prerequisites.size == errands.size and every then in 0..errands.size {
+    every first: Errand {
+      prerequisites[then].has(first)
+        == (first < errands.size and puts_before(order, errands[first], errands[then]))
+    }
+  }
+}
+
+pub spec fn puts_before(order: [Before], first: Text, then: Text) -> Bool {
+  any condition in order { condition.first == first and condition.then == then }
 }

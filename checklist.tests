@@ -1,5 +1,3 @@
-import ./trip { Before }
-
 fn corner() -> Town {
   Town.new(2, [], ["mail", "cash", "bread", "cash"].map(kind => Service { node: 0, kind }))
 }
