@@ -54,6 +54,7 @@ pub fn ErrandSet.adding(self, errand: Errand) -> ErrandSet {
 
 pub fn ErrandSet.without(self, errand: Errand) -> ErrandSet {
   claim every other: Errand { result.has(other) == (other != errand and @has(other)) }
+  claim if @has(errand) { result.adding(errand) == self }
 
   ErrandSet { bits: @bits & ~(u64(1) << errand) }
 }

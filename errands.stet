@@ -5,6 +5,7 @@ pub module
 
 import ./checklist { Checklist }
 import ./route as routes
+import ./rules
 import ./search
 import ./town as towns
 import ./trip as trips
@@ -22,6 +23,13 @@ pub type Stop = routes.Stop
 // Returns the cheapest route from the trip's start to its end that does each of its errands once,
 // in an order that meets its conditions.
 pub fn cheapest_route(town: Town, trip: Trip) -> Route fails TripError {
+  // The route follows the roads, and does each errand once, at a place that offers it and in a
+  // permitted order.
+  claim if succeeds { rules.is_valid(town, trip, result) }
+
+  // It costs what it says.
+  claim if succeeds { rules.states_its_costs(town, result) }
+
   search.find_route(town, Checklist.new(town, trip)) else fail why_no_route(town, trip)
 }
 

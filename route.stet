@@ -2,7 +2,8 @@
 
 import ./checklist { Checklist }
 import ./distances { Cost }
-import ./errand_set { Errand }
+import ./errand_set { Errand, ErrandSet }
+import ./rules
 import ./town { Town }
 
 pub data Route {
@@ -46,13 +47,31 @@ pub type Step = set_out | travel(Size) | serve(Size, Errand)
 // Describes the route that takes these steps. `to_end` has each node's least cost to the trip's
 // end.
 pub fn route_of(town: Town, checklist: Checklist, to_end: [Cost?], steps: [Step]) -> Route {
+  proved require checklist.is_for(town)
+  proved require finishes(
+    town,
+    checklist,
+    steps,
+    checklist.trip.start,
+    ErrandSet.first(checklist.errand_count),
+  )
+  claim rules.is_valid(town, checklist.trip, result)
+  claim rules.states_its_costs(town, result)
+
   trip = checklist.trip
   direct_cost = cost_to_end(to_end, trip.start)
   var route = Route { nodes: [trip.start], roads: [], stops: [], cost: 0, direct_cost }
 
   // What the trip would cost if it went straight to the end after the stops so far.
   var committed = direct_cost
-  for step in steps {
+  spec var left = ErrandSet.first(checklist.errand_count)
+  for at, step in steps {
+    invariant rules.follows_roads(town, trip.start, route.nodes, route.roads)
+    invariant rules.are_on_the_way(town, route.nodes, route.stops)
+    invariant finishes(town, checklist, steps[at..], route.nodes[route.roads.size], left)
+    invariant leave(checklist, route.stops, left)
+    invariant rules.states_its_costs(town, route)
+
     position = route.roads.size
     node = route.nodes[position]
     match step {
@@ -65,6 +84,7 @@ pub fn route_of(town: Town, checklist: Checklist, to_end: [Cost?], steps: [Step]
       :serve(service, errand) => {
         service_cost = town.services[service].cost
         detour = route.cost + cost_to_end(to_end, node) - committed
+        spec earlier = route.stops
         route.stops.push(Stop {
           errand: trip.errands[errand],
           node,
@@ -74,15 +94,105 @@ pub fn route_of(town: Town, checklist: Checklist, to_end: [Cost?], steps: [Step]
           detour,
         })
 
+        proof after_a_stop(checklist, earlier, left, route.stops[earlier.size], errand)
+        spec left = left.without(errand)
         route.cost += service_cost
         committed += detour + service_cost
       }
     }
   }
 
+  proof when_none_is_left(checklist, route.stops, left)
   route
 }
 
 fn cost_to_end(to_end: [Cost?], node: Int) -> Int {
   to_end[node] else panic("the end can be reached from every node of a route")
+}
+
+// The claims are written in these terms, which are never compiled.
+
+// Whether these steps can be taken from the node, and reach the end having done what's left.
+pub spec fn finishes(
+  town: Town,
+  checklist: Checklist,
+  steps: [Step],
+  node: Int,
+  left: ErrandSet,
+) -> Bool {
+  decreases steps.size
+
+  if steps.size == 0 { return node == checklist.trip.end and left.is_empty() }
+  match steps[0] {
+    :set_out => false
+    :travel(road) => road < town.roads.size
+      and town.roads[road].leads(node, town.roads[road].other_end(node))
+      and finishes(town, checklist, steps[1..], town.roads[road].other_end(node), left)
+    :serve(service, errand) => can_serve(town, checklist, service, errand, node, left)
+      and finishes(town, checklist, steps[1..], node, left.without(errand))
+  }
+}
+
+pub spec fn can_serve(
+  town: Town,
+  checklist: Checklist,
+  service: Size,
+  errand: Errand,
+  node: Int,
+  left: ErrandSet,
+) -> Bool {
+  service < town.services.size
+    and town.services[service].node == node
+    and service < checklist.errand_of.size
+    and checklist.errand_of[service] == errand
+    and errand < checklist.errand_count
+    and checklist.is_ready(errand, left)
+}
+
+// Whether these stops keep the rules so far, and leave just these errands.
+spec fn leave(checklist: Checklist, stops: [Stop], left: ErrandSet) -> Bool {
+  opaque
+  errands = checklist.trip.errands
+  (every errand in 0..checklist.errand_count {
+    left.has(errand) != is_among(errands[errand], stops)
+  })
+    and (every stop in stops { errands.has(stop.errand) })
+    and (every j in 0..stops.size {
+      every i in 0..j { stops[i].errand != stops[j].errand }
+    })
+    and rules.keep_the_order(checklist.trip, stops)
+    and every condition in checklist.trip.order {
+      if is_among(condition.then, stops) { is_among(condition.first, stops) }
+    }
+}
+
+pub spec fn is_among(errand: Text, stops: [Stop]) -> Bool {
+  any stop in stops { stop.errand == errand }
+}
+
+proof fn after_a_stop(
+  checklist: Checklist,
+  stops: [Stop],
+  left: ErrandSet,
+  stop: Stop,
+  errand: Errand,
+) {
+  require leave(checklist, stops, left)
+  require errand < checklist.errand_count, checklist.is_ready(errand, left)
+  require stop.errand == checklist.trip.errands[errand]
+  claim leave(checklist, stops + [stop], left.without(errand))
+
+  unfold leave(checklist, stops, left)
+  prove not is_among(stop.errand, stops)
+  prove every condition in checklist.trip.order {
+    if condition.then == stop.errand { is_among(condition.first, stops) }
+  }
+
+  prove rules.keep_the_order(checklist.trip, stops + [stop])
+}
+
+proof fn when_none_is_left(checklist: Checklist, stops: [Stop], left: ErrandSet) {
+  require leave(checklist, stops, left), left.is_empty()
+  claim rules.do_each_errand_once(checklist.trip, stops)
+    and rules.keep_the_order(checklist.trip, stops)
 }

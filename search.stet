@@ -2,10 +2,13 @@
 // so stopping for a service is a step like any other, which the search may take or pass up. Its
 // costs count only a service's premium.
 
+part proofs/search
+
 import ./bounds { Bounds }
 import ./checklist { Checklist }
 import ./errand_set { ErrandSet }
-import ./route { Route, Step, route_of }
+import ./route { Route, Step, can_serve, finishes, route_of }
+import ./rules
 import ./town { Town }
 
 data State { node: Size, left: ErrandSet }
@@ -21,23 +24,34 @@ type Search { labels: Map<State, Label> = Map(), queue: Heap<Entry> = Heap() }
 
 // Returns none if there's no route.
 pub fn find_route(town: Town, checklist: Checklist) -> Route? {
-  trip = checklist.trip
+  proved require checklist.is_for(town)
+  claim if result is some(route) {
+    rules.is_valid(town, checklist.trip, route) and rules.states_its_costs(town, route)
+  }
+
   bounds = Bounds.new(town, checklist)
   var search = Search {}
-  first = State { node: trip.start, left: ErrandSet.first(checklist.errand_count) }
-  search.reach(bounds, first, Label { cost: 0, step: :set_out })
-
-  goal = State { node: trip.end, left: ErrandSet.empty() }
+  search.reach(bounds, State.first(checklist), Label { cost: 0, step: :set_out })
   while search.queue.pop(comes_first) is some(entry) {
+    invariant search.is_sound(town, checklist)
+
     if search.labels[entry.state].cost < entry.cost { continue }
-    if entry.state == goal {
-      return route_of(town, checklist, bounds.to_end, steps_to(town, search.labels, goal))
+    if entry.state == State.goal(checklist) {
+      return route_of(town, checklist, bounds.to_end, trace_back(town, checklist, search.labels))
     }
 
     search.try_steps(town, checklist, bounds, entry.state, entry.cost)
   }
 
   none
+}
+
+fn State.first(checklist: Checklist) -> State {
+  State { node: checklist.trip.start, left: ErrandSet.first(checklist.errand_count) }
+}
+
+fn State.goal(checklist: Checklist) -> State {
+  State { node: checklist.trip.end, left: ErrandSet.empty() }
 }
 
 // A tie goes to the state that's further along, so that the search follows one of many equally good
@@ -54,12 +68,21 @@ fn Search.try_steps(
   state: State,
   cost: Int,
 ) {
+  proved require checklist.is_for(town) and reaches(@labels, state, cost)
+  proved require @is_sound(town, checklist)
+  claim @is_sound(town, checklist)
+
   for service in town.services_at[state.node] {
+    invariant @is_sound(town, checklist) and reaches(@labels, state, cost)
+
     errand = checklist.errand_of[service] else continue
     if not checklist.is_ready(errand, state.left) { continue }
     premium = checklist.premium(town.services[service], errand)
     label = Label { cost: cost + premium, step: :serve(service, errand) }
-    @reach(bounds, State { ..state, left: state.left.without(errand) }, label)
+    next = State { ..state, left: state.left.without(errand) }
+    spec before = @labels
+    @reach(bounds, next, label)
+    proof stay_traceable(town, checklist, before, @labels, next, label)
 
     // Nothing is gained by putting off an errand that's ready and is no cheaper elsewhere. Without
     // this, a mall with n such errands would be left with each of their 2^n subsets.
@@ -67,14 +90,26 @@ fn Search.try_steps(
   }
 
   for link in town.exits[state.node] {
+    invariant @is_sound(town, checklist) and reaches(@labels, state, cost)
+
     label = Label { cost: cost + link.cost, step: :travel(link.road) }
-    @reach(bounds, State { ..state, node: link.node }, label)
+    next = State { ..state, node: link.node }
+    spec before = @labels
+    @reach(bounds, next, label)
+    proof stay_traceable(town, checklist, before, @labels, next, label)
   }
 }
 
 // Keeps this way to the state if it's cheaper than any before. It has to be strictly cheaper, or
 // roads that cost nothing could lead the labels round in a circle.
 fn Search.reach(edit self, bounds: Bounds, state: State, label: Label) {
+  claim improves(old @labels, @labels)
+  claim every other, kept in @labels {
+    (old @labels).get(other) == kept or (other == state and kept == label)
+  }
+
+  claim if (old self).queues_only_reached() { @queues_only_reached() }
+
   if @labels.get(state) is some(known) and known.cost <= label.cost { return }
   rest = bounds.at(state.node, state.left) else return
   @labels[state] = label
@@ -82,9 +117,20 @@ fn Search.reach(edit self, bounds: Bounds, state: State, label: Label) {
 }
 
 // Follows the labels back from the goal, and returns their steps in the order that they're taken.
-fn steps_to(town: Town, labels: Map<State, Label>, goal: State) -> List<Step> {
-  var steps = List<Step>(), state = goal
+fn trace_back(town: Town, checklist: Checklist, labels: Map<State, Label>) -> List<Step> {
+  proved require checklist.is_for(town) and are_traceable(town, checklist, labels)
+  claim finishes(
+    town,
+    checklist,
+    result,
+    checklist.trip.start,
+    ErrandSet.first(checklist.errand_count),
+  )
+
+  var steps = List<Step>(), state = State.goal(checklist)
   loop {
+    invariant finishes(town, checklist, steps.reversed(), state.node, state.left)
+
     step = labels[state].step
     match step {
       :set_out => return steps.reversed()

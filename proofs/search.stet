@@ -1,0 +1,72 @@
+// What the search keeps true as it goes, and why that makes its answer right.
+
+part of search
+
+// Whether the state has been reached for this cost or less.
+spec fn reaches(labels: Map<State, Label>, state: State, cost: Int) -> Bool {
+  labels.get(state) is some(label) and label.cost <= cost
+}
+
+// No state has lost its label, or got a dearer one.
+spec fn improves(before: Map<State, Label>, after: Map<State, Label>) -> Bool {
+  every state, label in before { reaches(after, state, label.cost) }
+}
+
+spec fn Search.is_sound(self, town: Town, checklist: Checklist) -> Bool {
+  are_traceable(town, checklist, @labels) and @queues_only_reached()
+}
+
+spec fn Search.queues_only_reached(self) -> Bool {
+  every entry in @queue.items() { reaches(@labels, entry.state, entry.cost) }
+}
+
+spec fn are_traceable(town: Town, checklist: Checklist, labels: Map<State, Label>) -> Bool {
+  every state, label in labels { is_traceable(town, checklist, labels, state, label) }
+}
+
+// Whether the label's step is a legal one, from a state that has been reached cheaply enough.
+spec fn is_traceable(
+  town: Town,
+  checklist: Checklist,
+  labels: Map<State, Label>,
+  state: State,
+  label: Label,
+) -> Bool {
+  match label.step {
+    :set_out => state.node == checklist.trip.start
+      and state.left == ErrandSet.first(checklist.errand_count)
+      and label.cost == 0
+    :travel(road) => road < town.roads.size and {
+      from = town.roads[road].other_end(state.node)
+      town.roads[road].leads(from, state.node)
+        and reaches(labels, State { ..state, node: from }, label.cost - town.roads[road].cost)
+    }
+    :serve(service, errand) => {
+      left = state.left.adding(errand)
+      can_serve(town, checklist, service, errand, state.node, left)
+        and left.without(errand) == state.left
+        and reaches(
+          labels,
+          State { ..state, left },
+          label.cost - (Int(town.services[service].cost) - checklist.base_costs[errand]),
+        )
+    }
+  }
+}
+
+proof fn stay_traceable(
+  town: Town,
+  checklist: Checklist,
+  before: Map<State, Label>,
+  after: Map<State, Label>,
+  state: State,
+  label: Label,
+) {
+  require are_traceable(town, checklist, before), improves(before, after)
+  require is_traceable(town, checklist, before, state, label)
+  require every other, kept in after {
+    before.get(other) == kept or (other == state and kept == label)
+  }
+
+  claim are_traceable(town, checklist, after)
+}

@@ -1,0 +1,77 @@
+// What makes a route valid, and what it costs. The package's claims are written in these terms,
+// which call none of its code and are never compiled.
+
+import ./route { Route, Stop }
+import ./town { Town }
+import ./trip { Trip }
+
+pub spec fn is_valid(town: Town, trip: Trip, route: Route) -> Bool {
+  follows_roads(town, trip.start, route.nodes, route.roads)
+    and route.nodes[route.roads.size] == trip.end
+    and are_on_the_way(town, route.nodes, route.stops)
+    and do_each_errand_once(trip, route.stops)
+    and keep_the_order(trip, route.stops)
+}
+
+// The nodes begin at the start, and each road leads from one to the next.
+pub spec fn follows_roads(town: Town, start: Int, nodes: [Int], roads: [Int]) -> Bool {
+  nodes.size == roads.size + 1 and nodes[0] == start and every i in 0..roads.size {
+    0 <= roads[i] < town.roads.size and town.roads[roads[i]].leads(nodes[i], nodes[i + 1])
+  }
+}
+
+// Each stop uses a service of its errand's kind, at a node of the route. The stops are listed in
+// the order that the route comes to them.
+pub spec fn are_on_the_way(town: Town, nodes: [Int], stops: [Stop]) -> Bool {
+  (every stop in stops {
+    0 <= stop.position < nodes.size
+      and nodes[stop.position] == stop.node
+      and 0 <= stop.service < town.services.size
+      and town.services[stop.service].node == stop.node
+      and town.services[stop.service].kind == stop.errand
+  })
+    and every j in 0..stops.size {
+      every i in 0..j { stops[i].position <= stops[j].position }
+    }
+}
+
+// Each errand has a stop, each stop is for an errand, and no two are for the same one.
+pub spec fn do_each_errand_once(trip: Trip, stops: [Stop]) -> Bool {
+  (every errand in trip.errands {
+    any stop in stops { stop.errand == errand }
+  })
+    and (every stop in stops { trip.errands.has(stop.errand) })
+    and every j in 0..stops.size {
+      every i in 0..j { stops[i].errand != stops[j].errand }
+    }
+}
+
+pub spec fn keep_the_order(trip: Trip, stops: [Stop]) -> Bool {
+  every condition in trip.order {
+    every i in 0..stops.size {
+      every j in 0..stops.size {
+        if stops[i].errand == condition.first and stops[j].errand == condition.then { i < j }
+      }
+    }
+  }
+}
+
+// The cost by the town's own figures, whatever the route says of itself.
+pub spec fn cost_of(town: Town, route: Route) -> Int {
+  route.roads.sum(road => road_cost(town, road))
+    + route.stops.sum(stop => service_cost(town, stop.service))
+}
+
+// The route gives its true cost, and each stop gives its service's.
+pub spec fn states_its_costs(town: Town, route: Route) -> Bool {
+  route.cost == cost_of(town, route)
+    and every stop in route.stops { stop.service_cost == service_cost(town, stop.service) }
+}
+
+pub spec fn road_cost(town: Town, road: Int) -> Int {
+  if 0 <= road < town.roads.size { Int(town.roads[road].cost) } else { 0 }
+}
+
+pub spec fn service_cost(town: Town, service: Int) -> Int {
+  if 0 <= service < town.services.size { Int(town.services[service].cost) } else { 0 }
+}
