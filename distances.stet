@@ -14,14 +14,24 @@ type Spread { costs: List<Cost?>, queue: Heap<Target> = Heap() }
 // For each node, the least that it costs to travel to a target and pay that target's cost. It's
 // none if no target can be reached from there.
 pub fn costs_to(town: Town, targets: [Target]) -> List<Cost?> {
+  claim has_no_shortcuts(town, result)
+  claim every target in targets { is_at_most(result, target.node, target.cost) }
+
   var spread = Spread { costs: List.filled(town.node_count, none) }
-  for target in targets { spread.reach(target) }
+  for at, target in targets {
+    invariant spread.costs.size == town.node_count and spread.has_queued_the_rest(town, -1)
+    invariant every done in targets[..at] { is_at_most(spread.costs, done.node, done.cost) }
+
+    spread.reach(target)
+  }
+
   while spread.queue.pop(is_cheaper) is some(nearest) {
+    invariant spread.costs.size == town.node_count and spread.has_queued_the_rest(town, -1)
+    invariant every target in targets { is_at_most(spread.costs, target.node, target.cost) }
+
     // A node is queued again each time that it gets cheaper, and only its last entry counts.
     if spread.costs[nearest.node] != nearest.cost { continue }
-    for link in town.entrances[nearest.node] {
-      spread.reach(Target { node: link.node, cost: nearest.cost + link.cost })
-    }
+    spread.pass_on(town, nearest)
   }
 
   spread.costs
@@ -29,8 +39,63 @@ pub fn costs_to(town: Town, targets: [Target]) -> List<Cost?> {
 
 fn is_cheaper(a: Target, b: Target) -> Bool { a.cost < b.cost }
 
+fn Spread.pass_on(edit self, town: Town, from: Target) {
+  proved require @costs.size == town.node_count and @costs.get(from.node) == some(some(from.cost))
+  proved require @has_queued_the_rest(town, from.node)
+  claim only_fell(old @costs, @costs) and @has_queued_the_rest(town, -1)
+
+  for at, link in town.entrances[from.node] {
+    invariant only_fell(old @costs, @costs) and @has_queued_the_rest(town, from.node)
+    invariant @costs[from.node] == from.cost
+    invariant every done in town.entrances[from.node][..at] {
+      is_at_most(@costs, done.node, from.cost + done.cost)
+    }
+
+    @reach(Target { node: link.node, cost: from.cost + link.cost })
+  }
+}
+
 fn Spread.reach(edit self, target: Target) {
+  claim only_fell(old @costs, @costs) and is_at_most(@costs, target.node, target.cost)
+  claim every entry in old @queue.items() { @queue.items().has(entry) }
+  claim every node in 0..@costs.size {
+    @costs[node] == (old @costs)[node]
+      or (node == target.node and @costs[node] == target.cost and @queue.items().has(target))
+  }
+
   if @costs[target.node] is some(known) and known <= target.cost { return }
   @costs[target.node] = target.cost
   @queue.push(target, is_cheaper)
+}
+
+// The claims are written in these terms, which are never compiled.
+
+pub spec fn is_at_most(costs: [Cost?], node: Int, limit: Int) -> Bool {
+  0 <= node < costs.size and costs[node] is some(cost) and cost <= limit
+}
+
+// Whether no road would lower a cost. No path to a target can then be cheaper than these say.
+pub spec fn has_no_shortcuts(town: Town, costs: [Cost?]) -> Bool {
+  costs.size == town.node_count and every node in 0..costs.size { is_passed_on(town, costs, node) }
+}
+
+pub spec fn is_passed_on(town: Town, costs: [Cost?], node: Int) -> Bool {
+  if 0 <= node < costs.size and node < town.node_count and costs[node] is some(cost) {
+    every link in town.entrances[node] { is_at_most(costs, link.node, cost + link.cost) }
+  }
+}
+
+// Whether each node but the current one has passed its cost on, or is queued to.
+spec fn Spread.has_queued_the_rest(self, town: Town, current: Int) -> Bool {
+  every node in 0..@costs.size {
+    node == current
+      or is_passed_on(town, @costs, node)
+      or any entry in @queue.items() { entry.node == node and @costs[node] == entry.cost }
+  }
+}
+
+spec fn only_fell(before: [Cost?], after: [Cost?]) -> Bool {
+  after.size == before.size and every node in 0..before.size {
+    if before[node] is some(cost) { is_at_most(after, node, cost) }
+  }
 }
