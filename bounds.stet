@@ -1,9 +1,13 @@
 // Lower bounds on what the rest of a trip costs, which steer the search. Like the search, they
 // count only a service's premium, and not its whole cost.
 
+part proofs/bounds
+
 import ./checklist { Checklist }
-import ./distances { Cost, Target, costs_to }
+import ./distances { Cost, Target, costs_to, has_no_shortcuts, is_at_most }
 import ./errand_set { Errand, ErrandSet }
+import ./proofs/rivals { are_still_to_do, cost_after, is_point, is_rival, premium_of }
+import ./route { Route }
 import ./town { Town }
 
 pub type Bounds {
@@ -16,6 +20,9 @@ pub type Bounds {
 }
 
 pub fn Bounds.new(town: Town, checklist: Checklist) -> Bounds {
+  proved require checklist.is_for(town)
+  claim result.are_sound(town, checklist)
+
   var bounds = Bounds {
     to_end: costs_to(town, [Target { node: checklist.trip.end, cost: 0 }]),
     by_way_of: List.filled(checklist.errand_count, []),
@@ -23,7 +30,19 @@ pub fn Bounds.new(town: Town, checklist: Checklist) -> Bounds {
 
   // An errand's bounds build on those of the errands that follow it.
   for errand in reverse checklist.in_order {
-    bounds.by_way_of[errand] = costs_to(town, bounds.places_for(town, checklist, errand))
+    invariant bounds.are_sound(town, checklist)
+
+    places = bounds.places_for(town, checklist, errand)
+    costs = costs_to(town, places)
+    prove every route: Route {
+      if errand < checklist.errand_count and is_rival(town, checklist, route) {
+        never_overstates(town, checklist, route, costs, checklist.trip.errands[errand])
+      }
+    } by {
+      new_table_is_sound(town, checklist, bounds, errand, places, costs, route)
+    }
+
+    bounds.by_way_of[errand] = costs
   }
 
   bounds
@@ -32,8 +51,12 @@ pub fn Bounds.new(town: Town, checklist: Checklist) -> Bounds {
 // No way of finishing from this node with these errands left costs less. None means that there's no
 // way at all.
 pub fn Bounds.at(self, node: Size, left: ErrandSet) -> Cost? {
+  claim @include(node, left, result)
+
   var bound = try @to_end[node]
   for errand, costs in @by_way_of {
+    invariant @include(node, left, some(bound))
+
     if left.has(errand) { bound = max(bound, try costs[node]) }
   }
 
@@ -42,9 +65,22 @@ pub fn Bounds.at(self, node: Size, left: ErrandSet) -> Cost? {
 
 // The places that offer an errand, each with a bound on the cost of doing it there and finishing.
 fn Bounds.places_for(self, town: Town, checklist: Checklist, errand: Errand) -> List<Target> {
+  proved require checklist.is_for(town)
+  claim every service in 0..town.services.size {
+    if checklist.errand_of[service] == errand {
+      @account_for(town, checklist, result, service, checklist.followers(errand))
+    }
+  }
+
   followers = checklist.followers(errand)
   var places = List<Target>()
   for index, service in town.services {
+    invariant every done in 0..index {
+      if checklist.errand_of[done] == errand {
+        @account_for(town, checklist, places, done, followers)
+      }
+    }
+
     if checklist.errand_of[index] == errand and @at(service.node, followers) is some(rest) {
       places.push(Target { node: service.node, cost: checklist.premium(service, errand) + rest })
     }

@@ -1,0 +1,134 @@
+// Facts about any valid route, for comparing the search's route with all of its rivals.
+//
+// A point on a route is a pair of numbers: the roads that have been traveled, and the stops that
+// have been made.
+
+import ../checklist { Checklist }
+import ../distances { Cost, has_no_shortcuts, is_at_most }
+import ../errand_set { Errand, ErrandSet }
+import ../route { Route }
+import ../rules
+import ../town { Town, has_link }
+
+pub spec fn is_rival(town: Town, checklist: Checklist, route: Route) -> Bool {
+  checklist.is_for(town) and rules.is_valid(town, checklist.trip, route)
+}
+
+// Whether a traveler can be at this point without having passed the next stop.
+pub spec fn is_point(route: Route, roads: Int, stops: Int) -> Bool {
+  0 <= roads <= route.roads.size
+    and 0 <= stops <= route.stops.size
+    and (stops == route.stops.size or roads <= route.stops[stops].position)
+}
+
+pub spec fn travel_after(town: Town, route: Route, roads: Int) -> Int {
+  claim result >= 0
+
+  if 0 <= roads <= route.roads.size {
+    route.roads[roads..].sum(road => rules.road_cost(town, road))
+  } else {
+    0
+  }
+}
+
+pub spec fn premiums_after(town: Town, checklist: Checklist, route: Route, stops: Int) -> Int {
+  if 0 <= stops <= route.stops.size {
+    route.stops[stops..].sum(stop => premium_of(town, checklist, stop.service))
+  } else {
+    0
+  }
+}
+
+// What the route costs from a point on, as the search counts it.
+pub spec fn cost_after(
+  town: Town,
+  checklist: Checklist,
+  route: Route,
+  roads: Int,
+  stops: Int,
+) -> Int {
+  travel_after(town, route, roads) + premiums_after(town, checklist, route, stops)
+}
+
+pub spec fn premium_of(town: Town, checklist: Checklist, service: Int) -> Int {
+  claim result >= 0
+
+  if checklist.errand_of.get(service) is some(some(errand)) and errand < checklist.errand_count {
+    max(rules.service_cost(town, service) - checklist.base_costs[errand], 0)
+  } else {
+    0
+  }
+}
+
+// Whether the route does each errand in the set after it has made this many stops.
+pub spec fn are_still_to_do(
+  checklist: Checklist,
+  route: Route,
+  stops: Int,
+  left: ErrandSet,
+) -> Bool {
+  stops >= 0 and every errand: Errand {
+    if left.has(errand) {
+      errand < checklist.errand_count and any later in stops..route.stops.size {
+        route.stops[later].errand == checklist.trip.errands[errand]
+      }
+    }
+  }
+}
+
+pub proof fn next_road(town: Town, checklist: Checklist, route: Route, roads: Int) {
+  require is_rival(town, checklist, route), 0 <= roads < route.roads.size
+
+  spec cost = rules.road_cost(town, route.roads[roads])
+  claim has_link(town.exits, route.nodes[roads], route.nodes[roads + 1], cost)
+  claim has_link(town.entrances, route.nodes[roads + 1], route.nodes[roads], cost)
+  claim travel_after(town, route, roads) == cost + travel_after(town, route, roads + 1)
+}
+
+pub proof fn next_stop(town: Town, checklist: Checklist, route: Route, stops: Int) {
+  require 0 <= stops < route.stops.size
+  claim premiums_after(town, checklist, route, stops)
+    == premium_of(town, checklist, route.stops[stops].service)
+      + premiums_after(town, checklist, route, stops + 1)
+}
+
+pub proof fn premiums_only_fall(
+  town: Town,
+  checklist: Checklist,
+  route: Route,
+  earlier: Int,
+  later: Int,
+) {
+  require 0 <= earlier <= later <= route.stops.size
+  decreases later - earlier
+  claim premiums_after(town, checklist, route, earlier)
+    >= premiums_after(town, checklist, route, later)
+
+  if earlier < later {
+    next_stop(town, checklist, route, earlier)
+    premiums_only_fall(town, checklist, route, earlier + 1, later)
+  }
+}
+
+// A table with no shortcuts that doesn't overstate a route's cost from one node doesn't overstate
+// it from any before.
+pub proof fn holds_further_back(
+  town: Town,
+  checklist: Checklist,
+  route: Route,
+  costs: [Cost?],
+  earlier: Int,
+  later: Int,
+  extra: Int,
+) {
+  require is_rival(town, checklist, route), has_no_shortcuts(town, costs)
+  require 0 <= earlier <= later <= route.roads.size
+  require is_at_most(costs, route.nodes[later], travel_after(town, route, later) + extra)
+  decreases later - earlier
+  claim is_at_most(costs, route.nodes[earlier], travel_after(town, route, earlier) + extra)
+
+  if earlier < later {
+    holds_further_back(town, checklist, route, costs, earlier + 1, later, extra)
+    next_road(town, checklist, route, earlier)
+  }
+}
