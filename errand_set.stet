@@ -54,7 +54,10 @@ pub fn ErrandSet.adding(self, errand: Errand) -> ErrandSet {
 
 pub fn ErrandSet.without(self, errand: Errand) -> ErrandSet {
   claim every other: Errand { result.has(other) == (other != errand and @has(other)) }
-  claim if @has(errand) { result.adding(errand) == self }
+  claim if @has(errand) { result.adding(errand) == self and result.rank() < @rank() }
 
   ErrandSet { bits: @bits & ~(u64(1) << errand) }
 }
+
+// A number that falls as errands are removed, for proofs by induction.
+pub spec fn ErrandSet.rank(self) -> Int { Int(@bits) }

@@ -27,6 +27,13 @@ pub fn cheapest_route(town: Town, trip: Trip) -> Route fails TripError {
   // permitted order.
   claim if succeeds { rules.is_valid(town, trip, result) }
 
+  // No valid route is cheaper.
+  claim if succeeds {
+    every rival: Route {
+      if rules.is_valid(town, trip, rival) { result.cost <= rules.cost_of(town, rival) }
+    }
+  }
+
   // It costs what it says.
   claim if succeeds { rules.states_its_costs(town, result) }
 

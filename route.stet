@@ -3,6 +3,7 @@
 import ./checklist { Checklist }
 import ./distances { Cost }
 import ./errand_set { Errand, ErrandSet }
+import ./proofs/rivals { cost_after, premium_of }
 import ./rules
 import ./town { Town }
 
@@ -57,6 +58,8 @@ pub fn route_of(town: Town, checklist: Checklist, to_end: [Cost?], steps: [Step]
   )
   claim rules.is_valid(town, checklist.trip, result)
   claim rules.states_its_costs(town, result)
+  claim cost_after(town, checklist, result, 0, 0)
+    == steps.sum(step => step_cost(town, checklist, step))
 
   trip = checklist.trip
   direct_cost = cost_to_end(to_end, trip.start)
@@ -71,6 +74,8 @@ pub fn route_of(town: Town, checklist: Checklist, to_end: [Cost?], steps: [Step]
     invariant finishes(town, checklist, steps[at..], route.nodes[route.roads.size], left)
     invariant leave(checklist, route.stops, left)
     invariant rules.states_its_costs(town, route)
+    invariant cost_after(town, checklist, route, 0, 0)
+      == steps[..at].sum(taken => step_cost(town, checklist, taken))
 
     position = route.roads.size
     node = route.nodes[position]
@@ -130,6 +135,15 @@ pub spec fn finishes(
       and finishes(town, checklist, steps[1..], town.roads[road].other_end(node), left)
     :serve(service, errand) => can_serve(town, checklist, service, errand, node, left)
       and finishes(town, checklist, steps[1..], node, left.without(errand))
+  }
+}
+
+// What the search counts a step as costing.
+pub spec fn step_cost(town: Town, checklist: Checklist, step: Step) -> Int {
+  match step {
+    :set_out => 0
+    :travel(road) => rules.road_cost(town, road)
+    :serve(service, _) => premium_of(town, checklist, service)
   }
 }
 

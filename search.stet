@@ -2,14 +2,15 @@
 // so stopping for a service is a step like any other, which the search may take or pass up. Its
 // costs count only a service's premium.
 
-part proofs/search
+part proofs/search, proofs/cheapest
 
-import ./bounds { Bounds }
+import ./bounds { Bounds, bound_is_low_enough }
 import ./checklist { Checklist }
-import ./errand_set { ErrandSet }
-import ./route { Route, Step, can_serve, finishes, route_of }
+import ./errand_set { Errand, ErrandSet }
+import ./proofs/rivals { are_still_to_do, cost_after, is_point, is_rival, premium_of }
+import ./route { Route, Step, can_serve, finishes, route_of, step_cost }
 import ./rules
-import ./town { Town }
+import ./town { Link, Town }
 
 data State { node: Size, left: ErrandSet }
 
@@ -29,20 +30,42 @@ pub fn find_route(town: Town, checklist: Checklist) -> Route? {
     rules.is_valid(town, checklist.trip, route) and rules.states_its_costs(town, route)
   }
 
+  claim every rival: Route {
+    if rules.is_valid(town, checklist.trip, rival) {
+      result is some(route) and route.cost <= rules.cost_of(town, rival)
+    }
+  }
+
   bounds = Bounds.new(town, checklist)
   var search = Search {}
   search.reach(bounds, State.first(checklist), Label { cost: 0, step: :set_out })
   while search.queue.pop(comes_first) is some(entry) {
-    invariant search.is_sound(town, checklist)
+    invariant search.is_sound(town, checklist) and search.is_in_order()
+    invariant is_thorough(town, checklist, bounds, search.labels, search.queue.items())
+    invariant covers(search.labels, bounds, State.first(checklist), 0)
 
+    prove is_thorough(town, checklist, bounds, search.labels, search.queue.items() + [entry])
     if search.labels[entry.state].cost < entry.cost { continue }
     if entry.state == State.goal(checklist) {
-      return route_of(town, checklist, bounds.to_end, trace_back(town, checklist, search.labels))
+      prove every other in search.queue.items() + [entry] { entry.cost <= other.estimate }
+      proof rivals_meet_the_queue(
+        town,
+        checklist,
+        bounds,
+        search.labels,
+        search.queue.items() + [entry],
+      )
+      route = route_of(town, checklist, bounds.to_end, trace_back(town, checklist, search.labels))
+      proof rivals.pays_every_base_cost(town, checklist, route)
+      return route
     }
 
+    spec before = search
     search.try_steps(town, checklist, bounds, entry.state, entry.cost)
+    proof stays_thorough(town, checklist, bounds, before, search, entry)
   }
 
+  proof rivals_meet_the_queue(town, checklist, bounds, search.labels, search.queue.items())
   none
 }
 
@@ -68,35 +91,51 @@ fn Search.try_steps(
   state: State,
   cost: Int,
 ) {
-  proved require checklist.is_for(town) and reaches(@labels, state, cost)
-  proved require @is_sound(town, checklist)
-  claim @is_sound(town, checklist)
+  proved require checklist.is_for(town) and state != State.goal(checklist)
+  proved require @is_sound(town, checklist) and @is_in_order() and reaches(@labels, state, cost)
+  claim @is_sound(town, checklist) and @is_in_order()
+  claim @extends(old self, bounds) and improves(old @labels, @labels)
+  claim has_tried_steps(town, checklist, bounds, @labels, state, cost)
 
-  for service in town.services_at[state.node] {
-    invariant @is_sound(town, checklist) and reaches(@labels, state, cost)
+  services = town.services_at[state.node]
+  for at, service in services {
+    invariant @is_sound(town, checklist) and @is_in_order()
+    invariant @extends(old self, bounds) and improves(old @labels, @labels)
+    invariant every tried in services[..at] {
+      has_tried_service(town, checklist, bounds, @labels, state, cost, tried)
+    }
 
     errand = checklist.errand_of[service] else continue
     if not checklist.is_ready(errand, state.left) { continue }
     premium = checklist.premium(town.services[service], errand)
     label = Label { cost: cost + premium, step: :serve(service, errand) }
     next = State { ..state, left: state.left.without(errand) }
-    spec before = @labels
+    spec before = self
     @reach(bounds, next, label)
-    proof stay_traceable(town, checklist, before, @labels, next, label)
+    proof stay_traceable(town, checklist, before.labels, @labels, next, label)
+    proof extensions_chain(old self, before, self, bounds)
 
     // Nothing is gained by putting off an errand that's ready and is no cheaper elsewhere. Without
     // this, a mall with n such errands would be left with each of their 2^n subsets.
     if premium == 0 { return }
   }
 
-  for link in town.exits[state.node] {
-    invariant @is_sound(town, checklist) and reaches(@labels, state, cost)
+  links = town.exits[state.node]
+  for at, link in links {
+    invariant @is_sound(town, checklist) and @is_in_order()
+    invariant @extends(old self, bounds) and improves(old @labels, @labels)
+    invariant every tried in services {
+      has_tried_service(town, checklist, bounds, @labels, state, cost, tried)
+    }
+
+    invariant every tried in links[..at] { has_tried_link(bounds, @labels, state, cost, tried) }
 
     label = Label { cost: cost + link.cost, step: :travel(link.road) }
     next = State { ..state, node: link.node }
-    spec before = @labels
+    spec before = self
     @reach(bounds, next, label)
-    proof stay_traceable(town, checklist, before, @labels, next, label)
+    proof stay_traceable(town, checklist, before.labels, @labels, next, label)
+    proof extensions_chain(old self, before, self, bounds)
   }
 }
 
@@ -109,6 +148,8 @@ fn Search.reach(edit self, bounds: Bounds, state: State, label: Label) {
   }
 
   claim if (old self).queues_only_reached() { @queues_only_reached() }
+  claim if (old self).is_in_order() { @is_in_order() }
+  claim @extends(old self, bounds) and covers(@labels, bounds, state, label.cost)
 
   if @labels.get(state) is some(known) and known.cost <= label.cost { return }
   rest = bounds.at(state.node, state.left) else return
@@ -119,6 +160,8 @@ fn Search.reach(edit self, bounds: Bounds, state: State, label: Label) {
 // Follows the labels back from the goal, and returns their steps in the order that they're taken.
 fn trace_back(town: Town, checklist: Checklist, labels: Map<State, Label>) -> List<Step> {
   proved require checklist.is_for(town) and are_traceable(town, checklist, labels)
+  proved require labels.has(State.goal(checklist))
+  spec cost = labels[State.goal(checklist)].cost
   claim finishes(
     town,
     checklist,
@@ -127,9 +170,12 @@ fn trace_back(town: Town, checklist: Checklist, labels: Map<State, Label>) -> Li
     ErrandSet.first(checklist.errand_count),
   )
 
+  claim result.sum(step => step_cost(town, checklist, step)) <= cost
+
   var steps = List<Step>(), state = State.goal(checklist)
   loop {
     invariant finishes(town, checklist, steps.reversed(), state.node, state.left)
+    invariant reaches(labels, state, cost - steps.sum(taken => step_cost(town, checklist, taken)))
 
     step = labels[state].step
     match step {

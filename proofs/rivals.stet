@@ -132,3 +132,71 @@ pub proof fn holds_further_back(
     next_road(town, checklist, route, earlier)
   }
 }
+
+// The errand that a route does next is ready, unless it has been done already.
+pub proof fn next_errand(
+  town: Town,
+  checklist: Checklist,
+  route: Route,
+  stops: Int,
+  left: ErrandSet,
+  errand: Errand,
+) {
+  require is_rival(town, checklist, route), 0 <= stops < route.stops.size
+  require are_still_to_do(checklist, route, stops, left)
+  require checklist.errand_of[route.stops[stops].service] == errand
+  claim errand < checklist.errand_count
+  claim if left.has(errand) {
+    checklist.is_ready(errand, left)
+      and are_still_to_do(checklist, route, stops + 1, left.without(errand))
+  }
+
+  claim if not left.has(errand) { are_still_to_do(checklist, route, stops + 1, left) }
+}
+
+// This is why the search can leave the base costs out.
+pub proof fn pays_every_base_cost(town: Town, checklist: Checklist, route: Route) {
+  require is_rival(town, checklist, route)
+  claim rules.cost_of(town, route)
+    == cost_after(town, checklist, route, 0, 0) + checklist.base_costs.sum()
+
+  base_costs_add_up(town, checklist, route, 0)
+  sum_same(
+    range_list(0, checklist.errand_count),
+    errand => base_cost_after(checklist, route, 0, errand),
+    errand => Int(checklist.base_costs.get(errand) else 0),
+  )
+}
+
+spec fn base_cost_after(checklist: Checklist, route: Route, stops: Int, errand: Int) -> Int {
+  is_to_do = stops >= 0
+    and 0 <= errand < checklist.errand_count
+    and any later in stops..route.stops.size {
+      route.stops[later].errand == checklist.trip.errands[errand]
+    }
+
+  if is_to_do { Int(checklist.base_costs[errand]) } else { 0 }
+}
+
+proof fn base_costs_add_up(town: Town, checklist: Checklist, route: Route, stops: Int) {
+  require is_rival(town, checklist, route), 0 <= stops <= route.stops.size
+  decreases route.stops.size - stops
+
+  spec errands = range_list(0, checklist.errand_count)
+  claim route.stops[stops..].sum(stop => rules.service_cost(town, stop.service))
+    == premiums_after(town, checklist, route, stops)
+      + errands.sum(errand => base_cost_after(checklist, route, stops, errand))
+
+  if stops < route.stops.size and checklist.errand_of[route.stops[stops].service] is some(next) {
+    base_costs_add_up(town, checklist, route, stops + 1)
+    next_stop(town, checklist, route, stops)
+    prove base_cost_after(checklist, route, stops, next) == checklist.base_costs[next]
+    prove base_cost_after(checklist, route, stops + 1, next) == 0
+    sum_differs_at(
+      errands,
+      next,
+      errand => base_cost_after(checklist, route, stops, errand),
+      errand => base_cost_after(checklist, route, stops + 1, errand),
+    )
+  }
+}
