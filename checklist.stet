@@ -1,6 +1,8 @@
 // A trip that has been checked against a town, with numbers in place of its errands' names.
 
 import ./errand_set { Errand, ErrandSet, max_errands }
+import ./route { Route, Stop }
+import ./rules { has_no_repeats, names_only_errands }
 import ./town { Service, Town }
 import ./trip { Before, Trip, TripError }
 
@@ -28,6 +30,12 @@ pub type Checklist {
 
 pub fn Checklist.new(town: Town, trip: Trip) -> Checklist fails TripError {
   claim if succeeds { result.trip == trip and result.is_for(town) }
+  claim (succeeds or fails :circular_order(_)) == rules.is_well_formed(town, trip)
+  claim if fails {
+    not (fails :unreachable_end or fails :unreachable_errands(_) or fails :conflicting_errands)
+  }
+
+  claim if fails :circular_order(_) { not trip.order.is_empty() and rules.permits_no_order(trip) }
 
   if not town.has_node(trip.start) { fail :no_such_node(trip.start) }
   if not town.has_node(trip.end) { fail :no_such_node(trip.end) }
@@ -95,7 +103,7 @@ fn find_errand(trip: Trip, kind: Text) -> Errand? { Errand(try trip.errands.find
 
 fn prerequisites_of(trip: Trip) -> List<ErrandSet> fails TripError {
   proved require trip.errands.size <= max_errands and has_no_repeats(trip.errands)
-  claim succeeds == names_only_errands(trip)
+  claim if names_only_errands(trip) { succeeds } else { fails :unknown_errand(_) }
   claim if succeeds { are_prerequisites(result, trip.errands, trip.order) }
 
   var prerequisites = List.filled(trip.errands.size, ErrandSet.empty())
@@ -111,11 +119,28 @@ fn prerequisites_of(trip: Trip) -> List<ErrandSet> fails TripError {
 }
 
 fn put_in_order(trip: Trip, prerequisites: [ErrandSet]) -> List<Errand> fails TripError {
+  proved require prerequisites.size <= max_errands
+    and are_prerequisites(prerequisites, trip.errands, trip.order)
+  claim if fails {
+    fails :circular_order(_) and not trip.order.is_empty() and rules.permits_no_order(trip)
+  }
+
   var in_order = List<Errand>(), left = ErrandSet.first(prerequisites.size)
   while not left.is_empty() {
-    next = first_ready(prerequisites, left) else fail :circular_order(
-      find_circle(prerequisites, left).map(errand => trip.errands[errand])
-    )
+    invariant every errand: Errand {
+      if left.has(errand) { errand < prerequisites.size }
+    }
+
+    next = first_ready(prerequisites, left) else {
+      prove every route: Route {
+        not (rules.do_each_errand_once(trip, route.stops)
+          and rules.keep_the_order(trip, route.stops))
+      } by {
+        stuck_errands_wait_forever(trip, prerequisites, left, route.stops, route.stops.size)
+      }
+
+      fail :circular_order(find_circle(prerequisites, left).map(errand => trip.errands[errand]))
+    }
 
     in_order.push(next)
     left = left.without(next)
@@ -125,6 +150,8 @@ fn put_in_order(trip: Trip, prerequisites: [ErrandSet]) -> List<Errand> fails Tr
 }
 
 fn first_ready(prerequisites: [ErrandSet], left: ErrandSet) -> Errand? {
+  claim if result is none { are_stuck(prerequisites, left) }
+
   for errand, before in prerequisites {
     if left.has(errand) and not before.has_any(left) { return errand }
   }
@@ -162,18 +189,6 @@ pub spec fn Checklist.is_for(self, town: Town) -> Bool {
     }
 }
 
-pub spec fn has_no_repeats(errands: [Text]) -> Bool {
-  every j in 0..errands.size {
-    every i in 0..j { errands[i] != errands[j] }
-  }
-}
-
-pub spec fn names_only_errands(trip: Trip) -> Bool {
-  every condition in trip.order {
-    trip.errands.has(condition.first) and trip.errands.has(condition.then)
-  }
-}
-
 pub spec fn are_prerequisites(
   prerequisites: [ErrandSet],
   errands: [Text],
@@ -189,4 +204,35 @@ pub spec fn are_prerequisites(
 
 pub spec fn puts_before(order: [Before], first: Text, then: Text) -> Bool {
   any condition in order { condition.first == first and condition.then == then }
+}
+
+spec fn are_stuck(prerequisites: [ErrandSet], left: ErrandSet) -> Bool {
+  every errand: Errand {
+    if errand < prerequisites.size and left.has(errand) { prerequisites[errand].has_any(left) }
+  }
+}
+
+// No stop can be the first to do one of the stuck errands.
+proof fn stuck_errands_wait_forever(
+  trip: Trip,
+  prerequisites: [ErrandSet],
+  stuck: ErrandSet,
+  stops: [Stop],
+  count: Int,
+) {
+  require are_prerequisites(prerequisites, trip.errands, trip.order),
+    are_stuck(prerequisites, stuck)
+  require rules.do_each_errand_once(trip, stops),
+    rules.keep_the_order(trip, stops),
+    0 <= count <= stops.size
+  decreases count
+  claim every errand: Errand {
+    if errand < trip.errands.size and stuck.has(errand) {
+      every at in 0..count { stops[at].errand != trip.errands[errand] }
+    }
+  }
+
+  if count > 0 {
+    stuck_errands_wait_forever(trip, prerequisites, stuck, stops, count - 1)
+  }
 }

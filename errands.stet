@@ -37,10 +37,42 @@ pub fn cheapest_route(town: Town, trip: Trip) -> Route fails TripError {
   // It costs what it says.
   claim if succeeds { rules.states_its_costs(town, result) }
 
+  // A well-formed trip that has a valid route gets one.
+  claim succeeds == (rules.is_well_formed(town, trip) and rules.is_possible(town, trip))
+
+  // If it has none, it gets one of these four reasons.
+  claim if fails and rules.is_well_formed(town, trip) {
+    fails :circular_order(_)
+      or fails :unreachable_end
+      or fails :unreachable_errands(_)
+      or fails :conflicting_errands
+  }
+
+  // Each reason is only given when it's true.
+  claim if fails :circular_order(_) { rules.permits_no_order(trip) }
+  claim if fails :unreachable_end {
+    not rules.is_possible(town, Trip { start: trip.start, end: trip.end })
+  }
+
+  claim if fails :conflicting_errands {
+    trip.errands.all(errand => rules.is_reachable(town, trip, errand))
+  }
+
+  // The errands that are named are exactly those with no reachable place.
+  claim if fails :unreachable_errands(named) { rules.are_the_unreachable(town, trip, named) }
+
   search.find_route(town, Checklist.new(town, trip)) else fail why_no_route(town, trip)
 }
 
 fn why_no_route(town: Town, trip: Trip) -> TripError fails TripError {
+  proved require rules.is_well_formed(town, trip)
+  claim succeeds and match result {
+    :unreachable_end => not rules.is_possible(town, Trip { start: trip.start, end: trip.end })
+    :unreachable_errands(named) => rules.are_the_unreachable(town, trip, named)
+    :conflicting_errands => trip.errands.all(errand => rules.is_reachable(town, trip, errand))
+    else => false
+  }
+
   if not has_route(town, trip, []) { return :unreachable_end }
   unreachable = trip.errands.filter(kind => not has_route(town, trip, [kind]))
   if unreachable.is_empty() { :conflicting_errands } else { :unreachable_errands(unreachable) }
@@ -48,6 +80,11 @@ fn why_no_route(town: Town, trip: Trip) -> TripError fails TripError {
 
 // Whether the trip could be made with these errands in place of its own.
 fn has_route(town: Town, trip: Trip, take errands: List<Text>) -> Bool fails TripError {
+  spec asked = Trip { start: trip.start, end: trip.end, errands: old errands }
+  claim if rules.is_well_formed(town, asked) {
+    succeeds and result == rules.is_possible(town, asked)
+  }
+
   simpler = Trip { start: trip.start, end: trip.end, errands }
   search.find_route(town, Checklist.new(town, simpler)) is not none
 }

@@ -56,6 +56,50 @@ pub spec fn keep_the_order(trip: Trip, stops: [Stop]) -> Bool {
   }
 }
 
+// Whether the trip makes sense as a question, whether or not it has an answer.
+pub spec fn is_well_formed(town: Town, trip: Trip) -> Bool {
+  0 <= trip.start < town.node_count
+    and 0 <= trip.end < town.node_count
+    and trip.errands.size <= 64
+    and has_no_repeats(trip.errands)
+    and names_only_errands(trip)
+}
+
+pub spec fn has_no_repeats(errands: [Text]) -> Bool {
+  every j in 0..errands.size {
+    every i in 0..j { errands[i] != errands[j] }
+  }
+}
+
+pub spec fn names_only_errands(trip: Trip) -> Bool {
+  every condition in trip.order {
+    trip.errands.has(condition.first) and trip.errands.has(condition.then)
+  }
+}
+
+pub spec fn is_possible(town: Town, trip: Trip) -> Bool {
+  any route: Route { is_valid(town, trip, route) }
+}
+
+// Whether the conditions permit no order of the errands at all, in any town.
+pub spec fn permits_no_order(trip: Trip) -> Bool {
+  every route: Route {
+    not (do_each_errand_once(trip, route.stops) and keep_the_order(trip, route.stops))
+  }
+}
+
+// Whether some route between the trip's ends passes a place that offers this errand.
+pub spec fn is_reachable(town: Town, trip: Trip, errand: Text) -> Bool {
+  is_possible(town, Trip { start: trip.start, end: trip.end, errands: [errand] })
+}
+
+// Whether these are the trip's errands that aren't reachable, and there's at least one.
+pub spec fn are_the_unreachable(town: Town, trip: Trip, named: [Text]) -> Bool {
+  not named.is_empty()
+    and (every errand in named { trip.errands.has(errand) })
+    and every errand in trip.errands { named.has(errand) == not is_reachable(town, trip, errand) }
+}
+
 // The cost by the town's own figures, whatever the route says of itself.
 pub spec fn cost_of(town: Town, route: Route) -> Int {
   route.roads.sum(road => road_cost(town, road))
