@@ -55,8 +55,6 @@ pub fn Bounds.at(self, node: Size, left: ErrandSet) -> Cost? {
 
   var bound = try @to_end[node]
   for errand, costs in @by_way_of {
-    invariant @include(node, left, some(bound))
-
     if left.has(errand) { bound = max(bound, try costs[node]) }
   }
 

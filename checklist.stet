@@ -41,8 +41,6 @@ pub fn Checklist.new(town: Town, trip: Trip) -> Checklist fails TripError {
   if not town.has_node(trip.end) { fail :no_such_node(trip.end) }
   if trip.errands.size > max_errands { fail :too_many_errands }
   for errand, kind in trip.errands {
-    invariant has_no_repeats(trip.errands[..errand])
-
     if trip.errands[..errand].has(kind) { fail :repeated_errand(kind) }
   }
 

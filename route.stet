@@ -71,8 +71,10 @@ pub fn route_of(town: Town, checklist: Checklist, to_end: [Cost?], steps: [Step]
   for at, step in steps {
     invariant rules.follows_roads(town, trip.start, route.nodes, route.roads)
     invariant rules.are_on_the_way(town, route.nodes, route.stops)
-    invariant finishes(town, checklist, steps[at..], route.nodes[route.roads.size], left)
+
+    // The stops so far have done exactly the errands that the remaining steps don't.
     invariant leave(checklist, route.stops, left)
+    invariant finishes(town, checklist, steps[at..], route.nodes[route.roads.size], left)
     invariant rules.states_its_costs(town, route)
     invariant cost_after(town, checklist, route, 0, 0)
       == steps[..at].sum(taken => step_cost(town, checklist, taken))
@@ -196,8 +198,6 @@ proof fn after_a_stop(
   require stop.errand == checklist.trip.errands[errand]
   claim leave(checklist, stops + [stop], left.without(errand))
 
-  unfold leave(checklist, stops, left)
-  prove not is_among(stop.errand, stops)
   prove every condition in checklist.trip.order {
     if condition.then == stop.errand { is_among(condition.first, stops) }
   }

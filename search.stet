@@ -99,6 +99,7 @@ fn Search.try_steps(
 
   services = town.services_at[state.node]
   for at, service in services {
+    // Trying a step only adds to what the search knows.
     invariant @is_sound(town, checklist) and @is_in_order()
     invariant @extends(old self, bounds) and improves(old @labels, @labels)
     invariant every tried in services[..at] {
@@ -122,6 +123,7 @@ fn Search.try_steps(
 
   links = town.exits[state.node]
   for at, link in links {
+    // The same goes for the roads, and the services stay tried.
     invariant @is_sound(town, checklist) and @is_in_order()
     invariant @extends(old self, bounds) and improves(old @labels, @labels)
     invariant every tried in services {

@@ -90,10 +90,6 @@ fn exits_by_node(node_count: Size, roads: [Road]) -> List<List<Link>> {
 
   var exits = List.filled(node_count, List<Link>())
   for index, road in roads {
-    invariant exits.size == node_count
-    invariant has_only_roads(exits, roads)
-    invariant every i in 0..index { has_road(exits, roads[i], false) }
-
     exits[road.from].push(Link { road: index, node: road.to, cost: road.cost })
     if not road.is_one_way {
       exits[road.to].push(Link { road: index, node: road.from, cost: road.cost })

@@ -74,8 +74,6 @@ pub proof fn bound_is_low_enough(
   spec node = route.nodes[roads]
   spec limit = cost_after(town, checklist, route, roads, stops)
   rivals.holds_further_back(town, checklist, route, bounds.to_end, roads, route.roads.size, 0)
-  rivals.premiums_only_fall(town, checklist, route, stops, route.stops.size)
-  prove is_at_most(bounds.to_end, node, limit)
   prove every errand: Errand {
     if errand < bounds.by_way_of.size
         and left.has(errand)
@@ -110,11 +108,8 @@ proof fn table_is_low_enough(
   decreases route.stops.size - stops
   claim is_at_most(costs, route.nodes[roads], cost_after(town, checklist, route, roads, stops))
 
-  if route.stops[stops].errand == errand {
-    unfold never_overstates(town, checklist, route, costs, errand)
-  } else {
+  if route.stops[stops].errand != errand {
     table_is_low_enough(town, checklist, route, roads, stops + 1, costs, errand)
-    rivals.next_stop(town, checklist, route, stops)
   }
 }
 
@@ -208,9 +203,7 @@ proof fn holds_at_the_stop(
 
   spec followers = checklist.followers(errand)
   spec premium = premium_of(town, checklist, stop.service)
-  prove checklist.errand_of[stop.service] == errand
   prove are_still_to_do(checklist, route, stops + 1, followers)
-  rivals.next_stop(town, checklist, route, stops)
   if bounds.include(stop.node, followers, none) {
     bound_is_low_enough(town, checklist, bounds, route, stop.position, stops + 1, followers, none)
   }

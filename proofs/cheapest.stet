@@ -119,10 +119,6 @@ spec fn Search.extends(self, before: Search, bounds: Bounds) -> Bool {
 proof fn extensions_chain(first: Search, second: Search, third: Search, bounds: Bounds) {
   require second.extends(first, bounds), third.extends(second, bounds)
   claim third.extends(first, bounds)
-
-  unfold second.extends(first, bounds)
-  unfold third.extends(second, bounds)
-  unfold third.extends(first, bounds)
 }
 
 proof fn steps_stay_tried(
@@ -138,9 +134,6 @@ proof fn steps_stay_tried(
   claim if has_tried_steps(town, checklist, bounds, before, state, cost) {
     has_tried_steps(town, checklist, bounds, after, state, cost)
   }
-
-  unfold has_tried_steps(town, checklist, bounds, before, state, cost)
-  unfold has_tried_steps(town, checklist, bounds, after, state, cost)
 }
 
 // An entry needn't be kept once its steps have been tried.
@@ -157,7 +150,6 @@ proof fn stays_thorough(
     has_tried_steps(town, checklist, bounds, after.labels, entry.state, entry.cost)
   claim is_thorough(town, checklist, bounds, after.labels, after.queue.items())
 
-  unfold after.extends(before, bounds)
   prove every state, label in after.labels {
     is_queued(after.queue.items(), bounds, state, label.cost)
       or has_tried_steps(town, checklist, bounds, after.labels, state, label.cost)
@@ -190,6 +182,7 @@ proof fn rival_meets_the_queue(
   }
 
   if bounds.include(state.node, state.left, none) {
+    // The state can't be a dead end, since the rival finishes from it.
     bound_is_low_enough(town, checklist, bounds, rival, roads, stops, state.left, none)
   } else {
     spec known = labels[state].cost
@@ -197,6 +190,7 @@ proof fn rival_meets_the_queue(
       entry => entry.cost == known
         and bounds.include(state.node, state.left, some(entry.estimate - known))
     ) is some(entry) {
+      // The state is still queued, and its estimate is low enough.
       bound_is_low_enough(
         town,
         checklist,
@@ -209,8 +203,8 @@ proof fn rival_meets_the_queue(
       )
     } else {
       prove has_tried_steps(town, checklist, bounds, labels, state, known)
-      unfold has_tried_steps(town, checklist, bounds, labels, state, known)
       if has_got_ahead(bounds, labels, state, known) {
+        // The search did an errand early, so go on from there with one fewer left.
         prove every errand: Errand {
           if state.left.has(errand)
               and covers(
@@ -238,8 +232,8 @@ proof fn rival_meets_the_queue(
           )
         }
       } else if stops < rival.stops.size and rival.stops[stops].position == roads {
+        // The rival stops here. So did the search, unless it had done that errand already.
         spec service = rival.stops[stops].service
-        rivals.next_stop(town, checklist, rival, stops)
         if checklist.errand_of[service] is some(errand) {
           rivals.next_errand(town, checklist, rival, stops, state.left, errand)
           if state.left.has(errand) {
@@ -272,7 +266,7 @@ proof fn rival_meets_the_queue(
           }
         }
       } else if roads < rival.roads.size {
-        rivals.next_road(town, checklist, rival, roads)
+        // The rival takes a road, which the search has tried too.
         spec road_cost = rules.road_cost(town, rival.roads[roads])
         if town.exits[state.node].first_where(
           link => link.node == rival.nodes[roads + 1] and link.cost == road_cost
@@ -291,6 +285,7 @@ proof fn rival_meets_the_queue(
           )
         }
       } else {
+        // The rival has finished, so this would be the goal, whose steps are never tried.
         prove state.left.is_empty()
       }
     }

@@ -85,31 +85,6 @@ pub proof fn next_road(town: Town, checklist: Checklist, route: Route, roads: In
   claim travel_after(town, route, roads) == cost + travel_after(town, route, roads + 1)
 }
 
-pub proof fn next_stop(town: Town, checklist: Checklist, route: Route, stops: Int) {
-  require 0 <= stops < route.stops.size
-  claim premiums_after(town, checklist, route, stops)
-    == premium_of(town, checklist, route.stops[stops].service)
-      + premiums_after(town, checklist, route, stops + 1)
-}
-
-pub proof fn premiums_only_fall(
-  town: Town,
-  checklist: Checklist,
-  route: Route,
-  earlier: Int,
-  later: Int,
-) {
-  require 0 <= earlier <= later <= route.stops.size
-  decreases later - earlier
-  claim premiums_after(town, checklist, route, earlier)
-    >= premiums_after(town, checklist, route, later)
-
-  if earlier < later {
-    next_stop(town, checklist, route, earlier)
-    premiums_only_fall(town, checklist, route, earlier + 1, later)
-  }
-}
-
 // A table with no shortcuts that doesn't overstate a route's cost from one node doesn't overstate
 // it from any before.
 pub proof fn holds_further_back(
@@ -189,7 +164,6 @@ proof fn base_costs_add_up(town: Town, checklist: Checklist, route: Route, stops
 
   if stops < route.stops.size and checklist.errand_of[route.stops[stops].service] is some(next) {
     base_costs_add_up(town, checklist, route, stops + 1)
-    next_stop(town, checklist, route, stops)
     prove base_cost_after(checklist, route, stops, next) == checklist.base_costs[next]
     prove base_cost_after(checklist, route, stops + 1, next) == 0
     sum_differs_at(
