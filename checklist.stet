@@ -1,5 +1,7 @@
 // A trip that has been checked against a town, with numbers in place of its errands' names.
 
+part proofs/checklist
+
 import ./errand_set { Errand, ErrandSet, max_errands }
 import ./route { Route, Stop }
 import ./rules { has_no_repeats, names_only_errands }
@@ -202,35 +204,4 @@ pub spec fn are_prerequisites(
 
 pub spec fn puts_before(order: [Before], first: Text, then: Text) -> Bool {
   any condition in order { condition.first == first and condition.then == then }
-}
-
-spec fn are_stuck(prerequisites: [ErrandSet], left: ErrandSet) -> Bool {
-  every errand: Errand {
-    if errand < prerequisites.size and left.has(errand) { prerequisites[errand].has_any(left) }
-  }
-}
-
-// No stop can be the first to do one of the stuck errands.
-proof fn stuck_errands_wait_forever(
-  trip: Trip,
-  prerequisites: [ErrandSet],
-  stuck: ErrandSet,
-  stops: [Stop],
-  count: Int,
-) {
-  require are_prerequisites(prerequisites, trip.errands, trip.order),
-    are_stuck(prerequisites, stuck)
-  require rules.do_each_errand_once(trip, stops),
-    rules.keep_the_order(trip, stops),
-    0 <= count <= stops.size
-  decreases count
-  claim every errand: Errand {
-    if errand < trip.errands.size and stuck.has(errand) {
-      every at in 0..count { stops[at].errand != trip.errands[errand] }
-    }
-  }
-
-  if count > 0 {
-    stuck_errands_wait_forever(trip, prerequisites, stuck, stops, count - 1)
-  }
 }
