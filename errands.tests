@@ -160,3 +160,9 @@ test "errands that share a detour pay for it once" {
   town = street(3, [at(2, "cash", 1), at(2, "pharmacy", 5)])
   expect cheapest_route(town, cash_then_pharmacy(0)).stops.map(stop => stop.added()) == [41, 5]
 }
+
+test "a route can be very long" {
+  town = street(50_000, [at(0, "pharmacy"), at(49_999, "cash")])
+  route = cheapest_route(town, cash_then_pharmacy(0))
+  expect route.nodes.size == 99_999 and route.cost == 999_980
+}
