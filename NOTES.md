@@ -18,3 +18,12 @@
 5. The cost that I'm told is what the roads and the services cost, and what the errands add accounts
    for all of the difference from going straight there.
 6. If there's a valid route, I get one. If an errand has no place that I can reach, I'm told which.
+
+## Other rules that a user would notice
+- If several routes are cheapest, the same input always gets the same one, but which isn't promised.
+- Kinds are compared exactly, so "Cash" isn't "cash".
+- An errand can be done at the start or at the end, and several can be done at one node. A route may
+  use a node or a road more than once, and may pass the end before it finishes there.
+- Parallel roads, roads from a node to itself, costs of 0 and repeated conditions are all accepted.
+- A trip with several faults gets one failure. A malformed trip comes first, then a circular order,
+  then an unreachable end, and then unreachable errands, in the order of the trip's list.
