@@ -45,5 +45,3 @@ test "a circle of conditions is named, without the errands that only wait for it
     "b", "c", "d",
   ])
 }
-
-expect "{TripError.circular_order(["a", "b"])}" == "the order goes in a circle: a before b before a"

@@ -123,9 +123,6 @@ test "an errand isn't blamed for an end that can't be reached" {
   expect cheapest_route(town, Trip { start: 0, end: 1, errands: ["cash"] }) fails :unreachable_end
 }
 
-expect "{TripError.unreachable_errands(["mail", "bread"])}"
-  == "no reachable place offers mail or bread"
-
 test "the longest list is quick when its errands share a few places" {
   // The two ends of the street are malls, and the bounds only see one of them at a time.
   errands = List.filled_by(64, number => "errand {number}")

@@ -22,3 +22,6 @@ test "a road or a service at a node that isn't there is refused" {
   expect Town.new(2, [Road { ..road, to: outside }], []) fails :road_off_the_map(0)
   expect Town.new(2, [], [Service { node: outside, kind: "cash" }]) fails :service_off_the_map(0)
 }
+
+expect "{TownError.road_off_the_map(3)}" == "road 3 has an end that isn't a node of the town"
+expect "{TownError.service_off_the_map(5)}" == "service 5 isn't at a node of the town"
