@@ -1,0 +1,53 @@
+// These test how much work the search does, which no claim limits and no route shows.
+
+import ./town { Road, Service }
+import ./trip { Trip }
+
+// Whether the goal comes out of the queue by the time that this many entries have.
+fn arrives_within(limit: Size, town: Town, trip: Trip) -> Bool {
+  checklist = Checklist.new(town, trip)
+  bounds = Bounds.new(town, checklist)
+  var search = Search {}
+  search.reach(bounds, State.first(checklist), Label { cost: 0, step: :set_out })
+  for _ in 0..limit {
+    entry = search.queue.pop(comes_first) else return false
+    if entry.state == State.goal(checklist) { return true }
+    search.try_steps(town, checklist, bounds, entry.state, entry.cost)
+  }
+
+  false
+}
+
+// A grid of 20 by 20 nodes, whose streets all cost the same.
+fn even_grid(services: List<Service>) -> Town {
+  var roads = List<Road>()
+  for from in 0..400 {
+    if from % 20 < 19 { roads.push(Road { from, to: from + 1, cost: 1 }) }
+    if from < 380 { roads.push(Road { from, to: from + 20, cost: 1 }) }
+  }
+
+  Town.new(400, roads, services)
+}
+
+test "of many equally good ways across a grid, the search follows just one" {
+  // Every node is on some cheapest route, and one such route has 39 nodes.
+  expect arrives_within(39, even_grid([]), Trip { start: 0, end: 399 })
+}
+
+test "the bounds lead the search straight to an errand that's out of the way" {
+  // The route has 39 nodes and a stop.
+  town = even_grid([Service { node: 19, kind: "cash" }])
+  expect arrives_within(40, town, Trip { start: 0, end: 399, errands: ["cash"] })
+  expect arrives_within(40, town, Trip { start: 0, end: 0, errands: ["cash"] })
+}
+
+test "of many equally good orders, the search follows just one" {
+  // Each errand has a shop of its own off one square, and the roads are free, so all 2^64 sets of
+  // errands tie. One order has 65 of those sets, and each can be at any of the 65 nodes.
+  errands = List.filled_by(64, number => "errand {number}")
+  roads = List.filled_by(64, shop => Road { from: 64, to: shop, cost: 0 })
+  town = Town.new(65, roads, List.filled_by(64, node => Service { node, kind: errands[node] }))
+  trip = Trip { start: 64, end: 64, errands }
+  expect arrives_within(65 * 65, town, trip)
+  expect find_route(town, Checklist.new(town, trip))?.cost == 0
+}
