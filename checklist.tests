@@ -45,3 +45,7 @@ test "a circle of conditions is named, without the errands that only wait for it
     "b", "c", "d",
   ])
 }
+
+test "a circle is named even if one of its errands also waits for one that can be done" {
+  expect ordered([("a", "b"), ("b", "c"), ("c", "b")]) fails :circular_order(["b", "c"])
+}

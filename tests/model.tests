@@ -55,8 +55,16 @@ fn least_cost(case: Case, between: Distances, node: Int, left: [Text]) -> Int? {
   best
 }
 
+// Whether any order of these errands meets the conditions among them.
+fn has_an_order(trip: Trip, left: [Text]) -> Bool {
+  left.is_empty() or left.any(kind => {
+    not trip.order.any(rule => rule.then == kind and left.has(rule.first))
+      and has_an_order(trip, left.filter(other => other != kind))
+  })
+}
+
 // Small costs make ties and free roads common, and few roads leave parts of the town cut off. The
-// conditions never go in a circle, which checklist.tests covers.
+// conditions never go in a circle, until `with_stray_conditions` adds some.
 fn random_case(seed: Int) -> Case {
   var rng = random.new(seed)
   node_count = rng.between(1, 12)
@@ -106,6 +114,30 @@ fn random_case(seed: Int) -> Case {
   Case { node_count, roads, services, trip: Trip { start, end, errands: kinds, order } }
 }
 
+// Adds conditions between any two errands, which often close a circle.
+fn with_stray_conditions(case: Case, seed: Int) -> Case {
+  var rng = random.new(seed), trip = case.trip
+  for first in case.trip.errands {
+    for then in case.trip.errands {
+      if rng.chance(if first == then { 0.03 } else { 0.2 }) {
+        trip.order.push(Before { first, then })
+      }
+    }
+  }
+
+  rng.shuffle(edit trip.order)
+  Case { ..case, trip }
+}
+
+fn expect_circle(town: Town, trip: Trip) {
+  var named = List<Text>()
+  _ = cheapest_route(town, trip) catch :circular_order(kinds) { named = kinds }
+  expect not named.is_empty() and Set.of(named).size == named.size
+  for at, first in named {
+    expect trip.order.has(Before { first, then: named[(at + 1) % named.size] })
+  }
+}
+
 fn expect_valid(case: Case, route: Route) {
   trip = case.trip
   expect route.nodes.first() == trip.start and route.nodes.last() == trip.end
@@ -147,11 +179,16 @@ fn expect_shares(case: Case, between: Distances, route: Route) {
   expect route.cost == route.direct_cost + route.stops.sum(stop => stop.added())
 }
 
-type Outcome = routed | unreachable_end | unreachable_errands | conflicting_errands
+type Outcome = routed | circular_order | unreachable_end | unreachable_errands | conflicting_errands
 
 fn compare(case: Case) -> Outcome {
   town = Town.new(case.node_count, case.roads, case.services)
   trip = case.trip
+  if not has_an_order(trip, trip.errands) {
+    expect_circle(town, trip)
+    return :circular_order
+  }
+
   between = distances_in(case)
   if least_cost(case, between, trip.start, trip.errands) is some(cost) {
     route = cheapest_route(town, trip)
@@ -178,8 +215,27 @@ fn compare(case: Case) -> Outcome {
 
 test "it agrees with the model on any small town" (seed: Int) { _ = compare(random_case(seed)) }
 
-test "it agrees with the model on 3,000 towns, which have every outcome" {
+test "it agrees with the model on any conditions" (seed: Int, stray_seed: Int) {
+  _ = compare(with_stray_conditions(random_case(seed), stray_seed))
+}
+
+test "it agrees with the model on 4,000 towns, which have every outcome" {
   set_time_limit(120s)
   outcomes = List.filled_by(3000, seed => compare(random_case(seed)))
+    + List.filled_by(1000, seed => compare(with_stray_conditions(random_case(seed), -seed)))
   for outcome in Outcome.all { expect outcomes.count(each => each == outcome) >= 20 }
+}
+
+test "it agrees with the model on every set of conditions among three errands" {
+  errands: List<Text> = ["a", "b", "c"]
+  pairs = errands.flat_map(first => errands.map(then => Before { first, then }))
+  services = errands.map(kind => Service { node: 0, kind })
+  for chosen in 0..512 {
+    var trip = Trip { start: 0, end: 0, errands }
+    for bit, pair in pairs {
+      if (chosen >> bit) & 1 == 1 { trip.order.push(pair) }
+    }
+
+    _ = compare(Case { node_count: 1, roads: [], services, trip })
+  }
 }
