@@ -4,7 +4,7 @@ part proofs/checklist
 
 import ./errand_set { Errand, ErrandSet, max_errands }
 import ./route { Route, Stop }
-import ./rules { has_no_repeats, names_only_errands }
+import ./rules { has_no_repeats, names_only_errands, puts_before }
 import ./town { Service, Town }
 import ./trip { Before, Trip, TripError }
 
@@ -37,7 +37,9 @@ pub fn Checklist.new(town: Town, trip: Trip) -> Checklist fails TripError {
     not (fails :unreachable_end or fails :unreachable_errands(_) or fails :conflicting_errands)
   }
 
-  claim if fails :circular_order(_) { not trip.order.is_empty() and rules.permits_no_order(trip) }
+  claim if fails :circular_order(named) {
+    rules.is_circle(trip, named) and rules.permits_no_order(trip)
+  }
 
   if not town.has_node(trip.start) { fail :no_such_node(trip.start) }
   if not town.has_node(trip.end) { fail :no_such_node(trip.end) }
@@ -121,15 +123,14 @@ fn prerequisites_of(trip: Trip) -> List<ErrandSet> fails TripError {
 fn put_in_order(trip: Trip, prerequisites: [ErrandSet]) -> List<Errand> fails TripError {
   proved require prerequisites.size <= max_errands
     and are_prerequisites(prerequisites, trip.errands, trip.order)
+  proved require has_no_repeats(trip.errands)
   claim if fails {
-    fails :circular_order(_) and not trip.order.is_empty() and rules.permits_no_order(trip)
+    fails :circular_order(named) and rules.is_circle(trip, named) and rules.permits_no_order(trip)
   }
 
   var in_order = List<Errand>(), left = ErrandSet.first(prerequisites.size)
   while not left.is_empty() {
-    invariant every errand: Errand {
-      if left.has(errand) { errand < prerequisites.size }
-    }
+    invariant left.is_within(prerequisites.size)
 
     next = first_ready(prerequisites, left) else {
       prove every route: Route {
@@ -162,8 +163,20 @@ fn first_ready(prerequisites: [ErrandSet], left: ErrandSet) -> Errand? {
 // Each errand in `stuck` waits for another that's in it, so going from one to what it waits for has
 // to come round to an errand for a second time.
 fn find_circle(prerequisites: [ErrandSet], stuck: ErrandSet) -> List<Errand> {
+  proved require are_stuck(prerequisites, stuck) and not stuck.is_empty()
+  proved require stuck.is_within(prerequisites.size)
+  claim not result.is_empty() and is_chain(prerequisites, result.reversed())
+  claim prerequisites[result[0]].has(result[result.size - 1])
+
   var chain = List<Errand>(), candidates = stuck
   loop {
+    invariant is_chain(prerequisites, chain) and not candidates.is_empty()
+    invariant every errand: Errand {
+      if candidates.has(errand) {
+        stuck.has(errand) and (chain.is_empty() or prerequisites[chain[chain.size - 1]].has(errand))
+      }
+    }
+
     errand = candidates.lowest() else panic("a stuck errand waits for another")
     if chain.find(errand) is some(at) { return [errand] + chain[at + 1..].reversed() }
     chain.push(errand)
@@ -200,8 +213,4 @@ pub spec fn are_prerequisites(
         == (first < errands.size and puts_before(order, errands[first], errands[then]))
     }
   }
-}
-
-pub spec fn puts_before(order: [Before], first: Text, then: Text) -> Bool {
-  any condition in order { condition.first == first and condition.then == then }
 }

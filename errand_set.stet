@@ -40,9 +40,15 @@ pub fn ErrandSet.has_any(self, other: ErrandSet) -> Bool {
   @bits & other.bits != 0
 }
 
-pub fn ErrandSet.lowest(self) -> Errand? { Errand.of(@bits.trailing_zeros()) }
+pub fn ErrandSet.lowest(self) -> Errand? {
+  claim if result is some(errand) { @has(errand) } else { @is_empty() }
+
+  Errand.of(@bits.trailing_zeros())
+}
 
 pub fn ErrandSet.intersection(self, other: ErrandSet) -> ErrandSet {
+  claim every errand: Errand { result.has(errand) == (@has(errand) and other.has(errand)) }
+
   ErrandSet { bits: @bits & other.bits }
 }
 
@@ -61,3 +67,10 @@ pub fn ErrandSet.without(self, errand: Errand) -> ErrandSet {
 
 // A number that falls as errands are removed, for proofs by induction.
 pub spec fn ErrandSet.rank(self) -> Int { Int(@bits) }
+
+// Whether the set has only errands of a list of this size.
+pub spec fn ErrandSet.is_within(self, count: Int) -> Bool {
+  every errand: Errand {
+    if @has(errand) { errand < count }
+  }
+}

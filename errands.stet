@@ -49,7 +49,10 @@ pub fn cheapest_route(town: Town, trip: Trip) -> Route fails TripError {
   }
 
   // Each reason is only given when it's true.
-  claim if fails :circular_order(_) { rules.permits_no_order(trip) }
+  claim if fails :circular_order(named) {
+    rules.is_circle(trip, named) and rules.permits_no_order(trip)
+  }
+
   claim if fails :unreachable_end {
     not rules.is_possible(town, Trip { start: trip.start, end: trip.end })
   }

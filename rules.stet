@@ -3,7 +3,7 @@
 
 import ./route { Route, Stop }
 import ./town { Town }
-import ./trip { Trip }
+import ./trip { Before, Trip }
 
 pub spec fn is_valid(town: Town, trip: Trip, route: Route) -> Bool {
   follows_roads(town, trip.start, route.nodes, route.roads)
@@ -86,6 +86,18 @@ pub spec fn permits_no_order(trip: Trip) -> Bool {
   every route: Route {
     not (do_each_errand_once(trip, route.stops) and keep_the_order(trip, route.stops))
   }
+}
+
+// Whether a condition puts each of these errands before the next, and the last before the first.
+pub spec fn is_circle(trip: Trip, errands: [Text]) -> Bool {
+  not errands.is_empty()
+    and has_no_repeats(errands)
+    and (every i in 1..errands.size { puts_before(trip.order, errands[i - 1], errands[i]) })
+    and puts_before(trip.order, errands[errands.size - 1], errands[0])
+}
+
+pub spec fn puts_before(order: [Before], first: Text, then: Text) -> Bool {
+  any condition in order { condition.first == first and condition.then == then }
 }
 
 // Whether some route between the trip's ends passes a place that offers this errand.

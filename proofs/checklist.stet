@@ -8,6 +8,15 @@ spec fn are_stuck(prerequisites: [ErrandSet], left: ErrandSet) -> Bool {
   }
 }
 
+// Whether each of these errands waits for the next, and none is there twice.
+spec fn is_chain(prerequisites: [ErrandSet], chain: [Errand]) -> Bool {
+  (every errand in chain { errand < prerequisites.size })
+    and (every i in 1..chain.size { prerequisites[chain[i - 1]].has(chain[i]) })
+    and every j in 0..chain.size {
+      every i in 0..j { chain[i] != chain[j] }
+    }
+}
+
 // No stop can be the first to do one of the stuck errands.
 proof fn stuck_errands_wait_forever(
   trip: Trip,
