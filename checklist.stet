@@ -32,13 +32,12 @@ pub type Checklist {
 
 pub fn Checklist.new(town: Town, trip: Trip) -> Checklist fails TripError {
   claim if succeeds { result.trip == trip and result.is_for(town) }
-  claim (succeeds or fails :circular_order(_)) == rules.is_well_formed(town, trip)
-  claim if fails {
-    not (fails :unreachable_end or fails :unreachable_errands(_) or fails :conflicting_errands)
-  }
-
-  claim if fails :circular_order(named) {
-    rules.is_circle(trip, named) and rules.permits_no_order(trip)
+  claim if not rules.is_well_formed(town, trip) {
+    fails failure and rules.is_malformed_by(town, trip, failure)
+  } else if rules.has_circle(trip) {
+    fails :circular_order(named) and rules.is_circle(trip, named) and rules.permits_no_order(trip)
+  } else {
+    succeeds
   }
 
   if not town.has_node(trip.start) { fail :no_such_node(trip.start) }
@@ -105,7 +104,12 @@ fn find_errand(trip: Trip, kind: Text) -> Errand? { Errand(try trip.errands.find
 
 fn prerequisites_of(trip: Trip) -> List<ErrandSet> fails TripError {
   proved require trip.errands.size <= max_errands and has_no_repeats(trip.errands)
-  claim if names_only_errands(trip) { succeeds } else { fails :unknown_errand(_) }
+  claim if names_only_errands(trip) {
+    succeeds
+  } else {
+    fails :unknown_errand(kind) and rules.is_unknown(trip, kind)
+  }
+
   claim if succeeds { are_prerequisites(result, trip.errands, trip.order) }
 
   var prerequisites = List.filled(trip.errands.size, ErrandSet.empty())
@@ -123,7 +127,8 @@ fn prerequisites_of(trip: Trip) -> List<ErrandSet> fails TripError {
 fn put_in_order(trip: Trip, prerequisites: [ErrandSet]) -> List<Errand> fails TripError {
   proved require prerequisites.size <= max_errands
     and are_prerequisites(prerequisites, trip.errands, trip.order)
-  proved require has_no_repeats(trip.errands)
+  proved require has_no_repeats(trip.errands) and names_only_errands(trip)
+  claim fails == rules.has_circle(trip)
   claim if fails {
     fails :circular_order(named) and rules.is_circle(trip, named) and rules.permits_no_order(trip)
   }
@@ -131,6 +136,7 @@ fn put_in_order(trip: Trip, prerequisites: [ErrandSet]) -> List<Errand> fails Tr
   var in_order = List<Errand>(), left = ErrandSet.first(prerequisites.size)
   while not left.is_empty() {
     invariant left.is_within(prerequisites.size)
+    invariant holds_every_circle(trip, left)
 
     next = first_ready(prerequisites, left) else {
       prove every route: Route {
@@ -140,9 +146,12 @@ fn put_in_order(trip: Trip, prerequisites: [ErrandSet]) -> List<Errand> fails Tr
         stuck_errands_wait_forever(trip, prerequisites, left, route.stops, route.stops.size)
       }
 
-      fail :circular_order(find_circle(prerequisites, left).map(errand => trip.errands[errand]))
+      circle = find_circle(prerequisites, left).map(errand => trip.errands[errand])
+      prove rules.is_circle(trip, circle)
+      fail :circular_order(circle)
     }
 
+    proof circles_stay(trip, prerequisites, left, next)
     in_order.push(next)
     left = left.without(next)
   }

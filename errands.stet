@@ -4,6 +4,7 @@
 pub module
 
 import ./checklist { Checklist }
+import ./proofs/rivals
 import ./route as routes
 import ./rules
 import ./search
@@ -40,37 +41,32 @@ pub fn cheapest_route(town: Town, trip: Trip) -> Route fails TripError {
   // A well-formed trip that has a valid route gets one.
   claim succeeds == (rules.is_well_formed(town, trip) and rules.is_possible(town, trip))
 
-  // If it has none, it gets one of these four reasons.
-  claim if fails and rules.is_well_formed(town, trip) {
-    fails :circular_order(_)
-      or fails :unreachable_end
-      or fails :unreachable_errands(_)
-      or fails :conflicting_errands
+  // A trip with several faults is told of the first: that it's malformed, that its order is
+  // circular, that the end can't be reached, that some errands can't, or else that they conflict.
+  claim if not rules.is_well_formed(town, trip) {
+    fails failure and rules.is_malformed_by(town, trip, failure)
+  } else if rules.has_circle(trip) {
+    fails :circular_order(named) and rules.is_circle(trip, named)
+  } else if not rules.can_reach_the_end(town, trip) {
+    fails :unreachable_end
+  } else if trip.errands.any(errand => not rules.is_reachable(town, trip, errand)) {
+    fails :unreachable_errands(named) and rules.are_the_unreachable(town, trip, named)
+  } else {
+    succeeds or fails :conflicting_errands
   }
 
-  // Each reason is only given when it's true.
-  claim if fails :circular_order(named) {
-    rules.is_circle(trip, named) and rules.permits_no_order(trip)
-  }
+  // A trip is never called circular if its errands can be done in some order.
+  claim if fails :circular_order(_) { rules.permits_no_order(trip) }
 
-  claim if fails :unreachable_end {
-    not rules.is_possible(town, Trip { start: trip.start, end: trip.end })
-  }
-
-  claim if fails :conflicting_errands {
-    trip.errands.all(errand => rules.is_reachable(town, trip, errand))
-  }
-
-  // The errands that are named are exactly those with no reachable place.
-  claim if fails :unreachable_errands(named) { rules.are_the_unreachable(town, trip, named) }
-
+  proof rivals.fewer_errands_are_possible(town, trip)
   search.find_route(town, Checklist.new(town, trip)) else fail why_no_route(town, trip)
 }
 
 fn why_no_route(town: Town, trip: Trip) -> TripError fails TripError {
   proved require rules.is_well_formed(town, trip)
+  claim succeeds and (result == :unreachable_end) == not rules.can_reach_the_end(town, trip)
   claim succeeds and match result {
-    :unreachable_end => not rules.is_possible(town, Trip { start: trip.start, end: trip.end })
+    :unreachable_end => true
     :unreachable_errands(named) => rules.are_the_unreachable(town, trip, named)
     :conflicting_errands => trip.errands.all(errand => rules.is_reachable(town, trip, errand))
     else => false

@@ -123,6 +123,25 @@ test "an errand isn't blamed for an end that can't be reached" {
   expect cheapest_route(town, Trip { start: 0, end: 1, errands: ["cash"] }) fails :unreachable_end
 }
 
+test "a trip with several faults is told of them one at a time, in order" {
+  town = Town.new(2, [], [at(0, "cash")])
+  circle = Before { first: "cash", then: "cash" }
+  var trip = Trip {
+    start: 0,
+    end: 1,
+    errands: ["stamps", "cash", "Cash"],
+    order: [circle, Before { first: "cash", then: "mail" }],
+  }
+
+  expect cheapest_route(town, trip) fails :unknown_errand("mail")
+  trip.order = [circle]
+  expect cheapest_route(town, trip) fails :circular_order(["cash"])
+  trip.order = []
+  expect cheapest_route(town, trip) fails :unreachable_end
+  trip.end = 0
+  expect cheapest_route(town, trip) fails :unreachable_errands(["stamps", "Cash"])
+}
+
 test "the longest list is quick when its errands share a few places" {
   // The two ends of the street are malls, and the bounds only see one of them at a time.
   errands = List.filled_by(64, number => "errand {number}")

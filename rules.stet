@@ -3,7 +3,7 @@
 
 import ./route { Route, Stop }
 import ./town { Town }
-import ./trip { Before, Trip }
+import ./trip { Before, Trip, TripError }
 
 pub spec fn is_valid(town: Town, trip: Trip, route: Route) -> Bool {
   follows_roads(town, trip.start, route.nodes, route.roads)
@@ -77,6 +77,25 @@ pub spec fn names_only_errands(trip: Trip) -> Bool {
   }
 }
 
+// Whether the failure names something that keeps the trip from being well formed.
+pub spec fn is_malformed_by(town: Town, trip: Trip, failure: TripError) -> Bool {
+  match failure {
+    :no_such_node(node) =>
+      (node == trip.start or node == trip.end) and not 0 <= node < town.node_count
+    :too_many_errands => trip.errands.size > 64
+    :repeated_errand(kind) => any at in 0..trip.errands.size {
+      trip.errands[at] == kind and trip.errands[..at].has(kind)
+    }
+    :unknown_errand(kind) => is_unknown(trip, kind)
+    else => false
+  }
+}
+
+pub spec fn is_unknown(trip: Trip, kind: Text) -> Bool {
+  not trip.errands.has(kind)
+    and any condition in trip.order { condition.first == kind or condition.then == kind }
+}
+
 pub spec fn is_possible(town: Town, trip: Trip) -> Bool {
   any route: Route { is_valid(town, trip, route) }
 }
@@ -96,8 +115,17 @@ pub spec fn is_circle(trip: Trip, errands: [Text]) -> Bool {
     and puts_before(trip.order, errands[errands.size - 1], errands[0])
 }
 
+pub spec fn has_circle(trip: Trip) -> Bool {
+  any errands: List<Text> { is_circle(trip, errands) }
+}
+
 pub spec fn puts_before(order: [Before], first: Text, then: Text) -> Bool {
   any condition in order { condition.first == first and condition.then == then }
+}
+
+// Whether the end can be reached with no errands.
+pub spec fn can_reach_the_end(town: Town, trip: Trip) -> Bool {
+  is_possible(town, Trip { start: trip.start, end: trip.end })
 }
 
 // Whether some route between the trip's ends passes a place that offers this errand.
@@ -105,11 +133,13 @@ pub spec fn is_reachable(town: Town, trip: Trip, errand: Text) -> Bool {
   is_possible(town, Trip { start: trip.start, end: trip.end, errands: [errand] })
 }
 
-// Whether these are the trip's errands that aren't reachable, and there's at least one.
+// Whether these are the trip's errands that aren't reachable, in its order, and there's at least
+// one.
 pub spec fn are_the_unreachable(town: Town, trip: Trip, named: [Text]) -> Bool {
   not named.is_empty()
     and (every errand in named { trip.errands.has(errand) })
-    and every errand in trip.errands { named.has(errand) == not is_reachable(town, trip, errand) }
+    and (every errand in trip.errands { named.has(errand) == not is_reachable(town, trip, errand) })
+    and named == trip.errands.filter(errand => not is_reachable(town, trip, errand))
 }
 
 // The cost by the town's own figures, whatever the route says of itself.

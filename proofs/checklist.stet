@@ -17,6 +17,34 @@ spec fn is_chain(prerequisites: [ErrandSet], chain: [Errand]) -> Bool {
     }
 }
 
+spec fn holds_every_circle(trip: Trip, left: ErrandSet) -> Bool {
+  every circle: List<Text> {
+    if rules.is_circle(trip, circle) {
+      every errand: Errand {
+        if errand < trip.errands.size and circle.has(trip.errands[errand]) { left.has(errand) }
+      }
+    }
+  }
+}
+
+// An errand in a circle is never ready, since the one before it is always left too.
+proof fn circles_stay(trip: Trip, prerequisites: [ErrandSet], left: ErrandSet, ready: Errand) {
+  require are_prerequisites(prerequisites, trip.errands, trip.order), names_only_errands(trip)
+  require trip.errands.size <= max_errands, holds_every_circle(trip, left)
+  require ready < prerequisites.size, not prerequisites[ready].has_any(left)
+  claim holds_every_circle(trip, left.without(ready))
+
+  prove every circle: List<Text> {
+    if rules.is_circle(trip, circle) { not circle.has(trip.errands[ready]) }
+  } by {
+    if circle.find(trip.errands[ready]) is some(at) {
+      spec first = circle[if at == 0 { circle.size - 1 } else { at - 1 }]
+      prove puts_before(trip.order, first, trip.errands[ready])
+      if trip.errands.find(first) is some(errand) { prove left.has(errand) }
+    }
+  }
+}
+
 // No stop can be the first to do one of the stuck errands.
 proof fn stuck_errands_wait_forever(
   trip: Trip,

@@ -9,6 +9,7 @@ import ../errand_set { Errand, ErrandSet }
 import ../route { Route }
 import ../rules
 import ../town { Town, has_link }
+import ../trip { Trip }
 
 pub spec fn is_rival(town: Town, checklist: Checklist, route: Route) -> Bool {
   checklist.is_for(town) and rules.is_valid(town, checklist.trip, route)
@@ -172,5 +173,29 @@ proof fn base_costs_add_up(town: Town, checklist: Checklist, route: Route, stops
       errand => base_cost_after(checklist, route, stops, errand),
       errand => base_cost_after(checklist, route, stops + 1, errand),
     )
+  }
+}
+
+// A valid route is still one if it leaves out all of its stops, or all but one.
+pub proof fn fewer_errands_are_possible(town: Town, trip: Trip) {
+  claim if rules.is_possible(town, trip) {
+    rules.can_reach_the_end(town, trip)
+      and every errand in trip.errands { rules.is_reachable(town, trip, errand) }
+  }
+
+  spec direct = Trip { start: trip.start, end: trip.end }
+  prove every route: Route {
+    if rules.is_valid(town, trip, route) { rules.can_reach_the_end(town, trip) }
+  } by {
+    prove rules.is_valid(town, direct, Route { ..route, stops: [] })
+  }
+
+  prove every route: Route {
+    every stop in route.stops {
+      if rules.is_valid(town, trip, route) { rules.is_reachable(town, trip, stop.errand) }
+    }
+  } by {
+    spec alone = Trip { ..direct, errands: [stop.errand] }
+    prove rules.is_valid(town, alone, Route { ..route, stops: [stop] })
   }
 }
