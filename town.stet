@@ -46,9 +46,19 @@ TownError is Shown {
 // these lists.
 pub fn Town.new(node_count: Size, take roads: List<Road>, take services: List<Service>) -> Town
     fails TownError {
+  claim never panics
+  claim terminates
   claim succeeds
     == ((every road in old roads { 0 <= road.from < node_count and 0 <= road.to < node_count })
       and every service in old services { 0 <= service.node < node_count })
+
+  // A failure names the first road that's off the map, or if there's none, the first such service.
+  spec stray_road =
+    (old roads).find_where(road => not (0 <= road.from < node_count and 0 <= road.to < node_count))
+
+  spec stray_service = (old services).find_where(service => not 0 <= service.node < node_count)
+  claim if fails :road_off_the_map(road) { stray_road == road }
+  claim if fails :service_off_the_map(service) { stray_road is none and stray_service == service }
 
   claim if succeeds {
     result.node_count == node_count
