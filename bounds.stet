@@ -4,7 +4,7 @@
 part proofs/bounds
 
 import ./checklist { Checklist }
-import ./distances { Cost, Target, costs_to, has_no_shortcuts, is_at_most }
+import ./distances { Cost, Target, costs_to, has_no_shortcuts, is_at_most, is_exact }
 import ./errand_set { Errand, ErrandSet }
 import ./proofs/rivals { are_still_to_do, cost_after, is_point, is_rival, premium_of }
 import ./route { Route }
@@ -21,12 +21,14 @@ pub type Bounds {
 
 pub fn Bounds.new(town: Town, checklist: Checklist) -> Bounds {
   proved require checklist.is_for(town)
-  claim result.are_sound(town, checklist)
+  claim result.are_sound(town, checklist) and is_exact(town, result.to_end, checklist.trip.end)
 
   var bounds = Bounds {
     to_end: costs_to(town, [Target { node: checklist.trip.end, cost: 0 }]),
     by_way_of: List.filled(checklist.errand_count, []),
   }
+
+  proof distances.one_target_is_exact(town, bounds.to_end, checklist.trip.end)
 
   // An errand's bounds build on those of the errands that follow it.
   for errand in reverse checklist.in_order {

@@ -2,7 +2,10 @@
 //
 // The package `graph` can't do this job, since a target's own cost may not fit in its 32 bits.
 
-import ./town { Town }
+part proofs/distances
+
+import ./rules { Way, can_travel, is_least_travel, is_way, travel_cost }
+import ./town { Link, Town, has_link }
 
 pub type Cost = Int where it >= 0
 
@@ -16,22 +19,28 @@ type Spread { costs: List<Cost?>, queue: Heap<Target> = Heap() }
 pub fn costs_to(town: Town, targets: [Target]) -> List<Cost?> {
   claim has_no_shortcuts(town, result)
   claim every target in targets { is_at_most(result, target.node, target.cost) }
+  claim are_attained(town, targets, result)
 
   var spread = Spread { costs: List.filled(town.node_count, none) }
   for at, target in targets {
     invariant spread.costs.size == town.node_count and spread.has_queued_the_rest(town, -1)
     invariant every done in targets[..at] { is_at_most(spread.costs, done.node, done.cost) }
+    invariant are_attained(town, targets, spread.costs)
 
+    proof is_attained_at_the_target(town, targets, target)
     spread.reach(target)
   }
 
   while spread.queue.pop(is_cheaper) is some(nearest) {
     invariant spread.costs.size == town.node_count and spread.has_queued_the_rest(town, -1)
     invariant every target in targets { is_at_most(spread.costs, target.node, target.cost) }
+    invariant are_attained(town, targets, spread.costs)
 
     // A node is queued again each time that it gets cheaper, and only its last entry counts.
     if spread.costs[nearest.node] != nearest.cost { continue }
+    spec before = spread.costs
     spread.pass_on(town, nearest)
+    proof stay_attained(town, targets, before, spread.costs, nearest)
   }
 
   spread.costs
@@ -43,10 +52,11 @@ fn Spread.pass_on(edit self, town: Town, from: Target) {
   proved require @costs.size == town.node_count and @costs.get(from.node) == some(some(from.cost))
   proved require @has_queued_the_rest(town, from.node)
   claim only_fell(old @costs, @costs) and @has_queued_the_rest(town, -1)
+  claim came_from(town, from, old @costs, @costs)
 
   for at, link in town.entrances[from.node] {
     invariant only_fell(old @costs, @costs) and @has_queued_the_rest(town, from.node)
-    invariant @costs[from.node] == from.cost
+    invariant @costs[from.node] == from.cost and came_from(town, from, old @costs, @costs)
     invariant every done in town.entrances[from.node][..at] {
       is_at_most(@costs, done.node, from.cost + done.cost)
     }
@@ -82,6 +92,24 @@ pub spec fn has_no_shortcuts(town: Town, costs: [Cost?]) -> Bool {
 pub spec fn is_passed_on(town: Town, costs: [Cost?], node: Int) -> Bool {
   if 0 <= node < costs.size and node < town.node_count and costs[node] is some(cost) {
     every link in town.entrances[node] { is_at_most(costs, link.node, cost + link.cost) }
+  }
+}
+
+// Whether each cost is that of some way to a target. None is then too low.
+pub spec fn are_attained(town: Town, targets: [Target], costs: [Cost?]) -> Bool {
+  every node in 0..costs.size {
+    if costs[node] is some(cost) { is_attained(town, targets, node, cost) }
+  }
+}
+
+pub spec fn is_attained(town: Town, targets: [Target], node: Int, cost: Int) -> Bool {
+  any target in targets { can_travel(town, node, target.node, cost - target.cost) }
+}
+
+// Whether the table has each node's least cost to this end, and none if there's no way.
+pub spec fn is_exact(town: Town, costs: [Cost?], end: Int) -> Bool {
+  has_no_shortcuts(town, costs) and is_at_most(costs, end, 0) and every node in 0..costs.size {
+    if costs[node] is some(cost) { is_least_travel(town, node, end, cost) }
   }
 }
 

@@ -38,6 +38,11 @@ pub fn cheapest_route(town: Town, trip: Trip) -> Route fails TripError {
   // It costs what it says.
   claim if succeeds { rules.states_its_costs(town, result) }
 
+  // Its direct cost is that of the cheapest way with no errands.
+  claim if succeeds {
+    rules.is_least_travel(town, trip.start, trip.end, result.direct_cost)
+  }
+
   // A well-formed trip that has a valid route gets one.
   claim succeeds == (rules.is_well_formed(town, trip) and rules.is_possible(town, trip))
 

@@ -3,7 +3,7 @@
 part proofs/route
 
 import ./checklist { Checklist }
-import ./distances { Cost }
+import ./distances { Cost, is_at_most, is_exact }
 import ./errand_set { Errand, ErrandSet }
 import ./proofs/rivals { cost_after, premium_of }
 import ./rules
@@ -50,7 +50,7 @@ pub type Step = set_out | travel(Size) | serve(Size, Errand)
 // Describes the route that takes these steps. `to_end` has each node's least cost to the trip's
 // end.
 pub fn route_of(town: Town, checklist: Checklist, to_end: [Cost?], steps: [Step]) -> Route {
-  proved require checklist.is_for(town)
+  proved require checklist.is_for(town) and is_exact(town, to_end, checklist.trip.end)
   proved require finishes(
     town,
     checklist,
@@ -60,6 +60,7 @@ pub fn route_of(town: Town, checklist: Checklist, to_end: [Cost?], steps: [Step]
   )
   claim rules.is_valid(town, checklist.trip, result)
   claim rules.states_its_costs(town, result)
+  claim rules.is_least_travel(town, checklist.trip.start, checklist.trip.end, result.direct_cost)
   claim cost_after(town, checklist, result, 0, 0)
     == steps.sum(step => step_cost(town, checklist, step))
 

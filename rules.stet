@@ -154,6 +154,34 @@ pub spec fn states_its_costs(town: Town, route: Route) -> Bool {
     and every stop in route.stops { stop.service_cost == service_cost(town, stop.service) }
 }
 
+// Nodes and roads as a route has them, with no stops.
+pub spec data Way { nodes: List<Int>, roads: List<Int> }
+
+pub spec fn is_way(town: Town, way: Way, from: Int, to: Int) -> Bool {
+  follows_roads(town, from, way.nodes, way.roads) and way.nodes[way.roads.size] == to
+}
+
+// Whether this is what it costs to go straight there: some way does, and none costs less.
+pub spec fn is_least_travel(town: Town, from: Int, to: Int, cost: Int) -> Bool {
+  opaque
+  can_travel(town, from, to, cost) and every way: Way {
+    if is_way(town, way, from, to) { cost <= travel_cost(town, way.roads) }
+  }
+}
+
+pub spec fn can_travel(town: Town, from: Int, to: Int, cost: Int) -> Bool {
+  opaque
+  any way: Way {
+    is_way(town, way, from, to) and travel_cost(town, way.roads) == cost
+  }
+}
+
+pub spec fn travel_cost(town: Town, roads: [Int]) -> Int {
+  claim result >= 0
+
+  roads.sum(road => road_cost(town, road))
+}
+
 pub spec fn road_cost(town: Town, road: Int) -> Int {
   if 0 <= road < town.roads.size { Int(town.roads[road].cost) } else { 0 }
 }

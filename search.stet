@@ -27,7 +27,9 @@ type Search { labels: Map<State, Label> = Map(), queue: Heap<Entry> = Heap() }
 pub fn find_route(town: Town, checklist: Checklist) -> Route? {
   proved require checklist.is_for(town)
   claim if result is some(route) {
-    rules.is_valid(town, checklist.trip, route) and rules.states_its_costs(town, route)
+    rules.is_valid(town, checklist.trip, route)
+      and rules.states_its_costs(town, route)
+      and rules.is_least_travel(town, checklist.trip.start, checklist.trip.end, route.direct_cost)
   }
 
   claim every rival: Route {

@@ -25,7 +25,8 @@ pub type Town {
     and @services_at.size == @node_count
   claim every road in @roads { 0 <= road.from < @node_count and 0 <= road.to < @node_count }
   claim every service in @services { 0 <= service.node < @node_count }
-  claim has_only_roads(@exits, @roads)
+  claim has_only_roads(@exits, @roads, false)
+  claim has_only_roads(@entrances, @roads, true)
   claim has_every_road(@exits, @roads, false)
   claim has_every_road(@entrances, @roads, true)
   claim lists_services(@services_at, @services)
@@ -95,7 +96,7 @@ fn Road.reversed(self) -> Road { Road { ..self, from: @to, to: @from } }
 
 fn exits_by_node(node_count: Size, roads: [Road]) -> List<List<Link>> {
   claim result.size == node_count
-  claim has_only_roads(result, roads)
+  claim has_only_roads(result, roads, false)
   claim has_every_road(result, roads, false)
 
   var exits = List.filled(node_count, List<Link>())
@@ -124,11 +125,12 @@ pub spec fn Road.leads(self, from: Int, to: Int) -> Bool {
   (@from == from and @to == to) or (not @is_one_way and @from == to and @to == from)
 }
 
-pub spec fn has_only_roads(exits: [List<Link>], roads: [Road]) -> Bool {
-  every node in 0..exits.size {
-    every link in exits[node] {
+pub spec fn has_only_roads(links: [List<Link>], roads: [Road], is_backward: Bool) -> Bool {
+  every node in 0..links.size {
+    every link in links[node] {
       link.road < roads.size
-        and roads[link.road].leads(node, link.node)
+        and (if not is_backward { roads[link.road].leads(node, link.node) })
+        and (if is_backward { roads[link.road].leads(link.node, node) })
         and link.cost == roads[link.road].cost
     }
   }

@@ -1,0 +1,97 @@
+// Why a table of distances is neither too low nor too high.
+
+part of distances
+
+// Whether each cost that changed is now that of a road to this node, and of going on from there.
+spec fn came_from(town: Town, from: Target, before: [Cost?], after: [Cost?]) -> Bool {
+  after.size == before.size and from.node < town.node_count and every node in 0..after.size {
+    after[node] == before[node] or any link in town.entrances[from.node] {
+      link.node == node and after[node] is some(cost) and cost == from.cost + link.cost
+    }
+  }
+}
+
+proof fn is_attained_at_the_target(town: Town, targets: [Target], target: Target) {
+  require targets.has(target)
+  claim is_attained(town, targets, target.node, target.cost)
+
+  spec standing = Way { nodes: [Int(target.node)], roads: [] }
+  prove is_way(town, standing, target.node, target.node) and travel_cost(town, standing.roads) == 0
+  prove can_travel(town, target.node, target.node, 0)
+}
+
+proof fn stay_attained(
+  town: Town,
+  targets: [Target],
+  before: [Cost?],
+  after: [Cost?],
+  from: Target,
+) {
+  require are_attained(town, targets, before), came_from(town, from, before, after)
+  require is_attained(town, targets, from.node, from.cost)
+  claim are_attained(town, targets, after)
+
+  if targets.first_where(
+    target => can_travel(town, from.node, target.node, from.cost - target.cost)
+  ) is some(target) {
+    prove every link in town.entrances[from.node] {
+      is_attained(town, targets, link.node, from.cost + link.cost)
+    } by {
+      one_road_further(town, link.road, link.node, from.node, target.node, from.cost - target.cost)
+    }
+  }
+}
+
+proof fn one_road_further(town: Town, road: Int, from: Int, next: Int, to: Int, cost: Int) {
+  require 0 <= road < town.roads.size, town.roads[road].leads(from, next)
+  require can_travel(town, next, to, cost)
+  claim can_travel(town, from, to, town.roads[road].cost + cost)
+
+  prove every way: Way {
+    if is_way(town, way, next, to) and travel_cost(town, way.roads) == cost {
+      can_travel(town, from, to, town.roads[road].cost + cost)
+    }
+  } by {
+    spec longer = Way { nodes: [from] + way.nodes, roads: [road] + way.roads }
+    prove is_way(town, longer, from, to)
+    prove travel_cost(town, longer.roads) == town.roads[road].cost + cost
+  }
+}
+
+// A road can't lead to a node that's so much cheaper that the table should have taken it.
+pub proof fn one_road_back(town: Town, costs: [Cost?], road: Int, from: Int, to: Int, limit: Int) {
+  require has_no_shortcuts(town, costs), is_at_most(costs, to, limit)
+  require 0 <= road < town.roads.size, town.roads[road].leads(from, to)
+  claim is_at_most(costs, from, town.roads[road].cost + limit)
+
+  prove has_link(town.entrances, to, from, town.roads[road].cost)
+}
+
+pub proof fn no_way_is_cheaper(town: Town, costs: [Cost?], way: Way, from: Int, end: Int, at: Int) {
+  require has_no_shortcuts(town, costs), is_at_most(costs, end, 0)
+  require is_way(town, way, from, end), 0 <= at <= way.roads.size
+  decreases way.roads.size - at
+  claim is_at_most(costs, way.nodes[at], travel_cost(town, way.roads[at..]))
+
+  if at < way.roads.size {
+    no_way_is_cheaper(town, costs, way, from, end, at + 1)
+    spec rest = travel_cost(town, way.roads[at + 1..])
+    one_road_back(town, costs, way.roads[at], way.nodes[at], way.nodes[at + 1], rest)
+  }
+}
+
+pub proof fn one_target_is_exact(town: Town, costs: [Cost?], end: Size) {
+  require has_no_shortcuts(town, costs), is_at_most(costs, end, 0)
+  require are_attained(town, [Target { node: end, cost: 0 }], costs)
+  claim is_exact(town, costs, end)
+
+  prove every node in 0..costs.size {
+    if costs[node] is some(cost) { is_least_travel(town, node, end, cost) }
+  } by {
+    prove every way: Way {
+      if is_way(town, way, node, end) { is_at_most(costs, node, travel_cost(town, way.roads)) }
+    } by {
+      no_way_is_cheaper(town, costs, way, node, end, 0)
+    }
+  }
+}
