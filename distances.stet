@@ -84,6 +84,10 @@ pub spec fn is_at_most(costs: [Cost?], node: Int, limit: Int) -> Bool {
   0 <= node < costs.size and costs[node] is some(cost) and cost <= limit
 }
 
+pub spec fn is_at_least(costs: [Cost?], node: Int, limit: Int) -> Bool {
+  0 <= node < costs.size and costs[node] is some(cost) and cost >= limit
+}
+
 // Whether no road would lower a cost. No path to a target can then be cheaper than these say.
 pub spec fn has_no_shortcuts(town: Town, costs: [Cost?]) -> Bool {
   costs.size == town.node_count and every node in 0..costs.size { is_passed_on(town, costs, node) }

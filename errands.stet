@@ -43,6 +43,14 @@ pub fn cheapest_route(town: Town, trip: Trip) -> Route fails TripError {
     rules.is_least_travel(town, trip.start, trip.end, result.direct_cost)
   }
 
+  // Each stop's detour is the extra travel that it commits the traveler to, and is never negative.
+  claim if succeeds { rules.states_its_detours(town, trip, result) }
+
+  // What the errands add makes up the whole difference from the direct cost.
+  claim if succeeds {
+    result.cost == result.direct_cost + result.stops.sum(stop => stop.detour + stop.service_cost)
+  }
+
   // A well-formed trip that has a valid route gets one.
   claim succeeds == (rules.is_well_formed(town, trip) and rules.is_possible(town, trip))
 

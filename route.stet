@@ -3,11 +3,12 @@
 part proofs/route
 
 import ./checklist { Checklist }
-import ./distances { Cost, is_at_most, is_exact }
+import ./distances { Cost, is_at_least, is_at_most, is_exact }
 import ./errand_set { Errand, ErrandSet }
 import ./proofs/rivals { cost_after, premium_of }
 import ./rules
 import ./town { Town }
+import ./trip { Trip }
 
 pub data Route {
   // The nodes from the start to the end. `roads[i]` leads from `nodes[i]` to `nodes[i + 1]`, and is
@@ -42,7 +43,11 @@ pub data Stop {
 }
 
 // What the errand adds to the trip.
-pub fn Stop.added(self) -> Int { @detour + @service_cost }
+pub fn Stop.added(self) -> Int {
+  claim result == @detour + @service_cost
+
+  @detour + @service_cost
+}
 
 // A step travels a road, or uses a service to do an errand.
 pub type Step = set_out | travel(Size) | serve(Size, Errand)
@@ -51,26 +56,26 @@ pub type Step = set_out | travel(Size) | serve(Size, Errand)
 // end.
 pub fn route_of(town: Town, checklist: Checklist, to_end: [Cost?], steps: [Step]) -> Route {
   proved require checklist.is_for(town) and is_exact(town, to_end, checklist.trip.end)
-  proved require finishes(
-    town,
-    checklist,
-    steps,
-    checklist.trip.start,
-    ErrandSet.first(checklist.errand_count),
-  )
+  spec all = ErrandSet.first(checklist.errand_count)
+  proved require finishes(town, checklist, steps, checklist.trip.start, all)
+  proved require ends_directly(town, checklist, to_end, steps, checklist.trip.start, all)
   claim rules.is_valid(town, checklist.trip, result)
   claim rules.states_its_costs(town, result)
   claim rules.is_least_travel(town, checklist.trip.start, checklist.trip.end, result.direct_cost)
+  claim rules.states_its_detours(town, checklist.trip, result)
+  claim result.cost
+    == result.direct_cost + result.stops.sum(stop => stop.detour + stop.service_cost)
   claim cost_after(town, checklist, result, 0, 0)
     == steps.sum(step => step_cost(town, checklist, step))
 
   trip = checklist.trip
+  proof steps_cost_no_less(town, checklist, to_end, steps, trip.start, all)
   direct_cost = cost_to_end(to_end, trip.start)
   var route = Route { nodes: [trip.start], roads: [], stops: [], cost: 0, direct_cost }
 
   // What the trip would cost if it went straight to the end after the stops so far.
   var committed = direct_cost
-  spec var left = ErrandSet.first(checklist.errand_count)
+  spec var left = all
   for at, step in steps {
     invariant rules.follows_roads(town, trip.start, route.nodes, route.roads)
     invariant rules.are_on_the_way(town, route.nodes, route.stops)
@@ -82,19 +87,42 @@ pub fn route_of(town: Town, checklist: Checklist, to_end: [Cost?], steps: [Step]
     invariant cost_after(town, checklist, route, 0, 0)
       == steps[..at].sum(taken => step_cost(town, checklist, taken))
 
+    // The detours are right so far, and once the errands are done there's no more to commit to.
+    invariant route.direct_cost == direct_cost and rules.states_its_detours(town, trip, route)
+    invariant committed == direct_cost + route.stops.sum(stop => stop.detour + stop.service_cost)
+    invariant is_at_least(to_end, route.nodes[route.roads.size], committed - route.cost)
+    invariant if left.is_empty() {
+      committed >= route.cost + steps[at..].sum(later => step_cost(town, checklist, later))
+    } else {
+      ends_directly(town, checklist, to_end, steps[at..], route.nodes[route.roads.size], left)
+    }
+
     position = route.roads.size
     node = route.nodes[position]
+    spec before = route
     match step {
       :set_out => {}
       :travel(road) => {
+        next = town.roads[road].other_end(node)
         route.roads.push(road)
-        route.nodes.push(town.roads[road].other_end(node))
+        route.nodes.push(next)
         route.cost += town.roads[road].cost
+        proof steps_cost_no_less(town, checklist, to_end, steps[at + 1..], next, left)
+        proof after_a_road(
+          town,
+          trip,
+          to_end,
+          before,
+          route,
+          road,
+          node,
+          next,
+          committed - before.cost,
+        )
       }
       :serve(service, errand) => {
         service_cost = town.services[service].cost
         detour = route.cost + cost_to_end(to_end, node) - committed
-        spec earlier = route.stops
         route.stops.push(Stop {
           errand: trip.errands[errand],
           node,
@@ -104,7 +132,9 @@ pub fn route_of(town: Town, checklist: Checklist, to_end: [Cost?], steps: [Step]
           detour,
         })
 
-        proof after_a_stop(checklist, earlier, left, route.stops[earlier.size], errand)
+        spec stop = route.stops[before.stops.size]
+        proof after_a_stop(checklist, before.stops, left, stop, errand)
+        proof after_a_detour(town, trip, to_end, before, route, stop)
         spec left = left.without(errand)
         route.cost += service_cost
         committed += detour + service_cost
@@ -140,6 +170,30 @@ pub spec fn finishes(
       and finishes(town, checklist, steps[1..], town.roads[road].other_end(node), left)
     :serve(service, errand) => can_serve(town, checklist, service, errand, node, left)
       and finishes(town, checklist, steps[1..], node, left.without(errand))
+  }
+}
+
+// Whether the steps that follow the last errand cost no more than going straight to the end.
+pub spec fn ends_directly(
+  town: Town,
+  checklist: Checklist,
+  to_end: [Cost?],
+  steps: [Step],
+  node: Int,
+  left: ErrandSet,
+) -> Bool {
+  decreases steps.size
+
+  if left.is_empty() {
+    return is_at_least(to_end, node, steps.sum(step => step_cost(town, checklist, step)))
+  }
+
+  steps.size > 0 and match steps[0] {
+    :set_out => false
+    :travel(road) => road < town.roads.size
+      and ends_directly(town, checklist, to_end, steps[1..], town.roads[road].other_end(node), left)
+    :serve(_, errand) =>
+      ends_directly(town, checklist, to_end, steps[1..], node, left.without(errand))
   }
 }
 

@@ -154,6 +154,20 @@ pub spec fn states_its_costs(town: Town, route: Route) -> Bool {
     and every stop in route.stops { stop.service_cost == service_cost(town, stop.service) }
 }
 
+// A traveler who followed the route to any stop and then went straight to the end would travel for
+// the direct cost plus the detours so far. This fixes each detour, and none is negative.
+pub spec fn states_its_detours(town: Town, trip: Trip, route: Route) -> Bool {
+  every at, stop in route.stops {
+    stop.detour >= 0 and 0 <= stop.position <= route.roads.size and {
+      so_far = travel_cost(town, route.roads[..stop.position])
+      in_all = route.direct_cost + detours_of(route.stops[..at + 1])
+      is_least_travel(town, stop.node, trip.end, in_all - so_far)
+    }
+  }
+}
+
+pub spec fn detours_of(stops: [Stop]) -> Int { stops.sum(stop => stop.detour) }
+
 // Nodes and roads as a route has them, with no stops.
 pub spec data Way { nodes: List<Int>, roads: List<Int> }
 

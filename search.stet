@@ -2,15 +2,18 @@
 // so stopping for a service is a step like any other, which the search may take or pass up. Its
 // costs count only a service's premium.
 
-part proofs/search, proofs/cheapest
+part proofs/search, proofs/cheapest, proofs/last_leg
 
 import ./bounds { Bounds, bound_is_low_enough }
 import ./checklist { Checklist }
+import ./distances { Cost, is_exact }
 import ./errand_set { Errand, ErrandSet }
 import ./proofs/rivals { are_still_to_do, cost_after, is_point, is_rival, premium_of }
-import ./route { Route, Step, can_serve, finishes, route_of, step_cost }
-import ./rules
-import ./town { Link, Town }
+import ./route {
+  Route, Step, can_serve, ends_directly, finishes, route_of, step_cost, steps_cost_no_less,
+}
+import ./rules { Way, is_way, travel_cost }
+import ./town { Link, Town, has_link }
 
 data State { node: Size, left: ErrandSet }
 
@@ -30,6 +33,8 @@ pub fn find_route(town: Town, checklist: Checklist) -> Route? {
     rules.is_valid(town, checklist.trip, route)
       and rules.states_its_costs(town, route)
       and rules.is_least_travel(town, checklist.trip.start, checklist.trip.end, route.direct_cost)
+      and rules.states_its_detours(town, checklist.trip, route)
+      and route.cost == route.direct_cost + route.stops.sum(stop => stop.detour + stop.service_cost)
   }
 
   claim every rival: Route {
@@ -57,7 +62,16 @@ pub fn find_route(town: Town, checklist: Checklist) -> Route? {
         search.labels,
         search.queue.items() + [entry],
       )
-      route = route_of(town, checklist, bounds.to_end, trace_back(town, checklist, search.labels))
+      proof ways_meet_the_queue(
+        town,
+        checklist,
+        bounds,
+        search.labels,
+        search.queue.items() + [entry],
+        entry.cost,
+      )
+      steps = trace_back(town, checklist, search.labels, proof_only(bounds.to_end))
+      route = route_of(town, checklist, bounds.to_end, steps)
       proof rivals.pays_every_base_cost(town, checklist, route)
       return route
     }
@@ -162,23 +176,26 @@ fn Search.reach(edit self, bounds: Bounds, state: State, label: Label) {
 }
 
 // Follows the labels back from the goal, and returns their steps in the order that they're taken.
-fn trace_back(town: Town, checklist: Checklist, labels: Map<State, Label>) -> List<Step> {
+fn trace_back(
+  town: Town,
+  checklist: Checklist,
+  labels: Map<State, Label>,
+  to_end: ProofOnly<List<Cost?>>,
+) -> List<Step> {
   proved require checklist.is_for(town) and are_traceable(town, checklist, labels)
   proved require labels.has(State.goal(checklist))
   spec cost = labels[State.goal(checklist)].cost
-  claim finishes(
-    town,
-    checklist,
-    result,
-    checklist.trip.start,
-    ErrandSet.first(checklist.errand_count),
-  )
-
+  spec all = ErrandSet.first(checklist.errand_count)
+  proved require is_exact(town, to_end, checklist.trip.end)
+    and none_ends_for_less(labels, to_end, cost)
+  claim finishes(town, checklist, result, checklist.trip.start, all)
+  claim ends_directly(town, checklist, to_end, result, checklist.trip.start, all)
   claim result.sum(step => step_cost(town, checklist, step)) <= cost
 
   var steps = List<Step>(), state = State.goal(checklist)
   loop {
     invariant finishes(town, checklist, steps.reversed(), state.node, state.left)
+    invariant ends_directly(town, checklist, to_end, steps.reversed(), state.node, state.left)
     invariant reaches(labels, state, cost - steps.sum(taken => step_cost(town, checklist, taken)))
 
     step = labels[state].step
@@ -189,5 +206,6 @@ fn trace_back(town: Town, checklist: Checklist, labels: Map<State, Label>) -> Li
     }
 
     steps.push(step)
+    proof steps_cost_no_less(town, checklist, to_end, steps.reversed(), state.node, state.left)
   }
 }

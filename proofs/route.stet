@@ -1,4 +1,4 @@
-// Why a route that's built from legal steps keeps the rules about errands.
+// Why a route that's built from legal steps keeps the rules about errands and their detours.
 
 part of route
 
@@ -46,4 +46,82 @@ proof fn when_none_is_left(checklist: Checklist, stops: [Stop], left: ErrandSet)
   require leave(checklist, stops, left), left.is_empty()
   claim rules.do_each_errand_once(checklist.trip, stops)
     and rules.keep_the_order(checklist.trip, stops)
+}
+
+// The table has a cost for any node that steps can finish from, and it's no more than theirs.
+pub proof fn steps_cost_no_less(
+  town: Town,
+  checklist: Checklist,
+  to_end: [Cost?],
+  steps: [Step],
+  node: Int,
+  left: ErrandSet,
+) {
+  require is_exact(town, to_end, checklist.trip.end), finishes(town, checklist, steps, node, left)
+  decreases steps.size
+  claim is_at_most(to_end, node, steps.sum(step => step_cost(town, checklist, step)))
+
+  if steps.size > 0 {
+    match steps[0] {
+      :set_out => {}
+      :travel(road) => {
+        spec next = town.roads[road].other_end(node)
+        spec rest = steps[1..].sum(step => step_cost(town, checklist, step))
+        steps_cost_no_less(town, checklist, to_end, steps[1..], next, left)
+        distances.one_road_back(town, to_end, road, node, next, rest)
+      }
+      :serve(_, errand) =>
+        steps_cost_no_less(town, checklist, to_end, steps[1..], node, left.without(errand))
+    }
+  }
+}
+
+// Taking a road changes no detour, and brings the end no closer than what the road costs.
+proof fn after_a_road(
+  town: Town,
+  trip: Trip,
+  to_end: [Cost?],
+  before: Route,
+  after: Route,
+  road: Int,
+  from: Int,
+  to: Int,
+  least: Int,
+) {
+  require rules.states_its_detours(town, trip, before), is_exact(town, to_end, trip.end)
+  require after.stops == before.stops, after.direct_cost == before.direct_cost
+  require after.roads == before.roads + [road]
+  require 0 <= road < town.roads.size, town.roads[road].leads(from, to)
+  require is_at_least(to_end, from, least), is_at_least(to_end, to, 0)
+  claim rules.states_its_detours(town, trip, after)
+  claim is_at_least(to_end, to, least - town.roads[road].cost)
+
+  if to_end[to] is some(rest) { distances.one_road_back(town, to_end, road, from, to, rest) }
+  prove every stop in before.stops {
+    after.roads[..stop.position] == before.roads[..stop.position]
+  }
+}
+
+proof fn after_a_detour(
+  town: Town,
+  trip: Trip,
+  to_end: [Cost?],
+  before: Route,
+  after: Route,
+  stop: Stop,
+) {
+  require rules.states_its_detours(town, trip, before), rules.states_its_costs(town, before)
+  require after.roads == before.roads, after.direct_cost == before.direct_cost
+  require after.stops == before.stops + [stop], stop.position == before.roads.size
+  require is_exact(town, to_end, trip.end), 0 <= stop.node < to_end.size, stop.detour >= 0
+
+  spec committed = before.direct_cost + before.stops.sum(each => each.detour + each.service_cost)
+
+  require to_end[stop.node] is some(rest) and stop.detour == before.cost + rest - committed
+
+  claim rules.states_its_detours(town, trip, after)
+
+  sum_same(before.stops, each => each.service_cost, each => rules.service_cost(town, each.service))
+  prove every at in 0..before.stops.size { after.stops[..at + 1] == before.stops[..at + 1] }
+  prove rules.detours_of(after.stops) == rules.detours_of(before.stops) + stop.detour
 }
