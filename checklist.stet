@@ -137,6 +137,7 @@ fn put_in_order(trip: Trip, prerequisites: [ErrandSet]) -> List<Errand> fails Tr
   while not left.is_empty() {
     invariant left.is_within(prerequisites.size)
     invariant holds_every_circle(trip, left)
+    decreases left.rank()
 
     next = first_ready(prerequisites, left) else {
       prove every route: Route {
@@ -178,6 +179,7 @@ fn find_circle(prerequisites: [ErrandSet], stuck: ErrandSet) -> List<Errand> {
   claim prerequisites[result[0]].has(result[result.size - 1])
 
   var chain = List<Errand>(), candidates = stuck
+  spec var unseen = ErrandSet.first(max_errands)
   loop {
     invariant is_chain(prerequisites, chain) and not candidates.is_empty()
     invariant every errand: Errand {
@@ -186,9 +188,13 @@ fn find_circle(prerequisites: [ErrandSet], stuck: ErrandSet) -> List<Errand> {
       }
     }
 
+    invariant every errand: Errand { unseen.has(errand) == not chain.has(errand) }
+    decreases unseen.rank()
+
     errand = candidates.lowest() else panic("a stuck errand waits for another")
     if chain.find(errand) is some(at) { return [errand] + chain[at + 1..].reversed() }
     chain.push(errand)
+    spec unseen = unseen.without(errand)
     candidates = prerequisites[errand].intersection(stuck)
   }
 }

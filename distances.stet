@@ -35,6 +35,7 @@ pub fn costs_to(town: Town, targets: [Target]) -> List<Cost?> {
     invariant spread.costs.size == town.node_count and spread.has_queued_the_rest(town, -1)
     invariant every target in targets { is_at_most(spread.costs, target.node, target.cost) }
     invariant are_attained(town, targets, spread.costs)
+    decreases spread.work_left()
 
     // A node is queued again each time that it gets cheaper, and only its last entry counts.
     if spread.costs[nearest.node] != nearest.cost { continue }
@@ -52,11 +53,12 @@ fn Spread.pass_on(edit self, town: Town, from: Target) {
   proved require @costs.size == town.node_count and @costs.get(from.node) == some(some(from.cost))
   proved require @has_queued_the_rest(town, from.node)
   claim only_fell(old @costs, @costs) and @has_queued_the_rest(town, -1)
-  claim came_from(town, from, old @costs, @costs)
+  claim came_from(town, from, old @costs, @costs) and @work_left() <= (old self).work_left()
 
   for at, link in town.entrances[from.node] {
     invariant only_fell(old @costs, @costs) and @has_queued_the_rest(town, from.node)
     invariant @costs[from.node] == from.cost and came_from(town, from, old @costs, @costs)
+    invariant @work_left() <= (old self).work_left()
     invariant every done in town.entrances[from.node][..at] {
       is_at_most(@costs, done.node, from.cost + done.cost)
     }
@@ -67,6 +69,7 @@ fn Spread.pass_on(edit self, town: Town, from: Target) {
 
 fn Spread.reach(edit self, target: Target) {
   claim only_fell(old @costs, @costs) and is_at_most(@costs, target.node, target.cost)
+  claim @work_left() <= (old self).work_left()
   claim every entry in old @queue.items() { @queue.items().has(entry) }
   claim every node in 0..@costs.size {
     @costs[node] == (old @costs)[node]

@@ -71,6 +71,8 @@ pub fn cheapest_route(town: Town, trip: Trip) -> Route fails TripError {
   // A trip is never called circular if its errands can be done in some order.
   claim if fails :circular_order(_) { rules.permits_no_order(trip) }
 
+  claim terminates
+
   proof rivals.fewer_errands_are_possible(town, trip)
   search.find_route(town, Checklist.new(town, trip)) else fail why_no_route(town, trip)
 }

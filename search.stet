@@ -18,7 +18,8 @@ import ./town { Link, Town, has_link }
 data State { node: Size, left: ErrandSet }
 
 // The cheapest way to a state that has been found so far: its cost and its last step.
-data Label { cost: Int, step: Step }
+// `depth` is how many steps it took, which only the proofs need.
+data Label { cost: Cost, step: Step, depth: ProofOnly<Depth> = proof_only(Depth { steps: 0 }) }
 
 // A state that's waiting for its steps to be tried. The estimate is the cost of reaching it, plus
 // the bound on what remains.
@@ -50,6 +51,7 @@ pub fn find_route(town: Town, checklist: Checklist) -> Route? {
     invariant search.is_sound(town, checklist) and search.is_in_order()
     invariant is_thorough(town, checklist, bounds, search.labels, search.queue.items())
     invariant covers(search.labels, bounds, State.first(checklist), 0)
+    decreases search.work_left()
 
     prove is_thorough(town, checklist, bounds, search.labels, search.queue.items() + [entry])
     if search.labels[entry.state].cost < entry.cost { continue }
@@ -111,13 +113,17 @@ fn Search.try_steps(
   proved require @is_sound(town, checklist) and @is_in_order() and reaches(@labels, state, cost)
   claim @is_sound(town, checklist) and @is_in_order()
   claim @extends(old self, bounds) and improves(old @labels, @labels)
+  claim @work_left() <= (old self).work_left()
   claim has_tried_steps(town, checklist, bounds, @labels, state, cost)
 
+  spec depth = Depth { steps: @labels[state].depth.steps + 1 }
   services = town.services_at[state.node]
   for at, service in services {
     // Trying a step only adds to what the search knows.
     invariant @is_sound(town, checklist) and @is_in_order()
     invariant @extends(old self, bounds) and improves(old @labels, @labels)
+    invariant @work_left() <= (old self).work_left()
+    invariant leads_back_to(@labels, state, cost, depth)
     invariant every tried in services[..at] {
       has_tried_service(town, checklist, bounds, @labels, state, cost, tried)
     }
@@ -125,7 +131,7 @@ fn Search.try_steps(
     errand = checklist.errand_of[service] else continue
     if not checklist.is_ready(errand, state.left) { continue }
     premium = checklist.premium(town.services[service], errand)
-    label = Label { cost: cost + premium, step: :serve(service, errand) }
+    label = Label { cost: cost + premium, step: :serve(service, errand), depth: proof_only(depth) }
     next = State { ..state, left: state.left.without(errand) }
     spec before = self
     @reach(bounds, next, label)
@@ -142,13 +148,15 @@ fn Search.try_steps(
     // The same goes for the roads, and the services stay tried.
     invariant @is_sound(town, checklist) and @is_in_order()
     invariant @extends(old self, bounds) and improves(old @labels, @labels)
+    invariant @work_left() <= (old self).work_left()
+    invariant leads_back_to(@labels, state, cost, depth)
     invariant every tried in services {
       has_tried_service(town, checklist, bounds, @labels, state, cost, tried)
     }
 
     invariant every tried in links[..at] { has_tried_link(bounds, @labels, state, cost, tried) }
 
-    label = Label { cost: cost + link.cost, step: :travel(link.road) }
+    label = Label { cost: cost + link.cost, step: :travel(link.road), depth: proof_only(depth) }
     next = State { ..state, node: link.node }
     spec before = self
     @reach(bounds, next, label)
@@ -160,7 +168,7 @@ fn Search.try_steps(
 // Keeps this way to the state if it's cheaper than any before. It has to be strictly cheaper, or
 // roads that cost nothing could lead the labels round in a circle.
 fn Search.reach(edit self, bounds: Bounds, state: State, label: Label) {
-  claim improves(old @labels, @labels)
+  claim improves(old @labels, @labels) and @work_left() <= (old self).work_left()
   claim every other, kept in @labels {
     (old @labels).get(other) == kept or (other == state and kept == label)
   }
@@ -197,6 +205,7 @@ fn trace_back(
     invariant finishes(town, checklist, steps.reversed(), state.node, state.left)
     invariant ends_directly(town, checklist, to_end, steps.reversed(), state.node, state.left)
     invariant reaches(labels, state, cost - steps.sum(taken => step_cost(town, checklist, taken)))
+    decreases (labels[state].cost, labels[state].depth.steps)
 
     step = labels[state].step
     match step {

@@ -95,3 +95,12 @@ pub proof fn one_target_is_exact(town: Town, costs: [Cost?], end: Size) {
     }
   }
 }
+
+// The loop ends because this falls. An entry is only queued when a cost falls by 1 or more, and a
+// node that hasn't been reached counts as dearer than any Int.
+spec fn Spread.work_left(self) -> Int {
+  claim result >= 0
+
+  @queue.items().size
+    + @costs.sum(cost => if cost is some(known) { known } else { Int.max_value() + 1 })
+}

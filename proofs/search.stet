@@ -7,9 +7,30 @@ spec fn reaches(labels: Map<State, Label>, state: State, cost: Int) -> Bool {
   labels.get(state) is some(label) and label.cost <= cost
 }
 
-// No state has lost its label, or got a dearer one.
+spec data Depth { steps: Int }
+
+// Whether the state has been reached for less than this, or for the same in fewer steps. Following
+// labels back can't then go round in a circle, even by roads that cost nothing.
+spec fn leads_back_to(labels: Map<State, Label>, state: State, cost: Int, depth: Depth) -> Bool {
+  labels.get(state) is some(label)
+    and (label.cost < cost or (label.cost == cost and 0 <= label.depth.steps < depth.steps))
+}
+
+// The search ends because this falls. An entry is only queued when a label's cost falls by 1 or
+// more, and each free place in the Map, which has fewer than 2^32, counts as dearer than any Int.
+spec fn Search.work_left(self) -> Int {
+  claim result >= 0
+
+  @queue.items().size
+    + @labels.values().sum(label => label.cost)
+    + ((1 << 32) - @labels.size) * (Int.max_value() + 1)
+}
+
+// Each state has kept its label, or got a cheaper one.
 spec fn improves(before: Map<State, Label>, after: Map<State, Label>) -> Bool {
-  every state, label in before { reaches(after, state, label.cost) }
+  every state, label in before {
+    after.get(state) is some(now) and (now == label or now.cost < label.cost)
+  }
 }
 
 spec fn Search.is_sound(self, town: Town, checklist: Checklist) -> Bool {
@@ -32,23 +53,30 @@ spec fn is_traceable(
   state: State,
   label: Label,
 ) -> Bool {
-  match label.step {
+  label.depth.steps >= 0 and match label.step {
     :set_out => state.node == checklist.trip.start
       and state.left == ErrandSet.first(checklist.errand_count)
       and label.cost == 0
     :travel(road) => road < town.roads.size and {
       from = town.roads[road].other_end(state.node)
       town.roads[road].leads(from, state.node)
-        and reaches(labels, State { ..state, node: from }, label.cost - town.roads[road].cost)
+        and leads_back_to(
+          labels,
+          State { ..state, node: from },
+          label.cost - town.roads[road].cost,
+          label.depth,
+        )
     }
     :serve(service, errand) => {
       left = state.left.adding(errand)
       can_serve(town, checklist, service, errand, state.node, left)
         and left.without(errand) == state.left
-        and reaches(
+        and checklist.base_costs[errand] <= town.services[service].cost
+        and leads_back_to(
           labels,
           State { ..state, left },
           label.cost - (Int(town.services[service].cost) - checklist.base_costs[errand]),
+          label.depth,
         )
     }
   }
