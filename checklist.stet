@@ -29,8 +29,11 @@ pub type Checklist {
   claim has_no_repeats(@trip.errands)
   claim names_only_errands(@trip)
   claim are_prerequisites(@prerequisites, @trip.errands, @trip.order)
+  claim is_permitted(@prerequisites, @in_order)
+  claim every errand in 0..@errand_count { @in_order.has(errand) }
 
 pub fn Checklist.new(town: Town, trip: Trip) -> Checklist fails TripError {
+  claim never panics
   claim if succeeds { result.trip == trip and result.is_for(town) }
   claim if not rules.is_well_formed(town, trip) {
     fails failure and rules.is_malformed_by(town, trip, failure)
@@ -129,6 +132,11 @@ fn put_in_order(trip: Trip, prerequisites: [ErrandSet]) -> List<Errand> fails Tr
     and are_prerequisites(prerequisites, trip.errands, trip.order)
   proved require has_no_repeats(trip.errands) and names_only_errands(trip)
   claim fails == rules.has_circle(trip)
+  claim if succeeds {
+    is_permitted(prerequisites, result)
+      and every errand in 0..prerequisites.size { result.has(errand) }
+  }
+
   claim if fails {
     fails :circular_order(named) and rules.is_circle(trip, named) and rules.permits_no_order(trip)
   }
@@ -137,6 +145,9 @@ fn put_in_order(trip: Trip, prerequisites: [ErrandSet]) -> List<Errand> fails Tr
   while not left.is_empty() {
     invariant left.is_within(prerequisites.size)
     invariant holds_every_circle(trip, left)
+    invariant is_permitted(prerequisites, in_order)
+    invariant every errand in 0..prerequisites.size { in_order.has(errand) != left.has(errand) }
+    invariant every errand in in_order { not prerequisites[errand].has_any(left) }
     decreases left.rank()
 
     next = first_ready(prerequisites, left) else {
@@ -227,5 +238,12 @@ pub spec fn are_prerequisites(
       prerequisites[then].has(first)
         == (first < errands.size and puts_before(order, errands[first], errands[then]))
     }
+  }
+}
+
+// Whether these are errands, and none of them has to come before itself or an earlier one.
+pub spec fn is_permitted(prerequisites: [ErrandSet], errands: [Errand]) -> Bool {
+  (every errand in errands { errand < prerequisites.size }) and every j in 0..errands.size {
+    every i in 0..=j { not prerequisites[errands[i]].has(errands[j]) }
   }
 }
