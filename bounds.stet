@@ -8,6 +8,7 @@ import ./distances { Cost, Target, costs_to, has_no_shortcuts, is_at_most, is_ex
 import ./errand_set { Errand, ErrandSet }
 import ./proofs/rivals { are_still_to_do, cost_after, is_point, is_rival, premium_of }
 import ./route { Route }
+import ./sums { plus }
 import ./town { Town }
 
 pub type Bounds {
@@ -22,6 +23,8 @@ pub type Bounds {
 pub fn Bounds.new(town: Town, checklist: Checklist) -> Bounds {
   proved require checklist.is_for(town)
   claim result.are_sound(town, checklist) and is_exact(town, result.to_end, checklist.trip.end)
+  claim result.are_complete(town)
+  claim never panics except [plus]
 
   var bounds = Bounds {
     to_end: costs_to(town, [Target { node: checklist.trip.end, cost: 0 }]),
@@ -31,8 +34,9 @@ pub fn Bounds.new(town: Town, checklist: Checklist) -> Bounds {
   proof distances.one_target_is_exact(town, bounds.to_end, checklist.trip.end)
 
   // An errand's bounds build on those of the errands that follow it.
-  for errand in reverse checklist.in_order {
+  for at, errand in reverse checklist.in_order {
     invariant bounds.are_sound(town, checklist)
+    invariant every done in checklist.in_order[at..] { bounds.has_table(town, done) }
 
     places = bounds.places_for(town, checklist, errand)
     costs = costs_to(town, places)
@@ -53,6 +57,8 @@ pub fn Bounds.new(town: Town, checklist: Checklist) -> Bounds {
 // No way of finishing from this node with these errands left costs less. None means that there's no
 // way at all.
 pub fn Bounds.at(self, node: Size, left: ErrandSet) -> Cost? {
+  proved require @can_look_up(node, left)
+  claim never panics
   claim @include(node, left, result)
 
   var bound = try @to_end[node]
@@ -65,7 +71,14 @@ pub fn Bounds.at(self, node: Size, left: ErrandSet) -> Cost? {
 
 // The places that offer an errand, each with a bound on the cost of doing it there and finishing.
 fn Bounds.places_for(self, town: Town, checklist: Checklist, errand: Errand) -> List<Target> {
-  proved require checklist.is_for(town)
+  proved require checklist.is_for(town) and errand < checklist.errand_count
+  proved require @to_end.size == town.node_count and @by_way_of.size == checklist.errand_count
+  proved require every other in 0..checklist.errand_count {
+    if checklist.prerequisites[other].has(errand) { @has_table(town, other) }
+  }
+
+  claim never panics except [plus]
+  claim every place in result { place.node < town.node_count }
   claim every service in 0..town.services.size {
     if checklist.errand_of[service] == errand {
       @account_for(town, checklist, result, service, checklist.followers(errand))
@@ -75,6 +88,7 @@ fn Bounds.places_for(self, town: Town, checklist: Checklist, errand: Errand) -> 
   followers = checklist.followers(errand)
   var places = List<Target>()
   for index, service in town.services {
+    invariant every place in places { place.node < town.node_count }
     invariant every done in 0..index {
       if checklist.errand_of[done] == errand {
         @account_for(town, checklist, places, done, followers)
@@ -82,7 +96,10 @@ fn Bounds.places_for(self, town: Town, checklist: Checklist, errand: Errand) -> 
     }
 
     if checklist.errand_of[index] == errand and @at(service.node, followers) is some(rest) {
-      places.push(Target { node: service.node, cost: checklist.premium(service, errand) + rest })
+      places.push(Target {
+        node: service.node,
+        cost: plus(checklist.premium(service, errand), rest),
+      })
     }
   }
 

@@ -26,6 +26,7 @@ pub type Checklist {
 }
   claim @errand_count == @trip.errands.size and @errand_count <= max_errands
   claim @base_costs.size == @errand_count and @prerequisites.size == @errand_count
+  claim Size.of(@trip.start) is not none and Size.of(@trip.end) is not none
   claim has_no_repeats(@trip.errands)
   claim names_only_errands(@trip)
   claim are_prerequisites(@prerequisites, @trip.errands, @trip.order)

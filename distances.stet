@@ -5,6 +5,7 @@
 part proofs/distances
 
 import ./rules { Way, can_travel, is_least_travel, is_way, travel_cost }
+import ./sums { plus }
 import ./town { Link, Town, has_link }
 
 pub type Cost = Int where it >= 0
@@ -17,13 +18,15 @@ type Spread { costs: List<Cost?>, queue: Heap<Target> = Heap() }
 // For each node, the least that it costs to travel to a target and pay that target's cost. It's
 // none if no target can be reached from there.
 pub fn costs_to(town: Town, targets: [Target]) -> List<Cost?> {
+  proved require every target in targets { target.node < town.node_count }
+  claim never panics except [plus]
   claim has_no_shortcuts(town, result)
   claim every target in targets { is_at_most(result, target.node, target.cost) }
   claim are_attained(town, targets, result)
 
   var spread = Spread { costs: List.filled(town.node_count, none) }
   for at, target in targets {
-    invariant spread.costs.size == town.node_count and spread.has_queued_the_rest(town, -1)
+    invariant spread.is_of(town) and spread.has_queued_the_rest(town, -1)
     invariant every done in targets[..at] { is_at_most(spread.costs, done.node, done.cost) }
     invariant are_attained(town, targets, spread.costs)
 
@@ -32,7 +35,7 @@ pub fn costs_to(town: Town, targets: [Target]) -> List<Cost?> {
   }
 
   while spread.queue.pop(is_cheaper) is some(nearest) {
-    invariant spread.costs.size == town.node_count and spread.has_queued_the_rest(town, -1)
+    invariant spread.is_of(town) and spread.has_queued_the_rest(town, -1)
     invariant every target in targets { is_at_most(spread.costs, target.node, target.cost) }
     invariant are_attained(town, targets, spread.costs)
     decreases spread.work_left()
@@ -50,20 +53,22 @@ pub fn costs_to(town: Town, targets: [Target]) -> List<Cost?> {
 fn is_cheaper(a: Target, b: Target) -> Bool { a.cost < b.cost }
 
 fn Spread.pass_on(edit self, town: Town, from: Target) {
-  proved require @costs.size == town.node_count and @costs.get(from.node) == some(some(from.cost))
+  proved require @is_of(town) and @costs.get(from.node) == some(some(from.cost))
   proved require @has_queued_the_rest(town, from.node)
-  claim only_fell(old @costs, @costs) and @has_queued_the_rest(town, -1)
+  claim @is_of(town) and only_fell(old @costs, @costs) and @has_queued_the_rest(town, -1)
   claim came_from(town, from, old @costs, @costs) and @work_left() <= (old self).work_left()
 
   for at, link in town.entrances[from.node] {
-    invariant only_fell(old @costs, @costs) and @has_queued_the_rest(town, from.node)
+    invariant @is_of(town)
+      and only_fell(old @costs, @costs)
+      and @has_queued_the_rest(town, from.node)
     invariant @costs[from.node] == from.cost and came_from(town, from, old @costs, @costs)
     invariant @work_left() <= (old self).work_left()
     invariant every done in town.entrances[from.node][..at] {
       is_at_most(@costs, done.node, from.cost + done.cost)
     }
 
-    @reach(Target { node: link.node, cost: from.cost + link.cost })
+    @reach(Target { node: link.node, cost: plus(from.cost, link.cost) })
   }
 }
 
@@ -71,6 +76,7 @@ fn Spread.reach(edit self, target: Target) {
   claim only_fell(old @costs, @costs) and is_at_most(@costs, target.node, target.cost)
   claim @work_left() <= (old self).work_left()
   claim every entry in old @queue.items() { @queue.items().has(entry) }
+  claim every entry in @queue.items() { entry == target or (old @queue.items()).has(entry) }
   claim every node in 0..@costs.size {
     @costs[node] == (old @costs)[node]
       or (node == target.node and @costs[node] == target.cost and @queue.items().has(target))
@@ -118,6 +124,11 @@ pub spec fn is_exact(town: Town, costs: [Cost?], end: Int) -> Bool {
   has_no_shortcuts(town, costs) and is_at_most(costs, end, 0) and every node in 0..costs.size {
     if costs[node] is some(cost) { is_least_travel(town, node, end, cost) }
   }
+}
+
+// Whether the costs are for the town's nodes, and only those are queued.
+spec fn Spread.is_of(self, town: Town) -> Bool {
+  @costs.size == town.node_count and every entry in @queue.items() { entry.node < town.node_count }
 }
 
 // Whether each node but the current one has passed its cost on, or is queued to.

@@ -8,6 +8,7 @@ import ./proofs/rivals
 import ./route as routes
 import ./rules
 import ./search
+import ./sums
 import ./town as towns
 import ./trip as trips
 
@@ -71,7 +72,9 @@ pub fn cheapest_route(town: Town, trip: Trip) -> Route fails TripError {
   // A trip is never called circular if its errands can be done in some order.
   claim if fails :circular_order(_) { rules.permits_no_order(trip) }
 
+  // Every call ends, and can only panic if a total cost doesn't fit in an Int.
   claim terminates
+  claim never panics except [sums.plus]
 
   proof rivals.fewer_errands_are_possible(town, trip)
   search.find_route(town, Checklist.new(town, trip)) else fail why_no_route(town, trip)

@@ -7,6 +7,7 @@ import ./distances { Cost, is_at_least, is_at_most, is_exact }
 import ./errand_set { Errand, ErrandSet }
 import ./proofs/rivals { cost_after, premium_of }
 import ./rules
+import ./sums { plus }
 import ./town { Town }
 import ./trip { Trip }
 
@@ -59,6 +60,7 @@ pub fn route_of(town: Town, checklist: Checklist, to_end: [Cost?], steps: [Step]
   spec all = ErrandSet.first(checklist.errand_count)
   proved require finishes(town, checklist, steps, checklist.trip.start, all)
   proved require ends_directly(town, checklist, to_end, steps, checklist.trip.start, all)
+  claim never panics except [plus]
   claim rules.is_valid(town, checklist.trip, result)
   claim rules.states_its_costs(town, result)
   claim rules.is_least_travel(town, checklist.trip.start, checklist.trip.end, result.direct_cost)
@@ -88,6 +90,7 @@ pub fn route_of(town: Town, checklist: Checklist, to_end: [Cost?], steps: [Step]
       == steps[..at].sum(taken => step_cost(town, checklist, taken))
 
     // The detours are right so far, and once the errands are done there's no more to commit to.
+    invariant route.cost >= 0 and committed >= 0
     invariant route.direct_cost == direct_cost and rules.states_its_detours(town, trip, route)
     invariant committed == direct_cost + route.stops.sum(stop => stop.detour + stop.service_cost)
     invariant is_at_least(to_end, route.nodes[route.roads.size], committed - route.cost)
@@ -106,7 +109,7 @@ pub fn route_of(town: Town, checklist: Checklist, to_end: [Cost?], steps: [Step]
         next = town.roads[road].other_end(node)
         route.roads.push(road)
         route.nodes.push(next)
-        route.cost += town.roads[road].cost
+        route.cost = plus(route.cost, town.roads[road].cost)
         proof steps_cost_no_less(town, checklist, to_end, steps[at + 1..], next, left)
         proof after_a_road(
           town,
@@ -122,7 +125,7 @@ pub fn route_of(town: Town, checklist: Checklist, to_end: [Cost?], steps: [Step]
       }
       :serve(service, errand) => {
         service_cost = town.services[service].cost
-        detour = route.cost + cost_to_end(to_end, node) - committed
+        detour = plus(route.cost, cost_to_end(to_end, node)) - committed
         route.stops.push(Stop {
           errand: trip.errands[errand],
           node,
@@ -136,8 +139,8 @@ pub fn route_of(town: Town, checklist: Checklist, to_end: [Cost?], steps: [Step]
         proof after_a_stop(checklist, before.stops, left, stop, errand)
         proof after_a_detour(town, trip, to_end, before, route, stop)
         spec left = left.without(errand)
-        route.cost += service_cost
-        committed += detour + service_cost
+        route.cost = plus(route.cost, service_cost)
+        committed = plus(committed, plus(detour, service_cost))
       }
     }
   }

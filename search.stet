@@ -13,6 +13,7 @@ import ./route {
   Route, Step, can_serve, ends_directly, finishes, route_of, step_cost, steps_cost_no_less,
 }
 import ./rules { Way, is_way, travel_cost }
+import ./sums { plus }
 import ./town { Link, Town, has_link }
 
 data State { node: Size, left: ErrandSet }
@@ -30,6 +31,7 @@ type Search { labels: Map<State, Label> = Map(), queue: Heap<Entry> = Heap() }
 // Returns none if there's no route.
 pub fn find_route(town: Town, checklist: Checklist) -> Route? {
   proved require checklist.is_for(town)
+  claim never panics except [plus]
   claim if result is some(route) {
     rules.is_valid(town, checklist.trip, route)
       and rules.states_its_costs(town, route)
@@ -111,6 +113,8 @@ fn Search.try_steps(
 ) {
   proved require checklist.is_for(town) and state != State.goal(checklist)
   proved require @is_sound(town, checklist) and @is_in_order() and reaches(@labels, state, cost)
+  proved require bounds.are_complete(town)
+  claim never panics except [plus]
   claim @is_sound(town, checklist) and @is_in_order()
   claim @extends(old self, bounds) and improves(old @labels, @labels)
   claim @work_left() <= (old self).work_left()
@@ -131,7 +135,12 @@ fn Search.try_steps(
     errand = checklist.errand_of[service] else continue
     if not checklist.is_ready(errand, state.left) { continue }
     premium = checklist.premium(town.services[service], errand)
-    label = Label { cost: cost + premium, step: :serve(service, errand), depth: proof_only(depth) }
+    label = Label {
+      cost: plus(cost, premium),
+      step: :serve(service, errand),
+      depth: proof_only(depth),
+    }
+
     next = State { ..state, left: state.left.without(errand) }
     spec before = self
     @reach(bounds, next, label)
@@ -156,7 +165,12 @@ fn Search.try_steps(
 
     invariant every tried in links[..at] { has_tried_link(bounds, @labels, state, cost, tried) }
 
-    label = Label { cost: cost + link.cost, step: :travel(link.road), depth: proof_only(depth) }
+    label = Label {
+      cost: plus(cost, link.cost),
+      step: :travel(link.road),
+      depth: proof_only(depth),
+    }
+
     next = State { ..state, node: link.node }
     spec before = self
     @reach(bounds, next, label)
@@ -168,6 +182,8 @@ fn Search.try_steps(
 // Keeps this way to the state if it's cheaper than any before. It has to be strictly cheaper, or
 // roads that cost nothing could lead the labels round in a circle.
 fn Search.reach(edit self, bounds: Bounds, state: State, label: Label) {
+  proved require bounds.can_look_up(state.node, state.left)
+  claim never panics except [plus]
   claim improves(old @labels, @labels) and @work_left() <= (old self).work_left()
   claim every other, kept in @labels {
     (old @labels).get(other) == kept or (other == state and kept == label)
@@ -180,7 +196,7 @@ fn Search.reach(edit self, bounds: Bounds, state: State, label: Label) {
   if @labels.get(state) is some(known) and known.cost <= label.cost { return }
   rest = bounds.at(state.node, state.left) else return
   @labels[state] = label
-  @queue.push(Entry { estimate: label.cost + rest, cost: label.cost, state }, comes_first)
+  @queue.push(Entry { estimate: plus(label.cost, rest), cost: label.cost, state }, comes_first)
 }
 
 // Follows the labels back from the goal, and returns their steps in the order that they're taken.
@@ -196,6 +212,7 @@ fn trace_back(
   spec all = ErrandSet.first(checklist.errand_count)
   proved require is_exact(town, to_end, checklist.trip.end)
     and none_ends_for_less(labels, to_end, cost)
+  claim never panics
   claim finishes(town, checklist, result, checklist.trip.start, all)
   claim ends_directly(town, checklist, to_end, result, checklist.trip.start, all)
   claim result.sum(step => step_cost(town, checklist, step)) <= cost

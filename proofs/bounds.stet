@@ -22,6 +22,23 @@ pub spec fn Bounds.are_sound(self, town: Town, checklist: Checklist) -> Bool {
     }
 }
 
+// Whether every table has been worked out, so that any node can be looked up in it.
+pub spec fn Bounds.are_complete(self, town: Town) -> Bool {
+  @to_end.size == town.node_count
+    and @by_way_of.size <= 64
+    and every errand in 0..@by_way_of.size { @has_table(town, errand) }
+}
+
+pub spec fn Bounds.can_look_up(self, node: Int, left: ErrandSet) -> Bool {
+  node < @to_end.size and @by_way_of.size <= 64 and every errand: Errand {
+    if errand < @by_way_of.size and left.has(errand) { node < @by_way_of[errand].size }
+  }
+}
+
+pub spec fn Bounds.has_table(self, town: Town, errand: Int) -> Bool {
+  0 <= errand < @by_way_of.size and @by_way_of[errand].size == town.node_count
+}
+
 // Whether the table is a bound at each node that the route passes before it does this errand.
 pub spec fn never_overstates(
   town: Town,

@@ -1,0 +1,8 @@
+// Adds up costs. Every total goes through here, since this is the one panic that the claims allow.
+
+// Each road and service costs under 2^32, so only a total of over 2^31 of them can be too large.
+pub fn plus(a: Int, b: Int) -> Int {
+  claim result == a + b
+
+  a.checked_add(b) else panic("a total cost doesn't fit in an Int")
+}
