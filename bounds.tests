@@ -27,3 +27,11 @@ test "the bound knows that a condition means going back" {
   expect bounds_for([]).at(0, ErrandSet.first(2)) == 30
   expect bounds_for([Before { first: "cash", then: "pharmacy" }]).at(0, ErrandSet.first(2)) == 53
 }
+
+test "there's no bound if an errand that's left is out of reach, so the search goes no further" {
+  road = Road { from: 0, to: 1, cost: 10, is_one_way: true }
+  town = Town.new(2, [road], [Service { node: 0, kind: "cash" }])
+  bounds = Bounds.new(town, Checklist.new(town, Trip { start: 0, end: 1, errands: ["cash"] }))
+  expect bounds.at(0, ErrandSet.first(1)) == 10
+  expect bounds.at(1, ErrandSet.first(1)) is none
+}

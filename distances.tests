@@ -13,3 +13,18 @@ test "each node gets the cost of its cheapest target, which may not be the neare
   expect costs_to(town, targets) == [6, 5, 0, none, 8]
   expect costs_to(town, []).all(cost => cost is none)
 }
+
+test "the nearest node is settled first, or this town would take 2^32 steps" {
+  // Each stretch has a dear road, and a free way round by a node of its own. The dear roads halve
+  // in cost away from the target, so every choice of them has a different total.
+  var roads = List<Road>()
+  for stretch in 0..32 {
+    (to, middle, from) = (2 * stretch, 2 * stretch + 1, 2 * stretch + 2)
+    roads.push(Road { from, to, cost: u32(1) << (31 - stretch), is_one_way: true })
+    roads.push(Road { from, to: middle, cost: 0, is_one_way: true })
+    roads.push(Road { from: middle, to, cost: 0, is_one_way: true })
+  }
+
+  costs = costs_to(Town.new(65, roads, []), [Target { node: 0, cost: 0 }])
+  expect costs.all(cost => cost == 0)
+}

@@ -51,3 +51,16 @@ test "of many equally good orders, the search follows just one" {
   expect arrives_within(65 * 65, town, trip)
   expect find_route(town, Checklist.new(town, trip))?.cost == 0
 }
+
+test "the errands at a mall are done together, and not in every combination" {
+  // With three malls the bounds are too low, so ties alone don't keep the search on one route. It
+  // has 8 sets of malls to try, with 4 nodes and at most 3 × 21 errands for each.
+  errands = List.filled_by(63, number => "errand {number}")
+  roads = List.filled_by(3, mall => Road { from: 3, to: mall, cost: 10 })
+  services = List.filled_by(63, number => Service { node: number % 3, kind: errands[number] })
+  expect arrives_within(8 * (4 + 63), Town.new(4, roads, services), Trip {
+    start: 3,
+    end: 3,
+    errands,
+  })
+}
