@@ -88,7 +88,6 @@ fn Bounds.places_for(self, town: Town, checklist: Checklist, errand: Errand) -> 
   followers = checklist.followers(errand)
   var places = List<Target>()
   for index, service in town.services {
-    invariant every place in places { place.node < town.node_count }
     invariant every done in 0..index {
       if checklist.errand_of[done] == errand {
         @account_for(town, checklist, places, done, followers)

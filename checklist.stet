@@ -165,6 +165,11 @@ fn put_in_order(trip: Trip, prerequisites: [ErrandSet]) -> List<Errand> fails Tr
     }
 
     proof circles_stay(trip, prerequisites, left, next)
+
+    // No errand that's in order waits for the next one, and taking that leaves fewer.
+    prove every done in in_order { not prerequisites[done].has(next) }
+    prove left.has(next) and not prerequisites[next].has(next)
+    prove left.without(next).rank() < left.rank()
     in_order.push(next)
     left = left.without(next)
   }
@@ -173,7 +178,11 @@ fn put_in_order(trip: Trip, prerequisites: [ErrandSet]) -> List<Errand> fails Tr
 }
 
 fn first_ready(prerequisites: [ErrandSet], left: ErrandSet) -> Errand? {
-  claim if result is none { are_stuck(prerequisites, left) }
+  claim if result is some(errand) {
+    errand < prerequisites.size and left.has(errand) and not prerequisites[errand].has_any(left)
+  } else {
+    are_stuck(prerequisites, left)
+  }
 
   for errand, before in prerequisites {
     if left.has(errand) and not before.has_any(left) { return errand }

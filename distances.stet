@@ -26,6 +26,7 @@ pub fn costs_to(town: Town, targets: [Target]) -> List<Cost?> {
 
   var spread = Spread { costs: List.filled(town.node_count, none) }
   for at, target in targets {
+    // Each cost is that of some way, and has been passed on or is queued to be.
     invariant spread.is_of(town) and spread.has_queued_the_rest(town, -1)
     invariant every done in targets[..at] { is_at_most(spread.costs, done.node, done.cost) }
     invariant are_attained(town, targets, spread.costs)
@@ -35,6 +36,7 @@ pub fn costs_to(town: Town, targets: [Target]) -> List<Cost?> {
   }
 
   while spread.queue.pop(is_cheaper) is some(nearest) {
+    // That stays true until the queue is empty, when no road can lower a cost.
     invariant spread.is_of(town) and spread.has_queued_the_rest(town, -1)
     invariant every target in targets { is_at_most(spread.costs, target.node, target.cost) }
     invariant are_attained(town, targets, spread.costs)

@@ -18,8 +18,8 @@ import ./town { Link, Town, has_link }
 
 data State { node: Size, left: ErrandSet }
 
-// The cheapest way to a state that has been found so far: its cost and its last step.
-// `depth` is how many steps it took, which only the proofs need.
+// The cheapest way to a state that has been found so far: its cost and its last step. Only the
+// proofs need its depth, which is how many steps it took.
 data Label { cost: Cost, step: Step, depth: ProofOnly<Depth> = proof_only(Depth { steps: 0 }) }
 
 // A state that's waiting for its steps to be tried. The estimate is the cost of reaching it, plus

@@ -36,12 +36,6 @@ proof fn circles_stay(trip: Trip, prerequisites: [ErrandSet], left: ErrandSet, r
 
   prove every circle: List<Text> {
     if rules.is_circle(trip, circle) { not circle.has(trip.errands[ready]) }
-  } by {
-    if circle.find(trip.errands[ready]) is some(at) {
-      spec first = circle[if at == 0 { circle.size - 1 } else { at - 1 }]
-      prove puts_before(trip.order, first, trip.errands[ready])
-      if trip.errands.find(first) is some(errand) { prove left.has(errand) }
-    }
   }
 }
 

@@ -63,8 +63,6 @@ pub proof fn one_road_back(town: Town, costs: [Cost?], road: Int, from: Int, to:
   require has_no_shortcuts(town, costs), is_at_most(costs, to, limit)
   require 0 <= road < town.roads.size, town.roads[road].leads(from, to)
   claim is_at_most(costs, from, town.roads[road].cost + limit)
-
-  prove has_link(town.entrances, to, from, town.roads[road].cost)
 }
 
 pub proof fn no_way_is_cheaper(town: Town, costs: [Cost?], way: Way, from: Int, end: Int, at: Int) {

@@ -33,11 +33,11 @@ proof fn way_meets_the_queue(
   claim any entry in queue { entry.estimate <= cost + travel_cost(town, way.roads[at..]) }
 
   distances.no_way_is_cheaper(town, bounds.to_end, way, from, checklist.trip.end, at)
-  prove reaches(labels, state, cost)
   spec known = labels[state].cost
+
+  // A queued state's estimate is low enough. Otherwise the search has tried the way's next road.
   if not is_queued(queue, bounds, state, known) {
     prove has_tried_steps(town, checklist, bounds, labels, state, known)
-    prove at < way.roads.size
     spec road_cost = rules.road_cost(town, way.roads[at])
     prove has_link(town.exits, state.node, way.nodes[at + 1], road_cost)
     if town.exits[state.node].first_where(
@@ -68,8 +68,6 @@ proof fn ways_meet_the_queue(
       least <= label.cost + rest
     }
   } by {
-    spec rest = bounds.to_end[state.node] else 0
-    prove rules.can_travel(town, state.node, checklist.trip.end, rest)
     prove every way: Way {
       if is_way(town, way, state.node, checklist.trip.end) {
         least <= label.cost + travel_cost(town, way.roads)

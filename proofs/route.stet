@@ -95,11 +95,6 @@ proof fn after_a_road(
   require is_at_least(to_end, from, least), is_at_least(to_end, to, 0)
   claim rules.states_its_detours(town, trip, after)
   claim is_at_least(to_end, to, least - town.roads[road].cost)
-
-  if to_end[to] is some(rest) { distances.one_road_back(town, to_end, road, from, to, rest) }
-  prove every stop in before.stops {
-    after.roads[..stop.position] == before.roads[..stop.position]
-  }
 }
 
 proof fn after_a_detour(
@@ -122,6 +117,5 @@ proof fn after_a_detour(
   claim rules.states_its_detours(town, trip, after)
 
   sum_same(before.stops, each => each.service_cost, each => rules.service_cost(town, each.service))
-  prove every at in 0..before.stops.size { after.stops[..at + 1] == before.stops[..at + 1] }
   prove rules.detours_of(after.stops) == rules.detours_of(before.stops) + stop.detour
 }
