@@ -16,8 +16,10 @@
 3. No errand is done before one that I said must come first.
 4. No valid route is cheaper than mine, so passing a place never makes me stop there.
 5. The cost that I'm told is what the roads and the services cost, and what the errands add accounts
-   for all of the difference from going straight there.
+   for all of the difference from going straight there. No errand adds less than its service costs.
 6. If there's a valid route, I get one. If an errand has no place that I can reach, I'm told which.
+7. I always get a route or a reason that's true. The call never hangs or panics, unless it runs out
+   of memory or a total cost doesn't fit in an Int.
 
 ## Other rules that a user would notice
 - If several routes are cheapest, the same input always gets the same one, but which isn't promised.

@@ -82,19 +82,39 @@ These are the slowest of the three trips that bench/main.stet makes across a gri
 | 1,000,000 | 6 | 100 | 1.5 s | 420 MB |
 
 ## What's proved
-These hold for every town and trip, whenever the call comes to an end without a panic. The claims are
-on `cheapest_route` in errands.stet, and rules.stet defines their terms.
+These hold for every town and trip. The claims are on `cheapest_route` in errands.stet and `Town.new`
+in town.stet, and rules.stet defines their terms.
+- Each call of those two ends without a panic, unless a total overflows or memory runs out.
 - The route goes from the start to the end along the town's roads, and obeys one-way roads.
 - Every errand is done exactly once, at a place on the route that offers it, in a permitted order.
 - No valid route is cheaper, including any that passes a place without stopping.
-- The route's `cost` and each stop's `service_cost` are the true ones.
+- The route's `cost` and each stop's `service_cost` are the true ones, and `direct_cost` is the cost
+  of the cheapest way with no errands.
+- Each `detour` is how much more travel it takes to follow the route to that stop and then go straight
+  to the end, than to go straight there from the stop before (or the start). It's never negative.
+- What the errands add is exactly the difference between `cost` and `direct_cost`.
 - A well-formed trip gets a route whenever there's a valid one.
-- Otherwise it gets one of the first four failures above, and only one that's true. The errands in
-  `:unreachable_errands` are exactly those with no reachable place.
+- Any other trip gets the first of these failures that's true of it:
+  1. It's malformed. The failure names a fault that it really has.
+  2. `:circular_order`. The errands that are named form a circle, in that order and with none twice.
+  3. `:unreachable_end`.
+  4. `:unreachable_errands`, with exactly those that have no reachable place, in the trip's order.
+  5. `:conflicting_errands`.
+- `Town.new` keeps the roads and services as they're given, and only fails if one is off the map. It
+  names the first such road, or if there's none, the first such service.
+
+## Where the proofs stop
+- **Totals are checked at run time.** If one doesn't fit in an `Int`, the call panics, so it never
+  wraps. That takes a total of over two billion roads and services, even at the highest cost.
+- **Nothing limits time or memory.** A call that's proved to end may still take too long, or run out
+  of memory first.
+- If a trip is malformed in several ways, or has several circles, no claim says which one is named.
 
 ## What's only tested
-- `direct_cost`, `detour` and `added()`, and that an unreachable end is reported ahead of the errands.
-  tests/model.tests compares these, and the route's cost, with a model that tries every order and
-  place, on thousands of small towns.
-- Which errands `:circular_order` names, and which failure a malformed trip or town gets.
-- That a call ends, and doesn't panic. Indexes and sums are checked as it runs, so a total never wraps.
+- The words of each failure's message.
+- The shortcuts that keep the search quick: its bounds, following just one of many equally good
+  routes, and doing a mall's errands together. search.tests counts the search's steps for each.
+
+tests/model.tests also compares the routes, what the errands add and the failures of well-formed
+trips with a model that tries every order and place, on thousands of small towns. It shares nothing
+with rules.stet, so it's a check on what the claims say.
