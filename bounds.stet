@@ -20,7 +20,7 @@ pub type Bounds {
   by_way_of: List<List<Cost?>>,
 }
 
-pub fn Bounds.new(town: Town, checklist: Checklist) -> Bounds {
+internal fn Bounds.new(town: Town, checklist: Checklist) -> Bounds {
   proved require checklist.is_for(town)
   claim result.are_sound(town, checklist) and is_exact(town, result.to_end, checklist.trip.end)
   claim result.are_complete(town)
@@ -56,7 +56,7 @@ pub fn Bounds.new(town: Town, checklist: Checklist) -> Bounds {
 
 // No way of finishing from this node with these errands left costs less. None means that there's no
 // way at all.
-pub fn Bounds.at(self, node: Size, left: ErrandSet) -> Cost? {
+internal fn Bounds.at(self, node: Size, left: ErrandSet) -> Cost? {
   proved require @can_look_up(node, left)
   claim never panics
   claim @include(node, left, result)

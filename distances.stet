@@ -17,7 +17,7 @@ type Spread { costs: List<Cost?>, queue: Heap<Target> = Heap() }
 
 // For each node, the least that it costs to travel to a target and pay that target's cost. It's
 // none if no target can be reached from there.
-pub fn costs_to(town: Town, targets: [Target]) -> List<Cost?> {
+internal fn costs_to(town: Town, targets: [Target]) -> List<Cost?> {
   proved require every target in targets { target.node < town.node_count }
   claim never panics except [plus]
   claim has_no_shortcuts(town, result)

@@ -55,7 +55,7 @@ pub type Step = set_out | travel(Size) | serve(Size, Errand)
 
 // Describes the route that takes these steps. `to_end` has each node's least cost to the trip's
 // end.
-pub fn route_of(town: Town, checklist: Checklist, to_end: [Cost?], steps: [Step]) -> Route {
+internal fn route_of(town: Town, checklist: Checklist, to_end: [Cost?], steps: [Step]) -> Route {
   proved require checklist.is_for(town) and is_exact(town, to_end, checklist.trip.end)
   spec all = ErrandSet.first(checklist.errand_count)
   proved require finishes(town, checklist, steps, checklist.trip.start, all)
@@ -156,6 +156,9 @@ fn cost_to_end(to_end: [Cost?], node: Int) -> Int {
 // The claims are written in these terms, which are never compiled.
 
 // Whether these steps can be taken from the node, and reach the end having done what's left.
+//
+// A proof's numbers have no limit, and `other_end` is ordinary code, so the node has to be shown to
+// fit in an Int. Without that, the claims still pass here, but not in a program that imports them.
 pub spec fn finishes(
   town: Town,
   checklist: Checklist,
@@ -169,6 +172,7 @@ pub spec fn finishes(
   match steps[0] {
     :set_out => false
     :travel(road) => road < town.roads.size
+      and Int.min_value() <= node <= Int.max_value()
       and town.roads[road].leads(node, town.roads[road].other_end(node))
       and finishes(town, checklist, steps[1..], town.roads[road].other_end(node), left)
     :serve(service, errand) => can_serve(town, checklist, service, errand, node, left)
@@ -194,6 +198,7 @@ pub spec fn ends_directly(
   steps.size > 0 and match steps[0] {
     :set_out => false
     :travel(road) => road < town.roads.size
+      and Int.min_value() <= node <= Int.max_value()
       and ends_directly(town, checklist, to_end, steps[1..], town.roads[road].other_end(node), left)
     :serve(_, errand) =>
       ends_directly(town, checklist, to_end, steps[1..], node, left.without(errand))

@@ -29,7 +29,10 @@ data Entry { estimate: Int, cost: Int, state: State }
 type Search { labels: Map<State, Label> = Map(), queue: Heap<Entry> = Heap() }
 
 // Returns none if there's no route.
-pub fn find_route(town: Town, checklist: Checklist) -> Route? {
+//
+// Every importer would have to prove the `proved require` of a `pub` function, along with all the
+// claims behind it. So in this package, a function that has one is `internal`.
+internal fn find_route(town: Town, checklist: Checklist) -> Route? {
   proved require checklist.is_for(town)
   claim never panics except [plus]
   claim if result is some(route) {
