@@ -64,3 +64,12 @@ test "the errands at a mall are done together, and not in every combination" {
     errands,
   })
 }
+
+test "a cheaper mall that can't be reached doesn't split up the errands at one that can" {
+  errands = List.filled_by(24, number => "errand {number}")
+  here = errands.map(kind => Service { node: 0, kind, cost: 5 })
+  on_an_island = errands.map(kind => Service { node: 1, kind, cost: 4 })
+  trip = Trip { start: 0, end: 0, errands }
+  expect arrives_within(25, Town.new(2, [], here), trip)
+  expect arrives_within(25, Town.new(2, [], here + on_an_island), trip)
+}
