@@ -1,21 +1,26 @@
 // These test how much work the search does, which no claim limits and no route shows.
 
+import random
 import ./town { Road, Service }
 import ./trip { Trip }
 
-// Whether the goal comes out of the queue by the time that this many entries have.
-fn arrives_within(limit: Size, town: Town, trip: Trip) -> Bool {
+// How many entries come out of the queue, up to the goal. It's none if that's over the limit.
+fn steps_to_arrive(limit: Size, town: Town, trip: Trip) -> Int? {
   checklist = Checklist.new(town, trip)
   bounds = Bounds.new(town, checklist)
   var search = Search {}
   search.reach(bounds, State.first(checklist), Label { cost: 0, step: :set_out })
-  for _ in 0..limit {
-    entry = search.queue.pop(comes_first) else return false
-    if entry.state == State.goal(checklist) { return true }
+  for steps in 1..=limit {
+    entry = try search.queue.pop(comes_first)
+    if entry.state == State.goal(checklist) { return steps }
     search.try_steps(town, checklist, bounds, entry.state, entry.cost)
   }
 
-  false
+  none
+}
+
+fn arrives_within(limit: Size, town: Town, trip: Trip) -> Bool {
+  steps_to_arrive(limit, town, trip) is not none
 }
 
 // A grid of 20 by 20 nodes, whose streets all cost the same.
@@ -72,4 +77,31 @@ test "a cheaper mall that can't be reached doesn't split up the errands at one t
   trip = Trip { start: 0, end: 0, errands }
   expect arrives_within(25, Town.new(2, [], here), trip)
   expect arrives_within(25, Town.new(2, [], here + on_an_island), trip)
+}
+
+test "places that no route can pass make no difference to the search's work" (seed: Int) {
+  var rng = random.new(seed)
+  errands = List.filled_by(rng.between(1, 4), number => "errand {number}")
+  usable = errands.flat_map(kind => List.filled_by(rng.between(1, 3), _ => Service {
+    node: rng.below(400),
+    kind,
+    cost: u32(rng.below(40)),
+  }))
+
+  grid = even_grid(usable)
+  trip = Trip { start: rng.below(400), end: rng.below(400), errands }
+  steps = steps_to_arrive(100_000, grid, trip)
+  expect steps is not none
+
+  // Node 400 has no way out, 401 has no way in, and 402 has neither.
+  dead_ends = [
+    Road { from: rng.below(400), to: 400, cost: 1, is_one_way: true },
+    Road { from: 401, to: rng.below(400), cost: 1, is_one_way: true },
+  ]
+
+  for node in 400..403 {
+    cut_off = errands.map(kind => Service { node, kind, cost: u32(rng.below(40)) })
+    town = Town.new(403, grid.roads + dead_ends, usable + cut_off)
+    expect steps_to_arrive(100_000, town, trip) == steps
+  }
 }
