@@ -3,6 +3,7 @@
 part proofs/checklist
 
 import ./errand_set { Errand, ErrandSet, max_errands }
+import ./passable { passable_nodes }
 import ./route { Route, Stop }
 import ./rules { has_no_repeats, names_only_errands, puts_before }
 import ./town { Service, Town }
@@ -12,10 +13,11 @@ pub type Checklist {
   pub readonly trip: Trip,
   pub readonly errand_count: Size,
 
-  // For each of the town's services, the errand that it would do, if the trip has a use for it.
+  // For each of the town's services, the errand that it would do, if the trip has a use for it and
+  // can pass its node.
   pub readonly errand_of: List<Errand?>,
 
-  // For each errand, the least that any place charges for it.
+  // For each errand, the least that any of those services charges for it.
   pub readonly base_costs: List<u32>,
 
   // For each errand, those that a condition puts before it.
@@ -53,8 +55,8 @@ pub fn Checklist.new(town: Town, trip: Trip) -> Checklist fails TripError {
 
   prerequisites = prerequisites_of(trip)
   in_order = put_in_order(trip, prerequisites)
-  errand_of = town.services.map(service => find_errand(trip, service.kind))
-  base_costs = trip.errands.map(kind => base_cost(town, kind))
+  errand_of = match_services(town, trip)
+  base_costs = List.filled_by(trip.errands.size, errand => base_cost(town, errand_of, errand))
   Checklist {
     trip,
     errand_count: trip.errands.size,
@@ -90,15 +92,46 @@ pub fn Checklist.premium(self, service: Service, errand: Errand) -> u32 {
   service.cost - @base_costs[errand]
 }
 
-// If nobody offers this kind, the result is never used.
-fn base_cost(town: Town, kind: Text) -> u32 {
-  claim every service in town.services {
-    if service.kind == kind { result <= service.cost }
+// The errand that each service would do. A place that's cut off does none, so that it can't set a
+// base cost. If it did, every other place might have a premium, which would weaken the bounds and
+// keep a mall's errands from being done together.
+fn match_services(town: Town, trip: Trip) -> List<Errand?> {
+  proved require rules.is_well_formed(town, trip)
+  claim result.size == town.services.size and keeps_every_stop(town, trip, result)
+  claim every index, service in town.services {
+    if result[index] is some(errand) { trip.errands.get(errand) == service.kind }
+  }
+
+  is_passable = passable_nodes(town, trip)
+  var errand_of = List<Errand?>.filled(town.services.size, none)
+  for index, service in town.services {
+    invariant errand_of.size == town.services.size
+    invariant every other in 0..errand_of.size {
+      if errand_of[other] is some(errand) {
+        trip.errands.get(errand) == town.services[other].kind
+      } else {
+        other >= index
+          or not is_passable[town.services[other].node]
+          or not trip.errands.has(town.services[other].kind)
+      }
+    }
+
+    if is_passable[service.node] { errand_of[index] = find_errand(trip, service.kind) }
+  }
+
+  errand_of
+}
+
+// If no service would do this errand, the result is never used.
+fn base_cost(town: Town, errand_of: [Errand?], errand: Errand) -> u32 {
+  proved require errand_of.size == town.services.size
+  claim every index, service in town.services {
+    if errand_of[index] == errand { result <= service.cost }
   }
 
   var least = u32.max_value()
-  for service in town.services {
-    if service.kind == kind { least = min(least, service.cost) }
+  for index, service in town.services {
+    if errand_of[index] == errand { least = min(least, service.cost) }
   }
 
   least
@@ -227,15 +260,23 @@ pub spec fn Checklist.is_for(self, town: Town) -> Bool {
   0 <= @trip.start < town.node_count
     and 0 <= @trip.end < town.node_count
     and @errand_of.size == town.services.size
+    and keeps_every_stop(town, @trip, @errand_of)
     and every index, service in town.services {
       if @errand_of[index] is some(errand) {
         errand < @errand_count
           and @trip.errands[errand] == service.kind
           and @base_costs[errand] <= service.cost
-      } else {
-        not @trip.errands.has(service.kind)
       }
     }
+}
+
+// Whether no service has been left out that a valid route could use.
+pub spec fn keeps_every_stop(town: Town, trip: Trip, errand_of: [Errand?]) -> Bool {
+  every route: Route {
+    if rules.is_valid(town, trip, route) {
+      every stop in route.stops { errand_of.get(stop.service) is some(some(_)) }
+    }
+  }
 }
 
 pub spec fn are_prerequisites(

@@ -3,8 +3,13 @@ fn corner() -> Town {
 }
 
 test "each service is matched with the errand of its kind" {
-  list = Checklist.new(corner(), Trip { start: 0, end: 1, errands: ["cash", "mail"] })
+  list = Checklist.new(corner(), Trip { start: 0, end: 0, errands: ["cash", "mail"] })
   expect list.errand_of == [1, 0, none, 0]
+}
+
+test "a service that the trip can't pass is matched with no errand" {
+  list = Checklist.new(corner(), Trip { start: 0, end: 1, errands: ["cash", "mail"] })
+  expect list.errand_of == [none, none, none, none]
 }
 
 test "the start and the end have to be nodes" {
