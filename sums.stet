@@ -6,3 +6,12 @@ pub fn plus(a: Int, b: Int) -> Int {
 
   a.checked_add(b) else panic("a total cost doesn't fit in an Int")
 }
+
+// The claims allow any panic that's written in `plus`, so this proves that its only one is for a
+// total that doesn't fit. Nothing calls it.
+internal fn plus_when_it_fits(a: Int, b: Int) -> Int {
+  proved require Int.min_value() <= a + b <= Int.max_value()
+  claim never panics
+
+  plus(a, b)
+}
