@@ -30,6 +30,7 @@ internal fn costs_to(town: Town, targets: [Target]) -> List<Cost?> {
     invariant spread.is_of(town) and spread.has_queued_the_rest(town, -1)
     invariant every done in targets[..at] { is_at_most(spread.costs, done.node, done.cost) }
     invariant are_attained(town, targets, spread.costs)
+    invariant spread.is_in_order()
 
     proof is_attained_at_the_target(town, targets, target)
     spread.reach(target)
@@ -40,7 +41,11 @@ internal fn costs_to(town: Town, targets: [Target]) -> List<Cost?> {
     invariant spread.is_of(town) and spread.has_queued_the_rest(town, -1)
     invariant every target in targets { is_at_most(spread.costs, target.node, target.cost) }
     invariant are_attained(town, targets, spread.costs)
+    invariant spread.is_in_order()
     decreases spread.work_left()
+
+    // Any order would give the same costs, but another could take exponentially many steps.
+    prove every other in spread.queue.items() { nearest.cost <= other.cost }
 
     // A node is queued again each time that it gets cheaper, and only its last entry counts.
     if spread.costs[nearest.node] != nearest.cost { continue }
@@ -59,6 +64,7 @@ fn Spread.pass_on(edit self, town: Town, from: Target) {
   proved require @has_queued_the_rest(town, from.node)
   claim @is_of(town) and only_fell(old @costs, @costs) and @has_queued_the_rest(town, -1)
   claim came_from(town, from, old @costs, @costs) and @work_left() <= (old self).work_left()
+  claim if (old self).is_in_order() { @is_in_order() }
 
   for at, link in town.entrances[from.node] {
     invariant @is_of(town)
@@ -66,6 +72,7 @@ fn Spread.pass_on(edit self, town: Town, from: Target) {
       and @has_queued_the_rest(town, from.node)
     invariant @costs[from.node] == from.cost and came_from(town, from, old @costs, @costs)
     invariant @work_left() <= (old self).work_left()
+    invariant if (old self).is_in_order() { @is_in_order() }
     invariant every done in town.entrances[from.node][..at] {
       is_at_most(@costs, done.node, from.cost + done.cost)
     }
@@ -77,6 +84,7 @@ fn Spread.pass_on(edit self, town: Town, from: Target) {
 fn Spread.reach(edit self, target: Target) {
   claim only_fell(old @costs, @costs) and is_at_most(@costs, target.node, target.cost)
   claim @work_left() <= (old self).work_left()
+  claim if (old self).is_in_order() { @is_in_order() }
   claim every entry in old @queue.items() { @queue.items().has(entry) }
   claim every entry in @queue.items() { entry == target or (old @queue.items()).has(entry) }
   claim every node in 0..@costs.size {
@@ -132,6 +140,8 @@ pub spec fn is_exact(town: Town, costs: [Cost?], end: Int) -> Bool {
 spec fn Spread.is_of(self, town: Town) -> Bool {
   @costs.size == town.node_count and every entry in @queue.items() { entry.node < town.node_count }
 }
+
+spec fn Spread.is_in_order(self) -> Bool { is_heap(@queue.items(), is_cheaper) }
 
 // Whether each node but the current one has passed its cost on, or is queued to.
 spec fn Spread.has_queued_the_rest(self, town: Town, current: Int) -> Bool {

@@ -117,6 +117,9 @@ fn Search.try_steps(
   proved require checklist.is_for(town) and state != State.goal(checklist)
   proved require @is_sound(town, checklist) and @is_in_order() and reaches(@labels, state, cost)
   proved require bounds.are_complete(town)
+
+  // Trying the steps from a way that has since been beaten would only waste time.
+  proved require @labels[state].cost == cost
   claim never panics except [plus]
   claim @is_sound(town, checklist) and @is_in_order()
   claim @extends(old self, bounds) and improves(old @labels, @labels)
