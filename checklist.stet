@@ -105,7 +105,6 @@ fn match_services(town: Town, trip: Trip) -> List<Errand?> {
   is_passable = passable_nodes(town, trip)
   var errand_of = List<Errand?>.filled(town.services.size, none)
   for index, service in town.services {
-    invariant errand_of.size == town.services.size
     invariant every other in 0..errand_of.size {
       if errand_of[other] is some(errand) {
         trip.errands.get(errand) == town.services[other].kind
@@ -178,7 +177,11 @@ fn put_in_order(trip: Trip, prerequisites: [ErrandSet]) -> List<Errand> fails Tr
   var in_order = List<Errand>(), left = ErrandSet.first(prerequisites.size)
   while not left.is_empty() {
     invariant left.is_within(prerequisites.size)
+
+    // No errand of a circle is ever ready.
     invariant holds_every_circle(trip, left)
+
+    // The order so far keeps the conditions.
     invariant is_permitted(prerequisites, in_order)
     invariant every errand in 0..prerequisites.size { in_order.has(errand) != left.has(errand) }
     invariant every errand in in_order { not prerequisites[errand].has_any(left) }

@@ -72,7 +72,6 @@ fn Spread.pass_on(edit self, town: Town, from: Target) {
       and @has_queued_the_rest(town, from.node)
     invariant @costs[from.node] == from.cost and came_from(town, from, old @costs, @costs)
     invariant @work_left() <= (old self).work_left()
-    invariant if (old self).is_in_order() { @is_in_order() }
     invariant every done in town.entrances[from.node][..at] {
       is_at_most(@costs, done.node, from.cost + done.cost)
     }

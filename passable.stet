@@ -97,11 +97,7 @@ proof fn marks_spread_forward(town: Town, trip: Trip, route: Route, marks: [Bool
   decreases at
   claim is_marked(marks, route.nodes[at])
 
-  if at > 0 {
-    marks_spread_forward(town, trip, route, marks, at - 1)
-    spec cost = rules.road_cost(town, route.roads[at - 1])
-    prove has_link(town.exits, route.nodes[at - 1], route.nodes[at], cost)
-  }
+  if at > 0 { marks_spread_forward(town, trip, route, marks, at - 1) }
 }
 
 proof fn marks_spread_back(town: Town, trip: Trip, route: Route, marks: [Bool], at: Int) {
@@ -110,9 +106,5 @@ proof fn marks_spread_back(town: Town, trip: Trip, route: Route, marks: [Bool], 
   decreases route.roads.size - at
   claim is_marked(marks, route.nodes[at])
 
-  if at < route.roads.size {
-    marks_spread_back(town, trip, route, marks, at + 1)
-    spec cost = rules.road_cost(town, route.roads[at])
-    prove has_link(town.entrances, route.nodes[at + 1], route.nodes[at], cost)
-  }
+  if at < route.roads.size { marks_spread_back(town, trip, route, marks, at + 1) }
 }

@@ -220,7 +220,6 @@ proof fn holds_at_the_stop(
 
   spec followers = checklist.followers(errand)
   spec premium = premium_of(town, checklist, stop.service)
-  prove are_still_to_do(checklist, route, stops + 1, followers)
   if bounds.include(stop.node, followers, none) {
     bound_is_low_enough(town, checklist, bounds, route, stop.position, stops + 1, followers, none)
   }

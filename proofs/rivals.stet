@@ -137,11 +137,6 @@ pub proof fn pays_every_base_cost(town: Town, checklist: Checklist, route: Route
     == cost_after(town, checklist, route, 0, 0) + checklist.base_costs.sum()
 
   base_costs_add_up(town, checklist, route, 0)
-  sum_same(
-    range_list(0, checklist.errand_count),
-    errand => base_cost_after(checklist, route, 0, errand),
-    errand => Int(checklist.base_costs.get(errand) else 0),
-  )
 }
 
 spec fn base_cost_after(checklist: Checklist, route: Route, stops: Int, errand: Int) -> Int {
@@ -165,7 +160,6 @@ proof fn base_costs_add_up(town: Town, checklist: Checklist, route: Route, stops
 
   if stops < route.stops.size and checklist.errand_of[route.stops[stops].service] is some(next) {
     base_costs_add_up(town, checklist, route, stops + 1)
-    prove base_cost_after(checklist, route, stops, next) == checklist.base_costs[next]
     prove base_cost_after(checklist, route, stops + 1, next) == 0
     sum_differs_at(
       errands,

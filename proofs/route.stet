@@ -117,5 +117,4 @@ proof fn after_a_detour(
   claim rules.states_its_detours(town, trip, after)
 
   sum_same(before.stops, each => each.service_cost, each => rules.service_cost(town, each.service))
-  prove rules.detours_of(after.stops) == rules.detours_of(before.stops) + stop.detour
 }
