@@ -66,9 +66,9 @@ unit of your choice, such as seconds. A trip can have up to 64 errands.
 
 ## How long it takes
 The search is A* over a node and the errands that are left. Its bounds take one pass over the whole
-town for each errand, and one more. At worst its time and memory then double with each errand, so
-it's for short lists. Conditions make it faster, and rare, scattered places make it slower. If
-strangers choose the errands, limit how many, or call it inside `tasks.isolated` with limits.
+town for each errand, and one more, and two quicker passes set aside the places that are cut off. At
+worst its time and memory then double with each errand, so it's for short lists. If strangers choose
+the errands, limit how many, or call it inside `tasks.isolated` with limits.
 
 These are the slowest of the three trips that bench/main.stet makes across a grid of streets.
 
@@ -81,9 +81,16 @@ These are the slowest of the three trips that bench/main.stet makes across a gri
 | 90,000 | 10 | 3 | 50 s | 1.8 GB |
 | 1,000,000 | 6 | 100 | 1.5 s | 420 MB |
 
+Rare, scattered places aren't the only thing that slows it. These are on the grid of 90,000 nodes.
+- **A much cheaper place that's too far away to use.** Eight errands took 30 s with one, and 0.15 s
+  without it.
+- **Errands that conflict.** It tries everything before it says so, which took 7 s for eight.
+- **Conditions that send the route back on itself.** Two of them took ten errands from 0.25 s to 4 s,
+  though a fixed order for all of the errands is quick.
+
 ## What's proved
 These hold for every town and trip. The claims are on `cheapest_route` in errands.stet and `Town.new`
-in town.stet, and rules.stet defines their terms.
+in town.stet. Their terms are defined in rules.stet, and by `Road.leads` in town.stet.
 - Each call of those two ends without a panic, unless a total overflows or memory runs out.
 - The route goes from the start to the end along the town's roads, and obeys one-way roads.
 - Every errand is done exactly once, at a place on the route that offers it, in a permitted order.
@@ -109,11 +116,16 @@ in town.stet, and rules.stet defines their terms.
 - **Nothing limits time or memory.** A call that's proved to end may still take too long, or run out
   of memory first.
 - If a trip is malformed in several ways, or has several circles, no claim says which one is named.
+- A program of yours can rely on the claims, as in `claim terminates` on a function that calls this
+  package. But Stet refuses a program that has `must terminate`, which doesn't use them.
 
 ## What's only tested
 - The words of each failure's message.
 - The shortcuts that keep the search quick: its bounds, following just one of many equally good
-  routes, and doing a mall's errands together. search.tests counts the search's steps for each.
+  routes, doing a mall's errands together, and setting aside places that are cut off. search.tests
+  counts the search's steps for each.
+- That a program which imports the package can be released. The scripts in test/ add it to new
+  programs, one of which is the example above.
 
 tests/model.tests also compares the routes, what the errands add and the failures of well-formed
 trips with a model that tries every order and place, on thousands of small towns. It shares nothing
