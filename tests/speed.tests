@@ -1,7 +1,8 @@
 // Tests how much work a whole call does, which no claim limits and no route shows.
 
+import random
 import sim
-import ../errands { Road, Service, Town, Trip, cheapest_route }
+import ../errands { Before, Road, Service, Town, Trip, cheapest_route }
 
 // Time is simulated in a test, so this measures memory instead. The call asks for some for each
 // table of distances that it works out, and for each state that it reaches.
@@ -25,4 +26,61 @@ test "a cheaper mall that's too far away doesn't slow the errands at one that's 
   town = Town.new(2, roads, here + mall(1, trip.errands, 9))
   expect work_of(town, trip) <= 3 * work_of(Town.new(2, roads, here), trip)
   expect cheapest_route(town, trip).cost == 10 * count
+}
+
+fn streets(edit rng: random.Rng, side: Size) -> List<Road> {
+  var roads = List<Road>()
+  for from in 0..side * side {
+    if from % side < side - 1 {
+      roads.push(Road { from, to: from + 1, cost: u32(rng.between(1, 9)) })
+    }
+
+    if from < side * (side - 1) {
+      roads.push(Road { from, to: from + side, cost: u32(rng.between(1, 9)) })
+    }
+  }
+
+  roads
+}
+
+fn travel(town: Town, start: Int, end: Int) -> Int {
+  cheapest_route(town, Trip { start, end }).cost
+}
+
+test "hopeless places, whatever they charge, don't triple a trip's work" (seed: Int) {
+  var rng = random.new(seed)
+  errands = kinds(rng.between(1, 7))
+  order = errands.flat_map(first => {
+    errands.filter(then => first < then and rng.chance(0.1)).map(then => Before { first, then })
+  })
+
+  start = rng.below(100)
+  trip = Trip { start, end: if rng.chance(0.5) { start } else { rng.below(100) }, errands, order }
+  least_price = [0, 5, 100][rng.below(3)]
+  usable = errands.flat_map(kind => List.filled_by(rng.between(1, 8), _ => Service {
+    node: rng.below(100),
+    kind,
+    cost: u32(least_price + rng.below(10)),
+  }))
+
+  var roads = streets(edit rng, 10), hopeless = List<Service>()
+  grid = Town.new(100, roads, usable)
+  cost = cheapest_route(grid, trip).cost
+
+  // Each of the nodes from 100 up has a road of its own. The way by the first costs just over twice
+  // what the trip does, and the others are further and further out.
+  for node in 100..108 {
+    from = rng.below(100)
+    by_way_of = travel(grid, trip.start, from) + travel(grid, from, trip.end)
+    length = (max(cost - by_way_of / 2, 0) + 1) * 3.pow(node - 100)
+    roads.push(Road { from, to: node, cost: u32(length) })
+    for kind in errands {
+      price = rng.below(least_price + 20) >> rng.below(8)
+      if rng.chance(0.7) { hopeless.push(Service { node, kind, cost: u32(price) }) }
+    }
+  }
+
+  town = Town.new(108, roads, usable + hopeless)
+  expect work_of(town, trip) <= 3 * work_of(Town.new(108, roads, usable), trip)
+  expect cheapest_route(town, trip).cost == cost
 }
