@@ -10,6 +10,7 @@ import ./proofs/rivals { are_still_to_do, cost_after, is_point, is_rival, premiu
 import ./route { Route }
 import ./sums { plus }
 import ./town { Town }
+import ./travel { Travel }
 
 pub type Bounds {
   // For each node, the cost of going straight to the end.
@@ -20,18 +21,13 @@ pub type Bounds {
   by_way_of: List<List<Cost?>>,
 }
 
-internal fn Bounds.new(town: Town, checklist: Checklist) -> Bounds {
-  proved require checklist.is_for(town)
+internal fn Bounds.new(town: Town, checklist: Checklist, travel: Travel) -> Bounds {
+  proved require checklist.is_for(town) and travel.is_for(town, checklist.trip)
   claim result.are_sound(town, checklist) and is_exact(town, result.to_end, checklist.trip.end)
   claim result.are_complete(town)
   claim never panics except [plus]
 
-  var bounds = Bounds {
-    to_end: costs_to(town, [Target { node: checklist.trip.end, cost: 0 }]),
-    by_way_of: List.filled(checklist.errand_count, []),
-  }
-
-  proof distances.one_target_is_exact(town, bounds.to_end, checklist.trip.end)
+  var bounds = Bounds { to_end: travel.to_end, by_way_of: List.filled(checklist.errand_count, []) }
 
   // An errand's bounds build on those of the errands that follow it.
   for at, errand in reverse checklist.in_order {

@@ -12,7 +12,7 @@ fn bounds_for(order: List<Before>) -> Bounds {
 
   town = Town.new(5, roads, services)
   trip = Trip { start: 0, end: 3, errands: ["cash", "pharmacy"], order }
-  Bounds.new(town, Checklist.new(town, trip))
+  Bounds.new(town, Checklist.new(town, trip), Travel.new(town, trip))
 }
 
 test "the bound is that of the hardest errand left" {
@@ -31,7 +31,8 @@ test "the bound knows that a condition means going back" {
 test "there's no bound if an errand that's left is out of reach, so the search goes no further" {
   road = Road { from: 0, to: 1, cost: 10, is_one_way: true }
   town = Town.new(2, [road], [Service { node: 0, kind: "cash" }])
-  bounds = Bounds.new(town, Checklist.new(town, Trip { start: 0, end: 1, errands: ["cash"] }))
+  trip = Trip { start: 0, end: 1, errands: ["cash"] }
+  bounds = Bounds.new(town, Checklist.new(town, trip), Travel.new(town, trip))
   expect bounds.at(0, ErrandSet.first(1)) == 10
   expect bounds.at(1, ErrandSet.first(1)) is none
 }

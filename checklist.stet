@@ -2,11 +2,13 @@
 
 part proofs/checklist
 
+import ./distances { Cost }
 import ./errand_set { Errand, ErrandSet, max_errands }
-import ./passable { passable_nodes }
 import ./route { Route, Stop }
 import ./rules { has_no_repeats, names_only_errands, puts_before }
+import ./sums { plus }
 import ./town { Service, Town }
+import ./travel { Travel }
 import ./trip { Before, Trip, TripError }
 
 pub type Checklist {
@@ -14,8 +16,12 @@ pub type Checklist {
   pub readonly errand_count: Size,
 
   // For each of the town's services, the errand that it would do, if the trip has a use for it and
-  // can pass its node.
+  // it hasn't been left out.
   pub readonly errand_of: List<Errand?>,
+
+  // No route that uses a service which was left out costs less than this. It's none if no route
+  // could use one.
+  pub readonly horizon: Cost?,
 
   // For each errand, the least that any of those services charges for it.
   pub readonly base_costs: List<u32>,
@@ -37,7 +43,10 @@ pub type Checklist {
 
 pub fn Checklist.new(town: Town, trip: Trip) -> Checklist fails TripError {
   claim never panics
-  claim if succeeds { result.trip == trip and result.is_for(town) }
+  claim if succeeds {
+    result.trip == trip and result.is_for(town) and result.horizon is none
+  }
+
   claim if not rules.is_well_formed(town, trip) {
     fails failure and rules.is_malformed_by(town, trip, failure)
   } else if rules.has_circle(trip) {
@@ -55,12 +64,13 @@ pub fn Checklist.new(town: Town, trip: Trip) -> Checklist fails TripError {
 
   prerequisites = prerequisites_of(trip)
   in_order = put_in_order(trip, prerequisites)
-  errand_of = match_services(town, trip)
-  base_costs = List.filled_by(trip.errands.size, errand => base_cost(town, errand_of, errand))
+  errand_of = town.services.map(service => find_errand(trip, service.kind))
+  base_costs = base_costs_of(town, errand_of, trip.errands.size)
   Checklist {
     trip,
     errand_count: trip.errands.size,
     errand_of,
+    horizon: none,
     base_costs,
     prerequisites,
     in_order,
@@ -92,48 +102,57 @@ pub fn Checklist.premium(self, service: Service, errand: Errand) -> u32 {
   service.cost - @base_costs[errand]
 }
 
-// The errand that each service would do. A place that's cut off does none, so that it can't set a
-// base cost. If it did, every other place might have a premium, which would weaken the bounds and
-// keep a mall's errands from being done together.
-fn match_services(town: Town, trip: Trip) -> List<Errand?> {
-  proved require rules.is_well_formed(town, trip)
-  claim result.size == town.services.size and keeps_every_stop(town, trip, result)
-  claim every index, service in town.services {
-    if result[index] is some(errand) { trip.errands.get(errand) == service.kind }
-  }
+// Leaves out each place for which the travel alone, from the start to there and on to the end,
+// costs more than twice `least`, and each that's cut off.
+internal fn Checklist.narrowed(self, town: Town, travel: Travel, least: Cost) -> Checklist {
+  proved require @is_for(town) and @horizon is none and travel.is_for(town, @trip)
+  claim never panics except [plus]
+  claim result.trip == @trip and result.is_for(town)
+  claim if result.horizon is some(horizon) { horizon > 2 * least }
 
-  is_passable = passable_nodes(town, trip)
-  var errand_of = List<Errand?>.filled(town.services.size, none)
+  var errand_of = List<Errand?>.filled(town.services.size, none), horizon: Cost? = none
   for index, service in town.services {
-    invariant every other in 0..errand_of.size {
-      if errand_of[other] is some(errand) {
-        trip.errands.get(errand) == town.services[other].kind
-      } else {
-        other >= index
-          or not is_passable[town.services[other].node]
-          or not trip.errands.has(town.services[other].kind)
-      }
+    errand = @errand_of[index] else continue
+    cost = travel.by_way_of(service.node) else continue
+    if cost - least <= least {
+      errand_of[index] = errand
+    } else {
+      horizon = min(cost, horizon else cost)
     }
-
-    if is_passable[service.node] { errand_of[index] = find_errand(trip, service.kind) }
   }
 
-  errand_of
+  Checklist {
+    ..self,
+    errand_of,
+    horizon,
+    base_costs: base_costs_of(town, errand_of, @errand_count),
+  }
 }
 
-// If no service would do this errand, the result is never used.
-fn base_cost(town: Town, errand_of: [Errand?], errand: Errand) -> u32 {
+// What every route pays for its services, before their premiums.
+internal fn Checklist.base_total(self) -> Cost {
+  claim result == @base_costs.sum()
+
+  @base_costs.sum(cost => Int(cost))
+}
+
+// If no service would do an errand, its cost is never used.
+fn base_costs_of(town: Town, errand_of: [Errand?], errand_count: Size) -> List<u32> {
   proved require errand_of.size == town.services.size
-  claim every index, service in town.services {
-    if errand_of[index] == errand { result <= service.cost }
+  proved require every matched in errand_of {
+    if matched is some(errand) { errand < errand_count }
   }
 
-  var least = u32.max_value()
+  claim result.size == errand_count and every index, service in town.services {
+    if errand_of[index] is some(errand) { result[errand] <= service.cost }
+  }
+
+  var costs = List.filled(errand_count, u32.max_value())
   for index, service in town.services {
-    if errand_of[index] == errand { least = min(least, service.cost) }
+    if errand_of[index] is some(errand) { costs[errand] = min(costs[errand], service.cost) }
   }
 
-  least
+  costs
 }
 
 fn find_errand(trip: Trip, kind: Text) -> Errand? { Errand(try trip.errands.find(kind)) }
@@ -263,7 +282,7 @@ pub spec fn Checklist.is_for(self, town: Town) -> Bool {
   0 <= @trip.start < town.node_count
     and 0 <= @trip.end < town.node_count
     and @errand_of.size == town.services.size
-    and keeps_every_stop(town, @trip, @errand_of)
+    and keeps_every_stop(town, @trip, @errand_of, @horizon)
     and every index, service in town.services {
       if @errand_of[index] is some(errand) {
         errand < @errand_count
@@ -273,13 +292,21 @@ pub spec fn Checklist.is_for(self, town: Town) -> Bool {
     }
 }
 
-// Whether no service has been left out that a valid route could use.
-pub spec fn keeps_every_stop(town: Town, trip: Trip, errand_of: [Errand?]) -> Bool {
+// Whether no service has been left out that a valid route could use, short of the horizon.
+pub spec fn keeps_every_stop(town: Town, trip: Trip, errand_of: [Errand?], horizon: Cost?) -> Bool {
   every route: Route {
     if rules.is_valid(town, trip, route) {
-      every stop in route.stops { errand_of.get(stop.service) is some(some(_)) }
+      are_matched(errand_of, route.stops) or is_beyond(horizon, rules.cost_of(town, route))
     }
   }
+}
+
+pub spec fn are_matched(errand_of: [Errand?], stops: [Stop]) -> Bool {
+  every stop in stops { errand_of.get(stop.service) is some(some(_)) }
+}
+
+pub spec fn is_beyond(horizon: Cost?, cost: Int) -> Bool {
+  horizon is some(limit) and limit <= cost
 }
 
 pub spec fn are_prerequisites(

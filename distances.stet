@@ -1,4 +1,4 @@
-// The least cost from every node to the cheapest of several targets, by Dijkstra's algorithm.
+// The least costs between every node and the cheapest of several targets, by Dijkstra's algorithm.
 //
 // The package `graph` can't do this job, since a target's own cost may not fit in its 32 bits.
 
@@ -15,6 +15,9 @@ pub data Target { node: Size, cost: Cost }
 
 type Spread { costs: List<Cost?>, queue: Heap<Target> = Heap() }
 
+// Whether costs spread against the roads, toward where a traveler comes from, or along them.
+type Direction = backward | forward
+
 // For each node, the least that it costs to travel to a target and pay that target's cost. It's
 // none if no target can be reached from there.
 internal fn costs_to(town: Town, targets: [Target]) -> List<Cost?> {
@@ -24,12 +27,32 @@ internal fn costs_to(town: Town, targets: [Target]) -> List<Cost?> {
   claim every target in targets { is_at_most(result, target.node, target.cost) }
   claim are_attained(town, targets, result)
 
+  spread_from(town, :backward, targets)
+}
+
+// For each node, the least that it costs to travel there. It's none if there's no way.
+internal fn costs_from(town: Town, start: Size) -> List<Cost?> {
+  proved require start < town.node_count
+  claim never panics except [plus]
+  claim is_settled(town.exits, result) and is_at_most(result, start, 0)
+
+  spread_from(town, :forward, [Target { node: start, cost: 0 }])
+}
+
+fn spread_from(town: Town, direction: Direction, targets: [Target]) -> List<Cost?> {
+  proved require every target in targets { target.node < town.node_count }
+  claim never panics except [plus]
+  claim is_settled(links_of(town, direction), result)
+  claim every target in targets { is_at_most(result, target.node, target.cost) }
+  claim if direction == :backward { are_attained(town, targets, result) }
+
+  links = links_of(town, direction)
   var spread = Spread { costs: List.filled(town.node_count, none) }
   for at, target in targets {
     // Each cost is that of some way, and has been passed on or is queued to be.
-    invariant spread.is_of(town) and spread.has_queued_the_rest(town, -1)
+    invariant spread.is_of(links) and spread.has_queued_the_rest(links, -1)
     invariant every done in targets[..at] { is_at_most(spread.costs, done.node, done.cost) }
-    invariant are_attained(town, targets, spread.costs)
+    invariant if direction == :backward { are_attained(town, targets, spread.costs) }
     invariant spread.is_in_order()
 
     proof is_attained_at_the_target(town, targets, target)
@@ -38,9 +61,9 @@ internal fn costs_to(town: Town, targets: [Target]) -> List<Cost?> {
 
   while spread.queue.pop(is_cheaper) is some(nearest) {
     // That stays true until the queue is empty, when no road can lower a cost.
-    invariant spread.is_of(town) and spread.has_queued_the_rest(town, -1)
+    invariant spread.is_of(links) and spread.has_queued_the_rest(links, -1)
     invariant every target in targets { is_at_most(spread.costs, target.node, target.cost) }
-    invariant are_attained(town, targets, spread.costs)
+    invariant if direction == :backward { are_attained(town, targets, spread.costs) }
     invariant spread.is_in_order()
     decreases spread.work_left()
 
@@ -50,29 +73,38 @@ internal fn costs_to(town: Town, targets: [Target]) -> List<Cost?> {
     // A node is queued again each time that it gets cheaper, and only its last entry counts.
     if spread.costs[nearest.node] != nearest.cost { continue }
     spec before = spread.costs
-    spread.pass_on(town, nearest)
-    proof stay_attained(town, targets, before, spread.costs, nearest)
+    spread.pass_on(links, nearest)
+    prove if direction == :backward { are_attained(town, targets, spread.costs) } by {
+      stay_attained(town, targets, before, spread.costs, nearest)
+    }
   }
 
   spread.costs
 }
 
+fn links_of(town: Town, direction: Direction) -> [List<Link>] {
+  match direction {
+    :backward => town.entrances[..]
+    :forward => town.exits[..]
+  }
+}
+
 fn is_cheaper(a: Target, b: Target) -> Bool { a.cost < b.cost }
 
-fn Spread.pass_on(edit self, town: Town, from: Target) {
-  proved require @is_of(town) and @costs.get(from.node) == some(some(from.cost))
-  proved require @has_queued_the_rest(town, from.node)
-  claim @is_of(town) and only_fell(old @costs, @costs) and @has_queued_the_rest(town, -1)
-  claim came_from(town, from, old @costs, @costs) and @work_left() <= (old self).work_left()
+fn Spread.pass_on(edit self, links: [List<Link>], from: Target) {
+  proved require @is_of(links) and @costs.get(from.node) == some(some(from.cost))
+  proved require @has_queued_the_rest(links, from.node)
+  claim @is_of(links) and only_fell(old @costs, @costs) and @has_queued_the_rest(links, -1)
+  claim came_from(links, from, old @costs, @costs) and @work_left() <= (old self).work_left()
   claim if (old self).is_in_order() { @is_in_order() }
 
-  for at, link in town.entrances[from.node] {
-    invariant @is_of(town)
+  for at, link in links[from.node] {
+    invariant @is_of(links)
       and only_fell(old @costs, @costs)
-      and @has_queued_the_rest(town, from.node)
-    invariant @costs[from.node] == from.cost and came_from(town, from, old @costs, @costs)
+      and @has_queued_the_rest(links, from.node)
+    invariant @costs[from.node] == from.cost and came_from(links, from, old @costs, @costs)
     invariant @work_left() <= (old self).work_left()
-    invariant every done in town.entrances[from.node][..at] {
+    invariant every done in links[from.node][..at] {
       is_at_most(@costs, done.node, from.cost + done.cost)
     }
 
@@ -108,12 +140,17 @@ pub spec fn is_at_least(costs: [Cost?], node: Int, limit: Int) -> Bool {
 
 // Whether no road would lower a cost. No path to a target can then be cheaper than these say.
 pub spec fn has_no_shortcuts(town: Town, costs: [Cost?]) -> Bool {
-  costs.size == town.node_count and every node in 0..costs.size { is_passed_on(town, costs, node) }
+  is_settled(town.entrances, costs)
 }
 
-pub spec fn is_passed_on(town: Town, costs: [Cost?], node: Int) -> Bool {
-  if 0 <= node < costs.size and node < town.node_count and costs[node] is some(cost) {
-    every link in town.entrances[node] { is_at_most(costs, link.node, cost + link.cost) }
+// Whether no cost would be lowered by passing another on along one of these links.
+pub spec fn is_settled(links: [List<Link>], costs: [Cost?]) -> Bool {
+  costs.size == links.size and every node in 0..costs.size { is_passed_on(links, costs, node) }
+}
+
+pub spec fn is_passed_on(links: [List<Link>], costs: [Cost?], node: Int) -> Bool {
+  if 0 <= node < costs.size and node < links.size and costs[node] is some(cost) {
+    every link in links[node] { is_at_most(costs, link.node, cost + link.cost) }
   }
 }
 
@@ -135,18 +172,22 @@ pub spec fn is_exact(town: Town, costs: [Cost?], end: Int) -> Bool {
   }
 }
 
-// Whether the costs are for the town's nodes, and only those are queued.
-spec fn Spread.is_of(self, town: Town) -> Bool {
-  @costs.size == town.node_count and every entry in @queue.items() { entry.node < town.node_count }
+// Whether the costs are for the nodes of these links, and only those are linked to or queued.
+spec fn Spread.is_of(self, links: [List<Link>]) -> Bool {
+  @costs.size == links.size
+    and (every entry in @queue.items() { entry.node < links.size })
+    and every node in 0..links.size {
+      every link in links[node] { link.node < links.size }
+    }
 }
 
 spec fn Spread.is_in_order(self) -> Bool { is_heap(@queue.items(), is_cheaper) }
 
 // Whether each node but the current one has passed its cost on, or is queued to.
-spec fn Spread.has_queued_the_rest(self, town: Town, current: Int) -> Bool {
+spec fn Spread.has_queued_the_rest(self, links: [List<Link>], current: Int) -> Bool {
   every node in 0..@costs.size {
     node == current
-      or is_passed_on(town, @costs, node)
+      or is_passed_on(links, @costs, node)
       or any entry in @queue.items() { entry.node == node and @costs[node] == entry.cost }
   }
 }

@@ -5,11 +5,12 @@ pub module
 
 import ./checklist { Checklist }
 import ./proofs/rivals
+import ./rounds
 import ./route as routes
 import ./rules
-import ./search
 import ./sums
 import ./town as towns
+import ./travel { Travel }
 import ./trip as trips
 
 pub type Town = towns.Town
@@ -77,11 +78,13 @@ pub fn cheapest_route(town: Town, trip: Trip) -> Route fails TripError {
   claim never panics except [sums.plus]
 
   proof rivals.fewer_errands_are_possible(town, trip)
-  search.find_route(town, Checklist.new(town, trip)) else fail why_no_route(town, trip)
+  checklist = Checklist.new(town, trip)
+  travel = Travel.new(town, trip)
+  rounds.find_route(town, checklist, travel) else fail why_no_route(town, trip, travel)
 }
 
-fn why_no_route(town: Town, trip: Trip) -> TripError fails TripError {
-  proved require rules.is_well_formed(town, trip)
+fn why_no_route(town: Town, trip: Trip, travel: Travel) -> TripError fails TripError {
+  proved require rules.is_well_formed(town, trip) and travel.is_for(town, trip)
   claim succeeds and (result == :unreachable_end) == not rules.can_reach_the_end(town, trip)
   claim succeeds and match result {
     :unreachable_end => true
@@ -90,18 +93,20 @@ fn why_no_route(town: Town, trip: Trip) -> TripError fails TripError {
     else => false
   }
 
-  if not has_route(town, trip, []) { return :unreachable_end }
-  unreachable = trip.errands.filter(kind => not has_route(town, trip, [kind]))
+  if not has_route(town, trip, travel, []) { return :unreachable_end }
+  unreachable = trip.errands.filter(kind => not has_route(town, trip, travel, [kind]))
   if unreachable.is_empty() { :conflicting_errands } else { :unreachable_errands(unreachable) }
 }
 
 // Whether the trip could be made with these errands in place of its own.
-fn has_route(town: Town, trip: Trip, take errands: List<Text>) -> Bool fails TripError {
+fn has_route(town: Town, trip: Trip, travel: Travel, take errands: List<Text>) -> Bool
+    fails TripError {
+  proved require travel.is_for(town, trip)
   spec asked = Trip { start: trip.start, end: trip.end, errands: old errands }
   claim if rules.is_well_formed(town, asked) {
     succeeds and result == rules.is_possible(town, asked)
   }
 
   simpler = Trip { start: trip.start, end: trip.end, errands }
-  search.find_route(town, Checklist.new(town, simpler)) is not none
+  rounds.find_route(town, Checklist.new(town, simpler), travel) is not none
 }

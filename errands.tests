@@ -40,6 +40,21 @@ test "a detour is taken only if the service is cheap enough to pay for it" {
   expect visits(cheapest_route(street(3, [at(1, "cash", 19), at(2, "cash")]), trip)) == "cash@1"
 }
 
+test "a place is used however far away it is, if that's cheapest" {
+  // Each node is ten times as far out as the last, and only the furthest has cash for free.
+  roads = List.filled_by(8, from => Road { from, to: from + 1, cost: u32(10.pow(from)) })
+  dear = List.filled_by(8, node => at(node, "cash", u32(30_000_000 - node)))
+  town = Town.new(9, roads, dear + [at(8, "cash")])
+  route = cheapest_route(town, Trip { start: 0, end: 0, errands: ["cash"] })
+  expect visits(route) == "cash@8" and route.cost == 22_222_222
+}
+
+test "a place far away is used if the near ones conflict" {
+  roads = [Road { from: 0, to: 1, cost: 1, is_one_way: true }, Road { from: 1, to: 2, cost: 1000 }]
+  town = Town.new(3, roads, [at(0, "pharmacy"), at(1, "cash"), at(2, "pharmacy")])
+  expect visits(cheapest_route(town, cash_then_pharmacy(1))) == "cash@1 pharmacy@2"
+}
+
 test "a round trip can pass a node twice" {
   route = cheapest_route(street(3, [at(2, "mail")]), Trip { start: 0, end: 0, errands: ["mail"] })
   expect route.nodes == [0, 1, 2, 1, 0] and route.stops[0].position == 2

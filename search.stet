@@ -5,7 +5,7 @@
 part proofs/search, proofs/cheapest, proofs/last_leg
 
 import ./bounds { Bounds, bound_is_low_enough }
-import ./checklist { Checklist }
+import ./checklist { Checklist, is_beyond }
 import ./distances { Cost, is_exact }
 import ./errand_set { Errand, ErrandSet }
 import ./proofs/rivals { are_still_to_do, cost_after, is_point, is_rival, premium_of }
@@ -15,6 +15,8 @@ import ./route {
 import ./rules { Way, is_way, travel_cost }
 import ./sums { plus }
 import ./town { Link, Town, has_link }
+import ./travel { Travel }
+import ./trip { Trip }
 
 data State { node: Size, left: ErrandSet }
 
@@ -28,28 +30,25 @@ data Entry { estimate: Int, cost: Int, state: State }
 
 type Search { labels: Map<State, Label> = Map(), queue: Heap<Entry> = Heap() }
 
-// Returns none if there's no route.
+// Returns none if no route costs less than the checklist's horizon.
 //
 // Every importer would have to prove the `proved require` of a `pub` function, along with all the
 // claims behind it. So in this package, a function that has one is `internal`.
-internal fn find_route(town: Town, checklist: Checklist) -> Route? {
-  proved require checklist.is_for(town)
+internal fn find_route(town: Town, checklist: Checklist, travel: Travel) -> Route? {
+  proved require checklist.is_for(town) and travel.is_for(town, checklist.trip)
   claim never panics except [plus]
   claim if result is some(route) {
-    rules.is_valid(town, checklist.trip, route)
-      and rules.states_its_costs(town, route)
-      and rules.is_least_travel(town, checklist.trip.start, checklist.trip.end, route.direct_cost)
-      and rules.states_its_detours(town, checklist.trip, route)
-      and route.cost == route.direct_cost + route.stops.sum(stop => stop.detour + stop.service_cost)
-  }
-
-  claim every rival: Route {
-    if rules.is_valid(town, checklist.trip, rival) {
-      result is some(route) and route.cost <= rules.cost_of(town, rival)
+    is_the_answer(town, checklist.trip, route)
+  } else {
+    every rival: Route {
+      if rules.is_valid(town, checklist.trip, rival) {
+        is_beyond(checklist.horizon, rules.cost_of(town, rival))
+      }
     }
   }
 
-  bounds = Bounds.new(town, checklist)
+  bounds = Bounds.new(town, checklist, travel)
+  base_total = checklist.base_total()
   var search = Search {}
   search.reach(bounds, State.first(checklist), Label { cost: 0, step: :set_out })
   while search.queue.pop(comes_first) is some(entry) {
@@ -60,6 +59,9 @@ internal fn find_route(town: Town, checklist: Checklist) -> Route? {
 
     prove is_thorough(town, checklist, bounds, search.labels, search.queue.items() + [entry])
     if search.labels[entry.state].cost < entry.cost { continue }
+
+    // From here on, a place that was left out might be the better choice.
+    if checklist.horizon is some(horizon) and entry.estimate >= horizon - base_total { return none }
     if entry.state == State.goal(checklist) {
       prove every other in search.queue.items() + [entry] { entry.cost <= other.estimate }
       proof rivals_meet_the_queue(
@@ -240,4 +242,18 @@ fn trace_back(
     steps.push(step)
     proof steps_cost_no_less(town, checklist, to_end, steps.reversed(), state.node, state.left)
   }
+}
+
+// The claims are written in these terms, which are never compiled.
+
+// Whether the route is valid, no valid one is cheaper, and all that it says of its costs is true.
+pub spec fn is_the_answer(town: Town, trip: Trip, route: Route) -> Bool {
+  rules.is_valid(town, trip, route)
+    and rules.states_its_costs(town, route)
+    and rules.is_least_travel(town, trip.start, trip.end, route.direct_cost)
+    and rules.states_its_detours(town, trip, route)
+    and route.cost == route.direct_cost + route.stops.sum(stop => stop.detour + stop.service_cost)
+    and every rival: Route {
+      if rules.is_valid(town, trip, rival) { route.cost <= rules.cost_of(town, rival) }
+    }
 }

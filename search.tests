@@ -2,12 +2,12 @@
 
 import random
 import ./town { Road, Service }
-import ./trip { Trip }
 
 // How many entries come out of the queue, up to the goal. It's none if that's over the limit.
 fn steps_to_arrive(limit: Size, town: Town, trip: Trip) -> Int? {
-  checklist = Checklist.new(town, trip)
-  bounds = Bounds.new(town, checklist)
+  travel = Travel.new(town, trip)
+  checklist = Checklist.new(town, trip).narrowed(town, travel, Int.max_value())
+  bounds = Bounds.new(town, checklist, travel)
   var search = Search {}
   search.reach(bounds, State.first(checklist), Label { cost: 0, step: :set_out })
   for steps in 1..=limit {
@@ -54,7 +54,7 @@ test "of many equally good orders, the search follows just one" {
   town = Town.new(65, roads, List.filled_by(64, node => Service { node, kind: errands[node] }))
   trip = Trip { start: 64, end: 64, errands }
   expect arrives_within(65 * 65, town, trip)
-  expect find_route(town, Checklist.new(town, trip))?.cost == 0
+  expect find_route(town, Checklist.new(town, trip), Travel.new(town, trip))?.cost == 0
 }
 
 test "the errands at a mall are done together, and not in every combination" {
@@ -104,4 +104,18 @@ test "places that no route can pass make no difference to the search's work" (se
     town = Town.new(403, grid.roads + dead_ends, usable + cut_off)
     expect steps_to_arrive(100_000, town, trip) == steps
   }
+}
+
+test "the search stops when a place that was left out might be the better choice" {
+  // The way by node 1 costs 20, and its cash machine is left out.
+  price = each(19, 20, 21)
+  services = [
+    Service { node: 0, kind: "cash", cost: u32(price) },
+    Service { node: 1, kind: "cash" },
+  ]
+  town = Town.new(2, [Road { from: 0, to: 1, cost: 10 }], services)
+  trip = Trip { start: 0, end: 0, errands: ["cash"] }
+  travel = Travel.new(town, trip)
+  route = find_route(town, Checklist.new(town, trip).narrowed(town, travel, 0), travel)
+  expect if price < 20 { route?.cost == price } else { route is none }
 }

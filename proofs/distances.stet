@@ -3,9 +3,9 @@
 part of distances
 
 // Whether each cost that changed is now that of a road to this node, and of going on from there.
-spec fn came_from(town: Town, from: Target, before: [Cost?], after: [Cost?]) -> Bool {
-  after.size == before.size and from.node < town.node_count and every node in 0..after.size {
-    after[node] == before[node] or any link in town.entrances[from.node] {
+spec fn came_from(links: [List<Link>], from: Target, before: [Cost?], after: [Cost?]) -> Bool {
+  after.size == before.size and from.node < links.size and every node in 0..after.size {
+    after[node] == before[node] or any link in links[from.node] {
       link.node == node and after[node] is some(cost) and cost == from.cost + link.cost
     }
   }
@@ -27,7 +27,7 @@ proof fn stay_attained(
   after: [Cost?],
   from: Target,
 ) {
-  require are_attained(town, targets, before), came_from(town, from, before, after)
+  require are_attained(town, targets, before), came_from(town.entrances, from, before, after)
   require is_attained(town, targets, from.node, from.cost)
   claim are_attained(town, targets, after)
 

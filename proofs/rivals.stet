@@ -3,7 +3,7 @@
 // A point on a route is a pair of numbers: the roads that have been traveled, and the stops that
 // have been made.
 
-import ../checklist { Checklist }
+import ../checklist { Checklist, are_matched }
 import ../distances { Cost, has_no_shortcuts, is_at_most }
 import ../errand_set { Errand, ErrandSet }
 import ../route { Route }
@@ -11,8 +11,11 @@ import ../rules
 import ../town { Town, has_link }
 import ../trip { Trip }
 
+// Whether the route is valid, and uses no service that the checklist has left out.
 pub spec fn is_rival(town: Town, checklist: Checklist, route: Route) -> Bool {
-  checklist.is_for(town) and rules.is_valid(town, checklist.trip, route)
+  checklist.is_for(town)
+    and rules.is_valid(town, checklist.trip, route)
+    and are_matched(checklist.errand_of, route.stops)
 }
 
 // Whether a traveler can be at this point without having passed the next stop.

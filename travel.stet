@@ -1,0 +1,38 @@
+// What the roads alone cost between each node and the two ends of a trip.
+
+import ./distances { Cost, Target, costs_from, costs_to, is_at_most, is_exact, is_settled }
+import ./sums { plus }
+import ./town { Town }
+import ./trip { Trip }
+
+pub type Travel { pub readonly from_start: List<Cost?>, pub readonly to_end: List<Cost?> }
+
+internal fn Travel.new(town: Town, trip: Trip) -> Travel {
+  proved require town.has_node(trip.start) and town.has_node(trip.end)
+  claim never panics except [plus]
+  claim result.is_for(town, trip)
+
+  // A trip with no errands has no places to measure, so it's spared a pass over the town.
+  from_start = if trip.errands.is_empty() {
+    List<Cost?>.filled(town.node_count, 0)
+  } else {
+    costs_from(town, trip.start)
+  }
+
+  to_end = costs_to(town, [Target { node: trip.end, cost: 0 }])
+  proof distances.one_target_is_exact(town, to_end, trip.end)
+  Travel { from_start, to_end }
+}
+
+// The cost of going from the start to the end by way of this node. It's none if it's cut off.
+internal fn Travel.by_way_of(self, node: Size) -> Cost? {
+  plus(try @from_start[node], try @to_end[node])
+}
+
+// The claims are written in these terms, which are never compiled.
+
+pub spec fn Travel.is_for(self, town: Town, trip: Trip) -> Bool {
+  is_settled(town.exits, @from_start)
+    and is_at_most(@from_start, trip.start, 0)
+    and is_exact(town, @to_end, trip.end)
+}
