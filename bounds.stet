@@ -4,7 +4,7 @@
 part proofs/bounds
 
 import ./checklist { Checklist }
-import ./distances { Cost, Target, costs_to, has_no_shortcuts, is_at_most, is_exact }
+import ./distances { Cost, Target, capped_costs_to, has_no_shortcuts, is_at_most, is_exact }
 import ./errand_set { Errand, ErrandSet }
 import ./proofs/rivals { are_still_to_do, cost_after, is_point, is_rival, premium_of }
 import ./route { Route }
@@ -29,13 +29,15 @@ internal fn Bounds.new(town: Town, checklist: Checklist, travel: Travel) -> Boun
 
   var bounds = Bounds { to_end: travel.to_end, by_way_of: List.filled(checklist.errand_count, []) }
 
+  ceilings = ceilings_for(town, checklist, travel)
+
   // An errand's bounds build on those of the errands that follow it.
   for at, errand in reverse checklist.in_order {
     invariant bounds.are_sound(town, checklist)
     invariant every done in checklist.in_order[at..] { bounds.has_table(town, done) }
 
     places = bounds.places_for(town, checklist, errand)
-    costs = costs_to(town, places)
+    costs = capped_costs_to(town, places, ceilings)
     prove every route: Route {
       if errand < checklist.errand_count and is_rival(town, checklist, route) {
         never_overstates(town, checklist, route, costs, checklist.trip.errands[errand])
@@ -48,6 +50,21 @@ internal fn Bounds.new(town: Town, checklist: Checklist, travel: Travel) -> Boun
   }
 
   bounds
+}
+
+// For each node, a bound that's high enough to put it beyond the horizon, however it's reached. The
+// search stops there, so it has no use for a higher one, and a round among a few near places
+// needn't work out bounds for the whole town.
+fn ceilings_for(town: Town, checklist: Checklist, travel: Travel) -> List<Cost?> {
+  proved require travel.is_for(town, checklist.trip)
+  claim has_no_shortcuts(town, result)
+
+  horizon = checklist.horizon else return List.filled(town.node_count, none)
+  allowance = max(horizon - checklist.base_total(), 0)
+  List<Cost?>.filled_by(
+    town.node_count,
+    node => max(allowance - (travel.from_start[node] else allowance), 0),
+  )
 }
 
 // No way of finishing from this node with these errands left costs less. None means that there's no

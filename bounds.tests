@@ -36,3 +36,13 @@ test "there's no bound if an errand that's left is out of reach, so the search g
   expect bounds.at(0, ErrandSet.first(1)) == 10
   expect bounds.at(1, ErrandSet.first(1)) is none
 }
+
+test "a bound is no higher than it takes to put a node beyond the horizon" {
+  // A street from 0 to 9, with a cash machine at each end. The way by the far one costs 180.
+  roads = List.filled_by(9, from => Road { from, to: from + 1, cost: 10 })
+  town = Town.new(10, roads, [0, 9].list().map(node => Service { node, kind: "cash", cost: 30 }))
+  trip = Trip { start: 0, end: 0, errands: ["cash"] }
+  travel = Travel.new(town, trip)
+  bounds = Bounds.new(town, Checklist.new(town, trip).narrowed(town, travel, 0), travel)
+  expect bounds.by_way_of[0] == [0, 10, 20, 30, 40, 50, 60, 70, 70, 60]
+}

@@ -27,7 +27,19 @@ internal fn costs_to(town: Town, targets: [Target]) -> List<Cost?> {
   claim every target in targets { is_at_most(result, target.node, target.cost) }
   claim are_attained(town, targets, result)
 
-  spread_from(town, :backward, targets)
+  spread_from(town, :backward, targets, List.filled(town.node_count, none))
+}
+
+// The same, but no cost is above its node's ceiling. That's quicker, since the nodes where the
+// ceiling is lower aren't visited.
+internal fn capped_costs_to(town: Town, targets: [Target], ceilings: [Cost?]) -> List<Cost?> {
+  proved require every target in targets { target.node < town.node_count }
+  proved require has_no_shortcuts(town, ceilings)
+  claim never panics except [plus]
+  claim has_no_shortcuts(town, result)
+  claim every target in targets { is_at_most(result, target.node, target.cost) }
+
+  spread_from(town, :backward, targets, copy ceilings)
 }
 
 // For each node, the least that it costs to travel there. It's none if there's no way.
@@ -36,23 +48,30 @@ internal fn costs_from(town: Town, start: Size) -> List<Cost?> {
   claim never panics except [plus]
   claim is_settled(town.exits, result) and is_at_most(result, start, 0)
 
-  spread_from(town, :forward, [Target { node: start, cost: 0 }])
+  spread_from(town, :forward, [Target { node: start, cost: 0 }], List.filled(town.node_count, none))
 }
 
-fn spread_from(town: Town, direction: Direction, targets: [Target]) -> List<Cost?> {
+fn spread_from(
+  town: Town,
+  direction: Direction,
+  targets: [Target],
+  take ceilings: List<Cost?>,
+) -> List<Cost?> {
   proved require every target in targets { target.node < town.node_count }
+  proved require is_settled(links_of(town, direction), ceilings)
+  spec is_exact_back = direction == :backward and are_attained(town, targets, old ceilings)
   claim never panics except [plus]
   claim is_settled(links_of(town, direction), result)
   claim every target in targets { is_at_most(result, target.node, target.cost) }
-  claim if direction == :backward { are_attained(town, targets, result) }
+  claim if is_exact_back { are_attained(town, targets, result) }
 
   links = links_of(town, direction)
-  var spread = Spread { costs: List.filled(town.node_count, none) }
+  var spread = Spread { costs: ceilings }
   for at, target in targets {
     // Each cost is that of some way, and has been passed on or is queued to be.
     invariant spread.is_of(links) and spread.has_queued_the_rest(links, -1)
     invariant every done in targets[..at] { is_at_most(spread.costs, done.node, done.cost) }
-    invariant if direction == :backward { are_attained(town, targets, spread.costs) }
+    invariant if is_exact_back { are_attained(town, targets, spread.costs) }
     invariant spread.is_in_order()
 
     proof is_attained_at_the_target(town, targets, target)
@@ -63,7 +82,7 @@ fn spread_from(town: Town, direction: Direction, targets: [Target]) -> List<Cost
     // That stays true until the queue is empty, when no road can lower a cost.
     invariant spread.is_of(links) and spread.has_queued_the_rest(links, -1)
     invariant every target in targets { is_at_most(spread.costs, target.node, target.cost) }
-    invariant if direction == :backward { are_attained(town, targets, spread.costs) }
+    invariant if is_exact_back { are_attained(town, targets, spread.costs) }
     invariant spread.is_in_order()
     decreases spread.work_left()
 
@@ -74,7 +93,7 @@ fn spread_from(town: Town, direction: Direction, targets: [Target]) -> List<Cost
     if spread.costs[nearest.node] != nearest.cost { continue }
     spec before = spread.costs
     spread.pass_on(links, nearest)
-    prove if direction == :backward { are_attained(town, targets, spread.costs) } by {
+    prove if is_exact_back { are_attained(town, targets, spread.costs) } by {
       stay_attained(town, targets, before, spread.costs, nearest)
     }
   }
