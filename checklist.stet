@@ -5,10 +5,10 @@ part proofs/checklist
 import ./distances { Cost }
 import ./errand_set { Errand, ErrandSet, max_errands }
 import ./route { Route, Stop }
-import ./rules { has_no_repeats, names_only_errands, puts_before }
+import ./rules { has_no_repeats, names_only_errands, puts_before, travel_cost }
 import ./sums { plus }
 import ./town { Service, Town }
-import ./travel { Travel }
+import ./travel { Travel, stops_cost_their_travel }
 import ./trip { Before, Trip, TripError }
 
 pub type Checklist {
@@ -109,9 +109,21 @@ internal fn Checklist.narrowed(self, town: Town, travel: Travel, least: Cost) ->
   claim never panics except [plus]
   claim result.trip == @trip and result.is_for(town)
   claim if result.horizon is some(horizon) { horizon > 2 * least }
+  claim result.is_within(town, travel, 2 * least)
 
   var errand_of = List<Errand?>.filled(town.services.size, none), horizon: Cost? = none
   for index, service in town.services {
+    invariant errand_of.size == town.services.size
+    invariant if horizon is some(nearest) { nearest > 2 * least }
+    invariant every other in 0..errand_of.size {
+      way = travel.least_by_way_of(town.services[other].node)
+      if errand_of[other] is some(errand) {
+        @errand_of[other] == errand and way is some(cost) and cost <= 2 * least
+      } else if other < index and @errand_of[other] is not none and way is some(cost) {
+        is_beyond(horizon, cost)
+      }
+    }
+
     errand = @errand_of[index] else continue
     cost = travel.by_way_of(service.node) else continue
     if cost - least <= least {
@@ -119,6 +131,15 @@ internal fn Checklist.narrowed(self, town: Town, travel: Travel, least: Cost) ->
     } else {
       horizon = min(cost, horizon else cost)
     }
+  }
+
+  prove every route: Route {
+    if rules.is_valid(town, @trip, route) {
+      are_matched(errand_of, route.stops) or is_beyond(horizon, rules.cost_of(town, route))
+    }
+  } by {
+    stops_cost_their_travel(town, @trip, travel, route)
+    prove travel_cost(town, route.roads) <= rules.cost_of(town, route)
   }
 
   Checklist {
@@ -290,6 +311,15 @@ pub spec fn Checklist.is_for(self, town: Town) -> Bool {
           and @base_costs[errand] <= service.cost
       }
     }
+}
+
+// Whether the way by each of the checklist's places costs no more than this.
+pub spec fn Checklist.is_within(self, town: Town, travel: Travel, limit: Int) -> Bool {
+  every index, service in town.services {
+    if @errand_of.get(index) is some(some(_)) {
+      travel.least_by_way_of(service.node) is some(cost) and cost <= limit
+    }
+  }
 }
 
 // Whether no service has been left out that a valid route could use, short of the horizon.

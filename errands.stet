@@ -94,7 +94,14 @@ fn why_no_route(town: Town, trip: Trip, travel: Travel) -> TripError fails TripE
   }
 
   if not has_route(town, trip, travel, []) { return :unreachable_end }
-  unreachable = trip.errands.filter(kind => not has_route(town, trip, travel, [kind]))
+  var unreachable = List<Text>()
+  for at, kind in trip.errands {
+    invariant unreachable
+      == trip.errands[..at].filter(errand => not rules.is_reachable(town, trip, errand))
+
+    if not has_route(town, trip, travel, [kind]) { unreachable.push(kind) }
+  }
+
   if unreachable.is_empty() { :conflicting_errands } else { :unreachable_errands(unreachable) }
 }
 

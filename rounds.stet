@@ -5,14 +5,17 @@
 // from being done together. So a round only has the places whose travel costs at most twice what
 // the trip is already known to cost.
 
+part proofs/rounds
+
 import ./checklist { Checklist }
-import ./distances { Cost }
+import ./distances { Cost, is_at_most }
+import ./proofs/rivals { is_rival, premium_of }
 import ./route { Route }
 import ./rules
 import ./search
 import ./sums { plus }
 import ./town { Town }
-import ./travel { Travel }
+import ./travel { Travel, stops_cost_their_travel }
 
 // Returns none if there's no route.
 internal fn find_route(town: Town, checklist: Checklist, travel: Travel) -> Route? {
@@ -25,9 +28,13 @@ internal fn find_route(town: Town, checklist: Checklist, travel: Travel) -> Rout
     not rules.is_possible(town, checklist.trip)
   }
 
-  // No route costs less than this.
   var least: Cost = 0
   loop {
+    // No route costs less than `least`, so no round has a hopeless place.
+    invariant every route: Route {
+      if rules.is_valid(town, checklist.trip, route) { least <= rules.cost_of(town, route) }
+    }
+
     decreases Int.max_value() - least
 
     near = checklist.narrowed(town, travel, least)
@@ -48,16 +55,35 @@ internal fn find_route(town: Town, checklist: Checklist, travel: Travel) -> Rout
 // No route among the checklist's places costs less. It's none if some errand has no place.
 fn rough_bound(town: Town, checklist: Checklist, travel: Travel) -> Cost? {
   proved require checklist.is_for(town) and travel.is_for(town, checklist.trip)
+  claim never panics except [plus]
+  claim every route: Route {
+    if is_rival(town, checklist, route) {
+      result is some(bound) and bound <= rules.cost_of(town, route)
+    }
+  }
 
   // For each errand, the least travel and premium for a trip that does only that.
   var alone = List<Cost?>.filled(checklist.errand_count, none)
   for index, service in town.services {
+    invariant alone.size == checklist.errand_count
+    invariant every done in 0..index { allows_for(town, checklist, travel, alone, done) }
+
     errand = checklist.errand_of[index] else continue
     cost = plus(travel.by_way_of(service.node) else continue, checklist.premium(service, errand))
     alone[errand] = min(cost, alone[errand] else cost)
   }
 
+  proof rivals_cost_more(town, checklist, travel, alone)
   var hardest: Cost = 0
-  for cost in alone { hardest = max(hardest, try cost) }
+  for cost in alone {
+    invariant every route: Route {
+      if is_rival(town, checklist, route) {
+        hardest + checklist.base_costs.sum() <= rules.cost_of(town, route)
+      }
+    }
+
+    hardest = max(hardest, try cost)
+  }
+
   plus(hardest, checklist.base_total())
 }

@@ -2,7 +2,7 @@
 
 part proofs/route
 
-import ./checklist { Checklist }
+import ./checklist { Checklist, are_matched }
 import ./distances { Cost, is_at_least, is_at_most, is_exact }
 import ./errand_set { Errand, ErrandSet }
 import ./proofs/rivals { cost_after, premium_of }
@@ -62,6 +62,7 @@ internal fn route_of(town: Town, checklist: Checklist, to_end: [Cost?], steps: [
   proved require ends_directly(town, checklist, to_end, steps, checklist.trip.start, all)
   claim never panics except [plus]
   claim rules.is_valid(town, checklist.trip, result)
+  claim are_matched(checklist.errand_of, result.stops)
   claim rules.states_its_costs(town, result)
   claim rules.is_least_travel(town, checklist.trip.start, checklist.trip.end, result.direct_cost)
   claim rules.states_its_detours(town, checklist.trip, result)
@@ -81,6 +82,7 @@ internal fn route_of(town: Town, checklist: Checklist, to_end: [Cost?], steps: [
   for at, step in steps {
     invariant rules.follows_roads(town, trip.start, route.nodes, route.roads)
     invariant rules.are_on_the_way(town, route.nodes, route.stops)
+    invariant are_matched(checklist.errand_of, route.stops)
 
     // The stops so far have done exactly the errands that the remaining steps don't.
     invariant leave(checklist, route.stops, left)

@@ -60,17 +60,19 @@ internal fn find_route(town: Town, checklist: Checklist, travel: Travel) -> Rout
     prove is_thorough(town, checklist, bounds, search.labels, search.queue.items() + [entry])
     if search.labels[entry.state].cost < entry.cost { continue }
 
+    prove every other in search.queue.items() + [entry] { entry.estimate <= other.estimate }
+    proof rivals_meet_the_queue(
+      town,
+      checklist,
+      bounds,
+      search.labels,
+      search.queue.items() + [entry],
+    )
+
     // From here on, a place that was left out might be the better choice.
     if checklist.horizon is some(horizon) and entry.estimate >= horizon - base_total { return none }
     if entry.state == State.goal(checklist) {
       prove every other in search.queue.items() + [entry] { entry.cost <= other.estimate }
-      proof rivals_meet_the_queue(
-        town,
-        checklist,
-        bounds,
-        search.labels,
-        search.queue.items() + [entry],
-      )
       proof ways_meet_the_queue(
         town,
         checklist,

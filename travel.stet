@@ -1,14 +1,18 @@
 // What the roads alone cost between each node and the two ends of a trip.
 
+part proofs/travel
+
 import ./distances { Cost, Target, costs_from, costs_to, is_at_most, is_exact, is_settled }
+import ./route { Route }
+import ./rules { travel_cost }
 import ./sums { plus }
-import ./town { Town }
+import ./town { Town, has_link }
 import ./trip { Trip }
 
 pub type Travel { pub readonly from_start: List<Cost?>, pub readonly to_end: List<Cost?> }
 
 internal fn Travel.new(town: Town, trip: Trip) -> Travel {
-  proved require town.has_node(trip.start) and town.has_node(trip.end)
+  proved require rules.is_well_formed(town, trip)
   claim never panics except [plus]
   claim result.is_for(town, trip)
 
@@ -26,6 +30,10 @@ internal fn Travel.new(town: Town, trip: Trip) -> Travel {
 
 // The cost of going from the start to the end by way of this node. It's none if it's cut off.
 internal fn Travel.by_way_of(self, node: Size) -> Cost? {
+  proved require node < @from_start.size and node < @to_end.size
+  claim never panics except [plus]
+  claim result == @least_by_way_of(node)
+
   plus(try @from_start[node], try @to_end[node])
 }
 
@@ -35,4 +43,12 @@ pub spec fn Travel.is_for(self, town: Town, trip: Trip) -> Bool {
   is_settled(town.exits, @from_start)
     and is_at_most(@from_start, trip.start, 0)
     and is_exact(town, @to_end, trip.end)
+}
+
+pub spec fn Travel.least_by_way_of(self, node: Int) -> Int? {
+  if @from_start.get(node) is some(some(there)) and @to_end.get(node) is some(some(on)) {
+    there + on
+  } else {
+    none
+  }
 }

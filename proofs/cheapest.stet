@@ -303,7 +303,7 @@ proof fn rivals_meet_the_queue(
   require is_thorough(town, checklist, bounds, labels, queue),
     covers(labels, bounds, State.first(checklist), 0)
   claim every rival: Route {
-    if rules.is_valid(town, checklist.trip, rival) {
+    if is_rival(town, checklist, rival) {
       any entry in queue {
         entry.estimate + checklist.base_costs.sum() <= rules.cost_of(town, rival)
       }
