@@ -1,0 +1,67 @@
+// Plans trips in a city of 90,000 nodes, and compares how long they take in an optimized build.
+
+import errands { Road, Service, Town, Trip }
+
+const city_size = 90_000
+
+data Mistake { what: Text }
+
+fn kinds(count: Size) -> List<Text> { List.filled_by(count, number => "k{number}") }
+
+// The city, with some more nodes, roads and services.
+fn city_with(nodes: Size, take roads: List<Road>, take services: List<Service>) -> Town {
+  for from in 0..city_size {
+    if from % 300 < 299 {
+      roads.push(Road { from, to: from + 1, cost: u32(10 + 7 * from % 31) })
+    }
+
+    if from + 300 < city_size {
+      roads.push(Road { from, to: from + 300, cost: u32(10 + 11 * from % 29) })
+    }
+  }
+
+  for i in 0..800 {
+    node = 7919 * i * i % 89_989
+    services.push(Service { node, kind: "k{i % 8}", cost: u32(600 + 37 * i % 300) })
+  }
+
+  Town.new(city_size + nodes, roads, services)
+}
+
+fn city_with_a_free_mall(from: Int, distance: u32) -> Town {
+  road = Road { from, to: city_size, cost: distance }
+  city_with(1, [road], kinds(8).map(kind => Service { node: city_size, kind }))
+}
+
+fn answer(town: Town, trip: Trip) -> Text {
+  route = errands.cheapest_route(town, trip) catch e { return "{e}" }
+  "{route.cost}"
+}
+
+// Checks the answer, and returns the quickest of three runs, since other work may slow any one.
+fn time(name: Str, town: Town, trip: Trip, expected: Str) -> Duration {
+  var quickest = forever
+  for _ in 0..3 {
+    start = Clock.monotonic()
+    given = answer(town, trip)
+    quickest = min(quickest, Clock.monotonic() - start)
+    if given != expected { fail Mistake { what: "{name}: {given}, and not {expected}" } }
+  }
+
+  Console.print("{name}: {expected}, in {quickest.ms()} ms")
+  quickest
+}
+
+fn check_time(name: Str, town: Town, trip: Trip, expected: Str, limit: Duration) {
+  if time(name, town, trip, expected) > limit { fail Mistake { what: "{name}: over {limit}" } }
+}
+
+fn main() {
+  city = city_with(0, [], [])
+  trip = Trip { start: 30_100, end: 45_150, errands: kinds(8) }
+  _ = time("no errands", city, Trip { ..trip, errands: [] }, "1657")
+  usual = time("the city trip", city, trip, "8276")
+  check_time("a hopeless mall", city_with_a_free_mall(0, 10_000), trip, "8276", usual * 3)
+  check_time("a further one", city_with_a_free_mall(0, 100_000), trip, "8276", usual * 3)
+  _ = time("a mall nearby", city_with_a_free_mall(30_100, 100), trip, "1857")
+}
