@@ -40,6 +40,13 @@ pub fn ErrandSet.has_any(self, other: ErrandSet) -> Bool {
   @bits & other.bits != 0
 }
 
+pub fn ErrandSet.has_all(self, other: ErrandSet) -> Bool {
+  claim result == every errand: Errand { @has(errand) or not other.has(errand) }
+  claim if result { other.rank() <= @rank() }
+
+  other.bits & ~@bits == 0
+}
+
 pub fn ErrandSet.lowest(self) -> Errand? {
   claim if result is some(errand) { @has(errand) } else { @is_empty() }
 

@@ -4,6 +4,7 @@
 pub module
 
 import ./checklist { Checklist }
+import ./possible
 import ./proofs/rivals
 import ./rounds
 import ./route as routes
@@ -115,5 +116,5 @@ fn has_route(town: Town, trip: Trip, travel: Travel, take errands: List<Text>) -
   }
 
   simpler = Trip { start: trip.start, end: trip.end, errands }
-  rounds.find_route(town, Checklist.new(town, simpler), travel) is not none
+  not possible.is_ruled_out(town, Checklist.new(town, simpler), travel, :full)
 }

@@ -18,7 +18,7 @@ import ./town { Link, Town, has_link }
 import ./travel { Travel }
 import ./trip { Trip }
 
-data State { node: Size, left: ErrandSet }
+pub data State { node: Size, left: ErrandSet }
 
 // The cheapest way to a state that has been found so far: its cost and its last step. Only the
 // proofs need its depth, which is how many steps it took.
@@ -96,11 +96,11 @@ internal fn find_route(town: Town, checklist: Checklist, travel: Travel) -> Rout
   none
 }
 
-fn State.first(checklist: Checklist) -> State {
+pub fn State.first(checklist: Checklist) -> State {
   State { node: checklist.trip.start, left: ErrandSet.first(checklist.errand_count) }
 }
 
-fn State.goal(checklist: Checklist) -> State {
+pub fn State.goal(checklist: Checklist) -> State {
   State { node: checklist.trip.end, left: ErrandSet.empty() }
 }
 
