@@ -4,6 +4,7 @@
 pub module
 
 import ./checklist { Checklist }
+import ./conflict
 import ./possible
 import ./proofs/rivals
 import ./rounds
@@ -68,7 +69,7 @@ pub fn cheapest_route(town: Town, trip: Trip) -> Route fails TripError {
   } else if trip.errands.any(errand => not rules.is_reachable(town, trip, errand)) {
     fails :unreachable_errands(named) and rules.are_the_unreachable(town, trip, named)
   } else {
-    succeeds or fails :conflicting_errands
+    succeeds or (fails :conflicting_errands(named) and rules.are_in_conflict(town, trip, named))
   }
 
   // A trip is never called circular if its errands can be done in some order.
@@ -86,11 +87,13 @@ pub fn cheapest_route(town: Town, trip: Trip) -> Route fails TripError {
 
 fn why_no_route(town: Town, trip: Trip, travel: Travel) -> TripError fails TripError {
   proved require rules.is_well_formed(town, trip) and travel.is_for(town, trip)
+  proved require not rules.has_circle(trip) and not rules.is_possible(town, trip)
   claim succeeds and (result == :unreachable_end) == not rules.can_reach_the_end(town, trip)
   claim succeeds and match result {
     :unreachable_end => true
     :unreachable_errands(named) => rules.are_the_unreachable(town, trip, named)
-    :conflicting_errands => trip.errands.all(errand => rules.is_reachable(town, trip, errand))
+    :conflicting_errands(named) => rules.are_in_conflict(town, trip, named)
+      and trip.errands.all(errand => rules.is_reachable(town, trip, errand))
     else => false
   }
 
@@ -103,7 +106,8 @@ fn why_no_route(town: Town, trip: Trip, travel: Travel) -> TripError fails TripE
     if not has_route(town, trip, travel, [kind]) { unreachable.push(kind) }
   }
 
-  if unreachable.is_empty() { :conflicting_errands } else { :unreachable_errands(unreachable) }
+  if not unreachable.is_empty() { return :unreachable_errands(unreachable) }
+  :conflicting_errands(conflict.find_conflict(town, trip, travel))
 }
 
 // Whether the trip could be made with these errands in place of its own.

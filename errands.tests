@@ -106,7 +106,9 @@ test "a condition holds between errands at the same node" {
 test "there's no route if one-way roads rule out the order" {
   roads = [Road { from: 0, to: 1, cost: 1, is_one_way: true }]
   town = Town.new(2, roads, [at(0, "pharmacy"), at(1, "cash")])
-  expect cheapest_route(town, cash_then_pharmacy(1)) fails :conflicting_errands
+  expect cheapest_route(town, cash_then_pharmacy(1)) fails :conflicting_errands([
+    "pharmacy", "cash",
+  ])
 }
 
 test "there's no route if two errands are down different one-way roads" {
@@ -117,7 +119,79 @@ test "there's no route if two errands are down different one-way roads" {
     start: 0,
     end: 3,
     errands: ["cash", "mail"],
-  }) fails :conflicting_errands
+  }) fails :conflicting_errands(["cash", "mail"])
+}
+
+fn one_way(pairs: [(Int, Int)]) -> List<Road> {
+  pairs.map(((from, to)) => Road { from, to, cost: 1, is_one_way: true })
+}
+
+fn refusal(town: Town, trip: Trip) -> TripError? {
+  _ = cheapest_route(town, trip) catch failure { return failure }
+  none
+}
+
+test "an errand is named in a conflict only if it's part of the reason" {
+  services = [at(1, "pharmacy"), at(2, "cash")] + List.filled_by(4, node => at(node, "mail"))
+  town = Town.new(4, one_way([(0, 1), (1, 2), (2, 3)]), services)
+  var trip = Trip { ..cash_then_pharmacy(3), errands: ["mail", "pharmacy", "cash"] }
+  expect cheapest_route(town, trip) fails :conflicting_errands(["pharmacy", "cash"])
+  expect refusal(town, trip).map(failure => "{failure}")
+    == "no one route can do pharmacy and cash in a permitted order"
+
+  // Without the mail, nothing puts the cash before the pharmacy.
+  trip.order = [Before { first: "cash", then: "mail" }, Before { first: "mail", then: "pharmacy" }]
+  expect cheapest_route(town, trip) fails :conflicting_errands(["mail", "pharmacy", "cash"])
+  expect refusal(town, trip).map(failure => "{failure}")
+    == "no one route can do mail and pharmacy and cash in a permitted order"
+}
+
+fn refusal_at_a_fork(services: List<Service>) -> TripError? {
+  town = Town.new(5, one_way([(0, 1), (0, 2), (0, 3), (1, 4), (2, 4), (3, 4)]), services)
+  refusal(town, Trip { start: 0, end: 4, errands: ["d", "a", "b", "c"] })
+}
+
+test "three errands can conflict though any two can be done together" {
+  services = [at(0, "d"), at(1, "a"), at(1, "b"), at(2, "b"), at(2, "c"), at(3, "a"), at(3, "c")]
+  expect refusal_at_a_fork(services) == :conflicting_errands(["a", "b", "c"])
+}
+
+test "of several conflicts, just one is named" {
+  services = [at(0, "d"), at(1, "a"), at(2, "b"), at(3, "c")]
+  expect refusal_at_a_fork(services)
+    is some(:conflicting_errands(["a", "b"] | ["a", "c"] | ["b", "c"]))
+}
+
+test "a conflict can need every errand of the longest list" {
+  set_time_limit(120s)
+
+  // The first can only be done at the end, the last only at the start, and the rest at either.
+  errands = List.filled_by(64, number => "errand {number}")
+  services = errands[1..].map(kind => at(0, kind)) + errands[..63].map(kind => at(1, kind))
+  order = List.filled_by(63, number => Before { first: errands[number], then: errands[number + 1] })
+  trip = Trip { start: 0, end: 1, errands, order }
+  expect cheapest_route(Town.new(2, one_way([(0, 1)]), services), trip) fails :conflicting_errands(
+    errands
+  )
+}
+
+test "a plain conflict is named at once, though the other errands are a puzzle" {
+  // The road forks 31 times, and each branch has an errand. A mall then has all but the last two.
+  var roads = List<Road>(), services = List<Service>()
+  for fork in 0..31 {
+    for node in [3 * fork + 1, 3 * fork + 2] {
+      roads += one_way([(3 * fork, node), (node, 3 * fork + 3)])
+      services.push(at(node, "errand {node}"))
+    }
+  }
+
+  var trip = cash_then_pharmacy(93)
+  others = services.map(service => service.kind)
+  trip.errands = if each(true, false) { trip.errands + others } else { others + trip.errands }
+  services += others[..60].map(kind => at(90, kind)) + [at(0, "pharmacy"), at(93, "cash")]
+  expect cheapest_route(Town.new(94, roads, services), trip) fails :conflicting_errands([
+    "pharmacy", "cash",
+  ])
 }
 
 test "every errand with no reachable place is named" {

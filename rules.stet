@@ -142,6 +142,26 @@ pub spec fn are_the_unreachable(town: Town, trip: Trip, named: [Text]) -> Bool {
     and named == trip.errands.filter(errand => not is_reachable(town, trip, errand))
 }
 
+// Whether no route can do these errands, though one can if any of them is left out. They're two or
+// more of the trip's, in its order.
+pub spec fn are_in_conflict(town: Town, trip: Trip, named: [Text]) -> Bool {
+  named.size >= 2
+    and named == trip.errands.filter(errand => named.has(errand))
+    and not is_possible(town, with_only(trip, named))
+    and every spared in named {
+      is_possible(town, with_only(trip, named.filter(errand => errand != spared)))
+    }
+}
+
+// The trip with just these of its errands, and the conditions between them.
+pub spec fn with_only(trip: Trip, errands: [Text]) -> Trip {
+  Trip {
+    ..trip,
+    errands: trip.errands.filter(errand => errands.has(errand)),
+    order: trip.order.filter(rule => errands.has(rule.first) and errands.has(rule.then)),
+  }
+}
+
 // The cost by the town's own figures, whatever the route says of itself.
 pub spec fn cost_of(town: Town, route: Route) -> Int {
   route.roads.sum(road => road_cost(town, road))

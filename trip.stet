@@ -22,9 +22,9 @@ pub type TripError =
   | unreachable_end
   // These errands have no place that can be reached from the start, and from which the end can be.
   | unreachable_errands(List<Text>)
-  // Each errand could be done alone, but one-way roads keep any route from doing all of them in a
-  // permitted order.
-  | conflicting_errands
+  // One-way roads keep any route from doing all of these errands in a permitted order, though one
+  // could do the rest if any of them were left out. They're in the order of the trip's list.
+  | conflicting_errands(List<Text>)
 
 TripError is Shown {
   fn text(self) -> Text {
@@ -37,7 +37,8 @@ TripError is Shown {
         "the order goes in a circle: {(kinds + kinds.first_items(1)).join(" before ")}"
       :unreachable_end => "no roads lead from the start to the end"
       :unreachable_errands(kinds) => "no reachable place offers {kinds.join(" or ")}"
-      :conflicting_errands => "no one route can do all of the errands in a permitted order"
+      :conflicting_errands(kinds) =>
+        "no one route can do {kinds.join(" and ")} in a permitted order"
     }
   }
 }

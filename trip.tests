@@ -10,5 +10,6 @@ test message {
   :unreachable_end                        => "no roads lead from the start to the end"
   :unreachable_errands(["mail"])          => "no reachable place offers mail"
   :unreachable_errands(["mail", "bread"]) => "no reachable place offers mail or bread"
-  :conflicting_errands                    => "no one route can do all of the errands in a permitted order"
+  :conflicting_errands(["a", "b"])        => "no one route can do a and b in a permitted order"
+  :conflicting_errands(["a", "b", "c"])   => "no one route can do a and b and c in a permitted order"
 }

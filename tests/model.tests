@@ -138,6 +138,20 @@ fn expect_circle(town: Town, trip: Trip) {
   }
 }
 
+// The model only heeds a condition while both of its errands are left.
+fn expect_conflict(case: Case, between: Distances, town: Town) {
+  trip = case.trip
+  var named = List<Text>()
+  _ = cheapest_route(town, trip) catch :conflicting_errands(kinds) { named = kinds }
+  expect named.size >= 2 and named == trip.errands.filter(kind => named.has(kind))
+  expect least_cost(case, between, trip.start, named) is none
+  for spared in named {
+    expect least_cost(case, between, trip.start, named.filter(kind => kind != spared)) is not none
+  }
+
+  expect cheapest_route(town, trip) fails :conflicting_errands(named)
+}
+
 fn expect_valid(case: Case, route: Route) {
   trip = case.trip
   expect route.nodes.first() == trip.start and route.nodes.last() == trip.end
@@ -205,7 +219,7 @@ fn compare(case: Case) -> Outcome {
 
   unreachable = trip.errands.filter(kind => least_cost(case, between, trip.start, [kind]) is none)
   if unreachable.is_empty() {
-    expect cheapest_route(town, trip) fails :conflicting_errands
+    expect_conflict(case, between, town)
     return :conflicting_errands
   }
 
