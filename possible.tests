@@ -24,9 +24,9 @@ test "a trip is ruled out just when the search finds no route" (seed: Int) {
 
   town = Town.new(10, roads, services)
   trip = Trip { start: 0, end: 9, errands, order }
-  route = search.find_route(town, Checklist.new(town, trip), Travel.new(town, trip))
-  expect tries(town, trip, :full) == (route is none)
-  if route is not none { expect not tries(town, trip, :quick) }
+  outcome = search.find_route(town, Checklist.new(town, trip), Travel.new(town, trip))
+  expect tries(town, trip, :full) == (outcome is :fell_short(_))
+  if outcome is :found(_) { expect not tries(town, trip, :quick) }
 }
 
 test "errands that can be done in any order aren't tried in every order" {

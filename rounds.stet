@@ -9,6 +9,7 @@ part proofs/rounds
 
 import ./checklist { Checklist }
 import ./distances { Cost, is_at_most }
+import ./possible
 import ./proofs/rivals { is_rival, premium_of }
 import ./route { Route }
 import ./rules
@@ -47,8 +48,17 @@ internal fn find_route(town: Town, checklist: Checklist, travel: Travel) -> Rout
       }
     }
 
-    if search.find_route(town, near, travel) is some(route) { return route }
+    states = match search.find_route(town, near, travel) {
+      :found(route) => return route
+      :fell_short(count) => count
+    }
+
     least = try near.horizon
+
+    // If there's no route at all, each further round would take as long again. After a long one, a
+    // quick try at showing that adds little.
+    was_long = states > checklist.errand_count * town.node_count
+    if was_long and possible.is_ruled_out(town, checklist, travel, :quick) { return none }
   }
 }
 

@@ -30,14 +30,17 @@ data Entry { estimate: Int, cost: Int, state: State }
 
 type Search { labels: Map<State, Label> = Map(), queue: Heap<Entry> = Heap() }
 
-// Returns none if no route costs less than the checklist's horizon.
+// If no route costs less than the checklist's horizon, the search says how many states it reached.
+pub type Outcome = found(Route) | fell_short(Size)
+
+// Finds the cheapest route, if that's short of the horizon.
 //
 // Every importer would have to prove the `proved require` of a `pub` function, along with all the
 // claims behind it. So in this package, a function that has one is `internal`.
-internal fn find_route(town: Town, checklist: Checklist, travel: Travel) -> Route? {
+internal fn find_route(town: Town, checklist: Checklist, travel: Travel) -> Outcome {
   proved require checklist.is_for(town) and travel.is_for(town, checklist.trip)
   claim never panics except [plus]
-  claim if result is some(route) {
+  claim if result is :found(route) {
     is_the_answer(town, checklist.trip, route)
   } else {
     every rival: Route {
@@ -70,7 +73,10 @@ internal fn find_route(town: Town, checklist: Checklist, travel: Travel) -> Rout
     )
 
     // From here on, a place that was left out might be the better choice.
-    if checklist.horizon is some(horizon) and entry.estimate >= horizon - base_total { return none }
+    if checklist.horizon is some(horizon) and entry.estimate >= horizon - base_total {
+      return :fell_short(search.labels.size)
+    }
+
     if entry.state == State.goal(checklist) {
       prove every other in search.queue.items() + [entry] { entry.cost <= other.estimate }
       proof ways_meet_the_queue(
@@ -84,7 +90,7 @@ internal fn find_route(town: Town, checklist: Checklist, travel: Travel) -> Rout
       steps = trace_back(town, checklist, search.labels, proof_only(bounds.to_end))
       route = route_of(town, checklist, bounds.to_end, steps)
       proof rivals.pays_every_base_cost(town, checklist, route)
-      return route
+      return :found(route)
     }
 
     spec before = search
@@ -93,7 +99,7 @@ internal fn find_route(town: Town, checklist: Checklist, travel: Travel) -> Rout
   }
 
   proof rivals_meet_the_queue(town, checklist, bounds, search.labels, search.queue.items())
-  none
+  :fell_short(search.labels.size)
 }
 
 pub fn State.first(checklist: Checklist) -> State {

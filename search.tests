@@ -54,7 +54,8 @@ test "of many equally good orders, the search follows just one" {
   town = Town.new(65, roads, List.filled_by(64, node => Service { node, kind: errands[node] }))
   trip = Trip { start: 64, end: 64, errands }
   expect arrives_within(65 * 65, town, trip)
-  expect find_route(town, Checklist.new(town, trip), Travel.new(town, trip))?.cost == 0
+  expect find_route(town, Checklist.new(town, trip), Travel.new(town, trip))
+    is :found(Route { cost: 0, .. })
 }
 
 test "the errands at a mall are done together, and not in every combination" {
@@ -116,6 +117,10 @@ test "the search stops when a place that was left out might be the better choice
   town = Town.new(2, [Road { from: 0, to: 1, cost: 10 }], services)
   trip = Trip { start: 0, end: 0, errands: ["cash"] }
   travel = Travel.new(town, trip)
-  route = find_route(town, Checklist.new(town, trip).narrowed(town, travel, 0), travel)
-  expect if price < 20 { route?.cost == price } else { route is none }
+  outcome = find_route(town, Checklist.new(town, trip).narrowed(town, travel, 0), travel)
+  expect if price < 20 {
+    outcome is :found(route) and route.cost == price
+  } else {
+    outcome is :fell_short(_)
+  }
 }

@@ -33,27 +33,35 @@ fn city_with_a_free_mall(from: Int, distance: u32) -> Town {
   city_with(1, [road], kinds(8).map(kind => Service { node: city_size, kind }))
 }
 
+// One way out of the city passes x, and the other passes y.
+fn city_with_a_fork() -> Town {
+  pairs = [(45_150, 90_000), (45_150, 90_001), (90_000, 90_002), (90_001, 90_002)]
+  roads = pairs.map(((from, to)) => Road { from, to, cost: 10, is_one_way: true })
+  city_with(3, roads, [Service { node: 90_000, kind: "x" }, Service { node: 90_001, kind: "y" }])
+}
+
 fn answer(town: Town, trip: Trip) -> Text {
   route = errands.cheapest_route(town, trip) catch e { return "{e}" }
   "{route.cost}"
 }
 
-// Checks the answer, and returns the quickest of three runs, since other work may slow any one.
+// Checks the answer, and returns how long it took.
 fn time(name: Str, town: Town, trip: Trip, expected: Str) -> Duration {
-  var quickest = forever
-  for _ in 0..3 {
-    start = Clock.monotonic()
-    given = answer(town, trip)
-    quickest = min(quickest, Clock.monotonic() - start)
-    if given != expected { fail Mistake { what: "{name}: {given}, and not {expected}" } }
-  }
-
-  Console.print("{name}: {expected}, in {quickest.ms()} ms")
-  quickest
+  start = Clock.monotonic()
+  given = answer(town, trip)
+  taken = Clock.monotonic() - start
+  if given != expected { fail Mistake { what: "{name}: {given}, and not {expected}" } }
+  Console.print("{name}: {expected}, in {taken.ms()} ms")
+  taken
 }
 
+// It gets three runs, since other work on the machine may slow any one.
 fn check_time(name: Str, town: Town, trip: Trip, expected: Str, limit: Duration) {
-  if time(name, town, trip, expected) > limit { fail Mistake { what: "{name}: over {limit}" } }
+  for _ in 0..3 {
+    if time(name, town, trip, expected) <= limit { return }
+  }
+
+  fail Mistake { what: "{name}: over {limit}" }
 }
 
 fn main() {
@@ -64,4 +72,9 @@ fn main() {
   check_time("a hopeless mall", city_with_a_free_mall(0, 10_000), trip, "8276", usual * 3)
   check_time("a further one", city_with_a_free_mall(0, 100_000), trip, "8276", usual * 3)
   _ = time("a mall nearby", city_with_a_free_mall(30_100, 100), trip, "1857")
+
+  // Refusing this took about 24 times as long as the city trip, before errands were named.
+  forked = Trip { ..trip, end: 90_002, errands: kinds(6) + ["x", "y"] }
+  refusal = "no one route can do x and y in a permitted order"
+  check_time("a conflict", city_with_a_fork(), forked, refusal, usual * 48)
 }

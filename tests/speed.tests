@@ -84,3 +84,25 @@ test "hopeless places, whatever they charge, don't triple a trip's work" (seed: 
   expect work_of(town, trip) <= 3 * work_of(Town.new(108, roads, usable), trip)
   expect cheapest_route(town, trip).cost == cost
 }
+
+test "a refusal isn't worked out all over again for each place that's further away" {
+  // One way out of the grid passes x, and the other passes y.
+  var rng = random.new(1)
+  var roads = streets(edit rng, 10)
+    + [(0, 100), (0, 101), (100, 102), (101, 102)].map(((from, to)) => Road {
+      from,
+      to,
+      cost: 1,
+      is_one_way: true,
+    })
+
+  usable = kinds(7).flat_map(kind => List.filled_by(3, _ => Service { node: rng.below(100), kind }))
+    + [Service { node: 100, kind: "x" }, Service { node: 101, kind: "y" }]
+
+  roads += List.filled_by(10, at => Road { from: 0, to: 103 + at, cost: u32(1000 * 3.pow(at)) })
+  far_away = List.filled_by(10, at => Service { node: 103 + at, kind: "k0" })
+  trip = Trip { start: 55, end: 102, errands: kinds(7) + ["x", "y"] }
+  town = Town.new(113, roads, usable + far_away)
+  expect cheapest_route(town, trip) fails :conflicting_errands(["x", "y"])
+  expect work_of(town, trip) <= 2 * work_of(Town.new(113, roads, usable), trip)
+}
