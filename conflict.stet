@@ -1,48 +1,72 @@
 // Finds the errands to blame for a trip that has no route, by leaving out all that aren't needed
 // for that.
 
+part proofs/conflict
+
 import ./checklist { Checklist }
 import ./possible { Effort }
-import ./rules
+import ./route { Route }
+import ./rules { has_no_repeats, is_possible, with_only }
 import ./town { Town }
 import ./travel { Travel }
 import ./trip { Trip, TripError }
 
 internal fn find_conflict(town: Town, trip: Trip, travel: Travel) -> List<Text> fails TripError {
-  proved require is_sensible(town, trip, travel) and not rules.is_possible(town, trip)
-  proved require rules.can_reach_the_end(town, trip)
-    and every errand in trip.errands { rules.is_reachable(town, trip, errand) }
+  proved require is_sensible(town, trip) and travel.is_for(town, trip)
+  proved require not is_possible(town, trip) and rules.can_reach_the_end(town, trip)
+  proved require every errand in trip.errands { rules.is_reachable(town, trip, errand) }
   claim succeeds and rules.are_in_conflict(town, trip, result)
 
   // Quick tries come first, so that a plain conflict isn't passed over for one that's hard to show.
   // They leave out many errands at a time, since each try takes a pass over the town for each.
   var named = copy trip.errands
+  proof all_are_a_selection(town, trip)
   for size in [32, 16, 8, 4, 2, 1] {
-    candidates = copy named
-    for some_errands in candidates.chunks(size) {
-      rest = named.filter(kind => not some_errands.has(kind))
+    invariant is_a_selection(trip, named) and not is_possible(town, with_only(trip, named))
+
+    suspects = copy named
+    for batch in suspects.chunks(size) {
+      invariant is_a_selection(trip, named) and not is_possible(town, with_only(trip, named))
+
+      rest = named.filter(kind => not batch.has(kind))
+      proof stays_a_selection(trip, named, kind => not batch.has(kind))
       if rest.size >= 2 and is_ruled_out(town, trip, travel, rest, :quick) { named = rest }
     }
   }
 
-  for errand in copy named {
-    rest = named.filter(kind => kind != errand)
+  suspects = copy named
+  for at, suspect in suspects {
+    invariant is_a_selection(trip, named) and not is_possible(town, with_only(trip, named))
+
+    // An errand that was needed is still needed when others have been left out.
+    invariant every errand in named {
+      suspects[at..].has(errand) or is_needed(town, trip, named, errand)
+    }
+
+    rest = named.filter(kind => kind != suspect)
+    proof stays_a_selection(trip, named, kind => kind != suspect)
+    proof stay_needed(town, trip, named, suspect)
     if is_ruled_out(town, trip, travel, rest, :full) { named = rest }
   }
 
+  proof it_takes_two(town, trip, named)
   named
 }
 
 // Whether the trip would have no route if it had only these errands, and the conditions between
 // them. A quick try may miss that.
-fn is_ruled_out(town: Town, trip: Trip, travel: Travel, errands: [Text], effort: Effort) -> Bool
+fn is_ruled_out(town: Town, trip: Trip, travel: Travel, errands: List<Text>, effort: Effort) -> Bool
     fails TripError {
-  order =
-    trip.order.filter(condition => errands.has(condition.first) and errands.has(condition.then))
-  shorter = Trip { ..trip, errands, order }
-  possible.is_ruled_out(town, Checklist.new(town, shorter), travel, effort)
-}
+  proved require is_sensible(town, trip) and travel.is_for(town, trip)
+  proved require is_a_selection(trip, errands)
+  claim succeeds
+  claim if succeeds and result { not is_possible(town, with_only(trip, errands)) }
+  claim if succeeds and not result and effort == :full {
+    is_possible(town, with_only(trip, errands))
+  }
 
-spec fn is_sensible(town: Town, trip: Trip, travel: Travel) -> Bool {
-  rules.is_well_formed(town, trip) and not rules.has_circle(trip) and travel.is_for(town, trip)
+  order = trip.order.filter(rule => errands.has(rule.first) and errands.has(rule.then))
+  shorter = Trip { ..trip, errands, order }
+  proof a_selection_is_sensible(town, trip, errands)
+  possible.is_ruled_out(town, Checklist.new(town, shorter), travel, effort)
 }

@@ -3,7 +3,7 @@
 part of route
 
 // Whether these stops keep the rules so far, and leave just these errands.
-spec fn leave(checklist: Checklist, stops: [Stop], left: ErrandSet) -> Bool {
+pub spec fn leave(checklist: Checklist, stops: [Stop], left: ErrandSet) -> Bool {
   opaque
   errands = checklist.trip.errands
   (every errand in 0..checklist.errand_count {
@@ -23,7 +23,7 @@ spec fn is_among(errand: Text, stops: [Stop]) -> Bool {
   any stop in stops { stop.errand == errand }
 }
 
-proof fn after_a_stop(
+pub proof fn after_a_stop(
   checklist: Checklist,
   stops: [Stop],
   left: ErrandSet,
@@ -42,7 +42,7 @@ proof fn after_a_stop(
   prove rules.keep_the_order(checklist.trip, stops + [stop])
 }
 
-proof fn when_none_is_left(checklist: Checklist, stops: [Stop], left: ErrandSet) {
+pub proof fn when_none_is_left(checklist: Checklist, stops: [Stop], left: ErrandSet) {
   require leave(checklist, stops, left), left.is_empty()
   claim rules.do_each_errand_once(checklist.trip, stops)
     and rules.keep_the_order(checklist.trip, stops)

@@ -48,6 +48,7 @@ fn plan(town: Town, trip: Trip) -> Route {
   }
 
   claim if fails :unreachable_errands(named) { not named.is_empty() }
+  claim if fails :conflicting_errands(named) { named.size >= 2 }
 
   errands.cheapest_route(town, trip)
 }
