@@ -113,8 +113,7 @@ internal fn Checklist.narrowed(self, town: Town, travel: Travel, least: Cost) ->
 
   var errand_of = List<Errand?>.filled(town.services.size, none), horizon: Cost? = none
   for index, service in town.services {
-    invariant errand_of.size == town.services.size
-    invariant if horizon is some(nearest) { nearest > 2 * least }
+    // Each place so far has been kept, or is cut off, or is no nearer than the horizon.
     invariant every other in 0..errand_of.size {
       way = travel.least_by_way_of(town.services[other].node)
       if errand_of[other] is some(errand) {
@@ -139,7 +138,6 @@ internal fn Checklist.narrowed(self, town: Town, travel: Travel, least: Cost) ->
     }
   } by {
     stops_cost_their_travel(town, @trip, travel, route)
-    prove travel_cost(town, route.roads) <= rules.cost_of(town, route)
   }
 
   Checklist {

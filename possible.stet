@@ -104,10 +104,7 @@ fn next_states(town: Town, checklist: Checklist, state: State) -> List<State> {
   claim every next in result { is_a_step(town, checklist, state, next) }
   claim are_enough(town, checklist, state, result)
 
-  services = town.services_at[state.node]
-  for at, service in services {
-    invariant every passed in services[..at] { not is_ready(checklist, passed, state.left) }
-
+  for service in town.services_at[state.node] {
     if checklist.errand_of[service] is some(errand) and checklist.is_ready(errand, state.left) {
       return [State { ..state, left: state.left.without(errand) }]
     }

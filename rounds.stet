@@ -75,7 +75,7 @@ fn rough_bound(town: Town, checklist: Checklist, travel: Travel) -> Cost? {
   // For each errand, the least travel and premium for a trip that does only that.
   var alone = List<Cost?>.filled(checklist.errand_count, none)
   for index, service in town.services {
-    invariant alone.size == checklist.errand_count
+    // Each place so far has lowered its errand's figure as far as it can.
     invariant every done in 0..index { allows_for(town, checklist, travel, alone, done) }
 
     errand = checklist.errand_of[index] else continue

@@ -18,22 +18,13 @@ spec fn is_needed(town: Town, trip: Trip, named: [Text], spared: Text) -> Bool {
 proof fn all_are_a_selection(town: Town, trip: Trip) {
   require rules.is_well_formed(town, trip)
   claim is_a_selection(trip, trip.errands) and with_only(trip, trip.errands) == trip
-
-  filter_all(trip.errands, errand => trip.errands.has(errand))
-  filter_all(trip.order, rule => trip.errands.has(rule.first) and trip.errands.has(rule.then))
 }
 
 proof fn stays_a_selection(trip: Trip, named: [Text], is_kept: fn(Text) -> Bool) {
   require is_a_selection(trip, named)
   claim is_a_selection(trip, named.filter(is_kept))
 
-  spec rest = named.filter(is_kept)
   filter_twice(trip.errands, errand => named.has(errand), is_kept)
-  filter_same(
-    trip.errands,
-    errand => named.has(errand) and is_kept(errand),
-    errand => rest.has(errand),
-  )
 }
 
 proof fn filter_twice(errands: [Text], first: fn(Text) -> Bool, second: fn(Text) -> Bool) {
@@ -48,18 +39,9 @@ proof fn a_selection_is_sensible(town: Town, trip: Trip, errands: [Text]) {
   require is_sensible(town, trip), is_a_selection(trip, errands)
   claim is_sensible(town, with_only(trip, errands))
 
-  filter_has_no_repeats(trip.errands, errand => errands.has(errand))
   prove every circle: List<Text> {
     if rules.is_circle(with_only(trip, errands), circle) { rules.is_circle(trip, circle) }
   }
-}
-
-proof fn filter_has_no_repeats(errands: [Text], is_kept: fn(Text) -> Bool) {
-  require has_no_repeats(errands)
-  decreases errands.size
-  claim has_no_repeats(errands.filter(is_kept))
-
-  if errands.size > 0 { filter_has_no_repeats(errands[..errands.size - 1], is_kept) }
 }
 
 proof fn stay_needed(town: Town, trip: Trip, named: [Text], spared: Text) {
@@ -93,12 +75,8 @@ proof fn one_fewer_is_possible(town: Town, longer: Trip, shorter: Trip, spared: 
   } by {
     if route.stops.find_where(stop => stop.errand == spared) is some(at) {
       spec stops = route.stops.without(at)
-      prove rules.are_on_the_way(town, route.nodes, stops)
       prove rules.do_each_errand_once(shorter, stops)
-      prove rules.keep_the_order(shorter, stops)
       prove rules.is_valid(town, shorter, Route { ..route, stops })
-    } else {
-      prove rules.is_valid(town, shorter, route)
     }
   }
 }
@@ -109,12 +87,4 @@ proof fn it_takes_two(town: Town, trip: Trip, named: [Text]) {
   require every errand in trip.errands { rules.is_reachable(town, trip, errand) }
   require is_a_selection(trip, named), not is_possible(town, with_only(trip, named))
   claim named.size >= 2
-
-  if named.size < 2 {
-    prove not rules.is_circle(trip, named)
-    filter_none(trip.order, rule => named.has(rule.first) and named.has(rule.then))
-    if named.size == 1 {
-      prove named == [named[0]] and rules.is_reachable(town, trip, named[0])
-    }
-  }
 }

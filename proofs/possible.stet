@@ -61,10 +61,6 @@ proof fn can_go_on(
   require every other in next { is_a_step(town, checklist, state, other) }
   claim every other in waiting + next { can_get_to(town, checklist, other, steps + 1) }
 
-  prove every other in waiting { can_get_to(town, checklist, other, steps + 1) } by {
-    more_steps_are_enough(town, checklist, other, steps)
-  }
-
   prove every other in next {
     every walk: Walk {
       if gets_to(town, checklist, walk, state, steps) {
@@ -74,13 +70,6 @@ proof fn can_go_on(
   } by {
     one_step_further(town, checklist, walk, state, other, steps)
   }
-
-  prove has_a_walk(town, checklist, state, steps)
-}
-
-proof fn more_steps_are_enough(town: Town, checklist: Checklist, state: State, steps: Int) {
-  require has_a_walk(town, checklist, state, steps)
-  claim has_a_walk(town, checklist, state, steps + 1)
 }
 
 proof fn one_step_further(
@@ -235,13 +224,6 @@ proof fn stays_thorough(
   require are_enough(town, checklist, state, next), state != State.goal(checklist)
   claim is_thorough(town, checklist, bounds, tried + [state], waiting + next)
 
-  prove every other: State {
-    if covers(bounds, tried, waiting + [state], other) {
-      covers(bounds, tried + [state], waiting + next, other)
-    }
-  }
-
-  prove are_enough(town, checklist, state, Next { states: next }.states)
   prove has_gone_on(town, checklist, bounds, tried + [state], waiting + next, state)
 }
 

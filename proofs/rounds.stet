@@ -35,9 +35,6 @@ proof fn rivals_cost_more(town: Town, checklist: Checklist, travel: Travel, alon
     if route.stops.first_where(stop => stop.errand == checklist.trip.errands[errand])
         is some(stop) {
       prove checklist.errand_of[stop.service] == errand
-      prove allows_for(town, checklist, travel, alone, stop.service)
-      prove premium_of(town, checklist, stop.service)
-        <= rivals.premiums_after(town, checklist, route, 0)
     }
   }
 }
