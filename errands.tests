@@ -175,23 +175,34 @@ test "a conflict can need every errand of the longest list" {
   )
 }
 
-test "a plain conflict is named at once, though the other errands are a puzzle" {
-  // The road forks 31 times, and each branch has an errand. A mall then has all but the last two.
+// The road forks this many times, and each branch has an errand. A mall before the last fork has
+// all of the errands so far, so only the last two conflict, and it takes a long search to show it.
+fn forks(count: Size, more: List<Service>) -> Town {
   var roads = List<Road>(), services = List<Service>()
-  for fork in 0..31 {
+  for fork in 0..count {
     for node in [3 * fork + 1, 3 * fork + 2] {
       roads += one_way([(3 * fork, node), (node, 3 * fork + 3)])
-      services.push(at(node, "errand {node}"))
+      services.push(at(node, "errand {services.size}"))
     }
   }
 
+  mall = services[..2 * count - 2].map(service => at(3 * count - 3, service.kind))
+  Town.new(3 * count + 1, roads, services + mall + more)
+}
+
+test "a conflict that's hard to show is still named with no errand to spare" {
+  var errands = List.filled_by(20, number => "errand {number}")
+  if each(true, false) { errands.reverse() }
+  expect refusal(forks(10, []), Trip { start: 0, end: 30, errands })
+    == :conflicting_errands(errands.filter(kind => kind == "errand 18" or kind == "errand 19"))
+}
+
+test "a plain conflict is named at once, and not one that would take 2^30 steps to show" {
+  town = forks(31, [at(0, "pharmacy"), at(93, "cash")])
+  others = List.filled_by(62, number => "errand {number}")
   var trip = cash_then_pharmacy(93)
-  others = services.map(service => service.kind)
   trip.errands = if each(true, false) { trip.errands + others } else { others + trip.errands }
-  services += others[..60].map(kind => at(90, kind)) + [at(0, "pharmacy"), at(93, "cash")]
-  expect cheapest_route(Town.new(94, roads, services), trip) fails :conflicting_errands([
-    "pharmacy", "cash",
-  ])
+  expect cheapest_route(town, trip) fails :conflicting_errands(["pharmacy", "cash"])
 }
 
 test "every errand with no reachable place is named" {
