@@ -58,17 +58,22 @@ unit of your choice, such as seconds. A trip can have up to 64 errands.
 |-|-|
 | `:unreachable_errands(kinds)` | These errands have no place on any way from the start to the end. |
 | `:unreachable_end` | There's no such way at all. |
-| `:conflicting_errands` | Each errand could be done alone, but one-way roads rule out doing them all in a permitted order. |
+| `:conflicting_errands(kinds)` | One-way roads rule out doing all of these errands in a permitted order, even with no others. Leave out any one, and a route can do the rest of them. The trip may have other conflicts too. |
 | `:circular_order(kinds)` | The conditions on these errands go in a circle. |
 | `:no_such_node(node)`, `:repeated_errand(kind)`, `:unknown_errand(kind)`, `:too_many_errands` | The trip is malformed. An unknown errand is one that only a condition names. |
 
 `Town.new` fails with `:road_off_the_map(i)` or `:service_off_the_map(i)` if one names a missing node.
 
 ## How long it takes
-The search is A* over a node and the errands that are left. Its bounds take one pass over the whole
-town for each errand, and one more, and two quicker passes set aside the places that are cut off. At
-worst its time and memory then double with each errand, so it's for short lists. If strangers choose
-the errands, limit how many, or call it inside `tasks.isolated` with limits.
+The search is A* over a node and the errands that are left. Its bounds take up to one pass over the
+whole town for each errand, and two more. At worst its time and memory then double with each errand,
+so it's for lists of up to about eight. Nothing limits the work, so if strangers choose the errands,
+limit how many, or call it inside `tasks.isolated` with limits.
+
+It tries the nearer places first, and takes in further ones only when they might be needed. A place
+is *hopeless* if the travel alone, from the start to there and on to the end, costs more than twice
+the trip's cheapest route. Whatever such places charge, they don't make a trip take more than about
+three times as long, and usually make no difference.
 
 These are the slowest of the three trips that bench/main.stet makes across a grid of streets.
 
@@ -82,9 +87,11 @@ These are the slowest of the three trips that bench/main.stet makes across a gri
 | 1,000,000 | 6 | 100 | 1.5 s | 420 MB |
 
 Rare, scattered places aren't the only thing that slows it. These are on the grid of 90,000 nodes.
-- **A much cheaper place that's too far away to use.** Eight errands took 30 s with one, and 0.15 s
-  without it.
-- **Errands that conflict.** It tries everything before it says so, which took 7 s for eight.
+- **A much cheaper place that's too far away to use, but isn't hopeless.** Eight errands took 6 s
+  with one, and 0.25 s without it.
+- **Errands that conflict.** It may try every order of the others before it says so, which took 5 s
+  for eight. Naming them usually adds about as long as a quick trip takes. But with a long list and
+  many one-way forks, that can double with each fork.
 - **Conditions that send the route back on itself.** Two of them took ten errands from 0.25 s to 4 s,
   though a fixed order for all of the errands is quick.
 
@@ -106,7 +113,8 @@ in town.stet. Their terms are defined in rules.stet, and by `Road.leads` in town
   2. `:circular_order`. The errands that are named form a circle, in that order and with none twice.
   3. `:unreachable_end`.
   4. `:unreachable_errands`, with exactly those that have no reachable place, in the trip's order.
-  5. `:conflicting_errands`.
+  5. `:conflicting_errands`, with two or more of its errands, in its order and with none twice. No
+     route can do those under the conditions between them, and one can if any of them is left out.
 - `Town.new` keeps the roads and services as they're given, and only fails if one is off the map. It
   names the first such road, or if there's none, the first such service.
 
@@ -115,7 +123,8 @@ in town.stet. Their terms are defined in rules.stet, and by `Road.leads` in town
   wraps. That takes a total of over two billion roads and services, even at the highest cost.
 - **Nothing limits time or memory.** A call that's proved to end may still take too long, or run out
   of memory first.
-- If a trip is malformed in several ways, or has several circles, no claim says which one is named.
+- If a trip is malformed in several ways, or has several circles or conflicts, no claim says which
+  one is named.
 - A program of yours can rely on the claims, as in `claim terminates` on a function that calls this
   package. But Stet refuses a program that has `must terminate`, which doesn't use them.
 
@@ -124,7 +133,9 @@ in town.stet. Their terms are defined in rules.stet, and by `Road.leads` in town
 - The shortcuts that keep the search quick: its bounds, following just one of many equally good
   routes, doing a mall's errands together, and setting aside places that are cut off. search.tests
   counts the search's steps for each.
-- That a program which imports the package can be released. The scripts in test/ add it to new
+- How little hopeless places slow a trip, and that a refusal and its names stay quick.
+  tests/speed.tests measures the work of whole calls, and test/city.stet times them on 90,000 nodes.
+- That a program which imports the package can be released. Two scripts in test/ add it to new
   programs, one of which is the example above.
 
 tests/model.tests also compares the routes, what the errands add and the failures of well-formed
