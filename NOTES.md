@@ -18,16 +18,14 @@ None.
    of memory or a total cost doesn't fit in an Int.
 8. A program that imports the package can be released, and needn't prove the package's claims unless
    it relies on them.
-9. If I'm told that some errands conflict, they really can't all be done, and each of them is part of
-   the reason.
+9. If I'm told that some errands conflict, they really can't all be done, and each of them is part
+   of the reason.
 
 ## Other rules that a user would notice
 - If several routes are cheapest, the same input always gets the same one, but which isn't promised.
 - If several lists of errands conflict, the same input always gets the same one, but which isn't
   promised, and it needn't be the shortest.
 - Finding the errands that conflict doesn't slow a trip that has a route.
-- A small list is up to about eight errands. Longer ones are accepted, and nothing limits the work,
-  since a trip that has a route must get it.
 - An errand is a kind, so a trip that lists one kind twice is refused.
 - Kinds are compared exactly, so "Cash" isn't "cash".
 - An errand can be done at the start or at the end, and several can be done at one node. A route may
