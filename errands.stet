@@ -5,6 +5,7 @@ pub module
 
 import ./checklist { Checklist }
 import ./conflict
+import ./hours
 import ./possible
 import ./proofs/rivals
 import ./rounds
@@ -18,6 +19,7 @@ import ./trip as trips
 pub type Town = towns.Town
 pub type Road = towns.Road
 pub type Service = towns.Service
+pub type Period = hours.Period
 pub type TownError = towns.TownError
 pub type Trip = trips.Trip
 pub type Before = trips.Before

@@ -1,10 +1,13 @@
 // The graph, and the services at its nodes.
 
+import ./hours { Period, are_in_order, is_a_timetable }
+
 // A road between two nodes. It costs the same in both directions, unless it's one-way.
 pub data Road { from: Int, to: Int, cost: u32, is_one_way: Bool = false }
 
 // One kind of service at one node, and what it costs to stop for it, in the same unit as the roads.
-pub data Service { node: Int, kind: Text, cost: u32 = 0 }
+// Without hours it's always open, and with an empty list it never is.
+pub data Service { node: Int, kind: Text, cost: u32 = 0, hours: List<Period>? = none }
 
 // A road as it's seen from one of its ends. `node` is the other end.
 pub data Link { road: Size, node: Size, cost: u32 }
@@ -25,20 +28,22 @@ pub type Town {
     and @services_at.size == @node_count
   claim every road in @roads { 0 <= road.from < @node_count and 0 <= road.to < @node_count }
   claim every service in @services { 0 <= service.node < @node_count }
+  claim every service in @services { service.has_orderly_hours() }
   claim has_only_roads(@exits, @roads, false)
   claim has_only_roads(@entrances, @roads, true)
   claim has_every_road(@exits, @roads, false)
   claim has_every_road(@entrances, @roads, true)
   claim lists_services(@services_at, @services)
 
-// Each case has the position of the first road or service that names a node which isn't there.
-pub type TownError = road_off_the_map(Int) | service_off_the_map(Int)
+// Each case has the position of the first road or service that's at fault.
+pub type TownError = road_off_the_map(Int) | service_off_the_map(Int) | hours_out_of_order(Int)
 
 TownError is Shown {
   fn text(self) -> Text {
     match self {
       :road_off_the_map(road) => "road {road} has an end that isn't a node of the town"
       :service_off_the_map(service) => "service {service} isn't at a node of the town"
+      :hours_out_of_order(service) => "the hours of service {service} are out of order"
     }
   }
 }
@@ -51,15 +56,22 @@ pub fn Town.new(node_count: Size, take roads: List<Road>, take services: List<Se
   claim terminates
   claim succeeds
     == ((every road in old roads { 0 <= road.from < node_count and 0 <= road.to < node_count })
-      and every service in old services { 0 <= service.node < node_count })
+      and (every service in old services { 0 <= service.node < node_count })
+      and every service in old services { service.has_orderly_hours() })
 
-  // A failure names the first road that's off the map, or if there's none, the first such service.
+  // A failure names the first road that's off the map, or if there's none, the first such service,
+  // or else the first service whose hours are out of order.
   spec stray_road =
     (old roads).find_where(road => not (0 <= road.from < node_count and 0 <= road.to < node_count))
 
   spec stray_service = (old services).find_where(service => not 0 <= service.node < node_count)
   claim if fails :road_off_the_map(road) { stray_road == road }
   claim if fails :service_off_the_map(service) { stray_road is none and stray_service == service }
+  claim if fails :hours_out_of_order(index) {
+    stray_road is none
+      and stray_service is none
+      and (old services).find_where(service => not service.has_orderly_hours()) == index
+  }
 
   claim if succeeds {
     result.node_count == node_count
@@ -73,6 +85,12 @@ pub fn Town.new(node_count: Size, take roads: List<Road>, take services: List<Se
 
   if services.find_where(service => not 0 <= service.node < node_count) is some(service) {
     fail :service_off_the_map(service)
+  }
+
+  for index, service in services {
+    if service.hours is some(periods) and not are_in_order(periods) {
+      fail :hours_out_of_order(index)
+    }
   }
 
   exits = exits_by_node(node_count, roads)
@@ -123,6 +141,10 @@ fn services_by_node(node_count: Size, services: [Service]) -> List<List<Size>> {
 // Whether a traveler may take this road from one node to the other.
 pub spec fn Road.leads(self, from: Int, to: Int) -> Bool {
   (@from == from and @to == to) or (not @is_one_way and @from == to and @to == from)
+}
+
+pub spec fn Service.has_orderly_hours(self) -> Bool {
+  if @hours is some(periods) { is_a_timetable(periods) }
 }
 
 pub spec fn has_only_roads(links: [List<Link>], roads: [Road], is_backward: Bool) -> Bool {

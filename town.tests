@@ -23,5 +23,37 @@ test "a road or a service at a node that isn't there is refused" {
   expect Town.new(2, [], [Service { node: outside, kind: "cash" }]) fails :service_off_the_map(0)
 }
 
+fn cash(periods: [(u32, u32)]) -> Service {
+  Service {
+    node: 0,
+    kind: "cash",
+    hours: periods.map(((opens, closes)) => Period { opens, closes }),
+  }
+}
+
+test "hours may be empty, last no time at all, or have the shortest gap" {
+  services = [cash([]), cash([(5, 5)]), cash([(0, 106), (107, u32.max_value())])]
+  expect Town.new(1, [], services).services == services
+}
+
+test "the first service whose hours are out of order is named" {
+  muddled = each(
+    cash([(107, 90)]),
+    cash([(90, 106), (106, 200)]),
+    cash([(120, 200), (90, 106)]),
+    cash([(0, 1), (2, 3), (5, 4)]),
+  )
+
+  expect Town.new(1, [], [muddled]) fails :hours_out_of_order(0)
+  expect Town.new(1, [], [cash([(1, 2)]), muddled, muddled]) fails :hours_out_of_order(1)
+}
+
+test "anything off the map is reported before hours that are out of order" {
+  services = [cash([(107, 90)]), Service { node: 1, kind: "mail" }]
+  expect Town.new(1, [], services) fails :service_off_the_map(1)
+  expect Town.new(1, [Road { from: 0, to: 1, cost: 1 }], services) fails :road_off_the_map(0)
+}
+
 expect "{TownError.road_off_the_map(3)}" == "road 3 has an end that isn't a node of the town"
 expect "{TownError.service_off_the_map(5)}" == "service 5 isn't at a node of the town"
+expect "{TownError.hours_out_of_order(2)}" == "the hours of service 2 are out of order"

@@ -1,0 +1,23 @@
+// When a service is open. Times are in the same unit as costs.
+
+// A stop may begin just as a period opens, and finish just as it closes.
+pub data Period { opens: u32, closes: u32 }
+
+// Whether no period closes before it opens, and each opens later than the one before it closes.
+pub fn are_in_order(periods: [Period]) -> Bool {
+  claim result == is_a_timetable(periods)
+
+  for at, period in periods {
+    if period.closes < period.opens { return false }
+    if at > 0 and period.opens <= periods[at - 1].closes { return false }
+  }
+
+  true
+}
+
+// The claims are written in these terms, which are never compiled.
+
+pub spec fn is_a_timetable(periods: [Period]) -> Bool {
+  (every period in periods { period.opens <= period.closes })
+    and every i in 1..periods.size { periods[i - 1].closes < periods[i].opens }
+}
