@@ -25,6 +25,9 @@ pub data Route {
 
   // What the trip would cost with no errands. The stops' `added` costs make up the rest.
   direct_cost: Int,
+
+  // The time when it reaches the end with every errand done.
+  ends: Int,
 }
 
 pub data Stop {
@@ -41,6 +44,9 @@ pub data Stop {
   // How much more travel it takes to go from the previous stop (or the start) to the end by way of
   // this one than to go straight there.
   detour: Int,
+
+  // The time when the service begins.
+  begins: Int,
 }
 
 // What the errand adds to the trip.
@@ -74,7 +80,7 @@ internal fn route_of(town: Town, checklist: Checklist, to_end: [Cost?], steps: [
   trip = checklist.trip
   proof steps_cost_no_less(town, checklist, to_end, steps, trip.start, all)
   direct_cost = cost_to_end(to_end, trip.start)
-  var route = Route { nodes: [trip.start], roads: [], stops: [], cost: 0, direct_cost }
+  var route = Route { nodes: [trip.start], roads: [], stops: [], cost: 0, direct_cost, ends: 0 }
 
   // What the trip would cost if it went straight to the end after the stops so far.
   var committed = direct_cost
@@ -135,6 +141,7 @@ internal fn route_of(town: Town, checklist: Checklist, to_end: [Cost?], steps: [
           service,
           service_cost,
           detour,
+          begins: plus(trip.departure, route.cost),
         })
 
         spec stop = route.stops[before.stops.size]
@@ -148,7 +155,7 @@ internal fn route_of(town: Town, checklist: Checklist, to_end: [Cost?], steps: [
   }
 
   proof when_none_is_left(checklist, route.stops, left)
-  route
+  Route { ..route, ends: plus(trip.departure, route.cost) }
 }
 
 fn cost_to_end(to_end: [Cost?], node: Int) -> Int {

@@ -4,7 +4,15 @@ import ./errand_set { max_errands }
 
 // Each errand is a kind of service, spelled as the town spells it. For a round trip, make `end` the
 // same as `start`.
-pub data Trip { start: Int, end: Int, errands: List<Text> = [], order: List<Before> = [] }
+pub data Trip {
+  start: Int,
+  end: Int,
+  errands: List<Text> = [],
+  order: List<Before> = [],
+
+  // Times are in the same unit as costs.
+  departure: u32 = 0,
+}
 
 // One errand has to be done before another, though other errands may come between them.
 pub data Before { first: Text, then: Text }

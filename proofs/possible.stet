@@ -105,6 +105,7 @@ proof fn one_step_further(
       service,
       service_cost: 0,
       detour: 0,
+      begins: 0,
     }
 
     after_a_stop(checklist, walk.stops, from.left, stop, errand)
@@ -128,6 +129,7 @@ proof fn the_goal_has_a_route(town: Town, checklist: Checklist, steps: Int) {
       stops: walk.stops,
       cost: 0,
       direct_cost: 0,
+      ends: 0,
     }
 
     prove rules.is_valid(town, checklist.trip, route)
