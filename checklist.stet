@@ -19,8 +19,8 @@ pub type Checklist {
   // it hasn't been left out.
   pub readonly errand_of: List<Errand?>,
 
-  // No route that uses a service which was left out costs less than this. It's none if no route
-  // could use one.
+  // No route that uses a service which was left out, or misses the deadline, costs less than this.
+  // It's none if there can be no such route, or the checklist hasn't been narrowed.
   pub readonly horizon: Cost?,
 
   // For each errand, the least that any of those services charges for it.
@@ -111,7 +111,7 @@ internal fn Checklist.narrowed(self, town: Town, travel: Travel, least: Cost) ->
   claim if result.horizon is some(horizon) { horizon > 2 * least }
   claim result.is_within(town, travel, 2 * least)
 
-  var errand_of = List<Errand?>.filled(town.services.size, none), horizon: Cost? = none
+  var errand_of = List<Errand?>.filled(town.services.size, none), horizon = @trip.late_cost()
   for index, service in town.services {
     // Each place so far has been kept, or is cut off, or is no nearer than the horizon.
     invariant every other in 0..errand_of.size {

@@ -6,12 +6,17 @@ part proofs/conflict
 import ./checklist { Checklist }
 import ./possible { Effort }
 import ./route { Route }
+import ./rounds
 import ./rules { has_no_repeats, is_possible, with_only }
 import ./town { Town }
 import ./travel { Travel }
 import ./trip { Trip, TripError }
 
-internal fn find_conflict(town: Town, trip: Trip, travel: Travel) -> List<Text> fails TripError {
+// Whether there's no route at all, or only none that's in time.
+pub type Obstacle = roads | clock
+
+internal fn find_conflict(town: Town, trip: Trip, travel: Travel, obstacle: Obstacle) -> List<Text>
+    fails TripError {
   proved require is_sensible(town, trip) and travel.is_for(town, trip)
   proved require not is_possible(town, trip) and rules.can_reach_the_end(town, trip)
   proved require every errand in trip.errands { rules.is_reachable(town, trip, errand) }
@@ -30,7 +35,9 @@ internal fn find_conflict(town: Town, trip: Trip, travel: Travel) -> List<Text> 
 
       rest = named.filter(kind => not batch.has(kind))
       proof stays_a_selection(trip, named, kind => not batch.has(kind))
-      if rest.size >= 2 and is_ruled_out(town, trip, travel, rest, :quick) { named = rest }
+      if rest.size >= 2 and is_ruled_out(town, trip, travel, rest, obstacle, :quick) {
+        named = rest
+      }
     }
   }
 
@@ -46,7 +53,7 @@ internal fn find_conflict(town: Town, trip: Trip, travel: Travel) -> List<Text> 
     rest = named.filter(kind => kind != suspect)
     proof stays_a_selection(trip, named, kind => kind != suspect)
     proof stay_needed(town, trip, named, suspect)
-    if is_ruled_out(town, trip, travel, rest, :full) { named = rest }
+    if is_ruled_out(town, trip, travel, rest, obstacle, :full) { named = rest }
   }
 
   proof it_takes_two(town, trip, named)
@@ -54,9 +61,15 @@ internal fn find_conflict(town: Town, trip: Trip, travel: Travel) -> List<Text> 
 }
 
 // Whether the trip would have no route if it had only these errands, and the conditions between
-// them. A quick try may miss that.
-fn is_ruled_out(town: Town, trip: Trip, travel: Travel, errands: List<Text>, effort: Effort) -> Bool
-    fails TripError {
+// them. A quick try may miss that, and there's no quick way to tell that time is too short.
+internal fn is_ruled_out(
+  town: Town,
+  trip: Trip,
+  travel: Travel,
+  errands: List<Text>,
+  obstacle: Obstacle,
+  effort: Effort,
+) -> Bool fails TripError {
   proved require is_sensible(town, trip) and travel.is_for(town, trip)
   proved require is_a_selection(trip, errands)
   claim succeeds
@@ -65,8 +78,10 @@ fn is_ruled_out(town: Town, trip: Trip, travel: Travel, errands: List<Text>, eff
     is_possible(town, with_only(trip, errands))
   }
 
-  order = trip.order.filter(rule => errands.has(rule.first) and errands.has(rule.then))
-  shorter = Trip { ..trip, errands, order }
   proof a_selection_is_sensible(town, trip, errands)
-  possible.is_ruled_out(town, Checklist.new(town, shorter), travel, effort)
+  checklist = Checklist.new(town, trip.shortened(errands))
+  match obstacle {
+    :roads => possible.is_ruled_out(town, checklist, travel, effort)
+    :clock => effort == :full and rounds.find_route(town, checklist, travel) is none
+  }
 }

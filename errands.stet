@@ -11,7 +11,7 @@ import ./proofs/rivals
 import ./rounds
 import ./route as routes
 import ./rules
-import ./sums
+import ./sums { plus }
 import ./town as towns
 import ./travel { Travel }
 import ./trip as trips
@@ -109,7 +109,26 @@ fn why_no_route(town: Town, trip: Trip, travel: Travel) -> TripError fails TripE
   }
 
   if not unreachable.is_empty() { return :unreachable_errands(unreachable) }
-  :conflicting_errands(conflict.find_conflict(town, trip, travel))
+
+  // If the clock played no part, the search has already shown that the errands conflict.
+  if trip.deadline is none
+      or conflict.is_ruled_out(town, trip, travel, trip.errands, :roads, :full) {
+    return :conflicting_errands(conflict.find_conflict(town, trip, travel, :roads))
+  }
+
+  why_no_time(town, trip, travel)
+}
+
+fn why_no_time(town: Town, trip: Trip, travel: Travel) -> TripError fails TripError {
+  ends = plus(trip.departure, travel.to_end[trip.start] else panic("the end can be reached"))
+  if trip.deadline is some(deadline) and ends > deadline { return :missed_deadline(ends) }
+  var untimely = List<Text>()
+  for kind in trip.errands {
+    if conflict.is_ruled_out(town, trip, travel, [kind], :clock, :full) { untimely.push(kind) }
+  }
+
+  if not untimely.is_empty() { return :no_time_for_any(untimely) }
+  :no_time_for_all(conflict.find_conflict(town, trip, travel, :clock))
 }
 
 // Whether the trip could be made with these errands in place of its own.

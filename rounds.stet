@@ -18,7 +18,7 @@ import ./sums { plus }
 import ./town { Town }
 import ./travel { Travel, stops_cost_their_travel }
 
-// Returns none if there's no route.
+// Returns none if there's no route that's in time.
 internal fn find_route(town: Town, checklist: Checklist, travel: Travel) -> Route? {
   proved require checklist.is_for(town) and checklist.horizon is none
   proved require travel.is_for(town, checklist.trip)
@@ -38,6 +38,7 @@ internal fn find_route(town: Town, checklist: Checklist, travel: Travel) -> Rout
 
     decreases Int.max_value() - least
 
+    if checklist.trip.late_cost() is some(late) and least >= late { return none }
     near = checklist.narrowed(town, travel, least)
     if near.horizon is some(horizon) {
       // It's far quicker to raise `least` in this way than by a search that comes to nothing.

@@ -1,5 +1,6 @@
 // What a traveler asks for, and why there may be no route.
 
+import ./distances { Cost }
 import ./errand_set { max_errands }
 
 // Each errand is a kind of service, spelled as the town spells it. For a round trip, make `end` the
@@ -10,8 +11,9 @@ pub data Trip {
   errands: List<Text> = [],
   order: List<Before> = [],
 
-  // Times are in the same unit as costs.
+  // Times are in the same unit as costs. Reaching the end just at the deadline is in time.
   departure: u32 = 0,
+  deadline: u32? = none,
 }
 
 // One errand has to be done before another, though other errands may come between them.
@@ -33,6 +35,13 @@ pub type TripError =
   // One-way roads keep any route from doing all of these errands in a permitted order, though one
   // could do the rest if any of them were left out. They're in the order of the trip's list.
   | conflicting_errands(List<Text>)
+  // Going straight there would end at this time, which is after the deadline.
+  | missed_deadline(Int)
+  // None of these errands can be done within its hours and the deadline, even alone.
+  | no_time_for_any(List<Text>)
+  // No route can do all of these errands in time, though one could do the rest if any of them were
+  // left out. They're in the order of the trip's list.
+  | no_time_for_all(List<Text>)
 
 TripError is Shown {
   fn text(self) -> Text {
@@ -47,6 +56,18 @@ TripError is Shown {
       :unreachable_errands(kinds) => "no reachable place offers {kinds.join(" or ")}"
       :conflicting_errands(kinds) =>
         "no one route can do {kinds.join(" and ")} in a permitted order"
+      :missed_deadline(ends) => "even with no errands, the trip would end at {ends}"
+      :no_time_for_any(kinds) => "there's no time for {kinds.join(" or ")}"
+      :no_time_for_all(kinds) => "there's no time to do {kinds.join(" and ")} on one trip"
     }
   }
+}
+
+// The least cost at which a route would miss the deadline.
+internal fn Trip.late_cost(self) -> Cost? { max(Int(try @deadline) - @departure + 1, 0) }
+
+// The trip with just these errands, and the conditions between them.
+internal fn Trip.shortened(self, take errands: List<Text>) -> Trip {
+  order = @order.filter(rule => errands.has(rule.first) and errands.has(rule.then))
+  Trip { ..self, errands, order }
 }

@@ -12,4 +12,8 @@ test message {
   :unreachable_errands(["mail", "bread"]) => "no reachable place offers mail or bread"
   :conflicting_errands(["a", "b"])        => "no one route can do a and b in a permitted order"
   :conflicting_errands(["a", "b", "c"])   => "no one route can do a and b and c in a permitted order"
+  :missed_deadline(110)                   => "even with no errands, the trip would end at 110"
+  :no_time_for_any(["a"])                 => "there's no time for a"
+  :no_time_for_any(["a", "b"])            => "there's no time for a or b"
+  :no_time_for_all(["a", "b"])            => "there's no time to do a and b on one trip"
 }
