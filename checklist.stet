@@ -26,6 +26,9 @@ pub type Checklist {
   // For each errand, the least that any of those services charges for it.
   pub readonly base_costs: List<u32>,
 
+  // The errands for which any of those services has hours.
+  pub readonly timed: ErrandSet,
+
   // For each errand, those that a condition puts before it.
   pub readonly prerequisites: List<ErrandSet>,
 
@@ -72,6 +75,7 @@ pub fn Checklist.new(town: Town, trip: Trip) -> Checklist fails TripError {
     errand_of,
     horizon: none,
     base_costs,
+    timed: timed_errands(town, errand_of),
     prerequisites,
     in_order,
   }
@@ -145,6 +149,7 @@ internal fn Checklist.narrowed(self, town: Town, travel: Travel, least: Cost) ->
     errand_of,
     horizon,
     base_costs: base_costs_of(town, errand_of, @errand_count),
+    timed: timed_errands(town, errand_of),
   }
 }
 
@@ -153,6 +158,27 @@ internal fn Checklist.base_total(self) -> Cost {
   claim result == @base_costs.sum()
 
   @base_costs.sum(cost => Int(cost))
+}
+
+// The time when these errands are left, and the roads, waits and premiums have cost this much.
+internal fn Checklist.time_at(self, left: ErrandSet, cost: Cost) -> Cost {
+  var time = plus(@trip.departure, cost)
+  for errand, base_cost in @base_costs {
+    if not left.has(errand) { time = plus(time, base_cost) }
+  }
+
+  time
+}
+
+fn timed_errands(town: Town, errand_of: [Errand?]) -> ErrandSet {
+  var timed = ErrandSet.empty()
+  for index, service in town.services {
+    if errand_of[index] is some(errand) and service.hours is not none {
+      timed = timed.adding(errand)
+    }
+  }
+
+  timed
 }
 
 // If no service would do an errand, its cost is never used.

@@ -111,7 +111,7 @@ fn why_no_route(town: Town, trip: Trip, travel: Travel) -> TripError fails TripE
   if not unreachable.is_empty() { return :unreachable_errands(unreachable) }
 
   // If the clock played no part, the search has already shown that the errands conflict.
-  if trip.deadline is none
+  if not uses_the_clock(town, trip)
       or conflict.is_ruled_out(town, trip, travel, trip.errands, :roads, :full) {
     return :conflicting_errands(conflict.find_conflict(town, trip, travel, :roads))
   }
@@ -129,6 +129,11 @@ fn why_no_time(town: Town, trip: Trip, travel: Travel) -> TripError fails TripEr
 
   if not untimely.is_empty() { return :no_time_for_any(untimely) }
   :no_time_for_all(conflict.find_conflict(town, trip, travel, :clock))
+}
+
+fn uses_the_clock(town: Town, trip: Trip) -> Bool {
+  trip.deadline is not none
+    or town.services.any(service => service.hours is not none and trip.errands.has(service.kind))
 }
 
 // Whether the trip could be made with these errands in place of its own.

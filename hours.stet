@@ -1,5 +1,7 @@
 // When a service is open. Times are in the same unit as costs.
 
+import ./distances { Cost }
+
 // A stop may begin just as a period opens, and finish just as it closes.
 pub data Period { opens: u32, closes: u32 }
 
@@ -13,6 +15,16 @@ pub fn are_in_order(periods: [Period]) -> Bool {
   }
 
   true
+}
+
+// How long someone who arrives at this time has to wait for a stop of this length to fit. It's none
+// if it never will.
+internal fn wait_for(periods: [Period], arrival: Cost, length: u32) -> Cost? {
+  past = periods.partition_point(period => period.closes < arrival)
+  next = try periods[past..].first_where(
+    period => max(arrival, period.opens) <= Int(period.closes) - length
+  )
+  max(next.opens - arrival, 0)
 }
 
 // The claims are written in these terms, which are never compiled.

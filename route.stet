@@ -20,7 +20,7 @@ pub data Route {
   // One for each errand, in the order that they're done.
   stops: List<Stop>,
 
-  // What the roads and the services cost together.
+  // What the roads, the waits and the services cost together.
   cost: Int,
 
   // What the trip would cost with no errands. The stops' `added` costs make up the rest.
@@ -45,15 +45,16 @@ pub data Stop {
   // this one than to go straight there.
   detour: Int,
 
-  // The time when the service begins.
+  // The time when the service begins, and how long the traveler waits there before that.
   begins: Int,
+  wait: Int,
 }
 
 // What the errand adds to the trip.
 pub fn Stop.added(self) -> Int {
-  claim result == @detour + @service_cost
+  claim result == @detour + @wait + @service_cost
 
-  @detour + @service_cost
+  @detour + @wait + @service_cost
 }
 
 // A step travels a road, or uses a service to do an errand.
@@ -134,6 +135,8 @@ internal fn route_of(town: Town, checklist: Checklist, to_end: [Cost?], steps: [
       :serve(service, errand) => {
         service_cost = town.services[service].cost
         detour = plus(route.cost, cost_to_end(to_end, node)) - committed
+        arrival = plus(trip.departure, route.cost)
+        wait = town.services[service].wait_from(arrival) else panic("the steps are in time")
         route.stops.push(Stop {
           errand: trip.errands[errand],
           node,
@@ -141,15 +144,17 @@ internal fn route_of(town: Town, checklist: Checklist, to_end: [Cost?], steps: [
           service,
           service_cost,
           detour,
-          begins: plus(trip.departure, route.cost),
+          begins: plus(arrival, wait),
+          wait,
         })
 
         spec stop = route.stops[before.stops.size]
         proof after_a_stop(checklist, before.stops, left, stop, errand)
         proof after_a_detour(town, trip, to_end, before, route, stop)
         spec left = left.without(errand)
-        route.cost = plus(route.cost, service_cost)
-        committed = plus(committed, plus(detour, service_cost))
+        stay = plus(wait, service_cost)
+        route.cost = plus(route.cost, stay)
+        committed = plus(committed, plus(detour, stay))
       }
     }
   }

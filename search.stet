@@ -1,6 +1,7 @@
 // The search for the cheapest route, by A*. Its states pair a node with the errands that are left,
 // so stopping for a service is a step like any other, which the search may take or pass up. Its
-// costs count only a service's premium.
+// costs count roads and waits, but only a service's premium. Nothing is gained by getting to a
+// state later, since one can always wait, so it keeps just the cheapest way to each.
 
 part proofs/search, proofs/cheapest, proofs/last_leg
 
@@ -137,6 +138,7 @@ fn Search.try_steps(
   claim has_tried_steps(town, checklist, bounds, @labels, state, cost)
 
   spec depth = Depth { steps: @labels[state].depth.steps + 1 }
+  has_hours_ahead = state.left.has_any(checklist.timed)
   services = town.services_at[state.node]
   for at, service in services {
     // Trying a step only adds to what the search knows.
@@ -150,9 +152,11 @@ fn Search.try_steps(
 
     errand = checklist.errand_of[service] else continue
     if not checklist.is_ready(errand, state.left) { continue }
-    premium = checklist.premium(town.services[service], errand)
+    place = town.services[service]
+    wait = place.wait_from(checklist.time_at(state.left, cost)) else continue
+    extra = plus(wait, checklist.premium(place, errand))
     label = Label {
-      cost: plus(cost, premium),
+      cost: plus(cost, extra),
       step: :serve(service, errand),
       depth: proof_only(depth),
     }
@@ -163,9 +167,10 @@ fn Search.try_steps(
     proof stay_traceable(town, checklist, before.labels, @labels, next, label)
     proof extensions_chain(old self, before, self, bounds)
 
-    // Nothing is gained by putting off an errand that's ready and is no cheaper elsewhere. Without
-    // this, a mall with n such errands would be left with each of their 2^n subsets.
-    if premium == 0 { return }
+    // Nothing is gained by putting off an errand that's ready and is no cheaper elsewhere, unless
+    // the time that it takes could make another miss its hours. Without this, a mall with n such
+    // errands would be left with each of their 2^n subsets.
+    if extra == 0 and (place.cost == 0 or not has_hours_ahead) { return }
   }
 
   links = town.exits[state.node]

@@ -1,6 +1,7 @@
 // The graph, and the services at its nodes.
 
-import ./hours { Period, are_in_order, is_a_timetable }
+import ./distances { Cost }
+import ./hours { Period, are_in_order, is_a_timetable, wait_for }
 
 // A road between two nodes. It costs the same in both directions, unless it's one-way.
 pub data Road { from: Int, to: Int, cost: u32, is_one_way: Bool = false }
@@ -100,6 +101,11 @@ pub fn Town.new(node_count: Size, take roads: List<Road>, take services: List<Se
 }
 
 pub fn Town.has_node(self, node: Int) -> Bool { 0 <= node < @node_count }
+
+// How long someone who arrives at this time has to wait. It's none if it's too late.
+internal fn Service.wait_from(self, arrival: Cost) -> Cost? {
+  if @hours is some(periods) { wait_for(periods, arrival, @cost) } else { 0 }
+}
 
 // Given one end of the road, returns the other.
 internal fn Road.other_end(self, node: Int) -> Int {

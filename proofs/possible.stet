@@ -106,6 +106,7 @@ proof fn one_step_further(
       service_cost: 0,
       detour: 0,
       begins: 0,
+      wait: 0,
     }
 
     after_a_stop(checklist, walk.stops, from.left, stop, errand)

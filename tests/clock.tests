@@ -1,8 +1,12 @@
 // Tests trips that have a departure time, a deadline or places with hours.
 
-import ../errands { Before, Road, Route, Service, Town, Trip, cheapest_route }
+import ../errands { Before, Period, Road, Route, Service, Town, Trip, cheapest_route }
 
-fn village() -> Town {
+fn hours(periods: [(u32, u32)]) -> List<Period> {
+  periods.map(((opens, closes)) => Period { opens, closes })
+}
+
+fn village(pharmacy_hours: List<Period>? = none, more: List<Service> = []) -> Town {
   roads = [
     Road { from: 0, to: 1, cost: 4 },
     Road { from: 1, to: 2, cost: 6 },
@@ -10,12 +14,12 @@ fn village() -> Town {
   ]
 
   services = [
-    Service { node: 1, kind: "pharmacy", cost: 3 },
+    Service { node: 1, kind: "pharmacy", cost: 3, hours: pharmacy_hours },
     Service { node: 3, kind: "cash", cost: 1 },
     Service { node: 2, kind: "mail" },
   ]
 
-  Town.new(4, roads, services)
+  Town.new(4, roads, services + more)
 }
 
 fn village_trip() -> Trip {
@@ -80,4 +84,68 @@ test "errands that conflict are named before a deadline that's missed" {
   trip = Trip { start: 0, end: 1, errands: ["cash", "pharmacy"], order, deadline: 4 }
   expect cheapest_route(town, trip) fails :conflicting_errands(["cash", "pharmacy"])
   expect cheapest_route(town, Trip { ..trip, start: 1, end: 0 }) fails :unreachable_end
+}
+
+fn waits(route: Route) -> List<Int> { route.stops.map(stop => stop.wait) }
+
+test "a stop can finish just as its place closes, and no later" {
+  route = cheapest_route(village(hours([(90, 107)])), village_trip())
+  expect timetable(route) == "pharmacy at 104, cash at 109, mail at 118"
+  expect waits(route) == [0, 0, 0] and route.cost == 18 and route.ends == 118
+  expect answer(village(hours([(90, 106)])), village_trip()) == "there's no time for pharmacy"
+  expect answer(village(hours([])), village_trip()) == "there's no time for pharmacy"
+}
+
+test "a condition can make an errand miss its hours" {
+  trip = Trip { ..village_trip(), order: [Before { first: "cash", then: "pharmacy" }] }
+  expect answer(village(hours([(90, 107)])), trip)
+    == "there's no time to do cash and pharmacy on one trip"
+}
+
+test "a wait counts in the cost, and in what its errand adds" {
+  route = cheapest_route(village(hours([(90, 106), (120, 200)])), village_trip())
+  expect timetable(route) == "cash at 106, pharmacy at 120, mail at 129"
+  expect waits(route) == [0, 11, 0] and route.stops.map(stop => stop.added()) == [5, 14, 0]
+  expect route.cost == 29 and route.direct_cost == 10 and route.ends == 129
+}
+
+test "a dearer place is used if that saves a longer wait" {
+  dearer = Service { node: 3, kind: "pharmacy", cost: 9 }
+  route = cheapest_route(village(hours([(90, 106), (120, 200)]), [dearer]), village_trip())
+  expect route.stops.any(stop => stop.service == 3)
+    and route.cost == 24
+    and waits(route) == [0, 0, 0]
+}
+
+test "a stop has to fit inside one period" {
+  route = cheapest_route(village(hours([(104, 106), (107, 109), (111, 114)])), village_trip())
+  expect timetable(route) == "cash at 106, pharmacy at 111, mail at 120"
+}
+
+test "an errand that could be done at once is put off for one that's about to close" {
+  services = [
+    Service { node: 0, kind: "a", cost: 5 },
+    Service { node: 0, kind: "b", cost: 5, hours: hours([(0, 5)]) },
+    Service { node: 0, kind: "c", cost: 5, hours: hours([(12, 17)]) },
+  ]
+
+  town = Town.new(1, [], services)
+  var trip = Trip { start: 0, end: 0, errands: ["a", "b", "c"] }
+  route = cheapest_route(town, trip)
+  expect timetable(route) == "b at 0, a at 5, c at 12" and waits(route) == [0, 0, 2]
+  expect route.cost == 17
+  trip.order = [Before { first: "a", then: "b" }]
+  expect answer(town, trip) == "there's no time to do a and b on one trip"
+}
+
+test "an errand with no reachable place is named before any lack of time" {
+  trip = Trip { ..village_trip(), errands: village_trip().errands + ["fuel"], deadline: 50 }
+  expect answer(village(hours([])), trip) == "no reachable place offers fuel"
+}
+
+test "a village whose pharmacy's hours are out of order is refused" {
+  muddled = each(hours([(107, 90)]), hours([(90, 106), (106, 200)]))
+  var refusal = ""
+  _ = village(muddled) catch failure { refusal = "{failure}" }
+  expect refusal == "the hours of service 0 are out of order"
 }
