@@ -1,8 +1,8 @@
 // Compares the package with a slow model, which tries every order of the errands and every place
-// for each. It's written from SPEC.md, and calls nothing of the package's.
+// for each. It's written from SPEC.md and NOTES.md, and calls nothing of the package's.
 
 import random
-import ../errands { Before, Road, Route, Service, Town, Trip, cheapest_route }
+import ../errands { Before, Period, Road, Route, Service, Town, Trip, TripError, cheapest_route }
 
 data Case { node_count: Size, roads: List<Road>, services: List<Service>, trip: Trip }
 
@@ -53,6 +53,42 @@ fn least_cost(case: Case, between: Distances, node: Int, left: [Text]) -> Int? {
   }
 
   best
+}
+
+// The earliest that a stop can begin, by trying the arrival and each opening after it.
+fn begin(service: Service, arrival: Int) -> Int? {
+  periods = service.hours else return arrival
+  times = [arrival].list() + periods.map(period => Int(period.opens))
+  times
+    .filter(time => {
+      time >= arrival
+        and periods.any(period => period.opens <= time and time + service.cost <= period.closes)
+    })
+    .min()
+}
+
+// The same as `least_cost`, but it heeds the clock, and gives the time when the trip would end.
+fn earliest_end(case: Case, between: Distances, node: Int, now: Int, left: [Text]) -> Int? {
+  if left.is_empty() {
+    ends = now + (try between[node][case.trip.end])
+    return if case.trip.deadline is some(deadline) and ends > deadline { none } else { ends }
+  }
+
+  var best: Int? = none
+  for service in case.services {
+    others = left.filter(kind => kind != service.kind)
+    must_wait = case.trip.order.any(rule => rule.then == service.kind and others.has(rule.first))
+    if left.has(service.kind) and not must_wait {
+      begins = begin(service, now + (between[node][service.node] else continue)) else continue
+      best = least(best, earliest_end(case, between, service.node, begins + service.cost, others))
+    }
+  }
+
+  best
+}
+
+fn has_time(case: Case, between: Distances, errands: [Text]) -> Bool {
+  earliest_end(case, between, case.trip.start, case.trip.departure, errands) is not none
 }
 
 // Whether any order of these errands meets the conditions among them.
@@ -129,6 +165,31 @@ fn with_stray_conditions(case: Case, seed: Int) -> Case {
   Case { ..case, trip }
 }
 
+// Adds a departure, and often hours and a deadline, on about the scale of the town's costs. Some
+// kinds open late everywhere, which leaves time to spare.
+fn with_a_clock(case: Case, seed: Int) -> Case {
+  var rng = random.new(seed), services = case.services
+  dearest = case.services.map(service => Int(service.cost)).max() else 0
+  scale = min((dearest + 1) * [1, 2, 4][rng.below(3)], 1 << 28)
+  share = [0.0, 0.3, 0.7, 1.0][rng.below(4)]
+  late = case.trip.errands.filter(_ => rng.chance(0.2))
+  for edit service in services {
+    if not late.has(service.kind) and not rng.chance(share) { continue }
+    var periods = List<Period>(), closes = if late.has(service.kind) { 4 * scale } else { -1 }
+    for _ in 0..[0, 1, 1, 1, 1, 2, 2, 3][rng.below(8)] {
+      opens = closes + 1 + rng.below(scale)
+      closes = opens + rng.below(2 * scale)
+      periods.push(Period { opens: u32(opens), closes: u32(closes) })
+    }
+
+    service.hours = periods
+  }
+
+  deadline: u32? = if rng.chance(0.4) { u32(rng.below(8 * scale)) } else { none }
+  trip = Trip { ..case.trip, departure: u32(rng.below(scale)), deadline }
+  Case { ..case, services, trip }
+}
+
 fn expect_circle(town: Town, trip: Trip) {
   var named = List<Text>()
   _ = cheapest_route(town, trip) catch :circular_order(kinds) { named = kinds }
@@ -176,7 +237,28 @@ fn expect_valid(case: Case, route: Route) {
   }
 
   travel = route.roads.sum(road => Int(case.roads[road].cost))
-  expect route.cost == travel + route.stops.sum(stop => stop.service_cost)
+  expect route.cost == travel + route.stops.sum(stop => stop.wait + stop.service_cost)
+}
+
+fn travel_between(case: Case, route: Route, from: Int, to: Int) -> Int {
+  route.roads[from..to].sum(road => Int(case.roads[road].cost))
+}
+
+// Follows the route with a watch. Each leg is a cheapest way, and each stop begins when it can.
+fn expect_times(case: Case, between: Distances, route: Route) {
+  var now = Int(case.trip.departure), position = 0
+  for stop in route.stops {
+    leg = travel_between(case, route, position, stop.position)
+    expect between[route.nodes[position]][stop.node] == leg
+    expect begin(case.services[stop.service], now + leg) == stop.begins
+    expect stop.wait == stop.begins - (now + leg)
+    now = stop.begins + stop.service_cost
+    position = stop.position
+  }
+
+  last_leg = travel_between(case, route, position, route.roads.size)
+  expect between[route.nodes[position]][case.trip.end] == last_leg
+  expect route.ends == now + last_leg and route.cost == route.ends - case.trip.departure
 }
 
 // An errand adds the difference between going to the end after it, and after the stop before.
@@ -193,7 +275,52 @@ fn expect_shares(case: Case, between: Distances, route: Route) {
   expect route.cost == route.direct_cost + route.stops.sum(stop => stop.added())
 }
 
-type Outcome = routed | circular_order | unreachable_end | unreachable_errands | conflicting_errands
+type Outcome =
+  | routed
+  | waited
+  | circular_order
+  | unreachable_end
+  | unreachable_errands
+  | conflicting_errands
+  | missed_deadline
+  | no_time_for_any
+  | no_time_for_all
+
+// The trip would have a route if it weren't for the clock.
+fn compare_times(case: Case, between: Distances, town: Town) -> Outcome {
+  trip = case.trip
+  if earliest_end(case, between, trip.start, trip.departure, trip.errands) is some(ends) {
+    route = cheapest_route(town, trip)
+    expect route.ends == ends and route == cheapest_route(town, trip)
+    expect_valid(case, route)
+    expect_times(case, between, route)
+    expect_shares(case, between, route)
+    return if route.stops.any(stop => stop.wait > 0) { :waited } else { :routed }
+  }
+
+  if not has_time(case, between, []) {
+    direct = between[trip.start][trip.end] else panic("the trip has a route")
+    expect cheapest_route(town, trip) fails :missed_deadline(direct + trip.departure)
+    return :missed_deadline
+  }
+
+  untimely = trip.errands.filter(kind => not has_time(case, between, [kind]))
+  if not untimely.is_empty() {
+    expect cheapest_route(town, trip) fails :no_time_for_any(untimely)
+    return :no_time_for_any
+  }
+
+  var named = List<Text>()
+  _ = cheapest_route(town, trip) catch :no_time_for_all(kinds) { named = kinds }
+  expect named.size >= 2 and named == trip.errands.filter(kind => named.has(kind))
+  expect not has_time(case, between, named)
+  for spared in named {
+    expect has_time(case, between, named.filter(kind => kind != spared))
+  }
+
+  expect cheapest_route(town, trip) fails :no_time_for_all(named)
+  :no_time_for_all
+}
 
 fn compare(case: Case) -> Outcome {
   town = Town.new(case.node_count, case.roads, case.services)
@@ -205,11 +332,11 @@ fn compare(case: Case) -> Outcome {
 
   between = distances_in(case)
   if least_cost(case, between, trip.start, trip.errands) is some(cost) {
-    route = cheapest_route(town, trip)
-    expect route.cost == cost
-    expect_valid(case, route)
-    expect_shares(case, between, route)
-    return :routed
+    if trip.deadline is none and case.services.all(service => service.hours is none) {
+      expect cheapest_route(town, trip).cost == cost
+    }
+
+    return compare_times(case, between, town)
   }
 
   if between[trip.start][trip.end] is none {
@@ -233,11 +360,27 @@ test "it agrees with the model on any conditions" (seed: Int, stray_seed: Int) {
   _ = compare(with_stray_conditions(random_case(seed), stray_seed))
 }
 
-test "it agrees with the model on 4,000 towns, which have every outcome" {
+test "it agrees with the model on any hours and deadline" (seed: Int, clock_seed: Int) {
+  _ = compare(with_a_clock(random_case(seed), clock_seed))
+}
+
+test "it agrees with the model on 6,000 towns with a clock, which have every outcome of that" {
+  set_time_limit(120s)
+  outcomes = List.filled_by(6000, seed => compare(with_a_clock(random_case(seed), -seed)))
+  for outcome in Outcome.all {
+    if outcome != :circular_order { expect outcomes.count(each => each == outcome) >= 20 }
+  }
+}
+
+test "it agrees with the model on 4,000 towns with no clock, which have every other outcome" {
   set_time_limit(120s)
   outcomes = List.filled_by(3000, seed => compare(random_case(seed)))
     + List.filled_by(1000, seed => compare(with_stray_conditions(random_case(seed), -seed)))
-  for outcome in Outcome.all { expect outcomes.count(each => each == outcome) >= 20 }
+  of_the_clock: List<Outcome> = [:waited, :missed_deadline, :no_time_for_any, :no_time_for_all]
+  for outcome in Outcome.all {
+    count = outcomes.count(each => each == outcome)
+    expect if of_the_clock.has(outcome) { count == 0 } else { count >= 20 }
+  }
 }
 
 test "it agrees with the model on every set of conditions among three errands" {
