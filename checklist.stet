@@ -106,8 +106,9 @@ pub fn Checklist.premium(self, service: Service, errand: Errand) -> u32 {
   service.cost - @base_costs[errand]
 }
 
-// Leaves out each place for which the travel alone, from the start to there and on to the end,
-// costs more than twice `least`, and each that's cut off.
+// Leaves out each place for which the travel, from the start to there and on to the end, and the
+// wait for it to open cost more than twice `least`, and each that's cut off or can't be used in
+// time.
 internal fn Checklist.narrowed(self, town: Town, travel: Travel, least: Cost) -> Checklist {
   proved require @is_for(town) and @horizon is none and travel.is_for(town, @trip)
   claim never panics except [plus]
@@ -128,7 +129,7 @@ internal fn Checklist.narrowed(self, town: Town, travel: Travel, least: Cost) ->
     }
 
     errand = @errand_of[index] else continue
-    cost = travel.by_way_of(service.node) else continue
+    cost = travel.cost_to_use(@trip, service) else continue
     if cost - least <= least {
       errand_of[index] = errand
     } else {

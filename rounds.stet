@@ -2,8 +2,8 @@
 //
 // The search measures each service against the cheapest of its kind. If that one were too far away
 // to use, all the others would have a premium, which weakens the bounds and keeps a mall's errands
-// from being done together. So a round only has the places whose travel costs at most twice what
-// the trip is already known to cost.
+// from being done together. So a round only has the places whose travel and wait cost at most twice
+// what the trip is already known to cost.
 
 part proofs/rounds
 

@@ -6,7 +6,7 @@ import ./distances { Cost, Target, costs_from, costs_to, is_at_most, is_exact, i
 import ./route { Route }
 import ./rules { travel_cost }
 import ./sums { plus }
-import ./town { Town, has_link }
+import ./town { Service, Town, has_link }
 import ./trip { Trip }
 
 pub type Travel { pub readonly from_start: List<Cost?>, pub readonly to_end: List<Cost?> }
@@ -35,6 +35,18 @@ internal fn Travel.by_way_of(self, node: Size) -> Cost? {
   claim result == @least_by_way_of(node)
 
   plus(try @from_start[node], try @to_end[node])
+}
+
+// How long a traveler who goes straight to this service has to wait. It's none if that's too late.
+internal fn Travel.wait_at(self, trip: Trip, service: Service) -> Cost? {
+  service.wait_from(plus(trip.departure, try @from_start[service.node]))
+}
+
+// What the roads and the wait cost for a trip that uses only this service. It's none if the place
+// is cut off, or there's no time for that.
+internal fn Travel.cost_to_use(self, trip: Trip, service: Service) -> Cost? {
+  cost = plus(try @by_way_of(service.node), try @wait_at(trip, service))
+  if trip.late_cost() is some(late) and cost >= late - service.cost { none } else { cost }
 }
 
 // The claims are written in these terms, which are never compiled.

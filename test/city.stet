@@ -1,6 +1,6 @@
 // Plans trips in a city of 90,000 nodes, and compares how long they take in an optimized build.
 
-import errands { Road, Service, Town, Trip }
+import errands { Period, Road, Service, Town, Trip }
 
 const city_size = 90_000
 
@@ -28,9 +28,20 @@ fn city_with(nodes: Size, take roads: List<Road>, take services: List<Service>) 
   Town.new(city_size + nodes, roads, services)
 }
 
-fn city_with_a_free_mall(from: Int, distance: u32) -> Town {
+fn period(opens: Int, closes: Int) -> List<Period> {
+  [Period { opens: u32(opens), closes: u32(closes) }]
+}
+
+// The city, with these hours for each service's number.
+fn city_open(hours_of: fn(Int) -> List<Period>?) -> Town {
+  city = city_with(0, [], [])
+  services = List.filled_by(800, i => Service { ..city.services[i], hours: hours_of(i) })
+  Town.new(city_size, city.roads, services)
+}
+
+fn city_with_a_free_mall(from: Int, distance: u32, hours: List<Period>? = none) -> Town {
   road = Road { from, to: city_size, cost: distance }
-  city_with(1, [road], kinds(8).map(kind => Service { node: city_size, kind }))
+  city_with(1, [road], kinds(8).map(kind => Service { node: city_size, kind, hours }))
 }
 
 // One way out of the city passes x, and the other passes y.
@@ -72,6 +83,16 @@ fn main() {
   check_time("a hopeless mall", city_with_a_free_mall(0, 10_000), trip, "8276", usual * 3)
   check_time("a further one", city_with_a_free_mall(0, 100_000), trip, "8276", usual * 3)
   _ = time("a mall nearby", city_with_a_free_mall(30_100, 100), trip, "1857")
+
+  early_mall = city_with_a_free_mall(30_100, 100, period(0, 500))
+  _ = time("a mall that's still open", early_mall, trip, "1857")
+  check_time("one that has shut", early_mall, Trip { ..trip, departure: 1000 }, "8276", usual * 3)
+  if errands.cheapest_route(early_mall, Trip { ..trip, departure: 1000 }).ends != 9276 {
+    fail Mistake { what: "leaving at 1000 doesn't end at 9276" }
+  }
+
+  staggered = city_open(i => period(1000 * (i % 7), 1000 * (i % 7) + 1500))
+  _ = time("short hours", staggered, Trip { ..trip, errands: kinds(5) }, "7722")
 
   // Refusing this took about 24 times as long as the city trip, before errands were named.
   forked = Trip { ..trip, end: 90_002, errands: kinds(6) + ["x", "y"] }

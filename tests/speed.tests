@@ -2,7 +2,7 @@
 
 import random
 import sim
-import ../errands { Before, Road, Service, Town, Trip, cheapest_route }
+import ../errands { Before, Period, Road, Service, Town, Trip, cheapest_route }
 
 // Time is simulated in a test, so this measures memory instead. The call asks for some for each
 // table of distances that it works out, and for each state that it reaches.
@@ -26,6 +26,22 @@ test "a cheaper mall that's too far away doesn't slow the errands at one that's 
   town = Town.new(2, roads, here + mall(1, trip.errands, 9))
   expect work_of(town, trip) <= 3 * work_of(Town.new(2, roads, here), trip)
   expect cheapest_route(town, trip).cost == 10 * count
+}
+
+test "nor does a cheaper mall that's here, if it can't be used in time or opens much later" {
+  errands = kinds(each(12, 24, 64))
+  trip = Trip { start: 0, end: 0, errands, departure: 1000 }
+  hours: List<Period> = each(
+    [],
+    [Period { opens: 0, closes: 999 }],
+    [Period { opens: 0, closes: 1008 }],
+    [Period { opens: 0, closes: 999 }, Period { opens: 9000, closes: 20_000 }],
+  )
+
+  here = mall(0, errands, 10)
+  town = Town.new(1, [], here + mall(0, errands, 9).map(service => Service { ..service, hours }))
+  expect work_of(town, trip) <= 3 * work_of(Town.new(1, [], here), trip)
+  expect cheapest_route(town, trip).cost == 10 * errands.size
 }
 
 fn streets(edit rng: random.Rng, side: Size) -> List<Road> {
