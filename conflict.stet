@@ -82,6 +82,12 @@ internal fn is_ruled_out(
   checklist = Checklist.new(town, trip.shortened(errands))
   match obstacle {
     :roads => possible.is_ruled_out(town, checklist, travel, effort)
-    :clock => effort == :full and rounds.find_route(town, checklist, travel) is none
+    :clock => effort == :full and not has_time(town, checklist, travel)
   }
+}
+
+// Any route that's in time shows that there is one, so the search needn't find the cheapest.
+fn has_time(town: Town, checklist: Checklist, travel: Travel) -> Bool {
+  allowed = Int(checklist.trip.deadline else u32.max_value()) - checklist.trip.departure
+  rounds.find_route(town, checklist, travel, max(allowed, 0)) is not none
 }

@@ -32,6 +32,8 @@ pub fn ErrandSet.is_empty(self) -> Bool {
   @bits == 0
 }
 
+pub fn ErrandSet.count(self) -> Size { @bits.count_ones() }
+
 pub fn ErrandSet.has(self, errand: Errand) -> Bool { (@bits >> errand) & 1 == 1 }
 
 pub fn ErrandSet.has_any(self, other: ErrandSet) -> Bool {

@@ -18,8 +18,14 @@ import ./sums { plus }
 import ./town { Town }
 import ./travel { Travel, stops_cost_their_travel }
 
-// Returns none if there's no route that's in time.
-internal fn find_route(town: Town, checklist: Checklist, travel: Travel) -> Route? {
+// Finds a route that's in time, and is the cheapest or is good enough. It's none if there's no time
+// for any.
+internal fn find_route(
+  town: Town,
+  checklist: Checklist,
+  travel: Travel,
+  good_enough: Cost,
+) -> Route? {
   proved require checklist.is_for(town) and checklist.horizon is none
   proved require travel.is_for(town, checklist.trip)
   claim never panics except [plus]
@@ -29,7 +35,7 @@ internal fn find_route(town: Town, checklist: Checklist, travel: Travel) -> Rout
     not rules.is_possible(town, checklist.trip)
   }
 
-  var least: Cost = 0
+  var least = good_enough
   loop {
     // No route costs less than `least`, so no round has a hopeless place.
     invariant every route: Route {
@@ -49,7 +55,7 @@ internal fn find_route(town: Town, checklist: Checklist, travel: Travel) -> Rout
       }
     }
 
-    states = match search.find_route(town, near, travel) {
+    states = match search.find_route(town, near, travel, good_enough) {
       :found(route) => return route
       :fell_short(count) => count
     }

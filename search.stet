@@ -26,19 +26,33 @@ pub data State { node: Size, left: ErrandSet }
 data Label { cost: Cost, step: Step, depth: ProofOnly<Depth> = proof_only(Depth { steps: 0 }) }
 
 // A state that's waiting for its steps to be tried. The estimate is the cost of reaching it, plus
-// the bound on what remains.
-data Entry { estimate: Int, cost: Int, state: State }
+// the bound on what remains. Entries with any promise go ahead of the rest.
+data Entry { promise: Cost, estimate: Int, cost: Int, state: State }
 
-type Search { labels: Map<State, Label> = Map(), queue: Heap<Entry> = Heap() }
+type Search {
+  labels: Map<State, Label> = Map(),
+  queue: Heap<Entry> = Heap(),
+
+  // A route that costs no more than this will do, even if it isn't the cheapest.
+  good_enough: Int = 0,
+
+  // How many entries have been given some promise.
+  hurried: Int = 0,
+}
 
 // If no route costs less than the checklist's horizon, the search says how many states it reached.
 pub type Outcome = found(Route) | fell_short(Size)
 
-// Finds the cheapest route, if that's short of the horizon.
+// Finds a route that's the cheapest or is good enough, if that's short of the horizon.
 //
 // Every importer would have to prove the `proved require` of a `pub` function, along with all the
 // claims behind it. So in this package, a function that has one is `internal`.
-internal fn find_route(town: Town, checklist: Checklist, travel: Travel) -> Outcome {
+internal fn find_route(
+  town: Town,
+  checklist: Checklist,
+  travel: Travel,
+  good_enough: Cost = 0,
+) -> Outcome {
   proved require checklist.is_for(town) and travel.is_for(town, checklist.trip)
   claim never panics except [plus]
   claim if result is :found(route) {
@@ -53,7 +67,7 @@ internal fn find_route(town: Town, checklist: Checklist, travel: Travel) -> Outc
 
   bounds = Bounds.new(town, checklist, travel)
   base_total = checklist.base_total()
-  var search = Search {}
+  var search = Search { good_enough: good_enough - base_total }
   search.reach(bounds, State.first(checklist), Label { cost: 0, step: :set_out })
   while search.queue.pop(comes_first) is some(entry) {
     invariant search.is_sound(town, checklist) and search.is_in_order()
@@ -114,7 +128,7 @@ pub fn State.goal(checklist: Checklist) -> State {
 // A tie goes to the state that's further along, so that the search follows one of many equally good
 // routes to its end, and doesn't advance all of them together.
 fn comes_first(a: Entry, b: Entry) -> Bool {
-  (a.estimate, a.state.left, b.cost) < (b.estimate, b.state.left, a.cost)
+  (b.promise, a.estimate, a.state.left, b.cost) < (a.promise, b.estimate, b.state.left, a.cost)
 }
 
 fn Search.try_steps(
@@ -217,7 +231,20 @@ fn Search.reach(edit self, bounds: Bounds, state: State, label: Label) {
   if @labels.get(state) is some(known) and known.cost <= label.cost { return }
   rest = bounds.at(state.node, state.left) else return
   @labels[state] = label
-  @queue.push(Entry { estimate: plus(label.cost, rest), cost: label.cost, state }, comes_first)
+  estimate = plus(label.cost, rest)
+  promise = @promise_of(state.left, estimate)
+  if promise > 0 { @hurried += 1 }
+  @queue.push(Entry { promise, estimate, cost: label.cost, state }, comes_first)
+}
+
+// Of the states that may lead to a route that's good enough, the most promising has the most time
+// to spare for each errand that's left. Taking those first gets to the end without trying every way
+// to fill the time. But it may come back to a state again and again, so it's only allowed a few
+// entries for each.
+fn Search.promise_of(self, left: ErrandSet, estimate: Cost) -> Cost {
+  if estimate > @good_enough { return 0 }
+  if left.is_empty() { return Int.max_value() }
+  if @hurried > 4 * @labels.size { 0 } else { (@good_enough - estimate) / left.count() }
 }
 
 // Follows the labels back from the goal, and returns their steps in the order that they're taken.

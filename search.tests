@@ -124,3 +124,31 @@ test "the search stops when a place that was left out might be the better choice
     outcome is :fell_short(_)
   }
 }
+
+test "a route that's good enough is found without trying every order" {
+  // Each errand has a shop of its own off one square. The bounds only see one at a time, so it
+  // would take 2^40 steps to show that no route costs less than 80.
+  errands = List.filled_by(40, number => "errand {number}")
+  roads = List.filled_by(40, shop => Road { from: 40, to: shop, cost: 1 })
+  town = Town.new(41, roads, List.filled_by(40, node => Service { node, kind: errands[node] }))
+  trip = Trip { start: 40, end: 40, errands }
+  expect find_route(town, Checklist.new(town, trip), Travel.new(town, trip), 1000)
+    is :found(Route { cost: 80, .. })
+}
+
+test "the search finds a route that's good enough, or else the cheapest" (seed: Int) {
+  var rng = random.new(seed)
+  errands = List.filled_by(3, number => "errand {number}")
+  town = even_grid(List.filled_by(9, number => Service {
+    node: rng.below(400),
+    kind: errands[number % 3],
+    cost: u32(rng.below(40)),
+  }))
+
+  trip = Trip { start: rng.below(400), end: rng.below(400), errands }
+  (checklist, travel) = (Checklist.new(town, trip), Travel.new(town, trip))
+  :found(cheapest) = find_route(town, checklist, travel) else panic("a grid has a route")
+  good_enough = max(cheapest.cost + rng.between(-10, 30), 0)
+  expect find_route(town, checklist, travel, good_enough) is :found(route)
+    and cheapest.cost <= route.cost <= max(cheapest.cost, good_enough)
+}
