@@ -6,11 +6,11 @@ part proofs/conflict
 import ./checklist { Checklist }
 import ./possible { Effort }
 import ./route { Route }
-import ./rounds
 import ./rules { has_no_repeats, is_possible, with_only }
 import ./town { Town }
 import ./travel { Travel }
 import ./trip { Trip, TripError }
+import ./waits
 
 // Whether there's no route at all, or only none that's in time.
 pub type Obstacle = roads | clock
@@ -87,7 +87,7 @@ internal fn is_ruled_out(
 }
 
 // Any route that's in time shows that there is one, so the search needn't find the cheapest.
-fn has_time(town: Town, checklist: Checklist, travel: Travel) -> Bool {
+fn has_time(town: Town, checklist: Checklist, travel: Travel) -> Bool fails TripError {
   allowed = Int(checklist.trip.deadline else u32.max_value()) - checklist.trip.departure
-  rounds.find_route(town, checklist, travel, max(allowed, 0)) is not none
+  waits.find_route(town, checklist, travel, max(allowed, 0)) is not none
 }

@@ -9,13 +9,13 @@ import ./hours
 import ./legs
 import ./possible
 import ./proofs/rivals
-import ./rounds
 import ./route as routes
 import ./rules
 import ./sums { plus }
 import ./town as towns
 import ./travel { Travel }
 import ./trip as trips
+import ./waits
 
 pub type Town = towns.Town
 pub type Road = towns.Road
@@ -85,7 +85,7 @@ pub fn cheapest_route(town: Town, trip: Trip) -> Route fails TripError {
   proof rivals.fewer_errands_are_possible(town, trip)
   checklist = Checklist.new(town, trip)
   travel = Travel.new(town, trip)
-  route = rounds.find_route(town, checklist, travel, 0) else fail why_no_route(town, trip, travel)
+  route = waits.find_route(town, checklist, travel, 0) else fail why_no_route(town, trip, travel)
 
   // With no hours to wait for, a cheapest route can only take cheapest ways.
   if route.stops.all(stop => town.services[stop.service].hours is none) { return route }

@@ -17,14 +17,10 @@ pub fn are_in_order(periods: [Period]) -> Bool {
   true
 }
 
-// How long someone who arrives at this time has to wait for a stop of this length to fit. It's none
-// if it never will.
-internal fn wait_for(periods: [Period], arrival: Cost, length: u32) -> Cost? {
+// The first period in which someone who arrives at this time could make a stop of this length.
+internal fn next_period(periods: [Period], arrival: Cost, length: u32) -> Period? {
   past = periods.partition_point(period => period.closes < arrival)
-  next = try periods[past..].first_where(
-    period => max(arrival, period.opens) <= Int(period.closes) - length
-  )
-  max(next.opens - arrival, 0)
+  periods[past..].first_where(period => max(arrival, period.opens) <= Int(period.closes) - length)
 }
 
 // The claims are written in these terms, which are never compiled.

@@ -8,7 +8,7 @@ part proofs/search, proofs/cheapest, proofs/last_leg
 import ./bounds { Bounds, bound_is_low_enough }
 import ./checklist { Checklist, is_beyond }
 import ./distances { Cost, is_exact }
-import ./errand_set { Errand, ErrandSet }
+import ./errand_set { Errand, ErrandSet, max_errands }
 import ./proofs/rivals { are_still_to_do, cost_after, is_point, is_rival, premium_of }
 import ./route {
   Route, Step, can_serve, ends_directly, finishes, route_of, step_cost, steps_cost_no_less,
@@ -26,8 +26,8 @@ pub data State { node: Size, left: ErrandSet }
 data Label { cost: Cost, step: Step, depth: ProofOnly<Depth> = proof_only(Depth { steps: 0 }) }
 
 // A state that's waiting for its steps to be tried. The estimate is the cost of reaching it, plus
-// the bound on what remains. Entries with any promise go ahead of the rest.
-data Entry { promise: Cost, estimate: Int, cost: Int, state: State }
+// the bound on what remains. Entries with more haste go first, whatever their estimates.
+data Entry { haste: Size, estimate: Int, cost: Int, state: State }
 
 type Search {
   labels: Map<State, Label> = Map(),
@@ -36,7 +36,7 @@ type Search {
   // A route that costs no more than this will do, even if it isn't the cheapest.
   good_enough: Int = 0,
 
-  // How many entries have been given some promise.
+  // How many entries have been given any haste.
   hurried: Int = 0,
 }
 
@@ -128,7 +128,7 @@ pub fn State.goal(checklist: Checklist) -> State {
 // A tie goes to the state that's further along, so that the search follows one of many equally good
 // routes to its end, and doesn't advance all of them together.
 fn comes_first(a: Entry, b: Entry) -> Bool {
-  (b.promise, a.estimate, a.state.left, b.cost) < (a.promise, b.estimate, b.state.left, a.cost)
+  (b.haste, a.estimate, a.state.left, b.cost) < (a.haste, b.estimate, b.state.left, a.cost)
 }
 
 fn Search.try_steps(
@@ -232,19 +232,17 @@ fn Search.reach(edit self, bounds: Bounds, state: State, label: Label) {
   rest = bounds.at(state.node, state.left) else return
   @labels[state] = label
   estimate = plus(label.cost, rest)
-  promise = @promise_of(state.left, estimate)
-  if promise > 0 { @hurried += 1 }
-  @queue.push(Entry { promise, estimate, cost: label.cost, state }, comes_first)
+  haste = @haste_for(state.left, estimate)
+  if haste > 0 { @hurried += 1 }
+  @queue.push(Entry { haste, estimate, cost: label.cost, state }, comes_first)
 }
 
-// Of the states that may lead to a route that's good enough, the most promising has the most time
-// to spare for each errand that's left. Taking those first gets to the end without trying every way
-// to fill the time. But it may come back to a state again and again, so it's only allowed a few
-// entries for each.
-fn Search.promise_of(self, left: ErrandSet, estimate: Cost) -> Cost {
-  if estimate > @good_enough { return 0 }
-  if left.is_empty() { return Int.max_value() }
-  if @hurried > 4 * @labels.size { 0 } else { (@good_enough - estimate) / left.count() }
+// A state that may lead to a route that's good enough is hurried, and the more so the fewer errands
+// it has left. That gets to the end without trying every way to fill the time. But it may come back
+// to the same states again and again, so only a few entries are hurried for each state.
+fn Search.haste_for(self, left: ErrandSet, estimate: Cost) -> Size {
+  may_hurry = left.is_empty() or @hurried <= 4 * @labels.size
+  if may_hurry and estimate <= @good_enough { 1 + max_errands - left.count() } else { 0 }
 }
 
 // Follows the labels back from the goal, and returns their steps in the order that they're taken.

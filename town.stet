@@ -1,7 +1,7 @@
 // The graph, and the services at its nodes.
 
 import ./distances { Cost }
-import ./hours { Period, are_in_order, is_a_timetable, wait_for }
+import ./hours { Period, are_in_order, is_a_timetable, next_period }
 
 // A road between two nodes. It costs the same in both directions, unless it's one-way.
 pub data Road { from: Int, to: Int, cost: u32, is_one_way: Bool = false }
@@ -104,7 +104,9 @@ pub fn Town.has_node(self, node: Int) -> Bool { 0 <= node < @node_count }
 
 // How long someone who arrives at this time has to wait. It's none if it's too late.
 internal fn Service.wait_from(self, arrival: Cost) -> Cost? {
-  if @hours is some(periods) { wait_for(periods, arrival, @cost) } else { 0 }
+  periods = @hours else return 0
+  period = try next_period(periods, arrival, @cost)
+  max(period.opens - arrival, 0)
 }
 
 // Given one end of the road, returns the other.

@@ -37,15 +37,16 @@ internal fn Travel.by_way_of(self, node: Size) -> Cost? {
   plus(try @from_start[node], try @to_end[node])
 }
 
-// How long a traveler who goes straight to this service has to wait. It's none if that's too late.
-internal fn Travel.wait_at(self, trip: Trip, service: Service) -> Cost? {
-  service.wait_from(plus(trip.departure, try @from_start[service.node]))
+// The earliest time that the traveler could be at this node.
+internal fn Travel.arrival_at(self, trip: Trip, node: Size) -> Cost? {
+  plus(trip.departure, try @from_start[node])
 }
 
 // What the roads and the wait cost for a trip that uses only this service. It's none if the place
 // is cut off, or there's no time for that.
 internal fn Travel.cost_to_use(self, trip: Trip, service: Service) -> Cost? {
-  cost = plus(try @by_way_of(service.node), try @wait_at(trip, service))
+  wait = try service.wait_from(try @arrival_at(trip, service.node))
+  cost = plus(try @by_way_of(service.node), wait)
   if trip.late_cost() is some(late) and cost >= late - service.cost { none } else { cost }
 }
 

@@ -91,6 +91,8 @@ fn main() {
     fail Mistake { what: "leaving at 1000 doesn't end at 9276" }
   }
 
+  one_late = city_open(i => if i % 8 == 0 { period(20_000, 30_000) } else { none })
+  check_time("one long wait", one_late, trip, "21303", usual * 10)
   staggered = city_open(i => period(1000 * (i % 7), 1000 * (i % 7) + 1500))
   _ = time("short hours", staggered, Trip { ..trip, errands: kinds(5) }, "7722")
 

@@ -122,3 +122,35 @@ test "a refusal isn't worked out all over again for each place that's further aw
   expect cheapest_route(town, trip) fails :conflicting_errands(["x", "y"])
   expect work_of(town, trip) <= 2 * work_of(Town.new(113, roads, usable), trip)
 }
+
+// A grid of 400 nodes, with ten places for each of eight kinds.
+fn small_city(seed: Int, hours_of: fn(Text) -> List<Period>?) -> Town {
+  var rng = random.new(seed)
+  services = kinds(8).flat_map(kind => List.filled_by(10, _ => Service {
+    node: rng.below(400),
+    kind,
+    cost: u32(100 + rng.below(50)),
+    hours: hours_of(kind),
+  }))
+
+  Town.new(400, streets(edit rng, 20), services)
+}
+
+fn before(first: Text, then: Text) -> Before { Before { first, then } }
+
+test "one long wait doesn't take ten times the work, whatever has to come after it" {
+  seed = each(0..5)
+  late: List<Text> = each(["k0"], ["k5"], ["k0", "k7"], kinds(8))
+  order: List<Before> = each(
+    [],
+    [before("k0", "k4")],
+    [before("k0", "k4"), before("k0", "k6")],
+    kinds(8)[1..].map(kind => before(kind, "k0")),
+  )
+
+  trip = Trip { start: 42, end: 310, errands: kinds(8), order }
+  hours = [Period { opens: 20_000, closes: 30_000 }].list()
+  town = small_city(seed, kind => if late.has(kind) { hours } else { none })
+  expect cheapest_route(town, trip).stops.any(stop => stop.wait > 18_000)
+  expect work_of(town, trip) <= 10 * work_of(small_city(seed, _ => none), trip)
+}

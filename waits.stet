@@ -1,0 +1,102 @@
+// Keeps a long wait from slowing the search.
+//
+// If a trip has to wait, then every way of filling the time before that looks as good as the best,
+// and the search would try them all. So the errands that hours hold up are planned first, adding
+// one at a time. More errands can't make a trip cheaper, so if a route for the longer list costs no
+// more than the shorter list's did, the search can stop there.
+
+import ./checklist { Checklist }
+import ./distances { Cost }
+import ./hours { next_period }
+import ./rounds
+import ./route { Route }
+import ./sums { plus }
+import ./town { Service, Town }
+import ./travel { Travel }
+import ./trip { TripError }
+
+// Finds a route that's in time, and is the cheapest or is good enough. It's none if there's no time
+// for any.
+internal fn find_route(
+  town: Town,
+  checklist: Checklist,
+  travel: Travel,
+  good_enough: Cost,
+) -> Route? fails TripError {
+  trip = checklist.trip
+  var enough = good_enough
+  for errands in stages(town, checklist, travel) {
+    route =
+      try rounds.find_route(town, Checklist.new(town, trip.shortened(errands)), travel, enough)
+    enough = max(enough, route.cost)
+  }
+
+  rounds.find_route(town, checklist, travel, enough)
+}
+
+// How hours hold an errand up: the opening that it has to wait for, and the closing after that.
+data Squeeze { opens: u32 = 0, closes: Int = Int.max_value() }
+
+// The shorter lists to plan first. They take in the errands that open latest, and then those that
+// close soonest.
+fn stages(town: Town, checklist: Checklist, travel: Travel) -> List<List<Text>> {
+  squeezes = shared_squeezes(checklist, squeezes_alone(town, checklist, travel))
+  ranked = checklist.in_order.reversed()
+    .sorted_by(errand => (-Int(squeezes[errand].opens), squeezes[errand].closes))
+  errands = checklist.trip.errands
+  var lists = List<List<Text>>()
+  for count in 1..ranked.size {
+    (last, next) = (squeezes[ranked[count - 1]], squeezes[ranked[count]])
+    if last == Squeeze {} { break }
+
+    // An errand that waits for the same opening can't fill the time before it.
+    if last.opens > 0 and next.opens == last.opens { continue }
+    taken = ranked[..count].map(errand => errands[errand])
+    lists.push(errands.filter(kind => taken.has(kind)))
+  }
+
+  lists
+}
+
+// An errand waits for any that it follows, and has to be done before any that follows it closes.
+fn shared_squeezes(checklist: Checklist, take squeezes: List<Squeeze>) -> List<Squeeze> {
+  for then in checklist.in_order {
+    for first in 0..checklist.errand_count {
+      if checklist.prerequisites[then].has(first) {
+        squeezes[then].opens = max(squeezes[then].opens, squeezes[first].opens)
+      }
+    }
+  }
+
+  for then in reverse checklist.in_order {
+    for first in 0..checklist.errand_count {
+      if checklist.prerequisites[then].has(first) {
+        squeezes[first].closes = min(squeezes[first].closes, squeezes[then].closes)
+      }
+    }
+  }
+
+  squeezes
+}
+
+// Each errand is judged by the place that would be best if it were the only one. So a place that's
+// hopeless or has shut makes no difference.
+fn squeezes_alone(town: Town, checklist: Checklist, travel: Travel) -> List<Squeeze> {
+  var squeezes = List.filled(checklist.errand_count, Squeeze {})
+  var costs = List<Cost?>.filled(checklist.errand_count, none)
+  for index, service in town.services {
+    errand = checklist.errand_of[index] else continue
+    arrival = travel.arrival_at(checklist.trip, service.node) else continue
+    cost = plus(travel.cost_to_use(checklist.trip, service) else continue, service.cost)
+    if costs[errand] is some(least) and least <= cost { continue }
+    costs[errand] = cost
+    squeezes[errand] = squeeze_at(service, arrival) else Squeeze {}
+  }
+
+  squeezes
+}
+
+fn squeeze_at(service: Service, arrival: Cost) -> Squeeze? {
+  period = try next_period(try service.hours, arrival, service.cost)
+  Squeeze { opens: if period.opens > arrival { period.opens } else { 0 }, closes: period.closes }
+}
