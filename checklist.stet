@@ -29,6 +29,9 @@ pub type Checklist {
   // The errands for which any of those services has hours.
   pub readonly timed: ErrandSet,
 
+  // For each errand, a time after which none of them can begin. It's none if one is always open.
+  pub readonly last_begins: List<Int?>,
+
   // For each errand, those that a condition puts before it.
   pub readonly prerequisites: List<ErrandSet>,
 
@@ -76,6 +79,7 @@ pub fn Checklist.new(town: Town, trip: Trip) -> Checklist fails TripError {
     horizon: none,
     base_costs,
     timed: timed_errands(town, errand_of),
+    last_begins: last_begins_of(town, errand_of, trip.errands.size),
     prerequisites,
     in_order,
   }
@@ -151,6 +155,7 @@ internal fn Checklist.narrowed(self, town: Town, travel: Travel, least: Cost) ->
     horizon,
     base_costs: base_costs_of(town, errand_of, @errand_count),
     timed: timed_errands(town, errand_of),
+    last_begins: last_begins_of(town, errand_of, @errand_count),
   }
 }
 
@@ -169,6 +174,28 @@ internal fn Checklist.time_at(self, left: ErrandSet, cost: Cost) -> Cost {
   }
 
   time
+}
+
+// Whether all of the places for one of these errands have shut for good by this time.
+internal fn Checklist.has_missed_one(self, left: ErrandSet, time: Cost) -> Bool {
+  for errand, last_begin in @last_begins {
+    if left.has(errand) and last_begin is some(last) and time > last { return true }
+  }
+
+  false
+}
+
+fn last_begins_of(town: Town, errand_of: [Errand?], errand_count: Size) -> List<Int?> {
+  var times = List<Int?>.filled(errand_count, 0)
+  for index, service in town.services {
+    errand = errand_of[index] else continue
+    if service.hours is none { times[errand] = none }
+    if times[errand] is some(time) and service.hours is some([.., last]) {
+      times[errand] = max(time, Int(last.closes) - service.cost)
+    }
+  }
+
+  times
 }
 
 fn timed_errands(town: Town, errand_of: [Errand?]) -> ErrandSet {

@@ -153,6 +153,10 @@ fn Search.try_steps(
 
   spec depth = Depth { steps: @labels[state].depth.steps + 1 }
   has_hours_ahead = state.left.has_any(checklist.timed)
+  if has_hours_ahead and checklist.has_missed_one(state.left, checklist.time_at(state.left, cost)) {
+    return
+  }
+
   services = town.services_at[state.node]
   for at, service in services {
     // Trying a step only adds to what the search knows.

@@ -154,3 +154,16 @@ test "one long wait doesn't take ten times the work, whatever has to come after 
   expect cheapest_route(town, trip).stops.any(stop => stop.wait > 18_000)
   expect work_of(town, trip) <= 10 * work_of(small_city(seed, _ => none), trip)
 }
+
+test "nor does it if another errand has to be done early" {
+  seed = each(0..5)
+  trip = Trip { start: 42, end: 310, errands: kinds(8) }
+  town = small_city(seed, kind => match kind {
+    "k0" => [Period { opens: 20_000, closes: 30_000 }]
+    "k2" => [Period { opens: 0, closes: 200 }]
+    else => none
+  })
+
+  expect cheapest_route(town, trip).stops[0].errand == "k2"
+  expect work_of(town, trip) <= 10 * work_of(small_city(seed, _ => none), trip)
+}
