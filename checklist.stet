@@ -29,8 +29,8 @@ pub type Checklist {
   // The errands for which any of those services has hours.
   pub readonly timed: ErrandSet,
 
-  // For each errand, a time after which none of them can begin. It's none if one is always open.
-  pub readonly last_begins: List<Int?>,
+  // For each errand, when the last of them shuts for good. It's none if one is always open.
+  pub readonly closings: List<u32?>,
 
   // For each errand, those that a condition puts before it.
   pub readonly prerequisites: List<ErrandSet>,
@@ -79,7 +79,7 @@ pub fn Checklist.new(town: Town, trip: Trip) -> Checklist fails TripError {
     horizon: none,
     base_costs,
     timed: timed_errands(town, errand_of),
-    last_begins: last_begins_of(town, errand_of, trip.errands.size),
+    closings: closings_of(town, errand_of, trip.errands.size),
     prerequisites,
     in_order,
   }
@@ -155,7 +155,7 @@ internal fn Checklist.narrowed(self, town: Town, travel: Travel, least: Cost) ->
     horizon,
     base_costs: base_costs_of(town, errand_of, @errand_count),
     timed: timed_errands(town, errand_of),
-    last_begins: last_begins_of(town, errand_of, @errand_count),
+    closings: closings_of(town, errand_of, @errand_count),
   }
 }
 
@@ -166,36 +166,56 @@ internal fn Checklist.base_total(self) -> Cost {
   @base_costs.sum(cost => Int(cost))
 }
 
-// The time when these errands are left, and the roads, waits and premiums have cost this much.
-internal fn Checklist.time_at(self, left: ErrandSet, cost: Cost) -> Cost {
-  var time = plus(@trip.departure, cost)
+// The least that the services for these errands can cost.
+fn Checklist.base_cost_of(self, errands: ErrandSet) -> Cost {
+  var total: Cost = 0
   for errand, base_cost in @base_costs {
-    if not left.has(errand) { time = plus(time, base_cost) }
+    if errands.has(errand) { total = plus(total, base_cost) }
   }
 
-  time
+  total
 }
 
-// Whether all of the places for one of these errands have shut for good by this time.
-internal fn Checklist.has_missed_one(self, left: ErrandSet, time: Cost) -> Bool {
-  for errand, last_begin in @last_begins {
-    if left.has(errand) and last_begin is some(last) and time > last { return true }
+// The time when these errands are left, and the roads, waits and premiums have cost this much.
+internal fn Checklist.time_at(self, left: ErrandSet, cost: Cost) -> Cost {
+  plus(plus(@trip.departure, cost), @base_total() - @base_cost_of(left))
+}
+
+// Whether some of these errands can't all be done before their places have shut for good, even with
+// no travel.
+internal fn Checklist.is_too_late(self, left: ErrandSet, time: Cost) -> Bool {
+  for errand, closing in @closings {
+    if left.has(errand)
+        and closing is some(limit)
+        and time > limit - @base_cost_of(@due_by(left, limit)) {
+      return true
+    }
   }
 
   false
 }
 
-fn last_begins_of(town: Town, errand_of: [Errand?], errand_count: Size) -> List<Int?> {
-  var times = List<Int?>.filled(errand_count, 0)
+// Those of the errands whose places all shut for good by this time.
+fn Checklist.due_by(self, left: ErrandSet, limit: u32) -> ErrandSet {
+  var due = ErrandSet.empty()
+  for errand, closing in @closings {
+    if left.has(errand) and closing is some(time) and time <= limit { due = due.adding(errand) }
+  }
+
+  due
+}
+
+fn closings_of(town: Town, errand_of: [Errand?], errand_count: Size) -> List<u32?> {
+  var closings = List<u32?>.filled(errand_count, 0)
   for index, service in town.services {
     errand = errand_of[index] else continue
-    if service.hours is none { times[errand] = none }
-    if times[errand] is some(time) and service.hours is some([.., last]) {
-      times[errand] = max(time, Int(last.closes) - service.cost)
+    if service.hours is none { closings[errand] = none }
+    if closings[errand] is some(time) and service.hours is some([.., last]) {
+      closings[errand] = max(time, last.closes)
     }
   }
 
-  times
+  closings
 }
 
 fn timed_errands(town: Town, errand_of: [Errand?]) -> ErrandSet {

@@ -153,7 +153,7 @@ fn Search.try_steps(
 
   spec depth = Depth { steps: @labels[state].depth.steps + 1 }
   has_hours_ahead = state.left.has_any(checklist.timed)
-  if has_hours_ahead and checklist.has_missed_one(state.left, checklist.time_at(state.left, cost)) {
+  if has_hours_ahead and checklist.is_too_late(state.left, checklist.time_at(state.left, cost)) {
     return
   }
 
