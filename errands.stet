@@ -8,6 +8,7 @@ import ./conflict
 import ./hours
 import ./legs
 import ./possible
+import ./proofs/plans
 import ./proofs/rivals
 import ./route as routes
 import ./rules

@@ -19,6 +19,12 @@ pub fn are_in_order(periods: [Period]) -> Bool {
 
 // The first period in which someone who arrives at this time could make a stop of this length.
 internal fn next_period(periods: [Period], arrival: Cost, length: u32) -> Period? {
+  proved require is_a_timetable(periods)
+  claim never panics
+  claim result
+    == periods.first_where(period => max(arrival, period.opens) + length <= period.closes)
+
+  proof come_in_turn(periods)
   past = periods.partition_point(period => period.closes < arrival)
   periods[past..].first_where(period => max(arrival, period.opens) <= Int(period.closes) - length)
 }
@@ -28,4 +34,14 @@ internal fn next_period(periods: [Period], arrival: Cost, length: u32) -> Period
 pub spec fn is_a_timetable(periods: [Period]) -> Bool {
   (every period in periods { period.opens <= period.closes })
     and every i in 1..periods.size { periods[i - 1].closes < periods[i].opens }
+}
+
+pub proof fn come_in_turn(periods: [Period]) {
+  require is_a_timetable(periods)
+  decreases periods.size
+  claim every j in 0..periods.size {
+    every i in 0..j { periods[i].closes < periods[j].opens }
+  }
+
+  if periods.size > 0 { come_in_turn(periods[..periods.size - 1]) }
 }

@@ -1,5 +1,5 @@
-// What makes a route valid, and what it costs. The package's claims are written in these terms,
-// which call none of its code and are never compiled.
+// What makes a route valid and in time, and what it costs. The package's claims are written in
+// these terms, which call none of its code and are never compiled.
 
 import ./route { Route, Stop }
 import ./town { Town }
@@ -56,6 +56,58 @@ pub spec fn keep_the_order(trip: Trip, stops: [Stop]) -> Bool {
   }
 }
 
+// A route, with a time for each of its stops to begin and a time for it to end. The route's own
+// times and costs play no part.
+pub spec data Plan { route: Route, begins: List<Int>, ends: Int }
+
+pub spec fn plan_of(route: Route) -> Plan {
+  Plan { route, begins: route.stops.map(stop => stop.begins), ends: route.ends }
+}
+
+// Whether a traveler could keep to the plan, and would be in time.
+pub spec fn works(town: Town, trip: Trip, plan: Plan) -> Bool {
+  is_valid(town, trip, plan.route)
+    and can_be_kept(town, trip.departure, plan)
+    and meets_the_deadline(trip, plan.ends)
+}
+
+pub spec fn meets_the_deadline(trip: Trip, ends: Int) -> Bool {
+  if trip.deadline is some(deadline) { ends <= deadline }
+}
+
+// Each stop fits its hours, and there's time to travel between any two of the start, the stops and
+// the end. There may be time to spare anywhere.
+pub spec fn can_be_kept(town: Town, departure: Int, plan: Plan) -> Bool {
+  route = plan.route
+  plan.begins.size == route.stops.size
+    and departure + travel_after(town, route, 0) <= plan.ends
+    and (every at, stop in route.stops {
+      is_open_for(town, stop.service, plan.begins[at])
+        and departure + travel_between(town, route, 0, stop.position) <= plan.begins[at]
+        and plan.begins[at]
+            + service_cost(town, stop.service)
+            + travel_after(town, route, stop.position)
+          <= plan.ends
+    })
+    and every j in 0..route.stops.size {
+      every i in 0..j {
+        plan.begins[i]
+            + service_cost(town, route.stops[i].service)
+            + travel_between(town, route, route.stops[i].position, route.stops[j].position)
+          <= plan.begins[j]
+      }
+    }
+}
+
+pub spec fn is_open_for(town: Town, service: Int, begins: Int) -> Bool {
+  0 <= service < town.services.size and town.services[service].is_open_for(begins)
+}
+
+// Whether any service for the trip's errands has hours.
+pub spec fn has_hours(town: Town, trip: Trip) -> Bool {
+  any service in town.services { service.hours is not none and trip.errands.has(service.kind) }
+}
+
 // Whether the trip makes sense as a question, whether or not it has an answer.
 pub spec fn is_well_formed(town: Town, trip: Trip) -> Bool {
   0 <= trip.start < town.node_count
@@ -96,8 +148,13 @@ pub spec fn is_unknown(trip: Trip, kind: Text) -> Bool {
     and any condition in trip.order { condition.first == kind or condition.then == kind }
 }
 
+// Whether there's a route if the clock is ignored.
 pub spec fn is_possible(town: Town, trip: Trip) -> Bool {
   any route: Route { is_valid(town, trip, route) }
+}
+
+pub spec fn has_time(town: Town, trip: Trip) -> Bool {
+  any plan: Plan { works(town, trip, plan) }
 }
 
 // Whether the conditions permit no order of the errands at all, in any town.
@@ -153,6 +210,30 @@ pub spec fn are_in_conflict(town: Town, trip: Trip, named: [Text]) -> Bool {
     }
 }
 
+// Whether the failure is the first of those for lack of time that's true of the trip.
+pub spec fn is_short_of_time(town: Town, trip: Trip, failure: TripError) -> Bool {
+  untimely = trip.errands.filter(errand => not has_time(town, with_only(trip, [errand])))
+  if not has_time(town, with_only(trip, [])) {
+    failure is :missed_deadline(ends)
+      and is_least_travel(town, trip.start, trip.end, ends - trip.departure)
+      and not meets_the_deadline(trip, ends)
+  } else if not untimely.is_empty() {
+    failure is :no_time_for_any(named) and named == untimely
+  } else {
+    failure is :no_time_for_all(named) and are_too_many(town, trip, named)
+  }
+}
+
+// The same as `are_in_conflict`, for routes that are in time.
+pub spec fn are_too_many(town: Town, trip: Trip, named: [Text]) -> Bool {
+  named.size >= 2
+    and named == trip.errands.filter(errand => named.has(errand))
+    and not has_time(town, with_only(trip, named))
+    and every spared in named {
+      has_time(town, with_only(trip, named.filter(errand => errand != spared)))
+    }
+}
+
 // The trip with just these of its errands, and the conditions between them.
 pub spec fn with_only(trip: Trip, errands: [Text]) -> Trip {
   Trip {
@@ -162,7 +243,7 @@ pub spec fn with_only(trip: Trip, errands: [Text]) -> Trip {
   }
 }
 
-// The cost by the town's own figures, whatever the route says of itself.
+// What the roads and services cost by the town's own figures, whatever the route says of itself.
 pub spec fn cost_of(town: Town, route: Route) -> Int {
   route.roads.sum(road => road_cost(town, road))
     + route.stops.sum(stop => service_cost(town, stop.service))
@@ -170,8 +251,31 @@ pub spec fn cost_of(town: Town, route: Route) -> Int {
 
 // The route gives its true cost, and each stop gives its service's.
 pub spec fn states_its_costs(town: Town, route: Route) -> Bool {
-  route.cost == cost_of(town, route)
+  route.cost == cost_of(town, route) + route.stops.sum(stop => stop.wait)
     and every stop in route.stops { stop.service_cost == service_cost(town, stop.service) }
+}
+
+// A traveler who leaves at the departure time, and only pauses for the stops' waits and services,
+// begins each stop at the time that it gives. That's the first time that fits its hours.
+pub spec fn states_its_times(town: Town, trip: Trip, route: Route) -> Bool {
+  every at, stop in route.stops {
+    0 <= stop.position <= route.roads.size and {
+      arrival = trip.departure
+        + travel_cost(town, route.roads[..stop.position])
+        + stays_of(town, route.stops[..at])
+      stop.begins == arrival + stop.wait and is_soonest(town, stop.service, arrival, stop.begins)
+    }
+  }
+}
+
+pub spec fn stays_of(town: Town, stops: [Stop]) -> Int {
+  stops.sum(stop => stop.wait + service_cost(town, stop.service))
+}
+
+pub spec fn is_soonest(town: Town, service: Int, arrival: Int, begins: Int) -> Bool {
+  arrival <= begins
+    and is_open_for(town, service, begins)
+    and every sooner in arrival..begins { not is_open_for(town, service, sooner) }
 }
 
 // A traveler who followed the route to any stop and then went straight to the end would travel for
@@ -214,6 +318,21 @@ pub spec fn travel_cost(town: Town, roads: [Int]) -> Int {
   claim result >= 0
 
   roads.sum(road => road_cost(town, road))
+}
+
+// What the route's roads cost from this position in its nodes to the end.
+pub spec fn travel_after(town: Town, route: Route, position: Int) -> Int {
+  claim result >= 0
+
+  if 0 <= position <= route.roads.size {
+    route.roads[position..].sum(road => road_cost(town, road))
+  } else {
+    0
+  }
+}
+
+pub spec fn travel_between(town: Town, route: Route, from: Int, to: Int) -> Int {
+  travel_after(town, route, from) - travel_after(town, route, to)
 }
 
 pub spec fn road_cost(town: Town, road: Int) -> Int {

@@ -104,6 +104,14 @@ pub fn Town.has_node(self, node: Int) -> Bool { 0 <= node < @node_count }
 
 // How long someone who arrives at this time has to wait. It's none if it's too late.
 internal fn Service.wait_from(self, arrival: Cost) -> Cost? {
+  proved require @has_orderly_hours()
+  claim never panics
+  claim if result is some(wait) {
+    @soonest(arrival) == arrival + wait
+  } else {
+    @soonest(arrival) is none
+  }
+
   periods = @hours else return 0
   period = try next_period(periods, arrival, @cost)
   max(period.opens - arrival, 0)
@@ -153,6 +161,29 @@ pub spec fn Road.leads(self, from: Int, to: Int) -> Bool {
 
 pub spec fn Service.has_orderly_hours(self) -> Bool {
   if @hours is some(periods) { is_a_timetable(periods) }
+}
+
+// Whether a stop that begins at this time would fit inside one period of the hours, if it has any.
+pub spec fn Service.is_open_for(self, begins: Int) -> Bool {
+  if @hours is some(periods) {
+    any period in periods { period.opens <= begins and begins + @cost <= period.closes }
+  }
+}
+
+// When a stop would begin for someone who arrives at this time.
+pub spec fn Service.soonest(self, arrival: Int) -> Int? {
+  claim if result is some(begins) { arrival <= begins and @is_open_for(begins) }
+
+  periods = @hours else return arrival
+  next = try periods.first_where(period => max(arrival, period.opens) + @cost <= period.closes)
+  max(arrival, next.opens)
+}
+
+pub proof fn none_is_sooner(service: Service, arrival: Int, begins: Int) {
+  require service.has_orderly_hours(), arrival <= begins, service.is_open_for(begins)
+  claim service.soonest(arrival) is some(soonest) and soonest <= begins
+
+  if service.hours is some(periods) { hours.come_in_turn(periods) }
 }
 
 pub spec fn has_only_roads(links: [List<Link>], roads: [Road], is_backward: Bool) -> Bool {

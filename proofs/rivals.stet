@@ -7,7 +7,7 @@ import ../checklist { Checklist, are_matched }
 import ../distances { Cost, has_no_shortcuts, is_at_most }
 import ../errand_set { Errand, ErrandSet }
 import ../route { Route }
-import ../rules
+import ../rules { travel_after }
 import ../town { Town, has_link }
 import ../trip { Trip }
 
@@ -23,16 +23,6 @@ pub spec fn is_point(route: Route, roads: Int, stops: Int) -> Bool {
   0 <= roads <= route.roads.size
     and 0 <= stops <= route.stops.size
     and (stops == route.stops.size or roads <= route.stops[stops].position)
-}
-
-pub spec fn travel_after(town: Town, route: Route, roads: Int) -> Int {
-  claim result >= 0
-
-  if 0 <= roads <= route.roads.size {
-    route.roads[roads..].sum(road => rules.road_cost(town, road))
-  } else {
-    0
-  }
 }
 
 pub spec fn premiums_after(town: Town, checklist: Checklist, route: Route, stops: Int) -> Int {
