@@ -4,11 +4,12 @@ part proofs/checklist
 
 import ./distances { Cost }
 import ./errand_set { Errand, ErrandSet, max_errands }
+import ./hours
 import ./route { Route, Stop }
-import ./rules { has_no_repeats, names_only_errands, puts_before, travel_cost }
+import ./rules { Plan, has_no_repeats, names_only_errands, puts_before }
 import ./sums { plus }
 import ./town { Service, Town }
-import ./travel { Travel, stops_cost_their_travel }
+import ./travel { Travel, stops_cost_their_wait }
 import ./trip { Before, Trip, TripError }
 
 pub type Checklist {
@@ -40,6 +41,7 @@ pub type Checklist {
 }
   claim @errand_count == @trip.errands.size and @errand_count <= max_errands
   claim @base_costs.size == @errand_count and @prerequisites.size == @errand_count
+  claim @closings.size == @errand_count
   claim Size.of(@trip.start) is not none and Size.of(@trip.end) is not none
   claim has_no_repeats(@trip.errands)
   claim names_only_errands(@trip)
@@ -49,9 +51,7 @@ pub type Checklist {
 
 pub fn Checklist.new(town: Town, trip: Trip) -> Checklist fails TripError {
   claim never panics
-  claim if succeeds {
-    result.trip == trip and result.is_for(town) and result.horizon is none
-  }
+  claim if succeeds { result.trip == trip and result.is_whole(town) }
 
   claim if not rules.is_well_formed(town, trip) {
     fails failure and rules.is_malformed_by(town, trip, failure)
@@ -114,23 +114,28 @@ pub fn Checklist.premium(self, service: Service, errand: Errand) -> u32 {
 // wait for it to open cost more than twice `least`, and each that's cut off or can't be used in
 // time.
 internal fn Checklist.narrowed(self, town: Town, travel: Travel, least: Cost) -> Checklist {
-  proved require @is_for(town) and @horizon is none and travel.is_for(town, @trip)
+  proved require @is_whole(town) and travel.is_for(town, @trip)
   claim never panics except [plus]
   claim result.trip == @trip and result.is_for(town)
-  claim if result.horizon is some(horizon) { horizon > 2 * least }
+  claim keeps_every_stop(town, @trip, result.errand_of, result.horizon)
+  claim if result.horizon is some(horizon) { horizon > 2 * least or horizon == @trip.late_cost() }
+  claim if @trip.late_cost() is some(late) { is_beyond(result.horizon, late) }
   claim result.is_within(town, travel, 2 * least)
 
   var errand_of = List<Errand?>.filled(town.services.size, none), horizon = @trip.late_cost()
   for index, service in town.services {
-    // Each place so far has been kept, or is cut off, or is no nearer than the horizon.
+    // Each place so far has been kept, or can't be used, or is no nearer than the horizon.
     invariant every other in 0..errand_of.size {
-      way = travel.least_by_way_of(town.services[other].node)
+      way = travel.least_to_use(@trip, town.services[other])
       if errand_of[other] is some(errand) {
         @errand_of[other] == errand and way is some(cost) and cost <= 2 * least
       } else if other < index and @errand_of[other] is not none and way is some(cost) {
         is_beyond(horizon, cost)
       }
     }
+
+    invariant if @trip.late_cost() is some(late) { is_beyond(horizon, late) }
+    invariant if horizon is some(limit) { limit > 2 * least or limit == @trip.late_cost() }
 
     errand = @errand_of[index] else continue
     cost = travel.cost_to_use(@trip, service) else continue
@@ -141,12 +146,12 @@ internal fn Checklist.narrowed(self, town: Town, travel: Travel, least: Cost) ->
     }
   }
 
-  prove every route: Route {
-    if rules.is_valid(town, @trip, route) {
-      are_matched(errand_of, route.stops) or is_beyond(horizon, rules.cost_of(town, route))
+  prove every plan: Plan {
+    if rules.works(town, @trip, plan) {
+      are_matched(errand_of, plan.route.stops) or is_beyond(horizon, plan.ends - @trip.departure)
     }
   } by {
-    stops_cost_their_travel(town, @trip, travel, route)
+    stops_cost_their_wait(town, @trip, travel, plan)
   }
 
   Checklist {
@@ -168,8 +173,13 @@ internal fn Checklist.base_total(self) -> Cost {
 
 // The least that the services for these errands can cost.
 fn Checklist.base_cost_of(self, errands: ErrandSet) -> Cost {
+  claim never panics except [plus]
+  claim result == @base_of(errands)
+
   var total: Cost = 0
   for errand, base_cost in @base_costs {
+    invariant total == range_list(0, errand).sum(each => @base_if_in(errands, each))
+
     if errands.has(errand) { total = plus(total, base_cost) }
   }
 
@@ -178,12 +188,19 @@ fn Checklist.base_cost_of(self, errands: ErrandSet) -> Cost {
 
 // The time when these errands are left, and the roads, waits and premiums have cost this much.
 internal fn Checklist.time_at(self, left: ErrandSet, cost: Cost) -> Cost {
+  claim never panics except [plus]
+  claim result == @clock(left, cost)
+
+  proof bases_are_within_the_total(self, left)
   plus(plus(@trip.departure, cost), @base_total() - @base_cost_of(left))
 }
 
 // Whether some of these errands can't all be done before their places have shut for good, even with
 // no travel.
 internal fn Checklist.is_too_late(self, left: ErrandSet, time: Cost) -> Bool {
+  claim never panics except [plus]
+  claim if result { @has_missed(left, time) }
+
   for errand, closing in @closings {
     if left.has(errand)
         and closing is some(limit)
@@ -197,8 +214,16 @@ internal fn Checklist.is_too_late(self, left: ErrandSet, time: Cost) -> Bool {
 
 // Those of the errands whose places all shut for good by this time.
 fn Checklist.due_by(self, left: ErrandSet, limit: u32) -> ErrandSet {
+  claim every errand: Errand {
+    result.has(errand) == (left.has(errand) and @shuts_by(errand, limit))
+  }
+
   var due = ErrandSet.empty()
   for errand, closing in @closings {
+    invariant every other: Errand {
+      due.has(other) == (other < errand and left.has(other) and @shuts_by(other, limit))
+    }
+
     if left.has(errand) and closing is some(time) and time <= limit { due = due.adding(errand) }
   }
 
@@ -206,9 +231,23 @@ fn Checklist.due_by(self, left: ErrandSet, limit: u32) -> ErrandSet {
 }
 
 fn closings_of(town: Town, errand_of: [Errand?], errand_count: Size) -> List<u32?> {
+  proved require errand_of.size == town.services.size
+  proved require every matched in errand_of {
+    if matched is some(errand) { errand < errand_count }
+  }
+
+  claim result.size == errand_count and every index, service in town.services {
+    if errand_of[index] is some(errand) { has_shut_by(service, result[errand]) }
+  }
+
   var closings = List<u32?>.filled(errand_count, 0)
   for index, service in town.services {
+    invariant closings.size == errand_count and every done in 0..index {
+      if errand_of[done] is some(errand) { has_shut_by(town.services[done], closings[errand]) }
+    }
+
     errand = errand_of[index] else continue
+    proof hours.come_in_turn(service.hours else [])
     if service.hours is none { closings[errand] = none }
     if closings[errand] is some(time) and service.hours is some([.., last]) {
       closings[errand] = max(time, last.closes)
@@ -219,6 +258,11 @@ fn closings_of(town: Town, errand_of: [Errand?], errand_count: Size) -> List<u32
 }
 
 fn timed_errands(town: Town, errand_of: [Errand?]) -> ErrandSet {
+  proved require errand_of.size == town.services.size
+  claim every index, service in town.services {
+    if errand_of[index] is some(errand) { service.hours is none or result.has(errand) }
+  }
+
   var timed = ErrandSet.empty()
   for index, service in town.services {
     if errand_of[index] is some(errand) and service.hours is not none {
@@ -375,30 +419,71 @@ pub spec fn Checklist.is_for(self, town: Town) -> Bool {
   0 <= @trip.start < town.node_count
     and 0 <= @trip.end < town.node_count
     and @errand_of.size == town.services.size
-    and keeps_every_stop(town, @trip, @errand_of, @horizon)
     and every index, service in town.services {
       if @errand_of[index] is some(errand) {
         errand < @errand_count
           and @trip.errands[errand] == service.kind
           and @base_costs[errand] <= service.cost
+          and (service.hours is none or @timed.has(errand))
+          and has_shut_by(service, @closings[errand])
       }
     }
 }
 
-// Whether the way by each of the checklist's places costs no more than this.
-pub spec fn Checklist.is_within(self, town: Town, travel: Travel, limit: Int) -> Bool {
-  every index, service in town.services {
-    if @errand_of.get(index) is some(some(_)) {
-      travel.least_by_way_of(service.node) is some(cost) and cost <= limit
+// Whether it also has every service that a valid route could use.
+pub spec fn Checklist.is_whole(self, town: Town) -> Bool {
+  @is_for(town) and @horizon is none and every route: Route {
+    if rules.is_valid(town, @trip, route) { are_matched(@errand_of, route.stops) }
+  }
+}
+
+pub spec fn has_shut_by(service: Service, closing: u32?) -> Bool {
+  if closing is some(time) {
+    service.hours is some(periods) and every period in periods { period.closes <= time }
+  }
+}
+
+pub spec fn Checklist.shuts_by(self, errand: Errand, limit: Int) -> Bool {
+  errand < @errand_count and @closings[errand] is some(time) and time <= limit
+}
+
+pub spec fn Checklist.base_if_in(self, errands: ErrandSet, errand: Int) -> Int {
+  if 0 <= errand < @errand_count and errands.has(errand) { Int(@base_costs[errand]) } else { 0 }
+}
+
+pub spec fn Checklist.base_of(self, errands: ErrandSet) -> Int {
+  opaque
+  range_list(0, @errand_count).sum(errand => @base_if_in(errands, errand))
+}
+
+pub spec fn Checklist.clock(self, left: ErrandSet, cost: Int) -> Int {
+  @trip.departure + cost + @base_costs.sum() - @base_of(left)
+}
+
+// Whether some of the errands that are left would take until after all of their places have shut.
+pub spec fn Checklist.has_missed(self, left: ErrandSet, time: Int) -> Bool {
+  opaque
+  any due: ErrandSet {
+    left.has_all(due) and not due.is_empty() and every errand: Errand {
+      if due.has(errand) { @shuts_by(errand, time + @base_of(due) - 1) }
     }
   }
 }
 
-// Whether no service has been left out that a valid route could use, short of the horizon.
+// Whether the way by each of the checklist's places, with its wait, costs no more than this.
+pub spec fn Checklist.is_within(self, town: Town, travel: Travel, limit: Int) -> Bool {
+  every index, service in town.services {
+    if @errand_of.get(index) is some(some(_)) {
+      travel.least_to_use(@trip, service) is some(cost) and cost <= limit
+    }
+  }
+}
+
+// Whether no service has been left out that a plan could use, short of the horizon.
 pub spec fn keeps_every_stop(town: Town, trip: Trip, errand_of: [Errand?], horizon: Cost?) -> Bool {
-  every route: Route {
-    if rules.is_valid(town, trip, route) {
-      are_matched(errand_of, route.stops) or is_beyond(horizon, rules.cost_of(town, route))
+  every plan: Plan {
+    if rules.works(town, trip, plan) {
+      are_matched(errand_of, plan.route.stops) or is_beyond(horizon, plan.ends - trip.departure)
     }
   }
 }

@@ -25,7 +25,7 @@ type Tried { states: List<State> = [], best_at: List<List<Size>> }
 
 // Whether the trip has no route. A quick try may miss that.
 internal fn is_ruled_out(town: Town, checklist: Checklist, travel: Travel, effort: Effort) -> Bool {
-  proved require checklist.is_for(town) and checklist.horizon is none
+  proved require checklist.is_whole(town)
   proved require travel.is_for(town, checklist.trip)
   claim never panics except [plus]
   claim if result { not rules.is_possible(town, checklist.trip) }

@@ -2,13 +2,13 @@
 
 part proofs/route
 
-import ./checklist { Checklist, are_matched }
+import ./checklist { Checklist }
 import ./distances { Cost, is_at_least, is_at_most, is_exact }
 import ./errand_set { Errand, ErrandSet }
-import ./proofs/rivals { cost_after, premium_of }
+import ./proofs/rivals { premium_of }
 import ./rules
 import ./sums { plus }
-import ./town { Town }
+import ./town { Town, none_is_sooner }
 import ./trip { Trip }
 
 pub data Route {
@@ -67,16 +67,10 @@ internal fn route_of(town: Town, checklist: Checklist, to_end: [Cost?], steps: [
   spec all = ErrandSet.first(checklist.errand_count)
   proved require finishes(town, checklist, steps, checklist.trip.start, all)
   proved require ends_directly(town, checklist, to_end, steps, checklist.trip.start, all)
+  spec ends = end_of(town, steps, checklist.trip.departure)
+  proved require ends is not none
   claim never panics except [plus]
-  claim rules.is_valid(town, checklist.trip, result)
-  claim are_matched(checklist.errand_of, result.stops)
-  claim rules.states_its_costs(town, result)
-  claim rules.is_least_travel(town, checklist.trip.start, checklist.trip.end, result.direct_cost)
-  claim rules.states_its_detours(town, checklist.trip, result)
-  claim result.cost
-    == result.direct_cost + result.stops.sum(stop => stop.detour + stop.service_cost)
-  claim cost_after(town, checklist, result, 0, 0)
-    == steps.sum(step => step_cost(town, checklist, step))
+  claim is_true(town, checklist.trip, result) and ends == result.ends
 
   trip = checklist.trip
   proof steps_cost_no_less(town, checklist, to_end, steps, trip.start, all)
@@ -89,19 +83,19 @@ internal fn route_of(town: Town, checklist: Checklist, to_end: [Cost?], steps: [
   for at, step in steps {
     invariant rules.follows_roads(town, trip.start, route.nodes, route.roads)
     invariant rules.are_on_the_way(town, route.nodes, route.stops)
-    invariant are_matched(checklist.errand_of, route.stops)
 
     // The stops so far have done exactly the errands that the remaining steps don't.
     invariant leave(checklist, route.stops, left)
     invariant finishes(town, checklist, steps[at..], route.nodes[route.roads.size], left)
     invariant rules.states_its_costs(town, route)
-    invariant cost_after(town, checklist, route, 0, 0)
-      == steps[..at].sum(taken => step_cost(town, checklist, taken))
+    invariant rules.states_its_times(town, trip, route)
+    invariant end_of(town, steps[at..], trip.departure + route.cost) == ends
 
     // The detours are right so far, and once the errands are done there's no more to commit to.
     invariant route.cost >= 0 and committed >= 0
     invariant route.direct_cost == direct_cost and rules.states_its_detours(town, trip, route)
-    invariant committed == direct_cost + route.stops.sum(stop => stop.detour + stop.service_cost)
+    invariant committed
+      == direct_cost + route.stops.sum(stop => stop.detour + stop.wait + stop.service_cost)
     invariant is_at_least(to_end, route.nodes[route.roads.size], committed - route.cost)
     invariant if left.is_empty() {
       committed >= route.cost + steps[at..].sum(later => step_cost(town, checklist, later))
@@ -120,6 +114,7 @@ internal fn route_of(town: Town, checklist: Checklist, to_end: [Cost?], steps: [
         route.nodes.push(next)
         route.cost = plus(route.cost, town.roads[road].cost)
         proof steps_cost_no_less(town, checklist, to_end, steps[at + 1..], next, left)
+        proof times_stay_true(town, trip, before, route)
         proof after_a_road(
           town,
           trip,
@@ -151,6 +146,7 @@ internal fn route_of(town: Town, checklist: Checklist, to_end: [Cost?], steps: [
         spec stop = route.stops[before.stops.size]
         proof after_a_stop(checklist, before.stops, left, stop, errand)
         proof after_a_detour(town, trip, to_end, before, route, stop)
+        proof after_a_wait(town, trip, before, route, stop)
         spec left = left.without(errand)
         stay = plus(wait, service_cost)
         route.cost = plus(route.cost, stay)
@@ -160,7 +156,8 @@ internal fn route_of(town: Town, checklist: Checklist, to_end: [Cost?], steps: [
   }
 
   proof when_none_is_left(checklist, route.stops, left)
-  Route { ..route, ends: plus(trip.departure, route.cost) }
+  route.ends = plus(trip.departure, route.cost)
+  route
 }
 
 fn cost_to_end(to_end: [Cost?], node: Int) -> Int {
@@ -168,6 +165,38 @@ fn cost_to_end(to_end: [Cost?], node: Int) -> Int {
 }
 
 // The claims are written in these terms, which are never compiled.
+
+// Whether the route is valid, and all that it says of its costs and times is true.
+pub spec fn is_true(town: Town, trip: Trip, route: Route) -> Bool {
+  rules.is_valid(town, trip, route)
+    and rules.states_its_costs(town, route)
+    and rules.states_its_times(town, trip, route)
+    and route.ends == trip.departure + route.cost
+    and rules.is_least_travel(town, trip.start, trip.end, route.direct_cost)
+    and rules.states_its_detours(town, trip, route)
+    and route.cost
+      == route.direct_cost + route.stops.sum(stop => stop.detour + stop.wait + stop.service_cost)
+}
+
+// When these steps would end, if they were started now. It's none if a place would have shut.
+pub spec fn end_of(town: Town, steps: [Step], now: Int) -> Int? {
+  decreases steps.size
+
+  if steps.size == 0 { return now }
+  match steps[0] {
+    :set_out => none
+    :travel(road) => end_of(town, steps[1..], now + rules.road_cost(town, road))
+    :serve(service, _) => {
+      if service >= town.services.size { return none }
+      begins = try town.services[service].soonest(now)
+      end_of(town, steps[1..], begins + town.services[service].cost)
+    }
+  }
+}
+
+pub spec fn ends_by(town: Town, steps: [Step], now: Int, limit: Int) -> Bool {
+  end_of(town, steps, now) is some(ends) and ends <= limit
+}
 
 // Whether these steps can be taken from the node, and reach the end having done what's left.
 //
@@ -219,7 +248,7 @@ pub spec fn ends_directly(
   }
 }
 
-// What the search counts a step as costing.
+// What the search counts a step as costing, apart from any wait.
 pub spec fn step_cost(town: Town, checklist: Checklist, step: Step) -> Int {
   match step {
     :set_out => 0

@@ -4,9 +4,9 @@ part proofs/travel
 
 import ./distances { Cost, Target, costs_from, costs_to, is_at_most, is_exact, is_settled }
 import ./route { Route }
-import ./rules { travel_cost }
+import ./rules { Plan, travel_cost }
 import ./sums { plus }
-import ./town { Service, Town, has_link }
+import ./town { Service, Town, has_link, none_is_sooner }
 import ./trip { Trip }
 
 pub type Travel { pub readonly from_start: List<Cost?>, pub readonly to_end: List<Cost?> }
@@ -39,12 +39,20 @@ internal fn Travel.by_way_of(self, node: Size) -> Cost? {
 
 // The earliest time that the traveler could be at this node.
 internal fn Travel.arrival_at(self, trip: Trip, node: Size) -> Cost? {
+  proved require node < @from_start.size
+  claim never panics except [plus]
+
   plus(trip.departure, try @from_start[node])
 }
 
 // What the roads and the wait cost for a trip that uses only this service. It's none if the place
 // is cut off, or there's no time for that.
 internal fn Travel.cost_to_use(self, trip: Trip, service: Service) -> Cost? {
+  proved require 0 <= service.node < @from_start.size and service.node < @to_end.size
+  proved require service.has_orderly_hours()
+  claim never panics except [plus]
+  claim result == @least_to_use(trip, service)
+
   wait = try service.wait_from(try @arrival_at(trip, service.node))
   cost = plus(try @by_way_of(service.node), wait)
   if trip.late_cost() is some(late) and cost >= late - service.cost { none } else { cost }
@@ -64,4 +72,10 @@ pub spec fn Travel.least_by_way_of(self, node: Int) -> Int? {
   } else {
     none
   }
+}
+
+pub spec fn Travel.least_to_use(self, trip: Trip, service: Service) -> Int? {
+  arrival = trip.departure + (try try @from_start.get(service.node))
+  cost = (try @least_by_way_of(service.node)) + (try service.soonest(arrival)) - arrival
+  if rules.meets_the_deadline(trip, trip.departure + cost + service.cost) { cost } else { none }
 }

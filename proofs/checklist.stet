@@ -1,4 +1,4 @@
-// Why errands that wait for each other can't be put in any order.
+// Why errands that wait for each other can't be put in any order, and how base costs add up.
 
 part of checklist
 
@@ -62,4 +62,33 @@ proof fn stuck_errands_wait_forever(
   if count > 0 {
     stuck_errands_wait_forever(trip, prerequisites, stuck, stops, count - 1)
   }
+}
+
+pub proof fn bases_are_within_the_total(checklist: Checklist, errands: ErrandSet) {
+  claim 0 <= checklist.base_of(errands) <= checklist.base_costs.sum()
+  claim if errands.is_empty() { checklist.base_of(errands) == 0 }
+  claim if errands == ErrandSet.first(checklist.errand_count) {
+    checklist.base_of(errands) == checklist.base_costs.sum()
+  }
+
+  spec all = range_list(0, checklist.errand_count)
+  prove checklist.base_costs.sum() == all.sum(errand => Int(checklist.base_costs[errand]))
+  sum_le(
+    all,
+    errand => checklist.base_if_in(errands, errand),
+    errand => Int(checklist.base_costs[errand]),
+  )
+}
+
+pub proof fn one_base_less(checklist: Checklist, errands: ErrandSet, done: Errand) {
+  require done < checklist.errand_count, errands.has(done)
+  claim checklist.base_of(errands)
+    == checklist.base_of(errands.without(done)) + checklist.base_costs[done]
+
+  sum_differs_at(
+    range_list(0, checklist.errand_count),
+    done,
+    errand => checklist.base_if_in(errands, errand),
+    errand => checklist.base_if_in(errands.without(done), errand),
+  )
 }

@@ -231,7 +231,7 @@ proof fn stays_thorough(
 }
 
 proof fn no_route_is_left(town: Town, checklist: Checklist, bounds: Bounds, tried: [State]) {
-  require checklist.is_for(town), checklist.horizon is none, bounds.are_sound(town, checklist)
+  require checklist.is_whole(town), bounds.are_sound(town, checklist)
   require is_thorough(town, checklist, bounds, tried, [])
   claim not rules.is_possible(town, checklist.trip)
 

@@ -1,4 +1,4 @@
-// Why a route that's built from legal steps keeps the rules about errands and their detours.
+// Why a route that's built from legal steps keeps the rules about errands, times and detours.
 
 part of route
 
@@ -110,11 +110,87 @@ proof fn after_a_detour(
   require after.stops == before.stops + [stop], stop.position == before.roads.size
   require is_exact(town, to_end, trip.end), 0 <= stop.node < to_end.size, stop.detour >= 0
 
-  spec committed = before.direct_cost + before.stops.sum(each => each.detour + each.service_cost)
+  spec committed =
+    before.direct_cost + before.stops.sum(each => each.detour + each.wait + each.service_cost)
 
   require to_end[stop.node] is some(rest) and stop.detour == before.cost + rest - committed
 
   claim rules.states_its_detours(town, trip, after)
 
   sum_same(before.stops, each => each.service_cost, each => rules.service_cost(town, each.service))
+}
+
+proof fn times_stay_true(town: Town, trip: Trip, before: Route, after: Route) {
+  require rules.states_its_times(town, trip, before)
+  require after.stops == before.stops, before.roads.is_prefix_of(after.roads)
+  claim rules.states_its_times(town, trip, after)
+}
+
+proof fn after_a_wait(town: Town, trip: Trip, before: Route, after: Route, stop: Stop) {
+  require rules.states_its_times(town, trip, before), rules.states_its_costs(town, before)
+  require after.roads == before.roads, after.stops == before.stops + [stop]
+  require stop.position == before.roads.size, 0 <= stop.service < town.services.size
+
+  spec service = town.services[stop.service]
+  spec arrival = trip.departure + before.cost
+
+  require service.soonest(arrival) == stop.begins, stop.begins == arrival + stop.wait
+
+  claim rules.states_its_times(town, trip, after)
+
+  prove every sooner in arrival..stop.begins { not service.is_open_for(sooner) } by {
+    if service.is_open_for(sooner) { none_is_sooner(service, arrival, sooner) }
+  }
+
+  prove before.cost == rules.travel_cost(town, before.roads) + rules.stays_of(town, before.stops)
+}
+
+// Nothing is lost by being early, since one can always wait.
+pub proof fn sooner_is_no_later(town: Town, steps: [Step], sooner: Int, now: Int, limit: Int) {
+  require sooner <= now, ends_by(town, steps, now, limit)
+  decreases steps.size
+  claim ends_by(town, steps, sooner, limit)
+
+  if steps.size > 0 {
+    match steps[0] {
+      :set_out => {}
+      :travel(road) => {
+        spec cost = rules.road_cost(town, road)
+        sooner_is_no_later(town, steps[1..], sooner + cost, now + cost, limit)
+      }
+      :serve(index, _) => {
+        spec service = town.services[index]
+        if service.soonest(now) is some(begins) {
+          none_is_sooner(service, sooner, begins)
+          spec first = service.soonest(sooner) else begins
+          sooner_is_no_later(town, steps[1..], first + service.cost, begins + service.cost, limit)
+        }
+      }
+    }
+  }
+}
+
+// A stop can go in front of some steps, if it could begin in time for them.
+pub proof fn stop_before(
+  town: Town,
+  service: Size,
+  errand: Errand,
+  steps: [Step],
+  now: Int,
+  begins: Int,
+  limit: Int,
+) {
+  require now <= begins, rules.is_open_for(town, service, begins)
+  require ends_by(town, steps, begins + town.services[service].cost, limit)
+  claim ends_by(town, [Step.serve(service, errand)] + steps, now, limit)
+
+  spec place = town.services[service]
+  none_is_sooner(place, now, begins)
+  sooner_is_no_later(
+    town,
+    steps,
+    (place.soonest(now) else begins) + place.cost,
+    begins + place.cost,
+    limit,
+  )
 }
