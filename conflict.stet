@@ -5,8 +5,10 @@ part proofs/conflict
 
 import ./checklist { Checklist }
 import ./possible { Effort }
+import ./proofs/plans
+import ./proofs/selections { is_a_selection, is_sensible }
 import ./route { Route }
-import ./rules { has_no_repeats, is_possible, with_only }
+import ./rules { is_possible, with_only }
 import ./town { Town }
 import ./travel { Travel }
 import ./trip { Trip, TripError }
@@ -18,23 +20,26 @@ pub type Obstacle = roads | clock
 internal fn find_conflict(town: Town, trip: Trip, travel: Travel, obstacle: Obstacle) -> List<Text>
     fails TripError {
   proved require is_sensible(town, trip) and travel.is_for(town, trip)
-  proved require not is_possible(town, trip) and rules.can_reach_the_end(town, trip)
-  proved require every errand in trip.errands { rules.is_reachable(town, trip, errand) }
-  claim succeeds and rules.are_in_conflict(town, trip, result)
+  proved require not can_do(town, trip, obstacle, trip.errands) and can_do(town, trip, obstacle, [])
+  proved require every errand in trip.errands { can_do(town, trip, obstacle, [errand]) }
+  claim succeeds and match obstacle {
+    :roads => rules.are_in_conflict(town, trip, result)
+    :clock => rules.are_too_many(town, trip, result)
+  }
 
   // Quick tries come first, so that a plain conflict isn't passed over for one that's hard to show.
   // They leave out many errands at a time, since each try takes a pass over the town for each.
   var named = copy trip.errands
-  proof all_are_a_selection(town, trip)
+  proof selections.all_are_a_selection(town, trip)
   for size in [32, 16, 8, 4, 2, 1] {
-    invariant is_a_selection(trip, named) and not is_possible(town, with_only(trip, named))
+    invariant is_a_selection(trip, named) and not can_do(town, trip, obstacle, named)
 
     suspects = copy named
     for batch in suspects.chunks(size) {
-      invariant is_a_selection(trip, named) and not is_possible(town, with_only(trip, named))
+      invariant is_a_selection(trip, named) and not can_do(town, trip, obstacle, named)
 
       rest = named.filter(kind => not batch.has(kind))
-      proof stays_a_selection(trip, named, kind => not batch.has(kind))
+      proof selections.stays_a_selection(trip, named, kind => not batch.has(kind))
       if rest.size >= 2 and is_ruled_out(town, trip, travel, rest, obstacle, :quick) {
         named = rest
       }
@@ -43,20 +48,20 @@ internal fn find_conflict(town: Town, trip: Trip, travel: Travel, obstacle: Obst
 
   suspects = copy named
   for at, suspect in suspects {
-    invariant is_a_selection(trip, named) and not is_possible(town, with_only(trip, named))
+    invariant is_a_selection(trip, named) and not can_do(town, trip, obstacle, named)
 
     // An errand that was needed is still needed when others have been left out.
     invariant every errand in named {
-      suspects[at..].has(errand) or is_needed(town, trip, named, errand)
+      suspects[at..].has(errand) or is_needed(town, trip, obstacle, named, errand)
     }
 
     rest = named.filter(kind => kind != suspect)
-    proof stays_a_selection(trip, named, kind => kind != suspect)
-    proof stay_needed(town, trip, named, suspect)
+    proof selections.stays_a_selection(trip, named, kind => kind != suspect)
+    proof stay_needed(town, trip, obstacle, named, suspect)
     if is_ruled_out(town, trip, travel, rest, obstacle, :full) { named = rest }
   }
 
-  proof it_takes_two(town, trip, named)
+  proof it_takes_two(town, trip, obstacle, named)
   named
 }
 
@@ -73,12 +78,10 @@ internal fn is_ruled_out(
   proved require is_sensible(town, trip) and travel.is_for(town, trip)
   proved require is_a_selection(trip, errands)
   claim succeeds
-  claim if succeeds and result { not is_possible(town, with_only(trip, errands)) }
-  claim if succeeds and not result and effort == :full {
-    is_possible(town, with_only(trip, errands))
-  }
+  claim if succeeds and result { not can_do(town, trip, obstacle, errands) }
+  claim if succeeds and not result and effort == :full { can_do(town, trip, obstacle, errands) }
 
-  proof a_selection_is_sensible(town, trip, errands)
+  proof selections.a_selection_is_sensible(town, trip, errands)
   checklist = Checklist.new(town, trip.shortened(errands))
   match obstacle {
     :roads => possible.is_ruled_out(town, checklist, travel, effort)
@@ -88,6 +91,12 @@ internal fn is_ruled_out(
 
 // Any route that's in time shows that there is one, so the search needn't find the cheapest.
 fn has_time(town: Town, checklist: Checklist, travel: Travel) -> Bool fails TripError {
+  proved require is_sensible(town, checklist.trip) and checklist.is_whole(town)
+  proved require travel.is_for(town, checklist.trip)
+  claim succeeds and result == rules.has_time(town, checklist.trip)
+
   allowed = Int(checklist.trip.deadline else u32.max_value()) - checklist.trip.departure
-  waits.find_route(town, checklist, travel, max(allowed, 0)) is not none
+  route = waits.find_route(town, checklist, travel, max(allowed, 0)) else return false
+  proof plans.can_keep_its_times(town, checklist.trip, route)
+  true
 }

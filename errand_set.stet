@@ -32,7 +32,11 @@ pub fn ErrandSet.is_empty(self) -> Bool {
   @bits == 0
 }
 
-pub fn ErrandSet.count(self) -> Size { @bits.count_ones() }
+pub fn ErrandSet.count(self) -> Size {
+  claim result <= max_errands and if @is_empty() { result == 0 }
+
+  @bits.count_ones()
+}
 
 pub fn ErrandSet.has(self, errand: Errand) -> Bool { (@bits >> errand) & 1 == 1 }
 

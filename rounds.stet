@@ -10,13 +10,15 @@ part proofs/rounds
 import ./checklist { Checklist }
 import ./distances { Cost, is_at_most }
 import ./possible
+import ./proofs/plans
 import ./proofs/rivals { is_rival, premium_of }
-import ./route { Route }
-import ./rules
+import ./route { Route, is_true }
+import ./rules { Plan }
 import ./search
 import ./sums { plus }
 import ./town { Town }
 import ./travel { Travel, stops_cost_their_travel }
+import ./trip { Trip }
 
 // Finds a route that's in time, and is the cheapest or is good enough. It's none if there's no time
 // for any.
@@ -26,24 +28,22 @@ internal fn find_route(
   travel: Travel,
   good_enough: Cost,
 ) -> Route? {
-  proved require checklist.is_for(town) and checklist.horizon is none
-  proved require travel.is_for(town, checklist.trip)
+  proved require checklist.is_whole(town) and travel.is_for(town, checklist.trip)
+  proved require can_settle_for(checklist.trip, good_enough)
   claim never panics except [plus]
-  claim if result is some(route) {
-    search.is_the_answer(town, checklist.trip, route)
-  } else {
-    not rules.is_possible(town, checklist.trip)
-  }
+  claim is_the_answer(town, checklist.trip, good_enough, result)
 
   var least = good_enough
   loop {
-    // No route costs less than `least`, so no round has a hopeless place.
-    invariant every route: Route {
-      if rules.is_valid(town, checklist.trip, route) { least <= rules.cost_of(town, route) }
+    // Once `least` has been raised, no route costs less, so no round has a hopeless place.
+    invariant least >= good_enough
+    invariant least == good_enough or every plan: Plan {
+      if rules.works(town, checklist.trip, plan) { checklist.trip.departure + least <= plan.ends }
     }
 
     decreases Int.max_value() - least
 
+    proof plans.all_take_what_they_cost(town, checklist.trip)
     if checklist.trip.late_cost() is some(late) and least >= late { return none }
     near = checklist.narrowed(town, travel, least)
     if near.horizon is some(horizon) {
@@ -103,4 +103,25 @@ fn rough_bound(town: Town, checklist: Checklist, travel: Travel) -> Cost? {
   }
 
   plus(hardest, checklist.base_total())
+}
+
+// The claims are written in these terms, which are never compiled.
+
+// Whether a route of this cost would be in time, or else only the cheapest will do.
+pub spec fn can_settle_for(trip: Trip, good_enough: Int) -> Bool {
+  good_enough == 0 or rules.meets_the_deadline(trip, trip.departure + good_enough)
+}
+
+// Whether it's a true route that's in time, and is good enough or ends no later than any plan, or
+// it's none and no plan works.
+pub spec fn is_the_answer(town: Town, trip: Trip, good_enough: Int, answer: Route?) -> Bool {
+  if answer is some(route) {
+    is_true(town, trip, route)
+      and rules.meets_the_deadline(trip, route.ends)
+      and (route.cost <= good_enough or every rival: Plan {
+        if rules.works(town, trip, rival) { route.ends <= rival.ends }
+      })
+  } else {
+    not rules.has_time(town, trip)
+  }
 }

@@ -3,19 +3,21 @@
 // costs count roads and waits, but only a service's premium. Nothing is gained by getting to a
 // state later, since one can always wait, so it keeps just the cheapest way to each.
 
-part proofs/search, proofs/cheapest, proofs/last_leg
+part proofs/search, proofs/cheapest, proofs/in_step, proofs/last_leg
 
 import ./bounds { Bounds, bound_is_low_enough }
-import ./checklist { Checklist, is_beyond }
+import ./checklist { Checklist, bases_are_within_the_total, is_beyond, one_base_less }
 import ./distances { Cost, is_exact }
 import ./errand_set { Errand, ErrandSet, max_errands }
+import ./proofs/plans { pace }
 import ./proofs/rivals { are_still_to_do, cost_after, is_point, is_rival, premium_of }
 import ./route {
-  Route, Step, can_serve, ends_directly, finishes, route_of, step_cost, steps_cost_no_less,
+  Route, Step, can_serve, ends_by, ends_directly, finishes, is_true, route_of, sooner_is_no_later,
+  step_cost, steps_cost_no_less, stop_before,
 }
-import ./rules { Way, is_way, travel_cost }
+import ./rules { Plan, Way, is_way, travel_after, travel_cost }
 import ./sums { plus }
-import ./town { Link, Town, has_link }
+import ./town { Link, Town, has_link, none_is_sooner }
 import ./travel { Travel }
 import ./trip { Trip }
 
@@ -27,7 +29,7 @@ data Label { cost: Cost, step: Step, depth: ProofOnly<Depth> = proof_only(Depth 
 
 // A state that's waiting for its steps to be tried. The estimate is the cost of reaching it, plus
 // the bound on what remains. Entries with more haste go first, whatever their estimates.
-data Entry { haste: Size, estimate: Int, cost: Int, state: State }
+data Entry { haste: Size, estimate: Int, cost: Cost, state: State }
 
 type Search {
   labels: Map<State, Label> = Map(),
@@ -36,7 +38,7 @@ type Search {
   // A route that costs no more than this will do, even if it isn't the cheapest.
   good_enough: Int = 0,
 
-  // How many entries have been given any haste.
+  // How many entries have been hurried that have errands left.
   hurried: Int = 0,
 }
 
@@ -54,13 +56,18 @@ internal fn find_route(
   good_enough: Cost = 0,
 ) -> Outcome {
   proved require checklist.is_for(town) and travel.is_for(town, checklist.trip)
+  proved require not is_beyond(checklist.horizon, good_enough)
   claim never panics except [plus]
   claim if result is :found(route) {
-    is_the_answer(town, checklist.trip, route)
-  } else {
-    every rival: Route {
-      if rules.is_valid(town, checklist.trip, rival) {
-        is_beyond(checklist.horizon, rules.cost_of(town, rival))
+    is_true(town, checklist.trip, route) and not is_beyond(checklist.horizon, route.cost)
+  }
+
+  claim every rival: Plan {
+    if is_in_the_running(town, checklist, rival) {
+      if result is :found(route) {
+        route.cost <= good_enough or route.ends <= rival.ends
+      } else {
+        is_beyond(checklist.horizon, rival.ends - checklist.trip.departure)
       }
     }
   }
@@ -68,17 +75,20 @@ internal fn find_route(
   bounds = Bounds.new(town, checklist, travel)
   base_total = checklist.base_total()
   var search = Search { good_enough: good_enough - base_total }
+  proof bases_are_within_the_total(checklist, State.first(checklist).left)
   search.reach(bounds, State.first(checklist), Label { cost: 0, step: :set_out })
   while search.queue.pop(comes_first) is some(entry) {
     invariant search.is_sound(town, checklist) and search.is_in_order()
     invariant is_thorough(town, checklist, bounds, search.labels, search.queue.items())
     invariant covers(search.labels, bounds, State.first(checklist), 0)
+    invariant search.good_enough == good_enough - base_total
     decreases search.work_left()
 
     prove is_thorough(town, checklist, bounds, search.labels, search.queue.items() + [entry])
     if search.labels[entry.state].cost < entry.cost { continue }
 
-    prove every other in search.queue.items() + [entry] { entry.estimate <= other.estimate }
+    prove entry.estimate <= search.good_enough
+      or every other in search.queue.items() + [entry] { entry.estimate <= other.estimate }
     proof rivals_meet_the_queue(
       town,
       checklist,
@@ -93,7 +103,10 @@ internal fn find_route(
     }
 
     if entry.state == State.goal(checklist) {
-      prove every other in search.queue.items() + [entry] { entry.cost <= other.estimate }
+      prove every other in search.queue.items() + [entry] {
+        if other.state.left.is_empty() { entry.cost <= other.estimate }
+      }
+
       proof ways_meet_the_queue(
         town,
         checklist,
@@ -103,9 +116,7 @@ internal fn find_route(
         entry.cost,
       )
       steps = trace_back(town, checklist, search.labels, proof_only(bounds.to_end))
-      route = route_of(town, checklist, bounds.to_end, steps)
-      proof rivals.pays_every_base_cost(town, checklist, route)
-      return :found(route)
+      return :found(route_of(town, checklist, bounds.to_end, steps))
     }
 
     spec before = search
@@ -137,7 +148,7 @@ fn Search.try_steps(
   checklist: Checklist,
   bounds: Bounds,
   state: State,
-  cost: Int,
+  cost: Cost,
 ) {
   proved require checklist.is_for(town) and state != State.goal(checklist)
   proved require @is_sound(town, checklist) and @is_in_order() and reaches(@labels, state, cost)
@@ -146,7 +157,7 @@ fn Search.try_steps(
   // Trying the steps from a way that has since been beaten would only waste time.
   proved require @labels[state].cost == cost
   claim never panics except [plus]
-  claim @is_sound(town, checklist) and @is_in_order()
+  claim @is_sound(town, checklist) and @is_in_order() and @good_enough == old @good_enough
   claim @extends(old self, bounds) and improves(old @labels, @labels)
   claim @work_left() <= (old self).work_left()
   claim has_tried_steps(town, checklist, bounds, @labels, state, cost)
@@ -160,7 +171,7 @@ fn Search.try_steps(
   services = town.services_at[state.node]
   for at, service in services {
     // Trying a step only adds to what the search knows.
-    invariant @is_sound(town, checklist) and @is_in_order()
+    invariant @is_sound(town, checklist) and @is_in_order() and @good_enough == old @good_enough
     invariant @extends(old self, bounds) and improves(old @labels, @labels)
     invariant @work_left() <= (old self).work_left()
     invariant leads_back_to(@labels, state, cost, depth)
@@ -194,7 +205,7 @@ fn Search.try_steps(
   links = town.exits[state.node]
   for at, link in links {
     // The same goes for the roads, and the services stay tried.
-    invariant @is_sound(town, checklist) and @is_in_order()
+    invariant @is_sound(town, checklist) and @is_in_order() and @good_enough == old @good_enough
     invariant @extends(old self, bounds) and improves(old @labels, @labels)
     invariant @work_left() <= (old self).work_left()
     invariant leads_back_to(@labels, state, cost, depth)
@@ -229,7 +240,7 @@ fn Search.reach(edit self, bounds: Bounds, state: State, label: Label) {
   }
 
   claim if (old self).queues_only_reached() { @queues_only_reached() }
-  claim if (old self).is_in_order() { @is_in_order() }
+  claim @good_enough == old @good_enough and if (old self).is_in_order() { @is_in_order() }
   claim @extends(old self, bounds) and covers(@labels, bounds, state, label.cost)
 
   if @labels.get(state) is some(known) and known.cost <= label.cost { return }
@@ -237,7 +248,7 @@ fn Search.reach(edit self, bounds: Bounds, state: State, label: Label) {
   @labels[state] = label
   estimate = plus(label.cost, rest)
   haste = @haste_for(state.left, estimate)
-  if haste > 0 { @hurried += 1 }
+  if haste > 0 and not state.left.is_empty() { @hurried += 1 }
   @queue.push(Entry { haste, estimate, cost: label.cost, state }, comes_first)
 }
 
@@ -265,37 +276,42 @@ fn trace_back(
   claim never panics
   claim finishes(town, checklist, result, checklist.trip.start, all)
   claim ends_directly(town, checklist, to_end, result, checklist.trip.start, all)
-  claim result.sum(step => step_cost(town, checklist, step)) <= cost
+  spec limit = checklist.trip.departure + cost + checklist.base_costs.sum()
+  claim ends_by(town, result, checklist.trip.departure, limit)
 
   var steps = List<Step>(), state = State.goal(checklist)
+  proof bases_are_within_the_total(checklist, state.left)
+  proof bases_are_within_the_total(checklist, all)
   loop {
     invariant finishes(town, checklist, steps.reversed(), state.node, state.left)
     invariant ends_directly(town, checklist, to_end, steps.reversed(), state.node, state.left)
     invariant reaches(labels, state, cost - steps.sum(taken => step_cost(town, checklist, taken)))
+    invariant ends_by(
+      town,
+      steps.reversed(),
+      checklist.clock(state.left, labels[state].cost),
+      limit,
+    )
     decreases (labels[state].cost, labels[state].depth.steps)
 
     step = labels[state].step
+    spec (later, rest) = (state, steps.reversed())
     match step {
       :set_out => return steps.reversed()
       :travel(road) => state.node = town.roads[road].other_end(state.node)
       :serve(_, errand) => state.left = state.left.adding(errand)
     }
 
+    proof step_is_in_time(town, checklist, labels, state, later, rest, limit)
     steps.push(step)
+    prove steps.reversed() == [step] + rest
     proof steps_cost_no_less(town, checklist, to_end, steps.reversed(), state.node, state.left)
   }
 }
 
 // The claims are written in these terms, which are never compiled.
 
-// Whether the route is valid, no valid one is cheaper, and all that it says of its costs is true.
-pub spec fn is_the_answer(town: Town, trip: Trip, route: Route) -> Bool {
-  rules.is_valid(town, trip, route)
-    and rules.states_its_costs(town, route)
-    and rules.is_least_travel(town, trip.start, trip.end, route.direct_cost)
-    and rules.states_its_detours(town, trip, route)
-    and route.cost == route.direct_cost + route.stops.sum(stop => stop.detour + stop.service_cost)
-    and every rival: Route {
-      if rules.is_valid(town, trip, rival) { route.cost <= rules.cost_of(town, rival) }
-    }
+// Whether the plan's route is valid, uses only the checklist's places and keeps their hours.
+pub spec fn is_in_the_running(town: Town, checklist: Checklist, plan: Plan) -> Bool {
+  is_rival(town, checklist, plan.route) and rules.can_be_kept(town, checklist.trip.departure, plan)
 }

@@ -8,8 +8,11 @@
 import ./checklist { Checklist }
 import ./distances { Cost }
 import ./hours { next_period }
-import ./rounds
+import ./proofs/plans
+import ./proofs/selections { is_a_selection, is_sensible }
+import ./rounds { can_settle_for, is_the_answer }
 import ./route { Route }
+import ./rules { Plan }
 import ./sums { plus }
 import ./town { Service, Town }
 import ./travel { Travel }
@@ -23,9 +26,22 @@ internal fn find_route(
   travel: Travel,
   good_enough: Cost,
 ) -> Route? fails TripError {
+  proved require is_sensible(town, checklist.trip) and checklist.is_whole(town)
+  proved require travel.is_for(town, checklist.trip) and can_settle_for(checklist.trip, good_enough)
+  claim never panics except [plus]
+  claim succeeds and is_the_answer(town, checklist.trip, good_enough, result)
+
   trip = checklist.trip
   var enough = good_enough
   for errands in stages(town, checklist, travel) {
+    // Once `enough` has been raised, no route costs less.
+    invariant can_settle_for(trip, enough)
+    invariant enough == good_enough or every plan: Plan {
+      if rules.works(town, trip, plan) { trip.departure + enough <= plan.ends }
+    }
+
+    proof selections.a_selection_is_sensible(town, trip, errands)
+    proof plans.fewer_have_time(town, trip, rules.with_only(trip, errands))
     route =
       try rounds.find_route(town, Checklist.new(town, trip.shortened(errands)), travel, enough)
     enough = max(enough, route.cost)
@@ -40,6 +56,10 @@ data Squeeze { opens: u32 = 0, closes: Int = Int.max_value() }
 // The shorter lists to plan first. They take in the errands that open latest, and then those that
 // close soonest.
 fn stages(town: Town, checklist: Checklist, travel: Travel) -> List<List<Text>> {
+  proved require checklist.is_for(town) and travel.is_for(town, checklist.trip)
+  claim never panics except [plus]
+  claim every errands in result { is_a_selection(checklist.trip, errands) }
+
   squeezes = shared_squeezes(checklist, squeezes_alone(town, checklist, travel))
   ranked = checklist.in_order.reversed()
     .sorted_by(errand => (-Int(squeezes[errand].opens), squeezes[errand].closes))
@@ -52,6 +72,7 @@ fn stages(town: Town, checklist: Checklist, travel: Travel) -> List<List<Text>> 
     // An errand that waits for the same opening can't fill the time before it.
     if last.opens > 0 and next.opens == last.opens { continue }
     taken = ranked[..count].map(errand => errands[errand])
+    proof selections.a_filter_is_a_selection(checklist.trip, kind => taken.has(kind))
     lists.push(errands.filter(kind => taken.has(kind)))
   }
 
@@ -60,6 +81,10 @@ fn stages(town: Town, checklist: Checklist, travel: Travel) -> List<List<Text>> 
 
 // An errand waits for any that it follows, and has to be done before any that follows it closes.
 fn shared_squeezes(checklist: Checklist, take squeezes: List<Squeeze>) -> List<Squeeze> {
+  proved require squeezes.size == checklist.errand_count
+  claim never panics
+  claim result.size == checklist.errand_count
+
   for then in checklist.in_order {
     for first in 0..checklist.errand_count {
       if checklist.prerequisites[then].has(first) {
@@ -82,6 +107,10 @@ fn shared_squeezes(checklist: Checklist, take squeezes: List<Squeeze>) -> List<S
 // Each errand is judged by the place that would be best if it were the only one. So a place that's
 // hopeless or has shut makes no difference.
 fn squeezes_alone(town: Town, checklist: Checklist, travel: Travel) -> List<Squeeze> {
+  proved require checklist.is_for(town) and travel.is_for(town, checklist.trip)
+  claim never panics except [plus]
+  claim result.size == checklist.errand_count
+
   var squeezes = List.filled(checklist.errand_count, Squeeze {})
   var costs = List<Cost?>.filled(checklist.errand_count, none)
   for index, service in town.services {
@@ -97,6 +126,8 @@ fn squeezes_alone(town: Town, checklist: Checklist, travel: Travel) -> List<Sque
 }
 
 fn squeeze_at(service: Service, arrival: Cost) -> Squeeze? {
+  proved require service.has_orderly_hours()
+
   period = try next_period(try service.hours, arrival, service.cost)
   Squeeze { opens: if period.opens > arrival { period.opens } else { 0 }, closes: period.closes }
 }

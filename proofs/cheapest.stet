@@ -1,7 +1,7 @@
-// Why no valid route is cheaper than the one that the search finds. Each state that has been
-// reached is either queued or has had its steps tried. So following any valid route from the start
-// leads to a queued state whose estimate is no more than that route's cost, and the goal only comes
-// out of the queue ahead of that state if it's at least as cheap.
+// Why no plan ends earlier than the route that the search finds, unless that's good enough. Each
+// state that has been reached is either queued or has had its steps tried. So following any plan
+// from the start leads to a queued state whose estimate is no more than that plan's cost, and the
+// goal only comes out of the queue ahead of that state if it's at least as cheap, or is hurried.
 
 part of search
 
@@ -39,12 +39,15 @@ spec fn has_tried_service(
   cost: Int,
   service: Int,
 ) -> Bool {
-  if ready_errand(checklist, service, state.left) is some(errand) {
+  now = checklist.clock(state.left, cost)
+  if ready_errand(checklist, service, state.left) is some(errand)
+      and service < town.services.size
+      and town.services[service].soonest(now) is some(begins) {
     covers(
       labels,
       bounds,
       State { ..state, left: state.left.without(errand) },
-      cost + premium_of(town, checklist, service),
+      cost + begins - now + premium_of(town, checklist, service),
     )
   }
 }
@@ -59,10 +62,16 @@ spec fn has_tried_link(
   covers(labels, bounds, State { ..state, node: link.node }, cost + link.cost)
 }
 
-// Whether an errand has been done from this state for no premium.
-spec fn has_got_ahead(bounds: Bounds, labels: Map<State, Label>, state: State, cost: Int) -> Bool {
+// Whether an errand has been done from this state for no premium, and at no risk to any hours.
+spec fn has_got_ahead(
+  checklist: Checklist,
+  bounds: Bounds,
+  labels: Map<State, Label>,
+  state: State,
+  cost: Int,
+) -> Bool {
   any errand: Errand {
-    state.left.has(errand)
+    can_go_first(checklist, state.left, errand)
       and covers(labels, bounds, State { ..state, left: state.left.without(errand) }, cost)
   }
 }
@@ -76,7 +85,9 @@ spec fn has_tried_steps(
   cost: Int,
 ) -> Bool {
   opaque
-  has_got_ahead(bounds, labels, state, cost)
+  has_got_ahead(checklist, bounds, labels, state, cost)
+    or (state.left.has_any(checklist.timed)
+      and checklist.has_missed(state.left, checklist.clock(state.left, cost)))
     or (state.node < town.node_count
       and not (state.node == checklist.trip.end and state.left.is_empty())
       and (every service in town.services_at[state.node] {
@@ -102,8 +113,15 @@ spec fn is_thorough(
 }
 
 spec fn Search.is_in_order(self) -> Bool {
-  is_heap(@queue.items(), comes_first)
-    and every entry in @queue.items() { entry.cost <= entry.estimate }
+  is_heap(@queue.items(), comes_first) and every entry in @queue.items() {
+    entry.cost <= entry.estimate
+      and entry.haste <= 1 + max_errands
+      and if entry.estimate > @good_enough {
+        entry.haste == 0
+      } else if entry.state.left.is_empty() {
+        entry.haste == 1 + max_errands
+      }
+  }
 }
 
 // Whether the search has only gained since then, and has queued each label that's new.
@@ -158,34 +176,43 @@ proof fn stays_thorough(
   }
 }
 
-// Follows a rival from one of its points, where the search has a state that's at least as far
-// along.
+// Whether some entry's estimate is no more than what the plan costs.
+spec fn meets_the_queue(checklist: Checklist, queue: [Entry], plan: Plan) -> Bool {
+  any entry in queue {
+    checklist.trip.departure + entry.estimate + checklist.base_costs.sum() <= plan.ends
+  }
+}
+
+// Follows a plan from one of its points, where the search has a state that's at least as far along.
 proof fn rival_meets_the_queue(
   town: Town,
   checklist: Checklist,
   bounds: Bounds,
   labels: Map<State, Label>,
   queue: [Entry],
-  rival: Route,
+  plan: Plan,
   roads: Int,
   stops: Int,
   state: State,
   cost: Int,
 ) {
-  require is_rival(town, checklist, rival), bounds.are_sound(town, checklist)
+  spec rival = plan.route
+
+  require is_in_the_running(town, checklist, plan), bounds.are_sound(town, checklist)
   require is_thorough(town, checklist, bounds, labels, queue)
   require is_point(rival, roads, stops), state.node == rival.nodes[roads]
   require are_still_to_do(checklist, rival, stops, state.left), covers(labels, bounds, state, cost)
+  require is_in_step(town, checklist, plan, roads, stops, state.left, cost)
   decreases (rival.roads.size - roads, rival.stops.size - stops, state.left.rank())
-  claim any entry in queue {
-    entry.estimate <= cost + cost_after(town, checklist, rival, roads, stops)
-  }
+
+  claim meets_the_queue(checklist, queue, plan)
 
   if bounds.include(state.node, state.left, none) {
     // The state can't be a dead end, since the rival finishes from it.
     bound_is_low_enough(town, checklist, bounds, rival, roads, stops, state.left, none)
   } else {
     spec known = labels[state].cost
+    in_step_for_less(town, checklist, plan, roads, stops, state.left, cost, known)
     if queue.first_where(
       entry => entry.cost == known
         and bounds.include(state.node, state.left, some(entry.estimate - known))
@@ -203,32 +230,24 @@ proof fn rival_meets_the_queue(
       )
     } else {
       prove has_tried_steps(town, checklist, bounds, labels, state, known)
-      if has_got_ahead(bounds, labels, state, known) {
+      in_step_has_missed_nothing(town, checklist, plan, roads, stops, state.left, known)
+      if has_got_ahead(checklist, bounds, labels, state, known) {
         // The search did an errand early, so go on from there with one fewer left.
         prove every errand: Errand {
-          if state.left.has(errand)
+          if can_go_first(checklist, state.left, errand)
               and covers(
                 labels,
                 bounds,
                 State { ..state, left: state.left.without(errand) },
                 known,
               ) {
-            any entry in queue {
-              entry.estimate <= cost + cost_after(town, checklist, rival, roads, stops)
-            }
+            meets_the_queue(checklist, queue, plan)
           }
         } by {
+          spec next = State { ..state, left: state.left.without(errand) }
+          in_step_when_ahead(town, checklist, plan, roads, stops, state.left, known, errand)
           rival_meets_the_queue(
-            town,
-            checklist,
-            bounds,
-            labels,
-            queue,
-            rival,
-            roads,
-            stops,
-            State { ..state, left: state.left.without(errand) },
-            known,
+            town, checklist, bounds, labels, queue, plan, roads, stops, next, known,
           )
         }
       } else if stops < rival.stops.size and rival.stops[stops].position == roads {
@@ -238,26 +257,32 @@ proof fn rival_meets_the_queue(
           rivals.next_errand(town, checklist, rival, stops, state.left, errand)
           if state.left.has(errand) {
             prove has_tried_service(town, checklist, bounds, labels, state, known, service)
+            in_step_after_a_stop(town, checklist, plan, stops, state.left, known, errand)
+            spec now = checklist.clock(state.left, known)
+            spec wait = (town.services[service].soonest(now) else now) - now
+            spec next = State { ..state, left: state.left.without(errand) }
+            spec paid = known + wait + premium_of(town, checklist, service)
             rival_meets_the_queue(
               town,
               checklist,
               bounds,
               labels,
               queue,
-              rival,
+              plan,
               roads,
               stops + 1,
-              State { ..state, left: state.left.without(errand) },
-              known + premium_of(town, checklist, service),
+              next,
+              paid,
             )
           } else {
+            in_step_past_a_stop(town, checklist, plan, roads, stops, state.left, known)
             rival_meets_the_queue(
               town,
               checklist,
               bounds,
               labels,
               queue,
-              rival,
+              plan,
               roads,
               stops + 1,
               state,
@@ -268,19 +293,22 @@ proof fn rival_meets_the_queue(
       } else if roads < rival.roads.size {
         // The rival takes a road, which the search has tried too.
         spec road_cost = rules.road_cost(town, rival.roads[roads])
+        rivals.next_road(town, checklist, rival, roads)
+        in_step_after_a_road(town, checklist, plan, roads, stops, state.left, known)
         if town.exits[state.node].first_where(
           link => link.node == rival.nodes[roads + 1] and link.cost == road_cost
         ) is some(link) {
+          spec next = State { ..state, node: link.node }
           rival_meets_the_queue(
             town,
             checklist,
             bounds,
             labels,
             queue,
-            rival,
+            plan,
             roads + 1,
             stops,
-            State { ..state, node: link.node },
+            next,
             known + link.cost,
           )
         }
@@ -302,25 +330,11 @@ proof fn rivals_meet_the_queue(
   require checklist.is_for(town), bounds.are_sound(town, checklist)
   require is_thorough(town, checklist, bounds, labels, queue),
     covers(labels, bounds, State.first(checklist), 0)
-  claim every rival: Route {
-    if is_rival(town, checklist, rival) {
-      any entry in queue {
-        entry.estimate + checklist.base_costs.sum() <= rules.cost_of(town, rival)
-      }
-    }
+  claim every plan: Plan {
+    if is_in_the_running(town, checklist, plan) { meets_the_queue(checklist, queue, plan) }
   } by {
-    rival_meets_the_queue(
-      town,
-      checklist,
-      bounds,
-      labels,
-      queue,
-      rival,
-      0,
-      0,
-      State.first(checklist),
-      0,
-    )
-    rivals.pays_every_base_cost(town, checklist, rival)
+    spec first = State.first(checklist)
+    in_step_at_the_start(town, checklist, plan)
+    rival_meets_the_queue(town, checklist, bounds, labels, queue, plan, 0, 0, first, 0)
   }
 }

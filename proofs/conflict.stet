@@ -2,56 +2,36 @@
 
 part of conflict
 
-spec fn is_sensible(town: Town, trip: Trip) -> Bool {
-  rules.is_well_formed(town, trip) and not rules.has_circle(trip)
-}
-
-// Whether these are some of the trip's errands, in its order.
-spec fn is_a_selection(trip: Trip, errands: [Text]) -> Bool {
-  errands == trip.errands.filter(errand => errands.has(errand))
-}
-
-spec fn is_needed(town: Town, trip: Trip, named: [Text], spared: Text) -> Bool {
-  is_possible(town, with_only(trip, named.filter(errand => errand != spared)))
-}
-
-proof fn all_are_a_selection(town: Town, trip: Trip) {
-  require rules.is_well_formed(town, trip)
-  claim is_a_selection(trip, trip.errands) and with_only(trip, trip.errands) == trip
-}
-
-proof fn stays_a_selection(trip: Trip, named: [Text], is_kept: fn(Text) -> Bool) {
-  require is_a_selection(trip, named)
-  claim is_a_selection(trip, named.filter(is_kept))
-
-  filter_twice(trip.errands, errand => named.has(errand), is_kept)
-}
-
-proof fn filter_twice(errands: [Text], first: fn(Text) -> Bool, second: fn(Text) -> Bool) {
-  decreases errands.size
-  claim errands.filter(first).filter(second)
-    == errands.filter(errand => first(errand) and second(errand))
-
-  if errands.size > 0 { filter_twice(errands[..errands.size - 1], first, second) }
-}
-
-proof fn a_selection_is_sensible(town: Town, trip: Trip, errands: [Text]) {
-  require is_sensible(town, trip), is_a_selection(trip, errands)
-  claim is_sensible(town, with_only(trip, errands))
-
-  prove every circle: List<Text> {
-    if rules.is_circle(with_only(trip, errands), circle) { rules.is_circle(trip, circle) }
+// Whether the trip could get past the obstacle with only these errands.
+pub spec fn can_do(town: Town, trip: Trip, obstacle: Obstacle, errands: [Text]) -> Bool {
+  match obstacle {
+    :roads => is_possible(town, with_only(trip, errands))
+    :clock => rules.has_time(town, with_only(trip, errands))
   }
 }
 
-proof fn stay_needed(town: Town, trip: Trip, named: [Text], spared: Text) {
+spec fn is_needed(town: Town, trip: Trip, obstacle: Obstacle, named: [Text], spared: Text) -> Bool {
+  can_do(town, trip, obstacle, named.filter(errand => errand != spared))
+}
+
+proof fn stay_needed(town: Town, trip: Trip, obstacle: Obstacle, named: [Text], spared: Text) {
   spec rest = named.filter(errand => errand != spared)
   claim every errand in rest {
-    if is_needed(town, trip, named, errand) { is_needed(town, trip, rest, errand) }
+    if is_needed(town, trip, obstacle, named, errand) {
+      is_needed(town, trip, obstacle, rest, errand)
+    }
   } by {
     spec longer = with_only(trip, named.filter(other => other != errand))
     spec shorter = with_only(trip, rest.filter(other => other != errand))
-    one_fewer_is_possible(town, longer, shorter, spared)
+    prove plans.is_part_of(shorter, longer)
+    prove every other: Text {
+      shorter.errands.has(other) == (longer.errands.has(other) and other != spared)
+    }
+
+    match obstacle {
+      :roads => one_fewer_is_possible(town, longer, shorter, spared)
+      :clock => plans.fewer_have_time(town, longer, shorter)
+    }
   }
 }
 
@@ -81,10 +61,28 @@ proof fn one_fewer_is_possible(town: Town, longer: Trip, shorter: Trip, spared: 
   }
 }
 
-// Each errand can be done alone, since no condition puts one before itself.
-proof fn it_takes_two(town: Town, trip: Trip, named: [Text]) {
+proof fn it_takes_two(town: Town, trip: Trip, obstacle: Obstacle, named: [Text]) {
+  require can_do(town, trip, obstacle, [])
+  require every errand in trip.errands { can_do(town, trip, obstacle, [errand]) }
+  require is_a_selection(trip, named), not can_do(town, trip, obstacle, named)
+  claim named.size >= 2
+
+  if named.size == 1 { prove named == [named[0]] }
+}
+
+// The clock makes no difference to what's reachable, and no condition puts an errand before itself.
+pub proof fn each_is_possible_alone(town: Town, trip: Trip) {
   require not rules.has_circle(trip), rules.can_reach_the_end(town, trip)
   require every errand in trip.errands { rules.is_reachable(town, trip, errand) }
-  require is_a_selection(trip, named), not is_possible(town, with_only(trip, named))
-  claim named.size >= 2
+  claim can_do(town, trip, :roads, [])
+  claim every errand in trip.errands { can_do(town, trip, :roads, [errand]) } by {
+    prove not rules.is_circle(trip, [errand])
+    prove with_only(trip, [errand]).order.is_empty()
+    spec alone = Trip { start: trip.start, end: trip.end, errands: [errand] }
+    prove every route: Route {
+      if rules.is_valid(town, alone, route) {
+        rules.is_valid(town, with_only(trip, [errand]), route)
+      }
+    }
+  }
 }

@@ -30,7 +30,9 @@ proof fn way_meets_the_queue(
   require is_way(town, way, from, checklist.trip.end), 0 <= at <= way.roads.size
   require state.node == way.nodes[at], state.left.is_empty()
   decreases way.roads.size - at
-  claim any entry in queue { entry.estimate <= cost + travel_cost(town, way.roads[at..]) }
+  claim any entry in queue {
+    entry.state.left.is_empty() and entry.estimate <= cost + travel_cost(town, way.roads[at..])
+  }
 
   distances.no_way_is_cheaper(town, bounds.to_end, way, from, checklist.trip.end, at)
   spec known = labels[state].cost
@@ -60,7 +62,10 @@ proof fn ways_meet_the_queue(
 ) {
   require is_exact(town, bounds.to_end, checklist.trip.end)
   require is_thorough(town, checklist, bounds, labels, queue)
-  require every entry in queue { least <= entry.estimate }
+  require every entry in queue {
+    if entry.state.left.is_empty() { least <= entry.estimate }
+  }
+
   claim none_ends_for_less(labels, bounds.to_end, least)
 
   prove every state, label in labels {

@@ -41,11 +41,14 @@ pub proof fn has_time_for_its_services(town: Town, departure: Int, plan: Plan, s
   }
 }
 
-pub proof fn takes_what_it_costs(town: Town, departure: Int, plan: Plan) {
-  require can_be_kept(town, departure, plan)
-  claim departure + rules.cost_of(town, plan.route) <= plan.ends
-
-  has_time_for_its_services(town, departure, plan, 0)
+pub proof fn all_take_what_they_cost(town: Town, trip: Trip) {
+  claim every plan: Plan {
+    if works(town, trip, plan) {
+      trip.departure <= trip.departure + rules.cost_of(town, plan.route) <= plan.ends
+    }
+  } by {
+    has_time_for_its_services(town, trip.departure, plan, 0)
+  }
 }
 
 // A route whose times are true makes a plan.

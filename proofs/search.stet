@@ -72,12 +72,11 @@ spec fn is_traceable(
       can_serve(town, checklist, service, errand, state.node, left)
         and left.without(errand) == state.left
         and checklist.base_costs[errand] <= town.services[service].cost
-        and leads_back_to(
-          labels,
-          State { ..state, left },
-          label.cost - (Int(town.services[service].cost) - checklist.base_costs[errand]),
-          label.depth,
-        )
+        and {
+          at_the_start = label.cost - premium_of(town, checklist, service)
+          leads_back_to(labels, State { ..state, left }, at_the_start, label.depth)
+            and rules.is_open_for(town, service, checklist.clock(left, at_the_start))
+        }
     }
   }
 }
@@ -97,4 +96,51 @@ proof fn stay_traceable(
   }
 
   claim are_traceable(town, checklist, after)
+}
+
+// The state that a label's step is from may have been reached sooner since, which does no harm.
+proof fn step_is_in_time(
+  town: Town,
+  checklist: Checklist,
+  labels: Map<State, Label>,
+  from: State,
+  to: State,
+  rest: [Step],
+  limit: Int,
+) {
+  require checklist.is_for(town),
+    labels.has(to),
+    is_traceable(town, checklist, labels, to, labels[to])
+  require match labels[to].step {
+    :set_out => false
+    :travel(road) => from == State { ..to, node: town.roads[road].other_end(to.node) }
+    :serve(_, errand) => from == State { ..to, left: to.left.adding(errand) }
+  }
+
+  require ends_by(town, rest, checklist.clock(to.left, labels[to].cost), limit)
+  claim labels.has(from)
+    and ends_by(
+      town,
+      [labels[to].step] + rest,
+      checklist.clock(from.left, labels[from].cost),
+      limit,
+    )
+
+  spec label = labels[to]
+  spec now = checklist.clock(from.left, labels[from].cost)
+  match label.step {
+    :set_out => {}
+    :travel(road) => sooner_is_no_later(
+      town,
+      rest,
+      now + town.roads[road].cost,
+      checklist.clock(to.left, label.cost),
+      limit,
+    )
+    :serve(service, errand) => {
+      one_base_less(checklist, from.left, errand)
+      spec begins = checklist.clock(from.left, label.cost - premium_of(town, checklist, service))
+      stop_before(town, service, errand, rest, now, begins, limit)
+    }
+  }
 }

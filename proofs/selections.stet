@@ -1,0 +1,60 @@
+// Facts about a trip that has only some of another's errands.
+
+import ../rules { with_only }
+import ../town { Town }
+import ../trip { Trip }
+
+pub spec fn is_sensible(town: Town, trip: Trip) -> Bool {
+  rules.is_well_formed(town, trip) and not rules.has_circle(trip)
+}
+
+// Whether these are some of the trip's errands, in its order.
+pub spec fn is_a_selection(trip: Trip, errands: [Text]) -> Bool {
+  errands == trip.errands.filter(errand => errands.has(errand))
+}
+
+pub proof fn all_are_a_selection(town: Town, trip: Trip) {
+  require rules.is_well_formed(town, trip)
+  claim is_a_selection(trip, trip.errands) and with_only(trip, trip.errands) == trip
+}
+
+pub proof fn stays_a_selection(trip: Trip, named: [Text], is_kept: fn(Text) -> Bool) {
+  require is_a_selection(trip, named)
+  claim is_a_selection(trip, named.filter(is_kept))
+
+  filter_twice(trip.errands, errand => named.has(errand), is_kept)
+}
+
+proof fn filter_twice(errands: [Text], first: fn(Text) -> Bool, second: fn(Text) -> Bool) {
+  decreases errands.size
+  claim errands.filter(first).filter(second)
+    == errands.filter(errand => first(errand) and second(errand))
+
+  if errands.size > 0 { filter_twice(errands[..errands.size - 1], first, second) }
+}
+
+pub proof fn a_selection_is_sensible(town: Town, trip: Trip, errands: [Text]) {
+  require is_sensible(town, trip), is_a_selection(trip, errands)
+  claim is_sensible(town, with_only(trip, errands))
+
+  prove every circle: List<Text> {
+    if rules.is_circle(with_only(trip, errands), circle) { rules.is_circle(trip, circle) }
+  }
+}
+
+pub proof fn a_filter_is_a_selection(trip: Trip, is_kept: fn(Text) -> Bool) {
+  claim is_a_selection(trip, trip.errands.filter(is_kept))
+
+  filter_same(trip.errands, is_kept, errand => trip.errands.filter(is_kept).has(errand))
+}
+
+pub proof fn one_is_a_selection(trip: Trip, errand: Text) {
+  require rules.has_no_repeats(trip.errands), trip.errands.has(errand)
+  claim is_a_selection(trip, [errand])
+
+  a_filter_is_a_selection(trip, other => other == errand)
+  spec kept = trip.errands.filter(other => other == errand)
+  prove rules.has_no_repeats(kept)
+  prove kept.size == 1
+  prove kept == [errand]
+}
