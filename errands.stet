@@ -10,9 +10,11 @@ import ./legs
 import ./possible
 import ./proofs/plans
 import ./proofs/rivals
+import ./proofs/selections
+import ./rounds
 import ./route as routes
-import ./rules
-import ./sums { plus }
+import ./rules { Plan }
+import ./sums
 import ./town as towns
 import ./travel { Travel }
 import ./trip as trips
@@ -30,14 +32,31 @@ pub type Route = routes.Route
 pub type Stop = routes.Stop
 
 // Returns the cheapest route from the trip's start to its end that does each of its errands once,
-// in an order that meets its conditions.
+// in an order that meets its conditions, within their hours and by its deadline. Waiting counts in
+// the cost, so that's the route which ends earliest.
 pub fn cheapest_route(town: Town, trip: Trip) -> Route fails TripError {
   // The route follows the roads, and does each errand once, at a place that offers it and in a
   // permitted order.
   claim if succeeds { rules.is_valid(town, trip, result) }
 
-  // No valid route is cheaper.
+  // Its times are the true ones, and each stop begins as soon as it fits inside its place's hours.
   claim if succeeds {
+    rules.states_its_times(town, trip, result) and result.ends == trip.departure + result.cost
+  }
+
+  // A traveler who keeps to those times has time for every road and stop, never finds a place shut,
+  // and isn't late.
+  claim if succeeds { rules.works(town, trip, rules.plan_of(result)) }
+
+  // No route that's in time ends earlier, wherever it waits.
+  claim if succeeds {
+    every rival: Plan {
+      if rules.works(town, trip, rival) { result.ends <= rival.ends }
+    }
+  }
+
+  // With no hours, no valid route is cheaper.
+  claim if succeeds and not rules.has_hours(town, trip) {
     every rival: Route {
       if rules.is_valid(town, trip, rival) { result.cost <= rules.cost_of(town, rival) }
     }
@@ -56,14 +75,20 @@ pub fn cheapest_route(town: Town, trip: Trip) -> Route fails TripError {
 
   // What the errands add makes up the whole difference from the direct cost.
   claim if succeeds {
-    result.cost == result.direct_cost + result.stops.sum(stop => stop.detour + stop.service_cost)
+    result.cost
+      == result.direct_cost + result.stops.sum(stop => stop.detour + stop.wait + stop.service_cost)
   }
 
-  // A well-formed trip that has a valid route gets one.
-  claim succeeds == (rules.is_well_formed(town, trip) and rules.is_possible(town, trip))
+  // A well-formed trip that has a route in time gets one. With no hours or deadline, any valid
+  // route is in time.
+  claim succeeds == (rules.is_well_formed(town, trip) and rules.has_time(town, trip))
+  claim if trip.deadline is none and not rules.has_hours(town, trip) {
+    succeeds == (rules.is_well_formed(town, trip) and rules.is_possible(town, trip))
+  }
 
   // A trip with several faults is told of the first: that it's malformed, that its order is
-  // circular, that the end can't be reached, that some errands can't, or else that they conflict.
+  // circular, that the end can't be reached, that some errands can't, that they conflict, or else
+  // that there isn't time.
   claim if not rules.is_well_formed(town, trip) {
     fails failure and rules.is_malformed_by(town, trip, failure)
   } else if rules.has_circle(trip) {
@@ -72,8 +97,10 @@ pub fn cheapest_route(town: Town, trip: Trip) -> Route fails TripError {
     fails :unreachable_end
   } else if trip.errands.any(errand => not rules.is_reachable(town, trip, errand)) {
     fails :unreachable_errands(named) and rules.are_the_unreachable(town, trip, named)
+  } else if not rules.is_possible(town, trip) {
+    fails :conflicting_errands(named) and rules.are_in_conflict(town, trip, named)
   } else {
-    succeeds or (fails :conflicting_errands(named) and rules.are_in_conflict(town, trip, named))
+    succeeds or (fails failure and rules.is_short_of_time(town, trip, failure))
   }
 
   // A trip is never called circular if its errands can be done in some order.
@@ -84,26 +111,31 @@ pub fn cheapest_route(town: Town, trip: Trip) -> Route fails TripError {
   claim never panics except [sums.plus]
 
   proof rivals.fewer_errands_are_possible(town, trip)
+  proof plans.none_need_waits(town, trip)
   checklist = Checklist.new(town, trip)
   travel = Travel.new(town, trip)
   route = waits.find_route(town, checklist, travel, 0) else fail why_no_route(town, trip, travel)
 
   // With no hours to wait for, a cheapest route can only take cheapest ways.
-  if route.stops.all(stop => town.services[stop.service].hours is none) { return route }
-  legs.straightened(town, checklist, travel, route)
+  may_wait = route.stops.any(stop => town.services[stop.service].hours is not none)
+  straight = if may_wait { legs.straightened(town, checklist, travel, route) } else { route }
+  proof plans.can_keep_its_times(town, trip, straight)
+  straight
 }
 
 fn why_no_route(town: Town, trip: Trip, travel: Travel) -> TripError fails TripError {
   proved require rules.is_well_formed(town, trip) and travel.is_for(town, trip)
-  proved require not rules.has_circle(trip) and not rules.is_possible(town, trip)
-  claim succeeds and (result == :unreachable_end) == not rules.can_reach_the_end(town, trip)
-  claim succeeds and match result {
-    :unreachable_end => true
-    :unreachable_errands(named) => rules.are_the_unreachable(town, trip, named)
-    :conflicting_errands(named) => rules.are_in_conflict(town, trip, named)
-      and trip.errands.all(errand => rules.is_reachable(town, trip, errand))
-    else => false
-  }
+  proved require not rules.has_circle(trip) and not rules.has_time(town, trip)
+  claim succeeds
+    and if not rules.can_reach_the_end(town, trip) {
+      result is :unreachable_end
+    } else if trip.errands.any(errand => not rules.is_reachable(town, trip, errand)) {
+      result is :unreachable_errands(named) and rules.are_the_unreachable(town, trip, named)
+    } else if not rules.is_possible(town, trip) {
+      result is :conflicting_errands(named) and rules.are_in_conflict(town, trip, named)
+    } else {
+      rules.is_short_of_time(town, trip, result)
+    }
 
   if not has_route(town, trip, travel, []) { return :unreachable_end }
   var unreachable = List<Text>()
@@ -116,6 +148,10 @@ fn why_no_route(town: Town, trip: Trip, travel: Travel) -> TripError fails TripE
 
   if not unreachable.is_empty() { return :unreachable_errands(unreachable) }
 
+  proof selections.all_are_a_selection(town, trip)
+  proof conflict.each_is_possible_alone(town, trip)
+  proof plans.none_need_waits(town, trip)
+
   // If the clock played no part, the search has already shown that the errands conflict.
   if not uses_the_clock(town, trip)
       or conflict.is_ruled_out(town, trip, travel, trip.errands, :roads, :full) {
@@ -126,18 +162,49 @@ fn why_no_route(town: Town, trip: Trip, travel: Travel) -> TripError fails TripE
 }
 
 fn why_no_time(town: Town, trip: Trip, travel: Travel) -> TripError fails TripError {
-  ends = plus(trip.departure, travel.to_end[trip.start] else panic("the end can be reached"))
-  if trip.deadline is some(deadline) and ends > deadline { return :missed_deadline(ends) }
+  proved require selections.is_sensible(town, trip) and travel.is_for(town, trip)
+  proved require rules.can_reach_the_end(town, trip) and not rules.has_time(town, trip)
+  claim succeeds and rules.is_short_of_time(town, trip, result)
+
+  straight_there = Trip { start: trip.start, end: trip.end, departure: trip.departure }
+  proof plans.none_need_waits(town, straight_there)
+  prove rules.is_possible(town, straight_there)
+  prove rules.has_time(town, straight_there)
+  direct = rounds.find_route(town, Checklist.new(town, straight_there), travel, 0)
+    else panic("the end can be reached")
+  proof plans.can_keep_its_times(town, straight_there, direct)
+  prove direct.stops.is_empty()
+  prove rules.with_only(trip, []) == Trip { ..straight_there, deadline: trip.deadline }
+  prove every plan: Plan {
+    if rules.works(town, rules.with_only(trip, []), plan) {
+      rules.works(town, straight_there, plan)
+    }
+  }
+
+  if trip.deadline is some(deadline) and direct.ends > deadline {
+    return :missed_deadline(direct.ends)
+  }
+
+  prove rules.works(town, rules.with_only(trip, []), rules.plan_of(direct))
   var untimely = List<Text>()
-  for kind in trip.errands {
+  for at, kind in trip.errands {
+    invariant untimely
+      == trip.errands[..at].filter(errand => not rules.has_time(town, rules.with_only(trip, [
+        errand,
+      ])))
+
+    proof selections.one_is_a_selection(trip, kind)
     if conflict.is_ruled_out(town, trip, travel, [kind], :clock, :full) { untimely.push(kind) }
   }
 
   if not untimely.is_empty() { return :no_time_for_any(untimely) }
+  proof selections.all_are_a_selection(town, trip)
   :no_time_for_all(conflict.find_conflict(town, trip, travel, :clock))
 }
 
 fn uses_the_clock(town: Town, trip: Trip) -> Bool {
+  claim result == (trip.deadline is not none or rules.has_hours(town, trip))
+
   trip.deadline is not none
     or town.services.any(service => service.hours is not none and trip.errands.has(service.kind))
 }

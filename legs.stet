@@ -1,9 +1,20 @@
 // The ways between a route's stops. If a stop has to wait for its hours, a roundabout way there
 // ends no later than the cheapest, so finding the earliest end doesn't rule that out.
 
+part proofs/legs
+
 import ./checklist { Checklist }
-import ./route { Route, Step, route_of }
+import ./distances { Cost, is_at_least, is_exact }
+import ./errand_set { Errand, ErrandSet, same_errands }
+import ./proofs/plans { pace }
+import ./proofs/rivals { is_point }
+import ./route {
+  Route, Step, end_of, ends_by, ends_directly, finishes, is_true, route_of, sooner_is_no_later,
+  step_cost, steps_cost_no_less, stop_before,
+}
+import ./rules { Plan, Way, travel_after }
 import ./search
+import ./sums { plus }
 import ./town { Town }
 import ./travel { Travel }
 import ./trip { Trip, TripError }
@@ -11,20 +22,70 @@ import ./trip { Trip, TripError }
 // Makes the same stops, and takes a cheapest way to each of them and to the end.
 internal fn straightened(town: Town, checklist: Checklist, travel: Travel, route: Route) -> Route
     fails TripError {
-  var steps = List<Step>(), next = checklist.trip.end
-  for stop in reverse route.stops {
+  proved require checklist.is_whole(town) and travel.is_for(town, checklist.trip)
+  proved require is_true(town, checklist.trip, route)
+  claim never panics except [plus]
+  claim succeeds and is_true(town, checklist.trip, result) and result.ends <= route.ends
+
+  trip = checklist.trip
+  spec plan = rules.plan_of(route)
+  proof plans.can_keep_its_times(town, trip, route)
+  prove search.is_in_the_running(town, checklist, plan)
+  var steps = List<Step>(), next = trip.end
+  spec var left = ErrandSet.empty()
+  for at, stop in reverse route.stops {
+    invariant take_over(
+      town,
+      checklist,
+      travel.to_end,
+      plan,
+      position_of(route, at),
+      at,
+      steps,
+      left,
+    )
+    invariant next == route.nodes[position_of(route, at)]
+
     errand = checklist.errand_of[stop.service] else panic("each stop is for an errand")
-    steps = [Step.serve(stop.service, errand)] + cheapest_way(town, stop.node, next) + steps
+    proof a_part_is_a_way(town, trip, route, stop.position, position_of(route, at + 1))
+    way = cheapest_way(town, stop.node, next)
+    proof after_a_way(town, checklist, travel.to_end, plan, stop.position, at + 1, way, steps, left)
+    proof after_a_stop(
+      town,
+      checklist,
+      travel.to_end,
+      plan,
+      at,
+      stop.service,
+      errand,
+      way + steps,
+      left,
+    )
+    spec left = left.adding(errand)
+    steps = [Step.serve(stop.service, errand)] + (way + steps)
     next = stop.node
   }
 
-  route_of(town, checklist, travel.to_end, cheapest_way(town, checklist.trip.start, next) + steps)
+  proof a_part_is_a_way(town, trip, route, 0, position_of(route, 0))
+  way = cheapest_way(town, trip.start, next)
+  proof after_a_way(town, checklist, travel.to_end, plan, 0, 0, way, steps, left)
+  proof from_the_start(town, checklist, travel.to_end, plan, way + steps, left)
+  route_of(town, checklist, travel.to_end, way + steps)
 }
 
 fn cheapest_way(town: Town, start: Int, end: Int) -> List<Step> fails TripError {
+  spec asked = Trip { start, end }
+  proved require rules.is_well_formed(town, asked) and rules.has_time(town, asked)
+  claim never panics except [plus]
+  claim succeeds and is_cheapest_way(town, result, start, end)
+
+  proof staying_is_cheapest(town, start)
   if start == end { return [] }
   leg = Trip { start, end }
   outcome = search.find_route(town, Checklist.new(town, leg), Travel.new(town, leg))
   :found(way) = outcome else panic("a route already goes that way")
-  way.roads.map(road => :travel(road))
+  steps = way.roads.map(road => Step.travel(road))
+  prove way.stops.is_empty()
+  proof its_roads_drive(town, leg, way, steps, 0)
+  steps
 }

@@ -94,7 +94,21 @@ proof fn can_be_kept_by_staying(town: Town, departure: Int, plan: Plan, stays: [
 }
 
 // With no hours, a valid route needn't wait anywhere.
-pub proof fn needs_no_waits(town: Town, trip: Trip, route: Route) {
+pub proof fn none_need_waits(town: Town, trip: Trip) {
+  claim every route: Route {
+    if is_valid(town, trip, route) and not rules.has_hours(town, trip) {
+      any plan: Plan {
+        plan.route == route
+          and can_be_kept(town, trip.departure, plan)
+          and plan.ends == trip.departure + rules.cost_of(town, route)
+      }
+    }
+  } by {
+    needs_no_waits(town, trip, route)
+  }
+}
+
+proof fn needs_no_waits(town: Town, trip: Trip, route: Route) {
   require is_valid(town, trip, route), not rules.has_hours(town, trip)
   claim any plan: Plan {
     plan.route == route
