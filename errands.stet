@@ -164,6 +164,7 @@ fn why_no_route(town: Town, trip: Trip, travel: Travel) -> TripError fails TripE
 fn why_no_time(town: Town, trip: Trip, travel: Travel) -> TripError fails TripError {
   proved require selections.is_sensible(town, trip) and travel.is_for(town, trip)
   proved require rules.can_reach_the_end(town, trip) and not rules.has_time(town, trip)
+  claim never panics except [sums.plus]
   claim succeeds and rules.is_short_of_time(town, trip, result)
 
   straight_there = Trip { start: trip.start, end: trip.end, departure: trip.departure }

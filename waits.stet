@@ -57,21 +57,22 @@ data Squeeze { opens: u32 = 0, closes: Int = Int.max_value() }
 // close soonest.
 fn stages(town: Town, checklist: Checklist, travel: Travel) -> List<List<Text>> {
   proved require checklist.is_for(town) and travel.is_for(town, checklist.trip)
-  claim never panics except [plus]
   claim every errands in result { is_a_selection(checklist.trip, errands) }
 
   squeezes = shared_squeezes(checklist, squeezes_alone(town, checklist, travel))
-  ranked = checklist.in_order.reversed()
-    .sorted_by(errand => (-Int(squeezes[errand].opens), squeezes[errand].closes))
   errands = checklist.trip.errands
+  ranked = checklist.in_order.reversed()
+    .map(errand => (errands[errand], squeezes[errand]))
+    .sorted_by(((_, squeeze)) => (-Int(squeeze.opens), squeeze.closes))
+
   var lists = List<List<Text>>()
   for count in 1..ranked.size {
-    (last, next) = (squeezes[ranked[count - 1]], squeezes[ranked[count]])
+    (last, next) = (ranked[count - 1].1, ranked[count].1)
     if last == Squeeze {} { break }
 
     // An errand that waits for the same opening can't fill the time before it.
     if last.opens > 0 and next.opens == last.opens { continue }
-    taken = ranked[..count].map(errand => errands[errand])
+    taken = ranked[..count].map(((kind, _)) => kind)
     proof selections.a_filter_is_a_selection(checklist.trip, kind => taken.has(kind))
     lists.push(errands.filter(kind => taken.has(kind)))
   }

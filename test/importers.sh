@@ -26,7 +26,8 @@ if grep 'deps/local.errands/' "$work/report"; then
   exit 1
 fi
 
-# A program can rely on what's claimed of the town, the route, its costs, a failure and the call.
+# A program can rely on what's claimed of the town, the route, its costs and times, a failure and
+# the call.
 cat > src/main.stet <<'END'
 import local/errands { Road, Route, Service, Town, Trip }
 
@@ -44,9 +45,11 @@ fn plan(town: Town, trip: Trip) -> Route {
   claim if succeeds { result.nodes.first() == trip.start and result.nodes.last() == trip.end }
   claim if succeeds { every stop in result.stops { stop.detour >= 0 } }
   claim if succeeds {
-    result.cost == result.direct_cost + result.stops.sum(stop => stop.detour + stop.service_cost)
+    result.cost == result.direct_cost + result.stops.sum(stop => stop.detour + stop.wait + stop.service_cost)
   }
 
+  claim if succeeds and trip.deadline is some(deadline) { result.ends <= deadline }
+  claim if fails :no_time_for_all(named) { named.size >= 2 }
   claim if fails :unreachable_errands(named) { not named.is_empty() }
   claim if fails :conflicting_errands(named) { named.size >= 2 }
 
