@@ -96,6 +96,9 @@ fn main() {
   staggered = city_open(i => period(1000 * (i % 7), 1000 * (i % 7) + 1500))
   _ = time("short hours", staggered, Trip { ..trip, errands: kinds(5) }, "7722")
 
+  too_many = "there's no time to do {kinds(8).join(" and ")} on one trip"
+  check_time("a deadline", city, Trip { ..trip, deadline: 8275 }, too_many, usual * 10)
+
   // Refusing this took about 24 times as long as the city trip, before errands were named.
   forked = Trip { ..trip, end: 90_002, errands: kinds(6) + ["x", "y"] }
   refusal = "no one route can do x and y in a permitted order"

@@ -2,7 +2,7 @@
 // for each. It's written from SPEC.md and NOTES.md, and calls nothing of the package's.
 
 import random
-import ../errands { Before, Period, Road, Route, Service, Town, Trip, TripError, cheapest_route }
+import ../errands { Before, Period, Road, Route, Service, Town, Trip, cheapest_route }
 
 data Case { node_count: Size, roads: List<Road>, services: List<Service>, trip: Trip }
 

@@ -167,3 +167,21 @@ test "nor does it if another errand has to be done early" {
   expect cheapest_route(town, trip).stops[0].errand == "k2"
   expect work_of(town, trip) <= 10 * work_of(small_city(seed, _ => none), trip)
 }
+
+test "places that are hopeless or have shut don't triple the work of a trip with hours" (
+  seed: Int,
+) {
+  var rng = random.new(seed)
+  trip = Trip { start: rng.below(400), end: rng.below(400), errands: kinds(5), departure: 1000 }
+  late = [Period { opens: u32(rng.below(3000)), closes: 30_000 }].list()
+  city = small_city(seed, kind => if kind == "k0" { late } else { none })
+  cost = cheapest_route(city, trip).cost
+
+  // Node 400 is hopeless, and its mall is always open.
+  roads = city.roads + [Road { from: rng.below(400), to: 400, cost: u32(cost + 1) }]
+  shut = mall(rng.below(400), trip.errands, 0)
+    .map(service => Service { ..service, hours: [Period { opens: 0, closes: 999 }] })
+  town = Town.new(401, roads, city.services + shut + mall(400, trip.errands, 0))
+  expect work_of(town, trip) <= 3 * work_of(Town.new(401, roads, city.services), trip)
+  expect cheapest_route(town, trip).cost == cost
+}
