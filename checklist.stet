@@ -134,7 +134,6 @@ internal fn Checklist.narrowed(self, town: Town, travel: Travel, least: Cost) ->
       }
     }
 
-    invariant if @trip.late_cost() is some(late) { is_beyond(horizon, late) }
     invariant if horizon is some(limit) { limit > 2 * least or limit == @trip.late_cost() }
 
     errand = @errand_of[index] else continue
@@ -178,8 +177,6 @@ fn Checklist.base_cost_of(self, errands: ErrandSet) -> Cost {
 
   var total: Cost = 0
   for errand, base_cost in @base_costs {
-    invariant total == range_list(0, errand).sum(each => @base_if_in(errands, each))
-
     if errands.has(errand) { total = plus(total, base_cost) }
   }
 
@@ -191,7 +188,6 @@ internal fn Checklist.time_at(self, left: ErrandSet, cost: Cost) -> Cost {
   claim never panics except [plus]
   claim result == @clock(left, cost)
 
-  proof bases_are_within_the_total(self, left)
   plus(plus(@trip.departure, cost), @base_total() - @base_cost_of(left))
 }
 
@@ -242,12 +238,7 @@ fn closings_of(town: Town, errand_of: [Errand?], errand_count: Size) -> List<u32
 
   var closings = List<u32?>.filled(errand_count, 0)
   for index, service in town.services {
-    invariant closings.size == errand_count and every done in 0..index {
-      if errand_of[done] is some(errand) { has_shut_by(town.services[done], closings[errand]) }
-    }
-
     errand = errand_of[index] else continue
-    proof hours.come_in_turn(service.hours else [])
     if service.hours is none { closings[errand] = none }
     if closings[errand] is some(time) and service.hours is some([.., last]) {
       closings[errand] = max(time, last.closes)

@@ -91,6 +91,4 @@ pub spec fn ErrandSet.is_within(self, count: Int) -> Bool {
 pub proof fn same_errands(a: ErrandSet, b: ErrandSet) {
   require every errand: Errand { a.has(errand) == b.has(errand) }
   claim a == b
-
-  prove a.has_all(b) and b.has_all(a)
 }

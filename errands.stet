@@ -169,18 +169,9 @@ fn why_no_time(town: Town, trip: Trip, travel: Travel) -> TripError fails TripEr
 
   straight_there = Trip { start: trip.start, end: trip.end, departure: trip.departure }
   proof plans.none_need_waits(town, straight_there)
-  prove rules.is_possible(town, straight_there)
-  prove rules.has_time(town, straight_there)
   direct = rounds.find_route(town, Checklist.new(town, straight_there), travel, 0)
     else panic("the end can be reached")
-  proof plans.can_keep_its_times(town, straight_there, direct)
   prove direct.stops.is_empty()
-  prove rules.with_only(trip, []) == Trip { ..straight_there, deadline: trip.deadline }
-  prove every plan: Plan {
-    if rules.works(town, rules.with_only(trip, []), plan) {
-      rules.works(town, straight_there, plan)
-    }
-  }
 
   if trip.deadline is some(deadline) and direct.ends > deadline {
     return :missed_deadline(direct.ends)

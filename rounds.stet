@@ -35,8 +35,9 @@ internal fn find_route(
 
   var least = good_enough
   loop {
-    // Once `least` has been raised, no route costs less, so no round has a hopeless place.
     invariant least >= good_enough
+
+    // Once `least` has been raised, no route costs less, so no round has a hopeless place.
     invariant least == good_enough or every plan: Plan {
       if rules.works(town, checklist.trip, plan) { checklist.trip.departure + least <= plan.ends }
     }

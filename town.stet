@@ -182,8 +182,6 @@ pub spec fn Service.soonest(self, arrival: Int) -> Int? {
 pub proof fn none_is_sooner(service: Service, arrival: Int, begins: Int) {
   require service.has_orderly_hours(), arrival <= begins, service.is_open_for(begins)
   claim service.soonest(arrival) is some(soonest) and soonest <= begins
-
-  if service.hours is some(periods) { hours.come_in_turn(periods) }
 }
 
 pub spec fn has_only_roads(links: [List<Link>], roads: [Road], is_backward: Bool) -> Bool {

@@ -212,7 +212,6 @@ proof fn rival_meets_the_queue(
     bound_is_low_enough(town, checklist, bounds, rival, roads, stops, state.left, none)
   } else {
     spec known = labels[state].cost
-    in_step_for_less(town, checklist, plan, roads, stops, state.left, cost, known)
     if queue.first_where(
       entry => entry.cost == known
         and bounds.include(state.node, state.left, some(entry.estimate - known))
@@ -245,7 +244,6 @@ proof fn rival_meets_the_queue(
           }
         } by {
           spec next = State { ..state, left: state.left.without(errand) }
-          in_step_when_ahead(town, checklist, plan, roads, stops, state.left, known, errand)
           rival_meets_the_queue(
             town, checklist, bounds, labels, queue, plan, roads, stops, next, known,
           )
@@ -294,7 +292,6 @@ proof fn rival_meets_the_queue(
         // The rival takes a road, which the search has tried too.
         spec road_cost = rules.road_cost(town, rival.roads[roads])
         rivals.next_road(town, checklist, rival, roads)
-        in_step_after_a_road(town, checklist, plan, roads, stops, state.left, known)
         if town.exits[state.node].first_where(
           link => link.node == rival.nodes[roads + 1] and link.cost == road_cost
         ) is some(link) {

@@ -72,7 +72,6 @@ pub proof fn bases_are_within_the_total(checklist: Checklist, errands: ErrandSet
   }
 
   spec all = range_list(0, checklist.errand_count)
-  prove checklist.base_costs.sum() == all.sum(errand => Int(checklist.base_costs[errand]))
   sum_le(
     all,
     errand => checklist.base_if_in(errands, errand),

@@ -66,8 +66,6 @@ proof fn it_takes_two(town: Town, trip: Trip, obstacle: Obstacle, named: [Text])
   require every errand in trip.errands { can_do(town, trip, obstacle, [errand]) }
   require is_a_selection(trip, named), not can_do(town, trip, obstacle, named)
   claim named.size >= 2
-
-  if named.size == 1 { prove named == [named[0]] }
 }
 
 // The clock makes no difference to what's reachable, and no condition puts an errand before itself.
@@ -76,8 +74,6 @@ pub proof fn each_is_possible_alone(town: Town, trip: Trip) {
   require every errand in trip.errands { rules.is_reachable(town, trip, errand) }
   claim can_do(town, trip, :roads, [])
   claim every errand in trip.errands { can_do(town, trip, :roads, [errand]) } by {
-    prove not rules.is_circle(trip, [errand])
-    prove with_only(trip, [errand]).order.is_empty()
     spec alone = Trip { start: trip.start, end: trip.end, errands: [errand] }
     prove every route: Route {
       if rules.is_valid(town, alone, route) {

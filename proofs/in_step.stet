@@ -46,7 +46,6 @@ proof fn services_cover_the_bases(
   if stops == route.stops.size {
     bases_are_within_the_total(checklist, left)
   } else if checklist.errand_of[route.stops[stops].service] is some(errand) {
-    rivals.next_errand(town, checklist, route, stops, left, errand)
     if left.has(errand) {
       one_base_less(checklist, left, errand)
       services_cover_the_bases(town, checklist, route, stops + 1, left.without(errand))
@@ -80,61 +79,7 @@ proof fn in_step_at_the_start(town: Town, checklist: Checklist, plan: Plan) {
   spec all = ErrandSet.first(checklist.errand_count)
   claim is_in_step(town, checklist, plan, 0, 0, all, 0)
 
-  bases_are_within_the_total(checklist, all)
   in_step_if_no_later(town, checklist, plan, 0, 0, all, 0)
-}
-
-proof fn in_step_for_less(
-  town: Town,
-  checklist: Checklist,
-  plan: Plan,
-  roads: Int,
-  stops: Int,
-  left: ErrandSet,
-  cost: Int,
-  less: Int,
-) {
-  require is_in_step(town, checklist, plan, roads, stops, left, cost), less <= cost
-  claim is_in_step(town, checklist, plan, roads, stops, left, less)
-}
-
-proof fn in_step_when_ahead(
-  town: Town,
-  checklist: Checklist,
-  plan: Plan,
-  roads: Int,
-  stops: Int,
-  left: ErrandSet,
-  cost: Int,
-  errand: Errand,
-) {
-  require is_in_step(town, checklist, plan, roads, stops, left, cost),
-    can_go_first(checklist, left, errand)
-  claim is_in_step(town, checklist, plan, roads, stops, left.without(errand), cost)
-
-  one_base_less(checklist, left, errand)
-}
-
-proof fn in_step_after_a_road(
-  town: Town,
-  checklist: Checklist,
-  plan: Plan,
-  roads: Int,
-  stops: Int,
-  left: ErrandSet,
-  cost: Int,
-) {
-  require is_in_step(town, checklist, plan, roads, stops, left, cost),
-    0 <= roads < plan.route.roads.size
-  claim is_in_step(
-    town,
-    checklist,
-    plan,
-    roads + 1,
-    stops,
-    left,
-    cost + rules.road_cost(town, plan.route.roads[roads]),
-  )
 }
 
 proof fn in_step_past_a_stop(
@@ -149,8 +94,6 @@ proof fn in_step_past_a_stop(
   require is_in_the_running(town, checklist, plan), 0 <= stops < plan.route.stops.size
   require is_in_step(town, checklist, plan, roads, stops, left, cost)
   claim is_in_step(town, checklist, plan, roads, stops + 1, left, cost)
-
-  plans.next_stop(town, checklist.trip.departure, plan, stops)
 }
 
 proof fn in_step_after_a_stop(

@@ -55,13 +55,7 @@ proof fn a_part_is_a_way(town: Town, trip: Trip, route: Route, from: Int, to: In
     stops: [],
   }
 
-  prove rules.is_valid(town, leg, part)
   prove rules.works(town, leg, Plan { route: part, begins: [], ends: travel_after(town, part, 0) })
-  spec way = Way { nodes: part.nodes, roads: part.roads }
-  prove rules.is_way(town, way, leg.start, leg.end)
-  prove rules.travel_cost(town, way.roads) == rules.travel_between(town, route, from, to)
-  prove from == 0 or 0 <= route.roads[from - 1] < town.roads.size
-  prove to == 0 or 0 <= route.roads[to - 1] < town.roads.size
 }
 
 spec fn position_of(route: Route, stops: Int) -> Int {
@@ -133,7 +127,6 @@ proof fn driving_first(
       left,
       now + town.roads[road].cost,
     )
-    prove (way + rest)[1..] == way[1..] + rest
   }
 }
 
@@ -162,15 +155,9 @@ proof fn after_a_way(
   spec length = rules.travel_between(town, route, from, to)
   driving_first(town, checklist, to_end, way, route.nodes[from], route.nodes[to], rest, left, now)
   a_part_is_a_way(town, checklist.trip, route, from, to)
-  prove length_of(town, way) <= length
   sooner_is_no_later(town, rest, now + length_of(town, way), now + length, plan.ends)
   if left.is_empty() {
-    prove stops == route.stops.size by {
-      if stops < route.stops.size
-          and checklist.errand_of[route.stops[stops].service] is some(errand) {
-        prove left.has(errand)
-      }
-    }
+    prove stops == route.stops.size
 
     steps_cost_no_less(town, checklist, to_end, way + rest, route.nodes[from], left)
     prove is_at_least(to_end, route.nodes[from], length_of(town, way))
@@ -202,10 +189,9 @@ proof fn after_a_stop(
   claim take_over(town, checklist, to_end, plan, stop.position, stops, steps, more)
 
   prove not left.has(errand)
-  prove more.without(errand) == left by { same_errands(more.without(errand), left) }
+  prove more.without(errand) == left
   prove are_all_to_do(checklist, route, stops, more)
   rivals.next_errand(town, checklist, route, stops, more, errand)
-  plans.next_stop(town, checklist.trip.departure, plan, stops)
   spec begins = plan.begins[stops]
   spec in_time = pace(town, plan, stops + 1) - travel_after(town, route, stop.position)
   sooner_is_no_later(town, rest, begins + town.services[service].cost, in_time, plan.ends)

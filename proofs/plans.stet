@@ -35,10 +35,7 @@ pub proof fn has_time_for_its_services(town: Town, departure: Int, plan: Plan, s
   decreases plan.route.stops.size - stops
   claim pace(town, plan, stops) + services_after(town, plan.route, stops) <= plan.ends
 
-  if stops < plan.route.stops.size {
-    next_stop(town, departure, plan, stops)
-    has_time_for_its_services(town, departure, plan, stops + 1)
-  }
+  if stops < plan.route.stops.size { has_time_for_its_services(town, departure, plan, stops + 1) }
 }
 
 pub proof fn all_take_what_they_cost(town: Town, trip: Trip) {
@@ -58,9 +55,6 @@ pub proof fn can_keep_its_times(town: Town, trip: Trip, route: Route) {
   claim can_be_kept(town, trip.departure, rules.plan_of(route))
 
   spec stays = route.stops.map(stop => stop.wait + service_cost(town, stop.service))
-  prove every at in 0..=stays.size { stays[..at].sum() == stays_of(town, route.stops[..at]) }
-  prove stays.sum() == route.cost - travel_cost(town, route.roads)
-  prove every stop in route.stops { stop.wait >= 0 }
   can_be_kept_by_staying(town, trip.departure, rules.plan_of(route), stays)
 }
 
@@ -81,15 +75,8 @@ proof fn can_be_kept_by_staying(town: Town, departure: Int, plan: Plan, stays: [
 
   claim can_be_kept(town, departure, plan)
 
-  prove every stay in stays { stay >= 0 }
   prove every j in 0..=stays.size {
     every i in 0..=j { 0 <= stays[..i].sum() <= stays[..j].sum() }
-  }
-
-  prove every at in 0..stays.size { stays[..at + 1].sum() == stays[..at].sum() + stays[at] }
-  prove every stop in route.stops {
-    travel_cost(town, route.roads[..stop.position])
-      == rules.travel_between(town, route, 0, stop.position)
   }
 }
 
@@ -148,8 +135,6 @@ pub proof fn fewer_end_as_early(town: Town, longer: Trip, shorter: Trip, plan: P
     prove is_valid(town, between, route)
     prove can_be_kept(town, longer.departure, rest)
     fewer_end_as_early(town, between, shorter, rest)
-  } else {
-    prove works(town, shorter, plan)
   }
 }
 

@@ -116,8 +116,6 @@ proof fn after_a_detour(
   require to_end[stop.node] is some(rest) and stop.detour == before.cost + rest - committed
 
   claim rules.states_its_detours(town, trip, after)
-
-  sum_same(before.stops, each => each.service_cost, each => rules.service_cost(town, each.service))
 }
 
 proof fn times_stay_true(town: Town, trip: Trip, before: Route, after: Route) {
@@ -138,11 +136,7 @@ proof fn after_a_wait(town: Town, trip: Trip, before: Route, after: Route, stop:
 
   claim rules.states_its_times(town, trip, after)
 
-  prove every sooner in arrival..stop.begins { not service.is_open_for(sooner) } by {
-    if service.is_open_for(sooner) { none_is_sooner(service, arrival, sooner) }
-  }
-
-  prove before.cost == rules.travel_cost(town, before.roads) + rules.stays_of(town, before.stops)
+  prove every sooner in arrival..stop.begins { not service.is_open_for(sooner) }
 }
 
 // Nothing is lost by being early, since one can always wait.
@@ -161,7 +155,6 @@ pub proof fn sooner_is_no_later(town: Town, steps: [Step], sooner: Int, now: Int
       :serve(index, _) => {
         spec service = town.services[index]
         if service.soonest(now) is some(begins) {
-          none_is_sooner(service, sooner, begins)
           spec first = service.soonest(sooner) else begins
           sooner_is_no_later(town, steps[1..], first + service.cost, begins + service.cost, limit)
         }
@@ -185,7 +178,6 @@ pub proof fn stop_before(
   claim ends_by(town, [Step.serve(service, errand)] + steps, now, limit)
 
   spec place = town.services[service]
-  none_is_sooner(place, now, begins)
   sooner_is_no_later(
     town,
     steps,

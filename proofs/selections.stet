@@ -51,10 +51,4 @@ pub proof fn a_filter_is_a_selection(trip: Trip, is_kept: fn(Text) -> Bool) {
 pub proof fn one_is_a_selection(trip: Trip, errand: Text) {
   require rules.has_no_repeats(trip.errands), trip.errands.has(errand)
   claim is_a_selection(trip, [errand])
-
-  a_filter_is_a_selection(trip, other => other == errand)
-  spec kept = trip.errands.filter(other => other == errand)
-  prove rules.has_no_repeats(kept)
-  prove kept.size == 1
-  prove kept == [errand]
 }

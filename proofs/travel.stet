@@ -25,7 +25,6 @@ pub proof fn stops_cost_their_wait(town: Town, trip: Trip, travel: Travel, plan:
     no_way_there_is_cheaper(town, trip, travel, plan.route, stop.position)
     distances.no_way_is_cheaper(town, travel.to_end, way, trip.start, trip.end, stop.position)
     if travel.from_start[stop.node] is some(there) {
-      prove trip.departure + there <= plan.begins[at]
       none_is_sooner(town.services[stop.service], trip.departure + there, plan.begins[at])
     }
   }
