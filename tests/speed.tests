@@ -185,3 +185,21 @@ test "places that are hopeless or have shut don't triple the work of a trip with
   expect work_of(town, trip) <= 3 * work_of(Town.new(401, roads, city.services), trip)
   expect cheapest_route(town, trip).cost == cost
 }
+
+test "a search that's hurried past a long wait still gives a route with no driving about" {
+  // In this town, the way that the search finds to one of the stops is a roundabout one.
+  town = small_city(3574, kind => match kind {
+    "k0" => [Period { opens: 20_000, closes: 30_000 }]
+    "k1" => [Period { opens: 0, closes: 205 }, Period { opens: 25_000, closes: 30_000 }]
+    "k2" => [Period { opens: 228, closes: 657 }]
+    else => none
+  })
+
+  route = cheapest_route(town, Trip { start: 42, end: 310, errands: kinds(5) })
+  var position = 0
+  for stop in route.stops {
+    leg = route.roads[position..stop.position].sum(road => Int(town.roads[road].cost))
+    expect leg == travel(town, route.nodes[position], stop.node)
+    position = stop.position
+  }
+}
