@@ -1,7 +1,8 @@
 # Errands Along the Way
 
 A Stet package that finds the cheapest route that passes one place of each required kind. It chooses
-both the places and their order, under conditions such as "the cash machine before the pharmacy".
+both the places and their order, under conditions such as "the cash machine before the pharmacy",
+and plans around opening hours and a deadline.
 
 Add it to a program with `stet add PATH/TO/THIS/FOLDER local/errands`.
 
@@ -42,17 +43,60 @@ mailbox at 2 adds 0
 ```
 demo/main.stet is a longer example, with named places and a failure.
 
+## Opening hours and a deadline
+Times are in the same unit as costs, and each road and service takes as long as it costs. You may
+wait for a place to open. That counts in the cost, so the cheapest route is the one that ends earliest.
+
+```stet
+import local/errands { Period, Road, Service, Town, Trip }
+
+fn main() {
+  roads = [
+    Road { from: 0, to: 1, cost: 4 },
+    Road { from: 1, to: 2, cost: 6 },
+    Road { from: 1, to: 3, cost: 2 },
+  ]
+
+  hours = [Period { opens: 90, closes: 106 }, Period { opens: 120, closes: 200 }]
+  services = [
+    Service { node: 1, kind: "pharmacy", cost: 3, hours },
+    Service { node: 3, kind: "cash", cost: 1 },
+  ]
+
+  town = Town.new(4, roads, services)
+  trip = Trip { start: 0, end: 2, errands: ["cash", "pharmacy"], departure: 100, deadline: 130 }
+  route = errands.cheapest_route(town, trip)
+  for stop in route.stops { Console.print("{stop.errand} at {stop.begins}, waiting {stop.wait}") }
+  Console.print("home at {route.ends}")
+
+  _ = errands.cheapest_route(town, Trip { ..trip, deadline: 125 }) catch e { Console.print("{e}") }
+}
+```
+```text
+cash at 106, waiting 0
+pharmacy at 120, waiting 11
+home at 129
+there's no time for pharmacy
+```
+A service without `hours` is always open, and one with an empty list never is. A stop has to fit
+inside one period, and may begin just as that opens and finish just as it closes. A trip leaves at 0
+unless it gives a `departure`, and reaching the end just at its `deadline` is in time. The route takes
+a cheapest way to each stop and to the end, and each stop begins as early as it can.
+
 ## What goes in and comes out
 Build a `Town` once, and plan any number of trips in it. Its nodes are numbered from 0. A road goes
 both ways unless it has `is_one_way: true`. Roads and services have whole-number costs (`u32`) in one
-unit of your choice, such as seconds. A trip can have up to 64 errands.
+unit of your choice, such as seconds. The times that you give are `u32` too. A trip can have up to 64
+errands.
 
 | A `Route` has | |
 |-|-|
 | `nodes`, `roads` | The way from start to end. Each road is a position in your list of roads. |
 | `stops` | One for each errand, in order, with its `errand`, `node`, `position` in `nodes` and `service` (a position in your list). |
-| `stop.added()` | What the errand adds: its `service_cost`, and its `detour` compared with going straight to the end from the stop before. |
+| `stop.begins`, `stop.wait` | When the service begins, and how long you wait there first. |
+| `stop.added()` | What the errand adds: its `service_cost`, its `wait`, and its `detour` compared with going straight to the end from the stop before. |
 | `cost`, `direct_cost` | The total, and the cost with no errands. The difference is the sum of what the errands add. |
+| `ends` | When you reach the end with every errand done. |
 
 | `cheapest_route` fails with | When |
 |-|-|
@@ -61,8 +105,15 @@ unit of your choice, such as seconds. A trip can have up to 64 errands.
 | `:conflicting_errands(kinds)` | One-way roads rule out doing all of these errands in a permitted order, even with no others. Leave out any one, and a route can do the rest of them. The trip may have other conflicts too. |
 | `:circular_order(kinds)` | The conditions on these errands go in a circle. |
 | `:no_such_node(node)`, `:repeated_errand(kind)`, `:unknown_errand(kind)`, `:too_many_errands` | The trip is malformed. An unknown errand is one that only a condition names. |
+| `:missed_deadline(time)` | Going straight to the end would get there at this time, which is too late. |
+| `:no_time_for_any(kinds)` | None of these errands can be done within its hours and the deadline, even alone. |
+| `:no_time_for_all(kinds)` | No route can do all of these errands in time, but one can do the rest of them if any is left out. |
+
+Only those last three heed the clock, and a trip that would fail without it gets one of the others.
 
 `Town.new` fails with `:road_off_the_map(i)` or `:service_off_the_map(i)` if one names a missing node.
+Otherwise it fails with `:hours_out_of_order(i)` if one of a service's periods closes before it opens,
+or doesn't open later than the one before it closes.
 
 ## How long it takes
 The search is A* over a node and the errands that are left. Its bounds take up to one pass over the
@@ -73,7 +124,8 @@ limit how many, or call it inside `tasks.isolated` with limits.
 It tries the nearer places first, and takes in further ones only when they might be needed. A place
 is *hopeless* if the travel alone, from the start to there and on to the end, costs more than twice
 the trip's cheapest route. Whatever such places charge, they don't make a trip take more than about
-three times as long, and usually make no difference.
+three times as long, and usually make no difference. Nor do places that have shut for good before
+you leave.
 
 These are the slowest of the three trips that bench/main.stet makes across a grid of streets.
 
@@ -95,49 +147,83 @@ Rare, scattered places aren't the only thing that slows it. These are on the gri
 - **Conditions that send the route back on itself.** Two of them took ten errands from 0.25 s to 4 s,
   though a fixed order for all of the errands is quick.
 
+These are for the city of test/city.stet, which has 90,000 nodes, 100 places for each of eight kinds
+and services that cost from 600 to 899. The trip leaves at 0, and has all eight errands unless the row
+says otherwise.
+
+| Hours and deadline | Answer | Time |
+|-|-|-:|
+| None | Costs 8,276 | 0.3 s |
+| One kind opens at 20,000 | Costs 21,303 | 0.3 s |
+| Everything is open all day | Costs 8,276 | 0.7 s |
+| Each place is open for 1,500, at staggered times, and there are five errands | Costs 7,722 | 0.35 s |
+| The same hours, with all eight | No time for six of them | 7 s |
+| A deadline of 8,275 | No time for all eight | 0.7 s |
+| Everything shuts at 7,000 | No time for seven of them | 10 s, 240 MB |
+
+One long wait is quick, since the errands that hours hold up are planned first, and any route that
+fits the others in for no more will do. Other hours can make it try every order at every node.
+- **A refusal for lack of time** may take such a search for each errand, to see which to name.
+- **A long wait that could be avoided,** but only by a place that's very dear or far, hides the shortcut.
+  With one such place, the second row took 18 s.
+- **A mall's errands** aren't done together while one with hours is left, unless they cost nothing. So
+  hours can make a list of dozens too slow, even if it's quick without them.
+
 ## What's proved
 These hold for every town and trip. The claims are on `cheapest_route` in errands.stet and `Town.new`
-in town.stet. Their terms are defined in rules.stet, and by `Road.leads` in town.stet.
+in town.stet. Their terms are defined in rules.stet, and by the `spec fn`s of town.stet and
+hours.stet.
 - Each call of those two ends without a panic, unless a total overflows or memory runs out.
 - The route goes from the start to the end along the town's roads, and obeys one-way roads.
 - Every errand is done exactly once, at a place on the route that offers it, in a permitted order.
-- No valid route is cheaper, including any that passes a place without stopping.
+- The times are the true ones. By them, each stop fits inside one period of its place's hours, it
+  begins at the first time that does once the route is there, and the deadline is met.
+- No valid route that keeps the hours and the deadline ends earlier, including any that passes a place
+  without stopping, or waits anywhere. With no hours, no valid route is cheaper.
 - The route's `cost` and each stop's `service_cost` are the true ones, and `direct_cost` is the cost
   of the cheapest way with no errands.
 - Each `detour` is how much more travel it takes to follow the route to that stop and then go straight
   to the end, than to go straight there from the stop before (or the start). It's never negative.
 - What the errands add is exactly the difference between `cost` and `direct_cost`.
-- A well-formed trip gets a route whenever there's a valid one.
-- Any other trip gets the first of these failures that's true of it:
+- A well-formed trip gets a route whenever there's a valid one that keeps the hours and the deadline.
+- Any other trip gets the first of these failures that's true of it. The first five ignore the clock.
   1. It's malformed. The failure names a fault that it really has.
   2. `:circular_order`. The errands that are named form a circle, in that order and with none twice.
   3. `:unreachable_end`.
   4. `:unreachable_errands`, with exactly those that have no reachable place, in the trip's order.
   5. `:conflicting_errands`, with two or more of its errands, in its order and with none twice. No
      route can do those under the conditions between them, and one can if any of them is left out.
-- `Town.new` keeps the roads and services as they're given, and only fails if one is off the map. It
-  names the first such road, or if there's none, the first such service.
+  6. `:missed_deadline`, with the time when the cheapest way with no errands would end.
+  7. `:no_time_for_any`, with exactly those that can't be done in time alone, in the trip's order.
+  8. `:no_time_for_all`, with errands as for a conflict. No route can do those in time, and one can
+     if any of them is left out.
+- `Town.new` keeps the roads and services as they're given, and fails just when one is off the map or
+  has hours that are out of order. It names the first road that's off the map, or else the first such
+  service, or else the first service with such hours.
 
 ## Where the proofs stop
 - **Totals are checked at run time.** If one doesn't fit in an `Int`, the call panics, so it never
   wraps. That takes a total of over two billion roads and services, even at the highest cost.
 - **Nothing limits time or memory.** A call that's proved to end may still take too long, or run out
   of memory first.
-- If a trip is malformed in several ways, or has several circles or conflicts, no claim says which
-  one is named.
+- If a trip is malformed in several ways, or has several circles, conflicts or lists that there's no
+  time for, no claim says which one is named.
 - A program of yours can rely on the claims, as in `claim terminates` on a function that calls this
   package. But Stet refuses a program that has `must terminate`, which doesn't use them.
 
 ## What's only tested
 - The words of each failure's message.
+- That the way to each stop is a cheapest one. Before a wait, a longer way would end no later, so the
+  claims don't rule it out.
 - The shortcuts that keep the search quick: its bounds, following just one of many equally good
   routes, doing a mall's errands together, and setting aside places that are cut off. search.tests
   counts the search's steps for each.
-- How little hopeless places slow a trip, and that a refusal and its names stay quick.
-  tests/speed.tests measures the work of whole calls, and test/city.stet times them on 90,000 nodes.
+- How little hopeless places, shut places and one long wait slow a trip, and that a refusal and its
+  names stay quick. tests/speed.tests measures the work of whole calls, and test/city.stet times them
+  on 90,000 nodes.
 - That a program which imports the package can be released. Two scripts in test/ add it to new
-  programs, one of which is the example above.
+  programs, two of which are the examples above.
 
-tests/model.tests also compares the routes, what the errands add and the failures of well-formed
-trips with a model that tries every order and place, on thousands of small towns. It shares nothing
-with rules.stet, so it's a check on what the claims say.
+tests/model.tests also compares the routes, their times, what the errands add and the failures of
+well-formed trips with a model that tries every order and place, on thousands of small towns. It
+shares nothing with rules.stet, so it's a check on what the claims say.
