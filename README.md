@@ -45,7 +45,8 @@ demo/main.stet is a longer example, with named places and a failure.
 
 ## Opening hours and a deadline
 Times are in the same unit as costs, and each road and service takes as long as it costs. You may
-wait for a place to open. That counts in the cost, so the cheapest route is the one that ends earliest.
+wait for a place to open. That counts in the cost, so the cheapest route is the one that ends
+earliest.
 
 ```stet
 import local/errands { Period, Road, Service, Town, Trip }
@@ -80,8 +81,8 @@ there's no time for pharmacy
 ```
 A service without `hours` is always open, and one with an empty list never is. A stop has to fit
 inside one period, and may begin just as that opens and finish just as it closes. A trip leaves at 0
-unless it gives a `departure`, and reaching the end just at its `deadline` is in time. The route takes
-a cheapest way to each stop and to the end, and each stop begins as early as it can.
+unless it gives a `departure`, and reaching the end just at its `deadline` is in time. The route
+takes a cheapest way to each stop and to the end, and each stop begins as early as it can.
 
 ## What goes in and comes out
 Build a `Town` once, and plan any number of trips in it. Its nodes are numbered from 0. A road goes
@@ -111,9 +112,9 @@ errands.
 
 Only those last three heed the clock, and a trip that would fail without it gets one of the others.
 
-`Town.new` fails with `:road_off_the_map(i)` or `:service_off_the_map(i)` if one names a missing node.
-Otherwise it fails with `:hours_out_of_order(i)` if one of a service's periods closes before it opens,
-or doesn't open later than the one before it closes.
+`Town.new` fails with `:road_off_the_map(i)` or `:service_off_the_map(i)` if one names a missing
+node. Otherwise it fails with `:hours_out_of_order(i)` if one of a service's periods closes before
+it opens, or doesn't open later than the one before it closes.
 
 ## How long it takes
 The search is A* over a node and the errands that are left. Its bounds take up to one pass over the
@@ -148,8 +149,8 @@ Rare, scattered places aren't the only thing that slows it. These are on the gri
   though a fixed order for all of the errands is quick.
 
 These are for the city of test/city.stet, which has 90,000 nodes, 100 places for each of eight kinds
-and services that cost from 600 to 899. The trip leaves at 0, and has all eight errands unless the row
-says otherwise.
+and services that cost from 600 to 899. The trip leaves at 0, and has all eight errands unless the
+row says otherwise.
 
 | Hours and deadline | Answer | Time |
 |-|-|-:|
@@ -164,10 +165,10 @@ says otherwise.
 One long wait is quick, since the errands that hours hold up are planned first, and any route that
 fits the others in for no more will do. Other hours can make it try every order at every node.
 - **A refusal for lack of time** may take such a search for each errand, to see which to name.
-- **A long wait that could be avoided,** but only by a place that's very dear or far, hides the shortcut.
-  With one such place, the second row took 18 s.
-- **A mall's errands** aren't done together while one with hours is left, unless they cost nothing. So
-  hours can make a list of dozens too slow, even if it's quick without them.
+- **A long wait that could be avoided,** but only by a place that's very dear or far, hides the
+  shortcut. With one such place, the second row took 18 s.
+- **A mall's errands** aren't done together while one with hours is left, unless they cost nothing.
+  So hours can make a list of dozens too slow, even if it's quick without them.
 
 ## What's proved
 These hold for every town and trip. The claims are on `cheapest_route` in errands.stet and `Town.new`
@@ -178,12 +179,13 @@ hours.stet.
 - Every errand is done exactly once, at a place on the route that offers it, in a permitted order.
 - The times are the true ones. By them, each stop fits inside one period of its place's hours, it
   begins at the first time that does once the route is there, and the deadline is met.
-- No valid route that keeps the hours and the deadline ends earlier, including any that passes a place
-  without stopping, or waits anywhere. With no hours, no valid route is cheaper.
+- No valid route that keeps the hours and the deadline ends earlier, including any that passes a
+  place without stopping, or waits anywhere. With no hours, no valid route is cheaper.
 - The route's `cost` and each stop's `service_cost` are the true ones, and `direct_cost` is the cost
   of the cheapest way with no errands.
-- Each `detour` is how much more travel it takes to follow the route to that stop and then go straight
-  to the end, than to go straight there from the stop before (or the start). It's never negative.
+- Each `detour` is how much more travel it takes to follow the route to that stop and then go
+  straight to the end, than to go straight there from the stop before (or the start). It's never
+  negative.
 - What the errands add is exactly the difference between `cost` and `direct_cost`.
 - A well-formed trip gets a route whenever there's a valid one that keeps the hours and the deadline.
 - Any other trip gets the first of these failures that's true of it. The first five ignore the clock.

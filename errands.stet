@@ -180,10 +180,9 @@ fn why_no_time(town: Town, trip: Trip, travel: Travel) -> TripError fails TripEr
   prove rules.works(town, rules.with_only(trip, []), rules.plan_of(direct))
   var untimely = List<Text>()
   for at, kind in trip.errands {
-    invariant untimely
-      == trip.errands[..at].filter(errand => not rules.has_time(town, rules.with_only(trip, [
-        errand,
-      ])))
+    invariant untimely == trip.errands[..at].filter(errand => {
+      not rules.has_time(town, rules.with_only(trip, [errand]))
+    })
 
     proof selections.one_is_a_selection(trip, kind)
     if conflict.is_ruled_out(town, trip, travel, [kind], :clock, :full) { untimely.push(kind) }

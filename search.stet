@@ -97,7 +97,8 @@ internal fn find_route(
       search.queue.items() + [entry],
     )
 
-    // From here on, a place that was left out might be the better choice.
+    // From here on, a place that was left out might be the better choice, or the deadline is
+    // missed.
     if checklist.horizon is some(horizon) and entry.estimate >= horizon - base_total {
       return :fell_short(search.labels.size)
     }
