@@ -1,7 +1,11 @@
 # Notes
 
 ## Open questions
-None.
+- **What should waiting at home do if a place would shut meanwhile?** The ticket says to set out later
+  by the total of the waits. But say that cash shuts at 110 and the pharmacy opens at 120. Setting out
+  11 later would get me to the cash at 117, which breaks rule 10. So on just such trips I set out as
+  late as the same stops allow without ending later (at 103 here), and the rest of the waiting stays
+  on the route. Is that what's wanted?
 
 ## Rules that must always hold
 1. My route is one that I can travel: it goes from my start to my end, and never the wrong way down
@@ -23,14 +27,17 @@ None.
    them is part of the reason.
 10. The times that I'm given are the true ones. By them, every stop fits inside one period of its
     place's hours, and I meet my deadline.
-11. I leave at my departure time, and take a cheapest way to each stop and to the end. Each stop
-    begins as early as its hours allow once I'm there.
+11. I set out at my departure time unless I ask to wait at home, and take a cheapest way to each stop
+    and to the end. Each stop begins as early as its hours allow once I'm there.
+12. Asking to wait at home never changes my roads, my places, their order or when I end.
+13. I never set out before my departure time, and my cost is the time from setting out to the end.
 
 ## Other rules that a user would notice
 - If several routes are cheapest, the same input always gets the same one, but which isn't promised.
 - If several lists of errands conflict, or there's no time for several, the same input always gets
   the same one, but which isn't promised, and it needn't be the shortest.
 - Finding the errands to blame doesn't slow a trip that has a route.
+- Waiting at home can move a stop into a later period of its place's hours.
 - A period may open and close at the same time, and then only a service that costs 0 fits in it.
 - A deadline before the departure isn't malformed. It's missed, even with no errands.
 - With no deadline, a route may end later than the largest time that a trip or a period can give.
