@@ -97,7 +97,7 @@ errands.
 | `stop.begins`, `stop.wait` | When the service begins, and how long you wait there first. |
 | `stop.added()` | What the errand adds: its `service_cost`, its `wait`, and its `detour` compared with going straight to the end from the stop before. |
 | `cost`, `direct_cost` | The total, and the cost with no errands. The difference is the sum of what the errands add. |
-| `ends` | When you reach the end with every errand done. |
+| `sets_out`, `ends` | When you leave the start, and when you reach the end with every errand done. |
 
 | `cheapest_route` fails with | When |
 |-|-|

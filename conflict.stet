@@ -97,6 +97,6 @@ fn has_time(town: Town, checklist: Checklist, travel: Travel) -> Bool fails Trip
 
   allowed = Int(checklist.trip.deadline else u32.max_value()) - checklist.trip.departure
   route = waits.find_route(town, checklist, travel, max(allowed, 0)) else return false
-  proof plans.can_keep_its_times(town, checklist.trip, route)
+  proof plans.can_keep_its_times(town, route)
   true
 }

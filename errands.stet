@@ -41,8 +41,11 @@ pub fn cheapest_route(town: Town, trip: Trip) -> Route fails TripError {
 
   // Its times are the true ones, and each stop begins as soon as it fits inside its place's hours.
   claim if succeeds {
-    rules.states_its_times(town, trip, result) and result.ends == trip.departure + result.cost
+    rules.states_its_times(town, result) and result.ends == result.sets_out + result.cost
   }
+
+  // It sets out at the departure time.
+  claim if succeeds { result.sets_out == trip.departure }
 
   // A traveler who keeps to those times has time for every road and stop, never finds a place shut,
   // and isn't late.
@@ -119,7 +122,7 @@ pub fn cheapest_route(town: Town, trip: Trip) -> Route fails TripError {
   // With no hours to wait for, a cheapest route can only take cheapest ways.
   may_wait = route.stops.any(stop => town.services[stop.service].hours is not none)
   straight = if may_wait { legs.straightened(town, checklist, travel, route) } else { route }
-  proof plans.can_keep_its_times(town, trip, straight)
+  proof plans.can_keep_its_times(town, straight)
   straight
 }
 

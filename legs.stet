@@ -29,7 +29,7 @@ internal fn straightened(town: Town, checklist: Checklist, travel: Travel, route
 
   trip = checklist.trip
   spec plan = rules.plan_of(route)
-  proof plans.can_keep_its_times(town, trip, route)
+  proof plans.can_keep_its_times(town, route)
   prove search.is_in_the_running(town, checklist, plan)
   var steps = List<Step>(), next = trip.end
   spec var left = ErrandSet.empty()

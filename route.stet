@@ -26,7 +26,8 @@ pub data Route {
   // What the trip would cost with no errands. The stops' `added` costs make up the rest.
   direct_cost: Int,
 
-  // The time when it reaches the end with every errand done.
+  // The times when it leaves the start, and when it reaches the end with every errand done.
+  sets_out: Int,
   ends: Int,
 }
 
@@ -75,7 +76,15 @@ internal fn route_of(town: Town, checklist: Checklist, to_end: [Cost?], steps: [
   trip = checklist.trip
   proof steps_cost_no_less(town, checklist, to_end, steps, trip.start, all)
   direct_cost = cost_to_end(to_end, trip.start)
-  var route = Route { nodes: [trip.start], roads: [], stops: [], cost: 0, direct_cost, ends: 0 }
+  var route = Route {
+    nodes: [trip.start],
+    roads: [],
+    stops: [],
+    cost: 0,
+    direct_cost,
+    sets_out: trip.departure,
+    ends: 0,
+  }
 
   // What the trip would cost if it went straight to the end after the stops so far.
   var committed = direct_cost
@@ -88,7 +97,7 @@ internal fn route_of(town: Town, checklist: Checklist, to_end: [Cost?], steps: [
     invariant leave(checklist, route.stops, left)
     invariant finishes(town, checklist, steps[at..], route.nodes[route.roads.size], left)
     invariant rules.states_its_costs(town, route)
-    invariant rules.states_its_times(town, trip, route)
+    invariant route.sets_out == trip.departure and rules.states_its_times(town, route)
     invariant end_of(town, steps[at..], trip.departure + route.cost) == ends
 
     // The detours are right so far, and once the errands are done there's no more to commit to.
@@ -114,7 +123,7 @@ internal fn route_of(town: Town, checklist: Checklist, to_end: [Cost?], steps: [
         route.nodes.push(next)
         route.cost = plus(route.cost, town.roads[road].cost)
         proof steps_cost_no_less(town, checklist, to_end, steps[at + 1..], next, left)
-        proof times_stay_true(town, trip, before, route)
+        proof times_stay_true(town, before, route)
         proof after_a_road(
           town,
           trip,
@@ -146,7 +155,7 @@ internal fn route_of(town: Town, checklist: Checklist, to_end: [Cost?], steps: [
         spec stop = route.stops[before.stops.size]
         proof after_a_stop(checklist, before.stops, left, stop, errand)
         proof after_a_detour(town, trip, to_end, before, route, stop)
-        proof after_a_wait(town, trip, before, route, stop)
+        proof after_a_wait(town, before, route, stop)
         spec left = left.without(errand)
         stay = plus(wait, service_cost)
         route.cost = plus(route.cost, stay)
@@ -170,7 +179,8 @@ fn cost_to_end(to_end: [Cost?], node: Int) -> Int {
 pub spec fn is_true(town: Town, trip: Trip, route: Route) -> Bool {
   rules.is_valid(town, trip, route)
     and rules.states_its_costs(town, route)
-    and rules.states_its_times(town, trip, route)
+    and rules.states_its_times(town, route)
+    and route.sets_out == trip.departure
     and route.ends == trip.departure + route.cost
     and rules.is_least_travel(town, trip.start, trip.end, route.direct_cost)
     and rules.states_its_detours(town, trip, route)

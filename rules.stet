@@ -255,12 +255,12 @@ pub spec fn states_its_costs(town: Town, route: Route) -> Bool {
     and every stop in route.stops { stop.service_cost == service_cost(town, stop.service) }
 }
 
-// A traveler who leaves at the departure time, and only pauses for the stops' waits and services,
+// A traveler who sets out when the route says, and only pauses for the stops' waits and services,
 // begins each stop at the time that it gives. That's the first time that fits its hours.
-pub spec fn states_its_times(town: Town, trip: Trip, route: Route) -> Bool {
+pub spec fn states_its_times(town: Town, route: Route) -> Bool {
   every at, stop in route.stops {
     0 <= stop.position <= route.roads.size and {
-      arrival = trip.departure
+      arrival = route.sets_out
         + travel_cost(town, route.roads[..stop.position])
         + stays_of(town, route.stops[..at])
       stop.begins == arrival + stop.wait and is_soonest(town, stop.service, arrival, stop.begins)

@@ -49,13 +49,13 @@ pub proof fn all_take_what_they_cost(town: Town, trip: Trip) {
 }
 
 // A route whose times are true makes a plan.
-pub proof fn can_keep_its_times(town: Town, trip: Trip, route: Route) {
-  require rules.states_its_times(town, trip, route), rules.states_its_costs(town, route)
-  require route.ends == trip.departure + route.cost
-  claim can_be_kept(town, trip.departure, rules.plan_of(route))
+pub proof fn can_keep_its_times(town: Town, route: Route) {
+  require rules.states_its_times(town, route), rules.states_its_costs(town, route)
+  require route.ends == route.sets_out + route.cost
+  claim can_be_kept(town, route.sets_out, rules.plan_of(route))
 
   spec stays = route.stops.map(stop => stop.wait + service_cost(town, stop.service))
-  can_be_kept_by_staying(town, trip.departure, rules.plan_of(route), stays)
+  can_be_kept_by_staying(town, route.sets_out, rules.plan_of(route), stays)
 }
 
 // Each stay is how long the traveler is at a stop, which ends with its service.

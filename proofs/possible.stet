@@ -130,6 +130,7 @@ proof fn the_goal_has_a_route(town: Town, checklist: Checklist, steps: Int) {
       stops: walk.stops,
       cost: 0,
       direct_cost: 0,
+      sets_out: 0,
       ends: 0,
     }
 

@@ -118,23 +118,24 @@ proof fn after_a_detour(
   claim rules.states_its_detours(town, trip, after)
 }
 
-proof fn times_stay_true(town: Town, trip: Trip, before: Route, after: Route) {
-  require rules.states_its_times(town, trip, before)
+proof fn times_stay_true(town: Town, before: Route, after: Route) {
+  require rules.states_its_times(town, before), after.sets_out == before.sets_out
   require after.stops == before.stops, before.roads.is_prefix_of(after.roads)
-  claim rules.states_its_times(town, trip, after)
+  claim rules.states_its_times(town, after)
 }
 
-proof fn after_a_wait(town: Town, trip: Trip, before: Route, after: Route, stop: Stop) {
-  require rules.states_its_times(town, trip, before), rules.states_its_costs(town, before)
+proof fn after_a_wait(town: Town, before: Route, after: Route, stop: Stop) {
+  require rules.states_its_times(town, before), rules.states_its_costs(town, before)
   require after.roads == before.roads, after.stops == before.stops + [stop]
+  require after.sets_out == before.sets_out
   require stop.position == before.roads.size, 0 <= stop.service < town.services.size
 
   spec service = town.services[stop.service]
-  spec arrival = trip.departure + before.cost
+  spec arrival = before.sets_out + before.cost
 
   require service.soonest(arrival) == stop.begins, stop.begins == arrival + stop.wait
 
-  claim rules.states_its_times(town, trip, after)
+  claim rules.states_its_times(town, after)
 
   prove every sooner in arrival..stop.begins { not service.is_open_for(sooner) }
 }

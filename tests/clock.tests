@@ -30,8 +30,9 @@ fn timetable(route: Route) -> Text {
   route.stops.map(stop => "{stop.errand} at {stop.begins}").join(", ")
 }
 
-test "a route tells when each stop begins, and when it ends" {
+test "a route tells when it sets out, when each stop begins, and when it ends" {
   route = cheapest_route(village(), village_trip())
+  expect route.sets_out == 100
   expect timetable(route) == "pharmacy at 104, cash at 109, mail at 118"
   expect route.cost == 18 and route.direct_cost == 10 and route.ends == 118
 }

@@ -246,7 +246,7 @@ fn travel_between(case: Case, route: Route, from: Int, to: Int) -> Int {
 
 // Follows the route with a watch. Each leg is a cheapest way, and each stop begins when it can.
 fn expect_times(case: Case, between: Distances, route: Route) {
-  var now = Int(case.trip.departure), position = 0
+  var now = route.sets_out, position = 0
   for stop in route.stops {
     leg = travel_between(case, route, position, stop.position)
     expect between[route.nodes[position]][stop.node] == leg
@@ -258,7 +258,7 @@ fn expect_times(case: Case, between: Distances, route: Route) {
 
   last_leg = travel_between(case, route, position, route.roads.size)
   expect between[route.nodes[position]][case.trip.end] == last_leg
-  expect route.ends == now + last_leg and route.cost == route.ends - case.trip.departure
+  expect route.ends == now + last_leg and route.cost == route.ends - route.sets_out
 }
 
 // An errand adds the difference between going to the end after it, and after the stop before.
@@ -292,6 +292,7 @@ fn compare_times(case: Case, between: Distances, town: Town) -> Outcome {
   if earliest_end(case, between, trip.start, trip.departure, trip.errands) is some(ends) {
     route = cheapest_route(town, trip)
     expect route.ends == ends and route == cheapest_route(town, trip)
+    expect route.sets_out == trip.departure
     expect_valid(case, route)
     expect_times(case, between, route)
     expect_shares(case, between, route)
