@@ -5,6 +5,7 @@ pub module
 
 import ./checklist { Checklist }
 import ./conflict
+import ./home
 import ./hours
 import ./legs
 import ./possible
@@ -33,7 +34,8 @@ pub type Stop = routes.Stop
 
 // Returns the cheapest route from the trip's start to its end that does each of its errands once,
 // in an order that meets its conditions, within their hours and by its deadline. Waiting counts in
-// the cost, so that's the route which ends earliest.
+// the cost, so that's the route which ends earliest. A trip that waits at home gets the same route,
+// and sets out on it as late as it can.
 pub fn cheapest_route(town: Town, trip: Trip) -> Route fails TripError {
   // The route follows the roads, and does each errand once, at a place that offers it and in a
   // permitted order.
@@ -113,6 +115,12 @@ pub fn cheapest_route(town: Town, trip: Trip) -> Route fails TripError {
   claim terminates
   claim never panics except [sums.plus]
 
+  route = earliest_route(town, Trip { ..trip, waits_at_home: false })
+  if trip.waits_at_home { home.delayed(town, route) } else { route }
+}
+
+// Finds the route for a traveler who sets out at the departure time.
+fn earliest_route(town: Town, trip: Trip) -> Route fails TripError {
   proof rivals.fewer_errands_are_possible(town, trip)
   proof plans.none_need_waits(town, trip)
   checklist = Checklist.new(town, trip)

@@ -29,6 +29,12 @@ internal fn next_period(periods: [Period], arrival: Cost, length: u32) -> Period
   periods[past..].first_where(period => max(arrival, period.opens) <= Int(period.closes) - length)
 }
 
+// The last period in which a stop of this length could begin by this time.
+internal fn last_period(periods: [Period], time: Cost, length: u32) -> Period? {
+  opened = periods.partition_point(period => period.opens <= time)
+  periods[..opened].last_where(period => period.opens <= Int(period.closes) - length)
+}
+
 // The claims are written in these terms, which are never compiled.
 
 pub spec fn is_a_timetable(periods: [Period]) -> Bool {

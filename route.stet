@@ -20,7 +20,7 @@ pub data Route {
   // One for each errand, in the order that they're done.
   stops: List<Stop>,
 
-  // What the roads, the waits and the services cost together.
+  // What the roads, the waits and the services cost together. Time at home costs nothing.
   cost: Int,
 
   // What the trip would cost with no errands. The stops' `added` costs make up the rest.

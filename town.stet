@@ -1,7 +1,7 @@
 // The graph, and the services at its nodes.
 
 import ./distances { Cost }
-import ./hours { Period, are_in_order, is_a_timetable, next_period }
+import ./hours { Period, are_in_order, is_a_timetable, last_period, next_period }
 
 // A road between two nodes. It costs the same in both directions, unless it's one-way.
 pub data Road { from: Int, to: Int, cost: u32, is_one_way: Bool = false }
@@ -115,6 +115,14 @@ internal fn Service.wait_from(self, arrival: Cost) -> Cost? {
   periods = @hours else return 0
   period = try next_period(periods, arrival, @cost)
   max(period.opens - arrival, 0)
+}
+
+// The latest that a stop could begin, if it has to begin by this time. It's none if that's too
+// soon.
+internal fn Service.last_chance_by(self, time: Cost) -> Cost? {
+  periods = @hours else return time
+  period = try last_period(periods, time, @cost)
+  min(time, Int(period.closes) - @cost)
 }
 
 // Given one end of the road, returns the other.

@@ -14,6 +14,10 @@ pub data Trip {
   // Times are in the same unit as costs. Reaching the end just at the deadline is in time.
   departure: u32 = 0,
   deadline: u32? = none,
+
+  // Whether to set out later instead of waiting for places to open. The route is otherwise the
+  // same.
+  waits_at_home: Bool = false,
 }
 
 // One errand has to be done before another, though other errands may come between them.

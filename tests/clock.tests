@@ -6,7 +6,11 @@ fn hours(periods: [(u32, u32)]) -> List<Period> {
   periods.map(((opens, closes)) => Period { opens, closes })
 }
 
-fn village(pharmacy_hours: List<Period>? = none, more: List<Service> = []) -> Town {
+fn village(
+  pharmacy_hours: List<Period>? = none,
+  more: List<Service> = [],
+  cash_hours: List<Period>? = none,
+) -> Town {
   roads = [
     Road { from: 0, to: 1, cost: 4 },
     Road { from: 1, to: 2, cost: 6 },
@@ -15,7 +19,7 @@ fn village(pharmacy_hours: List<Period>? = none, more: List<Service> = []) -> To
 
   services = [
     Service { node: 1, kind: "pharmacy", cost: 3, hours: pharmacy_hours },
-    Service { node: 3, kind: "cash", cost: 1 },
+    Service { node: 3, kind: "cash", cost: 1, hours: cash_hours },
     Service { node: 2, kind: "mail" },
   ]
 
@@ -149,4 +153,114 @@ test "a village whose pharmacy's hours are out of order is refused" {
   var refusal = ""
   _ = village(muddled) catch failure { refusal = "{failure}" }
   expect refusal == "the hours of service 0 are out of order"
+}
+
+fn asking(trip: Trip) -> Trip { Trip { ..trip, waits_at_home: true } }
+
+fn span(route: Route) -> Text { "{route.sets_out} to {route.ends} costs {route.cost}" }
+
+fn late_village(cash_hours: List<Period>? = none) -> Town {
+  village(hours([(120, 200)]), cash_hours: cash_hours)
+}
+
+test "a trip that asks spends its wait at home, which costs nothing" {
+  usual = cheapest_route(late_village(), village_trip())
+  expect span(usual) == "100 to 129 costs 29" and waits(usual) == [0, 11, 0]
+
+  route = cheapest_route(late_village(), asking(village_trip()))
+  expect span(route) == "111 to 129 costs 18" and waits(route) == [0, 0, 0]
+  expect timetable(route) == "cash at 117, pharmacy at 120, mail at 129"
+  expect route.stops.map(stop => stop.added()) == [5, 3, 0] and route.direct_cost == 10
+}
+
+test "several waits are all spent at home" {
+  town = late_village(hours([(110, 200)]))
+  expect waits(cheapest_route(town, village_trip())) == [4, 7, 0]
+  expect cheapest_route(town, asking(village_trip()))
+    == cheapest_route(late_village(), asking(village_trip()))
+}
+
+test "so are the waits of errands that have to be done in order" {
+  town = late_village(hours([(130, 200)]))
+  order = [Before { first: "pharmacy", then: "cash" }]
+  trip = Trip { ..village_trip(), errands: ["cash", "pharmacy"], order }
+  expect cheapest_route(town, trip).cost == 39
+
+  route = cheapest_route(town, asking(trip))
+  expect span(route) == "121 to 139 costs 18" and timetable(route) == "pharmacy at 125, cash at 130"
+}
+
+test "a route with no waits sets out at once, however long there is to spare" {
+  trip = asking(Trip { ..village_trip(), deadline: 500 })
+  expect span(cheapest_route(village(), trip)) == "100 to 118 costs 18"
+  expect span(cheapest_route(village(), Trip { ..trip, errands: [] })) == "100 to 110 costs 10"
+}
+
+test "waiting at home makes no difference to a deadline" {
+  trip = asking(village_trip())
+  town = late_village()
+  expect cheapest_route(town, Trip { ..trip, deadline: 129 }) == cheapest_route(town, trip)
+  expect answer(town, Trip { ..trip, deadline: 128 }) == "there's no time for pharmacy"
+  expect answer(town, Trip { ..trip, deadline: 109 })
+    == "even with no errands, the trip would end at 110"
+}
+
+fn one_node(a_hours: List<Period>?, b_hours: List<Period>) -> Town {
+  Town.new(
+    1,
+    [],
+    [
+      Service { node: 0, kind: "a", cost: 5, hours: a_hours },
+      Service { node: 0, kind: "b", cost: 5, hours: b_hours },
+      Service { node: 0, kind: "c", cost: 5, hours: hours([(40, 50)]) },
+    ],
+  )
+}
+
+fn one_node_trip() -> Trip {
+  Trip { start: 0, end: 0, errands: ["a", "b", "c"], order: [Before { first: "a", then: "b" }] }
+}
+
+test "a trip with no departure time can wait at home, even for errands that are there" {
+  town = one_node(none, hours([(12, 100)]))
+  expect span(cheapest_route(town, one_node_trip())) == "0 to 45 costs 45"
+
+  route = cheapest_route(town, asking(one_node_trip()))
+  expect span(route) == "30 to 45 costs 15" and timetable(route) == "a at 30, b at 35, c at 40"
+}
+
+test "a wait stays on the route if spending it at home would find a place shut" {
+  route = cheapest_route(late_village(hours([(90, 110)])), asking(village_trip()))
+  expect span(route) == "103 to 129 costs 26" and waits(route) == [0, 8, 0]
+  expect timetable(route) == "cash at 109, pharmacy at 120, mail at 129"
+}
+
+// Without asking, cash is at 106. Spending the whole wait at home would put it at 117.
+fn setting_out(cash_periods: [(u32, u32)]) -> Int {
+  cheapest_route(late_village(hours(cash_periods)), asking(village_trip())).sets_out
+}
+
+test setting_out {
+  [(90, 107)]                         => 100
+  [(90, 117)]                         => 110
+  [(90, 118)]                         => 111
+  [(90, 107), (117, 118)]             => 111
+  [(90, 107), (118, 200)]             => 100
+  [(90, 107), (110, 113), (118, 200)] => 106
+  [(90, 108), (115, 115)]             => 101
+}
+
+test "a stop that's put off still begins as soon as it can" {
+  // Here a has to begin by 3. That gets the traveler to b while it's shut, though it opens twice
+  // more.
+  town = one_node(hours([(0, 8)]), hours([(5, 10), (15, 20), (30, 35)]))
+  route = cheapest_route(town, asking(one_node_trip()))
+  expect span(route) == "3 to 45 costs 42" and timetable(route) == "a at 3, b at 15, c at 40"
+  expect waits(route) == [0, 7, 20]
+}
+
+test "a traveler can wait at home until the latest time that a period can give" {
+  last = u32.max_value()
+  route = cheapest_route(village(hours([(last - 3, last)])), asking(village_trip()))
+  expect route.ends == Int(last) + 6 and route.cost == 18 and route.sets_out == Int(last) - 12
 }
