@@ -2,7 +2,7 @@
 // for each. It's written from SPEC.md and NOTES.md, and calls nothing of the package's.
 
 import random
-import ../errands { Before, Period, Road, Route, Service, Town, Trip, cheapest_route }
+import ../errands { Before, Period, Road, Route, Service, Town, Trip, TripError, cheapest_route }
 
 data Case { node_count: Size, roads: List<Road>, services: List<Service>, trip: Trip }
 
@@ -275,9 +275,45 @@ fn expect_shares(case: Case, between: Distances, route: Route) {
   expect route.cost == route.direct_cost + route.stops.sum(stop => stop.added())
 }
 
+// When someone who sets out at this time would end, by the same roads and stops as the route.
+fn end_from(case: Case, route: Route, sets_out: Int) -> Int? {
+  var now = sets_out, position = 0
+  for stop in route.stops {
+    arrival = now + travel_between(case, route, position, stop.position)
+    now = (try begin(case.services[stop.service], arrival)) + stop.service_cost
+    position = stop.position
+  }
+
+  now + travel_between(case, route, position, route.roads.size)
+}
+
+// Asks to wait at home, for a trip that otherwise gets the usual route.
+fn compare_at_home(case: Case, between: Distances, town: Town, usual: Route) -> Outcome {
+  route = cheapest_route(town, Trip { ..case.trip, waits_at_home: true })
+  expect route.nodes == usual.nodes and route.roads == usual.roads and route.ends == usual.ends
+  expect route.stops.map(stop => (stop.service, stop.position))
+    == usual.stops.map(stop => (stop.service, stop.position))
+  expect_valid(case, route)
+  expect_times(case, between, route)
+  expect_shares(case, between, route)
+
+  waits = usual.stops.sum(stop => stop.wait)
+  if end_from(case, usual, case.trip.departure + waits) == usual.ends {
+    expect route.sets_out == case.trip.departure + waits and route.stops.all(stop => stop.wait == 0)
+    return if waits == 0 { :routed } else { :waited }
+  }
+
+  // A place would be shut. Setting out any later than this would miss it, or end later.
+  expect case.trip.departure <= route.sets_out < case.trip.departure + waits
+  expect end_from(case, usual, route.sets_out + 1) != usual.ends
+  :waited_on_the_way
+}
+
 type Outcome =
   | routed
   | waited
+  // Not all of the waiting can be done at home.
+  | waited_on_the_way
   | circular_order
   | unreachable_end
   | unreachable_errands
@@ -296,7 +332,7 @@ fn compare_times(case: Case, between: Distances, town: Town) -> Outcome {
     expect_valid(case, route)
     expect_times(case, between, route)
     expect_shares(case, between, route)
-    return if route.stops.any(stop => stop.wait > 0) { :waited } else { :routed }
+    return compare_at_home(case, between, town, route)
   }
 
   if not has_time(case, between, []) {
@@ -323,9 +359,15 @@ fn compare_times(case: Case, between: Distances, town: Town) -> Outcome {
   :no_time_for_all
 }
 
+fn failure_of(town: Town, trip: Trip) -> TripError? {
+  _ = cheapest_route(town, trip) catch failure { return failure }
+  none
+}
+
 fn compare(case: Case) -> Outcome {
   town = Town.new(case.node_count, case.roads, case.services)
   trip = case.trip
+  expect failure_of(town, Trip { ..trip, waits_at_home: true }) == failure_of(town, trip)
   if not has_an_order(trip, trip.errands) {
     expect_circle(town, trip)
     return :circular_order
@@ -377,7 +419,13 @@ test "it agrees with the model on 4,000 towns with no clock, which have every ot
   set_time_limit(120s)
   outcomes = List.filled_by(3000, seed => compare(random_case(seed)))
     + List.filled_by(1000, seed => compare(with_stray_conditions(random_case(seed), -seed)))
-  of_the_clock: List<Outcome> = [:waited, :missed_deadline, :no_time_for_any, :no_time_for_all]
+  of_the_clock: List<Outcome> = [
+    :waited,
+    :waited_on_the_way,
+    :missed_deadline,
+    :no_time_for_any,
+    :no_time_for_all,
+  ]
   for outcome in Outcome.all {
     count = outcomes.count(each => each == outcome)
     expect if of_the_clock.has(outcome) { count == 0 } else { count >= 20 }
