@@ -84,6 +84,35 @@ inside one period, and may begin just as that opens and finish just as it closes
 unless it gives a `departure`, and reaching the end just at its `deadline` is in time. The route
 takes a cheapest way to each stop and to the end, and each stop begins as early as it can.
 
+## Waiting at home
+A trip with `waits_at_home: true` sets out later instead of standing at a shut door. It gets the same
+roads and stops as it would without asking, and ends at the same time. Time at home costs nothing, so
+the cost runs from `sets_out` to `ends`.
+
+```stet
+import local/errands { Period, Road, Service, Town, Trip }
+
+fn main() {
+  hours = [Period { opens: 120, closes: 200 }]
+  pharmacy = Service { node: 1, kind: "pharmacy", cost: 3, hours }
+  town = Town.new(2, [Road { from: 0, to: 1, cost: 4 }], [pharmacy])
+
+  for waits_at_home in [false, true] {
+    trip = Trip { start: 0, end: 0, errands: ["pharmacy"], departure: 100, waits_at_home }
+    route = errands.cheapest_route(town, trip)
+    Console.print("out from {route.sets_out} to {route.ends}, which costs {route.cost}")
+  }
+}
+```
+```text
+out from 100 to 127, which costs 27
+out from 116 to 127, which costs 11
+```
+You set out later by the total of the route's waits, unless that would get you to one of its places
+while it's shut. Then you set out as late as those stops allow without ending later, and the rest of
+the waiting stays on the route. Other places or another order might let you stay at home for longer,
+but asking never changes those. A trip with no route fails just as it would without asking.
+
 ## What goes in and comes out
 Build a `Town` once, and plan any number of trips in it. Its nodes are numbered from 0. A road goes
 both ways unless it has `is_one_way: true`. Roads and services have whole-number costs (`u32`) in one

@@ -93,6 +93,10 @@ fn main() {
 
   one_late = city_open(i => if i % 8 == 0 { period(20_000, 30_000) } else { none })
   check_time("one long wait", one_late, trip, "21303", usual * 10)
+  waits = errands.cheapest_route(one_late, trip).stops.sum(stop => stop.wait)
+  asking = Trip { ..trip, waits_at_home: true }
+  check_time("spent at home", one_late, asking, "{21_303 - waits}", usual * 10)
+
   staggered = city_open(i => period(1000 * (i % 7), 1000 * (i % 7) + 1500))
   _ = time("short hours", staggered, Trip { ..trip, errands: kinds(5) }, "7722")
 

@@ -19,7 +19,7 @@ block() {
 stet new "$work/app" tool empty
 cd "$work/app"
 stet add "$package" local/errands
-for example in 1 2; do
+for example in 1 2 3; do
   block stet $example > src/main.stet
   stet release
   block text $example > "$work/expected"

@@ -168,6 +168,15 @@ test "nor does it if another errand has to be done early" {
   expect work_of(town, trip) <= 10 * work_of(small_city(seed, _ => none), trip)
 }
 
+test "asking to wait at home adds next to no work" {
+  hours = [Period { opens: 20_000, closes: 30_000 }].list()
+  town = small_city(each(0..5), kind => if kind == "k0" { hours } else { none })
+  trip = Trip { start: 42, end: 310, errands: kinds(8) }
+  asking = Trip { ..trip, waits_at_home: true }
+  expect cheapest_route(town, asking).sets_out > 18_000
+  expect work_of(town, asking) <= work_of(town, trip) * 101 / 100
+}
+
 test "places that are hopeless or have shut don't triple the work of a trip with hours" (
   seed: Int,
 ) {
