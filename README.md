@@ -200,16 +200,21 @@ fits the others in for no more will do. Other hours can make it try every order 
   So hours can make a list of dozens too slow, even if it's quick without them.
 
 ## What's proved
-These hold for every town and trip. The claims are on `cheapest_route` in errands.stet and `Town.new`
-in town.stet. Their terms are defined in rules.stet, and by the `spec fn`s of town.stet and
-hours.stet.
-- Each call of those two ends without a panic, unless a total overflows or memory runs out.
+These hold for every town and trip. The claims are on `cheapest_route` and the lemma after it in
+errands.stet, and on `Town.new` in town.stet. Their terms are defined in rules.stet, and by the
+`spec fn`s of town.stet and hours.stet.
+- Each call of those two functions ends without a panic, unless a total overflows or memory runs out.
 - The route goes from the start to the end along the town's roads, and obeys one-way roads.
 - Every errand is done exactly once, at a place on the route that offers it, in a permitted order.
 - The times are the true ones. By them, each stop fits inside one period of its place's hours, it
   begins at the first time that does once the route is there, and the deadline is met.
 - No valid route that keeps the hours and the deadline ends earlier, including any that passes a
   place without stopping, or waits anywhere. With no hours, no valid route is cheaper.
+- The route sets out at the departure time, or no earlier if the trip waits at home. Its `cost` is the
+  time from then to the end.
+- Asking to wait at home changes neither the roads, the stops, their order and the end, nor a failure.
+- A trip that asks sets out later by the total of the waits, and has none left, if every stop then
+  fits its hours. Either way, no later start could make the same stops and end as early.
 - The route's `cost` and each stop's `service_cost` are the true ones, and `direct_cost` is the cost
   of the cheapest way with no errands.
 - Each `detour` is how much more travel it takes to follow the route to that stop and then go
@@ -249,12 +254,13 @@ hours.stet.
 - The shortcuts that keep the search quick: its bounds, following just one of many equally good
   routes, doing a mall's errands together, and setting aside places that are cut off. search.tests
   counts the search's steps for each.
-- How little hopeless places, shut places and one long wait slow a trip, and that a refusal and its
-  names stay quick. tests/speed.tests measures the work of whole calls, and test/city.stet times them
-  on 90,000 nodes.
+- How little hopeless places, shut places, one long wait and asking to wait at home slow a trip, and
+  that a refusal and its names stay quick. tests/speed.tests measures the work of whole calls, and
+  test/city.stet times them on 90,000 nodes.
 - That a program which imports the package can be released. Two scripts in test/ add it to new
-  programs, two of which are the examples above.
+  programs, three of which are the examples above.
 
 tests/model.tests also compares the routes, their times, what the errands add and the failures of
-well-formed trips with a model that tries every order and place, on thousands of small towns. It
-shares nothing with rules.stet, so it's a check on what the claims say.
+well-formed trips with a model that tries every order and place, on thousands of small towns, both
+with and without waiting at home. It shares nothing with rules.stet, so it's a check on what the
+claims say.

@@ -46,12 +46,21 @@ pub fn cheapest_route(town: Town, trip: Trip) -> Route fails TripError {
     rules.states_its_times(town, result) and result.ends == result.sets_out + result.cost
   }
 
-  // It sets out at the departure time.
-  claim if succeeds { result.sets_out == trip.departure }
+  // It sets out at the departure time, or if the trip waits at home, as late after that as it can.
+  claim if succeeds {
+    if trip.waits_at_home {
+      result.sets_out >= trip.departure and rules.sets_out_last(town, result)
+    } else {
+      result.sets_out == trip.departure
+    }
+  }
 
   // A traveler who keeps to those times has time for every road and stop, never finds a place shut,
   // and isn't late.
   claim if succeeds { rules.works(town, trip, rules.plan_of(result)) }
+  claim if succeeds {
+    rules.can_be_kept(town, result.sets_out, rules.plan_of(result))
+  }
 
   // No route that's in time ends earlier, wherever it waits.
   claim if succeeds {
@@ -115,12 +124,48 @@ pub fn cheapest_route(town: Town, trip: Trip) -> Route fails TripError {
   claim terminates
   claim never panics except [sums.plus]
 
+  proof rivals.fewer_errands_are_possible(town, trip)
+  proof plans.none_need_waits(town, trip)
+  proof selections.asking_is_ignored(town, trip)
   route = earliest_route(town, Trip { ..trip, waits_at_home: false })
-  if trip.waits_at_home { home.delayed(town, route) } else { route }
+  if not trip.waits_at_home { return route }
+
+  later = home.delayed(town, route)
+  proof home.stays_true(town, trip, route, later)
+  proof plans.can_keep_its_times(town, later)
+  later
+}
+
+// Asking to wait at home changes nothing but the times, and doesn't change the end or a failure.
+pub proof fn asking_changes_only_the_times(town: Town, trip: Trip) {
+  require not trip.waits_at_home
+
+  spec asking = Trip { ..trip, waits_at_home: true }
+  claim if cheapest_route(town, trip) returns usual and cheapest_route(town, asking) returns later {
+    rules.differ_only_in_times(usual, later) and rules.spends_its_waits_at_home(town, usual, later)
+  }
+
+  claim if cheapest_route(town, trip) fails usual and cheapest_route(town, asking) fails asked {
+    asked == usual
+  }
 }
 
 // Finds the route for a traveler who sets out at the departure time.
 fn earliest_route(town: Town, trip: Trip) -> Route fails TripError {
+  claim if succeeds {
+    routes.is_true(town, trip, result)
+      and rules.works(town, trip, rules.plan_of(result))
+      and every rival: Plan {
+        if rules.works(town, trip, rival) { result.ends <= rival.ends }
+      }
+  }
+
+  claim succeeds == (rules.is_well_formed(town, trip) and rules.has_time(town, trip))
+  claim if fails failure { rules.is_the_first_fault(town, trip, failure) }
+  claim if rules.has_circle(trip) { fails }
+  claim if fails :circular_order(_) { rules.permits_no_order(trip) }
+  claim never panics except [sums.plus]
+
   proof rivals.fewer_errands_are_possible(town, trip)
   proof plans.none_need_waits(town, trip)
   checklist = Checklist.new(town, trip)
@@ -137,16 +182,7 @@ fn earliest_route(town: Town, trip: Trip) -> Route fails TripError {
 fn why_no_route(town: Town, trip: Trip, travel: Travel) -> TripError fails TripError {
   proved require rules.is_well_formed(town, trip) and travel.is_for(town, trip)
   proved require not rules.has_circle(trip) and not rules.has_time(town, trip)
-  claim succeeds
-    and if not rules.can_reach_the_end(town, trip) {
-      result is :unreachable_end
-    } else if trip.errands.any(errand => not rules.is_reachable(town, trip, errand)) {
-      result is :unreachable_errands(named) and rules.are_the_unreachable(town, trip, named)
-    } else if not rules.is_possible(town, trip) {
-      result is :conflicting_errands(named) and rules.are_in_conflict(town, trip, named)
-    } else {
-      rules.is_short_of_time(town, trip, result)
-    }
+  claim succeeds and rules.is_the_first_fault(town, trip, result)
 
   if not has_route(town, trip, travel, []) { return :unreachable_end }
   var unreachable = List<Text>()

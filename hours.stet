@@ -31,6 +31,11 @@ internal fn next_period(periods: [Period], arrival: Cost, length: u32) -> Period
 
 // The last period in which a stop of this length could begin by this time.
 internal fn last_period(periods: [Period], time: Cost, length: u32) -> Period? {
+  proved require is_a_timetable(periods)
+  claim never panics
+  claim result == periods.last_where(period => period.opens <= min(time, period.closes - length))
+
+  proof come_in_turn(periods)
   opened = periods.partition_point(period => period.opens <= time)
   periods[..opened].last_where(period => period.opens <= Int(period.closes) - length)
 }

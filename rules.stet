@@ -210,6 +210,23 @@ pub spec fn are_in_conflict(town: Town, trip: Trip, named: [Text]) -> Bool {
     }
 }
 
+// Whether the failure is the first that's true of a trip with no route.
+pub spec fn is_the_first_fault(town: Town, trip: Trip, failure: TripError) -> Bool {
+  if not is_well_formed(town, trip) {
+    is_malformed_by(town, trip, failure)
+  } else if has_circle(trip) {
+    failure is :circular_order(named) and is_circle(trip, named)
+  } else if not can_reach_the_end(town, trip) {
+    failure is :unreachable_end
+  } else if trip.errands.any(errand => not is_reachable(town, trip, errand)) {
+    failure is :unreachable_errands(named) and are_the_unreachable(town, trip, named)
+  } else if not is_possible(town, trip) {
+    failure is :conflicting_errands(named) and are_in_conflict(town, trip, named)
+  } else {
+    is_short_of_time(town, trip, failure)
+  }
+}
+
 // Whether the failure is the first of those for lack of time that's true of the trip.
 pub spec fn is_short_of_time(town: Town, trip: Trip, failure: TripError) -> Bool {
   untimely = trip.errands.filter(errand => not has_time(town, with_only(trip, [errand])))
@@ -277,6 +294,42 @@ pub spec fn is_soonest(town: Town, service: Int, arrival: Int, begins: Int) -> B
     and is_open_for(town, service, begins)
     and every sooner in arrival..begins { not is_open_for(town, service, sooner) }
 }
+
+// Whether two routes have the same roads, the same stops in the same order, and the same end.
+pub spec fn differ_only_in_times(route: Route, other: Route) -> Bool {
+  other == Route { ..route, stops: other.stops, cost: other.cost, sets_out: other.sets_out }
+    and other.stops.size == route.stops.size
+    and every at, stop in other.stops {
+      stop == Stop { ..route.stops[at], begins: stop.begins, wait: stop.wait }
+    }
+}
+
+// Nobody who set out any later could make the route's stops within their hours, and end as early.
+pub spec fn sets_out_last(town: Town, route: Route) -> Bool {
+  every plan: Plan {
+    if plan.route == route and plan.ends <= route.ends {
+      not can_be_kept(town, route.sets_out + 1, plan)
+    }
+  }
+}
+
+// The later route sets out later by the total of the usual one's waits, and has none of its own,
+// unless that would find a place shut.
+pub spec fn spends_its_waits_at_home(town: Town, usual: Route, later: Route) -> Bool {
+  if fit_without_waits(town, usual.stops) {
+    later.sets_out == usual.sets_out + waits_of(usual.stops)
+      and every stop in later.stops { stop.wait == 0 }
+  }
+}
+
+// Whether each stop would still fit its hours if it were put off by all of the waits after it.
+pub spec fn fit_without_waits(town: Town, stops: [Stop]) -> Bool {
+  every at, stop in stops {
+    is_open_for(town, stop.service, stop.begins + waits_of(stops[at + 1..]))
+  }
+}
+
+pub spec fn waits_of(stops: [Stop]) -> Int { stops.sum(stop => stop.wait) }
 
 // A traveler who followed the route to any stop and then went straight to the end would travel for
 // the direct cost plus the detours so far. This fixes each detour, and none is negative.

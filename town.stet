@@ -120,6 +120,10 @@ internal fn Service.wait_from(self, arrival: Cost) -> Cost? {
 // The latest that a stop could begin, if it has to begin by this time. It's none if that's too
 // soon.
 internal fn Service.last_chance_by(self, time: Cost) -> Cost? {
+  proved require @has_orderly_hours()
+  claim never panics
+  claim result == @latest(time)
+
   periods = @hours else return time
   period = try last_period(periods, time, @cost)
   min(time, Int(period.closes) - @cost)
@@ -190,6 +194,22 @@ pub spec fn Service.soonest(self, arrival: Int) -> Int? {
 pub proof fn none_is_sooner(service: Service, arrival: Int, begins: Int) {
   require service.has_orderly_hours(), arrival <= begins, service.is_open_for(begins)
   claim service.soonest(arrival) is some(soonest) and soonest <= begins
+}
+
+// The last time that a stop could begin, if it has to begin by this one.
+pub spec fn Service.latest(self, time: Int) -> Int? {
+  claim if result is some(begins) { begins <= time and @is_open_for(begins) }
+
+  periods = @hours else return time
+  last = try periods.last_where(period => period.opens <= min(time, period.closes - @cost))
+  min(time, last.closes - @cost)
+}
+
+pub proof fn none_is_later(service: Service, time: Int, begins: Int) {
+  require service.has_orderly_hours(), begins <= time, service.is_open_for(begins)
+  claim service.latest(time) is some(latest) and begins <= latest
+
+  if service.hours is some(periods) { hours.come_in_turn(periods) }
 }
 
 pub spec fn has_only_roads(links: [List<Link>], roads: [Road], is_backward: Bool) -> Bool {

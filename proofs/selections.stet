@@ -1,8 +1,8 @@
 // Facts about a trip that has only some of another's errands.
 
-import ../rules { with_only }
+import ../rules { Plan, with_only }
 import ../town { Town }
-import ../trip { Trip }
+import ../trip { Trip, TripError }
 
 pub spec fn is_sensible(town: Town, trip: Trip) -> Bool {
   rules.is_well_formed(town, trip) and not rules.has_circle(trip)
@@ -51,4 +51,44 @@ pub proof fn a_filter_is_a_selection(trip: Trip, is_kept: fn(Text) -> Bool) {
 pub proof fn one_is_a_selection(trip: Trip, errand: Text) {
   require rules.has_no_repeats(trip.errands), trip.errands.has(errand)
   claim is_a_selection(trip, [errand])
+}
+
+// Waiting at home has no bearing on which plans work, or on why none does.
+pub proof fn asking_is_ignored(town: Town, trip: Trip) {
+  spec usual = Trip { ..trip, waits_at_home: false }
+  claim every plan: Plan {
+    rules.works(town, trip, plan) == rules.works(town, usual, plan)
+  }
+
+  claim rules.has_time(town, trip) == rules.has_time(town, usual)
+  claim every failure: TripError {
+    if rules.is_the_first_fault(town, usual, failure) {
+      rules.is_the_first_fault(town, trip, failure)
+    }
+  } by {
+    has_the_same_fault(town, trip, failure)
+  }
+}
+
+proof fn has_the_same_fault(town: Town, trip: Trip, failure: TripError) {
+  spec usual = Trip { ..trip, waits_at_home: false }
+
+  require rules.is_the_first_fault(town, usual, failure)
+
+  claim rules.is_the_first_fault(town, trip, failure)
+
+  prove every errands: List<Text> {
+    rules.has_time(town, with_only(trip, errands))
+      == rules.has_time(town, with_only(usual, errands))
+  }
+
+  filter_same(
+    trip.errands,
+    errand => not rules.has_time(town, with_only(trip, [errand])),
+    errand => not rules.has_time(town, with_only(usual, [errand])),
+  )
+
+  prove if rules.is_short_of_time(town, usual, failure) {
+    rules.is_short_of_time(town, trip, failure)
+  }
 }

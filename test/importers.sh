@@ -49,6 +49,7 @@ fn plan(town: Town, trip: Trip) -> Route {
   }
 
   claim if succeeds and trip.deadline is some(deadline) { result.ends <= deadline }
+  claim if succeeds { trip.departure <= result.sets_out and result.cost == result.ends - result.sets_out }
   claim if fails :no_time_for_all(named) { named.size >= 2 }
   claim if fails :unreachable_errands(named) { not named.is_empty() }
   claim if fails :conflicting_errands(named) { named.size >= 2 }
