@@ -166,8 +166,6 @@ fn earliest_route(town: Town, trip: Trip) -> Route fails TripError {
   claim if fails :circular_order(_) { rules.permits_no_order(trip) }
   claim never panics except [sums.plus]
 
-  proof rivals.fewer_errands_are_possible(town, trip)
-  proof plans.none_need_waits(town, trip)
   checklist = Checklist.new(town, trip)
   travel = Travel.new(town, trip)
   route = waits.find_route(town, checklist, travel, 0) else fail why_no_route(town, trip, travel)

@@ -46,7 +46,6 @@ fn longest_delay(town: Town, stops: [Stop]) -> Cost {
   for at, stop in reverse stops {
     invariant delay == slack(town, stops[at..]) and delay <= waits_of(stops[at..])
 
-    proof none_is_later(town.services[stop.service], stop.begins + delay, stop.begins)
     latest = town.services[stop.service].last_chance_by(plus(stop.begins, delay))
       else panic("the stop fits its hours")
     delay = plus(latest - stop.begins, stop.wait)
@@ -66,6 +65,9 @@ fn retimed(town: Town, stops: [Stop], delay: Cost) -> List<Stop> {
   for at, stop in stops {
     invariant later.size == at and are_put_off(town, stops, later, delay)
     invariant behind == delay + waits_of(later) - waits_of(stops[..at])
+
+    // The traveler is never too far behind for the remaining stops, and so has caught up by the
+    // end.
     invariant 0 <= behind <= slack(town, stops[at..])
 
     proof stays_within_slack(town, stops[at..], behind)

@@ -208,8 +208,6 @@ pub spec fn Service.latest(self, time: Int) -> Int? {
 pub proof fn none_is_later(service: Service, time: Int, begins: Int) {
   require service.has_orderly_hours(), begins <= time, service.is_open_for(begins)
   claim service.latest(time) is some(latest) and begins <= latest
-
-  if service.hours is some(periods) { hours.come_in_turn(periods) }
 }
 
 pub spec fn has_only_roads(links: [List<Link>], roads: [Road], is_backward: Bool) -> Bool {

@@ -37,10 +37,7 @@ proof fn has_slack(town: Town, stops: [Stop]) {
   decreases stops.size
   claim slack(town, stops) >= 0
 
-  if stops.first() is some(stop) {
-    has_slack(town, stops[1..])
-    none_is_later(town.services[stop.service], stop.begins + slack(town, stops[1..]), stop.begins)
-  }
+  if stops.first() is some(stop) { has_slack(town, stops[1..]) }
 }
 
 // Someone who is no further behind than the slack can make the first stop, and the same is true
@@ -57,7 +54,6 @@ proof fn stays_within_slack(town: Town, stops: [Stop], behind: Int) {
 
   has_slack(town, stops[1..])
   spec limit = stop.begins + slack(town, stops[1..])
-  none_is_later(service, limit, stop.begins)
   none_is_sooner(service, arrival, service.latest(limit) else arrival)
 }
 
@@ -121,12 +117,7 @@ proof fn all_can_be_spent(town: Town, stops: [Stop]) {
   decreases stops.size
   claim if rules.fit_without_waits(town, stops) { slack(town, stops) == waits_of(stops) }
 
-  if stops.size > 0 and rules.fit_without_waits(town, stops) {
-    spec time = stops[0].begins + waits_of(stops[1..])
-    prove rules.fit_without_waits(town, stops[1..])
-    all_can_be_spent(town, stops[1..])
-    none_is_later(town.services[stops[0].service], time, time)
-  }
+  if stops.size > 0 and rules.fit_without_waits(town, stops) { all_can_be_spent(town, stops[1..]) }
 }
 
 // A route is as valid as it was, and has the same detours, if only its times have changed.

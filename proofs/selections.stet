@@ -82,12 +82,6 @@ proof fn has_the_same_fault(town: Town, trip: Trip, failure: TripError) {
       == rules.has_time(town, with_only(usual, errands))
   }
 
-  filter_same(
-    trip.errands,
-    errand => not rules.has_time(town, with_only(trip, [errand])),
-    errand => not rules.has_time(town, with_only(usual, [errand])),
-  )
-
   prove if rules.is_short_of_time(town, usual, failure) {
     rules.is_short_of_time(town, trip, failure)
   }
