@@ -206,15 +206,17 @@ errands.stet, and on `Town.new` in town.stet. Their terms are defined in rules.s
 - Each call of those two functions ends without a panic, unless a total overflows or memory runs out.
 - The route goes from the start to the end along the town's roads, and obeys one-way roads.
 - Every errand is done exactly once, at a place on the route that offers it, in a permitted order.
-- The times are the true ones. By them, each stop fits inside one period of its place's hours, it
-  begins at the first time that does once the route is there, and the deadline is met.
+- The times are the true ones. By them, each stop fits inside one period of its place's hours, and
+  the deadline is met. Once you're at a place, its stop begins as early as the hours allow.
 - No valid route that keeps the hours and the deadline ends earlier, including any that passes a
   place without stopping, or waits anywhere. With no hours, no valid route is cheaper.
 - The route sets out at the departure time, or no earlier if the trip waits at home. Its `cost` is the
   time from then to the end.
-- Asking to wait at home changes neither the roads, the stops, their order and the end, nor a failure.
+- Asking to wait at home doesn't change the roads, the stops, their order or when the route ends. A
+  trip that fails gets the same failure whether or not it asks.
 - A trip that asks sets out later by the total of the waits, and has none left, if every stop then
-  fits its hours. Either way, no later start could make the same stops and end as early.
+  fits its hours. Either way, you couldn't set out any later on the same roads, make the same stops
+  and end as early.
 - The route's `cost` and each stop's `service_cost` are the true ones, and `direct_cost` is the cost
   of the cheapest way with no errands.
 - Each `detour` is how much more travel it takes to follow the route to that stop and then go
@@ -242,6 +244,9 @@ errands.stet, and on `Town.new` in town.stet. Their terms are defined in rules.s
   wraps. That takes a total of over two billion roads and services, even at the highest cost.
 - **Nothing limits time or memory.** A call that's proved to end may still take too long, or run out
   of memory first.
+- **Waiting at home needn't give the least time away.** What's proved is that the route ends earliest.
+  Another that ends at the same time, by other places or in another order, may set out much later and
+  so cost much less.
 - If a trip is malformed in several ways, or has several circles, conflicts or lists that there's no
   time for, no claim says which one is named.
 - A program of yours can rely on the claims, as in `claim terminates` on a function that calls this
@@ -250,7 +255,8 @@ errands.stet, and on `Town.new` in town.stet. Their terms are defined in rules.s
 ## What's only tested
 - The words of each failure's message.
 - That the way to each stop is a cheapest one. Before a wait, a longer way would end no later, so the
-  claims don't rule it out.
+  claims don't rule it out. So it's also only tested that no shorter way to the same stops would let
+  you stay at home for longer.
 - The shortcuts that keep the search quick: its bounds, following just one of many equally good
   routes, doing a mall's errands together, and setting aside places that are cut off. search.tests
   counts the search's steps for each.
