@@ -1,78 +1,13 @@
 // Plans trips in a city of 90,000 nodes, and compares how long they take in an optimized build.
 
 import errands { Period, Road, Service, Town, Trip }
-
-const city_size = 90_000
-
-data Mistake { what: Text }
-
-fn kinds(count: Size) -> List<Text> { List.filled_by(count, number => "k{number}") }
-
-// The city, with some more nodes, roads and services.
-fn city_with(nodes: Size, take roads: List<Road>, take services: List<Service>) -> Town {
-  for from in 0..city_size {
-    if from % 300 < 299 {
-      roads.push(Road { from, to: from + 1, cost: u32(10 + 7 * from % 31) })
-    }
-
-    if from + 300 < city_size {
-      roads.push(Road { from, to: from + 300, cost: u32(10 + 11 * from % 29) })
-    }
-  }
-
-  for i in 0..800 {
-    node = 7919 * i * i % 89_989
-    services.push(Service { node, kind: "k{i % 8}", cost: u32(600 + 37 * i % 300) })
-  }
-
-  Town.new(city_size + nodes, roads, services)
-}
-
-fn period(opens: Int, closes: Int) -> List<Period> {
-  [Period { opens: u32(opens), closes: u32(closes) }]
-}
-
-// The city, with these hours for each service's number.
-fn city_open(hours_of: fn(Int) -> List<Period>?) -> Town {
-  city = city_with(0, [], [])
-  services = List.filled_by(800, i => Service { ..city.services[i], hours: hours_of(i) })
-  Town.new(city_size, city.roads, services)
+import ./shared/cities {
+  Mistake, check_time, city_open, city_size, city_with, city_with_a_fork, kinds, period, time,
 }
 
 fn city_with_a_free_mall(from: Int, distance: u32, hours: List<Period>? = none) -> Town {
   road = Road { from, to: city_size, cost: distance }
   city_with(1, [road], kinds(8).map(kind => Service { node: city_size, kind, hours }))
-}
-
-// One way out of the city passes x, and the other passes y.
-fn city_with_a_fork() -> Town {
-  pairs = [(45_150, 90_000), (45_150, 90_001), (90_000, 90_002), (90_001, 90_002)]
-  roads = pairs.map(((from, to)) => Road { from, to, cost: 10, is_one_way: true })
-  city_with(3, roads, [Service { node: 90_000, kind: "x" }, Service { node: 90_001, kind: "y" }])
-}
-
-fn answer(town: Town, trip: Trip) -> Text {
-  route = errands.cheapest_route(town, trip) catch e { return "{e}" }
-  "{route.cost}"
-}
-
-// Checks the answer, and returns how long it took.
-fn time(name: Str, town: Town, trip: Trip, expected: Str) -> Duration {
-  start = Clock.monotonic()
-  given = answer(town, trip)
-  taken = Clock.monotonic() - start
-  if given != expected { fail Mistake { what: "{name}: {given}, and not {expected}" } }
-  Console.print("{name}: {expected}, in {taken.ms()} ms")
-  taken
-}
-
-// It gets three runs, since other work on the machine may slow any one.
-fn check_time(name: Str, town: Town, trip: Trip, expected: Str, limit: Duration) {
-  for _ in 0..3 {
-    if time(name, town, trip, expected) <= limit { return }
-  }
-
-  fail Mistake { what: "{name}: over {limit}" }
 }
 
 fn main() {
