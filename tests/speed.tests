@@ -212,3 +212,15 @@ test "a search that's hurried past a long wait still gives a route with no drivi
     position = stop.position
   }
 }
+
+// Five of the small city's errands fit in before this closes, and the rest have to wait.
+fn overnight() -> List<Period> {
+  [Period { opens: 0, closes: 650 }, Period { opens: 20_000, closes: 30_000 }]
+}
+
+test "a night's closing doesn't triple the work of naming an errand that no place offers" {
+  trip = Trip { start: 42, end: 310, errands: kinds(8) + ["florist"] }
+  town = small_city(0, _ => overnight())
+  expect cheapest_route(town, trip) fails :unreachable_errands(["florist"])
+  expect work_of(town, trip) <= 3 * work_of(small_city(0, _ => none), trip)
+}
