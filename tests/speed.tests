@@ -224,3 +224,47 @@ test "a night's closing doesn't triple the work of naming an errand that no plac
   expect cheapest_route(town, trip) fails :unreachable_errands(["florist"])
   expect work_of(town, trip) <= 3 * work_of(small_city(0, _ => none), trip)
 }
+
+// The small city, where each kind has no hours, or opens late, or shuts for the night.
+fn city_with_any_hours(edit rng: random.Rng) -> Town {
+  closes = u32(rng.between(300, 900))
+  night = [Period { opens: 0, closes }, Period { opens: 20_000, closes: 30_000 }].list()
+  timetables: List<List<Period>?> = [night, night, night, copy night[1..], none]
+  by_kind = Map.of(kinds(8), kind => (kind, timetables[rng.below(timetables.size)]))
+  small_city(rng.below(1000), kind => by_kind[kind])
+}
+
+fn without_hours(town: Town) -> Town {
+  Town.new(town.node_count, town.roads, town.services.map(shop => Service { ..shop, hours: none }))
+}
+
+test "an errand that can't be done even alone is named quickly, whatever the others' hours" (
+  seed: Int,
+) {
+  var rng = random.new(seed)
+  city = city_with_any_hours(edit rng)
+  usual = Trip { start: rng.below(400), end: rng.below(400), errands: kinds(8) }
+  var trip = Trip { ..usual, deadline: 25_000, waits_at_home: rng.chance(0.5) }
+  trip.errands.insert(rng.below(9), "x")
+
+  // Node 400 is cut off. The other places are never open, or not for long enough, or too late.
+  cut_off = List.filled(rng.below(2), Service { node: 400, kind: "x" })
+  timetables: List<List<Period>> = [
+    [],
+    [Period { opens: 0, closes: 9 }],
+    [Period { opens: 24_991, closes: 30_000 }],
+  ]
+
+  untimely = timetables
+    .filter(_ => rng.chance(0.3))
+    .map(hours => Service { node: rng.below(400), kind: "x", cost: 10, hours })
+
+  town = Town.new(401, city.roads, city.services + cut_off + untimely)
+  if untimely.is_empty() {
+    expect cheapest_route(town, trip) fails :unreachable_errands(["x"])
+    expect work_of(town, trip) <= 3 * work_of(without_hours(town), Trip { ..trip, deadline: none })
+  } else {
+    expect cheapest_route(town, trip) fails :no_time_for_any(["x"])
+    expect work_of(town, trip) <= 10 * work_of(without_hours(city), usual)
+  }
+}
