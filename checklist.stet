@@ -110,6 +110,50 @@ pub fn Checklist.premium(self, service: Service, errand: Errand) -> u32 {
   service.cost - @base_costs[errand]
 }
 
+// The checklist with only those of its services that are kept, by their positions in the town's
+// list.
+internal fn Checklist.keeping(self, town: Town, is_kept: pure fn(Size) -> Bool) -> Checklist {
+  proved require @is_for(town)
+  claim result.trip == @trip and result.is_for(town) and result.horizon == @horizon
+  claim every index in 0..town.services.size {
+    result.errand_of[index] == if is_kept(index) { @errand_of[index] } else { none }
+  }
+
+  errand_of = List<Errand?>.filled_by(@errand_of.size, index => if is_kept(index) {
+    @errand_of[index]
+  } else {
+    none
+  })
+
+  @with_places(town, errand_of, @horizon)
+}
+
+// Leaves out each place that's cut off, or that there's no time to use even alone.
+internal fn Checklist.usable(self, town: Town, travel: Travel) -> Checklist {
+  proved require @is_whole(town) and travel.is_for(town, @trip)
+  claim never panics except [plus]
+  claim result.trip == @trip and result.is_for(town) and result.horizon is none
+  claim every plan: Plan {
+    if rules.works(town, @trip, plan) { are_matched(result.errand_of, plan.route.stops) }
+  } by {
+    stops_cost_their_wait(town, @trip, travel, plan)
+  }
+
+  @keeping(town, index => travel.cost_to_use(@trip, town.services[index]) is not none)
+}
+
+// Whether some errand has no place left.
+internal fn Checklist.lacks_a_place(self) -> Bool {
+  claim result == any errand: Errand { errand < @errand_count and not @errand_of.has(errand) }
+
+  var placeless = ErrandSet.first(@errand_count)
+  for matched in @errand_of {
+    if matched is some(errand) { placeless = placeless.without(errand) }
+  }
+
+  not placeless.is_empty()
+}
+
 // Leaves out each place for which the travel, from the start to there and on to the end, and the
 // wait for it to open cost more than twice `least`, and each that's cut off or can't be used in
 // time.
@@ -152,6 +196,24 @@ internal fn Checklist.narrowed(self, town: Town, travel: Travel, least: Cost) ->
   } by {
     stops_cost_their_wait(town, @trip, travel, plan)
   }
+
+  @with_places(town, errand_of, horizon)
+}
+
+fn Checklist.with_places(
+  self,
+  town: Town,
+  take errand_of: List<Errand?>,
+  horizon: Cost?,
+) -> Checklist {
+  proved require @is_for(town) and errand_of.size == @errand_of.size
+  proved require every index, matched in errand_of {
+    matched is none or matched == @errand_of[index]
+  }
+
+  claim never panics
+  claim result.trip == @trip and result.is_for(town)
+  claim result.errand_of == old errand_of and result.horizon == horizon
 
   Checklist {
     ..self,

@@ -31,6 +31,9 @@ internal fn find_route(
   claim never panics except [plus]
   claim succeeds and is_the_answer(town, checklist.trip, good_enough, result)
 
+  // Planning the other errands could take far longer than this.
+  if checklist.usable(town, travel).lacks_a_place() { return none }
+
   trip = checklist.trip
   var enough = good_enough
   for errands in stages(town, checklist, travel) {
