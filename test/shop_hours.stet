@@ -1,7 +1,7 @@
 // Times the city's trips with ordinary opening hours, against the same trip with none.
 
-import errands { Period, Service, Town, Trip }
-import ./shared/cities { check_time, city_open, city_with, kinds, period, time }
+import errands { Period, Road, Service, Town, Trip }
+import ./shared/cities { check_time, city_open, city_with, city_with_a_fork, kinds, period, time }
 
 // The same hours on each of seven days, in seconds.
 fn daily(hours: [Period]) -> List<Period> {
@@ -28,8 +28,25 @@ fn check_missing_errands(trip: Trip, usual: Duration) {
   check_time("and a typo", no_k7, Trip { ..typo, departure: 55_800 }, no_florist, usual * 3)
 }
 
+fn check_a_shut_place(usual: Duration) {
+  fork = city_with_a_fork()
+  roads = fork.roads
+    + List.filled_by(6, i => Road { from: 0, to: 90_003 + i, cost: u32(10_000 * 3.pow(i)) })
+  services =
+    fork.services + List.filled_by(6, i => Service { node: 90_003 + i, kind: "k0", cost: 600 })
+  trip = Trip { start: 30_100, end: 90_002, errands: kinds(6) + ["x", "y"], departure: 1000 }
+  conflict = "no one route can do x and y in a permitted order"
+  refusing = time("a conflict", Town.new(90_009, roads, services), trip, conflict)
+
+  town =
+    Town.new(90_009, roads, services + [Service { node: 30_100, kind: "y", hours: period(0, 500) }])
+  no_time = "there's no time to do x and y on one trip"
+  check_time("with a shut place", town, trip, no_time, max(refusing * 3, usual * 10))
+}
+
 fn main() {
   trip = Trip { start: 30_100, end: 45_150, errands: kinds(8) }
   usual = time("the city trip", city_with(0, [], []), trip, "8276")
   check_missing_errands(trip, usual)
+  check_a_shut_place(usual)
 }

@@ -101,9 +101,10 @@ test "hopeless places, whatever they charge, don't triple a trip's work" (seed: 
   expect cheapest_route(town, trip).cost == cost
 }
 
-test "a refusal isn't worked out all over again for each place that's further away" {
-  // One way out of the grid passes x, and the other passes y.
-  var rng = random.new(1)
+// One way out of a grid passes x, and the other passes y. The nodes from 103 up are further and
+// further out.
+fn forked_town(seed: Int, more: List<Service>) -> Town {
+  var rng = random.new(seed)
   var roads = streets(edit rng, 10)
     + [(0, 100), (0, 101), (100, 102), (101, 102)].map(((from, to)) => Road {
       from,
@@ -116,11 +117,28 @@ test "a refusal isn't worked out all over again for each place that's further aw
     + [Service { node: 100, kind: "x" }, Service { node: 101, kind: "y" }]
 
   roads += List.filled_by(10, at => Road { from: 0, to: 103 + at, cost: u32(1000 * 3.pow(at)) })
-  far_away = List.filled_by(10, at => Service { node: 103 + at, kind: "k0" })
-  trip = Trip { start: 55, end: 102, errands: kinds(7) + ["x", "y"] }
-  town = Town.new(113, roads, usable + far_away)
+  Town.new(113, roads, usable + more)
+}
+
+fn far_away() -> List<Service> {
+  List.filled_by(10, at => Service { node: 103 + at, kind: "k0" })
+}
+
+fn forked_trip() -> Trip { Trip { start: 55, end: 102, errands: kinds(7) + ["x", "y"] } }
+
+test "a refusal isn't worked out all over again for each place that's further away" {
+  trip = forked_trip()
+  town = forked_town(1, far_away())
   expect cheapest_route(town, trip) fails :conflicting_errands(["x", "y"])
-  expect work_of(town, trip) <= 2 * work_of(Town.new(113, roads, usable), trip)
+  expect work_of(town, trip) <= 2 * work_of(forked_town(1, []), trip)
+}
+
+test "nor is it if a place that has shut for good would have settled the conflict" {
+  trip = Trip { ..forked_trip(), departure: 1000 }
+  shut = Service { node: 55, kind: "y", hours: [Period { opens: 0, closes: 500 }] }
+  town = forked_town(1, far_away() + [shut])
+  expect cheapest_route(town, trip) fails :no_time_for_all(["x", "y"])
+  expect work_of(town, trip) <= 3 * work_of(forked_town(1, far_away()), trip)
 }
 
 // A grid of 400 nodes, with ten places for each of eight kinds.
