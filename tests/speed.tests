@@ -141,6 +141,28 @@ test "nor is it if a place that has shut for good would have settled the conflic
   expect work_of(town, trip) <= 3 * work_of(forked_town(1, far_away()), trip)
 }
 
+test "places that have shut for good don't triple the work of any refusal" (seed: Int) {
+  var rng = random.new(seed)
+  var trip = Trip { ..forked_trip(), departure: 1000, waits_at_home: rng.chance(0.5) }
+  trip.errands.remove_range(0, rng.below(3))
+  rng.shuffle(edit trip.errands)
+
+  // The trip may have another fault too, which comes before or after its conflict.
+  if rng.chance(0.2) { trip.errands.push("florist") }
+  if rng.chance(0.3) { trip.deadline = u32(rng.between(1000, 1400)) }
+  far = far_away().filter(_ => rng.chance(0.5)).map(place => Service { ..place, kind: "k3" })
+  shut = trip.errands.filter(_ => rng.chance(0.5)).map(kind => Service {
+    node: rng.below(113),
+    kind,
+    hours: List.filled(rng.below(2), Period { opens: 0, closes: 999 }),
+  })
+
+  // A refusal that's quick may take as long as ten trips.
+  refusing = work_of(forked_town(seed, far), trip)
+  planning = work_of(forked_town(seed, []), Trip { start: 55, end: 0, errands: kinds(7) })
+  expect work_of(forked_town(seed, far + shut), trip) <= max(3 * refusing, 10 * planning)
+}
+
 // A grid of 400 nodes, with ten places for each of eight kinds.
 fn small_city(seed: Int, hours_of: fn(Text) -> List<Period>?) -> Town {
   var rng = random.new(seed)
