@@ -5,6 +5,7 @@ part proofs/checklist
 import ./distances { Cost }
 import ./errand_set { Errand, ErrandSet, max_errands }
 import ./hours
+import ./proofs/selections { is_a_selection, is_sensible }
 import ./route { Route, Stop }
 import ./rules { Plan, has_no_repeats, names_only_errands, puts_before }
 import ./sums { plus }
@@ -20,8 +21,8 @@ pub type Checklist {
   // it hasn't been left out.
   pub readonly errand_of: List<Errand?>,
 
-  // No route that uses a service which was left out, or misses the deadline, costs less than this.
-  // It's none if there can be no such route, or the checklist hasn't been narrowed.
+  // No route that uses a service which `narrowed` left out, or misses the deadline, costs less than
+  // this. It's none if there can be no such route, or the checklist hasn't been narrowed.
   pub readonly horizon: Cost?,
 
   // For each errand, the least that any of those services charges for it.
@@ -128,13 +129,31 @@ internal fn Checklist.keeping(self, town: Town, is_kept: pure fn(Size) -> Bool) 
   @with_places(town, errand_of, @horizon)
 }
 
+// The checklist for just these of its errands, at the same places.
+internal fn Checklist.shortened(self, town: Town, errands: List<Text>) -> Checklist
+    fails TripError {
+  proved require is_sensible(town, @trip) and is_a_selection(@trip, errands) and @is_for(town)
+  claim never panics
+  claim succeeds and result.is_for(town) and result.horizon is none
+  claim succeeds and result.trip == rules.with_only(@trip, errands)
+  claim succeeds and every plan: Plan {
+    if @allows(town, plan) {
+      any other: Plan { result.allows(town, other) and other.ends == plan.ends }
+    }
+  }
+
+  proof selections.a_selection_is_sensible(town, @trip, errands)
+  Checklist.new(town, @trip.shortened(errands))
+    .keeping(town, index => @errand_of[index] is not none)
+}
+
 // Leaves out each place that's cut off, or that there's no time to use even alone.
 internal fn Checklist.usable(self, town: Town, travel: Travel) -> Checklist {
   proved require @is_whole(town) and travel.is_for(town, @trip)
   claim never panics except [plus]
   claim result.trip == @trip and result.is_for(town) and result.horizon is none
   claim every plan: Plan {
-    if rules.works(town, @trip, plan) { are_matched(result.errand_of, plan.route.stops) }
+    if rules.works(town, @trip, plan) { result.allows(town, plan) }
   } by {
     stops_cost_their_wait(town, @trip, travel, plan)
   }
@@ -158,10 +177,10 @@ internal fn Checklist.lacks_a_place(self) -> Bool {
 // wait for it to open cost more than twice `least`, and each that's cut off or can't be used in
 // time.
 internal fn Checklist.narrowed(self, town: Town, travel: Travel, least: Cost) -> Checklist {
-  proved require @is_whole(town) and travel.is_for(town, @trip)
+  proved require @is_for(town) and travel.is_for(town, @trip)
   claim never panics except [plus]
   claim result.trip == @trip and result.is_for(town)
-  claim keeps_every_stop(town, @trip, result.errand_of, result.horizon)
+  claim result.keeps_every_stop(town, self)
   claim if result.horizon is some(horizon) { horizon > 2 * least or horizon == @trip.late_cost() }
   claim if @trip.late_cost() is some(late) { is_beyond(result.horizon, late) }
   claim result.is_within(town, travel, 2 * least)
@@ -190,7 +209,7 @@ internal fn Checklist.narrowed(self, town: Town, travel: Travel, least: Cost) ->
   }
 
   prove every plan: Plan {
-    if rules.works(town, @trip, plan) {
+    if @allows(town, plan) {
       are_matched(errand_of, plan.route.stops) or is_beyond(horizon, plan.ends - @trip.departure)
     }
   } by {
@@ -532,11 +551,17 @@ pub spec fn Checklist.is_within(self, town: Town, travel: Travel, limit: Int) ->
   }
 }
 
-// Whether no service has been left out that a plan could use, short of the horizon.
-pub spec fn keeps_every_stop(town: Town, trip: Trip, errand_of: [Errand?], horizon: Cost?) -> Bool {
+// Whether the plan works, and uses only the checklist's places.
+pub spec fn Checklist.allows(self, town: Town, plan: Plan) -> Bool {
+  rules.works(town, @trip, plan) and are_matched(@errand_of, plan.route.stops)
+}
+
+// Whether none of the wider checklist's services has been left out that a plan could use, short of
+// the horizon.
+pub spec fn Checklist.keeps_every_stop(self, town: Town, wider: Checklist) -> Bool {
   every plan: Plan {
-    if rules.works(town, trip, plan) {
-      are_matched(errand_of, plan.route.stops) or is_beyond(horizon, plan.ends - trip.departure)
+    if wider.allows(town, plan) {
+      are_matched(@errand_of, plan.route.stops) or is_beyond(@horizon, plan.ends - @trip.departure)
     }
   }
 }

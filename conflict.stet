@@ -14,8 +14,14 @@ import ./travel { Travel }
 import ./trip { Trip, TripError }
 import ./waits
 
-// Whether there's no route at all, or only none that's in time.
-pub type Obstacle = roads | clock
+pub type Obstacle =
+  // There's no route at all.
+  | roads
+  // There's none in time, and it's likely that every route needs a place which can't be used even
+  // alone. That's as quick to show as a conflict.
+  | unusable_places
+  // There's none in time.
+  | clock
 
 internal fn find_conflict(town: Town, trip: Trip, travel: Travel, obstacle: Obstacle) -> List<Text>
     fails TripError {
@@ -24,7 +30,7 @@ internal fn find_conflict(town: Town, trip: Trip, travel: Travel, obstacle: Obst
   proved require every errand in trip.errands { can_do(town, trip, obstacle, [errand]) }
   claim succeeds and match obstacle {
     :roads => rules.are_in_conflict(town, trip, result)
-    :clock => rules.are_too_many(town, trip, result)
+    :unusable_places | :clock => rules.are_too_many(town, trip, result)
   }
 
   // Quick tries come first, so that a plain conflict isn't passed over for one that's hard to show.
@@ -85,6 +91,8 @@ internal fn is_ruled_out(
   checklist = Checklist.new(town, trip.shortened(errands))
   match obstacle {
     :roads => possible.is_ruled_out(town, checklist, travel, effort)
+    :unusable_places => possible.is_ruled_out(town, checklist.usable(town, travel), travel, effort)
+      or (effort == :full and not has_time(town, checklist, travel))
     :clock => effort == :full and not has_time(town, checklist, travel)
   }
 }

@@ -4,7 +4,7 @@
 pub module
 
 import ./checklist { Checklist }
-import ./conflict
+import ./conflict { Obstacle }
 import ./home
 import ./hours
 import ./legs
@@ -235,7 +235,9 @@ fn why_no_time(town: Town, trip: Trip, travel: Travel) -> TripError fails TripEr
 
   if not untimely.is_empty() { return :no_time_for_any(untimely) }
   proof selections.all_are_a_selection(town, trip)
-  :no_time_for_all(conflict.find_conflict(town, trip, travel, :clock))
+  is_plain = conflict.is_ruled_out(town, trip, travel, trip.errands, :unusable_places, :quick)
+  obstacle: Obstacle = if is_plain { :unusable_places } else { :clock }
+  :no_time_for_all(conflict.find_conflict(town, trip, travel, obstacle))
 }
 
 fn uses_the_clock(town: Town, trip: Trip) -> Bool {

@@ -23,12 +23,15 @@ pub type Effort = quick | full
 // there and haven't been bettered.
 type Tried { states: List<State> = [], best_at: List<List<Size>> }
 
-// Whether the trip has no route. A quick try may miss that.
+// Whether the trip has no route among the checklist's places. A quick try may miss that.
 internal fn is_ruled_out(town: Town, checklist: Checklist, travel: Travel, effort: Effort) -> Bool {
-  proved require checklist.is_whole(town)
+  proved require checklist.is_for(town)
   proved require travel.is_for(town, checklist.trip)
   claim never panics except [plus]
-  claim if result { not rules.is_possible(town, checklist.trip) }
+  claim if result {
+    every route: Route { not is_rival(town, checklist, route) }
+  }
+
   claim if effort == :full and not result { rules.is_possible(town, checklist.trip) }
 
   bounds = Bounds.new(town, checklist, travel)

@@ -20,18 +20,18 @@ import ./town { Town }
 import ./travel { Travel, stops_cost_their_travel }
 import ./trip { Trip }
 
-// Finds a route that's in time, and is the cheapest or is good enough. It's none if there's no time
-// for any.
+// Finds a route among the checklist's places that's in time, and is the cheapest or is good enough.
+// It's none if there's no time for any.
 internal fn find_route(
   town: Town,
   checklist: Checklist,
   travel: Travel,
   good_enough: Cost,
 ) -> Route? {
-  proved require checklist.is_whole(town) and travel.is_for(town, checklist.trip)
+  proved require checklist.is_for(town) and travel.is_for(town, checklist.trip)
   proved require can_settle_for(checklist.trip, good_enough)
   claim never panics except [plus]
-  claim is_the_answer(town, checklist.trip, good_enough, result)
+  claim is_the_answer(town, checklist, good_enough, result)
 
   var least = good_enough
   loop {
@@ -39,7 +39,7 @@ internal fn find_route(
 
     // Once `least` has been raised, no route costs less, so no round has a hopeless place.
     invariant least == good_enough or every plan: Plan {
-      if rules.works(town, checklist.trip, plan) { checklist.trip.departure + least <= plan.ends }
+      if checklist.allows(town, plan) { checklist.trip.departure + least <= plan.ends }
     }
 
     decreases Int.max_value() - least
@@ -113,16 +113,21 @@ pub spec fn can_settle_for(trip: Trip, good_enough: Int) -> Bool {
   good_enough == 0 or rules.meets_the_deadline(trip, trip.departure + good_enough)
 }
 
-// Whether it's a true route that's in time, and is good enough or ends no later than any plan, or
-// it's none and no plan works.
-pub spec fn is_the_answer(town: Town, trip: Trip, good_enough: Int, answer: Route?) -> Bool {
+// Whether it's a true route that's in time, and is good enough or ends no later than any plan that
+// the checklist allows, or it's none and there's no such plan.
+pub spec fn is_the_answer(
+  town: Town,
+  checklist: Checklist,
+  good_enough: Int,
+  answer: Route?,
+) -> Bool {
   if answer is some(route) {
-    is_true(town, trip, route)
-      and rules.meets_the_deadline(trip, route.ends)
+    is_true(town, checklist.trip, route)
+      and rules.meets_the_deadline(checklist.trip, route.ends)
       and (route.cost <= good_enough or every rival: Plan {
-        if rules.works(town, trip, rival) { route.ends <= rival.ends }
+        if checklist.allows(town, rival) { route.ends <= rival.ends }
       })
   } else {
-    not rules.has_time(town, trip)
+    every rival: Plan { not checklist.allows(town, rival) }
   }
 }

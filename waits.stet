@@ -8,7 +8,6 @@
 import ./checklist { Checklist }
 import ./distances { Cost }
 import ./hours { next_period }
-import ./proofs/plans
 import ./proofs/selections { is_a_selection, is_sensible }
 import ./rounds { can_settle_for, is_the_answer }
 import ./route { Route }
@@ -29,28 +28,26 @@ internal fn find_route(
   proved require is_sensible(town, checklist.trip) and checklist.is_whole(town)
   proved require travel.is_for(town, checklist.trip) and can_settle_for(checklist.trip, good_enough)
   claim never panics except [plus]
-  claim succeeds and is_the_answer(town, checklist.trip, good_enough, result)
+  claim succeeds and is_the_answer(town, checklist, good_enough, result)
 
   // Planning the other errands could take far longer than this.
-  if checklist.usable(town, travel).lacks_a_place() { return none }
+  usable = checklist.usable(town, travel)
+  if usable.lacks_a_place() { return none }
 
   trip = checklist.trip
   var enough = good_enough
-  for errands in stages(town, checklist, travel) {
+  for errands in stages(town, usable, travel) {
     // Once `enough` has been raised, no route costs less.
     invariant can_settle_for(trip, enough)
     invariant enough == good_enough or every plan: Plan {
-      if rules.works(town, trip, plan) { trip.departure + enough <= plan.ends }
+      if usable.allows(town, plan) { trip.departure + enough <= plan.ends }
     }
 
-    proof selections.a_selection_is_sensible(town, trip, errands)
-    proof plans.fewer_have_time(town, trip, rules.with_only(trip, errands))
-    route =
-      try rounds.find_route(town, Checklist.new(town, trip.shortened(errands)), travel, enough)
+    route = try rounds.find_route(town, usable.shortened(town, errands), travel, enough)
     enough = max(enough, route.cost)
   }
 
-  rounds.find_route(town, checklist, travel, enough)
+  rounds.find_route(town, usable, travel, enough)
 }
 
 // How hours hold an errand up: the opening that it has to wait for, and the closing after that.

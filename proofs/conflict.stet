@@ -6,7 +6,7 @@ part of conflict
 pub spec fn can_do(town: Town, trip: Trip, obstacle: Obstacle, errands: [Text]) -> Bool {
   match obstacle {
     :roads => is_possible(town, with_only(trip, errands))
-    :clock => rules.has_time(town, with_only(trip, errands))
+    :unusable_places | :clock => rules.has_time(town, with_only(trip, errands))
   }
 }
 
@@ -30,7 +30,7 @@ proof fn stay_needed(town: Town, trip: Trip, obstacle: Obstacle, named: [Text], 
 
     match obstacle {
       :roads => one_fewer_is_possible(town, longer, shorter, spared)
-      :clock => plans.fewer_have_time(town, longer, shorter)
+      :unusable_places | :clock => plans.fewer_have_time(town, longer, shorter)
     }
   }
 }

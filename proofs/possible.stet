@@ -232,12 +232,12 @@ proof fn stays_thorough(
 }
 
 proof fn no_route_is_left(town: Town, checklist: Checklist, bounds: Bounds, tried: [State]) {
-  require checklist.is_whole(town), bounds.are_sound(town, checklist)
+  require checklist.is_for(town), bounds.are_sound(town, checklist)
   require is_thorough(town, checklist, bounds, tried, [])
-  claim not rules.is_possible(town, checklist.trip)
+  claim every rival: Route { not is_rival(town, checklist, rival) }
 
   prove every rival: Route {
-    if rules.is_valid(town, checklist.trip, rival) { false }
+    if is_rival(town, checklist, rival) { false }
   } by {
     rival_is_not_covered(town, checklist, bounds, tried, rival, 0, 0, State.first(checklist))
   }

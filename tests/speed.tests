@@ -157,9 +157,10 @@ test "places that have shut for good don't triple the work of any refusal" (seed
     hours: List.filled(rng.below(2), Period { opens: 0, closes: 999 }),
   })
 
-  // A refusal that's quick may take as long as ten trips.
+  // A quick refusal may take as long as ten city trips, and in the city each of those takes as long
+  // as about 20 trips with no errands.
   refusing = work_of(forked_town(seed, far), trip)
-  planning = work_of(forked_town(seed, []), Trip { start: 55, end: 0, errands: kinds(7) })
+  planning = 20 * work_of(forked_town(seed, []), Trip { start: 0, end: 0 })
   expect work_of(forked_town(seed, far + shut), trip) <= max(3 * refusing, 10 * planning)
 }
 
