@@ -1,6 +1,6 @@
 // Times the city's trips with ordinary opening hours, against the same trip with none.
 
-import errands { Period, Road, Service, Town, Trip }
+import errands { Before, Period, Road, Service, Town, Trip }
 import ./shared/cities { check_time, city_open, city_with, city_with_a_fork, kinds, period, time }
 
 // The same hours on each of seven days, in seconds.
@@ -44,9 +44,30 @@ fn check_a_shut_place(usual: Duration) {
   check_time("with a shut place", town, trip, no_time, max(refusing * 3, usual * 10))
 }
 
+fn check_hours_that_never_matter(trip: Trip, usual: Duration) {
+  all_day = period(0, 100_000)
+  roads = [Road { from: 0, to: 1, cost: 5 }, Road { from: 0, to: 2, cost: 5 }]
+  mall = kinds(22).map(kind => Service { node: 0, kind, cost: 10, hours: all_day })
+    + [Service { node: 1, kind: "x", cost: 10 }, Service { node: 2, kind: "y", cost: 10 }]
+
+  round_trip = Trip { start: 0, end: 0, errands: kinds(22) + ["x", "y"] }
+  check_time("a mall", Town.new(3, roads, mall), round_trip, "260", usual / 10)
+
+  city = city_with(0, [], [])
+  shops = List.filled_by(800, i => Service { ..city.services[i], kind: "k{i % 64}" })
+  order = List.filled_by(63, i => Before { first: "k{i}", then: "k{i + 1}" })
+  in_order = Trip { ..trip, errands: kinds(64), order }
+  planning = time("a fixed order", Town.new(city.node_count, city.roads, shops), in_order, "102790")
+
+  open = shops.map(shop => Service { ..shop, hours: period(0, 1_000_000) })
+  town = Town.new(city.node_count, city.roads, open)
+  check_time("with long hours", town, in_order, "102790", planning * 3)
+}
+
 fn main() {
   trip = Trip { start: 30_100, end: 45_150, errands: kinds(8) }
   usual = time("the city trip", city_with(0, [], []), trip, "8276")
   check_missing_errands(trip, usual)
   check_a_shut_place(usual)
+  check_hours_that_never_matter(trip, usual)
 }

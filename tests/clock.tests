@@ -264,3 +264,17 @@ test "a traveler can wait at home until the latest time that a period can give" 
   route = cheapest_route(village(hours([(last - 3, last)])), asking(village_trip()))
   expect route.ends == Int(last) + 6 and route.cost == 18 and route.sets_out == Int(last) - 12
 }
+
+// A mall at node 0 is open until this time. x and y are down different roads, and have no hours.
+fn mall_answer(kinds: List<Text>, closes: u32) -> Text {
+  roads = [Road { from: 0, to: 1, cost: 5 }, Road { from: 0, to: 2, cost: 5 }]
+  services = kinds.map(kind => Service { node: 0, kind, cost: 10, hours: hours([(0, closes)]) })
+    + [Service { node: 1, kind: "x", cost: 10 }, Service { node: 2, kind: "y", cost: 10 }]
+
+  answer(Town.new(3, roads, services), Trip { start: 0, end: 0, errands: kinds + ["x", "y"] })
+}
+
+test "a mall's errands all have to be done before it shuts" {
+  expect mall_answer(["a", "b", "c"], 30) == "70"
+  expect mall_answer(["a", "b", "c"], 29) == "there's no time to do a and b and c on one trip"
+}

@@ -309,3 +309,31 @@ test "an errand that can't be done even alone is named quickly, whatever the oth
     expect work_of(town, trip) <= 10 * work_of(without_hours(city), usual)
   }
 }
+
+fn open_from(opens: Int, closes: Int, town: Town) -> Town {
+  hours = [Period { opens: u32(opens), closes: u32(closes) }].list()
+  Town.new(town.node_count, town.roads, town.services.map(shop => Service { ..shop, hours }))
+}
+
+// A mall at node 0, with x and y down different roads.
+fn mall_town(count: Size) -> Town {
+  roads = [Road { from: 0, to: 1, cost: 5 }, Road { from: 0, to: 2, cost: 5 }]
+  Town.new(3, roads, mall(0, kinds(count), 10) + mall(1, ["x"], 10) + mall(2, ["y"], 10))
+}
+
+test "a mall that's open all day doesn't triple the work of its errands" {
+  trip = Trip { start: 0, end: 0, errands: kinds(14) + ["x", "y"] }
+  expect work_of(open_from(0, 100_000, mall_town(14)), trip) <= 3 * work_of(mall_town(14), trip)
+}
+
+fn one_by_one(errands: [Text]) -> List<Before> {
+  List.filled_by(errands.size - 1, at => before(errands[at], errands[at + 1]))
+}
+
+test "nor do such hours triple the work of a fixed order" {
+  var rng = random.new(1)
+  services = List.filled_by(128, i => Service { node: rng.below(100), kind: "k{i % 64}", cost: 10 })
+  town = Town.new(100, streets(edit rng, 10), services)
+  trip = Trip { start: 0, end: 99, errands: kinds(64), order: one_by_one(kinds(64)) }
+  expect work_of(open_from(0, 100_000, town), trip) <= 3 * work_of(town, trip)
+}
