@@ -337,3 +337,42 @@ test "nor do such hours triple the work of a fixed order" {
   trip = Trip { start: 0, end: 99, errands: kinds(64), order: one_by_one(kinds(64)) }
   expect work_of(open_from(0, 100_000, town), trip) <= 3 * work_of(town, trip)
 }
+
+test "hours that last until the trip would end anyway don't triple its work" (seed: Int) {
+  var rng = random.new(seed)
+
+  // A long list is at a few malls, or is in a fixed order. A short one can be anywhere.
+  (count, nodes, is_fixed) = [(14, 3, false), (24, 100, true), (6, 100, false)][rng.below(3)]
+  errands = kinds(rng.between(1, count))
+  spots = List.filled_by(nodes, _ => rng.below(100))
+  spread = if nodes == 3 { 1 } else { 10 }
+  services = errands.flat_map(kind => List.filled_by(rng.between(1, 3), _ => Service {
+    node: spots[rng.below(nodes)],
+    kind,
+    cost: u32(10 + rng.below(spread)),
+  }))
+
+  roads = streets(edit rng, 10)
+  trip = Trip {
+    start: rng.below(100),
+    end: rng.below(100),
+    errands,
+    order: if is_fixed { one_by_one(errands) } else { [] },
+    departure: 1000,
+    waits_at_home: rng.chance(0.5),
+  }
+
+  always_open = Town.new(100, roads, services)
+  ends = cheapest_route(always_open, trip).ends
+  town = Town.new(100, roads, services.map(service => {
+    open = Period {
+      opens: u32(1000 - rng.below(2) * rng.below(900)),
+      closes: u32(ends + rng.below(2) * rng.below(900)),
+    }
+
+    Service { ..service, hours: [Period { opens: 0, closes: 50 }, open] }
+  }))
+
+  expect cheapest_route(town, trip).ends == ends
+  expect work_of(town, trip) <= 3 * work_of(always_open, trip)
+}
