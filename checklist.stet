@@ -28,7 +28,7 @@ pub type Checklist {
   // For each errand, the least that any of those services charges for it.
   pub readonly base_costs: List<u32>,
 
-  // The errands for which any of those services has hours.
+  // The errands whose hours may matter. The others' places stay open as far as the horizon.
   pub readonly timed: ErrandSet,
 
   // For each errand, when the last of them shuts for good. It's none if one is always open.
@@ -217,6 +217,29 @@ internal fn Checklist.narrowed(self, town: Town, travel: Travel, least: Cost) ->
   }
 
   @with_places(town, errand_of, horizon)
+}
+
+// Brings the horizon in to where one of the places might first be shut. Short of that, hours play
+// no part.
+internal fn Checklist.while_all_are_open(take self, town: Town) -> Checklist {
+  proved require @is_for(town)
+  claim never panics
+  claim result.trip == @trip and result.is_for(town) and result.errand_of == @errand_of
+  claim if @horizon is some(limit) { is_beyond(result.horizon, limit) }
+
+  var horizon = @horizon
+  for index, service in town.services {
+    invariant if @horizon is some(limit) { is_beyond(horizon, limit) }
+    invariant every done in 0..index {
+      @errand_of[done] is none or town.services[done].stays_open(@trip.departure, horizon)
+    }
+
+    if @errand_of[index] is not none and service.shuts_at_cost(@trip.departure) is some(cost) {
+      horizon = min(cost, horizon else cost)
+    }
+  }
+
+  Checklist { ..self, horizon, timed: ErrandSet.empty() }
 }
 
 fn Checklist.with_places(
@@ -496,7 +519,7 @@ pub spec fn Checklist.is_for(self, town: Town) -> Bool {
         errand < @errand_count
           and @trip.errands[errand] == service.kind
           and @base_costs[errand] <= service.cost
-          and (service.hours is none or @timed.has(errand))
+          and (@timed.has(errand) or service.stays_open(@trip.departure, @horizon))
           and has_shut_by(service, @closings[errand])
       }
     }

@@ -88,3 +88,20 @@ test "it's too late once the errands that shut first can't all fit in before the
   (left, last_chance) = each((all, 5), (all.without(0), 15), (all.without(0).without(1), 90))
   expect not list.is_too_late(left, last_chance) and list.is_too_late(left, last_chance + 1)
 }
+
+// The horizon for a trip that leaves at 10, when one of its two places has these hours.
+fn horizon_with(periods: [(u32, u32)]) -> Cost? {
+  hours = periods.map(((opens, closes)) => Period { opens, closes })
+  services = [Service { node: 0, kind: "a", hours }, Service { node: 0, kind: "a" }]
+  town = Town.new(1, [], services)
+  list = Checklist.new(town, Trip { start: 0, end: 0, errands: ["a"], departure: 10 })
+  list.while_all_are_open(town).horizon
+}
+
+test horizon_with {
+  [(10, 30)]          => 21
+  [(0, 10), (11, 30)] => 1
+  [(0, 9), (10, 30)]  => 21
+  [(11, 30)]          => 0
+  [(0, 9)]            => 0
+}

@@ -12,9 +12,9 @@ import ./possible
 import ./proofs/plans
 import ./proofs/rivals
 import ./proofs/selections
-import ./rounds
 import ./route as routes
 import ./rules { Plan }
+import ./search
 import ./sums
 import ./town as towns
 import ./travel { Travel }
@@ -170,8 +170,13 @@ fn earliest_route(town: Town, trip: Trip) -> Route fails TripError {
   travel = Travel.new(town, trip)
   route = waits.find_route(town, checklist, travel, 0) else fail why_no_route(town, trip, travel)
 
-  // With no hours to wait for, a cheapest route can only take cheapest ways.
-  may_wait = route.stops.any(stop => town.services[stop.service].hours is not none)
+  // If each place has been open since the departure, getting there sooner wouldn't have meant a
+  // wait. A cheapest route can then only take cheapest ways.
+  may_wait = route.stops.any(stop => {
+    town.services[stop.service].shuts_at_cost(trip.departure) is some(cost)
+      and cost - stop.service_cost <= stop.begins - trip.departure
+  })
+
   straight = if may_wait { legs.straightened(town, checklist, travel, route) } else { route }
   proof plans.can_keep_its_times(town, straight)
   straight
@@ -214,8 +219,8 @@ fn why_no_time(town: Town, trip: Trip, travel: Travel) -> TripError fails TripEr
 
   straight_there = Trip { start: trip.start, end: trip.end, departure: trip.departure }
   proof plans.none_need_waits(town, straight_there)
-  direct = rounds.find_route(town, Checklist.new(town, straight_there), travel, 0)
-    else panic("the end can be reached")
+  outcome = search.find_route(town, Checklist.new(town, straight_there), travel)
+  :found(direct) = outcome else panic("the end can be reached")
   prove direct.stops.is_empty()
 
   if trip.deadline is some(deadline) and direct.ends > deadline {

@@ -20,18 +20,25 @@ import ./town { Town }
 import ./travel { Travel, stops_cost_their_travel }
 import ./trip { Trip }
 
+// Whether to give up once a route would take so long that a place might be shut.
+pub type Patience = until_hours_matter | unlimited
+
+// It's settled as none if there's no time for any route.
+pub type Attempt = settled(Route?) | gave_up
+
 // Finds a route among the checklist's places that's in time, and is the cheapest or is good enough.
-// It's none if there's no time for any.
 internal fn find_route(
   town: Town,
   checklist: Checklist,
   travel: Travel,
   good_enough: Cost,
-) -> Route? {
+  patience: Patience,
+) -> Attempt {
   proved require checklist.is_for(town) and travel.is_for(town, checklist.trip)
   proved require can_settle_for(checklist.trip, good_enough)
   claim never panics except [plus]
-  claim is_the_answer(town, checklist, good_enough, result)
+  claim if result is :settled(answer) { is_the_answer(town, checklist, good_enough, answer) }
+  claim if patience == :unlimited { result is :settled(_) }
 
   var least = good_enough
   loop {
@@ -45,9 +52,12 @@ internal fn find_route(
     decreases Int.max_value() - least
 
     proof plans.all_take_what_they_cost(town, checklist.trip)
-    if checklist.trip.late_cost() is some(late) and least >= late { return none }
-    near = checklist.narrowed(town, travel, least)
+    if checklist.trip.late_cost() is some(late) and least >= late { return :settled(none) }
+    var near = checklist.narrowed(town, travel, least)
+    if patience == :until_hours_matter { near = near.while_all_are_open(town) }
     if near.horizon is some(horizon) {
+      if horizon <= least { return :gave_up }
+
       // It's far quicker to raise `least` in this way than by a search that comes to nothing.
       rough = min(rough_bound(town, near, travel) else horizon, horizon)
       if rough > least {
@@ -57,16 +67,16 @@ internal fn find_route(
     }
 
     states = match search.find_route(town, near, travel, good_enough) {
-      :found(route) => return route
+      :found(route) => return :settled(route)
       :fell_short(count) => count
     }
 
-    least = try near.horizon
+    least = near.horizon else return :settled(none)
 
     // If there's no route at all, each further round would take as long again. After a long one, a
     // quick try at showing that adds little.
     was_long = states > checklist.errand_count * town.node_count
-    if was_long and possible.is_ruled_out(town, checklist, travel, :quick) { return none }
+    if was_long and possible.is_ruled_out(town, checklist, travel, :quick) { return :settled(none) }
   }
 }
 

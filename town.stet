@@ -117,6 +117,17 @@ internal fn Service.wait_from(self, arrival: Cost) -> Cost? {
   max(period.opens - arrival, 0)
 }
 
+// A route that sets out at this time and costs less than the result can't find the place shut. It's
+// none if the place is always open.
+internal fn Service.shuts_at_cost(self, departure: u32) -> Cost? {
+  proved require @has_orderly_hours()
+  claim never panics
+  claim @stays_open(departure, result)
+
+  period = next_period(try @hours, departure, 0) else return 0
+  if period.opens <= departure { Int(period.closes) - departure + 1 } else { 0 }
+}
+
 // The latest that a stop could begin, if it has to begin by this time. It's none if that's too
 // soon.
 internal fn Service.last_chance_by(self, time: Cost) -> Cost? {
@@ -179,6 +190,17 @@ pub spec fn Service.has_orderly_hours(self) -> Bool {
 pub spec fn Service.is_open_for(self, begins: Int) -> Bool {
   if @hours is some(periods) {
     any period in periods { period.opens <= begins and begins + @cost <= period.closes }
+  }
+}
+
+// Whether it's open all through any route that sets out at this time, and costs less than the
+// limit.
+pub spec fn Service.stays_open(self, departure: Int, limit: Int?) -> Bool {
+  if @hours is some(periods) {
+    limit is some(cost)
+      and (cost == 0 or any period in periods {
+        period.opens <= departure and departure + cost - 1 <= period.closes
+      })
   }
 }
 

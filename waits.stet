@@ -34,6 +34,12 @@ internal fn find_route(
   usable = checklist.usable(town, travel)
   if usable.lacks_a_place() { return none }
 
+  // If the trip can end while all of its places are still open, it's planned as if they had no
+  // hours.
+  if rounds.find_route(town, usable, travel, good_enough, :until_hours_matter) is :settled(answer) {
+    return answer
+  }
+
   trip = checklist.trip
   var enough = good_enough
   for errands in stages(town, usable, travel) {
@@ -43,11 +49,14 @@ internal fn find_route(
       if usable.allows(town, plan) { trip.departure + enough <= plan.ends }
     }
 
-    route = try rounds.find_route(town, usable.shortened(town, errands), travel, enough)
+    stage = usable.shortened(town, errands)
+    :settled(some(route)) =
+      rounds.find_route(town, stage, travel, enough, :unlimited) else return none
     enough = max(enough, route.cost)
   }
 
-  rounds.find_route(town, usable, travel, enough)
+  :settled(answer) = rounds.find_route(town, usable, travel, enough, :unlimited) else return none
+  answer
 }
 
 // How hours hold an errand up: the opening that it has to wait for, and the closing after that.
