@@ -1,16 +1,9 @@
 // Times the city's trips with ordinary opening hours, against the same trip with none.
 
 import errands { Before, Period, Road, Service, Town, Trip }
-import ./shared/cities { check_time, city_open, city_with, city_with_a_fork, kinds, period, time }
-
-// The same hours on each of seven days, in seconds.
-fn daily(hours: [Period]) -> List<Period> {
-  List.filled_by(7, day => u32(86_400 * day)).flat_map(midnight => {
-    hours.map(open => Period { opens: midnight + open.opens, closes: midnight + open.closes })
-  })
+import ./shared/cities {
+  check_time, city_open, city_with, city_with_a_fork, kinds, nine_to_five, period, time,
 }
-
-fn nine_to_five() -> List<Period> { daily(period(32_400, 61_200)) }
 
 fn check_missing_errands(trip: Trip, usual: Duration) {
   typo = Trip { ..trip, errands: trip.errands + ["florist"] }

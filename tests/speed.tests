@@ -12,6 +12,12 @@ fn work_of(town: Town, trip: Trip) -> Int {
   })
 }
 
+// The work of this many city trips, scaled to the town. In test/shared's city, eight errands with
+// no hours take as long as about 20 trips with no errands.
+fn city_trips(count: Int, town: Town) -> Int {
+  count * 20 * work_of(town, Trip { start: 0, end: 0 })
+}
+
 fn kinds(count: Size) -> List<Text> { List.filled_by(count, number => "k{number}") }
 
 fn mall(node: Int, errands: [Text], cost: u32) -> List<Service> {
@@ -157,11 +163,9 @@ test "places that have shut for good don't triple the work of any refusal" (seed
     hours: List.filled(rng.below(2), Period { opens: 0, closes: 999 }),
   })
 
-  // A quick refusal may take as long as ten city trips, and in the city each of those takes as long
-  // as about 20 trips with no errands.
-  refusing = work_of(forked_town(seed, far), trip)
-  planning = 20 * work_of(forked_town(seed, []), Trip { start: 0, end: 0 })
-  expect work_of(forked_town(seed, far + shut), trip) <= max(3 * refusing, 10 * planning)
+  usual = forked_town(seed, far)
+  limit = max(3 * work_of(usual, trip), city_trips(10, usual))
+  expect work_of(forked_town(seed, far + shut), trip) <= limit
 }
 
 // A grid of 400 nodes, with ten places for each of eight kinds.
@@ -375,4 +379,11 @@ test "hours that last until the trip would end anyway don't triple its work" (se
 
   expect cheapest_route(town, trip).ends == ends
   expect work_of(town, trip) <= 3 * work_of(always_open, trip)
+}
+
+test "a night's closing partway through doesn't take the work of thirty city trips" {
+  town = small_city(0, _ => overnight())
+  trip = Trip { start: 42, end: 310, errands: kinds(8) }
+  expect cheapest_route(town, trip).ends > 20_000
+  expect work_of(town, trip) <= city_trips(30, town)
 }

@@ -32,6 +32,15 @@ pub fn period(opens: Int, closes: Int) -> List<Period> {
   [Period { opens: u32(opens), closes: u32(closes) }]
 }
 
+// The same hours on each of seven days, in seconds.
+pub fn daily(hours: [Period]) -> List<Period> {
+  List.filled_by(7, day => u32(86_400 * day)).flat_map(midnight => {
+    hours.map(open => Period { opens: midnight + open.opens, closes: midnight + open.closes })
+  })
+}
+
+pub fn nine_to_five() -> List<Period> { daily(period(32_400, 61_200)) }
+
 // The city, with these hours for each service's number.
 pub fn city_open(hours_of: fn(Int) -> List<Period>?) -> Town {
   city = city_with(0, [], [])
