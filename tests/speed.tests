@@ -387,3 +387,31 @@ test "a night's closing partway through doesn't take the work of thirty city tri
   expect cheapest_route(town, trip).ends > 20_000
   expect work_of(town, trip) <= city_trips(30, town)
 }
+
+test "nor do any hours, whenever the trip leaves" (seed: Int) {
+  set_time_limit(120s)
+  var rng = random.new(seed)
+
+  // Every place shuts for a break, or each kind or each place has a break of its own.
+  (closes, gap) = (rng.between(1000, 2000), [300, 1000, 20_000][rng.below(3)])
+  timetables = List.filled_by([1, 1, 8, 80][rng.below(4)], _ => {
+    shuts = u32(closes + rng.below(100))
+    [Period { opens: 0, closes: shuts }, Period { opens: shuts + u32(gap), closes: 50_000 }].list()
+  })
+
+  city = small_city(rng.below(1000), _ => none)
+  town = Town.new(400, city.roads, List.filled_by(80, i => Service {
+    ..city.services[i],
+    hours: timetables[i * timetables.size / 80],
+  }))
+
+  trip = Trip {
+    start: rng.below(400),
+    end: rng.below(400),
+    errands: kinds(8),
+    departure: u32(closes - rng.below(1000)),
+    waits_at_home: rng.chance(0.5),
+  }
+
+  expect work_of(town, trip) <= city_trips(30, town)
+}
