@@ -10,7 +10,7 @@ import ./town { Link, Town, has_link }
 
 pub type Cost = Int where it >= 0
 
-// A node, and what it costs to finish from there.
+// A node, and what it costs to finish from there, or to start from there.
 pub data Target { node: Size, cost: Cost }
 
 type Spread { costs: List<Cost?>, queue: Heap<Target> = Heap() }
@@ -42,13 +42,15 @@ internal fn capped_costs_to(town: Town, targets: [Target], ceilings: [Cost?]) ->
   spread_from(town, :backward, targets, copy ceilings)
 }
 
-// For each node, the least that it costs to travel there. It's none if there's no way.
-internal fn costs_from(town: Town, start: Size) -> List<Cost?> {
-  proved require start < town.node_count
+// For each node, the least that it costs to pay a start's cost and travel there from that start.
+// It's none if there's no way.
+internal fn costs_from(town: Town, starts: [Target]) -> List<Cost?> {
+  proved require every start in starts { start.node < town.node_count }
   claim never panics except [plus]
-  claim is_settled(town.exits, result) and is_at_most(result, start, 0)
+  claim is_settled(town.exits, result)
+  claim every start in starts { is_at_most(result, start.node, start.cost) }
 
-  spread_from(town, :forward, [Target { node: start, cost: 0 }], List.filled(town.node_count, none))
+  spread_from(town, :forward, starts, List.filled(town.node_count, none))
 }
 
 fn spread_from(

@@ -12,7 +12,8 @@ test "each node gets the cost of its cheapest target, which may not be the neare
   targets = [Target { node: 0, cost: 10 }, Target { node: 2, cost: 0 }]
   expect costs_to(town, targets) == [6, 5, 0, none, 8]
   expect costs_to(town, []).all(cost => cost is none)
-  expect costs_from(town, 0) == [0, 1, 6, 7, none]
+  expect costs_from(town, [Target { node: 0, cost: 0 }]) == [0, 1, 6, 7, none]
+  expect costs_from(town, targets) == [6, 5, 0, 1, none]
 }
 
 test "the nearest node is settled first, or this town would take 2^32 steps" {

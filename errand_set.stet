@@ -78,6 +78,14 @@ pub fn ErrandSet.without(self, errand: Errand) -> ErrandSet {
   ErrandSet { bits: @bits & ~(u64(1) << errand) }
 }
 
+// The set before this one in the order of `<`.
+internal fn ErrandSet.previous(self) -> ErrandSet {
+  proved require not @is_empty()
+  claim result.rank() == @rank() - 1
+
+  ErrandSet { bits: @bits - 1 }
+}
+
 // A number that falls as errands are removed, for proofs by induction.
 pub spec fn ErrandSet.rank(self) -> Int { Int(@bits) }
 

@@ -73,7 +73,7 @@ internal fn straightened(town: Town, checklist: Checklist, travel: Travel, route
   route_of(town, checklist, travel.to_end, way + steps)
 }
 
-fn cheapest_way(town: Town, start: Int, end: Int) -> List<Step> fails TripError {
+internal fn cheapest_way(town: Town, start: Int, end: Int) -> List<Step> fails TripError {
   spec asked = Trip { start, end }
   proved require rules.is_well_formed(town, asked) and rules.has_time(town, asked)
   claim never panics except [plus]

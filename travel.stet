@@ -20,7 +20,7 @@ internal fn Travel.new(town: Town, trip: Trip) -> Travel {
   from_start = if trip.errands.is_empty() {
     List<Cost?>.filled(town.node_count, 0)
   } else {
-    costs_from(town, trip.start)
+    costs_from(town, [Target { node: trip.start, cost: 0 }])
   }
 
   to_end = costs_to(town, [Target { node: trip.end, cost: 0 }])
