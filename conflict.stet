@@ -4,6 +4,7 @@
 part proofs/conflict
 
 import ./checklist { Checklist }
+import ./planner
 import ./possible { Effort }
 import ./proofs/plans
 import ./proofs/selections { is_a_selection, is_sensible }
@@ -12,7 +13,6 @@ import ./rules { is_possible, with_only }
 import ./town { Town }
 import ./travel { Travel }
 import ./trip { Trip, TripError }
-import ./waits
 
 pub type Obstacle =
   // There's no route at all.
@@ -104,7 +104,7 @@ fn has_time(town: Town, checklist: Checklist, travel: Travel) -> Bool fails Trip
   claim succeeds and result == rules.has_time(town, checklist.trip)
 
   allowed = Int(checklist.trip.deadline else u32.max_value()) - checklist.trip.departure
-  route = waits.find_route(town, checklist, travel, max(allowed, 0)) else return false
+  route = planner.find_route(town, checklist, travel, max(allowed, 0)) else return false
   proof plans.can_keep_its_times(town, route)
   true
 }

@@ -8,6 +8,7 @@ import ./conflict { Obstacle }
 import ./home
 import ./hours
 import ./legs
+import ./planner
 import ./possible
 import ./proofs/plans
 import ./proofs/rivals
@@ -19,7 +20,6 @@ import ./sums
 import ./town as towns
 import ./travel { Travel }
 import ./trip as trips
-import ./waits
 
 pub type Town = towns.Town
 pub type Road = towns.Road
@@ -168,7 +168,7 @@ fn earliest_route(town: Town, trip: Trip) -> Route fails TripError {
 
   checklist = Checklist.new(town, trip)
   travel = Travel.new(town, trip)
-  route = waits.find_route(town, checklist, travel, 0) else fail why_no_route(town, trip, travel)
+  route = planner.find_route(town, checklist, travel, 0) else fail why_no_route(town, trip, travel)
 
   // If each place has been open since the departure, getting there sooner wouldn't have meant a
   // wait. A cheapest route can then only take cheapest ways.
@@ -220,7 +220,7 @@ fn why_no_time(town: Town, trip: Trip, travel: Travel) -> TripError fails TripEr
   straight_there = Trip { start: trip.start, end: trip.end, departure: trip.departure }
   proof plans.none_need_waits(town, straight_there)
   outcome = search.find_route(town, Checklist.new(town, straight_there), travel)
-  :found(direct) = outcome else panic("the end can be reached")
+  :found(direct, _) = outcome else panic("the end can be reached")
   prove direct.stops.is_empty()
 
   if trip.deadline is some(deadline) and direct.ends > deadline {

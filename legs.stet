@@ -83,7 +83,7 @@ internal fn cheapest_way(town: Town, start: Int, end: Int) -> List<Step> fails T
   if start == end { return [] }
   leg = Trip { start, end }
   outcome = search.find_route(town, Checklist.new(town, leg), Travel.new(town, leg))
-  :found(way) = outcome else panic("a route already goes that way")
+  :found(way, _) = outcome else panic("a route already goes that way")
   steps = way.roads.map(road => Step.travel(road))
   prove way.stops.is_empty()
   proof its_roads_drive(town, leg, way, steps, 0)

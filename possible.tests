@@ -26,7 +26,7 @@ test "a trip is ruled out just when the search finds no route" (seed: Int) {
   trip = Trip { start: 0, end: 9, errands, order }
   outcome = search.find_route(town, Checklist.new(town, trip), Travel.new(town, trip))
   expect tries(town, trip, :full) == (outcome is :fell_short(_))
-  if outcome is :found(_) { expect not tries(town, trip, :quick) }
+  if outcome is :found(_, _) { expect not tries(town, trip, :quick) }
 }
 
 test "errands that can be done in any order aren't tried in every order" {

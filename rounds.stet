@@ -20,8 +20,20 @@ import ./town { Town }
 import ./travel { Travel, stops_cost_their_travel }
 import ./trip { Trip }
 
-// Whether to give up once a route would take so long that a place might be shut.
-pub type Patience = until_hours_matter | unlimited
+// When to give up.
+pub type Patience =
+  // Once a route would take so long that a place might be shut.
+  | until_hours_matter
+  // Once the searches have reached this many more states.
+  | for_states(Int)
+
+fn Patience.most_states(self) -> Int {
+  if self is :for_states(count) { count } else { Int.max_value() }
+}
+
+fn Patience.spend(edit self, states: Size) {
+  if self is :for_states(count) { self = :for_states(max(count, states) - states) }
+}
 
 // It's settled as none if there's no time for any route.
 pub type Attempt = settled(Route?) | gave_up
@@ -32,13 +44,12 @@ internal fn find_route(
   checklist: Checklist,
   travel: Travel,
   good_enough: Cost,
-  patience: Patience,
+  edit patience: Patience,
 ) -> Attempt {
   proved require checklist.is_for(town) and travel.is_for(town, checklist.trip)
   proved require can_settle_for(checklist.trip, good_enough)
   claim never panics except [plus]
   claim if result is :settled(answer) { is_the_answer(town, checklist, good_enough, answer) }
-  claim if patience == :unlimited { result is :settled(_) }
 
   var least = good_enough
   loop {
@@ -66,10 +77,10 @@ internal fn find_route(
       }
     }
 
-    states = match search.find_route(town, near, travel, good_enough) {
-      :found(route) => return :settled(route)
-      :fell_short(count) => count
-    }
+    outcome = search.find_route(town, near, travel, good_enough, patience.most_states())
+    (:found(_, states) | :fell_short(states)) = outcome else return :gave_up
+    patience.spend(states)
+    if outcome is :found(route, _) { return :settled(route) }
 
     least = near.horizon else return :settled(none)
 

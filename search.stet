@@ -42,10 +42,12 @@ type Search {
   hurried: Int = 0,
 }
 
-// If no route costs less than the checklist's horizon, the search says how many states it reached.
-pub type Outcome = found(Route) | fell_short(Size)
+// The search falls short if no route costs less than the checklist's horizon. Unless it gives up,
+// it says how many states it reached.
+pub type Outcome = found(Route, Size) | fell_short(Size) | gave_up
 
-// Finds a route that's the cheapest or is good enough, if that's short of the horizon.
+// Finds a route that's the cheapest or is good enough, if that's short of the horizon. It gives up
+// once it has reached more than `most_states`.
 //
 // Every importer would have to prove the `proved require` of a `pub` function, along with all the
 // claims behind it. So in this package, a function that has one is `internal`.
@@ -54,19 +56,21 @@ internal fn find_route(
   checklist: Checklist,
   travel: Travel,
   good_enough: Cost = 0,
+  most_states: Int = Int.max_value(),
 ) -> Outcome {
   proved require checklist.is_for(town) and travel.is_for(town, checklist.trip)
   proved require not is_beyond(checklist.horizon, good_enough)
   claim never panics except [plus]
-  claim if result is :found(route) {
+  claim if result is :gave_up { most_states < Int.max_value() }
+  claim if result is :found(route, _) {
     is_true(town, checklist.trip, route) and not is_beyond(checklist.horizon, route.cost)
   }
 
   claim every rival: Plan {
     if is_in_the_running(town, checklist, rival) {
-      if result is :found(route) {
+      if result is :found(route, _) {
         route.cost <= good_enough or route.ends <= rival.ends
-      } else {
+      } else if result is :fell_short(_) {
         is_beyond(checklist.horizon, rival.ends - checklist.trip.departure)
       }
     }
@@ -117,9 +121,10 @@ internal fn find_route(
         entry.cost,
       )
       steps = trace_back(town, checklist, search.labels, proof_only(bounds.to_end))
-      return :found(route_of(town, checklist, bounds.to_end, steps))
+      return :found(route_of(town, checklist, bounds.to_end, steps), search.labels.size)
     }
 
+    if search.labels.size > most_states { return :gave_up }
     spec before = search
     search.try_steps(town, checklist, bounds, entry.state, entry.cost)
     proof stays_thorough(town, checklist, bounds, before, search, entry)

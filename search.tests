@@ -55,7 +55,7 @@ test "of many equally good orders, the search follows just one" {
   trip = Trip { start: 64, end: 64, errands }
   expect arrives_within(65 * 65, town, trip)
   expect find_route(town, Checklist.new(town, trip), Travel.new(town, trip))
-    is :found(Route { cost: 0, .. })
+    is :found(Route { cost: 0, .. }, _)
 }
 
 test "the errands at a mall are done together, and not in every combination" {
@@ -119,7 +119,7 @@ test "the search stops when a place that was left out might be the better choice
   travel = Travel.new(town, trip)
   outcome = find_route(town, Checklist.new(town, trip).narrowed(town, travel, 0), travel)
   expect if price < 20 {
-    outcome is :found(route) and route.cost == price
+    outcome is :found(route, _) and route.cost == price
   } else {
     outcome is :fell_short(_)
   }
@@ -133,7 +133,7 @@ test "a route that's good enough is found without trying every order" {
   town = Town.new(41, roads, List.filled_by(40, node => Service { node, kind: errands[node] }))
   trip = Trip { start: 40, end: 40, errands }
   expect find_route(town, Checklist.new(town, trip), Travel.new(town, trip), 1000)
-    is :found(Route { cost: 80, .. })
+    is :found(Route { cost: 80, .. }, _)
 }
 
 test "the search finds a route that's good enough, or else the cheapest" (seed: Int) {
@@ -147,8 +147,17 @@ test "the search finds a route that's good enough, or else the cheapest" (seed: 
 
   trip = Trip { start: rng.below(400), end: rng.below(400), errands }
   (checklist, travel) = (Checklist.new(town, trip), Travel.new(town, trip))
-  :found(cheapest) = find_route(town, checklist, travel) else panic("a grid has a route")
+  :found(cheapest, _) = find_route(town, checklist, travel) else panic("a grid has a route")
   good_enough = max(cheapest.cost + rng.between(-10, 30), 0)
-  expect find_route(town, checklist, travel, good_enough) is :found(route)
+  expect find_route(town, checklist, travel, good_enough) is :found(route, _)
     and cheapest.cost <= route.cost <= max(cheapest.cost, good_enough)
+}
+
+test "the search gives up once it has reached more states than it's allowed" {
+  town = even_grid([])
+  trip = Trip { start: 0, end: 399 }
+  (checklist, travel) = (Checklist.new(town, trip), Travel.new(town, trip))
+  :found(_, states) = find_route(town, checklist, travel) else panic("a grid has a route")
+  expect find_route(town, checklist, travel, most_states: states) is :found(_, _)
+  expect find_route(town, checklist, travel, most_states: states / 2) is :gave_up
 }

@@ -59,6 +59,6 @@ test "it ends when the search's route does, on any small town" (seed: Int) {
   }
 
   outcome = search.find_route(town, Checklist.new(town, trip), Travel.new(town, trip))
-  expected: Int? = if outcome is :found(route) { route.ends } else { none }
+  expected: Int? = if outcome is :found(route, _) { route.ends } else { none }
   expect swept(town, trip)?.ends == expected
 }

@@ -9,54 +9,43 @@ import ./checklist { Checklist }
 import ./distances { Cost }
 import ./hours { next_period }
 import ./proofs/selections { is_a_selection, is_sensible }
-import ./rounds { can_settle_for, is_the_answer }
-import ./route { Route }
+import ./rounds { Attempt, Patience, can_settle_for, is_the_answer }
 import ./rules { Plan }
 import ./sums { plus }
 import ./town { Service, Town }
 import ./travel { Travel }
 import ./trip { TripError }
 
-// Finds a route that's in time, and is the cheapest or is good enough. It's none if there's no time
-// for any.
+// Finds a route among the checklist's places that's in time, and is the cheapest or is good enough.
 internal fn find_route(
   town: Town,
   checklist: Checklist,
   travel: Travel,
   good_enough: Cost,
-) -> Route? fails TripError {
-  proved require is_sensible(town, checklist.trip) and checklist.is_whole(town)
+  edit patience: Patience,
+) -> Attempt fails TripError {
+  proved require is_sensible(town, checklist.trip) and checklist.is_for(town)
   proved require travel.is_for(town, checklist.trip) and can_settle_for(checklist.trip, good_enough)
   claim never panics except [plus]
-  claim succeeds and is_the_answer(town, checklist, good_enough, result)
-
-  // Planning the other errands could take far longer than this.
-  usable = checklist.usable(town, travel)
-  if usable.lacks_a_place() { return none }
-
-  // If the trip can end while all of its places are still open, it's planned as if they had no
-  // hours.
-  if rounds.find_route(town, usable, travel, good_enough, :until_hours_matter) is :settled(answer) {
-    return answer
-  }
+  claim succeeds
+    and if result is :settled(answer) { is_the_answer(town, checklist, good_enough, answer) }
 
   trip = checklist.trip
   var enough = good_enough
-  for errands in stages(town, usable, travel) {
+  for errands in stages(town, checklist, travel) {
     // Once `enough` has been raised, no route costs less.
     invariant can_settle_for(trip, enough)
     invariant enough == good_enough or every plan: Plan {
-      if usable.allows(town, plan) { trip.departure + enough <= plan.ends }
+      if checklist.allows(town, plan) { trip.departure + enough <= plan.ends }
     }
 
-    stage = usable.shortened(town, errands)
-    :settled(some(route)) =
-      rounds.find_route(town, stage, travel, enough, :unlimited) else return none
+    attempt =
+      rounds.find_route(town, checklist.shortened(town, errands), travel, enough, edit patience)
+    :settled(some(route)) = attempt else return attempt
     enough = max(enough, route.cost)
   }
 
-  :settled(answer) = rounds.find_route(town, usable, travel, enough, :unlimited) else return none
-  answer
+  rounds.find_route(town, checklist, travel, enough, edit patience)
 }
 
 // How hours hold an errand up: the opening that it has to wait for, and the closing after that.

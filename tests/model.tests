@@ -445,3 +445,39 @@ test "it agrees with the model on every set of conditions among three errands" {
     _ = compare(Case { node_count: 1, roads: [], services, trip })
   }
 }
+
+// A grid of 100 nodes, which is large enough for the search to give up and try other ways. Its
+// places shut for a break, or open late, or never shut.
+fn larger_case(seed: Int) -> Case {
+  var rng = random.new(seed), roads = List<Road>()
+  for from in 0..100 {
+    for to in [from + 1, from + 10] {
+      if to < 100 and (to == from + 10 or to % 10 > 0) {
+        roads.push(Road { from, to, cost: u32(rng.below(9)), is_one_way: rng.chance(0.1) })
+      }
+    }
+  }
+
+  morning = Period { opens: 0, closes: u32(rng.between(60, 200)) }
+  evening = Period { opens: u32(rng.between(250, 400)), closes: u32(rng.between(450, 700)) }
+  errands: List<Text> = ["cash", "mail", "pharmacy", "bread", "fuel"]
+  services = List.filled_by(10, index => {
+    timetables: List<List<Period>?> = [[morning, evening], [morning, evening], [evening], none]
+    Service {
+      node: rng.below(100),
+      kind: errands[index % 5],
+      cost: u32(rng.between(20, 40)),
+      hours: timetables[rng.below(4)],
+    }
+  })
+
+  order = List.filled(rng.below(2), Before { first: "cash", then: "pharmacy" })
+  deadline: u32? = if rng.chance(0.2) { u32(rng.between(200, 500)) } else { none }
+  trip = Trip { start: rng.below(100), end: rng.below(100), errands, order, deadline }
+  Case { node_count: 100, roads, services, trip }
+}
+
+test "it agrees with the model on 100 larger towns, whose hours make the search give up" {
+  set_time_limit(120s)
+  _ = compare(larger_case(each(0..100)))
+}

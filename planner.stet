@@ -1,0 +1,71 @@
+// Chooses how to look for a route. Each way gives the right answer, or gives up, and they're tried
+// from the one that's likely to be quickest.
+
+import ./checklist { Checklist }
+import ./distances { Cost }
+import ./proofs/selections { is_sensible }
+import ./rounds { Patience, can_settle_for, is_the_answer }
+import ./route { Route }
+import ./sums { plus }
+import ./sweep
+import ./town { Town }
+import ./travel { Travel }
+import ./trip { TripError }
+import ./waits
+
+// Finds a route that's in time, and is the cheapest or is good enough. It's none if there's no time
+// for any.
+internal fn find_route(
+  town: Town,
+  checklist: Checklist,
+  travel: Travel,
+  good_enough: Cost,
+) -> Route? fails TripError {
+  proved require is_sensible(town, checklist.trip) and checklist.is_whole(town)
+  proved require travel.is_for(town, checklist.trip) and can_settle_for(checklist.trip, good_enough)
+  claim never panics except [plus]
+  claim succeeds and is_the_answer(town, checklist, good_enough, result)
+
+  // Planning the other errands could take far longer than this.
+  usable = checklist.usable(town, travel)
+  if usable.lacks_a_place() { return none }
+
+  // If the trip can end while all of its places are still open, it's planned as if they had no
+  // hours.
+  var patience = Patience.until_hours_matter
+  if rounds.find_route(town, usable, travel, good_enough, edit patience) is :settled(answer) {
+    return answer
+  }
+
+  patience = :for_states(states_before_a_sweep(town, usable))
+  match waits.find_route(town, usable, travel, good_enough, edit patience) {
+    :settled(answer) => answer
+    :gave_up => sweep.find_route(town, usable, travel)
+  }
+}
+
+// The search may need far less time than a sweep, so it gets about as long as that would take. But
+// it's seldom quick once places shut on it, so it gets half as long if any that's open will shut.
+fn states_before_a_sweep(town: Town, checklist: Checklist) -> Int {
+  proved require checklist.is_for(town)
+  claim never panics
+
+  // A sweep makes a pass for each set of errands, and two for each stop. The search reaches a state
+  // in the time that a pass takes for about eight nodes, and a pass has its places and lists too.
+  sets = 2.checked_pow(checklist.errand_count) else return Int.max_value()
+  passes = sets.saturating_add(2 * checklist.errand_count)
+  states = passes.saturating_mul(town.node_count / 8 + 64)
+  if some_place_will_shut(town, checklist) { states / 2 } else { states }
+}
+
+fn some_place_will_shut(town: Town, checklist: Checklist) -> Bool {
+  proved require checklist.is_for(town)
+  claim never panics
+
+  for index, service in town.services {
+    if checklist.errand_of[index] is none { continue }
+    if service.shuts_at_cost(checklist.trip.departure) is some(cost) and cost > 0 { return true }
+  }
+
+  false
+}
