@@ -21,6 +21,17 @@ fn check_missing_errands(trip: Trip, usual: Duration) {
   check_time("and a typo", no_k7, Trip { ..typo, departure: 55_800 }, no_florist, usual * 3)
 }
 
+fn check_an_all_night_shop(trip: Trip, usual: Duration) {
+  late = period(20_000, 30_000)
+  across_town = city_open(i => if i % 8 == 0 and i != 0 { late } else { none })
+  check_time("an all-night shop", across_town, trip, "13905", usual * 10)
+
+  city = city_open(i => if i % 8 == 0 { late } else { none })
+  roads = city.roads + [Road { from: 0, to: 90_000, cost: 5000 }]
+  services = city.services + [Service { node: 90_000, kind: "k0", cost: 600 }]
+  check_time("one that's too far", Town.new(90_001, roads, services), trip, "21303", usual * 10)
+}
+
 fn check_a_shut_place(usual: Duration) {
   fork = city_with_a_fork()
   roads = fork.roads
@@ -61,6 +72,7 @@ fn main() {
   trip = Trip { start: 30_100, end: 45_150, errands: kinds(8) }
   usual = time("the city trip", city_with(0, [], []), trip, "8276")
   check_missing_errands(trip, usual)
+  check_an_all_night_shop(trip, usual)
   check_a_shut_place(usual)
   check_hours_that_never_matter(trip, usual)
 }

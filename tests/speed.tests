@@ -415,3 +415,20 @@ test "nor do any hours, whenever the trip leaves" (seed: Int) {
 
   expect work_of(town, trip) <= city_trips(30, town)
 }
+
+// The small city, where k0 opens late, but for one more place that's down a road of its own.
+fn city_with_an_all_night_shop(seed: Int, from: Int, distance: Int) -> Town {
+  late = [Period { opens: 20_000, closes: 30_000 }].list()
+  city = small_city(seed, kind => if kind == "k0" { late } else { none })
+  road = Road { from, to: 400, cost: u32(distance) }
+  Town.new(401, city.roads + [road], city.services + [Service { node: 400, kind: "k0", cost: 100 }])
+}
+
+test "one all-night shop doesn't make a long wait take the work of ten city trips" {
+  // The route goes to the nearer one, and waits if there's only the further.
+  (distance, waits) = each((5000, false), (9800, true))
+  town = city_with_an_all_night_shop(4, 0, distance)
+  trip = Trip { start: 42, end: 310, errands: kinds(8) }
+  expect cheapest_route(town, trip).stops.any(stop => stop.wait > 0) == waits
+  expect work_of(town, trip) <= city_trips(10, town)
+}
