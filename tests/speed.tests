@@ -432,3 +432,18 @@ test "one all-night shop doesn't make a long wait take the work of ten city trip
   expect cheapest_route(town, trip).stops.any(stop => stop.wait > 0) == waits
   expect work_of(town, trip) <= city_trips(10, town)
 }
+
+test "nor does it wherever that shop is, and whatever has to come before or after it" (seed: Int) {
+  var rng = random.new(seed)
+
+  // At a little under 10,000, going there and waiting end at about the same time.
+  distance = if rng.chance(0.5) { rng.below(11_000) } else { rng.between(9300, 10_100) }
+  town = city_with_an_all_night_shop(rng.below(5), rng.below(400), distance)
+  order = kinds(8)[1..].filter(_ => rng.chance(0.2)).map(kind => {
+    if rng.chance(0.5) { before("k0", kind) } else { before(kind, "k0") }
+  })
+
+  trip = Trip { start: 42, end: 310, errands: kinds(8), order, waits_at_home: rng.chance(0.5) }
+  limit = max(10 * work_of(without_hours(town), trip), city_trips(10, town))
+  expect work_of(town, trip) <= limit
+}
