@@ -129,6 +129,24 @@ internal fn Checklist.keeping(self, town: Town, is_kept: pure fn(Size) -> Bool) 
   @with_places(town, errand_of, @horizon)
 }
 
+// The same, but it only leaves out places for this errand.
+internal fn Checklist.choosing(
+  self,
+  town: Town,
+  errand: Errand,
+  is_kept: pure fn(Size) -> Bool,
+) -> Checklist {
+  proved require @is_for(town)
+
+  @keeping(town, index => @errand_of[index] != errand or is_kept(index))
+}
+
+// The checklist with a deadline just before this time, if a trip can have one that late.
+internal fn Checklist.ending_before(take self, time: Int) -> Checklist {
+  deadline = u32.of(time.saturating_sub(1)) else return self
+  Checklist { ..self, trip: Trip { ..@trip, deadline } }
+}
+
 // The checklist for just these of its errands, at the same places.
 internal fn Checklist.shortened(self, town: Town, errands: List<Text>) -> Checklist
     fails TripError {

@@ -2,6 +2,7 @@
 // from the one that's likely to be quickest.
 
 import ./checklist { Checklist }
+import ./dilemma
 import ./distances { Cost }
 import ./proofs/selections { is_sensible }
 import ./rounds { Patience, can_settle_for, is_the_answer }
@@ -11,7 +12,6 @@ import ./sweep
 import ./town { Town }
 import ./travel { Travel }
 import ./trip { TripError }
-import ./waits
 
 // Finds a route that's in time, and is the cheapest or is good enough. It's none if there's no time
 // for any.
@@ -38,7 +38,7 @@ internal fn find_route(
   }
 
   patience = :for_states(states_before_a_sweep(town, usable))
-  match waits.find_route(town, usable, travel, good_enough, edit patience) {
+  match dilemma.find_route(town, usable, travel, good_enough, edit patience) {
     :settled(answer) => answer
     :gave_up => sweep.find_route(town, usable, travel)
   }
@@ -50,10 +50,12 @@ fn states_before_a_sweep(town: Town, checklist: Checklist) -> Int {
   proved require checklist.is_for(town)
   claim never panics
 
-  // A sweep makes a pass for each set of errands, and two for each stop. The search reaches a state
-  // in the time that a pass takes for about eight nodes, and a pass has its places and lists too.
-  sets = 2.checked_pow(checklist.errand_count) else return Int.max_value()
-  passes = sets.saturating_add(2 * checklist.errand_count)
+  // A sweep makes a pass for each set of errands. A short list gets as long as eight errands do,
+  // since it's still quick by then.
+  passes = 2.checked_pow(max(checklist.errand_count, 8)) else return Int.max_value()
+
+  // The search reaches a state in the time that a pass takes for about eight nodes, and a pass has
+  // its places and lists too.
   states = passes.saturating_mul(town.node_count / 8 + 64)
   if some_place_will_shut(town, checklist) { states / 2 } else { states }
 }

@@ -481,3 +481,30 @@ test "it agrees with the model on 100 larger towns, whose hours make the search 
   set_time_limit(120s)
   _ = compare(larger_case(each(0..100)))
 }
+
+// One kind opens late, but for a place down a road of its own. Going there ends at about the same
+// time as waiting.
+fn with_an_all_night_shop(case: Case, seed: Int) -> Case {
+  var rng = random.new(seed)
+  late = [Period { opens: 1000, closes: 2000 }].list()
+  services = case.services.map(service => Service {
+    ..service,
+    hours: if service.kind == "cash" { late } else { none },
+  })
+
+  road = Road { from: rng.below(100), to: 100, cost: u32(rng.between(380, 490)) }
+  deadline: u32? = if rng.chance(0.3) { u32(rng.between(1000, 1150)) } else { none }
+  Case {
+    node_count: 101,
+    roads: case.roads + [road],
+    services: services + [Service { node: 100, kind: "cash", cost: 30 }],
+    trip: Trip { ..case.trip, deadline },
+  }
+}
+
+test "it agrees with the model on whether to wait, or go to a far place that's open" {
+  set_time_limit(120s)
+  outcomes = List.filled_by(100, seed => compare(with_an_all_night_shop(larger_case(seed), -seed)))
+  expect outcomes.count(each => each == :routed) >= 20
+  expect outcomes.count(each => each == :waited) >= 20
+}

@@ -447,3 +447,11 @@ test "nor does it wherever that shop is, and whatever has to come before or afte
   limit = max(10 * work_of(without_hours(town), trip), city_trips(10, town))
   expect work_of(town, trip) <= limit
 }
+
+test "a hopeless mall doesn't triple the work of choosing between that shop and the wait" {
+  town = city_with_an_all_night_shop(each(0..5), 0, each(5000, 9800))
+  trip = Trip { start: 42, end: 310, errands: kinds(8) }
+  roads = town.roads + [Road { from: 0, to: 401, cost: 30_000 }]
+  with_a_mall = Town.new(402, roads, town.services + mall(401, kinds(8), 0))
+  expect work_of(with_a_mall, trip) <= 3 * work_of(Town.new(402, roads, town.services), trip)
+}
