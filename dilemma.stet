@@ -73,7 +73,7 @@ fn find_dilemma(town: Town, checklist: Checklist, travel: Travel) -> Dilemma? {
 
   waiting = options[hardest].waiting
   going = plus(options[hardest].going, services - options[hardest].service_cost)
-  if min(waiting, going) - expected <= expected / 4 { return none }
+  if min(waiting, going) - expected <= expected / 8 { return none }
   Dilemma { errand: Errand(hardest), is_waiting_likelier: waiting < going }
 }
 
