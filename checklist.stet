@@ -5,6 +5,7 @@ part proofs/checklist
 import ./distances { Cost }
 import ./errand_set { Errand, ErrandSet, max_errands }
 import ./hours
+import ./proofs/plans
 import ./proofs/selections { is_a_selection, is_sensible }
 import ./route { Route, Stop }
 import ./rules { Plan, has_no_repeats, names_only_errands, puts_before }
@@ -111,16 +112,16 @@ pub fn Checklist.premium(self, service: Service, errand: Errand) -> u32 {
   service.cost - @base_costs[errand]
 }
 
-// The checklist with only those of its services that are kept, by their positions in the town's
-// list.
-internal fn Checklist.keeping(self, town: Town, is_kept: pure fn(Size) -> Bool) -> Checklist {
-  proved require @is_for(town)
+// The checklist with only the services that are kept, which are given as in the town's list.
+fn Checklist.keeping(self, town: Town, is_kept: [Bool]) -> Checklist {
+  proved require @is_for(town) and is_kept.size == town.services.size
+  claim never panics
   claim result.trip == @trip and result.is_for(town) and result.horizon == @horizon
   claim every index in 0..town.services.size {
-    result.errand_of[index] == if is_kept(index) { @errand_of[index] } else { none }
+    result.errand_of[index] == if is_kept[index] { @errand_of[index] } else { none }
   }
 
-  errand_of = List<Errand?>.filled_by(@errand_of.size, index => if is_kept(index) {
+  errand_of = List<Errand?>.filled_by(is_kept.size, index => if is_kept[index] {
     @errand_of[index]
   } else {
     none
@@ -129,16 +130,36 @@ internal fn Checklist.keeping(self, town: Town, is_kept: pure fn(Size) -> Bool) 
   @with_places(town, errand_of, @horizon)
 }
 
-// The same, but it only leaves out places for this errand.
-internal fn Checklist.choosing(
+// Two checklists, which share out the places for this errand between them.
+internal fn Checklist.split(
   self,
   town: Town,
   errand: Errand,
-  is_kept: pure fn(Size) -> Bool,
-) -> Checklist {
-  proved require @is_for(town)
+  is_first: [Bool],
+) -> (Checklist, Checklist) {
+  proved require @is_for(town) and is_first.size == town.services.size
+  claim never panics
+  claim result.0.trip == @trip and result.0.is_for(town)
+  claim result.1.trip == @trip and result.1.is_for(town)
+  claim every plan: Plan {
+    if @allows(town, plan) { result.0.allows(town, plan) or result.1.allows(town, plan) }
+  }
 
-  @keeping(town, index => @errand_of[index] != errand or is_kept(index))
+  first = @keeping(
+    town,
+    List.filled_by(is_first.size, index => @errand_of[index] != errand or is_first[index]),
+  )
+  second = @keeping(
+    town,
+    List.filled_by(is_first.size, index => @errand_of[index] != errand or not is_first[index]),
+  )
+  prove every plan: Plan {
+    if @allows(town, plan) { first.allows(town, plan) or second.allows(town, plan) }
+  } by {
+    uses_one_place(town, self, errand, plan.route, first.errand_of, second.errand_of)
+  }
+
+  (first, second)
 }
 
 // The checklist with a deadline just before this time, if a trip can have one that late.
@@ -152,8 +173,7 @@ internal fn Checklist.shortened(self, town: Town, errands: List<Text>) -> Checkl
     fails TripError {
   proved require is_sensible(town, @trip) and is_a_selection(@trip, errands) and @is_for(town)
   claim never panics
-  claim succeeds and result.is_for(town) and result.horizon is none
-  claim succeeds and result.trip == rules.with_only(@trip, errands)
+  claim succeeds and result.is_for(town) and result.trip == rules.with_only(@trip, errands)
   claim succeeds and every plan: Plan {
     if @allows(town, plan) {
       any other: Plan { result.allows(town, other) and other.ends == plan.ends }
@@ -161,8 +181,17 @@ internal fn Checklist.shortened(self, town: Town, errands: List<Text>) -> Checkl
   }
 
   proof selections.a_selection_is_sensible(town, @trip, errands)
-  Checklist.new(town, @trip.shortened(errands))
-    .keeping(town, index => @errand_of[index] is not none)
+  whole = Checklist.new(town, @trip.shortened(errands))
+  shorter = whole.keeping(town, @errand_of.map(matched => matched is not none))
+  prove every plan: Plan {
+    if @allows(town, plan) {
+      any other: Plan { shorter.allows(town, other) and other.ends == plan.ends }
+    }
+  } by {
+    fewer_are_allowed(town, self, whole, shorter, plan)
+  }
+
+  shorter
 }
 
 // Leaves out each place that's cut off, or that there's no time to use even alone.
@@ -176,15 +205,25 @@ internal fn Checklist.usable(self, town: Town, travel: Travel) -> Checklist {
     stops_cost_their_wait(town, @trip, travel, plan)
   }
 
-  @keeping(town, index => travel.cost_to_use(@trip, town.services[index]) is not none)
+  @keeping(town, town.services.map(service => travel.cost_to_use(@trip, service) is not none))
 }
 
 // Whether some errand has no place left.
 internal fn Checklist.lacks_a_place(self) -> Bool {
-  claim result == any errand: Errand { errand < @errand_count and not @errand_of.has(errand) }
+  claim if result {
+    any errand: Errand {
+      errand < @errand_count and every matched in @errand_of { matched != errand }
+    }
+  }
 
   var placeless = ErrandSet.first(@errand_count)
-  for matched in @errand_of {
+  for at, matched in @errand_of {
+    invariant every errand: Errand {
+      if placeless.has(errand) {
+        errand < @errand_count and every done in 0..at { @errand_of[done] != errand }
+      }
+    }
+
     if matched is some(errand) { placeless = placeless.without(errand) }
   }
 
@@ -249,7 +288,7 @@ internal fn Checklist.while_all_are_open(take self, town: Town) -> Checklist {
   for index, service in town.services {
     invariant if @horizon is some(limit) { is_beyond(horizon, limit) }
     invariant every done in 0..index {
-      @errand_of[done] is none or town.services[done].stays_open(@trip.departure, horizon)
+      @errand_of[done] is none or is_never_shut(town.services[done], @trip.departure, horizon)
     }
 
     if @errand_of[index] is not none and service.shuts_at_cost(@trip.departure) is some(cost) {
@@ -537,7 +576,7 @@ pub spec fn Checklist.is_for(self, town: Town) -> Bool {
         errand < @errand_count
           and @trip.errands[errand] == service.kind
           and @base_costs[errand] <= service.cost
-          and (@timed.has(errand) or service.stays_open(@trip.departure, @horizon))
+          and (@timed.has(errand) or is_never_shut(service, @trip.departure, @horizon))
           and has_shut_by(service, @closings[errand])
       }
     }
@@ -548,6 +587,11 @@ pub spec fn Checklist.is_whole(self, town: Town) -> Bool {
   @is_for(town) and @horizon is none and every route: Route {
     if rules.is_valid(town, @trip, route) { are_matched(@errand_of, route.stops) }
   }
+}
+
+// Whether a route that's short of the horizon can't find the place shut.
+pub spec fn is_never_shut(service: Service, departure: Int, horizon: Cost?) -> Bool {
+  service.hours is none or (horizon is some(limit) and service.stays_open(departure, limit))
 }
 
 pub spec fn has_shut_by(service: Service, closing: u32?) -> Bool {

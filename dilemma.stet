@@ -36,8 +36,7 @@ internal fn find_route(
     (wait_at(checklist, travel, service) != 0) == dilemma.is_waiting_likelier
   })
 
-  likelier = checklist.choosing(town, dilemma.errand, index => is_likelier[index])
-  others = checklist.choosing(town, dilemma.errand, index => not is_likelier[index])
+  (likelier, others) = checklist.split(town, dilemma.errand, is_likelier)
   attempt = waits.find_route(town, likelier, travel, good_enough, edit patience)
   :settled(first) = attempt else return :gave_up
   route = first else return waits.find_route(town, others, travel, good_enough, edit patience)

@@ -16,7 +16,7 @@ pub data Target { node: Size, cost: Cost }
 type Spread { costs: List<Cost?>, queue: Heap<Target> = Heap() }
 
 // Whether costs spread against the roads, toward where a traveler comes from, or along them.
-type Direction = backward | forward
+pub type Direction = backward | forward
 
 // For each node, the least that it costs to travel to a target and pay that target's cost. It's
 // none if no target can be reached from there.
@@ -25,7 +25,7 @@ internal fn costs_to(town: Town, targets: [Target]) -> List<Cost?> {
   claim never panics except [plus]
   claim has_no_shortcuts(town, result)
   claim every target in targets { is_at_most(result, target.node, target.cost) }
-  claim are_attained(town, targets, result)
+  claim are_attained(town, :backward, targets, result)
 
   spread_from(town, :backward, targets, List.filled(town.node_count, none))
 }
@@ -49,6 +49,7 @@ internal fn costs_from(town: Town, starts: [Target]) -> List<Cost?> {
   claim never panics except [plus]
   claim is_settled(town.exits, result)
   claim every start in starts { is_at_most(result, start.node, start.cost) }
+  claim are_attained(town, :forward, starts, result)
 
   spread_from(town, :forward, starts, List.filled(town.node_count, none))
 }
@@ -61,11 +62,11 @@ fn spread_from(
 ) -> List<Cost?> {
   proved require every target in targets { target.node < town.node_count }
   proved require is_settled(links_of(town, direction), ceilings)
-  spec is_exact_back = direction == :backward and are_attained(town, targets, old ceilings)
+  spec is_uncapped = are_attained(town, direction, targets, old ceilings)
   claim never panics except [plus]
   claim is_settled(links_of(town, direction), result)
   claim every target in targets { is_at_most(result, target.node, target.cost) }
-  claim if is_exact_back { are_attained(town, targets, result) }
+  claim if is_uncapped { are_attained(town, direction, targets, result) }
 
   links = links_of(town, direction)
   var spread = Spread { costs: ceilings }
@@ -73,10 +74,10 @@ fn spread_from(
     // Each cost is that of some way, and has been passed on or is queued to be.
     invariant spread.is_of(links) and spread.has_queued_the_rest(links, -1)
     invariant every done in targets[..at] { is_at_most(spread.costs, done.node, done.cost) }
-    invariant if is_exact_back { are_attained(town, targets, spread.costs) }
+    invariant if is_uncapped { are_attained(town, direction, targets, spread.costs) }
     invariant spread.is_in_order()
 
-    proof is_attained_at_the_target(town, targets, target)
+    proof is_attained_at_the_target(town, direction, targets, target)
     spread.reach(target)
   }
 
@@ -84,7 +85,7 @@ fn spread_from(
     // That stays true until the queue is empty, when no road can lower a cost.
     invariant spread.is_of(links) and spread.has_queued_the_rest(links, -1)
     invariant every target in targets { is_at_most(spread.costs, target.node, target.cost) }
-    invariant if is_exact_back { are_attained(town, targets, spread.costs) }
+    invariant if is_uncapped { are_attained(town, direction, targets, spread.costs) }
     invariant spread.is_in_order()
     decreases spread.work_left()
 
@@ -95,8 +96,8 @@ fn spread_from(
     if spread.costs[nearest.node] != nearest.cost { continue }
     spec before = spread.costs
     spread.pass_on(links, nearest)
-    prove if is_exact_back { are_attained(town, targets, spread.costs) } by {
-      stay_attained(town, targets, before, spread.costs, nearest)
+    prove if is_uncapped { are_attained(town, direction, targets, spread.costs) } by {
+      stay_attained(town, direction, targets, before, spread.costs, nearest)
     }
   }
 
@@ -175,15 +176,35 @@ pub spec fn is_passed_on(links: [List<Link>], costs: [Cost?], node: Int) -> Bool
   }
 }
 
-// Whether each cost is that of some way to a target. None is then too low.
-pub spec fn are_attained(town: Town, targets: [Target], costs: [Cost?]) -> Bool {
+// Whether each cost is that of some way to a target, or from one. None is then too low.
+pub spec fn are_attained(
+  town: Town,
+  direction: Direction,
+  targets: [Target],
+  costs: [Cost?],
+) -> Bool {
   every node in 0..costs.size {
-    if costs[node] is some(cost) { is_attained(town, targets, node, cost) }
+    if costs[node] is some(cost) { is_attained(town, direction, targets, node, cost) }
   }
 }
 
-pub spec fn is_attained(town: Town, targets: [Target], node: Int, cost: Int) -> Bool {
-  any target in targets { can_travel(town, node, target.node, cost - target.cost) }
+pub spec fn is_attained(
+  town: Town,
+  direction: Direction,
+  targets: [Target],
+  node: Int,
+  cost: Int,
+) -> Bool {
+  any target in targets {
+    can_spread(town, direction, target.node, node, cost - target.cost)
+  }
+}
+
+pub spec fn can_spread(town: Town, direction: Direction, from: Int, to: Int, cost: Int) -> Bool {
+  match direction {
+    :backward => can_travel(town, to, from, cost)
+    :forward => can_travel(town, from, to, cost)
+  }
 }
 
 // Whether the table has each node's least cost to this end, and none if there's no way.

@@ -100,3 +100,12 @@ pub proof fn same_errands(a: ErrandSet, b: ErrandSet) {
   require every errand: Errand { a.has(errand) == b.has(errand) }
   claim a == b
 }
+
+pub proof fn one_more(set: ErrandSet, errand: Errand) {
+  require not set.has(errand)
+  claim set.adding(errand).without(errand) == set and set.adding(errand).rank() > set.rank()
+}
+
+pub proof fn same_rank(a: ErrandSet, b: ErrandSet) {
+  claim (a.rank() == b.rank()) == (a == b) and 0 <= a.rank() < 1 << 64
+}

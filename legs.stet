@@ -74,8 +74,8 @@ internal fn straightened(town: Town, checklist: Checklist, travel: Travel, route
 }
 
 internal fn cheapest_way(town: Town, start: Int, end: Int) -> List<Step> fails TripError {
-  spec asked = Trip { start, end }
-  proved require rules.is_well_formed(town, asked) and rules.has_time(town, asked)
+  proved require 0 <= start < town.node_count and 0 <= end < town.node_count
+  proved require any cost: Int { rules.can_travel(town, start, end, cost) }
   claim never panics except [plus]
   claim succeeds and is_cheapest_way(town, result, start, end)
 

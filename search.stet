@@ -70,9 +70,16 @@ internal fn find_route(
     if is_in_the_running(town, checklist, rival) {
       if result is :found(route, _) {
         route.cost <= good_enough or route.ends <= rival.ends
-      } else if result is :fell_short(_) {
-        is_beyond(checklist.horizon, rival.ends - checklist.trip.departure)
+      } else {
+        result is :gave_up
       }
+    }
+  }
+
+  // A way may be longer than any route, since it needn't fit in memory.
+  claim if checklist.errand_count == 0 and checklist.horizon is none and result is :fell_short(_) {
+    every way: Way {
+      not is_way(town, way, checklist.trip.start, checklist.trip.end)
     }
   }
 
@@ -131,6 +138,7 @@ internal fn find_route(
   }
 
   proof rivals_meet_the_queue(town, checklist, bounds, search.labels, search.queue.items())
+  proof no_way_is_left(town, checklist, bounds, search.labels, search.queue.items())
   :fell_short(search.labels.size)
 }
 
@@ -317,7 +325,10 @@ fn trace_back(
 
 // The claims are written in these terms, which are never compiled.
 
-// Whether the plan's route is valid, uses only the checklist's places and keeps their hours.
+// Whether the plan's route is valid, uses only the checklist's places, keeps their hours and ends
+// short of the horizon.
 pub spec fn is_in_the_running(town: Town, checklist: Checklist, plan: Plan) -> Bool {
-  is_rival(town, checklist, plan.route) and rules.can_be_kept(town, checklist.trip.departure, plan)
+  is_rival(town, checklist, plan.route)
+    and rules.can_be_kept(town, checklist.trip.departure, plan)
+    and not is_beyond(checklist.horizon, plan.ends - checklist.trip.departure)
 }

@@ -4,14 +4,24 @@
 // search's bounds rule next to nothing out. This visits the same states without any bounds, but far
 // more quickly, and keeps only the times at the places.
 
+part proofs/sweep
+
 import ./checklist { Checklist }
-import ./distances { Cost, Target, costs_from, costs_to }
-import ./errand_set { Errand, ErrandSet }
-import ./legs
+import ./distances {
+  Cost, Target, are_attained, costs_from, costs_to, is_at_least, is_at_most, is_exact, is_settled,
+}
+import ./errand_set { Errand, ErrandSet, one_more, same_errands, same_rank }
+import ./legs { are_all_to_do, is_cheapest_way, length_of, position_of }
+import ./proofs/plans { pace }
+import ./proofs/rivals { is_rival }
 import ./rounds { is_the_answer }
-import ./route { Route, Step, route_of }
+import ./route {
+  Route, Step, can_serve, ends_by, ends_directly, finishes, route_of, sooner_is_no_later, step_cost,
+  steps_cost_no_less, stop_before,
+}
+import ./rules { Plan, Way, can_travel, travel_after }
 import ./sums { plus }
-import ./town { Town }
+import ./town { Town, none_is_sooner }
 import ./travel { Travel }
 import ./trip { TripError }
 
@@ -28,26 +38,59 @@ internal fn find_route(town: Town, checklist: Checklist, travel: Travel) -> Rout
   claim never panics except [plus]
   claim succeeds and is_the_answer(town, checklist, 0, result)
 
+  stops = all_stops(town, checklist)
+  leavings = leavings_with(checklist, stops, ErrandSet.empty())
+  proof are_in_town(town, checklist, stops, ErrandSet.empty(), leavings)
+  arrivals = arrivals_after(town, leavings)
+  proof none_ends_sooner(town, checklist, stops, leavings, arrivals)
+  ends = try arrivals[checklist.trip.end]
+  if checklist.trip.deadline is some(deadline) and ends > deadline { return none }
+
+  proof can_arrive(town, checklist, stops, ErrandSet.empty(), leavings, checklist.trip.end, ends)
+  steps = trace_back(town, checklist, stops, ends, proof_only(travel.to_end))
+  route_of(town, checklist, travel.to_end, steps)
+}
+
+fn all_stops(town: Town, checklist: Checklist) -> Stops {
+  proved require checklist.is_for(town)
+  claim never panics except [plus]
+  claim are_sound(town, checklist, result) and are_thorough(town, checklist, result, 0)
+
   // Counting down, each set comes after all of those that have one more errand.
   var stops = Stops(), left = ErrandSet.first(checklist.errand_count)
+  proof none_has_more_left(town, checklist, stops)
   while not left.is_empty() {
+    invariant are_sound(town, checklist, stops)
+      and are_thorough(town, checklist, stops, left.rank())
+    invariant every done, _ in stops { done.rank() > left.rank() }
     decreases left.rank()
 
+    spec before = stops
     leavings = leavings_with(checklist, stops, left)
-    if not leavings.is_empty() {
-      stops[left] = next_stops(town, checklist, left, arrivals_after(town, leavings))
+    if leavings.is_empty() {
+      proof no_plan_gets_there(town, checklist, stops, left, leavings)
+    } else {
+      proof are_in_town(town, checklist, stops, left, leavings)
+      arrivals = arrivals_after(town, leavings)
+      next = next_stops(town, checklist, left, arrivals)
+      proof they_keep_up(town, checklist, stops, left, leavings, arrivals, next)
+      proof they_can_come_next(town, checklist, stops, left, leavings, arrivals, next)
+      stops[left] = next
+      proof stay_sound(town, checklist, before, stops, left)
     }
 
+    proof stay_thorough(town, checklist, before, stops, left)
     left = left.previous()
   }
 
-  ends = try arrivals_after(town, leavings_with(checklist, stops, left))[checklist.trip.end]
-  if checklist.trip.deadline is some(deadline) and ends > deadline { return none }
-  route_of(town, checklist, travel.to_end, trace_back(town, checklist, stops, ends))
+  stops
 }
 
 // The ways to have just come down to these errands.
 fn leavings_with(checklist: Checklist, stops: Stops, left: ErrandSet) -> List<Leaving> {
+  claim never panics
+  claim are_the_leavings(checklist, stops, left, result)
+
   trip = checklist.trip
   if left == ErrandSet.first(checklist.errand_count) {
     return [Leaving { node: trip.start, time: trip.departure, step: :set_out }]
@@ -55,6 +98,13 @@ fn leavings_with(checklist: Checklist, stops: Stops, left: ErrandSet) -> List<Le
 
   var leavings = List<Leaving>()
   for errand in 0..checklist.errand_count {
+    invariant every leaving: Leaving {
+      leavings.has(leaving)
+        == (is_leaving(checklist, stops, left, leaving)
+          and leaving.step is :serve(_, done)
+          and done < errand)
+    }
+
     if not left.has(errand) and stops.get(left.adding(errand)) is some(next) {
       leavings.append(next.filter(leaving => leaving.step is :serve(_, done) and done == errand))
     }
@@ -65,6 +115,10 @@ fn leavings_with(checklist: Checklist, stops: Stops, left: ErrandSet) -> List<Le
 
 // For each node, the earliest time that the traveler could be there.
 fn arrivals_after(town: Town, leavings: [Leaving]) -> List<Cost?> {
+  proved require every leaving in leavings { leaving.node < town.node_count }
+  claim never panics except [plus]
+  claim are_the_arrivals(town, leavings, result)
+
   costs_from(town, leavings.map(leaving => Target { node: leaving.node, cost: leaving.time }))
 }
 
@@ -74,8 +128,18 @@ fn next_stops(
   left: ErrandSet,
   arrivals: [Cost?],
 ) -> List<Leaving> {
+  proved require checklist.is_for(town) and arrivals.size == town.node_count
+  claim never panics except [plus]
+  claim every leaving in result { is_prompt(town, checklist, left, arrivals, leaving) }
+  claim every index in 0..town.services.size {
+    has_tried(town, checklist, left, arrivals, result, index)
+  }
+
   var next = List<Leaving>()
   for index, service in town.services {
+    invariant every leaving in next { is_prompt(town, checklist, left, arrivals, leaving) }
+    invariant every done in 0..index { has_tried(town, checklist, left, arrivals, next, done) }
+
     errand = checklist.errand_of[index] else continue
     if not checklist.is_ready(errand, left) { continue }
     arrival = arrivals[service.node] else continue
@@ -91,22 +155,66 @@ fn next_stops(
 }
 
 // Works back from the end, a stop at a time, and returns the steps in the order that they're taken.
-fn trace_back(town: Town, checklist: Checklist, stops: Stops, ends: Cost) -> List<Step>
-    fails TripError {
+fn trace_back(
+  town: Town,
+  checklist: Checklist,
+  stops: Stops,
+  ends: Cost,
+  to_end: ProofOnly<List<Cost?>>,
+) -> List<Step> fails TripError {
+  proved require checklist.is_for(town) and are_sound(town, checklist, stops)
+  proved require is_exact(town, to_end, checklist.trip.end)
+  proved require can_be_at(town, checklist, stops, ErrandSet.empty(), checklist.trip.end, ends)
+  spec all = ErrandSet.first(checklist.errand_count)
+  claim never panics except [plus]
+  claim succeeds
+    and go_on(
+      town, checklist, to_end, result, checklist.trip.start, all, checklist.trip.departure, ends,
+    )
+
   var steps = List<Step>(), left = ErrandSet.empty()
   var node: Size = checklist.trip.end, time = ends
   loop {
-    to_node = costs_to(town, [Target { node, cost: 0 }])
-    leavings = leavings_with(checklist, stops, left)
-    from = leavings.first_where(
-      leaving => to_node[leaving.node] is some(cost) and cost <= time - leaving.time
-    ) else panic("each time that was kept can be met")
+    invariant node < town.node_count and can_be_at(town, checklist, stops, left, node, time)
+    invariant go_on(town, checklist, to_end, steps, node, left, time, ends)
+    invariant if left.is_empty() { steps.is_empty() }
+    decreases (1 << 64) - left.rank()
 
-    steps = legs.cheapest_way(town, from.node, node) + steps
+    from = leaving_for(town, checklist, stops, left, node, time)
+    way = legs.cheapest_way(town, from.node, node)
+    proof after_a_way(town, checklist, to_end, from, way, steps, node, left, time, ends)
+    steps = way + steps
     :serve(service, errand) = from.step else return steps
+
+    proof after_a_stop(town, checklist, to_end, stops, from, service, errand, steps, left, ends)
     steps = [from.step] + steps
     left = left.adding(errand)
     node = from.node
     time = from.time - town.services[service].cost
   }
+}
+
+// A way to have just come down to these errands, that's in time for this node.
+fn leaving_for(
+  town: Town,
+  checklist: Checklist,
+  stops: Stops,
+  left: ErrandSet,
+  node: Size,
+  time: Cost,
+) -> Leaving {
+  proved require checklist.is_for(town) and are_sound(town, checklist, stops)
+  proved require node < town.node_count and can_be_at(town, checklist, stops, left, node, time)
+  claim never panics except [plus]
+  claim is_leaving(checklist, stops, left, result) and result.node < town.node_count
+  claim is_in_time(town, result, node, time)
+
+  leavings = leavings_with(checklist, stops, left)
+  to_node = costs_to(town, [Target { node, cost: 0 }])
+  proof are_in_town(town, checklist, stops, left, leavings)
+  proof distances.one_target_is_exact(town, to_node, node)
+  proof the_table_tells(town, to_node, node, time)
+  leavings.first_where(
+    leaving => to_node[leaving.node] is some(cost) and cost <= time - leaving.time
+  ) else panic("each time that was kept can be met")
 }

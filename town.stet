@@ -122,7 +122,7 @@ internal fn Service.wait_from(self, arrival: Cost) -> Cost? {
 internal fn Service.shuts_at_cost(self, departure: u32) -> Cost? {
   proved require @has_orderly_hours()
   claim never panics
-  claim @stays_open(departure, result)
+  claim if result is some(limit) { @stays_open(departure, limit) } else { @hours is none }
 
   period = next_period(try @hours, departure, 0) else return 0
   if period.opens <= departure { Int(period.closes) - departure + 1 } else { 0 }
@@ -195,12 +195,11 @@ pub spec fn Service.is_open_for(self, begins: Int) -> Bool {
 
 // Whether it's open all through any route that sets out at this time, and costs less than the
 // limit.
-pub spec fn Service.stays_open(self, departure: Int, limit: Int?) -> Bool {
-  if @hours is some(periods) {
-    limit is some(cost)
-      and (cost == 0 or any period in periods {
-        period.opens <= departure and departure + cost - 1 <= period.closes
-      })
+pub spec fn Service.stays_open(self, departure: Int, limit: Int) -> Bool {
+  if @hours is some(periods) and limit > 0 {
+    any period in periods {
+      period.opens <= departure and departure + limit - 1 <= period.closes
+    }
   }
 }
 

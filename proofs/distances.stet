@@ -11,9 +11,14 @@ spec fn came_from(links: [List<Link>], from: Target, before: [Cost?], after: [Co
   }
 }
 
-proof fn is_attained_at_the_target(town: Town, targets: [Target], target: Target) {
+proof fn is_attained_at_the_target(
+  town: Town,
+  direction: Direction,
+  targets: [Target],
+  target: Target,
+) {
   require targets.has(target)
-  claim is_attained(town, targets, target.node, target.cost)
+  claim is_attained(town, direction, targets, target.node, target.cost)
 
   spec standing = Way { nodes: [Int(target.node)], roads: [] }
   prove is_way(town, standing, target.node, target.node) and travel_cost(town, standing.roads) == 0
@@ -22,22 +27,28 @@ proof fn is_attained_at_the_target(town: Town, targets: [Target], target: Target
 
 proof fn stay_attained(
   town: Town,
+  direction: Direction,
   targets: [Target],
   before: [Cost?],
   after: [Cost?],
   from: Target,
 ) {
-  require are_attained(town, targets, before), came_from(town.entrances, from, before, after)
-  require is_attained(town, targets, from.node, from.cost)
-  claim are_attained(town, targets, after)
+  require are_attained(town, direction, targets, before),
+    came_from(links_of(town, direction), from, before, after)
+  require is_attained(town, direction, targets, from.node, from.cost)
+  claim are_attained(town, direction, targets, after)
 
   if targets.first_where(
-    target => can_travel(town, from.node, target.node, from.cost - target.cost)
+    target => can_spread(town, direction, target.node, from.node, from.cost - target.cost)
   ) is some(target) {
-    prove every link in town.entrances[from.node] {
-      is_attained(town, targets, link.node, from.cost + link.cost)
+    prove every link in links_of(town, direction)[from.node] {
+      is_attained(town, direction, targets, link.node, from.cost + link.cost)
     } by {
-      one_road_further(town, link.road, link.node, from.node, target.node, from.cost - target.cost)
+      spec cost = from.cost - target.cost
+      match direction {
+        :backward => one_road_further(town, link.road, link.node, from.node, target.node, cost)
+        :forward => one_road_on(town, target.node, from.node, link.road, link.node, cost)
+      }
     }
   }
 }
@@ -55,6 +66,22 @@ proof fn one_road_further(town: Town, road: Int, from: Int, next: Int, to: Int, 
     spec longer = Way { nodes: [from] + way.nodes, roads: [road] + way.roads }
     prove is_way(town, longer, from, to)
     prove travel_cost(town, longer.roads) == town.roads[road].cost + cost
+  }
+}
+
+proof fn one_road_on(town: Town, from: Int, last: Int, road: Int, to: Int, cost: Int) {
+  require 0 <= road < town.roads.size, town.roads[road].leads(last, to)
+  require can_travel(town, from, last, cost)
+  claim can_travel(town, from, to, cost + town.roads[road].cost)
+
+  prove every way: Way {
+    if is_way(town, way, from, last) and travel_cost(town, way.roads) == cost {
+      can_travel(town, from, to, cost + town.roads[road].cost)
+    }
+  } by {
+    spec longer = Way { nodes: way.nodes + [to], roads: way.roads + [road] }
+    prove is_way(town, longer, from, to)
+    prove travel_cost(town, longer.roads) == cost + town.roads[road].cost
   }
 }
 
@@ -80,7 +107,7 @@ pub proof fn no_way_is_cheaper(town: Town, costs: [Cost?], way: Way, from: Int, 
 
 pub proof fn one_target_is_exact(town: Town, costs: [Cost?], end: Size) {
   require has_no_shortcuts(town, costs), is_at_most(costs, end, 0)
-  require are_attained(town, [Target { node: end, cost: 0 }], costs)
+  require are_attained(town, :backward, [Target { node: end, cost: 0 }], costs)
   claim is_exact(town, costs, end)
 
   prove every node in 0..costs.size {

@@ -109,7 +109,7 @@ proof fn in_step_after_a_stop(
 
   spec stop = plan.route.stops[stops]
 
-  require checklist.errand_of[stop.service] == errand, left.has(errand)
+  require checklist.errand_of[stop.service] == errand, left.has(errand), cost >= 0
   require are_still_to_do(checklist, plan.route, stops + 1, left.without(errand))
   require is_in_step(town, checklist, plan, stop.position, stops, left, cost)
 
@@ -132,6 +132,13 @@ proof fn in_step_after_a_stop(
     plans.next_stop(town, checklist.trip.departure, plan, stops)
     spec paid = cost + (town.services[stop.service].soonest(now) else now) - now + premium
     in_step_if_no_later(town, checklist, plan, stop.position, stops + 1, left.without(errand), paid)
+  } else {
+    // The stop would be over before the plan ends, and its place is open until then.
+    one_base_less(checklist, left, errand)
+    bases_are_within_the_total(checklist, left)
+    bases_are_within_the_total(checklist, left.without(errand))
+    prove checklist.trip.departure <= now and now + town.services[stop.service].cost <= plan.ends
+    none_is_sooner(town.services[stop.service], now, now)
   }
 }
 

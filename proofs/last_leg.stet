@@ -93,3 +93,34 @@ proof fn ways_meet_the_queue(
     }
   }
 }
+
+proof fn no_way_is_left(
+  town: Town,
+  checklist: Checklist,
+  bounds: Bounds,
+  labels: Map<State, Label>,
+  queue: [Entry],
+) {
+  require is_exact(town, bounds.to_end, checklist.trip.end), queue.is_empty()
+  require is_thorough(town, checklist, bounds, labels, queue),
+    covers(labels, bounds, State.first(checklist), 0)
+  claim every way: Way {
+    if checklist.errand_count == 0 and is_way(town, way, checklist.trip.start, checklist.trip.end) {
+      false
+    }
+  } by {
+    spec first = State.first(checklist)
+    way_meets_the_queue(
+      town,
+      checklist,
+      bounds,
+      labels,
+      queue,
+      way,
+      checklist.trip.start,
+      0,
+      first,
+      0,
+    )
+  }
+}

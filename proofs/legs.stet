@@ -2,7 +2,7 @@
 
 part of legs
 
-spec fn drives(town: Town, steps: [Step], from: Int, to: Int) -> Bool {
+pub spec fn drives(town: Town, steps: [Step], from: Int, to: Int) -> Bool {
   decreases steps.size
 
   if steps.size == 0 { return from == to }
@@ -13,11 +13,11 @@ spec fn drives(town: Town, steps: [Step], from: Int, to: Int) -> Bool {
     and drives(town, steps[1..], town.roads[road].other_end(from), to)
 }
 
-spec fn length_of(town: Town, steps: [Step]) -> Int {
+pub spec fn length_of(town: Town, steps: [Step]) -> Int {
   steps.sum(step => if step is :travel(road) { rules.road_cost(town, road) } else { 0 })
 }
 
-spec fn is_cheapest_way(town: Town, steps: [Step], from: Int, to: Int) -> Bool {
+pub spec fn is_cheapest_way(town: Town, steps: [Step], from: Int, to: Int) -> Bool {
   drives(town, steps, from, to) and rules.is_least_travel(town, from, to, length_of(town, steps))
 }
 
@@ -45,7 +45,7 @@ proof fn a_part_is_a_way(town: Town, trip: Trip, route: Route, from: Int, to: In
   require 0 <= trip.start < town.node_count
 
   spec leg = Trip { start: route.nodes[from], end: route.nodes[to] }
-  claim rules.is_well_formed(town, leg) and rules.has_time(town, leg)
+  claim rules.is_well_formed(town, leg)
   claim rules.can_travel(town, leg.start, leg.end, rules.travel_between(town, route, from, to))
 
   spec part = Route {
@@ -58,7 +58,7 @@ proof fn a_part_is_a_way(town: Town, trip: Trip, route: Route, from: Int, to: In
   prove rules.works(town, leg, Plan { route: part, begins: [], ends: travel_after(town, part, 0) })
 }
 
-spec fn position_of(route: Route, stops: Int) -> Int {
+pub spec fn position_of(route: Route, stops: Int) -> Int {
   if 0 <= stops < route.stops.size { route.stops[stops].position } else { route.roads.size }
 }
 
@@ -86,7 +86,7 @@ spec fn take_over(
     and are_all_to_do(checklist, plan.route, stops, left)
 }
 
-spec fn are_all_to_do(checklist: Checklist, route: Route, stops: Int, left: ErrandSet) -> Bool {
+pub spec fn are_all_to_do(checklist: Checklist, route: Route, stops: Int, left: ErrandSet) -> Bool {
   stops >= 0 and every errand: Errand {
     left.has(errand)
       == (errand < checklist.errand_count and any later in stops..route.stops.size {
@@ -95,7 +95,7 @@ spec fn are_all_to_do(checklist: Checklist, route: Route, stops: Int, left: Erra
   }
 }
 
-proof fn driving_first(
+pub proof fn driving_first(
   town: Town,
   checklist: Checklist,
   to_end: [Cost?],

@@ -120,11 +120,17 @@ pub spec fn is_part_of(shorter: Trip, longer: Trip) -> Bool {
     and every rule in shorter.order { longer.order.has(rule) }
 }
 
+pub spec fn makes_only_its_stops(shorter: Plan, longer: Plan) -> Bool {
+  every stop in shorter.route.stops { longer.route.stops.has(stop) }
+}
+
 // A plan still works if it passes up the stops that are no longer wanted.
 pub proof fn fewer_end_as_early(town: Town, longer: Trip, shorter: Trip, plan: Plan) {
   require is_part_of(shorter, longer), works(town, longer, plan)
   decreases plan.route.stops.size
-  claim any other: Plan { works(town, shorter, other) and other.ends == plan.ends }
+  claim any other: Plan {
+    works(town, shorter, other) and other.ends == plan.ends and makes_only_its_stops(other, plan)
+  }
 
   if plan.route.stops.find_where(stop => not shorter.errands.has(stop.errand)) is some(at) {
     spec spared = plan.route.stops[at].errand
@@ -134,6 +140,7 @@ pub proof fn fewer_end_as_early(town: Town, longer: Trip, shorter: Trip, plan: P
     prove rules.do_each_errand_once(between, route.stops)
     prove is_valid(town, between, route)
     prove can_be_kept(town, longer.departure, rest)
+    prove makes_only_its_stops(rest, plan)
     fewer_end_as_early(town, between, shorter, rest)
   }
 }
