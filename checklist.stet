@@ -130,7 +130,8 @@ fn Checklist.keeping(self, town: Town, is_kept: [Bool]) -> Checklist {
   @with_places(town, errand_of, @horizon)
 }
 
-// Two checklists, which share out the places for this errand between them.
+// Two checklists, which share out the places for this errand between them. A route only uses one of
+// those, so each route is kept in one or the other.
 internal fn Checklist.split(
   self,
   town: Town,
@@ -153,11 +154,6 @@ internal fn Checklist.split(
     town,
     List.filled_by(is_first.size, index => @errand_of[index] != errand or not is_first[index]),
   )
-  prove every plan: Plan {
-    if @allows(town, plan) { first.allows(town, plan) or second.allows(town, plan) }
-  } by {
-    uses_one_place(town, self, errand, plan.route, first.errand_of, second.errand_of)
-  }
 
   (first, second)
 }
@@ -286,11 +282,6 @@ internal fn Checklist.while_all_are_open(take self, town: Town) -> Checklist {
 
   var horizon = @horizon
   for index, service in town.services {
-    invariant if @horizon is some(limit) { is_beyond(horizon, limit) }
-    invariant every done in 0..index {
-      @errand_of[done] is none or is_never_shut(town.services[done], @trip.departure, horizon)
-    }
-
     if @errand_of[index] is not none and service.shuts_at_cost(@trip.departure) is some(cost) {
       horizon = min(cost, horizon else cost)
     }

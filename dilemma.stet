@@ -52,8 +52,9 @@ internal fn find_route(
 
 data Dilemma { errand: Errand, is_waiting_likelier: Bool }
 
-// The errand that would be done soonest alone by going further, if either choice makes the trip
-// much longer than the bounds or any other errand would.
+// The errand that takes longest alone, if going further is then better than waiting, and either
+// makes the trip over an eighth longer than the bounds or any other errand would. With less than
+// that at stake, one plan is quicker than two.
 fn find_dilemma(town: Town, checklist: Checklist, travel: Travel) -> Dilemma? {
   proved require checklist.is_for(town) and travel.is_for(town, checklist.trip)
   claim never panics except [plus]

@@ -105,7 +105,3 @@ pub proof fn one_more(set: ErrandSet, errand: Errand) {
   require not set.has(errand)
   claim set.adding(errand).without(errand) == set and set.adding(errand).rank() > set.rank()
 }
-
-pub proof fn same_rank(a: ErrandSet, b: ErrandSet) {
-  claim (a.rank() == b.rank()) == (a == b) and 0 <= a.rank() < 1 << 64
-}

@@ -218,7 +218,6 @@ fn why_no_time(town: Town, trip: Trip, travel: Travel) -> TripError fails TripEr
   claim succeeds and rules.is_short_of_time(town, trip, result)
 
   straight_there = Trip { start: trip.start, end: trip.end, departure: trip.departure }
-  proof plans.none_need_waits(town, straight_there)
   outcome = search.find_route(town, Checklist.new(town, straight_there), travel)
   :found(direct, _) = outcome else panic("the end can be reached")
   prove direct.stops.is_empty()

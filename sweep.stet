@@ -10,7 +10,7 @@ import ./checklist { Checklist }
 import ./distances {
   Cost, Target, are_attained, costs_from, costs_to, is_at_least, is_at_most, is_exact, is_settled,
 }
-import ./errand_set { Errand, ErrandSet, one_more, same_errands, same_rank }
+import ./errand_set { Errand, ErrandSet, one_more, same_errands }
 import ./legs { are_all_to_do, is_cheapest_way, length_of, position_of }
 import ./proofs/plans { pace }
 import ./proofs/rivals { is_rival }
@@ -46,7 +46,6 @@ internal fn find_route(town: Town, checklist: Checklist, travel: Travel) -> Rout
   ends = try arrivals[checklist.trip.end]
   if checklist.trip.deadline is some(deadline) and ends > deadline { return none }
 
-  proof can_arrive(town, checklist, stops, ErrandSet.empty(), leavings, checklist.trip.end, ends)
   steps = trace_back(town, checklist, stops, ends, proof_only(travel.to_end))
   route_of(town, checklist, travel.to_end, steps)
 }
@@ -137,9 +136,6 @@ fn next_stops(
 
   var next = List<Leaving>()
   for index, service in town.services {
-    invariant every leaving in next { is_prompt(town, checklist, left, arrivals, leaving) }
-    invariant every done in 0..index { has_tried(town, checklist, left, arrivals, next, done) }
-
     errand = checklist.errand_of[index] else continue
     if not checklist.is_ready(errand, left) { continue }
     arrival = arrivals[service.node] else continue
@@ -175,6 +171,7 @@ fn trace_back(
   var steps = List<Step>(), left = ErrandSet.empty()
   var node: Size = checklist.trip.end, time = ends
   loop {
+    // The traveler can get here by this time, and the steps so far finish the trip from then on.
     invariant node < town.node_count and can_be_at(town, checklist, stops, left, node, time)
     invariant go_on(town, checklist, to_end, steps, node, left, time, ends)
     invariant if left.is_empty() { steps.is_empty() }

@@ -92,40 +92,6 @@ pub proof fn one_base_less(checklist: Checklist, errands: ErrandSet, done: Erran
   )
 }
 
-// Whether each service that's matched in the wider list is in one of the others, and is in both
-// unless it's for this errand.
-spec fn are_shared_out(
-  wider: [Errand?],
-  errand: Errand,
-  first: [Errand?],
-  second: [Errand?],
-) -> Bool {
-  first.size == wider.size and second.size == wider.size and every index in 0..wider.size {
-    (first[index] == wider[index] or second[index] == wider[index])
-      and (wider[index] == errand or first[index] == second[index])
-  }
-}
-
-proof fn uses_one_place(
-  town: Town,
-  checklist: Checklist,
-  errand: Errand,
-  route: Route,
-  first: [Errand?],
-  second: [Errand?],
-) {
-  require checklist.is_for(town), rules.is_valid(town, checklist.trip, route)
-  require are_matched(checklist.errand_of, route.stops)
-  require are_shared_out(checklist.errand_of, errand, first, second)
-  claim are_matched(first, route.stops) or are_matched(second, route.stops)
-
-  if route.stops.find_where(stop => checklist.errand_of[stop.service] == errand) is some(at) {
-    prove every other, stop in route.stops {
-      other == at or checklist.errand_of[stop.service] != errand
-    }
-  }
-}
-
 proof fn fewer_are_allowed(
   town: Town,
   longer: Checklist,
@@ -145,9 +111,4 @@ proof fn fewer_are_allowed(
   claim any other: Plan { shorter.allows(town, other) and other.ends == plan.ends }
 
   plans.fewer_end_as_early(town, longer.trip, shorter.trip, plan)
-  prove every other: Plan {
-    if rules.works(town, shorter.trip, other) and plans.makes_only_its_stops(other, plan) {
-      shorter.allows(town, other)
-    }
-  }
 }

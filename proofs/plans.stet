@@ -140,7 +140,6 @@ pub proof fn fewer_end_as_early(town: Town, longer: Trip, shorter: Trip, plan: P
     prove rules.do_each_errand_once(between, route.stops)
     prove is_valid(town, between, route)
     prove can_be_kept(town, longer.departure, rest)
-    prove makes_only_its_stops(rest, plan)
     fewer_end_as_early(town, between, shorter, rest)
   }
 }

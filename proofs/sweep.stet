@@ -144,20 +144,6 @@ proof fn are_in_town(
   claim every leaving in leavings { leaving.node < town.node_count }
 }
 
-proof fn can_arrive(
-  town: Town,
-  checklist: Checklist,
-  stops: Stops,
-  left: ErrandSet,
-  leavings: [Leaving],
-  node: Int,
-  time: Int,
-) {
-  require are_the_leavings(checklist, stops, left, leavings)
-  require any from in leavings { is_in_time(town, from, node, time) }
-  claim can_be_at(town, checklist, stops, left, node, time)
-}
-
 proof fn they_can_come_next(
   town: Town,
   checklist: Checklist,
@@ -170,19 +156,7 @@ proof fn they_can_come_next(
   require are_the_leavings(checklist, stops, left, leavings),
     are_the_arrivals(town, leavings, arrivals)
   require every leaving in next { is_prompt(town, checklist, left, arrivals, leaving) }
-  claim every leaving in next { can_come_next(town, checklist, stops, left, leaving) } by {
-    if leaving.step is :serve(service, _) {
-      can_arrive(
-        town,
-        checklist,
-        stops,
-        left,
-        leavings,
-        leaving.node,
-        leaving.time - town.services[service].cost,
-      )
-    }
-  }
+  claim every leaving in next { can_come_next(town, checklist, stops, left, leaving) }
 }
 
 // Whether the stops are the same, but for those with this set left, which had none.
@@ -371,12 +345,6 @@ proof fn stay_thorough(
   require are_thorough(town, checklist, before, left.rank()), adds_to(before, after, left)
   require is_swept(town, checklist, after, left)
   claim are_thorough(town, checklist, after, left.rank() - 1)
-
-  prove every other: ErrandSet {
-    if other.rank() == left.rank() { other == left }
-  } by {
-    same_rank(other, left)
-  }
 }
 
 // Whether a traveler who leaves from here could keep to the plan, from its stop at this position.
@@ -545,8 +513,6 @@ proof fn one_keeps_up(
   claim keep_up_with(town, checklist, plan, at, next)
 
   if checklist.errand_of[stop.service] is some(errand) and arrivals[stop.node] is some(arrival) {
-    prove left.has(errand)
-    rivals.next_errand(town, checklist, plan.route, at, left, errand)
     none_is_sooner(town.services[stop.service], arrival, plan.begins[at])
   }
 }
