@@ -446,9 +446,9 @@ test "it agrees with the model on every set of conditions among three errands" {
   }
 }
 
-// A grid of 100 nodes, which is large enough for the search to give up and try other ways. Its
-// places shut for a break, or open late, or never shut.
-fn larger_case(seed: Int) -> Case {
+// A grid of 100 nodes. With seven errands, that's enough for the search to give up and leave the
+// trip to the sweep. Its places shut for a break, or open late, or never shut.
+fn larger_case(seed: Int, errand_count: Size) -> Case {
   var rng = random.new(seed), roads = List<Road>()
   for from in 0..100 {
     for to in [from + 1, from + 10] {
@@ -460,12 +460,13 @@ fn larger_case(seed: Int) -> Case {
 
   morning = Period { opens: 0, closes: u32(rng.between(60, 200)) }
   evening = Period { opens: u32(rng.between(250, 400)), closes: u32(rng.between(450, 700)) }
-  errands: List<Text> = ["cash", "mail", "pharmacy", "bread", "fuel"]
+  kinds: List<Text> = ["cash", "mail", "pharmacy", "bread", "fuel", "milk", "books"]
+  errands = copy kinds[..errand_count]
   services = List.filled_by(10, index => {
     timetables: List<List<Period>?> = [[morning, evening], [morning, evening], [evening], none]
     Service {
       node: rng.below(100),
-      kind: errands[index % 5],
+      kind: errands[index % errand_count],
       cost: u32(rng.between(20, 40)),
       hours: timetables[rng.below(4)],
     }
@@ -477,9 +478,9 @@ fn larger_case(seed: Int) -> Case {
   Case { node_count: 100, roads, services, trip }
 }
 
-test "it agrees with the model on 100 larger towns, whose hours make the search give up" {
+test "it agrees with the model on 100 larger towns, whose hours often make the search give up" {
   set_time_limit(120s)
-  _ = compare(larger_case(each(0..100)))
+  _ = compare(larger_case(each(0..100), 7))
 }
 
 // One kind opens late, but for a place down a road of its own. Going there ends at about the same
@@ -504,7 +505,8 @@ fn with_an_all_night_shop(case: Case, seed: Int) -> Case {
 
 test "it agrees with the model on whether to wait, or go to a far place that's open" {
   set_time_limit(120s)
-  outcomes = List.filled_by(100, seed => compare(with_an_all_night_shop(larger_case(seed), -seed)))
+  outcomes =
+    List.filled_by(100, seed => compare(with_an_all_night_shop(larger_case(seed, 5), -seed)))
   expect outcomes.count(each => each == :routed) >= 20
   expect outcomes.count(each => each == :waited) >= 20
 }
