@@ -2,7 +2,8 @@
 
 import errands { Before, Period, Road, Service, Town, Trip }
 import ./shared/cities {
-  check_time, city_open, city_with, city_with_a_fork, kinds, nine_to_five, period, time,
+  check_closing, check_time, city_open, city_with, city_with_a_fork, kinds, nine_to_five, period,
+  time,
 }
 
 fn check_missing_errands(trip: Trip, usual: Duration) {
@@ -75,4 +76,7 @@ fn main() {
   check_an_all_night_shop(trip, usual)
   check_a_shut_place(usual)
   check_hours_that_never_matter(trip, usual)
+
+  // slow/closing_time.stet has more of these.
+  check_closing("at 15:30", nine_to_five(), 55_800, 121_280)
 }

@@ -78,3 +78,18 @@ pub fn check_time(name: Str, town: Town, trip: Trip, expected: Str, limit: Durat
 
   fail Mistake { what: "{name}: over {limit}" }
 }
+
+// With these hours everywhere, the city trip may take thirty times as long as with none. Each run
+// is so long that the machine's load can change, so the usual trip is timed on both sides of it.
+pub fn check_closing(name: Str, hours: List<Period>, departure: u32, ends: Int) {
+  trip = Trip { start: 30_100, end: 45_150, errands: kinds(8), departure }
+  (city, shops) = (city_with(0, [], []), city_open(_ => hours))
+  for _ in 0..3 {
+    before = time("with no hours", city, trip, "8276")
+    taken = time(name, shops, trip, "{ends - departure}")
+    after = time("with no hours", city, trip, "8276")
+    if taken <= (before + after) * 15 { return }
+  }
+
+  fail Mistake { what: "{name}: over thirty times as long as with no hours" }
+}
