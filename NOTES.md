@@ -1,11 +1,7 @@
 # Notes
 
 ## Open questions
-- **What should waiting at home do if a place would shut meanwhile?** The ticket says to set out later
-  by the total of the waits. But say that cash shuts at 110 and the pharmacy opens at 120. Setting out
-  11 later would get me to the cash at 117, which breaks rule 10. So on just such trips I set out as
-  late as the same stops allow without ending later (at 103 here), and the rest of the waiting stays
-  on the route. Is that what's wanted?
+None.
 
 ## Rules that must always hold
 1. My route is one that I can travel: it goes from my start to my end, and never the wrong way down
@@ -36,6 +32,17 @@
 - If several routes are cheapest, the same input always gets the same one, but which isn't promised.
 - If several lists of errands conflict, or there's no time for several, the same input always gets
   the same one, but which isn't promised, and it needn't be the shortest.
+- These limits hold whether or not I wait at home. "Usual" is README.md's city trip with no hours.
+  - A night's closing or a lunch break makes that trip take at most about thirty times as long as
+    usual, whenever I leave.
+  - One kind that opens late makes it take at most about ten times as long, even if one of its places
+    is always open.
+  - Hours make it take at most about three times as long to name an errand that no place offers. One
+    that there's no time for even alone is named within about ten times the usual time.
+  - Places that have shut for good make a refusal take at most about three times as long, or ten times
+    the usual time if that's more.
+  - If every place is open from my departure until my trip would end with no hours, planning it takes
+    at most about three times as long as with none.
 - Finding the errands to blame doesn't slow a trip that has a route.
 - Waiting at home can move a stop into a later period of its place's hours.
 - A period may open and close at the same time, and then only a service that costs 0 fits in it.

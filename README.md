@@ -155,7 +155,7 @@ It tries the nearer places first, and takes in further ones only when they might
 is *hopeless* if the travel alone, from the start to there and on to the end, costs more than twice
 the trip's cheapest route. Whatever such places charge, they don't make a trip take more than about
 three times as long, and usually make no difference. Nor do places that have shut for good before
-you leave.
+you leave, though they can make a quick refusal take as long as a few trips.
 
 These are the slowest of the three trips that bench/main.stet makes across a grid of streets.
 
@@ -177,27 +177,45 @@ Rare, scattered places aren't the only thing that slows it. These are on the gri
 - **Conditions that send the route back on itself.** Two of them took ten errands from 0.25 s to 4 s,
   though a fixed order for all of the errands is quick.
 
-These are for the city of test/city.stet, which has 90,000 nodes, 100 places for each of eight kinds
-and services that cost from 600 to 899. The trip leaves at 0, and has all eight errands unless the
-row says otherwise.
+### With hours
+These are for the city of test/shared/cities.stet, which has 90,000 nodes, 100 places for each of
+eight kinds and services that cost from 600 to 899. Its costs are in seconds, and shop hours are from 9:00
+to 17:00 each day. The trip leaves at 0, and has all eight errands unless the row says otherwise.
+Waiting at home makes no difference to how long it takes.
 
-| Hours and deadline | Answer | Time |
-|-|-|-:|
-| None | Costs 8,276 | 0.3 s |
-| One kind opens at 20,000 | Costs 21,303 | 0.3 s |
-| Everything is open all day | Costs 8,276 | 0.7 s |
-| Each place is open for 1,500, at staggered times, and there are five errands | Costs 7,722 | 0.35 s |
-| The same hours, with all eight | No time for six of them | 7 s |
-| A deadline of 8,275 | No time for all eight | 0.7 s |
-| Everything shuts at 7,000 | No time for seven of them | 10 s, 240 MB |
+| Hours and deadline | Answer | Time | Peak memory |
+|-|-|-:|-:|
+| None | Costs 8,276 | 0.35 s | 70 MB |
+| Shop hours, leaving at noon | Costs 8,276 | 0.35 s | 60 MB |
+| Shop hours, leaving at 15:00, 15:30 or 16:00 | Ends the next morning | 8 s | 150 MB |
+| A lunch break from 12:30 to 14:00, leaving at 11:00 | Ends at 52,880 | 8 s | 150 MB |
+| One kind opens at 20,000 | Costs 21,303 | 0.35 s | 50 MB |
+| The same, but one of its places, across town, is always open | Costs 13,905 | 0.9 s | 100 MB |
+| The same, but that place is too far away to use | Costs 21,303 | 0.35 s | 50 MB |
+| Each place is open for 1,500, at staggered times, and there are five errands | Costs 7,722 | 0.6 s | 60 MB |
+| Shop hours, leaving at 15:30, and an errand that no place offers | It's named | 0.2 s | 40 MB |
+| Shop hours, leaving at 15:30, and one kind is never open | It's named | 0.4 s | 50 MB |
+| A deadline of 8,275 | No time for all eight | 1 s | 60 MB |
+| Everything shuts at 7,000 | No time for seven of them | 15 s | 150 MB |
+| The staggered hours, with all eight | No time for six of them | 15 s | 150 MB |
 
-One long wait is quick, since the errands that hours hold up are planned first, and any route that
-fits the others in for no more will do. Other hours can make it try every order at every node.
-- **A refusal for lack of time** may take such a search for each errand, to see which to name.
-- **A long wait that could be avoided,** but only by a place that's very dear or far, hides the
-  shortcut. With one such place, the second row took 18 s.
-- **A mall's errands** aren't done together while one with hours is left, unless they cost nothing.
-  So hours can make a list of dozens too slow, even if it's quick without them.
+- **Hours that never matter** cost next to nothing. If every place is open from your departure until
+  the trip ends, it's planned as if there were none. A mall's 24 errands are answered at once, and a
+  fixed order of 64 takes 1.2 s either way.
+- **One long wait** is quick, since the errands that hours hold up are planned first, and any route
+  that fits the others in for no more will do. If a far place would avoid the wait, going there and
+  waiting are planned apart.
+- **A closing partway through the trip** takes up to about 25 times as long as no hours. Any of the
+  errands might be the ones to wait, so the search soon gives up, and one pass over the town is made
+  for each set of errands. That doubles with each errand, but needs little memory.
+
+These are still slow.
+- **A refusal where each errand fits alone, but not all together,** may take those passes again for
+  each errand, to see which to name. A conflict that a shut place would have settled took 9 s, against
+  7 s without that place.
+- **Several kinds that open late, each with a far place that's open,** can take as long as a closing.
+- **A mall's errands** aren't done together while one with hours is left, unless they cost nothing or
+  the trip ends before any of its places shuts. So hours that matter can make a list of dozens too slow.
 
 ## What's proved
 These hold for every town and trip. The claims are on `cheapest_route` and the lemma after it in
@@ -246,7 +264,7 @@ errands.stet, and on `Town.new` in town.stet. Their terms are defined in rules.s
   of memory first.
 - **Waiting at home needn't give the least time away.** What's proved is that the route ends earliest.
   Another that ends at the same time, by other places or in another order, may set out much later and
-  so cost much less.
+  so cost much less, or may travel less.
 - If a trip is malformed in several ways, or has several circles, conflicts or lists that there's no
   time for, no claim says which one is named.
 - A program of yours can rely on the claims, as in `claim terminates` on a function that calls this
@@ -260,9 +278,9 @@ errands.stet, and on `Town.new` in town.stet. Their terms are defined in rules.s
 - The shortcuts that keep the search quick: its bounds, following just one of many equally good
   routes, doing a mall's errands together, and setting aside places that are cut off. search.tests
   counts the search's steps for each.
-- How little hopeless places, shut places, one long wait and asking to wait at home slow a trip, and
-  that a refusal and its names stay quick. tests/speed.tests measures the work of whole calls, and
-  test/city.stet times them on 90,000 nodes.
+- How little hopeless places, shut places, hours and asking to wait at home slow a trip, and that a
+  refusal and its names stay quick. tests/speed.tests measures the work of whole calls. test/city.stet,
+  test/shop_hours.stet and slow/closing_time.stet time them on 90,000 nodes.
 - That a program which imports the package can be released. Two scripts in test/ add it to new
   programs, three of which are the examples above.
 
