@@ -179,9 +179,9 @@ Rare, scattered places aren't the only thing that slows it. These are on the gri
 
 ### With hours
 These are for the city of test/shared/cities.stet, which has 90,000 nodes, 100 places for each of
-eight kinds and services that cost from 600 to 899. Its costs are in seconds, and shop hours are from 9:00
-to 17:00 each day. The trip leaves at 0, and has all eight errands unless the row says otherwise.
-Waiting at home makes no difference to how long it takes.
+eight kinds and services that cost from 600 to 899. Its costs are in seconds, and shop hours are
+from 9:00 to 17:00 each day. The trip leaves at 0, and has all eight errands unless the row says
+otherwise. Waiting at home makes no difference to how long it takes.
 
 | Hours and deadline | Answer | Time | Peak memory |
 |-|-|-:|-:|
@@ -214,8 +214,9 @@ These are still slow.
   each errand, to see which to name. A conflict that a shut place would have settled took 9 s, against
   7 s without that place.
 - **Several kinds that open late, each with a far place that's open,** can take as long as a closing.
-- **A mall's errands** aren't done together while one with hours is left, unless they cost nothing or
-  the trip ends before any of its places shuts. So hours that matter can make a list of dozens too slow.
+- **A mall's errands** aren't done together while one with hours is left, unless they cost nothing
+  or the trip ends before any of its places shuts. So hours that matter can make a list of dozens
+  too slow.
 
 ## What's proved
 These hold for every town and trip. The claims are on `cheapest_route` and the lemma after it in
@@ -279,8 +280,8 @@ errands.stet, and on `Town.new` in town.stet. Their terms are defined in rules.s
   routes, doing a mall's errands together, and setting aside places that are cut off. search.tests
   counts the search's steps for each.
 - How little hopeless places, shut places, hours and asking to wait at home slow a trip, and that a
-  refusal and its names stay quick. tests/speed.tests measures the work of whole calls. test/city.stet,
-  test/shop_hours.stet and slow/closing_time.stet time them on 90,000 nodes.
+  refusal and its names stay quick. tests/speed.tests measures the work of whole calls.
+  test/city.stet, test/shop_hours.stet and slow/closing_time.stet time them on 90,000 nodes.
 - That a program which imports the package can be released. Two scripts in test/ add it to new
   programs, three of which are the examples above.
 
