@@ -223,6 +223,11 @@ test "an errand isn't blamed for an end that can't be reached" {
   expect cheapest_route(town, Trip { start: 0, end: 1, errands: ["cash"] }) fails :unreachable_end
 }
 
+test "a town can have no nodes, and then it has no trips" {
+  expect refusal(Town.new(0, [], []), Trip { start: 0, end: 0 }).map(failure => "{failure}")
+    == "the town has no node 0"
+}
+
 test "a trip with several faults is told of them one at a time, in order" {
   town = Town.new(2, [], [at(0, "cash")])
   circle = Before { first: "cash", then: "cash" }

@@ -69,6 +69,18 @@ fn check_hours_that_never_matter(trip: Trip, usual: Duration) {
   check_time("with long hours", town, in_order, "102790", planning * 3)
 }
 
+fn check_trips_that_end_the_next_day(trip: Trip) {
+  shops = city_open(_ => nine_to_five())
+  order = [Before { first: "k1", then: "k5" }, Before { first: "k2", then: "k7" }]
+  _ = time("two conditions", shops, Trip { ..trip, order, departure: 55_800 }, "{121_615 - 55_800}")
+
+  five = Trip { ..trip, errands: kinds(5), departure: 57_600 }
+  _ = time("five errands", shops, five, "{120_481 - 57_600}")
+  _ = time("just in time", shops, Trip { ..five, deadline: 120_481 }, "{120_481 - 57_600}")
+  too_many = "there's no time to do k0 and k1 and k2 and k3 and k4 on one trip"
+  _ = time("just too late", shops, Trip { ..five, deadline: 120_480 }, too_many)
+}
+
 fn main() {
   trip = Trip { start: 30_100, end: 45_150, errands: kinds(8) }
   usual = time("the city trip", city_with(0, [], []), trip, "8276")
@@ -76,6 +88,7 @@ fn main() {
   check_an_all_night_shop(trip, usual)
   check_a_shut_place(usual)
   check_hours_that_never_matter(trip, usual)
+  check_trips_that_end_the_next_day(trip)
 
   // slow/closing_time.stet has more of these.
   check_closing("at 15:30", nine_to_five(), 55_800, 121_280)

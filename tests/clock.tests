@@ -10,6 +10,7 @@ fn village(
   pharmacy_hours: List<Period>? = none,
   more: List<Service> = [],
   cash_hours: List<Period>? = none,
+  mail_hours: List<Period>? = none,
 ) -> Town {
   roads = [
     Road { from: 0, to: 1, cost: 4 },
@@ -20,7 +21,7 @@ fn village(
   services = [
     Service { node: 1, kind: "pharmacy", cost: 3, hours: pharmacy_hours },
     Service { node: 3, kind: "cash", cost: 1, hours: cash_hours },
-    Service { node: 2, kind: "mail" },
+    Service { node: 2, kind: "mail", hours: mail_hours },
   ]
 
   Town.new(4, roads, services + more)
@@ -125,6 +126,12 @@ test "a dearer place is used if that saves a longer wait" {
 test "a stop has to fit inside one period" {
   route = cheapest_route(village(hours([(104, 106), (107, 109), (111, 114)])), village_trip())
   expect timetable(route) == "cash at 106, pharmacy at 111, mail at 120"
+}
+
+test "only a free service fits in a period that opens and closes at the same time" {
+  route = cheapest_route(village(mail_hours: hours([(125, 125)])), village_trip())
+  expect route.stops.any(stop => stop.errand == "mail" and stop.begins == 125) and route.ends == 125
+  expect answer(village(hours([(104, 104)])), village_trip()) == "there's no time for pharmacy"
 }
 
 test "an errand that could be done at once is put off for one that's about to close" {
@@ -277,4 +284,65 @@ fn mall_answer(kinds: List<Text>, closes: u32) -> Text {
 test "a mall's errands all have to be done before it shuts" {
   expect mall_answer(["a", "b", "c"], 30) == "70"
   expect mall_answer(["a", "b", "c"], 29) == "there's no time to do a and b and c on one trip"
+}
+
+// Adds a place with no hours, on a new node that has a road of this length to node 1.
+fn with_a_shop(town: Town, kind: Str, cost: u32, distance: u32) -> Town {
+  node = town.node_count
+  road = Road { from: 1, to: node, cost: distance }
+  Town.new(node + 1, town.roads + [road], town.services + [Service { node, kind, cost }])
+}
+
+fn node_for(errand: Str, route: Route) -> Int? {
+  route.stops.first_where(stop => stop.errand == errand)?.node
+}
+
+test "a far place that's open is used only if that ends sooner than waiting" {
+  (distance, node, ends, sets_out) = each((5, 4, 128, 100), (6, 1, 129, 111))
+  town = with_a_shop(late_village(), "pharmacy", 3, u32(distance))
+  route = cheapest_route(town, village_trip())
+  expect node_for("pharmacy", route) == node and route.ends == ends
+  expect cheapest_route(town, asking(village_trip())).sets_out == sets_out
+}
+
+test "a deadline can be too soon both for waiting and for going further" {
+  town = with_a_shop(late_village(), "pharmacy", 3, 6)
+  expect answer(town, Trip { ..village_trip(), deadline: 128 })
+    == "there's no time to do cash and pharmacy on one trip"
+}
+
+test "of two errands that open late, each either waits or goes further" {
+  late = hours([(200, 300)])
+  town = with_a_shop(village(late, cash_hours: late), "pharmacy", 3, 10)
+  near = cheapest_route(with_a_shop(town, "cash", 1, 10), village_trip())
+  expect node_for("pharmacy", near) == 4 and node_for("cash", near) == 5 and near.ends == 154
+
+  far = cheapest_route(with_a_shop(town, "cash", 1, 50), village_trip())
+  expect node_for("pharmacy", far) == 4 and node_for("cash", far) == 3 and far.ends == 209
+  expect far.stops.any(stop => stop.errand == "cash" and stop.begins == 200)
+}
+
+test "a place that settles a conflict does so until the moment that it shuts" {
+  pairs = [(0, 1), (0, 2), (1, 3), (2, 3)]
+  roads = pairs.map(((from, to)) => Road { from, to, cost: 10, is_one_way: true })
+  services = [
+    Service { node: 1, kind: "x" },
+    Service { node: 2, kind: "y" },
+    Service { node: 0, kind: "y", hours: hours([(0, 500)]) },
+  ]
+
+  town = Town.new(4, roads, services)
+  trip = Trip { start: 0, end: 3, errands: ["x", "y"], departure: 500 }
+  route = cheapest_route(town, trip)
+  expect node_for("y", route) == 0 and route.ends == 520
+  expect answer(town, Trip { ..trip, departure: 501 })
+    == "there's no time to do x and y on one trip"
+}
+
+test "a place that's never open counts as reachable, and an open one that's cut off doesn't" {
+  shut = village(hours([]))
+  services = shut.services + [Service { node: 4, kind: "pharmacy" }]
+  expect answer(Town.new(5, shut.roads, services), village_trip()) == "there's no time for pharmacy"
+  expect answer(Town.new(5, shut.roads, copy services[1..]), village_trip())
+    == "no reachable place offers pharmacy"
 }
