@@ -104,7 +104,7 @@ fn has_time(town: Town, checklist: Checklist, travel: Travel) -> Bool fails Trip
   claim succeeds and result == rules.has_time(town, checklist.trip)
 
   allowed = Int(checklist.trip.deadline else u32.max_value()) - checklist.trip.departure
-  route = planner.find_route(town, checklist, travel, max(allowed, 0)) else return false
+  route = planner.plan(town, checklist, travel, max(allowed, 0)) else return false
   proof plans.can_keep_its_times(town, route)
   true
 }

@@ -16,7 +16,7 @@ import ./trip { TripError }
 import ./waits
 
 // Finds a route among the checklist's places that's in time, and is the cheapest or is good enough.
-internal fn find_route(
+internal fn plan_each_choice(
   town: Town,
   checklist: Checklist,
   travel: Travel,
@@ -30,22 +30,22 @@ internal fn find_route(
     and if result is :settled(answer) { is_the_answer(town, checklist, good_enough, answer) }
 
   dilemma = find_dilemma(town, checklist, travel)
-    else return waits.find_route(town, checklist, travel, good_enough, edit patience)
+    else return waits.plan_in_stages(town, checklist, travel, good_enough, edit patience)
 
   is_likelier = town.services.map(service => {
     (wait_at(checklist, travel, service) != 0) == dilemma.is_waiting_likelier
   })
 
   (likelier, others) = checklist.split(town, dilemma.errand, is_likelier)
-  attempt = waits.find_route(town, likelier, travel, good_enough, edit patience)
+  attempt = waits.plan_in_stages(town, likelier, travel, good_enough, edit patience)
   :settled(first) = attempt else return :gave_up
-  route = first else return waits.find_route(town, others, travel, good_enough, edit patience)
+  route = first else return waits.plan_in_stages(town, others, travel, good_enough, edit patience)
   if route.cost <= good_enough { return attempt }
 
   // The other places only matter if they can beat that, which is usually quick to rule out.
   sooner = others.ending_before(route.ends)
   :settled(second) =
-    waits.find_route(town, sooner, travel, good_enough, edit patience) else return :gave_up
+    waits.plan_in_stages(town, sooner, travel, good_enough, edit patience) else return :gave_up
 
   if second is some(rival) and rival.ends < route.ends { :settled(second) } else { attempt }
 }

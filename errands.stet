@@ -168,7 +168,7 @@ fn earliest_route(town: Town, trip: Trip) -> Route fails TripError {
 
   checklist = Checklist.new(town, trip)
   travel = Travel.new(town, trip)
-  route = planner.find_route(town, checklist, travel, 0) else fail why_no_route(town, trip, travel)
+  route = planner.plan(town, checklist, travel, 0) else fail why_no_route(town, trip, travel)
 
   // If each place has been open since the departure, getting there sooner wouldn't have meant a
   // wait. A cheapest route can then only take cheapest ways.
@@ -218,7 +218,7 @@ fn why_no_time(town: Town, trip: Trip, travel: Travel) -> TripError fails TripEr
   claim succeeds and rules.is_short_of_time(town, trip, result)
 
   straight_there = Trip { start: trip.start, end: trip.end, departure: trip.departure }
-  outcome = search.find_route(town, Checklist.new(town, straight_there), travel)
+  outcome = search.plan_to_the_horizon(town, Checklist.new(town, straight_there), travel)
   :found(direct, _) = outcome else panic("the end can be reached")
   prove direct.stops.is_empty()
 

@@ -82,7 +82,7 @@ internal fn cheapest_way(town: Town, start: Int, end: Int) -> List<Step> fails T
   proof staying_is_cheapest(town, start)
   if start == end { return [] }
   leg = Trip { start, end }
-  outcome = search.find_route(town, Checklist.new(town, leg), Travel.new(town, leg))
+  outcome = search.plan_to_the_horizon(town, Checklist.new(town, leg), Travel.new(town, leg))
   :found(way, _) = outcome else panic("a route already goes that way")
   steps = way.roads.map(road => Step.travel(road))
   prove way.stops.is_empty()

@@ -1,5 +1,16 @@
-// Chooses how to look for a route. Each way gives the right answer, or gives up, and they're tried
-// from the one that's likely to be quickest.
+// Chooses how to look for a route. There are three ways, and each is tried only if the one before
+// it gives up.
+//
+// 1. `rounds.plan_in_rounds` plans as if there were no hours. It gives up once a route would take
+//    so long that a place might be shut, so it settles every trip whose hours don't matter.
+// 2. A search that heeds the hours, and gives up once it has taken about as long as a sweep would.
+//    It has four layers, each of which calls the next:
+//    - `dilemma.plan_each_choice` plans once, or twice if an errand can wait or go further.
+//    - `waits.plan_in_stages` plans shorter lists of the errands first, and then the whole list.
+//    - `rounds.plan_in_rounds` plans among the nearer places first, and then among more of them.
+//    - `search.plan_to_the_horizon` is the A* search itself, and makes one such round.
+// 3. `sweep.plan_set_by_set` makes a pass over the town for each set of errands, and never gives
+//    up.
 
 import ./checklist { Checklist }
 import ./dilemma
@@ -15,12 +26,8 @@ import ./trip { TripError }
 
 // Finds a route that's in time, and is the cheapest or is good enough. It's none if there's no time
 // for any.
-internal fn find_route(
-  town: Town,
-  checklist: Checklist,
-  travel: Travel,
-  good_enough: Cost,
-) -> Route? fails TripError {
+internal fn plan(town: Town, checklist: Checklist, travel: Travel, good_enough: Cost) -> Route?
+    fails TripError {
   proved require is_sensible(town, checklist.trip) and checklist.is_whole(town)
   proved require travel.is_for(town, checklist.trip) and can_settle_for(checklist.trip, good_enough)
   claim never panics except [plus]
@@ -33,14 +40,14 @@ internal fn find_route(
   // If the trip can end while all of its places are still open, it's planned as if they had no
   // hours.
   var patience = Patience.until_hours_matter
-  if rounds.find_route(town, usable, travel, good_enough, edit patience) is :settled(answer) {
+  if rounds.plan_in_rounds(town, usable, travel, good_enough, edit patience) is :settled(answer) {
     return answer
   }
 
   patience = :for_states(states_before_a_sweep(town, usable))
-  match dilemma.find_route(town, usable, travel, good_enough, edit patience) {
+  match dilemma.plan_each_choice(town, usable, travel, good_enough, edit patience) {
     :settled(answer) => answer
-    :gave_up => sweep.find_route(town, usable, travel)
+    :gave_up => sweep.plan_set_by_set(town, usable, travel)
   }
 }
 

@@ -24,7 +24,7 @@ test "a trip is ruled out just when the search finds no route" (seed: Int) {
 
   town = Town.new(10, roads, services)
   trip = Trip { start: 0, end: 9, errands, order }
-  outcome = search.find_route(town, Checklist.new(town, trip), Travel.new(town, trip))
+  outcome = search.plan_to_the_horizon(town, Checklist.new(town, trip), Travel.new(town, trip))
   expect tries(town, trip, :full) == (outcome is :fell_short(_))
   if outcome is :found(_, _) { expect not tries(town, trip, :quick) }
 }

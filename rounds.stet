@@ -39,7 +39,7 @@ fn Patience.spend(edit self, states: Size) {
 pub type Attempt = settled(Route?) | gave_up
 
 // Finds a route among the checklist's places that's in time, and is the cheapest or is good enough.
-internal fn find_route(
+internal fn plan_in_rounds(
   town: Town,
   checklist: Checklist,
   travel: Travel,
@@ -77,7 +77,7 @@ internal fn find_route(
       }
     }
 
-    outcome = search.find_route(town, near, travel, good_enough, patience.most_states())
+    outcome = search.plan_to_the_horizon(town, near, travel, good_enough, patience.most_states())
     (:found(_, states) | :fell_short(states)) = outcome else return :gave_up
     patience.spend(states)
     if outcome is :found(route, _) { return :settled(route) }

@@ -51,7 +51,7 @@ pub type Outcome = found(Route, Size) | fell_short(Size) | gave_up
 //
 // Every importer would have to prove the `proved require` of a `pub` function, along with all the
 // claims behind it. So in this package, a function that has one is `internal`.
-internal fn find_route(
+internal fn plan_to_the_horizon(
   town: Town,
   checklist: Checklist,
   travel: Travel,

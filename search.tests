@@ -54,7 +54,7 @@ test "of many equally good orders, the search follows just one" {
   town = Town.new(65, roads, List.filled_by(64, node => Service { node, kind: errands[node] }))
   trip = Trip { start: 64, end: 64, errands }
   expect arrives_within(65 * 65, town, trip)
-  expect find_route(town, Checklist.new(town, trip), Travel.new(town, trip))
+  expect plan_to_the_horizon(town, Checklist.new(town, trip), Travel.new(town, trip))
     is :found(Route { cost: 0, .. }, _)
 }
 
@@ -117,7 +117,7 @@ test "the search stops when a place that was left out might be the better choice
   town = Town.new(2, [Road { from: 0, to: 1, cost: 10 }], services)
   trip = Trip { start: 0, end: 0, errands: ["cash"] }
   travel = Travel.new(town, trip)
-  outcome = find_route(town, Checklist.new(town, trip).narrowed(town, travel, 0), travel)
+  outcome = plan_to_the_horizon(town, Checklist.new(town, trip).narrowed(town, travel, 0), travel)
   expect if price < 20 {
     outcome is :found(route, _) and route.cost == price
   } else {
@@ -132,7 +132,7 @@ test "a route that's good enough is found without trying every order" {
   roads = List.filled_by(40, shop => Road { from: 40, to: shop, cost: 1 })
   town = Town.new(41, roads, List.filled_by(40, node => Service { node, kind: errands[node] }))
   trip = Trip { start: 40, end: 40, errands }
-  expect find_route(town, Checklist.new(town, trip), Travel.new(town, trip), 1000)
+  expect plan_to_the_horizon(town, Checklist.new(town, trip), Travel.new(town, trip), 1000)
     is :found(Route { cost: 80, .. }, _)
 }
 
@@ -147,9 +147,10 @@ test "the search finds a route that's good enough, or else the cheapest" (seed: 
 
   trip = Trip { start: rng.below(400), end: rng.below(400), errands }
   (checklist, travel) = (Checklist.new(town, trip), Travel.new(town, trip))
-  :found(cheapest, _) = find_route(town, checklist, travel) else panic("a grid has a route")
+  :found(cheapest, _) =
+    plan_to_the_horizon(town, checklist, travel) else panic("a grid has a route")
   good_enough = max(cheapest.cost + rng.between(-10, 30), 0)
-  expect find_route(town, checklist, travel, good_enough) is :found(route, _)
+  expect plan_to_the_horizon(town, checklist, travel, good_enough) is :found(route, _)
     and cheapest.cost <= route.cost <= max(cheapest.cost, good_enough)
 }
 
@@ -157,7 +158,7 @@ test "the search gives up once it has reached more states than it's allowed" {
   town = even_grid([])
   trip = Trip { start: 0, end: 399 }
   (checklist, travel) = (Checklist.new(town, trip), Travel.new(town, trip))
-  :found(_, states) = find_route(town, checklist, travel) else panic("a grid has a route")
-  expect find_route(town, checklist, travel, most_states: states) is :found(_, _)
-  expect find_route(town, checklist, travel, most_states: states / 2) is :gave_up
+  :found(_, states) = plan_to_the_horizon(town, checklist, travel) else panic("a grid has a route")
+  expect plan_to_the_horizon(town, checklist, travel, most_states: states) is :found(_, _)
+  expect plan_to_the_horizon(town, checklist, travel, most_states: states / 2) is :gave_up
 }

@@ -33,7 +33,8 @@ type Stops = Map<ErrandSet, List<Leaving>>
 
 // Finds the route among the checklist's places that ends earliest. It's none if there's no time for
 // any.
-internal fn find_route(town: Town, checklist: Checklist, travel: Travel) -> Route? fails TripError {
+internal fn plan_set_by_set(town: Town, checklist: Checklist, travel: Travel) -> Route?
+    fails TripError {
   proved require checklist.is_for(town) and travel.is_for(town, checklist.trip)
   claim never panics except [plus]
   claim succeeds and is_the_answer(town, checklist, 0, result)

@@ -5,7 +5,7 @@ import ./town { Road, Service }
 import ./trip { Before, Trip }
 
 fn swept(town: Town, trip: Trip) -> Route? {
-  find_route(town, Checklist.new(town, trip), Travel.new(town, trip))
+  plan_set_by_set(town, Checklist.new(town, trip), Travel.new(town, trip))
 }
 
 test "the errand that's left for the morning is the one that then ends soonest" {
@@ -58,7 +58,7 @@ test "it ends when the search's route does, on any small town" (seed: Int) {
     departure: u32(rng.below(20)),
   }
 
-  outcome = search.find_route(town, Checklist.new(town, trip), Travel.new(town, trip))
+  outcome = search.plan_to_the_horizon(town, Checklist.new(town, trip), Travel.new(town, trip))
   expected: Int? = if outcome is :found(route, _) { route.ends } else { none }
   expect swept(town, trip)?.ends == expected
 }

@@ -17,7 +17,7 @@ import ./travel { Travel }
 import ./trip { TripError }
 
 // Finds a route among the checklist's places that's in time, and is the cheapest or is good enough.
-internal fn find_route(
+internal fn plan_in_stages(
   town: Town,
   checklist: Checklist,
   travel: Travel,
@@ -40,12 +40,12 @@ internal fn find_route(
     }
 
     attempt =
-      rounds.find_route(town, checklist.shortened(town, errands), travel, enough, edit patience)
+      rounds.plan_in_rounds(town, checklist.shortened(town, errands), travel, enough, edit patience)
     :settled(some(route)) = attempt else return attempt
     enough = max(enough, route.cost)
   }
 
-  rounds.find_route(town, checklist, travel, enough, edit patience)
+  rounds.plan_in_rounds(town, checklist, travel, enough, edit patience)
 }
 
 // How hours hold an errand up: the opening that it has to wait for, and the closing after that.
