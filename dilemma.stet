@@ -4,11 +4,11 @@
 // the wait from the shorter lists that are planned first. But a route uses just one place for the
 // errand, so each sort of place can be planned for apart, and each of those plans is quick.
 
+import ./attempt { Attempt, Budget, can_settle_for, is_the_answer }
 import ./checklist { Checklist }
 import ./distances { Cost }
 import ./errand_set { Errand }
 import ./proofs/selections { is_sensible }
-import ./rounds { Attempt, Patience, can_settle_for, is_the_answer }
 import ./sums { plus }
 import ./town { Service, Town }
 import ./travel { Travel }
@@ -21,7 +21,7 @@ internal fn plan_each_choice(
   checklist: Checklist,
   travel: Travel,
   good_enough: Cost,
-  edit patience: Patience,
+  edit budget: Budget,
 ) -> Attempt fails TripError {
   proved require is_sensible(town, checklist.trip) and checklist.is_for(town)
   proved require travel.is_for(town, checklist.trip) and can_settle_for(checklist.trip, good_enough)
@@ -30,22 +30,22 @@ internal fn plan_each_choice(
     and if result is :settled(answer) { is_the_answer(town, checklist, good_enough, answer) }
 
   dilemma = find_dilemma(town, checklist, travel)
-    else return waits.plan_in_stages(town, checklist, travel, good_enough, edit patience)
+    else return waits.plan_in_stages(town, checklist, travel, good_enough, edit budget)
 
   is_likelier = town.services.map(service => {
     (wait_at(checklist, travel, service) != 0) == dilemma.is_waiting_likelier
   })
 
   (likelier, others) = checklist.split(town, dilemma.errand, is_likelier)
-  attempt = waits.plan_in_stages(town, likelier, travel, good_enough, edit patience)
+  attempt = waits.plan_in_stages(town, likelier, travel, good_enough, edit budget)
   :settled(first) = attempt else return :gave_up
-  route = first else return waits.plan_in_stages(town, others, travel, good_enough, edit patience)
+  route = first else return waits.plan_in_stages(town, others, travel, good_enough, edit budget)
   if route.cost <= good_enough { return attempt }
 
   // The other places only matter if they can beat that, which is usually quick to rule out.
   sooner = others.ending_before(route.ends)
   :settled(second) =
-    waits.plan_in_stages(town, sooner, travel, good_enough, edit patience) else return :gave_up
+    waits.plan_in_stages(town, sooner, travel, good_enough, edit budget) else return :gave_up
 
   if second is some(rival) and rival.ends < route.ends { :settled(second) } else { attempt }
 }

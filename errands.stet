@@ -218,10 +218,7 @@ fn why_no_time(town: Town, trip: Trip, travel: Travel) -> TripError fails TripEr
   claim succeeds and rules.is_short_of_time(town, trip, result)
 
   straight_there = Trip { start: trip.start, end: trip.end, departure: trip.departure }
-  outcome = search.plan_to_the_horizon(town, Checklist.new(town, straight_there), travel)
-  :found(direct, _) = outcome else panic("the end can be reached")
-  prove direct.stops.is_empty()
-
+  direct = search.direct_route(town, straight_there, travel)
   if trip.deadline is some(deadline) and direct.ends > deadline {
     return :missed_deadline(direct.ends)
   }

@@ -82,10 +82,8 @@ internal fn cheapest_way(town: Town, start: Int, end: Int) -> List<Step> fails T
   proof staying_is_cheapest(town, start)
   if start == end { return [] }
   leg = Trip { start, end }
-  outcome = search.plan_to_the_horizon(town, Checklist.new(town, leg), Travel.new(town, leg))
-  :found(way, _) = outcome else panic("a route already goes that way")
+  way = search.direct_route(town, leg, Travel.new(town, leg))
   steps = way.roads.map(road => Step.travel(road))
-  prove way.stops.is_empty()
   proof its_roads_drive(town, leg, way, steps, 0)
   steps
 }

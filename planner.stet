@@ -12,11 +12,12 @@
 // 3. `sweep.plan_set_by_set` makes a pass over the town for each set of errands, and never gives
 //    up.
 
+import ./attempt { Budget, can_settle_for, is_the_answer }
 import ./checklist { Checklist }
 import ./dilemma
 import ./distances { Cost }
 import ./proofs/selections { is_sensible }
-import ./rounds { Patience, can_settle_for, is_the_answer }
+import ./rounds
 import ./route { Route }
 import ./sums { plus }
 import ./sweep
@@ -37,15 +38,12 @@ internal fn plan(town: Town, checklist: Checklist, travel: Travel, good_enough: 
   usable = checklist.usable(town, travel)
   if usable.lacks_a_place() { return none }
 
-  // If the trip can end while all of its places are still open, it's planned as if they had no
-  // hours.
-  var patience = Patience.until_hours_matter
-  if rounds.plan_in_rounds(town, usable, travel, good_enough, edit patience) is :settled(answer) {
-    return answer
-  }
+  var budget = Budget.unlimited()
+  without_hours = rounds.plan_in_rounds(town, usable, travel, good_enough, :ignored, edit budget)
+  if without_hours is :settled(answer) { return answer }
 
-  patience = :for_states(states_before_a_sweep(town, usable))
-  match dilemma.plan_each_choice(town, usable, travel, good_enough, edit patience) {
+  budget = budget_before_a_sweep(town, usable)
+  match dilemma.plan_each_choice(town, usable, travel, good_enough, edit budget) {
     :settled(answer) => answer
     :gave_up => sweep.plan_set_by_set(town, usable, travel)
   }
@@ -53,18 +51,18 @@ internal fn plan(town: Town, checklist: Checklist, travel: Travel, good_enough: 
 
 // The search may need far less time than a sweep, so it gets about as long as that would take. But
 // it's seldom quick once places shut on it, so it gets half as long if any that's open will shut.
-fn states_before_a_sweep(town: Town, checklist: Checklist) -> Int {
+fn budget_before_a_sweep(town: Town, checklist: Checklist) -> Budget {
   proved require checklist.is_for(town)
   claim never panics
 
   // A sweep makes a pass for each set of errands. A short list gets as long as eight errands do,
   // since it's still quick by then.
-  passes = 2.checked_pow(max(checklist.errand_count, 8)) else return Int.max_value()
+  passes = 2.checked_pow(max(checklist.errand_count, 8)) else return Budget.unlimited()
 
   // The search reaches a state in the time that a pass takes for about eight nodes, and a pass has
   // its places and lists too.
   states = passes.saturating_mul(town.node_count / 8 + 64)
-  if some_place_will_shut(town, checklist) { states / 2 } else { states }
+  Budget.of(if some_place_will_shut(town, checklist) { states / 2 } else { states })
 }
 
 fn some_place_will_shut(town: Town, checklist: Checklist) -> Bool {

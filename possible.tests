@@ -24,9 +24,9 @@ test "a trip is ruled out just when the search finds no route" (seed: Int) {
 
   town = Town.new(10, roads, services)
   trip = Trip { start: 0, end: 9, errands, order }
-  outcome = search.plan_to_the_horizon(town, Checklist.new(town, trip), Travel.new(town, trip))
-  expect tries(town, trip, :full) == (outcome is :fell_short(_))
-  if outcome is :found(_, _) { expect not tries(town, trip, :quick) }
+  has_a_route = search.searched(town, trip) is not none
+  expect tries(town, trip, :full) != has_a_route
+  if has_a_route { expect not tries(town, trip, :quick) }
 }
 
 test "errands that can be done in any order aren't tried in every order" {

@@ -7,6 +7,7 @@
 
 part proofs/rounds
 
+import ./attempt { Attempt, Budget, can_settle_for, is_the_answer }
 import ./checklist { Checklist }
 import ./distances { Cost, is_at_most }
 import ./possible
@@ -20,23 +21,9 @@ import ./town { Town }
 import ./travel { Travel, stops_cost_their_travel }
 import ./trip { Trip }
 
-// When to give up.
-pub type Patience =
-  // Once a route would take so long that a place might be shut.
-  | until_hours_matter
-  // Once the searches have reached this many more states.
-  | for_states(Int)
-
-fn Patience.most_states(self) -> Int {
-  if self is :for_states(count) { count } else { Int.max_value() }
-}
-
-fn Patience.spend(edit self, states: Size) {
-  if self is :for_states(count) { self = :for_states(max(count, states) - states) }
-}
-
-// It's settled as none if there's no time for any route.
-pub type Attempt = settled(Route?) | gave_up
+// If hours are ignored, the rounds give up once a route would take so long that a place might be
+// shut.
+pub type Hours = heeded | ignored
 
 // Finds a route among the checklist's places that's in time, and is the cheapest or is good enough.
 internal fn plan_in_rounds(
@@ -44,7 +31,8 @@ internal fn plan_in_rounds(
   checklist: Checklist,
   travel: Travel,
   good_enough: Cost,
-  edit patience: Patience,
+  hours: Hours,
+  edit budget: Budget,
 ) -> Attempt {
   proved require checklist.is_for(town) and travel.is_for(town, checklist.trip)
   proved require can_settle_for(checklist.trip, good_enough)
@@ -65,8 +53,9 @@ internal fn plan_in_rounds(
     proof plans.all_take_what_they_cost(town, checklist.trip)
     if checklist.trip.late_cost() is some(late) and least >= late { return :settled(none) }
     var near = checklist.narrowed(town, travel, least)
-    if patience == :until_hours_matter { near = near.while_all_are_open(town) }
+    if hours == :ignored { near = near.while_all_are_open(town) }
     if near.horizon is some(horizon) {
+      // Only ignoring the hours can bring the horizon in this far.
       if horizon <= least { return :gave_up }
 
       // It's far quicker to raise `least` in this way than by a search that comes to nothing.
@@ -77,16 +66,13 @@ internal fn plan_in_rounds(
       }
     }
 
-    outcome = search.plan_to_the_horizon(town, near, travel, good_enough, patience.most_states())
-    (:found(_, states) | :fell_short(states)) = outcome else return :gave_up
-    patience.spend(states)
-    if outcome is :found(route, _) { return :settled(route) }
-
+    attempt = search.plan_to_the_horizon(town, near, travel, good_enough, edit budget)
+    if attempt is not :settled(none) { return attempt }
     least = near.horizon else return :settled(none)
 
     // If there's no route at all, each further round would take as long again. After a long one, a
     // quick try at showing that adds little.
-    was_long = states > checklist.errand_count * town.node_count
+    was_long = budget.last_spent > checklist.errand_count * town.node_count
     if was_long and possible.is_ruled_out(town, checklist, travel, :quick) { return :settled(none) }
   }
 }
@@ -125,30 +111,4 @@ fn rough_bound(town: Town, checklist: Checklist, travel: Travel) -> Cost? {
   }
 
   plus(hardest, checklist.base_total())
-}
-
-// The claims are written in these terms, which are never compiled.
-
-// Whether a route of this cost would be in time, or else only the cheapest will do.
-pub spec fn can_settle_for(trip: Trip, good_enough: Int) -> Bool {
-  good_enough == 0 or rules.meets_the_deadline(trip, trip.departure + good_enough)
-}
-
-// Whether it's a true route that's in time, and is good enough or ends no later than any plan that
-// the checklist allows, or it's none and there's no such plan.
-pub spec fn is_the_answer(
-  town: Town,
-  checklist: Checklist,
-  good_enough: Int,
-  answer: Route?,
-) -> Bool {
-  if answer is some(route) {
-    is_true(town, checklist.trip, route)
-      and rules.meets_the_deadline(checklist.trip, route.ends)
-      and (route.cost <= good_enough or every rival: Plan {
-        if checklist.allows(town, rival) { route.ends <= rival.ends }
-      })
-  } else {
-    every rival: Plan { not checklist.allows(town, rival) }
-  }
 }

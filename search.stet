@@ -5,6 +5,7 @@
 
 part proofs/search, proofs/cheapest, proofs/in_step, proofs/last_leg
 
+import ./attempt { Attempt, Budget }
 import ./bounds { Bounds, bound_is_low_enough }
 import ./checklist { Checklist, bases_are_within_the_total, is_beyond, one_base_less }
 import ./distances { Cost, is_exact }
@@ -19,7 +20,7 @@ import ./rules { Plan, Way, is_way, travel_after, travel_cost }
 import ./sums { plus }
 import ./town { Link, Town, has_link, none_is_sooner }
 import ./travel { Travel }
-import ./trip { Trip }
+import ./trip { Trip, TripError }
 
 pub data State { node: Size, left: ErrandSet }
 
@@ -42,12 +43,9 @@ type Search {
   hurried: Int = 0,
 }
 
-// The search falls short if no route costs less than the checklist's horizon. Unless it gives up,
-// it says how many states it reached.
-pub type Outcome = found(Route, Size) | fell_short(Size) | gave_up
-
-// Finds a route that's the cheapest or is good enough, if that's short of the horizon. It gives up
-// once it has reached more than `most_states`.
+// Finds a route that's the cheapest or is good enough. It settles on none if no route costs less
+// than the checklist's horizon, and gives up once it has reached more states than the budget
+// covers.
 //
 // Every importer would have to prove the `proved require` of a `pub` function, along with all the
 // claims behind it. So in this package, a function that has one is `internal`.
@@ -55,20 +53,20 @@ internal fn plan_to_the_horizon(
   town: Town,
   checklist: Checklist,
   travel: Travel,
-  good_enough: Cost = 0,
-  most_states: Int = Int.max_value(),
-) -> Outcome {
+  good_enough: Cost,
+  edit budget: Budget,
+) -> Attempt {
   proved require checklist.is_for(town) and travel.is_for(town, checklist.trip)
   proved require not is_beyond(checklist.horizon, good_enough)
   claim never panics except [plus]
-  claim if result is :gave_up { most_states < Int.max_value() }
-  claim if result is :found(route, _) {
+  claim if result is :gave_up { (old budget).states_left is not none }
+  claim if result is :settled(some(route)) {
     is_true(town, checklist.trip, route) and not is_beyond(checklist.horizon, route.cost)
   }
 
   claim every rival: Plan {
     if is_in_the_running(town, checklist, rival) {
-      if result is :found(route, _) {
+      if result is :settled(some(route)) {
         route.cost <= good_enough or route.ends <= rival.ends
       } else {
         result is :gave_up
@@ -77,7 +75,7 @@ internal fn plan_to_the_horizon(
   }
 
   // A way may be longer than any route, since it needn't fit in memory.
-  claim if checklist.errand_count == 0 and checklist.horizon is none and result is :fell_short(_) {
+  claim if checklist.errand_count == 0 and checklist.horizon is none and result is :settled(none) {
     every way: Way {
       not is_way(town, way, checklist.trip.start, checklist.trip.end)
     }
@@ -111,7 +109,8 @@ internal fn plan_to_the_horizon(
     // From here on, a place that was left out might be the better choice, or the deadline is
     // missed.
     if checklist.horizon is some(horizon) and entry.estimate >= horizon - base_total {
-      return :fell_short(search.labels.size)
+      budget.spend(search.labels.size)
+      return :settled(none)
     }
 
     if entry.state == State.goal(checklist) {
@@ -128,10 +127,11 @@ internal fn plan_to_the_horizon(
         entry.cost,
       )
       steps = trace_back(town, checklist, search.labels, proof_only(bounds.to_end))
-      return :found(route_of(town, checklist, bounds.to_end, steps), search.labels.size)
+      budget.spend(search.labels.size)
+      return :settled(route_of(town, checklist, bounds.to_end, steps))
     }
 
-    if search.labels.size > most_states { return :gave_up }
+    if not budget.covers(search.labels.size) { return :gave_up }
     spec before = search
     search.try_steps(town, checklist, bounds, entry.state, entry.cost)
     proof stays_thorough(town, checklist, bounds, before, search, entry)
@@ -139,7 +139,22 @@ internal fn plan_to_the_horizon(
 
   proof rivals_meet_the_queue(town, checklist, bounds, search.labels, search.queue.items())
   proof no_way_is_left(town, checklist, bounds, search.labels, search.queue.items())
-  :fell_short(search.labels.size)
+  budget.spend(search.labels.size)
+  :settled(none)
+}
+
+// The cheapest route for a trip that has no errands, and whose end can be reached.
+internal fn direct_route(town: Town, trip: Trip, travel: Travel) -> Route fails TripError {
+  proved require trip.errands.is_empty() and trip.order.is_empty()
+  proved require rules.is_well_formed(town, trip) and travel.is_for(town, trip)
+  proved require any way: Way { is_way(town, way, trip.start, trip.end) }
+  claim never panics except [plus]
+  claim succeeds and is_true(town, trip, result) and result.stops.is_empty()
+
+  var budget = Budget.unlimited()
+  attempt = plan_to_the_horizon(town, Checklist.new(town, trip), travel, 0, edit budget)
+  :settled(some(route)) = attempt else panic("the end can be reached")
+  route
 }
 
 pub fn State.first(checklist: Checklist) -> State {

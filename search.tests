@@ -23,6 +23,18 @@ fn arrives_within(limit: Size, town: Town, trip: Trip) -> Bool {
   steps_to_arrive(limit, town, trip) is not none
 }
 
+fn attempt(town: Town, trip: Trip, good_enough: Cost, edit budget: Budget) -> Attempt {
+  travel = Travel.new(town, trip)
+  plan_to_the_horizon(town, Checklist.new(town, trip), travel, good_enough, edit budget)
+}
+
+// The route that the search finds among all of the town's places, however long that takes.
+pub fn searched(town: Town, trip: Trip, good_enough: Cost = 0) -> Route? {
+  var budget = Budget.unlimited()
+  :settled(answer) = attempt(town, trip, good_enough, edit budget) else panic("it has no limit")
+  answer
+}
+
 // A grid of 20 by 20 nodes, whose streets all cost the same.
 fn even_grid(services: List<Service>) -> Town {
   var roads = List<Road>()
@@ -54,8 +66,7 @@ test "of many equally good orders, the search follows just one" {
   town = Town.new(65, roads, List.filled_by(64, node => Service { node, kind: errands[node] }))
   trip = Trip { start: 64, end: 64, errands }
   expect arrives_within(65 * 65, town, trip)
-  expect plan_to_the_horizon(town, Checklist.new(town, trip), Travel.new(town, trip))
-    is :found(Route { cost: 0, .. }, _)
+  expect searched(town, trip)?.cost == 0
 }
 
 test "the errands at a mall are done together, and not in every combination" {
@@ -117,11 +128,13 @@ test "the search stops when a place that was left out might be the better choice
   town = Town.new(2, [Road { from: 0, to: 1, cost: 10 }], services)
   trip = Trip { start: 0, end: 0, errands: ["cash"] }
   travel = Travel.new(town, trip)
-  outcome = plan_to_the_horizon(town, Checklist.new(town, trip).narrowed(town, travel, 0), travel)
+  near = Checklist.new(town, trip).narrowed(town, travel, 0)
+  var budget = Budget.unlimited()
+  outcome = plan_to_the_horizon(town, near, travel, 0, edit budget)
   expect if price < 20 {
-    outcome is :found(route, _) and route.cost == price
+    outcome is :settled(some(route)) and route.cost == price
   } else {
-    outcome is :fell_short(_)
+    outcome is :settled(none)
   }
 }
 
@@ -132,8 +145,7 @@ test "a route that's good enough is found without trying every order" {
   roads = List.filled_by(40, shop => Road { from: 40, to: shop, cost: 1 })
   town = Town.new(41, roads, List.filled_by(40, node => Service { node, kind: errands[node] }))
   trip = Trip { start: 40, end: 40, errands }
-  expect plan_to_the_horizon(town, Checklist.new(town, trip), Travel.new(town, trip), 1000)
-    is :found(Route { cost: 80, .. }, _)
+  expect searched(town, trip, 1000)?.cost == 80
 }
 
 test "the search finds a route that's good enough, or else the cheapest" (seed: Int) {
@@ -146,19 +158,19 @@ test "the search finds a route that's good enough, or else the cheapest" (seed: 
   }))
 
   trip = Trip { start: rng.below(400), end: rng.below(400), errands }
-  (checklist, travel) = (Checklist.new(town, trip), Travel.new(town, trip))
-  :found(cheapest, _) =
-    plan_to_the_horizon(town, checklist, travel) else panic("a grid has a route")
+  cheapest = searched(town, trip) else panic("a grid has a route")
   good_enough = max(cheapest.cost + rng.between(-10, 30), 0)
-  expect plan_to_the_horizon(town, checklist, travel, good_enough) is :found(route, _)
+  expect searched(town, trip, good_enough) is some(route)
     and cheapest.cost <= route.cost <= max(cheapest.cost, good_enough)
 }
 
-test "the search gives up once it has reached more states than it's allowed" {
+test "the search gives up once it has reached more states than its budget covers" {
   town = even_grid([])
   trip = Trip { start: 0, end: 399 }
-  (checklist, travel) = (Checklist.new(town, trip), Travel.new(town, trip))
-  :found(_, states) = plan_to_the_horizon(town, checklist, travel) else panic("a grid has a route")
-  expect plan_to_the_horizon(town, checklist, travel, most_states: states) is :found(_, _)
-  expect plan_to_the_horizon(town, checklist, travel, most_states: states / 2) is :gave_up
+  var budget = Budget.unlimited()
+  expect attempt(town, trip, 0, edit budget) is :settled(some(_))
+
+  var enough = Budget.of(budget.last_spent), too_little = Budget.of(budget.last_spent / 2)
+  expect attempt(town, trip, 0, edit enough) is :settled(some(_)) and enough.states_left == 0
+  expect attempt(town, trip, 0, edit too_little) is :gave_up
 }

@@ -6,6 +6,7 @@
 
 part proofs/sweep
 
+import ./attempt { is_the_answer }
 import ./checklist { Checklist }
 import ./distances {
   Cost, Target, are_attained, costs_from, costs_to, is_at_least, is_at_most, is_exact, is_settled,
@@ -14,7 +15,6 @@ import ./errand_set { Errand, ErrandSet, one_more, same_errands }
 import ./legs { are_all_to_do, is_cheapest_way, length_of, position_of }
 import ./proofs/plans { pace }
 import ./proofs/rivals { is_rival }
-import ./rounds { is_the_answer }
 import ./route {
   Route, Step, can_serve, ends_by, ends_directly, finishes, route_of, sooner_is_no_later, step_cost,
   steps_cost_no_less, stop_before,

@@ -58,7 +58,5 @@ test "it ends when the search's route does, on any small town" (seed: Int) {
     departure: u32(rng.below(20)),
   }
 
-  outcome = search.plan_to_the_horizon(town, Checklist.new(town, trip), Travel.new(town, trip))
-  expected: Int? = if outcome is :found(route, _) { route.ends } else { none }
-  expect swept(town, trip)?.ends == expected
+  expect swept(town, trip)?.ends == search.searched(town, trip)?.ends
 }

@@ -5,11 +5,12 @@
 // one at a time. More errands can't make a trip cheaper, so if a route for the longer list costs no
 // more than the shorter list's did, the search can stop there.
 
+import ./attempt { Attempt, Budget, can_settle_for, is_the_answer }
 import ./checklist { Checklist }
 import ./distances { Cost }
 import ./hours { next_period }
 import ./proofs/selections { is_a_selection, is_sensible }
-import ./rounds { Attempt, Patience, can_settle_for, is_the_answer }
+import ./rounds
 import ./rules { Plan }
 import ./sums { plus }
 import ./town { Service, Town }
@@ -22,7 +23,7 @@ internal fn plan_in_stages(
   checklist: Checklist,
   travel: Travel,
   good_enough: Cost,
-  edit patience: Patience,
+  edit budget: Budget,
 ) -> Attempt fails TripError {
   proved require is_sensible(town, checklist.trip) and checklist.is_for(town)
   proved require travel.is_for(town, checklist.trip) and can_settle_for(checklist.trip, good_enough)
@@ -39,13 +40,13 @@ internal fn plan_in_stages(
       if checklist.allows(town, plan) { trip.departure + enough <= plan.ends }
     }
 
-    attempt =
-      rounds.plan_in_rounds(town, checklist.shortened(town, errands), travel, enough, edit patience)
+    shorter = checklist.shortened(town, errands)
+    attempt = rounds.plan_in_rounds(town, shorter, travel, enough, :heeded, edit budget)
     :settled(some(route)) = attempt else return attempt
     enough = max(enough, route.cost)
   }
 
-  rounds.plan_in_rounds(town, checklist, travel, enough, edit patience)
+  rounds.plan_in_rounds(town, checklist, travel, enough, :heeded, edit budget)
 }
 
 // How hours hold an errand up: the opening that it has to wait for, and the closing after that.
