@@ -1,11 +1,26 @@
-// What the ways of planning have in common: how much work they may do, and what they answer.
-// planner.stet says which of them is used when.
+// What the ways of planning have in common: what they aim for, how much work they may do, and what
+// they answer. planner.stet says which of them is used when.
 
 import ./checklist { Checklist }
+import ./distances { Cost }
 import ./route { Route, is_true }
 import ./rules { Plan }
 import ./town { Town }
 import ./trip { Trip }
+
+// Which route will do. It has to be in time either way.
+pub type Aim =
+  | cheapest
+  // Any route that costs no more than this, or the cheapest if they all cost more.
+  | good_enough(Cost)
+
+// A route that costs no more than this can be taken without looking for a cheaper one.
+pub fn Aim.enough(self) -> Cost {
+  match self {
+    :cheapest => 0  // Nothing is cheaper than a route that's free.
+    :good_enough(cost) => cost
+  }
+}
 
 // A way of planning that always finishes returns a `Route?`, which is none if there's no route. One
 // that may give up returns this.
@@ -33,23 +48,18 @@ pub fn Budget.spend(edit self, states: Size) {
 
 // The claims are written in these terms, which are never compiled.
 
-// Whether a route of this cost would be in time, or else only the cheapest will do.
-pub spec fn can_settle_for(trip: Trip, good_enough: Int) -> Bool {
-  good_enough == 0 or rules.meets_the_deadline(trip, trip.departure + good_enough)
+// Whether any route that's good enough would be in time.
+pub spec fn can_settle_for(trip: Trip, aim: Aim) -> Bool {
+  if aim is :good_enough(cost) { rules.meets_the_deadline(trip, trip.departure + cost) }
 }
 
 // Whether it's a true route that's in time, and is good enough or ends no later than any plan that
 // the checklist allows, or it's none and there's no such plan.
-pub spec fn is_the_answer(
-  town: Town,
-  checklist: Checklist,
-  good_enough: Int,
-  answer: Route?,
-) -> Bool {
+pub spec fn is_the_answer(town: Town, checklist: Checklist, aim: Aim, answer: Route?) -> Bool {
   if answer is some(route) {
     is_true(town, checklist.trip, route)
       and rules.meets_the_deadline(checklist.trip, route.ends)
-      and (route.cost <= good_enough or every rival: Plan {
+      and (route.cost <= aim.enough() or every rival: Plan {
         if checklist.allows(town, rival) { route.ends <= rival.ends }
       })
   } else {

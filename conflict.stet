@@ -104,7 +104,8 @@ fn has_time(town: Town, checklist: Checklist, travel: Travel) -> Bool fails Trip
   claim succeeds and result == rules.has_time(town, checklist.trip)
 
   allowed = Int(checklist.trip.deadline else u32.max_value()) - checklist.trip.departure
-  route = planner.plan(town, checklist, travel, max(allowed, 0)) else return false
+  if allowed < 0 { return false }
+  route = planner.plan(town, checklist, travel, :good_enough(allowed)) else return false
   proof plans.can_keep_its_times(town, route)
   true
 }

@@ -4,7 +4,7 @@
 // the wait from the shorter lists that are planned first. But a route uses just one place for the
 // errand, so each sort of place can be planned for apart, and each of those plans is quick.
 
-import ./attempt { Attempt, Budget, can_settle_for, is_the_answer }
+import ./attempt { Aim, Attempt, Budget, can_settle_for, is_the_answer }
 import ./checklist { Checklist }
 import ./distances { Cost }
 import ./errand_set { Errand }
@@ -15,37 +15,36 @@ import ./travel { Travel }
 import ./trip { TripError }
 import ./waits
 
-// Finds a route among the checklist's places that's in time, and is the cheapest or is good enough.
+// Finds a route among the checklist's places that meets the aim.
 internal fn plan_each_choice(
   town: Town,
   checklist: Checklist,
   travel: Travel,
-  good_enough: Cost,
+  aim: Aim,
   edit budget: Budget,
 ) -> Attempt fails TripError {
   proved require is_sensible(town, checklist.trip) and checklist.is_for(town)
-  proved require travel.is_for(town, checklist.trip) and can_settle_for(checklist.trip, good_enough)
+  proved require travel.is_for(town, checklist.trip) and can_settle_for(checklist.trip, aim)
   claim never panics except [plus]
-  claim succeeds
-    and if result is :settled(answer) { is_the_answer(town, checklist, good_enough, answer) }
+  claim succeeds and if result is :settled(answer) { is_the_answer(town, checklist, aim, answer) }
 
   dilemma = find_dilemma(town, checklist, travel)
-    else return waits.plan_in_stages(town, checklist, travel, good_enough, edit budget)
+    else return waits.plan_in_stages(town, checklist, travel, aim, edit budget)
 
   is_likelier = town.services.map(service => {
     (wait_at(checklist, travel, service) != 0) == dilemma.is_waiting_likelier
   })
 
   (likelier, others) = checklist.split(town, dilemma.errand, is_likelier)
-  attempt = waits.plan_in_stages(town, likelier, travel, good_enough, edit budget)
+  attempt = waits.plan_in_stages(town, likelier, travel, aim, edit budget)
   :settled(first) = attempt else return :gave_up
-  route = first else return waits.plan_in_stages(town, others, travel, good_enough, edit budget)
-  if route.cost <= good_enough { return attempt }
+  route = first else return waits.plan_in_stages(town, others, travel, aim, edit budget)
+  if route.cost <= aim.enough() { return attempt }
 
   // The other places only matter if they can beat that, which is usually quick to rule out.
   sooner = others.ending_before(route.ends)
   :settled(second) =
-    waits.plan_in_stages(town, sooner, travel, good_enough, edit budget) else return :gave_up
+    waits.plan_in_stages(town, sooner, travel, aim, edit budget) else return :gave_up
 
   if second is some(rival) and rival.ends < route.ends { :settled(second) } else { attempt }
 }

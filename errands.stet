@@ -168,7 +168,8 @@ fn earliest_route(town: Town, trip: Trip) -> Route fails TripError {
 
   checklist = Checklist.new(town, trip)
   travel = Travel.new(town, trip)
-  route = planner.plan(town, checklist, travel, 0) else fail why_no_route(town, trip, travel)
+  route =
+    planner.plan(town, checklist, travel, :cheapest) else fail why_no_route(town, trip, travel)
 
   // If each place has been open since the departure, getting there sooner wouldn't have meant a
   // wait. A cheapest route can then only take cheapest ways.

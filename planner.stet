@@ -12,10 +12,9 @@
 // 3. `sweep.plan_set_by_set` makes a pass over the town for each set of errands, and never gives
 //    up.
 
-import ./attempt { Budget, can_settle_for, is_the_answer }
+import ./attempt { Aim, Budget, can_settle_for, is_the_answer }
 import ./checklist { Checklist }
 import ./dilemma
-import ./distances { Cost }
 import ./proofs/selections { is_sensible }
 import ./rounds
 import ./route { Route }
@@ -25,25 +24,24 @@ import ./town { Town }
 import ./travel { Travel }
 import ./trip { TripError }
 
-// Finds a route that's in time, and is the cheapest or is good enough. It's none if there's no time
-// for any.
-internal fn plan(town: Town, checklist: Checklist, travel: Travel, good_enough: Cost) -> Route?
+// Finds a route that meets the aim. It's none if there's no time for any.
+internal fn plan(town: Town, checklist: Checklist, travel: Travel, aim: Aim) -> Route?
     fails TripError {
   proved require is_sensible(town, checklist.trip) and checklist.is_whole(town)
-  proved require travel.is_for(town, checklist.trip) and can_settle_for(checklist.trip, good_enough)
+  proved require travel.is_for(town, checklist.trip) and can_settle_for(checklist.trip, aim)
   claim never panics except [plus]
-  claim succeeds and is_the_answer(town, checklist, good_enough, result)
+  claim succeeds and is_the_answer(town, checklist, aim, result)
 
   // Planning the other errands could take far longer than this.
   usable = checklist.usable(town, travel)
   if usable.lacks_a_place() { return none }
 
   var budget = Budget.unlimited()
-  without_hours = rounds.plan_in_rounds(town, usable, travel, good_enough, :ignored, edit budget)
+  without_hours = rounds.plan_in_rounds(town, usable, travel, aim, :ignored, edit budget)
   if without_hours is :settled(answer) { return answer }
 
   budget = budget_before_a_sweep(town, usable)
-  match dilemma.plan_each_choice(town, usable, travel, good_enough, edit budget) {
+  match dilemma.plan_each_choice(town, usable, travel, aim, edit budget) {
     :settled(answer) => answer
     :gave_up => sweep.plan_set_by_set(town, usable, travel)
   }

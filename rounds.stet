@@ -7,7 +7,7 @@
 
 part proofs/rounds
 
-import ./attempt { Attempt, Budget, can_settle_for, is_the_answer }
+import ./attempt { Aim, Attempt, Budget, can_settle_for, is_the_answer }
 import ./checklist { Checklist }
 import ./distances { Cost, is_at_most }
 import ./possible
@@ -25,26 +25,26 @@ import ./trip { Trip }
 // shut.
 pub type Hours = heeded | ignored
 
-// Finds a route among the checklist's places that's in time, and is the cheapest or is good enough.
+// Finds a route among the checklist's places that meets the aim.
 internal fn plan_in_rounds(
   town: Town,
   checklist: Checklist,
   travel: Travel,
-  good_enough: Cost,
+  aim: Aim,
   hours: Hours,
   edit budget: Budget,
 ) -> Attempt {
   proved require checklist.is_for(town) and travel.is_for(town, checklist.trip)
-  proved require can_settle_for(checklist.trip, good_enough)
+  proved require can_settle_for(checklist.trip, aim)
   claim never panics except [plus]
-  claim if result is :settled(answer) { is_the_answer(town, checklist, good_enough, answer) }
+  claim if result is :settled(answer) { is_the_answer(town, checklist, aim, answer) }
 
-  var least = good_enough
+  var least = aim.enough()
   loop {
-    invariant least >= good_enough
+    invariant least >= aim.enough()
 
     // Once `least` has been raised, no route costs less, so no round has a hopeless place.
-    invariant least == good_enough or every plan: Plan {
+    invariant least == aim.enough() or every plan: Plan {
       if checklist.allows(town, plan) { checklist.trip.departure + least <= plan.ends }
     }
 
@@ -66,7 +66,7 @@ internal fn plan_in_rounds(
       }
     }
 
-    attempt = search.plan_to_the_horizon(town, near, travel, good_enough, edit budget)
+    attempt = search.plan_to_the_horizon(town, near, travel, aim, edit budget)
     if attempt is not :settled(none) { return attempt }
     least = near.horizon else return :settled(none)
 

@@ -5,7 +5,7 @@
 
 part proofs/search, proofs/cheapest, proofs/in_step, proofs/last_leg
 
-import ./attempt { Attempt, Budget }
+import ./attempt { Aim, Attempt, Budget }
 import ./bounds { Bounds, bound_is_low_enough }
 import ./checklist { Checklist, bases_are_within_the_total, is_beyond, one_base_less }
 import ./distances { Cost, is_exact }
@@ -36,14 +36,14 @@ type Search {
   labels: Map<State, Label> = Map(),
   queue: Heap<Entry> = Heap(),
 
-  // A route that costs no more than this will do, even if it isn't the cheapest.
+  // What's enough for the aim, less the base costs, which the search doesn't count.
   good_enough: Int = 0,
 
   // How many entries have been hurried that have errands left.
   hurried: Int = 0,
 }
 
-// Finds a route that's the cheapest or is good enough. It settles on none if no route costs less
+// Finds a route that meets the aim. It settles on none if no route costs less
 // than the checklist's horizon, and gives up once it has reached more states than the budget
 // covers.
 //
@@ -53,11 +53,11 @@ internal fn plan_to_the_horizon(
   town: Town,
   checklist: Checklist,
   travel: Travel,
-  good_enough: Cost,
+  aim: Aim,
   edit budget: Budget,
 ) -> Attempt {
   proved require checklist.is_for(town) and travel.is_for(town, checklist.trip)
-  proved require not is_beyond(checklist.horizon, good_enough)
+  proved require not is_beyond(checklist.horizon, aim.enough())
   claim never panics except [plus]
   claim if result is :gave_up { (old budget).states_left is not none }
   claim if result is :settled(some(route)) {
@@ -67,7 +67,7 @@ internal fn plan_to_the_horizon(
   claim every rival: Plan {
     if is_in_the_running(town, checklist, rival) {
       if result is :settled(some(route)) {
-        route.cost <= good_enough or route.ends <= rival.ends
+        route.cost <= aim.enough() or route.ends <= rival.ends
       } else {
         result is :gave_up
       }
@@ -83,14 +83,14 @@ internal fn plan_to_the_horizon(
 
   bounds = Bounds.new(town, checklist, travel)
   base_total = checklist.base_total()
-  var search = Search { good_enough: good_enough - base_total }
+  var search = Search { good_enough: aim.enough() - base_total }
   proof bases_are_within_the_total(checklist, State.first(checklist).left)
   search.reach(bounds, State.first(checklist), Label { cost: 0, step: :set_out })
   while search.queue.pop(comes_first) is some(entry) {
     invariant search.is_sound(town, checklist) and search.is_in_order()
     invariant is_thorough(town, checklist, bounds, search.labels, search.queue.items())
     invariant covers(search.labels, bounds, State.first(checklist), 0)
-    invariant search.good_enough == good_enough - base_total
+    invariant search.good_enough == aim.enough() - base_total
     decreases search.work_left()
 
     prove is_thorough(town, checklist, bounds, search.labels, search.queue.items() + [entry])
@@ -152,7 +152,7 @@ internal fn direct_route(town: Town, trip: Trip, travel: Travel) -> Route fails 
   claim succeeds and is_true(town, trip, result) and result.stops.is_empty()
 
   var budget = Budget.unlimited()
-  attempt = plan_to_the_horizon(town, Checklist.new(town, trip), travel, 0, edit budget)
+  attempt = plan_to_the_horizon(town, Checklist.new(town, trip), travel, :cheapest, edit budget)
   :settled(some(route)) = attempt else panic("the end can be reached")
   route
 }

@@ -23,15 +23,15 @@ fn arrives_within(limit: Size, town: Town, trip: Trip) -> Bool {
   steps_to_arrive(limit, town, trip) is not none
 }
 
-fn attempt(town: Town, trip: Trip, good_enough: Cost, edit budget: Budget) -> Attempt {
+fn attempt(town: Town, trip: Trip, aim: Aim, edit budget: Budget) -> Attempt {
   travel = Travel.new(town, trip)
-  plan_to_the_horizon(town, Checklist.new(town, trip), travel, good_enough, edit budget)
+  plan_to_the_horizon(town, Checklist.new(town, trip), travel, aim, edit budget)
 }
 
 // The route that the search finds among all of the town's places, however long that takes.
-pub fn searched(town: Town, trip: Trip, good_enough: Cost = 0) -> Route? {
+pub fn searched(town: Town, trip: Trip, aim: Aim = :cheapest) -> Route? {
   var budget = Budget.unlimited()
-  :settled(answer) = attempt(town, trip, good_enough, edit budget) else panic("it has no limit")
+  :settled(answer) = attempt(town, trip, aim, edit budget) else panic("it has no limit")
   answer
 }
 
@@ -130,7 +130,7 @@ test "the search stops when a place that was left out might be the better choice
   travel = Travel.new(town, trip)
   near = Checklist.new(town, trip).narrowed(town, travel, 0)
   var budget = Budget.unlimited()
-  outcome = plan_to_the_horizon(town, near, travel, 0, edit budget)
+  outcome = plan_to_the_horizon(town, near, travel, :cheapest, edit budget)
   expect if price < 20 {
     outcome is :settled(some(route)) and route.cost == price
   } else {
@@ -145,7 +145,7 @@ test "a route that's good enough is found without trying every order" {
   roads = List.filled_by(40, shop => Road { from: 40, to: shop, cost: 1 })
   town = Town.new(41, roads, List.filled_by(40, node => Service { node, kind: errands[node] }))
   trip = Trip { start: 40, end: 40, errands }
-  expect searched(town, trip, 1000)?.cost == 80
+  expect searched(town, trip, :good_enough(1000))?.cost == 80
 }
 
 test "the search finds a route that's good enough, or else the cheapest" (seed: Int) {
@@ -160,7 +160,7 @@ test "the search finds a route that's good enough, or else the cheapest" (seed: 
   trip = Trip { start: rng.below(400), end: rng.below(400), errands }
   cheapest = searched(town, trip) else panic("a grid has a route")
   good_enough = max(cheapest.cost + rng.between(-10, 30), 0)
-  expect searched(town, trip, good_enough) is some(route)
+  expect searched(town, trip, :good_enough(good_enough)) is some(route)
     and cheapest.cost <= route.cost <= max(cheapest.cost, good_enough)
 }
 
@@ -168,9 +168,10 @@ test "the search gives up once it has reached more states than its budget covers
   town = even_grid([])
   trip = Trip { start: 0, end: 399 }
   var budget = Budget.unlimited()
-  expect attempt(town, trip, 0, edit budget) is :settled(some(_))
+  expect attempt(town, trip, :cheapest, edit budget) is :settled(some(_))
 
   var enough = Budget.of(budget.last_spent), too_little = Budget.of(budget.last_spent / 2)
-  expect attempt(town, trip, 0, edit enough) is :settled(some(_)) and enough.states_left == 0
-  expect attempt(town, trip, 0, edit too_little) is :gave_up
+  expect attempt(town, trip, :cheapest, edit enough) is :settled(some(_))
+    and enough.states_left == 0
+  expect attempt(town, trip, :cheapest, edit too_little) is :gave_up
 }

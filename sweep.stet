@@ -37,7 +37,7 @@ internal fn plan_set_by_set(town: Town, checklist: Checklist, travel: Travel) ->
     fails TripError {
   proved require checklist.is_for(town) and travel.is_for(town, checklist.trip)
   claim never panics except [plus]
-  claim succeeds and is_the_answer(town, checklist, 0, result)
+  claim succeeds and is_the_answer(town, checklist, :cheapest, result)
 
   stops = all_stops(town, checklist)
   leavings = leavings_with(checklist, stops, ErrandSet.empty())

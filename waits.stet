@@ -5,7 +5,7 @@
 // one at a time. More errands can't make a trip cheaper, so if a route for the longer list costs no
 // more than the shorter list's did, the search can stop there.
 
-import ./attempt { Attempt, Budget, can_settle_for, is_the_answer }
+import ./attempt { Aim, Attempt, Budget, can_settle_for, is_the_answer }
 import ./checklist { Checklist }
 import ./distances { Cost }
 import ./hours { next_period }
@@ -17,36 +17,35 @@ import ./town { Service, Town }
 import ./travel { Travel }
 import ./trip { TripError }
 
-// Finds a route among the checklist's places that's in time, and is the cheapest or is good enough.
+// Finds a route among the checklist's places that meets the aim.
 internal fn plan_in_stages(
   town: Town,
   checklist: Checklist,
   travel: Travel,
-  good_enough: Cost,
+  aim: Aim,
   edit budget: Budget,
 ) -> Attempt fails TripError {
   proved require is_sensible(town, checklist.trip) and checklist.is_for(town)
-  proved require travel.is_for(town, checklist.trip) and can_settle_for(checklist.trip, good_enough)
+  proved require travel.is_for(town, checklist.trip) and can_settle_for(checklist.trip, aim)
   claim never panics except [plus]
-  claim succeeds
-    and if result is :settled(answer) { is_the_answer(town, checklist, good_enough, answer) }
+  claim succeeds and if result is :settled(answer) { is_the_answer(town, checklist, aim, answer) }
 
   trip = checklist.trip
-  var enough = good_enough
+  var eased = aim
   for errands in stages(town, checklist, travel) {
-    // Once `enough` has been raised, no route costs less.
-    invariant can_settle_for(trip, enough)
-    invariant enough == good_enough or every plan: Plan {
-      if checklist.allows(town, plan) { trip.departure + enough <= plan.ends }
+    // Once the aim has been eased, no route costs less than is enough.
+    invariant can_settle_for(trip, eased)
+    invariant eased.enough() == aim.enough() or every plan: Plan {
+      if checklist.allows(town, plan) { trip.departure + eased.enough() <= plan.ends }
     }
 
     shorter = checklist.shortened(town, errands)
-    attempt = rounds.plan_in_rounds(town, shorter, travel, enough, :heeded, edit budget)
+    attempt = rounds.plan_in_rounds(town, shorter, travel, eased, :heeded, edit budget)
     :settled(some(route)) = attempt else return attempt
-    enough = max(enough, route.cost)
+    if route.cost > eased.enough() { eased = :good_enough(route.cost) }
   }
 
-  rounds.plan_in_rounds(town, checklist, travel, enough, :heeded, edit budget)
+  rounds.plan_in_rounds(town, checklist, travel, eased, :heeded, edit budget)
 }
 
 // How hours hold an errand up: the opening that it has to wait for, and the closing after that.
