@@ -1,7 +1,7 @@
 // What a traveler asks for, and why there may be no route.
 
 import ./distances { Cost }
-import ./errand_set { max_errands }
+import ./errand_set { Errand, max_errands }
 
 // Each errand is a kind of service, spelled as the town spells it. For a round trip, make `end` the
 // same as `start`.
@@ -65,6 +65,13 @@ TripError is Shown {
       :no_time_for_all(kinds) => "there's no time to do {kinds.join(" and ")} on one trip"
     }
   }
+}
+
+// The position of this kind in the list of errands.
+internal fn Trip.errand_for(self, kind: Text) -> Errand? {
+  proved require @errands.size <= max_errands
+
+  Errand(try @errands.find(kind))
 }
 
 // The least cost at which a route would miss the deadline.
