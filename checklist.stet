@@ -323,62 +323,6 @@ internal fn Checklist.base_total(self) -> Cost {
   @base_costs.sum(cost => Int(cost))
 }
 
-// The least that the services for these errands can cost.
-fn Checklist.base_cost_of(self, errands: ErrandSet) -> Cost {
-  claim never panics except [plus]
-  claim result == @base_of(errands)
-
-  var total: Cost = 0
-  for errand, base_cost in @base_costs {
-    if errands.has(errand) { total = plus(total, base_cost) }
-  }
-
-  total
-}
-
-// The time when these errands are left, and the roads, waits and premiums have cost this much.
-internal fn Checklist.time_at(self, left: ErrandSet, cost: Cost) -> Cost {
-  claim never panics except [plus]
-  claim result == @clock(left, cost)
-
-  plus(plus(@trip.departure, cost), @base_total() - @base_cost_of(left))
-}
-
-// Whether some of these errands can't all be done before their places have shut for good, even with
-// no travel.
-internal fn Checklist.is_too_late(self, left: ErrandSet, time: Cost) -> Bool {
-  claim never panics except [plus]
-  claim if result { @has_missed(left, time) }
-
-  for errand, closing in @closings {
-    if left.has(errand)
-        and closing is some(limit)
-        and time > limit - @base_cost_of(@due_by(left, limit)) {
-      return true
-    }
-  }
-
-  false
-}
-
-// Those of the errands whose places all shut for good by this time.
-fn Checklist.due_by(self, left: ErrandSet, limit: u32) -> ErrandSet {
-  claim every errand: Errand {
-    result.has(errand) == (left.has(errand) and @shuts_by(errand, limit))
-  }
-
-  var due = ErrandSet.empty()
-  for errand, closing in @closings {
-    invariant every other: Errand {
-      due.has(other) == (other < errand and left.has(other) and @shuts_by(other, limit))
-    }
-
-    if left.has(errand) and closing is some(time) and time <= limit { due = due.adding(errand) }
-  }
-
-  due
-}
-
 fn closings_of(town: Town, errand_of: [Errand?], errand_count: Size) -> List<u32?> {
   proved require errand_of.size == town.services.size
   proved require every matched in errand_of {
@@ -469,33 +413,6 @@ pub spec fn is_never_shut(service: Service, departure: Int, horizon: Cost?) -> B
 pub spec fn has_shut_by(service: Service, closing: u32?) -> Bool {
   if closing is some(time) {
     service.hours is some(periods) and every period in periods { period.closes <= time }
-  }
-}
-
-pub spec fn Checklist.shuts_by(self, errand: Errand, limit: Int) -> Bool {
-  errand < @errand_count and @closings[errand] is some(time) and time <= limit
-}
-
-pub spec fn Checklist.base_if_in(self, errands: ErrandSet, errand: Int) -> Int {
-  if 0 <= errand < @errand_count and errands.has(errand) { Int(@base_costs[errand]) } else { 0 }
-}
-
-pub spec fn Checklist.base_of(self, errands: ErrandSet) -> Int {
-  opaque
-  range_list(0, @errand_count).sum(errand => @base_if_in(errands, errand))
-}
-
-pub spec fn Checklist.clock(self, left: ErrandSet, cost: Int) -> Int {
-  @trip.departure + cost + @base_costs.sum() - @base_of(left)
-}
-
-// Whether some of the errands that are left would take until after all of their places have shut.
-pub spec fn Checklist.has_missed(self, left: ErrandSet, time: Int) -> Bool {
-  opaque
-  any due: ErrandSet {
-    left.has_all(due) and not due.is_empty() and every errand: Errand {
-      if due.has(errand) { @shuts_by(errand, time + @base_of(due) - 1) }
-    }
   }
 }
 

@@ -49,21 +49,6 @@ test "a trip can have 64 errands, and no more" {
   expect Checklist.new(corner(), trip) fails :too_many_errands
 }
 
-test "it's too late once the errands that shut first can't all fit in before then" {
-  services = [("a", 20), ("b", 25), ("c", 100)].map(((kind, closes)) => Service {
-    node: 0,
-    kind,
-    cost: 10,
-    hours: [Period { opens: 0, closes: u32(closes) }],
-  })
-
-  town = Town.new(1, [], services + [Service { node: 0, kind: "d", cost: 1000 }])
-  list = Checklist.new(town, Trip { start: 0, end: 0, errands: ["a", "b", "c", "d"] })
-  all = ErrandSet.first(4)
-  (left, last_chance) = each((all, 5), (all.without(0), 15), (all.without(0).without(1), 90))
-  expect not list.is_too_late(left, last_chance) and list.is_too_late(left, last_chance + 1)
-}
-
 // The horizon for a trip that leaves at 10, when one of its two places has these hours.
 fn horizon_with(periods: [(u32, u32)]) -> Cost? {
   hours = periods.map(((opens, closes)) => Period { opens, closes })

@@ -7,7 +7,7 @@ part proofs/search, proofs/cheapest, proofs/in_step, proofs/last_leg
 
 import ./attempt { Aim, Attempt, Budget }
 import ./bounds { Bounds, bound_is_low_enough }
-import ./checklist { Checklist, bases_are_within_the_total, is_beyond, one_base_less }
+import ./checklist { Checklist, is_beyond }
 import ./distances { Cost, is_exact }
 import ./errand_set { Errand, ErrandSet, max_errands }
 import ./proofs/plans { pace }
@@ -18,6 +18,10 @@ import ./route {
 }
 import ./rules { Plan, Way, is_way, travel_after, travel_cost }
 import ./sums { plus }
+import ./timing {
+  base_of, bases_are_within_the_total, clock, has_missed, is_too_late, one_base_less, shuts_by,
+  time_at,
+}
 import ./town { Link, Town, has_link, none_is_sooner }
 import ./travel { Travel }
 import ./trip { Trip, TripError }
@@ -193,7 +197,7 @@ fn Search.try_steps(
 
   spec depth = Depth { steps: @labels[state].depth.steps + 1 }
   has_hours_ahead = state.left.has_any(checklist.timed)
-  if has_hours_ahead and checklist.is_too_late(state.left, checklist.time_at(state.left, cost)) {
+  if has_hours_ahead and is_too_late(checklist, state.left, time_at(checklist, state.left, cost)) {
     return
   }
 
@@ -211,7 +215,7 @@ fn Search.try_steps(
     errand = checklist.errand_of[service] else continue
     if not checklist.is_ready(errand, state.left) { continue }
     place = town.services[service]
-    wait = place.wait_from(checklist.time_at(state.left, cost)) else continue
+    wait = place.wait_from(time_at(checklist, state.left, cost)) else continue
     extra = plus(wait, checklist.premium(place, errand))
     label = Label {
       cost: plus(cost, extra),
@@ -318,7 +322,7 @@ fn trace_back(
     invariant ends_by(
       town,
       steps.reversed(),
-      checklist.clock(state.left, labels[state].cost),
+      clock(checklist, state.left, labels[state].cost),
       limit,
     )
     decreases (labels[state].cost, labels[state].depth.steps)

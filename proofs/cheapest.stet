@@ -39,7 +39,7 @@ spec fn has_tried_service(
   cost: Int,
   service: Int,
 ) -> Bool {
-  now = checklist.clock(state.left, cost)
+  now = clock(checklist, state.left, cost)
   if ready_errand(checklist, service, state.left) is some(errand)
       and service < town.services.size
       and town.services[service].soonest(now) is some(begins) {
@@ -87,7 +87,7 @@ spec fn has_tried_steps(
   opaque
   has_got_ahead(checklist, bounds, labels, state, cost)
     or (state.left.has_any(checklist.timed)
-      and checklist.has_missed(state.left, checklist.clock(state.left, cost)))
+      and has_missed(checklist, state.left, clock(checklist, state.left, cost)))
     or (state.node < town.node_count
       and not (state.node == checklist.trip.end and state.left.is_empty())
       and (every service in town.services_at[state.node] {
@@ -256,7 +256,7 @@ proof fn rival_meets_the_queue(
           if state.left.has(errand) {
             prove has_tried_service(town, checklist, bounds, labels, state, known, service)
             in_step_after_a_stop(town, checklist, plan, stops, state.left, known, errand)
-            spec now = checklist.clock(state.left, known)
+            spec now = clock(checklist, state.left, known)
             spec wait = (town.services[service].soonest(now) else now) - now
             spec next = State { ..state, left: state.left.without(errand) }
             spec paid = known + wait + premium_of(town, checklist, service)

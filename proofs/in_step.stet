@@ -15,7 +15,7 @@ spec fn is_in_step(
   rest = cost_after(town, checklist, plan.route, roads, stops) + checklist.base_costs.sum()
   checklist.trip.departure + cost + rest <= plan.ends
     and if left.has_any(checklist.timed) {
-      is_no_later(town, plan, roads, stops, checklist.clock(left, cost))
+      is_no_later(town, plan, roads, stops, clock(checklist, left, cost))
     }
 }
 
@@ -40,7 +40,7 @@ proof fn services_cover_the_bases(
   require is_rival(town, checklist, route), 0 <= stops <= route.stops.size
   require are_still_to_do(checklist, route, stops, left)
   decreases route.stops.size - stops
-  claim checklist.base_of(left) + rivals.premiums_after(town, checklist, route, stops)
+  claim base_of(checklist, left) + rivals.premiums_after(town, checklist, route, stops)
     <= plans.services_after(town, route, stops)
 
   if stops == route.stops.size {
@@ -66,7 +66,7 @@ proof fn in_step_if_no_later(
 ) {
   require is_in_the_running(town, checklist, plan), 0 <= stops <= plan.route.stops.size
   require are_still_to_do(checklist, plan.route, stops, left)
-  require is_no_later(town, plan, roads, stops, checklist.clock(left, cost))
+  require is_no_later(town, plan, roads, stops, clock(checklist, left, cost))
   claim is_in_step(town, checklist, plan, roads, stops, left, cost)
 
   services_cover_the_bases(town, checklist, plan.route, stops, left)
@@ -113,7 +113,7 @@ proof fn in_step_after_a_stop(
   require are_still_to_do(checklist, plan.route, stops + 1, left.without(errand))
   require is_in_step(town, checklist, plan, stop.position, stops, left, cost)
 
-  spec now = checklist.clock(left, cost)
+  spec now = clock(checklist, left, cost)
   spec premium = premium_of(town, checklist, stop.service)
   claim town.services[stop.service].soonest(now) is some(begins)
     and is_in_step(
@@ -157,7 +157,7 @@ proof fn one_is_done_after(
   require is_no_later(town, plan, roads, stops, time)
   decreases plan.route.stops.size - stops
   claim any errand: Errand {
-    due.has(errand) and not checklist.shuts_by(errand, time + checklist.base_of(due) - 1)
+    due.has(errand) and not shuts_by(checklist, errand, time + base_of(checklist, due) - 1)
   }
 
   spec stop = plan.route.stops[stops]
@@ -170,7 +170,7 @@ proof fn one_is_done_after(
       spec done = time + checklist.base_costs[errand]
       if due.without(errand).is_empty() {
         bases_are_within_the_total(checklist, due.without(errand))
-        prove not checklist.shuts_by(errand, done - 1)
+        prove not shuts_by(checklist, errand, done - 1)
       } else {
         one_is_done_after(
           town,
@@ -201,14 +201,14 @@ proof fn in_step_has_missed_nothing(
   require are_still_to_do(checklist, plan.route, stops, left)
   require is_in_step(town, checklist, plan, roads, stops, left, cost)
 
-  spec now = checklist.clock(left, cost)
-  claim not (left.has_any(checklist.timed) and checklist.has_missed(left, now))
+  spec now = clock(checklist, left, cost)
+  claim not (left.has_any(checklist.timed) and has_missed(checklist, left, now))
 
   if left.has_any(checklist.timed) {
     prove every due: ErrandSet {
       if left.has_all(due) and not due.is_empty() {
         any errand: Errand {
-          due.has(errand) and not checklist.shuts_by(errand, now + checklist.base_of(due) - 1)
+          due.has(errand) and not shuts_by(checklist, errand, now + base_of(checklist, due) - 1)
         }
       }
     } by {

@@ -75,7 +75,7 @@ spec fn is_traceable(
         and {
           at_the_start = label.cost - premium_of(town, checklist, service)
           leads_back_to(labels, State { ..state, left }, at_the_start, label.depth)
-            and rules.is_open_for(town, service, checklist.clock(left, at_the_start))
+            and rules.is_open_for(town, service, clock(checklist, left, at_the_start))
         }
     }
   }
@@ -117,29 +117,29 @@ proof fn step_is_in_time(
     :serve(_, errand) => from == State { ..to, left: to.left.adding(errand) }
   }
 
-  require ends_by(town, rest, checklist.clock(to.left, labels[to].cost), limit)
+  require ends_by(town, rest, clock(checklist, to.left, labels[to].cost), limit)
   claim labels.has(from)
     and ends_by(
       town,
       [labels[to].step] + rest,
-      checklist.clock(from.left, labels[from].cost),
+      clock(checklist, from.left, labels[from].cost),
       limit,
     )
 
   spec label = labels[to]
-  spec now = checklist.clock(from.left, labels[from].cost)
+  spec now = clock(checklist, from.left, labels[from].cost)
   match label.step {
     :set_out => {}
     :travel(road) => sooner_is_no_later(
       town,
       rest,
       now + town.roads[road].cost,
-      checklist.clock(to.left, label.cost),
+      clock(checklist, to.left, label.cost),
       limit,
     )
     :serve(service, errand) => {
       one_base_less(checklist, from.left, errand)
-      spec begins = checklist.clock(from.left, label.cost - premium_of(town, checklist, service))
+      spec begins = clock(checklist, from.left, label.cost - premium_of(town, checklist, service))
       stop_before(town, service, errand, rest, now, begins, limit)
     }
   }
