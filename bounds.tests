@@ -1,3 +1,4 @@
+import ./places
 import ./town { Road, Service }
 import ./trip { Before, Trip }
 
@@ -43,6 +44,6 @@ test "a bound is no higher than it takes to put a node beyond the horizon" {
   town = Town.new(10, roads, [0, 9].list().map(node => Service { node, kind: "cash", cost: 30 }))
   trip = Trip { start: 0, end: 0, errands: ["cash"] }
   travel = Travel.new(town, trip)
-  bounds = Bounds.new(town, Checklist.new(town, trip).narrowed(town, travel, 0), travel)
+  bounds = Bounds.new(town, places.near(town, Checklist.new(town, trip), travel, 0), travel)
   expect bounds.by_way_of[0] == [0, 10, 20, 30, 40, 50, 60, 70, 70, 60]
 }

@@ -1,4 +1,6 @@
-// A trip that has been checked against a town, with numbers in place of its errands' names.
+// A trip that has been checked against a town, with numbers in place of its errands' names, and the
+// places where each may be done. A new checklist has all of those, and places.stet decides which to
+// leave out.
 
 part proofs/checklist
 
@@ -10,9 +12,7 @@ import ./proofs/plans
 import ./proofs/selections { is_a_selection, is_sensible }
 import ./route { Route, Stop }
 import ./rules { Plan, has_no_repeats, names_only_errands }
-import ./sums { plus }
 import ./town { Service, Town }
-import ./travel { Travel, stops_cost_their_wait }
 import ./trip { Trip, TripError }
 
 pub type Checklist {
@@ -23,8 +23,10 @@ pub type Checklist {
   // it hasn't been left out.
   pub readonly errand_of: List<Errand?>,
 
-  // No route that uses a service which `narrowed` left out, or misses the deadline, costs less than
-  // this. It's none if there can be no such route, or the checklist hasn't been narrowed.
+  // The search stops short of this cost, since the checklist can't answer for a route that costs as
+  // much. `places.near` sets it to where a route might use a place that was left out as too far, or
+  // would miss the deadline. `with_hours_ignored` brings it in to where a place might be shut. It's
+  // none if neither has set a limit.
   pub readonly horizon: Cost?,
 
   // For each errand, the least that any of those services charges for it.
@@ -33,7 +35,7 @@ pub type Checklist {
   // The errands whose hours may matter. The others' places stay open as far as the horizon.
   pub readonly timed: ErrandSet,
 
-  // For each errand, when the last of them shuts for good. It's none if one is always open.
+  // For each errand, when the last of its places shuts for good. It's none if one is always open.
   pub readonly closings: List<u32?>,
 
   // For each errand, those that a condition puts before it.
@@ -113,96 +115,11 @@ pub fn Checklist.premium(self, service: Service, errand: Errand) -> u32 {
   service.cost - @base_costs[errand]
 }
 
-// The checklist with only the services that are kept, which are given as in the town's list.
-fn Checklist.keeping(self, town: Town, is_kept: [Bool]) -> Checklist {
-  proved require @is_for(town) and is_kept.size == town.services.size
-  claim never panics
-  claim result.trip == @trip and result.is_for(town) and result.horizon == @horizon
-  claim every index in 0..town.services.size {
-    result.errand_of[index] == if is_kept[index] { @errand_of[index] } else { none }
-  }
+// What every route pays for its services, before their premiums.
+internal fn Checklist.base_total(self) -> Cost {
+  claim result == @base_costs.sum()
 
-  errand_of = List<Errand?>.filled_by(is_kept.size, index => if is_kept[index] {
-    @errand_of[index]
-  } else {
-    none
-  })
-
-  @with_places(town, errand_of, @horizon)
-}
-
-// Two checklists, which share out the places for this errand between them. A route only uses one of
-// those, so each route is kept in one or the other.
-internal fn Checklist.split(
-  self,
-  town: Town,
-  errand: Errand,
-  is_first: [Bool],
-) -> (Checklist, Checklist) {
-  proved require @is_for(town) and is_first.size == town.services.size
-  claim never panics
-  claim result.0.trip == @trip and result.0.is_for(town)
-  claim result.1.trip == @trip and result.1.is_for(town)
-  claim every plan: Plan {
-    if @allows(town, plan) { result.0.allows(town, plan) or result.1.allows(town, plan) }
-  }
-
-  first = @keeping(
-    town,
-    List.filled_by(is_first.size, index => @errand_of[index] != errand or is_first[index]),
-  )
-  second = @keeping(
-    town,
-    List.filled_by(is_first.size, index => @errand_of[index] != errand or not is_first[index]),
-  )
-
-  (first, second)
-}
-
-// The checklist with a deadline just before this time, if a trip can have one that late.
-internal fn Checklist.ending_before(take self, time: Int) -> Checklist {
-  deadline = u32.of(time.saturating_sub(1)) else return self
-  Checklist { ..self, trip: Trip { ..@trip, deadline } }
-}
-
-// The checklist for just these of its errands, at the same places.
-internal fn Checklist.shortened(self, town: Town, errands: List<Text>) -> Checklist
-    fails TripError {
-  proved require is_sensible(town, @trip) and is_a_selection(@trip, errands) and @is_for(town)
-  claim never panics
-  claim succeeds and result.is_for(town) and result.trip == rules.with_only(@trip, errands)
-  claim succeeds and every plan: Plan {
-    if @allows(town, plan) {
-      any other: Plan { result.allows(town, other) and other.ends == plan.ends }
-    }
-  }
-
-  proof selections.a_selection_is_sensible(town, @trip, errands)
-  whole = Checklist.new(town, @trip.shortened(errands))
-  shorter = whole.keeping(town, @errand_of.map(matched => matched is not none))
-  prove every plan: Plan {
-    if @allows(town, plan) {
-      any other: Plan { shorter.allows(town, other) and other.ends == plan.ends }
-    }
-  } by {
-    fewer_are_allowed(town, self, whole, shorter, plan)
-  }
-
-  shorter
-}
-
-// Leaves out each place that's cut off, or that there's no time to use even alone.
-internal fn Checklist.usable(self, town: Town, travel: Travel) -> Checklist {
-  proved require @is_whole(town) and travel.is_for(town, @trip)
-  claim never panics except [plus]
-  claim result.trip == @trip and result.is_for(town) and result.horizon is none
-  claim every plan: Plan {
-    if rules.works(town, @trip, plan) { result.allows(town, plan) }
-  } by {
-    stops_cost_their_wait(town, @trip, travel, plan)
-  }
-
-  @keeping(town, town.services.map(service => travel.cost_to_use(@trip, service) is not none))
+  @base_costs.sum(cost => Int(cost))
 }
 
 // Whether some errand has no place left.
@@ -227,55 +144,70 @@ internal fn Checklist.lacks_a_place(self) -> Bool {
   not placeless.is_empty()
 }
 
-// Leaves out each place for which the travel, from the start to there and on to the end, and the
-// wait for it to open cost more than twice `least`, and each that's cut off or can't be used in
-// time.
-internal fn Checklist.narrowed(self, town: Town, travel: Travel, least: Cost) -> Checklist {
-  proved require @is_for(town) and travel.is_for(town, @trip)
-  claim never panics except [plus]
-  claim result.trip == @trip and result.is_for(town)
-  claim result.keeps_every_stop(town, self)
-  claim if result.horizon is some(horizon) { horizon > 2 * least or horizon == @trip.late_cost() }
-  claim if @trip.late_cost() is some(late) { is_beyond(result.horizon, late) }
-  claim result.is_within(town, travel, 2 * least)
-
-  var errand_of = List<Errand?>.filled(town.services.size, none), horizon = @trip.late_cost()
-  for index, service in town.services {
-    // Each place so far has been kept, or can't be used, or is no nearer than the horizon.
-    invariant every other in 0..errand_of.size {
-      way = travel.least_to_use(@trip, town.services[other])
-      if errand_of[other] is some(errand) {
-        @errand_of[other] == errand and way is some(cost) and cost <= 2 * least
-      } else if other < index and @errand_of[other] is not none and way is some(cost) {
-        is_beyond(horizon, cost)
-      }
-    }
-
-    invariant if horizon is some(limit) { limit > 2 * least or limit == @trip.late_cost() }
-
-    errand = @errand_of[index] else continue
-    cost = travel.cost_to_use(@trip, service) else continue
-    if cost - least <= least {
-      errand_of[index] = errand
-    } else {
-      horizon = min(cost, horizon else cost)
-    }
+// The checklist with only the places that are kept, which are given as in the town's list of
+// services.
+internal fn Checklist.with_places(
+  self,
+  town: Town,
+  is_kept: [Bool],
+  horizon: Cost? = none,
+) -> Checklist {
+  proved require @is_for(town) and is_kept.size == town.services.size
+  claim never panics
+  claim result.trip == @trip and result.is_for(town) and result.horizon == horizon
+  claim every index in 0..town.services.size {
+    result.errand_of[index] == if is_kept[index] { @errand_of[index] } else { none }
   }
 
-  prove every plan: Plan {
-    if @allows(town, plan) {
-      are_matched(errand_of, plan.route.stops) or is_beyond(horizon, plan.ends - @trip.departure)
-    }
-  } by {
-    stops_cost_their_wait(town, @trip, travel, plan)
-  }
+  errand_of = List<Errand?>.filled_by(is_kept.size, index => if is_kept[index] {
+    @errand_of[index]
+  } else {
+    none
+  })
 
-  @with_places(town, errand_of, horizon)
+  Checklist {
+    ..self,
+    errand_of,
+    horizon,
+    base_costs: base_costs_of(town, errand_of, @errand_count),
+    timed: timed_errands(town, errand_of),
+    closings: closings_of(town, errand_of, @errand_count),
+  }
 }
 
-// Brings the horizon in to where one of the places might first be shut. Short of that, hours play
-// no part.
-internal fn Checklist.while_all_are_open(take self, town: Town) -> Checklist {
+// The checklist for just these of its errands, at the same places.
+internal fn Checklist.with_errands(self, town: Town, errands: List<Text>) -> Checklist
+    fails TripError {
+  proved require is_sensible(town, @trip) and is_a_selection(@trip, errands) and @is_for(town)
+  claim never panics
+  claim succeeds and result.is_for(town) and result.trip == rules.with_only(@trip, errands)
+  claim succeeds and every plan: Plan {
+    if @allows(town, plan) {
+      any other: Plan { result.allows(town, other) and other.ends == plan.ends }
+    }
+  }
+
+  proof selections.a_selection_is_sensible(town, @trip, errands)
+  whole = Checklist.new(town, @trip.with_errands(errands))
+  shorter = whole.with_places(town, @errand_of.map(matched => matched is not none))
+  prove every plan: Plan {
+    if @allows(town, plan) {
+      any other: Plan { shorter.allows(town, other) and other.ends == plan.ends }
+    }
+  } by {
+    fewer_are_allowed(town, self, whole, shorter, plan)
+  }
+
+  shorter
+}
+
+internal fn Checklist.with_deadline(take self, deadline: u32) -> Checklist {
+  Checklist { ..self, trip: Trip { ..@trip, deadline } }
+}
+
+// The checklist with no timed errands, and a horizon that's brought in to where one of its places
+// might first be shut. Short of that, hours play no part.
+internal fn Checklist.with_hours_ignored(take self, town: Town) -> Checklist {
   proved require @is_for(town)
   claim never panics
   claim result.trip == @trip and result.is_for(town) and result.errand_of == @errand_of
@@ -289,38 +221,6 @@ internal fn Checklist.while_all_are_open(take self, town: Town) -> Checklist {
   }
 
   Checklist { ..self, horizon, timed: ErrandSet.empty() }
-}
-
-fn Checklist.with_places(
-  self,
-  town: Town,
-  take errand_of: List<Errand?>,
-  horizon: Cost?,
-) -> Checklist {
-  proved require @is_for(town) and errand_of.size == @errand_of.size
-  proved require every index, matched in errand_of {
-    matched is none or matched == @errand_of[index]
-  }
-
-  claim never panics
-  claim result.trip == @trip and result.is_for(town)
-  claim result.errand_of == old errand_of and result.horizon == horizon
-
-  Checklist {
-    ..self,
-    errand_of,
-    horizon,
-    base_costs: base_costs_of(town, errand_of, @errand_count),
-    timed: timed_errands(town, errand_of),
-    closings: closings_of(town, errand_of, @errand_count),
-  }
-}
-
-// What every route pays for its services, before their premiums.
-internal fn Checklist.base_total(self) -> Cost {
-  claim result == @base_costs.sum()
-
-  @base_costs.sum(cost => Int(cost))
 }
 
 fn closings_of(town: Town, errand_of: [Errand?], errand_count: Size) -> List<u32?> {
@@ -416,28 +316,9 @@ pub spec fn has_shut_by(service: Service, closing: u32?) -> Bool {
   }
 }
 
-// Whether the way by each of the checklist's places, with its wait, costs no more than this.
-pub spec fn Checklist.is_within(self, town: Town, travel: Travel, limit: Int) -> Bool {
-  every index, service in town.services {
-    if @errand_of.get(index) is some(some(_)) {
-      travel.least_to_use(@trip, service) is some(cost) and cost <= limit
-    }
-  }
-}
-
 // Whether the plan works, and uses only the checklist's places.
 pub spec fn Checklist.allows(self, town: Town, plan: Plan) -> Bool {
   rules.works(town, @trip, plan) and are_matched(@errand_of, plan.route.stops)
-}
-
-// Whether none of the wider checklist's services has been left out that a plan could use, short of
-// the horizon.
-pub spec fn Checklist.keeps_every_stop(self, town: Town, wider: Checklist) -> Bool {
-  every plan: Plan {
-    if wider.allows(town, plan) {
-      are_matched(@errand_of, plan.route.stops) or is_beyond(@horizon, plan.ends - @trip.departure)
-    }
-  }
 }
 
 pub spec fn are_matched(errand_of: [Errand?], stops: [Stop]) -> Bool {

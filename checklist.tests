@@ -1,5 +1,4 @@
 import ./hours { Period }
-import ./town { Road }
 
 fn corner() -> Town {
   Town.new(2, [], ["mail", "cash", "bread", "cash"].map(kind => Service { node: 0, kind }))
@@ -8,27 +7,6 @@ fn corner() -> Town {
 test "each service is matched with the errand of its kind" {
   list = Checklist.new(corner(), Trip { start: 0, end: 0, errands: ["cash", "mail"] })
   expect list.errand_of == [1, 0, none, 0]
-}
-
-test "a service that the trip can't pass is matched with no errand" {
-  trip = Trip { start: 0, end: 1, errands: ["cash", "mail"] }
-  list = Checklist.new(corner(), trip).narrowed(corner(), Travel.new(corner(), trip), 100)
-  expect list.errand_of == [none, none, none, none] and list.horizon is none
-}
-
-test "a place that's too far is left out, and sets the horizon in place of a base cost" {
-  // The ways by the three cash machines cost 0, 20 and 40.
-  roads = List.filled_by(2, from => Road { from, to: from + 1, cost: 10 })
-  town = Town.new(3, roads, List.filled_by(3, node => Service {
-    node,
-    kind: "cash",
-    cost: u32(7 - node),
-  }))
-
-  trip = Trip { start: 0, end: 0, errands: ["cash"] }
-  (least, base_cost, horizon) = each((9, 7, some(20)), (10, 6, some(40)), (20, 5, none))
-  list = Checklist.new(town, trip).narrowed(town, Travel.new(town, trip), least)
-  expect list.base_costs == [u32(base_cost)] and list.horizon == horizon
 }
 
 test "the start and the end have to be nodes" {
@@ -55,7 +33,7 @@ fn horizon_with(periods: [(u32, u32)]) -> Cost? {
   services = [Service { node: 0, kind: "a", hours }, Service { node: 0, kind: "a" }]
   town = Town.new(1, [], services)
   list = Checklist.new(town, Trip { start: 0, end: 0, errands: ["a"], departure: 10 })
-  list.while_all_are_open(town).horizon
+  list.with_hours_ignored(town).horizon
 }
 
 test horizon_with {

@@ -4,6 +4,7 @@
 part proofs/conflict
 
 import ./checklist { Checklist }
+import ./places
 import ./planner
 import ./possible { Effort }
 import ./proofs/plans
@@ -88,11 +89,15 @@ internal fn is_ruled_out(
   claim if succeeds and not result and effort == :full { can_do(town, trip, obstacle, errands) }
 
   proof selections.a_selection_is_sensible(town, trip, errands)
-  checklist = Checklist.new(town, trip.shortened(errands))
+  checklist = Checklist.new(town, trip.with_errands(errands))
   match obstacle {
     :roads => possible.is_ruled_out(town, checklist, travel, effort)
-    :unusable_places => possible.is_ruled_out(town, checklist.usable(town, travel), travel, effort)
-      or (effort == :full and not has_time(town, checklist, travel))
+    :unusable_places => possible.is_ruled_out(
+      town,
+      places.usable(town, checklist, travel),
+      travel,
+      effort,
+    ) or (effort == :full and not has_time(town, checklist, travel))
     :clock => effort == :full and not has_time(town, checklist, travel)
   }
 }

@@ -8,6 +8,7 @@ import ./attempt { Aim, Attempt, Budget, can_settle_for, is_the_answer }
 import ./checklist { Checklist }
 import ./distances { Cost }
 import ./errand_set { Errand }
+import ./places
 import ./proofs/selections { is_sensible }
 import ./sums { plus }
 import ./town { Service, Town }
@@ -35,14 +36,14 @@ internal fn plan_each_choice(
     (wait_at(checklist, travel, service) != 0) == dilemma.is_waiting_likelier
   })
 
-  (likelier, others) = checklist.split(town, dilemma.errand, is_likelier)
+  (likelier, others) = places.split(town, checklist, dilemma.errand, is_likelier)
   attempt = waits.plan_in_stages(town, likelier, travel, aim, edit budget)
   :settled(first) = attempt else return :gave_up
   route = first else return waits.plan_in_stages(town, others, travel, aim, edit budget)
   if route.cost <= aim.enough() { return attempt }
 
   // The other places only matter if they can beat that, which is usually quick to rule out.
-  sooner = others.ending_before(route.ends)
+  sooner = if u32.of(route.ends - 1) is some(time) { others.with_deadline(time) } else { others }
   :settled(second) =
     waits.plan_in_stages(town, sooner, travel, aim, edit budget) else return :gave_up
 

@@ -15,6 +15,7 @@
 import ./attempt { Aim, Budget, can_settle_for, is_the_answer }
 import ./checklist { Checklist }
 import ./dilemma
+import ./places
 import ./proofs/selections { is_sensible }
 import ./rounds
 import ./route { Route }
@@ -33,7 +34,7 @@ internal fn plan(town: Town, checklist: Checklist, travel: Travel, aim: Aim) -> 
   claim succeeds and is_the_answer(town, checklist, aim, result)
 
   // Planning the other errands could take far longer than this.
-  usable = checklist.usable(town, travel)
+  usable = places.usable(town, checklist, travel)
   if usable.lacks_a_place() { return none }
 
   var budget = Budget.unlimited()

@@ -10,6 +10,7 @@ part proofs/rounds
 import ./attempt { Aim, Attempt, Budget, can_settle_for, is_the_answer }
 import ./checklist { Checklist }
 import ./distances { Cost, is_at_most }
+import ./places
 import ./possible
 import ./proofs/plans
 import ./proofs/rivals { is_rival, premium_of }
@@ -52,8 +53,8 @@ internal fn plan_in_rounds(
 
     proof plans.all_take_what_they_cost(town, checklist.trip)
     if checklist.trip.late_cost() is some(late) and least >= late { return :settled(none) }
-    var near = checklist.narrowed(town, travel, least)
-    if hours == :ignored { near = near.while_all_are_open(town) }
+    var near = places.near(town, checklist, travel, least)
+    if hours == :ignored { near = near.with_hours_ignored(town) }
     if near.horizon is some(horizon) {
       // Only ignoring the hours can bring the horizon in this far.
       if horizon <= least { return :gave_up }

@@ -1,12 +1,13 @@
 // These test how much work the search does, which no claim limits and no route shows.
 
 import random
+import ./places
 import ./town { Road, Service }
 
 // How many entries come out of the queue, up to the goal. It's none if that's over the limit.
 fn steps_to_arrive(limit: Size, town: Town, trip: Trip) -> Int? {
   travel = Travel.new(town, trip)
-  checklist = Checklist.new(town, trip).narrowed(town, travel, Int.max_value())
+  checklist = places.near(town, Checklist.new(town, trip), travel, Int.max_value())
   bounds = Bounds.new(town, checklist, travel)
   var search = Search {}
   search.reach(bounds, State.first(checklist), Label { cost: 0, step: :set_out })
@@ -128,7 +129,7 @@ test "the search stops when a place that was left out might be the better choice
   town = Town.new(2, [Road { from: 0, to: 1, cost: 10 }], services)
   trip = Trip { start: 0, end: 0, errands: ["cash"] }
   travel = Travel.new(town, trip)
-  near = Checklist.new(town, trip).narrowed(town, travel, 0)
+  near = places.near(town, Checklist.new(town, trip), travel, 0)
   var budget = Budget.unlimited()
   outcome = plan_to_the_horizon(town, near, travel, :cheapest, edit budget)
   expect if price < 20 {

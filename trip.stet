@@ -78,7 +78,7 @@ internal fn Trip.errand_for(self, kind: Text) -> Errand? {
 internal fn Trip.late_cost(self) -> Cost? { max(Int(try @deadline) - @departure + 1, 0) }
 
 // The trip with just these errands, and the conditions between them.
-internal fn Trip.shortened(self, take errands: List<Text>) -> Trip {
+internal fn Trip.with_errands(self, take errands: List<Text>) -> Trip {
   order = @order.filter(rule => errands.has(rule.first) and errands.has(rule.then))
   Trip { ..self, errands, order }
 }

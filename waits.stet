@@ -39,7 +39,7 @@ internal fn plan_in_stages(
       if checklist.allows(town, plan) { trip.departure + eased.enough() <= plan.ends }
     }
 
-    shorter = checklist.shortened(town, errands)
+    shorter = checklist.with_errands(town, errands)
     attempt = rounds.plan_in_rounds(town, shorter, travel, eased, :heeded, edit budget)
     :settled(some(route)) = attempt else return attempt
     if route.cost > eased.enough() { eased = :good_enough(route.cost) }
