@@ -4,18 +4,16 @@
 pub module
 
 import ./checklist { Checklist }
-import ./conflict { Obstacle }
 import ./home
 import ./hours
 import ./legs
 import ./planner
-import ./possible
 import ./proofs/plans
 import ./proofs/rivals
 import ./proofs/selections
+import ./refusal
 import ./route as routes
 import ./rules { Plan }
-import ./search
 import ./sums
 import ./town as towns
 import ./travel { Travel }
@@ -168,8 +166,8 @@ fn earliest_route(town: Town, trip: Trip) -> Route fails TripError {
 
   checklist = Checklist.new(town, trip)
   travel = Travel.new(town, trip)
-  route =
-    planner.plan(town, checklist, travel, :cheapest) else fail why_no_route(town, trip, travel)
+  route = planner.plan(town, checklist, travel, :cheapest)
+    else fail refusal.why_no_route(town, trip, travel)
 
   // If each place has been open since the departure, getting there sooner wouldn't have meant a
   // wait. A cheapest route can then only take cheapest ways.
@@ -181,83 +179,4 @@ fn earliest_route(town: Town, trip: Trip) -> Route fails TripError {
   straight = if may_wait { legs.straightened(town, checklist, travel, route) } else { route }
   proof plans.can_keep_its_times(town, straight)
   straight
-}
-
-fn why_no_route(town: Town, trip: Trip, travel: Travel) -> TripError fails TripError {
-  proved require rules.is_well_formed(town, trip) and travel.is_for(town, trip)
-  proved require not rules.has_circle(trip) and not rules.has_time(town, trip)
-  claim succeeds and rules.is_the_first_fault(town, trip, result)
-
-  if not has_route(town, trip, travel, []) { return :unreachable_end }
-  var unreachable = List<Text>()
-  for at, kind in trip.errands {
-    invariant unreachable
-      == trip.errands[..at].filter(errand => not rules.is_reachable(town, trip, errand))
-
-    if not has_route(town, trip, travel, [kind]) { unreachable.push(kind) }
-  }
-
-  if not unreachable.is_empty() { return :unreachable_errands(unreachable) }
-
-  proof selections.all_are_a_selection(town, trip)
-  proof conflict.each_is_possible_alone(town, trip)
-  proof plans.none_need_waits(town, trip)
-
-  // If the clock played no part, the search has already shown that the errands conflict.
-  if not uses_the_clock(town, trip)
-      or conflict.is_ruled_out(town, trip, travel, trip.errands, :roads, :full) {
-    return :conflicting_errands(conflict.find_conflict(town, trip, travel, :roads))
-  }
-
-  why_no_time(town, trip, travel)
-}
-
-fn why_no_time(town: Town, trip: Trip, travel: Travel) -> TripError fails TripError {
-  proved require selections.is_sensible(town, trip) and travel.is_for(town, trip)
-  proved require rules.can_reach_the_end(town, trip) and not rules.has_time(town, trip)
-  claim never panics except [sums.plus]
-  claim succeeds and rules.is_short_of_time(town, trip, result)
-
-  straight_there = Trip { start: trip.start, end: trip.end, departure: trip.departure }
-  direct = search.direct_route(town, straight_there, travel)
-  if trip.deadline is some(deadline) and direct.ends > deadline {
-    return :missed_deadline(direct.ends)
-  }
-
-  prove rules.works(town, rules.with_only(trip, []), rules.plan_of(direct))
-  var untimely = List<Text>()
-  for at, kind in trip.errands {
-    invariant untimely == trip.errands[..at].filter(errand => {
-      not rules.has_time(town, rules.with_only(trip, [errand]))
-    })
-
-    proof selections.one_is_a_selection(trip, kind)
-    if conflict.is_ruled_out(town, trip, travel, [kind], :clock, :full) { untimely.push(kind) }
-  }
-
-  if not untimely.is_empty() { return :no_time_for_any(untimely) }
-  proof selections.all_are_a_selection(town, trip)
-  is_plain = conflict.is_ruled_out(town, trip, travel, trip.errands, :unusable_places, :quick)
-  obstacle: Obstacle = if is_plain { :unusable_places } else { :clock }
-  :no_time_for_all(conflict.find_conflict(town, trip, travel, obstacle))
-}
-
-fn uses_the_clock(town: Town, trip: Trip) -> Bool {
-  claim result == (trip.deadline is not none or rules.has_hours(town, trip))
-
-  trip.deadline is not none
-    or town.services.any(service => service.hours is not none and trip.errands.has(service.kind))
-}
-
-// Whether the trip could be made with these errands in place of its own.
-fn has_route(town: Town, trip: Trip, travel: Travel, take errands: List<Text>) -> Bool
-    fails TripError {
-  proved require travel.is_for(town, trip)
-  spec asked = Trip { start: trip.start, end: trip.end, errands: old errands }
-  claim if rules.is_well_formed(town, asked) {
-    succeeds and result == rules.is_possible(town, asked)
-  }
-
-  simpler = Trip { start: trip.start, end: trip.end, errands }
-  not possible.is_ruled_out(town, Checklist.new(town, simpler), travel, :full)
 }

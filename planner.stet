@@ -16,14 +16,32 @@ import ./attempt { Aim, Budget, can_settle_for, is_the_answer }
 import ./checklist { Checklist }
 import ./dilemma
 import ./places
+import ./proofs/plans
 import ./proofs/selections { is_sensible }
 import ./rounds
 import ./route { Route }
+import ./rules
 import ./sums { plus }
 import ./sweep
 import ./town { Town }
 import ./travel { Travel }
 import ./trip { TripError }
+
+// Finds a route that's in time, which is often far quicker than finding the cheapest. It's none if
+// there's no time for any.
+internal fn any_route(town: Town, checklist: Checklist, travel: Travel) -> Route? fails TripError {
+  proved require is_sensible(town, checklist.trip) and checklist.is_whole(town)
+  proved require travel.is_for(town, checklist.trip)
+  claim never panics except [plus]
+  claim succeeds and (result is not none) == rules.has_time(town, checklist.trip)
+
+  allowed = Int(checklist.trip.deadline else u32.max_value()) - checklist.trip.departure
+  proof plans.all_take_what_they_cost(town, checklist.trip)
+  if allowed < 0 { return none }
+  route = try plan(town, checklist, travel, :good_enough(allowed))
+  proof plans.can_keep_its_times(town, route)
+  route
+}
 
 // Finds a route that meets the aim. It's none if there's no time for any.
 internal fn plan(town: Town, checklist: Checklist, travel: Travel, aim: Aim) -> Route?

@@ -1,12 +1,12 @@
 // Why leaving out one errand at a time ends with a conflict from which none can be spared.
 
-part of conflict
+part of refusal
 
 // Whether the trip could get past the obstacle with only these errands.
-pub spec fn can_do(town: Town, trip: Trip, obstacle: Obstacle, errands: [Text]) -> Bool {
+spec fn can_do(town: Town, trip: Trip, obstacle: Obstacle, errands: [Text]) -> Bool {
   match obstacle {
     :roads => is_possible(town, with_only(trip, errands))
-    :unusable_places | :clock => rules.has_time(town, with_only(trip, errands))
+    :clock => rules.has_time(town, with_only(trip, errands))
   }
 }
 
@@ -30,7 +30,7 @@ proof fn stay_needed(town: Town, trip: Trip, obstacle: Obstacle, named: [Text], 
 
     match obstacle {
       :roads => one_fewer_is_possible(town, longer, shorter, spared)
-      :unusable_places | :clock => plans.fewer_have_time(town, longer, shorter)
+      :clock => plans.fewer_have_time(town, longer, shorter)
     }
   }
 }
@@ -69,16 +69,15 @@ proof fn it_takes_two(town: Town, trip: Trip, obstacle: Obstacle, named: [Text])
 }
 
 // The clock makes no difference to what's reachable, and no condition puts an errand before itself.
-pub proof fn each_is_possible_alone(town: Town, trip: Trip) {
-  require not rules.has_circle(trip), rules.can_reach_the_end(town, trip)
-  require every errand in trip.errands { rules.is_reachable(town, trip, errand) }
-  claim can_do(town, trip, :roads, [])
-  claim every errand in trip.errands { can_do(town, trip, :roads, [errand]) } by {
+proof fn roads_ignore_the_rest(town: Town, trip: Trip) {
+  require not rules.has_circle(trip)
+  claim can_do(town, trip, :roads, []) == rules.can_reach_the_end(town, trip)
+  claim every errand in trip.errands {
+    can_do(town, trip, :roads, [errand]) == rules.is_reachable(town, trip, errand)
+  } by {
     spec alone = Trip { start: trip.start, end: trip.end, errands: [errand] }
     prove every route: Route {
-      if rules.is_valid(town, alone, route) {
-        rules.is_valid(town, with_only(trip, [errand]), route)
-      }
+      rules.is_valid(town, alone, route) == rules.is_valid(town, with_only(trip, [errand]), route)
     }
   }
 }
