@@ -215,9 +215,14 @@ internal fn Checklist.with_hours_ignored(take self, town: Town) -> Checklist {
 
   var horizon = @horizon
   for index, service in town.services {
-    if @errand_of[index] is not none and service.shuts_at_cost(@trip.departure) is some(cost) {
-      horizon = min(cost, horizon else cost)
+    if @errand_of[index] is none { continue }
+    shuts_at: Cost = match service.status_at(@trip.departure) {
+      :always_open => continue
+      :open_until(closes) => Int(closes) - @trip.departure + 1
+      :shut => 0
     }
+
+    horizon = min(shuts_at, horizon else shuts_at)
   }
 
   Checklist { ..self, horizon, timed: ErrandSet.empty() }

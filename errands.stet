@@ -169,14 +169,7 @@ fn earliest_route(town: Town, trip: Trip) -> Route fails TripError {
   route = planner.plan(town, checklist, travel, :cheapest)
     else fail refusal.why_no_route(town, trip, travel)
 
-  // If each place has been open since the departure, getting there sooner wouldn't have meant a
-  // wait. A cheapest route can then only take cheapest ways.
-  may_wait = route.stops.any(stop => {
-    town.services[stop.service].shuts_at_cost(trip.departure) is some(cost)
-      and cost - stop.service_cost <= stop.begins - trip.departure
-  })
-
-  straight = if may_wait { legs.straightened(town, checklist, travel, route) } else { route }
+  straight = legs.straightened(town, checklist, travel, route)
   proof plans.can_keep_its_times(town, straight)
   straight
 }

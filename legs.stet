@@ -9,8 +9,8 @@ import ./errand_set { Errand, ErrandSet, same_errands }
 import ./proofs/plans { pace }
 import ./proofs/rivals { is_point }
 import ./route {
-  Route, Step, end_of, ends_by, ends_directly, finishes, is_true, route_of, sooner_is_no_later,
-  step_cost, steps_cost_no_less, stop_before,
+  Route, Step, Stop, end_of, ends_by, ends_directly, finishes, is_true, route_of,
+  sooner_is_no_later, step_cost, steps_cost_no_less, stop_before,
 }
 import ./rules { Plan, Way, travel_after }
 import ./search
@@ -19,7 +19,8 @@ import ./town { Town }
 import ./travel { Travel }
 import ./trip { Trip, TripError }
 
-// Makes the same stops, and takes a cheapest way to each of them and to the end.
+// Given a route that ends earliest, makes the same stops, and takes a cheapest way to each of them
+// and to the end.
 internal fn straightened(town: Town, checklist: Checklist, travel: Travel, route: Route) -> Route
     fails TripError {
   proved require checklist.is_whole(town) and travel.is_for(town, checklist.trip)
@@ -27,7 +28,11 @@ internal fn straightened(town: Town, checklist: Checklist, travel: Travel, route
   claim never panics except [plus]
   claim succeeds and is_true(town, checklist.trip, result) and result.ends <= route.ends
 
+  // If each place has been open since the departure, getting there sooner wouldn't have meant a
+  // wait. A route that ends earliest can then only take cheapest ways.
   trip = checklist.trip
+  if route.stops.all(stop => has_stayed_open(town, trip, stop)) { return route }
+
   spec plan = rules.plan_of(route)
   proof plans.can_keep_its_times(town, route)
   prove search.is_in_the_running(town, checklist, plan)
@@ -71,6 +76,19 @@ internal fn straightened(town: Town, checklist: Checklist, travel: Travel, route
   proof after_a_way(town, checklist, travel.to_end, plan, 0, 0, way, steps, left)
   proof from_the_start(town, checklist, travel.to_end, plan, way + steps, left)
   route_of(town, checklist, travel.to_end, way + steps)
+}
+
+// Whether the stop's place is open all the way from the departure until the stop is over.
+fn has_stayed_open(town: Town, trip: Trip, stop: Stop) -> Bool {
+  proved require 0 <= stop.service < town.services.size
+  claim never panics
+
+  service = town.services[stop.service]
+  match service.status_at(trip.departure) {
+    :always_open => true
+    :open_until(closes) => stop.begins <= Int(closes) - service.cost
+    :shut => false
+  }
 }
 
 internal fn cheapest_way(town: Town, start: Int, end: Int) -> List<Step> fails TripError {

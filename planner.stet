@@ -88,7 +88,7 @@ fn some_place_will_shut(town: Town, checklist: Checklist) -> Bool {
 
   for index, service in town.services {
     if checklist.errand_of[index] is none { continue }
-    if service.shuts_at_cost(checklist.trip.departure) is some(cost) and cost > 0 { return true }
+    if service.status_at(checklist.trip.departure) is :open_until(_) { return true }
   }
 
   false

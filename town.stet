@@ -117,15 +117,21 @@ internal fn Service.wait_from(self, arrival: Cost) -> Cost? {
   max(period.opens - arrival, 0)
 }
 
-// A route that sets out at this time and costs less than the result can't find the place shut. It's
-// none if the place is always open.
-internal fn Service.shuts_at_cost(self, departure: u32) -> Cost? {
+// A place that's shut may have yet to open, or may have shut for good.
+pub type Status = always_open | open_until(u32) | shut
+
+internal fn Service.status_at(self, time: u32) -> Status {
   proved require @has_orderly_hours()
   claim never panics
-  claim if result is some(limit) { @stays_open(departure, limit) } else { @hours is none }
+  claim match result {
+    :always_open => @hours is none
+    :open_until(closes) => time <= closes and @stays_open(time, closes - time + 1)
+    :shut => true
+  }
 
-  period = next_period(try @hours, departure, 0) else return 0
-  if period.opens <= departure { Int(period.closes) - departure + 1 } else { 0 }
+  periods = @hours else return :always_open
+  period = next_period(periods, time, 0) else return :shut
+  if period.opens <= time { :open_until(period.closes) } else { :shut }
 }
 
 // The latest that a stop could begin, if it has to begin by this time. It's none if that's too

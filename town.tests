@@ -36,6 +36,18 @@ test "hours may be empty, last no time at all, or have the shortest gap" {
   expect Town.new(1, [], services).services == services
 }
 
+fn status_at_10(periods: [(u32, u32)]) -> Status { cash(periods).status_at(10) }
+
+test status_at_10 {
+  [(10, 30)]          => :open_until(30)
+  [(0, 10), (11, 30)] => :open_until(10)
+  [(0, 9), (11, 30)]  => :shut
+  [(0, 9)]            => :shut
+  []                  => :shut
+}
+
+expect Service { node: 0, kind: "cash" }.status_at(10) == :always_open
+
 test "the first service whose hours are out of order is named" {
   muddled = each(
     cash([(107, 90)]),
