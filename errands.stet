@@ -6,7 +6,6 @@ pub module
 import ./checklist { Checklist }
 import ./home
 import ./hours
-import ./legs
 import ./planner
 import ./proofs/plans
 import ./proofs/rivals
@@ -166,10 +165,8 @@ fn earliest_route(town: Town, trip: Trip) -> Route fails TripError {
 
   checklist = Checklist.new(town, trip)
   travel = Travel.new(town, trip)
-  route = planner.plan(town, checklist, travel, :cheapest)
-    else fail refusal.why_no_route(town, trip, travel)
-
-  straight = legs.straightened(town, checklist, travel, route)
-  proof plans.can_keep_its_times(town, straight)
-  straight
+  route =
+    planner.best_route(town, checklist, travel) else fail refusal.why_no_route(town, trip, travel)
+  proof plans.can_keep_its_times(town, route)
+  route
 }

@@ -12,9 +12,10 @@
 // 3. `sweep.plan_set_by_set` makes a pass over the town for each set of errands, and never gives
 //    up.
 
-import ./attempt { Aim, Budget, can_settle_for, is_the_answer }
+import ./attempt { Aim, Attempt, Budget, can_settle_for, is_the_answer }
 import ./checklist { Checklist }
 import ./dilemma
+import ./legs
 import ./places
 import ./proofs/plans
 import ./proofs/selections { is_sensible }
@@ -27,6 +28,21 @@ import ./town { Town }
 import ./travel { Travel }
 import ./trip { TripError }
 
+// Finds the route that ends earliest, and takes a cheapest way to each of its stops. It's none if
+// there's no time for any.
+internal fn best_route(town: Town, checklist: Checklist, travel: Travel) -> Route? fails TripError {
+  proved require is_sensible(town, checklist.trip) and checklist.is_whole(town)
+  proved require travel.is_for(town, checklist.trip)
+  claim never panics except [plus]
+  claim succeeds and is_the_answer(town, checklist, :cheapest, result)
+
+  usable = places.usable(town, checklist, travel)
+  match try_searching(town, usable, travel, :cheapest) {
+    :settled(answer) => legs.straightened(town, checklist, travel, try answer)
+    :gave_up => sweep.plan_set_by_set(town, usable, travel)
+  }
+}
+
 // Finds a route that's in time, which is often far quicker than finding the cheapest. It's none if
 // there's no time for any.
 internal fn any_route(town: Town, checklist: Checklist, travel: Travel) -> Route? fails TripError {
@@ -38,32 +54,33 @@ internal fn any_route(town: Town, checklist: Checklist, travel: Travel) -> Route
   allowed = Int(checklist.trip.deadline else u32.max_value()) - checklist.trip.departure
   proof plans.all_take_what_they_cost(town, checklist.trip)
   if allowed < 0 { return none }
-  route = try plan(town, checklist, travel, :good_enough(allowed))
+  usable = places.usable(town, checklist, travel)
+  route = try match try_searching(town, usable, travel, :good_enough(allowed)) {
+    :settled(answer) => answer
+    :gave_up => sweep.plan_set_by_set(town, usable, travel)
+  }
+
   proof plans.can_keep_its_times(town, route)
   route
 }
 
-// Finds a route that meets the aim. It's none if there's no time for any.
-internal fn plan(town: Town, checklist: Checklist, travel: Travel, aim: Aim) -> Route?
+// The first two ways.
+fn try_searching(town: Town, checklist: Checklist, travel: Travel, aim: Aim) -> Attempt
     fails TripError {
-  proved require is_sensible(town, checklist.trip) and checklist.is_whole(town)
+  proved require is_sensible(town, checklist.trip) and checklist.is_for(town)
   proved require travel.is_for(town, checklist.trip) and can_settle_for(checklist.trip, aim)
   claim never panics except [plus]
-  claim succeeds and is_the_answer(town, checklist, aim, result)
+  claim succeeds and if result is :settled(answer) { is_the_answer(town, checklist, aim, answer) }
 
   // Planning the other errands could take far longer than this.
-  usable = places.usable(town, checklist, travel)
-  if usable.lacks_a_place() { return none }
+  if checklist.lacks_a_place() { return :settled(none) }
 
   var budget = Budget.unlimited()
-  without_hours = rounds.plan_in_rounds(town, usable, travel, aim, :ignored, edit budget)
-  if without_hours is :settled(answer) { return answer }
+  without_hours = rounds.plan_in_rounds(town, checklist, travel, aim, :ignored, edit budget)
+  if without_hours is :settled(_) { return without_hours }
 
-  budget = budget_before_a_sweep(town, usable)
-  match dilemma.plan_each_choice(town, usable, travel, aim, edit budget) {
-    :settled(answer) => answer
-    :gave_up => sweep.plan_set_by_set(town, usable, travel)
-  }
+  budget = budget_before_a_sweep(town, checklist)
+  dilemma.plan_each_choice(town, checklist, travel, aim, edit budget)
 }
 
 // The search may need far less time than a sweep, so it gets about as long as that would take. But

@@ -9,16 +9,15 @@ part proofs/sweep
 import ./attempt { is_the_answer }
 import ./checklist { Checklist }
 import ./distances {
-  Cost, Target, are_attained, costs_from, costs_to, is_at_least, is_at_most, is_exact, is_settled,
+  Cost, Target, are_attained, costs_from, costs_to, is_at_most, is_exact, is_settled,
 }
 import ./errand_set { Errand, ErrandSet, one_more, same_errands }
-import ./legs { are_all_to_do, is_cheapest_way, length_of, position_of }
+import ./legs {
+  Visit, are_all_to_do, can_be_made, errands_of, first_node, first_time, make_a_trip, position_of,
+}
 import ./proofs/plans { pace }
 import ./proofs/rivals { is_rival }
-import ./route {
-  Route, Step, can_serve, ends_by, ends_directly, finishes, route_of, sooner_is_no_later, step_cost,
-  steps_cost_no_less, stop_before,
-}
+import ./route { Route, Step, can_serve }
 import ./rules { Plan, Way, can_travel, travel_after }
 import ./sums { plus }
 import ./town { Town, none_is_sooner }
@@ -47,8 +46,7 @@ internal fn plan_set_by_set(town: Town, checklist: Checklist, travel: Travel) ->
   ends = try arrivals[checklist.trip.end]
   if checklist.trip.deadline is some(deadline) and ends > deadline { return none }
 
-  steps = trace_back(town, checklist, stops, ends, proof_only(travel.to_end))
-  route_of(town, checklist, travel.to_end, steps)
+  legs.joined(town, checklist, travel, trace_back(town, checklist, stops, ends), proof_only(ends))
 }
 
 fn all_stops(town: Town, checklist: Checklist) -> Stops {
@@ -151,44 +149,32 @@ fn next_stops(
   next
 }
 
-// Works back from the end, a stop at a time, and returns the steps in the order that they're taken.
-fn trace_back(
-  town: Town,
-  checklist: Checklist,
-  stops: Stops,
-  ends: Cost,
-  to_end: ProofOnly<List<Cost?>>,
-) -> List<Step> fails TripError {
+// Works back from the end, a stop at a time, and returns the stops in the order that they're made.
+fn trace_back(town: Town, checklist: Checklist, stops: Stops, ends: Cost) -> List<Visit> {
   proved require checklist.is_for(town) and are_sound(town, checklist, stops)
-  proved require is_exact(town, to_end, checklist.trip.end)
   proved require can_be_at(town, checklist, stops, ErrandSet.empty(), checklist.trip.end, ends)
-  spec all = ErrandSet.first(checklist.errand_count)
   claim never panics except [plus]
-  claim succeeds
-    and go_on(
-      town, checklist, to_end, result, checklist.trip.start, all, checklist.trip.departure, ends,
-    )
+  claim make_a_trip(town, checklist, result, ends)
 
-  var steps = List<Step>(), left = ErrandSet.empty()
+  var visits = List<Visit>(), left = ErrandSet.empty()
   var node: Size = checklist.trip.end, time = ends
   loop {
-    // The traveler can get here by this time, and the steps so far finish the trip from then on.
+    // The traveler can get here by this time, and the visits so far finish the trip from then on.
     invariant node < town.node_count and can_be_at(town, checklist, stops, left, node, time)
-    invariant go_on(town, checklist, to_end, steps, node, left, time, ends)
-    invariant if left.is_empty() { steps.is_empty() }
+    invariant can_be_made(town, checklist, visits, ends) and left == errands_of(visits)
+    invariant node == first_node(checklist, visits) and time == first_time(visits, ends)
     decreases (1 << 64) - left.rank()
 
     from = leaving_for(town, checklist, stops, left, node, time)
-    way = legs.cheapest_way(town, from.node, node)
-    proof after_a_way(town, checklist, to_end, from, way, steps, node, left, time, ends)
-    steps = way + steps
-    :serve(service, errand) = from.step else return steps
+    :serve(service, errand) = from.step else return visits
 
-    proof after_a_stop(town, checklist, to_end, stops, from, service, errand, steps, left, ends)
-    steps = [from.step] + steps
+    proof one_stop_back(town, checklist, stops, from, service, errand, left)
     left = left.adding(errand)
     node = from.node
     time = from.time - town.services[service].cost
+    spec later = visits
+    visits = [Visit { node, service, errand, begins: time }] + visits
+    prove visits[1..] == later
   }
 }
 

@@ -208,74 +208,22 @@ proof fn the_table_tells(town: Town, to_node: [Cost?], node: Int, time: Int) {
   }
 }
 
-// Whether a traveler who's at this node at this time could finish by these steps, in time.
-spec fn go_on(
+proof fn one_stop_back(
   town: Town,
   checklist: Checklist,
-  to_end: [Cost?],
-  steps: [Step],
-  node: Int,
-  left: ErrandSet,
-  time: Int,
-  ends: Int,
-) -> Bool {
-  finishes(town, checklist, steps, node, left)
-    and ends_directly(town, checklist, to_end, steps, node, left)
-    and ends_by(town, steps, time, ends)
-}
-
-proof fn after_a_way(
-  town: Town,
-  checklist: Checklist,
-  to_end: [Cost?],
-  from: Leaving,
-  way: [Step],
-  rest: [Step],
-  node: Int,
-  left: ErrandSet,
-  time: Int,
-  ends: Int,
-) {
-  require is_exact(town, to_end, checklist.trip.end),
-    go_on(town, checklist, to_end, rest, node, left, time, ends)
-  require is_cheapest_way(town, way, from.node, node), is_in_time(town, from, node, time)
-  require if left.is_empty() { rest.is_empty() }
-  claim go_on(town, checklist, to_end, way + rest, from.node, left, from.time, ends)
-
-  legs.driving_first(town, checklist, to_end, way, from.node, node, rest, left, from.time)
-  sooner_is_no_later(town, rest, from.time + length_of(town, way), time, ends)
-  if left.is_empty() {
-    steps_cost_no_less(town, checklist, to_end, way + rest, from.node, left)
-    prove is_at_least(to_end, from.node, length_of(town, way))
-  }
-}
-
-proof fn after_a_stop(
-  town: Town,
-  checklist: Checklist,
-  to_end: [Cost?],
   stops: Stops,
   from: Leaving,
   service: Size,
   errand: Errand,
-  rest: [Step],
   left: ErrandSet,
-  ends: Int,
 ) {
-  require are_sound(town, checklist, stops),
-    is_leaving(checklist, stops, left, from),
-    from.step == :serve(service, errand)
-  require go_on(town, checklist, to_end, rest, from.node, left, from.time, ends)
+  require are_sound(town, checklist, stops), is_leaving(checklist, stops, left, from)
+  require from.step == :serve(service, errand)
 
   spec more = left.adding(errand)
-  spec begins = from.time - rules.service_cost(town, service)
-  claim service < town.services.size and begins >= 0 and left.rank() < more.rank() < 1 << 64
-  claim can_be_at(town, checklist, stops, more, from.node, begins)
-  claim go_on(town, checklist, to_end, [from.step] + rest, from.node, more, begins, ends)
+  claim can_come_next(town, checklist, stops, more, from) and left.rank() < more.rank() < 1 << 64
 
   one_more(left, errand)
-  prove can_come_next(town, checklist, stops, more, from)
-  stop_before(town, service, errand, rest, begins, begins, ends)
 }
 
 // No plan is ahead of the stops that are kept.
