@@ -4,6 +4,7 @@
 // the wait from the shorter lists that are planned first. But a route uses just one place for the
 // errand, so each sort of place can be planned for apart, and each of those plans is quick.
 
+import ./alone
 import ./attempt { Aim, Attempt, Budget, can_settle_for, is_the_answer }
 import ./checklist { Checklist }
 import ./distances { Cost }
@@ -11,7 +12,7 @@ import ./errand_set { Errand }
 import ./places
 import ./proofs/selections { is_sensible }
 import ./sums { plus }
-import ./town { Service, Town }
+import ./town { Town }
 import ./travel { Travel }
 import ./trip { TripError }
 import ./waits
@@ -33,7 +34,7 @@ internal fn plan_each_choice(
     else return waits.plan_in_stages(town, checklist, travel, aim, edit budget)
 
   is_likelier = town.services.map(service => {
-    (wait_at(checklist, travel, service) != 0) == dilemma.is_waiting_likelier
+    (travel.wait_at(checklist.trip, service) != 0) == dilemma.is_waiting_likelier
   })
 
   (likelier, others) = places.split(town, checklist, dilemma.errand, is_likelier)
@@ -59,65 +60,32 @@ fn find_dilemma(town: Town, checklist: Checklist, travel: Travel) -> Dilemma? {
   proved require checklist.is_for(town) and travel.is_for(town, checklist.trip)
   claim never panics except [plus]
 
-  options = options_alone(town, checklist, travel)
-  hardest = try options.find_max_by(alone => alone.soonest())
-  if options[hardest].waiting < options[hardest].going { return none }
+  best = alone.best_places(town, checklist, travel, :heeding_hours)
+  hardest = try best.find_max_by(choice => choice?.cost else 0)
+  going = try alone.best_places(town, checklist, travel, :without_a_wait)[hardest]?.cost
+  if best[hardest]?.cost != going { return none }
+
+  // The bounds expect all of the services, and the longest way that any one errand needs. These are
+  // the services of the places that they'd choose, since a base cost may be that of a hopeless
+  // place.
+  var services: Cost = 0, other_services: Cost = 0, longest_way: Cost = 0
+  for errand, choice in alone.best_places(town, checklist, travel, :ignoring_hours) {
+    place = try choice
+    service_cost = town.services[place.service].cost
+    services = plus(services, service_cost)
+    if errand != hardest { other_services = plus(other_services, service_cost) }
+    longest_way = max(longest_way, place.cost - service_cost)
+  }
+
+  var expected = plus(longest_way, services)
+  for errand, choice in best {
+    if errand != hardest { expected = max(expected, try choice?.cost) }
+  }
 
   // The other errands' services can fill a wait, but only add to a journey.
-  services = options.sum(alone => Int(alone.service_cost))
-  var expected: Cost = 0
-  for errand, alone in options {
-    expected = max(expected, plus(alone.ignoring_hours, services - alone.service_cost))
-    if errand != hardest { expected = max(expected, alone.soonest()) }
-  }
-
-  waiting = options[hardest].waiting
-  going = plus(options[hardest].going, services - options[hardest].service_cost)
-  if min(waiting, going) - expected <= expected / 8 { return none }
-  Dilemma { errand: Errand(hardest), is_waiting_likelier: waiting < going }
-}
-
-// The least that a trip with just one errand would cost, in each way.
-data Options {
-  waiting: Cost = Int.max_value(),
-  going: Cost = Int.max_value(),
-  ignoring_hours: Cost = Int.max_value(),
-
-  // What the service costs in that last way. The base cost may be that of a hopeless place.
-  service_cost: u32 = 0,
-}
-
-fn Options.soonest(self) -> Cost { min(@waiting, @going) }
-
-fn options_alone(town: Town, checklist: Checklist, travel: Travel) -> List<Options> {
-  proved require checklist.is_for(town) and travel.is_for(town, checklist.trip)
-  claim never panics except [plus]
-  claim result.size == checklist.errand_count
-
-  var options = List.filled(checklist.errand_count, Options {})
-  for index, service in town.services {
-    errand = checklist.errand_of[index] else continue
-    wait = wait_at(checklist, travel, service) else continue
-    cost = plus(travel.by_way_of(service.node) else continue, service.cost)
-    edit best = options[errand]
-    if wait > 0 {
-      best.waiting = min(best.waiting, plus(cost, wait))
-    } else {
-      best.going = min(best.going, cost)
-    }
-
-    if cost < best.ignoring_hours {
-      best.ignoring_hours = cost
-      best.service_cost = service.cost
-    }
-  }
-
-  options
-}
-
-// How long someone who went straight there would wait.
-fn wait_at(checklist: Checklist, travel: Travel, service: Service) -> Cost? {
-  proved require 0 <= service.node < travel.from_start.size and service.has_orderly_hours()
-
-  service.wait_from(try travel.arrival_at(checklist.trip, service.node))
+  journey = plus(going, other_services)
+  waiting = alone.best_places(town, checklist, travel, :with_a_wait)[hardest]?.cost
+  sooner = min(journey, waiting else journey)
+  if sooner - expected <= expected / 8 { return none }
+  Dilemma { errand: Errand(hardest), is_waiting_likelier: sooner < journey }
 }

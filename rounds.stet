@@ -7,20 +7,20 @@
 
 part proofs/rounds
 
+import ./alone { Choice, allow_for, costs_at_most }
 import ./attempt { Aim, Attempt, Budget, can_settle_for, is_the_answer }
 import ./checklist { Checklist }
-import ./distances { Cost, is_at_most }
+import ./distances { Cost }
 import ./places
 import ./possible
 import ./proofs/plans
-import ./proofs/rivals { is_rival, premium_of }
-import ./route { Route, is_true }
+import ./proofs/rivals { is_rival }
+import ./route { Route }
 import ./rules { Plan }
 import ./search
 import ./sums { plus }
 import ./town { Town }
 import ./travel { Travel, stops_cost_their_travel }
-import ./trip { Trip }
 
 // If hours are ignored, the rounds give up once a route would take so long that a place might be
 // shut.
@@ -88,27 +88,18 @@ fn rough_bound(town: Town, checklist: Checklist, travel: Travel) -> Cost? {
     }
   }
 
-  // For each errand, the least travel and premium for a trip that does only that.
-  var alone = List<Cost?>.filled(checklist.errand_count, none)
-  for index, service in town.services {
-    // Each place so far has lowered its errand's figure as far as it can.
-    invariant every done in 0..index { allows_for(town, checklist, travel, alone, done) }
-
-    errand = checklist.errand_of[index] else continue
-    cost = plus(travel.by_way_of(service.node) else continue, checklist.premium(service, errand))
-    alone[errand] = min(cost, alone[errand] else cost)
-  }
-
-  proof rivals_cost_more(town, checklist, travel, alone)
+  // A route pays every base cost, and at least the travel and premium of its hardest errand alone.
+  choices = alone.best_places(town, checklist, travel, :ignoring_hours)
+  proof rivals_cost_more(town, checklist, travel, choices)
   var hardest: Cost = 0
-  for cost in alone {
+  for errand, choice in choices {
     invariant every route: Route {
       if is_rival(town, checklist, route) {
         hardest + checklist.base_costs.sum() <= rules.cost_of(town, route)
       }
     }
 
-    hardest = max(hardest, try cost)
+    hardest = max(hardest, (try choice).cost - checklist.base_costs[errand])
   }
 
   plus(hardest, checklist.base_total())

@@ -45,6 +45,14 @@ internal fn Travel.arrival_at(self, trip: Trip, node: Size) -> Cost? {
   plus(trip.departure, try @from_start[node])
 }
 
+// How long someone who went straight there would wait. It's none if they couldn't get there before
+// it had shut for good.
+internal fn Travel.wait_at(self, trip: Trip, service: Service) -> Cost? {
+  proved require 0 <= service.node < @from_start.size and service.has_orderly_hours()
+
+  service.wait_from(try @arrival_at(trip, service.node))
+}
+
 // What the roads and the wait cost for a trip that uses only this service. It's none if the place
 // is cut off, or there's no time for that.
 internal fn Travel.cost_to_use(self, trip: Trip, service: Service) -> Cost? {
@@ -53,7 +61,7 @@ internal fn Travel.cost_to_use(self, trip: Trip, service: Service) -> Cost? {
   claim never panics except [plus]
   claim result == @least_to_use(trip, service)
 
-  wait = try service.wait_from(try @arrival_at(trip, service.node))
+  wait = try @wait_at(trip, service)
   cost = plus(try @by_way_of(service.node), wait)
   if trip.late_cost() is some(late) and cost >= late - service.cost { none } else { cost }
 }

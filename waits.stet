@@ -5,9 +5,9 @@
 // one at a time. More errands can't make a trip cheaper, so if a route for the longer list costs no
 // more than the shorter list's did, the search can stop there.
 
+import ./alone
 import ./attempt { Aim, Attempt, Budget, can_settle_for, is_the_answer }
 import ./checklist { Checklist }
-import ./distances { Cost }
 import ./hours { next_period }
 import ./proofs/selections { is_a_selection, is_sensible }
 import ./rounds
@@ -15,7 +15,7 @@ import ./rules { Plan }
 import ./sums { plus }
 import ./town { Service, Town }
 import ./travel { Travel }
-import ./trip { TripError }
+import ./trip { Trip, TripError }
 
 // Finds a route among the checklist's places that meets the aim.
 internal fn plan_in_stages(
@@ -110,23 +110,16 @@ fn squeezes_alone(town: Town, checklist: Checklist, travel: Travel) -> List<Sque
   claim never panics except [plus]
   claim result.size == checklist.errand_count
 
-  var squeezes = List.filled(checklist.errand_count, Squeeze {})
-  var costs = List<Cost?>.filled(checklist.errand_count, none)
-  for index, service in town.services {
-    errand = checklist.errand_of[index] else continue
-    arrival = travel.arrival_at(checklist.trip, service.node) else continue
-    cost = plus(travel.cost_to_use(checklist.trip, service) else continue, service.cost)
-    if costs[errand] is some(least) and least <= cost { continue }
-    costs[errand] = cost
-    squeezes[errand] = squeeze_at(service, arrival) else Squeeze {}
-  }
-
-  squeezes
+  alone.best_places(town, checklist, travel, :heeding_hours).map(choice => {
+    place = choice else return Squeeze {}
+    squeeze_at(checklist.trip, travel, town.services[place.service]) else Squeeze {}
+  })
 }
 
-fn squeeze_at(service: Service, arrival: Cost) -> Squeeze? {
-  proved require service.has_orderly_hours()
+fn squeeze_at(trip: Trip, travel: Travel, service: Service) -> Squeeze? {
+  proved require 0 <= service.node < travel.from_start.size and service.has_orderly_hours()
 
+  arrival = try travel.arrival_at(trip, service.node)
   period = try next_period(try service.hours, arrival, service.cost)
   Squeeze { opens: if period.opens > arrival { period.opens } else { 0 }, closes: period.closes }
 }

@@ -2,31 +2,17 @@
 
 part of rounds
 
-// Whether the service's errand is put at no more than this service's travel and premium.
-spec fn allows_for(
-  town: Town,
-  checklist: Checklist,
-  travel: Travel,
-  alone: [Cost?],
-  service: Int,
-) -> Bool {
-  if 0 <= service < town.services.size
-      and checklist.errand_of.get(service) is some(some(errand))
-      and travel.least_by_way_of(town.services[service].node) is some(cost) {
-    is_at_most(alone, errand, cost + premium_of(town, checklist, service))
-  }
-}
-
-proof fn rivals_cost_more(town: Town, checklist: Checklist, travel: Travel, alone: [Cost?]) {
+proof fn rivals_cost_more(town: Town, checklist: Checklist, travel: Travel, choices: [Choice?]) {
   require travel.is_for(town, checklist.trip)
   require every service in 0..town.services.size {
-    allows_for(town, checklist, travel, alone, service)
+    allow_for(town, checklist, travel, choices, service)
   }
 
   claim every route: Route {
     every errand in 0..checklist.errand_count {
       if is_rival(town, checklist, route) {
-        is_at_most(alone, errand, rules.cost_of(town, route) - checklist.base_costs.sum())
+        other_bases = checklist.base_costs.sum() - checklist.base_costs[errand]
+        costs_at_most(choices, errand, rules.cost_of(town, route) - other_bases)
       }
     }
   } by {
