@@ -203,7 +203,9 @@ fn shows_a_conflict(
   claim succeeds and if result { not can_do(town, trip, obstacle, errands) }
 
   proof selections.a_selection_is_sensible(town, trip, errands)
-  var checklist = Checklist.new(town, trip.with_errands(errands))
-  if obstacle == :clock { checklist = places.usable(town, checklist, travel) }
-  possible.is_ruled_out(town, checklist, travel, effort)
+  checklist = Checklist.new(town, trip.with_errands(errands))
+  match obstacle {
+    :roads => possible.is_ruled_out(town, checklist, travel, effort)
+    :clock => possible.is_ruled_out(town, places.usable(town, checklist, travel), travel, effort)
+  }
 }

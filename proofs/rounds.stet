@@ -21,6 +21,10 @@ proof fn rivals_cost_more(town: Town, checklist: Checklist, travel: Travel, choi
     if route.stops.first_where(stop => stop.errand == checklist.trip.errands[errand])
         is some(stop) {
       prove checklist.errand_of[stop.service] == errand
+      spec premium = rivals.premium_of(town, checklist, stop.service)
+      prove premium == town.services[stop.service].cost - checklist.base_costs[errand]
+      prove premium <= rivals.premiums_after(town, checklist, route, 0)
+      prove allow_for(town, checklist, travel, choices, stop.service)
     }
   }
 }
