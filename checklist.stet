@@ -159,11 +159,10 @@ internal fn Checklist.with_places(
     result.errand_of[index] == if is_kept[index] { @errand_of[index] } else { none }
   }
 
-  errand_of = List<Errand?>.filled_by(is_kept.size, index => if is_kept[index] {
-    @errand_of[index]
-  } else {
-    none
-  })
+  var errand_of = copy @errand_of
+  for index, keeps in is_kept {
+    if not keeps { errand_of[index] = none }
+  }
 
   Checklist {
     ..self,
