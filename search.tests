@@ -4,35 +4,30 @@ import random
 import ./places
 import ./town { Road, Service }
 
-// How many entries come out of the queue, up to the goal. It's none if that's over the limit.
-fn steps_to_arrive(limit: Size, town: Town, trip: Trip) -> Int? {
+// Searches among the places that the planner would give it.
+fn attempt(town: Town, trip: Trip, aim: Aim, edit budget: Budget) -> Attempt {
   travel = Travel.new(town, trip)
-  checklist = places.near(town, Checklist.new(town, trip), travel, Int.max_value())
-  bounds = Bounds.new(town, checklist, travel)
-  var search = Search {}
-  search.reach(bounds, State.first(checklist), Label { cost: 0, step: :set_out })
-  for steps in 1..=limit {
-    entry = try search.queue.pop(comes_first)
-    if entry.state == State.goal(checklist) { return steps }
-    search.try_steps(town, checklist, bounds, entry.state, entry.cost)
-  }
+  usable = places.usable(town, Checklist.new(town, trip), travel)
+  plan_to_the_horizon(town, usable, travel, aim, edit budget)
+}
 
-  none
+// How many states the search reaches on its way to the goal. It's none if that's over the limit.
+fn states_to_arrive(limit: Size, town: Town, trip: Trip) -> Int? {
+  var budget = Budget.of(limit)
+  has_arrived = attempt(town, trip, :cheapest, edit budget) is :settled(some(_))
+  if has_arrived and budget.last_spent <= limit { budget.last_spent } else { none }
 }
 
 fn arrives_within(limit: Size, town: Town, trip: Trip) -> Bool {
-  steps_to_arrive(limit, town, trip) is not none
-}
-
-fn attempt(town: Town, trip: Trip, aim: Aim, edit budget: Budget) -> Attempt {
-  travel = Travel.new(town, trip)
-  plan_to_the_horizon(town, Checklist.new(town, trip), travel, aim, edit budget)
+  states_to_arrive(limit, town, trip) is not none
 }
 
 // The route that the search finds among all of the town's places, however long that takes.
 pub fn searched(town: Town, trip: Trip, aim: Aim = :cheapest) -> Route? {
   var budget = Budget.unlimited()
-  :settled(answer) = attempt(town, trip, aim, edit budget) else panic("it has no limit")
+  (checklist, travel) = (Checklist.new(town, trip), Travel.new(town, trip))
+  outcome = plan_to_the_horizon(town, checklist, travel, aim, edit budget)
+  :settled(answer) = outcome else panic("it has no limit")
   answer
 }
 
@@ -48,15 +43,15 @@ fn even_grid(services: List<Service>) -> Town {
 }
 
 test "of many equally good ways across a grid, the search follows just one" {
-  // Every node is on some cheapest route, and one such route has 39 nodes.
-  expect arrives_within(39, even_grid([]), Trip { start: 0, end: 399 })
+  // Every node is on some cheapest route, and one along the edge has 39 nodes, with 36 beside it.
+  expect arrives_within(39 + 36, even_grid([]), Trip { start: 0, end: 399 })
 }
 
 test "the bounds lead the search straight to an errand that's out of the way" {
-  // The route has 39 nodes and a stop.
+  // Each route has 39 nodes and a stop, and the search only looks at the 38 nodes beside it.
   town = even_grid([Service { node: 19, kind: "cash" }])
-  expect arrives_within(40, town, Trip { start: 0, end: 399, errands: ["cash"] })
-  expect arrives_within(40, town, Trip { start: 0, end: 0, errands: ["cash"] })
+  expect arrives_within(40 + 38, town, Trip { start: 0, end: 399, errands: ["cash"] })
+  expect arrives_within(40 + 38, town, Trip { start: 0, end: 0, errands: ["cash"] })
 }
 
 test "of many equally good orders, the search follows just one" {
@@ -103,8 +98,8 @@ test "places that no route can pass make no difference to the search's work" (se
 
   grid = even_grid(usable)
   trip = Trip { start: rng.below(400), end: rng.below(400), errands }
-  steps = steps_to_arrive(100_000, grid, trip)
-  expect steps is not none
+  states = states_to_arrive(100_000, grid, trip)
+  expect states is not none
 
   // Node 400 has no way out, 401 has no way in, and 402 has neither.
   dead_ends = [
@@ -115,7 +110,7 @@ test "places that no route can pass make no difference to the search's work" (se
   for node in 400..403 {
     cut_off = errands.map(kind => Service { node, kind, cost: u32(rng.below(40)) })
     town = Town.new(403, grid.roads + dead_ends, usable + cut_off)
-    expect steps_to_arrive(100_000, town, trip) == steps
+    expect states_to_arrive(100_000, town, trip) == states
   }
 }
 
