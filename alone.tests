@@ -1,10 +1,10 @@
-import ./hours { Period }
 import ./town { Road }
+import ./test/shared/builders { periods }
 
 // A round trip from node 0, where the cash opens at 50. The two at node 1 are always open.
 fn best_cash(measure: Measure, deadline: u32?) -> Choice? {
   services = [
-    Service { node: 0, kind: "cash", cost: 1, hours: [Period { opens: 50, closes: 99 }] },
+    Service { node: 0, kind: "cash", cost: 1, hours: periods([(50, 99)]) },
     Service { node: 1, kind: "cash", cost: 2 },
     Service { node: 1, kind: "cash", cost: 2 },
   ]

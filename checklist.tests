@@ -1,4 +1,4 @@
-import ./hours { Period }
+import ./test/shared/builders { periods }
 
 fn corner() -> Town {
   Town.new(2, [], ["mail", "cash", "bread", "cash"].map(kind => Service { node: 0, kind }))
@@ -28,8 +28,8 @@ test "a trip can have 64 errands, and no more" {
 }
 
 // The horizon for a trip that leaves at 10, when one of its two places has these hours.
-fn horizon_with(periods: [(u32, u32)]) -> Cost? {
-  hours = periods.map(((opens, closes)) => Period { opens, closes })
+fn horizon_with(times: [(Int, Int)]) -> Cost? {
+  hours = periods(times)
   services = [Service { node: 0, kind: "a", hours }, Service { node: 0, kind: "a" }]
   town = Town.new(1, [], services)
   list = Checklist.new(town, Trip { start: 0, end: 0, errands: ["a"], departure: 10 })

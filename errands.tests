@@ -1,3 +1,5 @@
+import ./test/shared/builders { forks, kinds, one_by_one, one_way, with_a_fork, with_more }
+
 // A street of nodes in a row, each 10 from the next.
 fn street(node_count: Size, services: List<Service>) -> Town {
   roads = List.filled_by(node_count - 1, from => Road { from, to: from + 1, cost: 10 })
@@ -50,7 +52,7 @@ test "a place is used however far away it is, if that's cheapest" {
 }
 
 test "a place far away is used if the near ones conflict" {
-  roads = [Road { from: 0, to: 1, cost: 1, is_one_way: true }, Road { from: 1, to: 2, cost: 1000 }]
+  roads = one_way([(0, 1)]) + [Road { from: 1, to: 2, cost: 1000 }]
   town = Town.new(3, roads, [at(0, "pharmacy"), at(1, "cash"), at(2, "pharmacy")])
   expect visits(cheapest_route(town, cash_then_pharmacy(1))) == "cash@1 pharmacy@2"
 }
@@ -68,7 +70,7 @@ test "errands can be done without moving" {
 }
 
 test "a one-way road is never taken backward" {
-  roads = [(0, 1), (1, 2), (2, 0)].map(((from, to)) => Road { from, to, cost: 1, is_one_way: true })
+  roads = one_way([(0, 1), (1, 2), (2, 0)])
   expect cheapest_route(Town.new(3, roads, []), Trip { start: 1, end: 0 }).nodes == [1, 2, 0]
 }
 
@@ -104,26 +106,19 @@ test "a condition holds between errands at the same node" {
 }
 
 test "there's no route if one-way roads rule out the order" {
-  roads = [Road { from: 0, to: 1, cost: 1, is_one_way: true }]
-  town = Town.new(2, roads, [at(0, "pharmacy"), at(1, "cash")])
+  town = Town.new(2, one_way([(0, 1)]), [at(0, "pharmacy"), at(1, "cash")])
   expect cheapest_route(town, cash_then_pharmacy(1)) fails :conflicting_errands([
     "pharmacy", "cash",
   ])
 }
 
 test "there's no route if two errands are down different one-way roads" {
-  pairs = [(0, 1), (1, 3), (0, 2), (2, 3)]
-  roads = pairs.map(((from, to)) => Road { from, to, cost: 1, is_one_way: true })
-  town = Town.new(4, roads, [at(1, "cash"), at(2, "mail")])
+  town = with_a_fork(Town.new(1, [], []), 0, errands: ["cash", "mail"])
   expect cheapest_route(town, Trip {
     start: 0,
     end: 3,
     errands: ["cash", "mail"],
   }) fails :conflicting_errands(["cash", "mail"])
-}
-
-fn one_way(pairs: [(Int, Int)]) -> List<Road> {
-  pairs.map(((from, to)) => Road { from, to, cost: 1, is_one_way: true })
 }
 
 fn refusal(town: Town, trip: Trip) -> TripError? {
@@ -168,38 +163,23 @@ test "a conflict can need every errand of the longest list" {
   // The first can only be done at the end, the last only at the start, and the rest at either.
   errands = List.filled_by(64, number => "errand {number}")
   services = errands[1..].map(kind => at(0, kind)) + errands[..63].map(kind => at(1, kind))
-  order = List.filled_by(63, number => Before { first: errands[number], then: errands[number + 1] })
+  order = one_by_one(errands)
   trip = Trip { start: 0, end: 1, errands, order }
   expect cheapest_route(Town.new(2, one_way([(0, 1)]), services), trip) fails :conflicting_errands(
     errands
   )
 }
 
-// The road forks this many times, and each branch has an errand. A mall before the last fork has
-// all of the errands so far, so only the last two conflict, and it takes a long search to show it.
-fn forks(count: Size, more: List<Service>) -> Town {
-  var roads = List<Road>(), services = List<Service>()
-  for fork in 0..count {
-    for node in [3 * fork + 1, 3 * fork + 2] {
-      roads += one_way([(3 * fork, node), (node, 3 * fork + 3)])
-      services.push(at(node, "errand {services.size}"))
-    }
-  }
-
-  mall = services[..2 * count - 2].map(service => at(3 * count - 3, service.kind))
-  Town.new(3 * count + 1, roads, services + mall + more)
-}
-
 test "a conflict that's hard to show is still named with no errand to spare" {
-  var errands = List.filled_by(20, number => "errand {number}")
+  var errands = kinds(20)
   if each(true, false) { errands.reverse() }
-  expect refusal(forks(10, []), Trip { start: 0, end: 30, errands })
-    == :conflicting_errands(errands.filter(kind => kind == "errand 18" or kind == "errand 19"))
+  expect refusal(forks(10), Trip { start: 0, end: 30, errands })
+    == :conflicting_errands(errands.filter(kind => kind == "k18" or kind == "k19"))
 }
 
 test "a plain conflict is named at once, and not one that would take 2^30 steps to show" {
-  town = forks(31, [at(0, "pharmacy"), at(93, "cash")])
-  others = List.filled_by(62, number => "errand {number}")
+  town = with_more(forks(31), 0, [], [at(0, "pharmacy"), at(93, "cash")])
+  others = kinds(62)
   var trip = cash_then_pharmacy(93)
   trip.errands = if each(true, false) { trip.errands + others } else { others + trip.errands }
   expect cheapest_route(town, trip) fails :conflicting_errands(["pharmacy", "cash"])
@@ -207,12 +187,7 @@ test "a plain conflict is named at once, and not one that would take 2^30 steps 
 
 test "every errand with no reachable place is named" {
   // Node 2 has no way out, and node 3 has no way in. Nobody sells stamps.
-  roads = [
-    Road { from: 0, to: 1, cost: 1 },
-    Road { from: 1, to: 2, cost: 1, is_one_way: true },
-    Road { from: 3, to: 1, cost: 1, is_one_way: true },
-  ]
-
+  roads = [Road { from: 0, to: 1, cost: 1 }] + one_way([(1, 2), (3, 1)])
   town = Town.new(4, roads, [at(2, "bread"), at(3, "mail"), at(2, "cash"), at(0, "cash")])
   trip = Trip { start: 0, end: 1, errands: ["mail", "cash", "stamps", "bread"] }
   expect cheapest_route(town, trip) fails :unreachable_errands(["mail", "stamps", "bread"])
@@ -259,7 +234,7 @@ test "the longest list can be in a fixed order" {
   // Each errand is at the other end of the street from the one before.
   errands = List.filled_by(64, number => "errand {number}")
   services = List.filled_by(64, number => at(number % 2, errands[number]))
-  order = List.filled_by(63, number => Before { first: errands[number], then: errands[number + 1] })
+  order = one_by_one(errands)
   route = cheapest_route(street(2, services), Trip { start: 0, end: 1, errands, order })
   expect route.cost == 630 and route.stops.map(stop => stop.errand) == errands
 }

@@ -1,5 +1,5 @@
-import ./hours { Period }
 import ./town { Road, Service }
+import ./test/shared/builders { periods }
 
 test "time that was spent driving about is spent waiting instead" {
   roads = [
@@ -10,7 +10,7 @@ test "time that was spent driving about is spent waiting instead" {
 
   services = [
     Service { node: 1, kind: "cash", cost: 1 },
-    Service { node: 1, kind: "mail", cost: 2, hours: [Period { opens: 30, closes: 40 }] },
+    Service { node: 1, kind: "mail", cost: 2, hours: periods([(30, 40)]) },
   ]
 
   town = Town.new(3, roads, services)

@@ -3,6 +3,7 @@
 import random
 import ./places
 import ./town { Road, Service }
+import ./test/shared/builders { grid, one_way, with_more }
 
 // Searches among the places that the planner would give it.
 fn attempt(town: Town, trip: Trip, aim: Aim, edit budget: Budget) -> Attempt {
@@ -32,15 +33,7 @@ pub fn searched(town: Town, trip: Trip, aim: Aim = :cheapest) -> Route? {
 }
 
 // A grid of 20 by 20 nodes, whose streets all cost the same.
-fn even_grid(services: List<Service>) -> Town {
-  var roads = List<Road>()
-  for from in 0..400 {
-    if from % 20 < 19 { roads.push(Road { from, to: from + 1, cost: 1 }) }
-    if from < 380 { roads.push(Road { from, to: from + 20, cost: 1 }) }
-  }
-
-  Town.new(400, roads, services)
-}
+fn even_grid(services: List<Service>) -> Town { Town.new(400, grid(20), services) }
 
 test "of many equally good ways across a grid, the search follows just one" {
   // Every node is on some cheapest route, and one along the edge has 39 nodes, with 36 beside it.
@@ -96,20 +89,16 @@ test "places that no route can pass make no difference to the search's work" (se
     cost: u32(rng.below(40)),
   }))
 
-  grid = even_grid(usable)
+  connected = even_grid(usable)
   trip = Trip { start: rng.below(400), end: rng.below(400), errands }
-  states = states_to_arrive(100_000, grid, trip)
+  states = states_to_arrive(100_000, connected, trip)
   expect states is not none
 
   // Node 400 has no way out, 401 has no way in, and 402 has neither.
-  dead_ends = [
-    Road { from: rng.below(400), to: 400, cost: 1, is_one_way: true },
-    Road { from: 401, to: rng.below(400), cost: 1, is_one_way: true },
-  ]
-
+  dead_ends = one_way([(rng.below(400), 400), (401, rng.below(400))])
   for node in 400..403 {
     cut_off = errands.map(kind => Service { node, kind, cost: u32(rng.below(40)) })
-    town = Town.new(403, grid.roads + dead_ends, usable + cut_off)
+    town = with_more(connected, 3, dead_ends, cut_off)
     expect states_to_arrive(100_000, town, trip) == states
   }
 }

@@ -1,8 +1,8 @@
 import random
-import ./hours { Period }
 import ./search
 import ./town { Road, Service }
 import ./trip { Before, Trip }
+import ./test/shared/builders { periods }
 
 fn swept(town: Town, trip: Trip) -> Route? {
   plan_set_by_set(town, Checklist.new(town, trip), Travel.new(town, trip))
@@ -10,7 +10,7 @@ fn swept(town: Town, trip: Trip) -> Route? {
 
 test "the errand that's left for the morning is the one that then ends soonest" {
   // There's only time for one errand before the shops shut, and the mail is nearer to the end.
-  hours = [Period { opens: 0, closes: 35 }, Period { opens: 100, closes: 200 }].list()
+  hours = periods([(0, 35), (100, 200)])
   roads = List.filled_by(3, from => Road { from, to: from + 1, cost: 10 })
   services =
     [(2, "mail"), (1, "cash")].map(((node, kind)) => Service { node, kind, cost: 10, hours })
@@ -34,8 +34,8 @@ test "it ends when the search's route does, on any small town" (seed: Int) {
 
   kinds: List<Text> = ["a", "b", "c", "d"]
   services = List.filled_by(10, number => {
-    times = List.filled_by(4, at => u32(12 * at + rng.below(12)))
-    hours = times.chunks(2).map(pair => Period { opens: pair[0], closes: pair[1] })
+    times = List.filled_by(4, at => 12 * at + rng.below(12))
+    hours = periods([(times[0], times[1]), (times[2], times[3])])
     Service {
       node: rng.below(8),
       kind: kinds[number % 4],

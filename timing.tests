@@ -1,13 +1,13 @@
-import ./hours { Period }
 import ./town { Service, Town }
 import ./trip { Trip }
+import ./test/shared/builders { periods }
 
 test "it's too late once the errands that shut first can't all fit in before then" {
   services = [("a", 20), ("b", 25), ("c", 100)].map(((kind, closes)) => Service {
     node: 0,
     kind,
     cost: 10,
-    hours: [Period { opens: 0, closes: u32(closes) }],
+    hours: periods([(0, closes)]),
   })
 
   town = Town.new(1, [], services + [Service { node: 0, kind: "d", cost: 1000 }])

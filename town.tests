@@ -1,3 +1,5 @@
+import ./test/shared/builders { periods }
+
 test "a road goes both ways unless it's one-way" {
   town = Town.new(
     3,
@@ -23,20 +25,14 @@ test "a road or a service at a node that isn't there is refused" {
   expect Town.new(2, [], [Service { node: outside, kind: "cash" }]) fails :service_off_the_map(0)
 }
 
-fn cash(periods: [(u32, u32)]) -> Service {
-  Service {
-    node: 0,
-    kind: "cash",
-    hours: periods.map(((opens, closes)) => Period { opens, closes }),
-  }
-}
+fn cash(times: [(Int, Int)]) -> Service { Service { node: 0, kind: "cash", hours: periods(times) } }
 
 test "hours may be empty, last no time at all, or have the shortest gap" {
   services = [cash([]), cash([(5, 5)]), cash([(0, 106), (107, u32.max_value())])]
   expect Town.new(1, [], services).services == services
 }
 
-fn status_at_10(periods: [(u32, u32)]) -> Status { cash(periods).status_at(10) }
+fn status_at_10(times: [(Int, Int)]) -> Status { cash(times).status_at(10) }
 
 test status_at_10 {
   [(10, 30)]          => :open_until(30)

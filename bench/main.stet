@@ -4,22 +4,14 @@
 //
 // The grid has SIDE × SIDE nodes and PLACES places of each kind, whose services cost under 100.
 
-import errands { Before, Road, Service, Town, Trip }
+import errands { Road, Service, Town, Trip }
 import random
+import ../test/shared/builders { grid, one_by_one }
 
-fn grid(side: Size, kinds: [Text], places: Size) -> Town {
-  var rng = random.new(1), roads = List<Road>(), services = List<Service>()
+fn random_town(side: Size, kinds: [Text], places: Size) -> Town {
+  var rng = random.new(1), services = List<Service>()
   node_count = side * side
-  for from in 0..node_count {
-    if from % side < side - 1 {
-      roads.push(Road { from, to: from + 1, cost: u32(50 + rng.below(100)) })
-    }
-
-    if from + side < node_count {
-      roads.push(Road { from, to: from + side, cost: u32(50 + rng.below(100)) })
-    }
-  }
-
+  roads = grid(side).map(road => Road { ..road, cost: u32(50 + rng.below(100)) })
   for kind in kinds {
     for _ in 0..places {
       services.push(Service { node: rng.below(node_count), kind, cost: u32(rng.below(100)) })
@@ -42,12 +34,11 @@ fn main() -> u8 {
   }
 
   kinds = List.filled_by(count, number => "kind {number}")
-  town = grid(side, kinds, places)
+  town = random_town(side, kinds, places)
   across = Trip { start: 0, end: side * side - 1, errands: kinds }
   middle = side / 2 * side + side / 2
-  chain = List.filled_by(max(count - 1, 0), at => Before { first: kinds[at], then: kinds[at + 1] })
   time_trip("corner to corner", town, across)
   time_trip("round trip", town, Trip { ..across, start: middle, end: middle })
-  time_trip("in a fixed order", town, Trip { ..across, order: chain })
+  time_trip("in a fixed order", town, Trip { ..across, order: one_by_one(kinds) })
   0
 }

@@ -3,14 +3,15 @@
 //
 //     stet build slow/closing_time.stet -o tmp/closing_time && tmp/closing_time
 
-import ../test/shared/cities { check_closing, daily, nine_to_five, period }
+import ../test/shared/cities { check_closing, daily, nine_to_five }
+import ../test/shared/builders { periods }
 
 fn main() {
   check_closing("at 15:00", nine_to_five(), 54_000, 119_603)
   check_closing("at 15:30", nine_to_five(), 55_800, 121_280)
   check_closing("at 16:00", nine_to_five(), 57_600, 123_209)
 
-  lunch = daily(period(32_400, 45_000) + period(50_400, 64_800))
+  lunch = daily(periods([(32_400, 45_000), (50_400, 64_800)]))
   check_closing("a lunch break", lunch, 39_600, 52_880)
-  check_closing("a long break", period(0, 5000) + period(20_000, 30_000), 0, 22_480)
+  check_closing("a long break", periods([(0, 5000), (20_000, 30_000)]), 0, 22_480)
 }

@@ -2,9 +2,9 @@
 
 import errands { Before, Period, Road, Service, Town, Trip }
 import ./shared/cities {
-  check_closing, check_time, city_open, city_with, city_with_a_fork, kinds, nine_to_five, period,
-  time,
+  check_closing, check_time, city_open, city_with_a_fork, nine_to_five, time,
 }
+import ./shared/builders { kinds, mall_town, one_by_one, periods }
 
 fn check_missing_errands(trip: Trip, usual: Duration) {
   typo = Trip { ..trip, errands: trip.errands + ["florist"] }
@@ -12,7 +12,7 @@ fn check_missing_errands(trip: Trip, usual: Duration) {
   shops = city_open(_ => nine_to_five())
   check_time("a typo", shops, Trip { ..typo, departure: 55_800 }, no_florist, usual * 3)
 
-  rare = shops.services[40..48].map(service => Service { ..service, hours: period(0, 86_400) })
+  rare = shops.services[40..48].map(service => Service { ..service, hours: periods([(0, 86_400)]) })
   few_shops = Town.new(shops.node_count, shops.roads, rare)
   check_time("a typo among rare places", few_shops, typo, no_florist, usual * 3)
 
@@ -23,7 +23,7 @@ fn check_missing_errands(trip: Trip, usual: Duration) {
 }
 
 fn check_an_all_night_shop(trip: Trip, usual: Duration) {
-  late = period(20_000, 30_000)
+  late = periods([(20_000, 30_000)])
   across_town = city_open(i => if i % 8 == 0 and i != 0 { late } else { none })
   check_time("an all-night shop", across_town, trip, "13905", usual * 10)
 
@@ -43,28 +43,26 @@ fn check_a_shut_place(usual: Duration) {
   conflict = "no one route can do x and y in a permitted order"
   refusing = time("a conflict", Town.new(90_009, roads, services), trip, conflict)
 
-  town =
-    Town.new(90_009, roads, services + [Service { node: 30_100, kind: "y", hours: period(0, 500) }])
+  town = Town.new(
+    90_009,
+    roads,
+    services + [Service { node: 30_100, kind: "y", hours: periods([(0, 500)]) }],
+  )
   no_time = "there's no time to do x and y on one trip"
   check_time("with a shut place", town, trip, no_time, max(refusing * 3, usual * 10))
 }
 
 fn check_hours_that_never_matter(trip: Trip, usual: Duration) {
-  all_day = period(0, 100_000)
-  roads = [Road { from: 0, to: 1, cost: 5 }, Road { from: 0, to: 2, cost: 5 }]
-  mall = kinds(22).map(kind => Service { node: 0, kind, cost: 10, hours: all_day })
-    + [Service { node: 1, kind: "x", cost: 10 }, Service { node: 2, kind: "y", cost: 10 }]
-
   round_trip = Trip { start: 0, end: 0, errands: kinds(22) + ["x", "y"] }
-  check_time("a mall", Town.new(3, roads, mall), round_trip, "260", usual / 10)
+  all_day = mall_town(kinds(22), periods([(0, 100_000)]))
+  check_time("a mall", all_day, round_trip, "260", usual / 10)
 
-  city = city_with(0, [], [])
+  city = cities.city()
   shops = List.filled_by(800, i => Service { ..city.services[i], kind: "k{i % 64}" })
-  order = List.filled_by(63, i => Before { first: "k{i}", then: "k{i + 1}" })
-  in_order = Trip { ..trip, errands: kinds(64), order }
+  in_order = Trip { ..trip, errands: kinds(64), order: one_by_one(kinds(64)) }
   planning = time("a fixed order", Town.new(city.node_count, city.roads, shops), in_order, "102790")
 
-  open = shops.map(shop => Service { ..shop, hours: period(0, 1_000_000) })
+  open = shops.map(shop => Service { ..shop, hours: periods([(0, 1_000_000)]) })
   town = Town.new(city.node_count, city.roads, open)
   check_time("with long hours", town, in_order, "102790", planning * 3)
 }
@@ -83,7 +81,7 @@ fn check_trips_that_end_the_next_day(trip: Trip) {
 
 fn main() {
   trip = Trip { start: 30_100, end: 45_150, errands: kinds(8) }
-  usual = time("the city trip", city_with(0, [], []), trip, "8276")
+  usual = time("the city trip", cities.city(), trip, "8276")
   check_missing_errands(trip, usual)
   check_an_all_night_shop(trip, usual)
   check_a_shut_place(usual)

@@ -1,10 +1,7 @@
 // Tests trips that have a departure time, a deadline or places with hours.
 
 import ../errands { Before, Period, Road, Route, Service, Town, Trip, cheapest_route }
-
-fn hours(periods: [(u32, u32)]) -> List<Period> {
-  periods.map(((opens, closes)) => Period { opens, closes })
-}
+import ../test/shared/builders { mall, mall_town, one_way, periods, with_a_fork, with_more }
 
 fn village(
   pharmacy_hours: List<Period>? = none,
@@ -85,7 +82,7 @@ test "a trip that takes no time meets a deadline at its departure, but not one b
 
 test "errands that conflict are named before a deadline that's missed" {
   services = [Service { node: 0, kind: "pharmacy" }, Service { node: 1, kind: "cash" }]
-  town = Town.new(2, [Road { from: 0, to: 1, cost: 5, is_one_way: true }], services)
+  town = Town.new(2, one_way([(0, 1)], 5), services)
   order = [Before { first: "cash", then: "pharmacy" }]
   trip = Trip { start: 0, end: 1, errands: ["cash", "pharmacy"], order, deadline: 4 }
   expect cheapest_route(town, trip) fails :conflicting_errands(["cash", "pharmacy"])
@@ -95,21 +92,21 @@ test "errands that conflict are named before a deadline that's missed" {
 fn waits(route: Route) -> List<Int> { route.stops.map(stop => stop.wait) }
 
 test "a stop can finish just as its place closes, and no later" {
-  route = cheapest_route(village(hours([(90, 107)])), village_trip())
+  route = cheapest_route(village(periods([(90, 107)])), village_trip())
   expect timetable(route) == "pharmacy at 104, cash at 109, mail at 118"
   expect waits(route) == [0, 0, 0] and route.cost == 18 and route.ends == 118
-  expect answer(village(hours([(90, 106)])), village_trip()) == "there's no time for pharmacy"
-  expect answer(village(hours([])), village_trip()) == "there's no time for pharmacy"
+  expect answer(village(periods([(90, 106)])), village_trip()) == "there's no time for pharmacy"
+  expect answer(village(periods([])), village_trip()) == "there's no time for pharmacy"
 }
 
 test "a condition can make an errand miss its hours" {
   trip = Trip { ..village_trip(), order: [Before { first: "cash", then: "pharmacy" }] }
-  expect answer(village(hours([(90, 107)])), trip)
+  expect answer(village(periods([(90, 107)])), trip)
     == "there's no time to do cash and pharmacy on one trip"
 }
 
 test "a wait counts in the cost, and in what its errand adds" {
-  route = cheapest_route(village(hours([(90, 106), (120, 200)])), village_trip())
+  route = cheapest_route(village(periods([(90, 106), (120, 200)])), village_trip())
   expect timetable(route) == "cash at 106, pharmacy at 120, mail at 129"
   expect waits(route) == [0, 11, 0] and route.stops.map(stop => stop.added()) == [5, 14, 0]
   expect route.cost == 29 and route.direct_cost == 10 and route.ends == 129
@@ -117,28 +114,28 @@ test "a wait counts in the cost, and in what its errand adds" {
 
 test "a dearer place is used if that saves a longer wait" {
   dearer = Service { node: 3, kind: "pharmacy", cost: 9 }
-  route = cheapest_route(village(hours([(90, 106), (120, 200)]), [dearer]), village_trip())
+  route = cheapest_route(village(periods([(90, 106), (120, 200)]), [dearer]), village_trip())
   expect route.stops.any(stop => stop.service == 3)
     and route.cost == 24
     and waits(route) == [0, 0, 0]
 }
 
 test "a stop has to fit inside one period" {
-  route = cheapest_route(village(hours([(104, 106), (107, 109), (111, 114)])), village_trip())
+  route = cheapest_route(village(periods([(104, 106), (107, 109), (111, 114)])), village_trip())
   expect timetable(route) == "cash at 106, pharmacy at 111, mail at 120"
 }
 
 test "only a free service fits in a period that opens and closes at the same time" {
-  route = cheapest_route(village(mail_hours: hours([(125, 125)])), village_trip())
+  route = cheapest_route(village(mail_hours: periods([(125, 125)])), village_trip())
   expect route.stops.any(stop => stop.errand == "mail" and stop.begins == 125) and route.ends == 125
-  expect answer(village(hours([(104, 104)])), village_trip()) == "there's no time for pharmacy"
+  expect answer(village(periods([(104, 104)])), village_trip()) == "there's no time for pharmacy"
 }
 
 test "an errand that could be done at once is put off for one that's about to close" {
   services = [
     Service { node: 0, kind: "a", cost: 5 },
-    Service { node: 0, kind: "b", cost: 5, hours: hours([(0, 5)]) },
-    Service { node: 0, kind: "c", cost: 5, hours: hours([(12, 17)]) },
+    Service { node: 0, kind: "b", cost: 5, hours: periods([(0, 5)]) },
+    Service { node: 0, kind: "c", cost: 5, hours: periods([(12, 17)]) },
   ]
 
   town = Town.new(1, [], services)
@@ -152,11 +149,11 @@ test "an errand that could be done at once is put off for one that's about to cl
 
 test "an errand with no reachable place is named before any lack of time" {
   trip = Trip { ..village_trip(), errands: village_trip().errands + ["fuel"], deadline: 50 }
-  expect answer(village(hours([])), trip) == "no reachable place offers fuel"
+  expect answer(village(periods([])), trip) == "no reachable place offers fuel"
 }
 
 test "a village whose pharmacy's hours are out of order is refused" {
-  muddled = each(hours([(107, 90)]), hours([(90, 106), (106, 200)]))
+  muddled = each(periods([(107, 90)]), periods([(90, 106), (106, 200)]))
   var refusal = ""
   _ = village(muddled) catch failure { refusal = "{failure}" }
   expect refusal == "the hours of service 0 are out of order"
@@ -167,7 +164,7 @@ fn asking(trip: Trip) -> Trip { Trip { ..trip, waits_at_home: true } }
 fn span(route: Route) -> Text { "{route.sets_out} to {route.ends} costs {route.cost}" }
 
 fn late_village(cash_hours: List<Period>? = none) -> Town {
-  village(hours([(120, 200)]), cash_hours: cash_hours)
+  village(periods([(120, 200)]), cash_hours: cash_hours)
 }
 
 test "a trip that asks spends its wait at home, which costs nothing" {
@@ -181,14 +178,14 @@ test "a trip that asks spends its wait at home, which costs nothing" {
 }
 
 test "several waits are all spent at home" {
-  town = late_village(hours([(110, 200)]))
+  town = late_village(periods([(110, 200)]))
   expect waits(cheapest_route(town, village_trip())) == [4, 7, 0]
   expect cheapest_route(town, asking(village_trip()))
     == cheapest_route(late_village(), asking(village_trip()))
 }
 
 test "so are the waits of errands that have to be done in order" {
-  town = late_village(hours([(130, 200)]))
+  town = late_village(periods([(130, 200)]))
   order = [Before { first: "pharmacy", then: "cash" }]
   trip = Trip { ..village_trip(), errands: ["cash", "pharmacy"], order }
   expect cheapest_route(town, trip).cost == 39
@@ -219,7 +216,7 @@ fn one_node(a_hours: List<Period>?, b_hours: List<Period>) -> Town {
     [
       Service { node: 0, kind: "a", cost: 5, hours: a_hours },
       Service { node: 0, kind: "b", cost: 5, hours: b_hours },
-      Service { node: 0, kind: "c", cost: 5, hours: hours([(40, 50)]) },
+      Service { node: 0, kind: "c", cost: 5, hours: periods([(40, 50)]) },
     ],
   )
 }
@@ -229,7 +226,7 @@ fn one_node_trip() -> Trip {
 }
 
 test "a trip with no departure time can wait at home, even for errands that are there" {
-  town = one_node(none, hours([(12, 100)]))
+  town = one_node(none, periods([(12, 100)]))
   expect span(cheapest_route(town, one_node_trip())) == "0 to 45 costs 45"
 
   route = cheapest_route(town, asking(one_node_trip()))
@@ -237,14 +234,14 @@ test "a trip with no departure time can wait at home, even for errands that are 
 }
 
 test "a wait stays on the route if spending it at home would find a place shut" {
-  route = cheapest_route(late_village(hours([(90, 110)])), asking(village_trip()))
+  route = cheapest_route(late_village(periods([(90, 110)])), asking(village_trip()))
   expect span(route) == "103 to 129 costs 26" and waits(route) == [0, 8, 0]
   expect timetable(route) == "cash at 109, pharmacy at 120, mail at 129"
 }
 
 // Without asking, cash is at 106. Spending the whole wait at home would put it at 117.
-fn setting_out(cash_periods: [(u32, u32)]) -> Int {
-  cheapest_route(late_village(hours(cash_periods)), asking(village_trip())).sets_out
+fn setting_out(cash_periods: [(Int, Int)]) -> Int {
+  cheapest_route(late_village(periods(cash_periods)), asking(village_trip())).sets_out
 }
 
 test setting_out {
@@ -260,7 +257,7 @@ test setting_out {
 test "a stop that's put off still begins as soon as it can" {
   // Here a has to begin by 3. That gets the traveler to b while it's shut, though it opens twice
   // more.
-  town = one_node(hours([(0, 8)]), hours([(5, 10), (15, 20), (30, 35)]))
+  town = one_node(periods([(0, 8)]), periods([(5, 10), (15, 20), (30, 35)]))
   route = cheapest_route(town, asking(one_node_trip()))
   expect span(route) == "3 to 45 costs 42" and timetable(route) == "a at 3, b at 15, c at 40"
   expect waits(route) == [0, 7, 20]
@@ -268,17 +265,13 @@ test "a stop that's put off still begins as soon as it can" {
 
 test "a traveler can wait at home until the latest time that a period can give" {
   last = u32.max_value()
-  route = cheapest_route(village(hours([(last - 3, last)])), asking(village_trip()))
+  route = cheapest_route(village(periods([(last - 3, last)])), asking(village_trip()))
   expect route.ends == Int(last) + 6 and route.cost == 18 and route.sets_out == Int(last) - 12
 }
 
-// A mall at node 0 is open until this time. x and y are down different roads, and have no hours.
-fn mall_answer(kinds: List<Text>, closes: u32) -> Text {
-  roads = [Road { from: 0, to: 1, cost: 5 }, Road { from: 0, to: 2, cost: 5 }]
-  services = kinds.map(kind => Service { node: 0, kind, cost: 10, hours: hours([(0, closes)]) })
-    + [Service { node: 1, kind: "x", cost: 10 }, Service { node: 2, kind: "y", cost: 10 }]
-
-  answer(Town.new(3, roads, services), Trip { start: 0, end: 0, errands: kinds + ["x", "y"] })
+fn mall_answer(kinds: List<Text>, closes: Int) -> Text {
+  town = mall_town(kinds, periods([(0, closes)]))
+  answer(town, Trip { start: 0, end: 0, errands: kinds + ["x", "y"] })
 }
 
 test "a mall's errands all have to be done before it shuts" {
@@ -289,8 +282,7 @@ test "a mall's errands all have to be done before it shuts" {
 // Adds a place with no hours, on a new node that has a road of this length to node 1.
 fn with_a_shop(town: Town, kind: Str, cost: u32, distance: u32) -> Town {
   node = town.node_count
-  road = Road { from: 1, to: node, cost: distance }
-  Town.new(node + 1, town.roads + [road], town.services + [Service { node, kind, cost }])
+  with_more(town, 1, [Road { from: 1, to: node, cost: distance }], [Service { node, kind, cost }])
 }
 
 fn node_for(errand: Str, route: Route) -> Int? {
@@ -312,7 +304,7 @@ test "a deadline can be too soon both for waiting and for going further" {
 }
 
 test "of two errands that open late, each either waits or goes further" {
-  late = hours([(200, 300)])
+  late = periods([(200, 300)])
   town = with_a_shop(village(late, cash_hours: late), "pharmacy", 3, 10)
   near = cheapest_route(with_a_shop(town, "cash", 1, 10), village_trip())
   expect node_for("pharmacy", near) == 4 and node_for("cash", near) == 5 and near.ends == 154
@@ -323,15 +315,7 @@ test "of two errands that open late, each either waits or goes further" {
 }
 
 test "a place that settles a conflict does so until the moment that it shuts" {
-  pairs = [(0, 1), (0, 2), (1, 3), (2, 3)]
-  roads = pairs.map(((from, to)) => Road { from, to, cost: 10, is_one_way: true })
-  services = [
-    Service { node: 1, kind: "x" },
-    Service { node: 2, kind: "y" },
-    Service { node: 0, kind: "y", hours: hours([(0, 500)]) },
-  ]
-
-  town = Town.new(4, roads, services)
+  town = with_a_fork(Town.new(1, [], mall(0, ["y"], 0, periods([(0, 500)]))), 0, 10)
   trip = Trip { start: 0, end: 3, errands: ["x", "y"], departure: 500 }
   route = cheapest_route(town, trip)
   expect node_for("y", route) == 0 and route.ends == 520
@@ -340,7 +324,7 @@ test "a place that settles a conflict does so until the moment that it shuts" {
 }
 
 test "a place that's never open counts as reachable, and an open one that's cut off doesn't" {
-  shut = village(hours([]))
+  shut = village(periods([]))
   services = shut.services + [Service { node: 4, kind: "pharmacy" }]
   expect answer(Town.new(5, shut.roads, services), village_trip()) == "there's no time for pharmacy"
   expect answer(Town.new(5, shut.roads, copy services[1..]), village_trip())

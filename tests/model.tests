@@ -3,6 +3,7 @@
 
 import random
 import ../errands { Before, Period, Road, Route, Service, Town, Trip, TripError, cheapest_route }
+import ../test/shared/builders { grid }
 
 data Case { node_count: Size, roads: List<Road>, services: List<Service>, trip: Trip }
 
@@ -449,15 +450,9 @@ test "it agrees with the model on every set of conditions among three errands" {
 // A grid of 100 nodes. With seven errands, that's enough for the search to give up and leave the
 // trip to the sweep. Its places shut for a break, or open late, or never shut.
 fn larger_case(seed: Int, errand_count: Size) -> Case {
-  var rng = random.new(seed), roads = List<Road>()
-  for from in 0..100 {
-    for to in [from + 1, from + 10] {
-      if to < 100 and (to == from + 10 or to % 10 > 0) {
-        roads.push(Road { from, to, cost: u32(rng.below(9)), is_one_way: rng.chance(0.1) })
-      }
-    }
-  }
-
+  var rng = random.new(seed)
+  roads =
+    grid(10).map(road => Road { ..road, cost: u32(rng.below(9)), is_one_way: rng.chance(0.1) })
   morning = Period { opens: 0, closes: u32(rng.between(60, 200)) }
   evening = Period { opens: u32(rng.between(250, 400)), closes: u32(rng.between(450, 700)) }
   kinds: List<Text> = ["cash", "mail", "pharmacy", "bread", "fuel", "milk", "books"]

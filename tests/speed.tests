@@ -3,6 +3,10 @@
 import random
 import sim
 import ../errands { Before, Period, Road, Service, Town, Trip, cheapest_route }
+import ../test/shared/builders {
+  kinds, mall, mall_town, one_by_one, periods, small_city, streets, with_a_fork, with_hours,
+  with_more,
+}
 
 // Time is simulated in a test, so this measures memory instead. The call asks for some for each
 // table of distances that it works out, and for each state that it reaches.
@@ -18,12 +22,6 @@ fn city_trips(count: Int, town: Town) -> Int {
   count * 20 * work_of(town, Trip { start: 0, end: 0 })
 }
 
-fn kinds(count: Size) -> List<Text> { List.filled_by(count, number => "k{number}") }
-
-fn mall(node: Int, errands: [Text], cost: u32) -> List<Service> {
-  errands.map(kind => Service { node, kind, cost })
-}
-
 test "a cheaper mall that's too far away doesn't slow the errands at one that's here" {
   (count, distance) = each((12, 1000), (24, 1000), (64, 10_000))
   trip = Trip { start: 0, end: 0, errands: kinds(count) }
@@ -37,32 +35,13 @@ test "a cheaper mall that's too far away doesn't slow the errands at one that's 
 test "nor does a cheaper mall that's here, if it can't be used in time or opens much later" {
   errands = kinds(each(12, 24, 64))
   trip = Trip { start: 0, end: 0, errands, departure: 1000 }
-  hours: List<Period> = each(
-    [],
-    [Period { opens: 0, closes: 999 }],
-    [Period { opens: 0, closes: 1008 }],
-    [Period { opens: 0, closes: 999 }, Period { opens: 9000, closes: 20_000 }],
-  )
+  hours: List<Period> =
+    each([], periods([(0, 999)]), periods([(0, 1008)]), periods([(0, 999), (9000, 20_000)]))
 
   here = mall(0, errands, 10)
-  town = Town.new(1, [], here + mall(0, errands, 9).map(service => Service { ..service, hours }))
+  town = Town.new(1, [], here + mall(0, errands, 9, hours))
   expect work_of(town, trip) <= 3 * work_of(Town.new(1, [], here), trip)
   expect cheapest_route(town, trip).cost == 10 * errands.size
-}
-
-fn streets(edit rng: random.Rng, side: Size) -> List<Road> {
-  var roads = List<Road>()
-  for from in 0..side * side {
-    if from % side < side - 1 {
-      roads.push(Road { from, to: from + 1, cost: u32(rng.between(1, 9)) })
-    }
-
-    if from < side * (side - 1) {
-      roads.push(Road { from, to: from + side, cost: u32(rng.between(1, 9)) })
-    }
-  }
-
-  roads
 }
 
 fn travel(town: Town, start: Int, end: Int) -> Int {
@@ -111,19 +90,10 @@ test "hopeless places, whatever they charge, don't triple a trip's work" (seed: 
 // further out.
 fn forked_town(seed: Int, more: List<Service>) -> Town {
   var rng = random.new(seed)
-  var roads = streets(edit rng, 10)
-    + [(0, 100), (0, 101), (100, 102), (101, 102)].map(((from, to)) => Road {
-      from,
-      to,
-      cost: 1,
-      is_one_way: true,
-    })
-
+  roads = streets(edit rng, 10)
   usable = kinds(7).flat_map(kind => List.filled_by(3, _ => Service { node: rng.below(100), kind }))
-    + [Service { node: 100, kind: "x" }, Service { node: 101, kind: "y" }]
-
-  roads += List.filled_by(10, at => Road { from: 0, to: 103 + at, cost: u32(1000 * 3.pow(at)) })
-  Town.new(113, roads, usable + more)
+  far = List.filled_by(10, at => Road { from: 0, to: 103 + at, cost: u32(1000 * 3.pow(at)) })
+  with_more(with_a_fork(Town.new(100, roads, usable), 0), 10, far, more)
 }
 
 fn far_away() -> List<Service> {
@@ -141,7 +111,7 @@ test "a refusal isn't worked out all over again for each place that's further aw
 
 test "nor is it if a place that has shut for good would have settled the conflict" {
   trip = Trip { ..forked_trip(), departure: 1000 }
-  shut = Service { node: 55, kind: "y", hours: [Period { opens: 0, closes: 500 }] }
+  shut = Service { node: 55, kind: "y", hours: periods([(0, 500)]) }
   town = forked_town(1, far_away() + [shut])
   expect cheapest_route(town, trip) fails :no_time_for_all(["x", "y"])
   expect work_of(town, trip) <= 3 * work_of(forked_town(1, far_away()), trip)
@@ -168,24 +138,21 @@ test "places that have shut for good don't triple the work of any refusal" (seed
   expect work_of(forked_town(seed, far + shut), trip) <= limit
 }
 
-// A grid of 400 nodes, with ten places for each of eight kinds.
-fn small_city(seed: Int, hours_of: fn(Text) -> List<Period>?) -> Town {
-  var rng = random.new(seed)
-  services = kinds(8).flat_map(kind => List.filled_by(10, _ => Service {
-    node: rng.below(400),
-    kind,
-    cost: u32(100 + rng.below(50)),
-    hours: hours_of(kind),
-  }))
+// Long after the small city's trips would otherwise have ended.
+fn late() -> List<Period> { periods([(20_000, 30_000)]) }
 
-  Town.new(400, streets(edit rng, 20), services)
+// The small city, where k0 has these hours.
+fn city_with_k0_open(hours: List<Period>, seed: Int) -> Town {
+  small_city(seed, kind => if kind == "k0" { hours } else { none })
 }
+
+fn small_trip() -> Trip { Trip { start: 42, end: 310, errands: kinds(8) } }
 
 fn before(first: Text, then: Text) -> Before { Before { first, then } }
 
 test "one long wait doesn't take ten times the work, whatever has to come after it" {
   seed = each(0..5)
-  late: List<Text> = each(["k0"], ["k5"], ["k0", "k7"], kinds(8))
+  late_kinds: List<Text> = each(["k0"], ["k5"], ["k0", "k7"], kinds(8))
   order: List<Before> = each(
     [],
     [before("k0", "k4")],
@@ -193,19 +160,18 @@ test "one long wait doesn't take ten times the work, whatever has to come after 
     kinds(8)[1..].map(kind => before(kind, "k0")),
   )
 
-  trip = Trip { start: 42, end: 310, errands: kinds(8), order }
-  hours = [Period { opens: 20_000, closes: 30_000 }].list()
-  town = small_city(seed, kind => if late.has(kind) { hours } else { none })
+  trip = Trip { ..small_trip(), order }
+  town = small_city(seed, kind => if late_kinds.has(kind) { late() } else { none })
   expect cheapest_route(town, trip).stops.any(stop => stop.wait > 18_000)
   expect work_of(town, trip) <= 10 * work_of(small_city(seed, _ => none), trip)
 }
 
 test "nor does it if another errand has to be done early" {
   seed = each(0..5)
-  trip = Trip { start: 42, end: 310, errands: kinds(8) }
+  trip = small_trip()
   town = small_city(seed, kind => match kind {
-    "k0" => [Period { opens: 20_000, closes: 30_000 }]
-    "k2" => [Period { opens: 0, closes: 200 }]
+    "k0" => late()
+    "k2" => periods([(0, 200)])
     else => none
   })
 
@@ -214,9 +180,8 @@ test "nor does it if another errand has to be done early" {
 }
 
 test "asking to wait at home adds next to no work" {
-  hours = [Period { opens: 20_000, closes: 30_000 }].list()
-  town = small_city(each(0..5), kind => if kind == "k0" { hours } else { none })
-  trip = Trip { start: 42, end: 310, errands: kinds(8) }
+  town = city_with_k0_open(late(), each(0..5))
+  trip = small_trip()
   asking = Trip { ..trip, waits_at_home: true }
   expect cheapest_route(town, asking).sets_out > 18_000
   expect work_of(town, asking) <= work_of(town, trip) * 101 / 100
@@ -227,14 +192,12 @@ test "places that are hopeless or have shut don't triple the work of a trip with
 ) {
   var rng = random.new(seed)
   trip = Trip { start: rng.below(400), end: rng.below(400), errands: kinds(5), departure: 1000 }
-  late = [Period { opens: u32(rng.below(3000)), closes: 30_000 }].list()
-  city = small_city(seed, kind => if kind == "k0" { late } else { none })
+  city = city_with_k0_open(periods([(rng.below(3000), 30_000)]), seed)
   cost = cheapest_route(city, trip).cost
 
   // Node 400 is hopeless, and its mall is always open.
   roads = city.roads + [Road { from: rng.below(400), to: 400, cost: u32(cost + 1) }]
-  shut = mall(rng.below(400), trip.errands, 0)
-    .map(service => Service { ..service, hours: [Period { opens: 0, closes: 999 }] })
+  shut = mall(rng.below(400), trip.errands, 0, periods([(0, 999)]))
   town = Town.new(401, roads, city.services + shut + mall(400, trip.errands, 0))
   expect work_of(town, trip) <= 3 * work_of(Town.new(401, roads, city.services), trip)
   expect cheapest_route(town, trip).cost == cost
@@ -243,9 +206,9 @@ test "places that are hopeless or have shut don't triple the work of a trip with
 test "a search that's hurried past a long wait still gives a route with no driving about" {
   // In this town, the way that the search finds to one of the stops is a roundabout one.
   town = small_city(3574, kind => match kind {
-    "k0" => [Period { opens: 20_000, closes: 30_000 }]
-    "k1" => [Period { opens: 0, closes: 205 }, Period { opens: 25_000, closes: 30_000 }]
-    "k2" => [Period { opens: 228, closes: 657 }]
+    "k0" => late()
+    "k1" => periods([(0, 205), (25_000, 30_000)])
+    "k2" => periods([(228, 657)])
     else => none
   })
 
@@ -258,13 +221,11 @@ test "a search that's hurried past a long wait still gives a route with no drivi
   }
 }
 
-// Five of the small city's errands fit in before this closes, and the rest have to wait.
-fn overnight() -> List<Period> {
-  [Period { opens: 0, closes: 650 }, Period { opens: 20_000, closes: 30_000 }]
-}
+// Five of the small city's errands fit in before 650, and the rest have to wait.
+fn overnight(closes: Int = 650) -> List<Period> { periods([(0, closes)]) + late() }
 
 test "a night's closing doesn't triple the work of naming an errand that no place offers" {
-  trip = Trip { start: 42, end: 310, errands: kinds(8) + ["florist"] }
+  trip = Trip { ..small_trip(), errands: kinds(8) + ["florist"] }
   town = small_city(0, _ => overnight())
   expect cheapest_route(town, trip) fails :unreachable_errands(["florist"])
   expect work_of(town, trip) <= 3 * work_of(small_city(0, _ => none), trip)
@@ -272,16 +233,13 @@ test "a night's closing doesn't triple the work of naming an errand that no plac
 
 // The small city, where each kind has no hours, or opens late, or shuts for the night.
 fn city_with_any_hours(edit rng: random.Rng) -> Town {
-  closes = u32(rng.between(300, 900))
-  night = [Period { opens: 0, closes }, Period { opens: 20_000, closes: 30_000 }].list()
-  timetables: List<List<Period>?> = [night, night, night, copy night[1..], none]
+  night = overnight(rng.between(300, 900))
+  timetables: List<List<Period>?> = [night, night, night, late(), none]
   by_kind = Map.of(kinds(8), kind => (kind, timetables[rng.below(timetables.size)]))
   small_city(rng.below(1000), kind => by_kind[kind])
 }
 
-fn without_hours(town: Town) -> Town {
-  Town.new(town.node_count, town.roads, town.services.map(shop => Service { ..shop, hours: none }))
-}
+fn without_hours(town: Town) -> Town { with_hours(town, _ => none) }
 
 test "an errand that can't be done even alone is named quickly, whatever the others' hours" (
   seed: Int,
@@ -294,17 +252,13 @@ test "an errand that can't be done even alone is named quickly, whatever the oth
 
   // Node 400 is cut off. The other places are never open, or not for long enough, or too late.
   cut_off = List.filled(rng.below(2), Service { node: 400, kind: "x" })
-  timetables: List<List<Period>> = [
-    [],
-    [Period { opens: 0, closes: 9 }],
-    [Period { opens: 24_991, closes: 30_000 }],
-  ]
+  timetables: List<List<Period>> = [[], periods([(0, 9)]), periods([(24_991, 30_000)])]
 
   untimely = timetables
     .filter(_ => rng.chance(0.3))
     .map(hours => Service { node: rng.below(400), kind: "x", cost: 10, hours })
 
-  town = Town.new(401, city.roads, city.services + cut_off + untimely)
+  town = with_more(city, 1, [], cut_off + untimely)
   if untimely.is_empty() {
     expect cheapest_route(town, trip) fails :unreachable_errands(["x"])
     expect work_of(town, trip) <= 3 * work_of(without_hours(town), Trip { ..trip, deadline: none })
@@ -314,24 +268,12 @@ test "an errand that can't be done even alone is named quickly, whatever the oth
   }
 }
 
-fn open_from(opens: Int, closes: Int, town: Town) -> Town {
-  hours = [Period { opens: u32(opens), closes: u32(closes) }].list()
-  Town.new(town.node_count, town.roads, town.services.map(shop => Service { ..shop, hours }))
-}
-
-// A mall at node 0, with x and y down different roads.
-fn mall_town(count: Size) -> Town {
-  roads = [Road { from: 0, to: 1, cost: 5 }, Road { from: 0, to: 2, cost: 5 }]
-  Town.new(3, roads, mall(0, kinds(count), 10) + mall(1, ["x"], 10) + mall(2, ["y"], 10))
-}
+fn open_all_day(town: Town) -> Town { with_hours(town, _ => periods([(0, 100_000)])) }
 
 test "a mall that's open all day doesn't triple the work of its errands" {
   trip = Trip { start: 0, end: 0, errands: kinds(14) + ["x", "y"] }
-  expect work_of(open_from(0, 100_000, mall_town(14)), trip) <= 3 * work_of(mall_town(14), trip)
-}
-
-fn one_by_one(errands: [Text]) -> List<Before> {
-  List.filled_by(errands.size - 1, at => before(errands[at], errands[at + 1]))
+  town = mall_town(kinds(14))
+  expect work_of(open_all_day(town), trip) <= 3 * work_of(town, trip)
 }
 
 test "nor do such hours triple the work of a fixed order" {
@@ -339,7 +281,7 @@ test "nor do such hours triple the work of a fixed order" {
   services = List.filled_by(128, i => Service { node: rng.below(100), kind: "k{i % 64}", cost: 10 })
   town = Town.new(100, streets(edit rng, 10), services)
   trip = Trip { start: 0, end: 99, errands: kinds(64), order: one_by_one(kinds(64)) }
-  expect work_of(open_from(0, 100_000, town), trip) <= 3 * work_of(town, trip)
+  expect work_of(open_all_day(town), trip) <= 3 * work_of(town, trip)
 }
 
 test "hours that last until the trip would end anyway don't triple its work" (seed: Int) {
@@ -368,14 +310,10 @@ test "hours that last until the trip would end anyway don't triple its work" (se
 
   always_open = Town.new(100, roads, services)
   ends = cheapest_route(always_open, trip).ends
-  town = Town.new(100, roads, services.map(service => {
-    open = Period {
-      opens: u32(1000 - rng.below(2) * rng.below(900)),
-      closes: u32(ends + rng.below(2) * rng.below(900)),
-    }
-
-    Service { ..service, hours: [Period { opens: 0, closes: 50 }, open] }
-  }))
+  town = with_hours(always_open, _ => {
+    opens = 1000 - rng.below(2) * rng.below(900)
+    periods([(0, 50), (opens, ends + rng.below(2) * rng.below(900))])
+  })
 
   expect cheapest_route(town, trip).ends == ends
   expect work_of(town, trip) <= 3 * work_of(always_open, trip)
@@ -383,7 +321,7 @@ test "hours that last until the trip would end anyway don't triple its work" (se
 
 test "a night's closing partway through doesn't take the work of thirty city trips" {
   town = small_city(0, _ => overnight())
-  trip = Trip { start: 42, end: 310, errands: kinds(8) }
+  trip = small_trip()
   expect cheapest_route(town, trip).ends > 20_000
   expect work_of(town, trip) <= city_trips(30, town)
 }
@@ -395,16 +333,12 @@ test "nor do any hours, whenever the trip leaves" (seed: Int) {
   // Every place shuts for a break, or each kind or each place has a break of its own.
   (closes, gap) = (rng.between(1000, 2000), [300, 1000, 20_000][rng.below(3)])
   timetables = List.filled_by([1, 1, 8, 80][rng.below(4)], _ => {
-    shuts = u32(closes + rng.below(100))
-    [Period { opens: 0, closes: shuts }, Period { opens: shuts + u32(gap), closes: 50_000 }].list()
+    shuts = closes + rng.below(100)
+    periods([(0, shuts), (shuts + gap, 50_000)])
   })
 
   city = small_city(rng.below(1000), _ => none)
-  town = Town.new(400, city.roads, List.filled_by(80, i => Service {
-    ..city.services[i],
-    hours: timetables[i * timetables.size / 80],
-  }))
-
+  town = with_hours(city, i => timetables[i * timetables.size / 80])
   trip = Trip {
     start: rng.below(400),
     end: rng.below(400),
@@ -418,17 +352,15 @@ test "nor do any hours, whenever the trip leaves" (seed: Int) {
 
 // The small city, where k0 opens late, but for one more place that's down a road of its own.
 fn city_with_an_all_night_shop(seed: Int, from: Int, distance: Int) -> Town {
-  late = [Period { opens: 20_000, closes: 30_000 }].list()
-  city = small_city(seed, kind => if kind == "k0" { late } else { none })
   road = Road { from, to: 400, cost: u32(distance) }
-  Town.new(401, city.roads + [road], city.services + [Service { node: 400, kind: "k0", cost: 100 }])
+  with_more(city_with_k0_open(late(), seed), 1, [road], mall(400, ["k0"], 100))
 }
 
 test "one all-night shop doesn't make a long wait take the work of ten city trips" {
   // The route goes to the nearer one, and waits if there's only the further.
   (distance, waits) = each((5000, false), (9800, true))
   town = city_with_an_all_night_shop(4, 0, distance)
-  trip = Trip { start: 42, end: 310, errands: kinds(8) }
+  trip = small_trip()
   expect cheapest_route(town, trip).stops.any(stop => stop.wait > 0) == waits
   expect work_of(town, trip) <= city_trips(10, town)
 }
@@ -443,14 +375,14 @@ test "nor does it wherever that shop is, and whatever has to come before or afte
     if rng.chance(0.5) { before("k0", kind) } else { before(kind, "k0") }
   })
 
-  trip = Trip { start: 42, end: 310, errands: kinds(8), order, waits_at_home: rng.chance(0.5) }
+  trip = Trip { ..small_trip(), order, waits_at_home: rng.chance(0.5) }
   limit = max(10 * work_of(without_hours(town), trip), city_trips(10, town))
   expect work_of(town, trip) <= limit
 }
 
 test "a hopeless mall doesn't triple the work of choosing between that shop and the wait" {
   town = city_with_an_all_night_shop(each(0..5), 0, each(5000, 9800))
-  trip = Trip { start: 42, end: 310, errands: kinds(8) }
+  trip = small_trip()
   roads = town.roads + [Road { from: 0, to: 401, cost: 30_000 }]
   with_a_mall = Town.new(402, roads, town.services + mall(401, kinds(8), 0))
   expect work_of(with_a_mall, trip) <= 3 * work_of(Town.new(402, roads, town.services), trip)

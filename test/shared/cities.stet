@@ -1,35 +1,25 @@
 // A city of 90,000 nodes, and a way to time its trips.
 
 import errands { Period, Road, Service, Town, Trip }
+import ./builders { grid, kinds, periods, with_a_fork, with_hours }
 
 pub const city_size = 90_000
 
 pub data Mistake { what: Text }
 
-pub fn kinds(count: Size) -> List<Text> { List.filled_by(count, number => "k{number}") }
+pub fn city() -> Town {
+  roads = grid(300).map(road => {
+    cost = if road.to == road.from + 1 { 7 * road.from % 31 } else { 11 * road.from % 29 }
+    Road { ..road, cost: u32(10 + cost) }
+  })
 
-// The city, with some more nodes, roads and services.
-pub fn city_with(nodes: Size, take roads: List<Road>, take services: List<Service>) -> Town {
-  for from in 0..city_size {
-    if from % 300 < 299 {
-      roads.push(Road { from, to: from + 1, cost: u32(10 + 7 * from % 31) })
-    }
+  services = List.filled_by(800, i => Service {
+    node: 7919 * i * i % 89_989,
+    kind: "k{i % 8}",
+    cost: u32(600 + 37 * i % 300),
+  })
 
-    if from + 300 < city_size {
-      roads.push(Road { from, to: from + 300, cost: u32(10 + 11 * from % 29) })
-    }
-  }
-
-  for i in 0..800 {
-    node = 7919 * i * i % 89_989
-    services.push(Service { node, kind: "k{i % 8}", cost: u32(600 + 37 * i % 300) })
-  }
-
-  Town.new(city_size + nodes, roads, services)
-}
-
-pub fn period(opens: Int, closes: Int) -> List<Period> {
-  [Period { opens: u32(opens), closes: u32(closes) }]
+  Town.new(city_size, roads, services)
 }
 
 // The same hours on each of seven days, in seconds.
@@ -39,21 +29,13 @@ pub fn daily(hours: [Period]) -> List<Period> {
   })
 }
 
-pub fn nine_to_five() -> List<Period> { daily(period(32_400, 61_200)) }
+pub fn nine_to_five() -> List<Period> { daily(periods([(32_400, 61_200)])) }
 
 // The city, with these hours for each service's number.
-pub fn city_open(hours_of: fn(Int) -> List<Period>?) -> Town {
-  city = city_with(0, [], [])
-  services = List.filled_by(800, i => Service { ..city.services[i], hours: hours_of(i) })
-  Town.new(city_size, city.roads, services)
-}
+pub fn city_open(hours_of: fn(Int) -> List<Period>?) -> Town { with_hours(city(), hours_of) }
 
 // One way out of the city passes x, and the other passes y.
-pub fn city_with_a_fork() -> Town {
-  pairs = [(45_150, 90_000), (45_150, 90_001), (90_000, 90_002), (90_001, 90_002)]
-  roads = pairs.map(((from, to)) => Road { from, to, cost: 10, is_one_way: true })
-  city_with(3, roads, [Service { node: 90_000, kind: "x" }, Service { node: 90_001, kind: "y" }])
-}
+pub fn city_with_a_fork() -> Town { with_a_fork(city(), 45_150, 10) }
 
 fn answer(town: Town, trip: Trip) -> Text {
   route = errands.cheapest_route(town, trip) catch e { return "{e}" }
@@ -83,11 +65,11 @@ pub fn check_time(name: Str, town: Town, trip: Trip, expected: Str, limit: Durat
 // is so long that the machine's load can change, so the usual trip is timed on both sides of it.
 pub fn check_closing(name: Str, hours: List<Period>, departure: u32, ends: Int) {
   trip = Trip { start: 30_100, end: 45_150, errands: kinds(8), departure }
-  (city, shops) = (city_with(0, [], []), city_open(_ => hours))
+  (always_open, shops) = (city(), city_open(_ => hours))
   for _ in 0..3 {
-    before = time("with no hours", city, trip, "8276")
+    before = time("with no hours", always_open, trip, "8276")
     taken = time(name, shops, trip, "{ends - departure}")
-    after = time("with no hours", city, trip, "8276")
+    after = time("with no hours", always_open, trip, "8276")
     if taken <= (before + after) * 15 { return }
   }
 
