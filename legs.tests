@@ -1,5 +1,6 @@
 import ./town { Road, Service }
-import ./test/shared/builders { periods }
+import ./errands { cheapest_route }
+import ./test/shared/builders { kinds, periods, small_city }
 
 test "time that was spent driving about is spent waiting instead" {
   roads = [
@@ -22,4 +23,22 @@ test "time that was spent driving about is spent waiting instead" {
   route = straightened(town, checklist, travel, roundabout)
   expect route.roads == [0, 2] and route.ends == 38 and roundabout.ends == 38
   expect route.stops.map(stop => (stop.begins, stop.wait, stop.detour)) == [(4, 0, 0), (30, 25, 0)]
+}
+
+test "a search that's hurried past a long wait still gives a route with no driving about" {
+  // In this town, the way that the search finds to one of the stops is a roundabout one.
+  town = small_city(3574, kind => match kind {
+    "k0" => periods([(20_000, 30_000)])
+    "k1" => periods([(0, 205), (25_000, 30_000)])
+    "k2" => periods([(228, 657)])
+    else => none
+  })
+
+  route = cheapest_route(town, Trip { start: 42, end: 310, errands: kinds(5) })
+  var position = 0
+  for stop in route.stops {
+    leg = route.roads[position..stop.position].sum(road => Int(town.roads[road].cost))
+    expect leg == cheapest_route(town, Trip { start: route.nodes[position], end: stop.node }).cost
+    position = stop.position
+  }
 }

@@ -184,7 +184,7 @@ test "several waits are all spent at home" {
     == cheapest_route(late_village(), asking(village_trip()))
 }
 
-test "so are the waits of errands that have to be done in order" {
+test "the waits of errands that have to be done in order are all spent at home" {
   town = late_village(periods([(130, 200)]))
   order = [Before { first: "pharmacy", then: "cash" }]
   trip = Trip { ..village_trip(), errands: ["cash", "pharmacy"], order }

@@ -32,7 +32,7 @@ test "a cheaper mall that's too far away doesn't slow the errands at one that's 
   expect cheapest_route(town, trip).cost == 10 * count
 }
 
-test "nor does a cheaper mall that's here, if it can't be used in time or opens much later" {
+test "a cheaper mall that's shut, or opens much later, doesn't slow the errands at an open one" {
   errands = kinds(each(12, 24, 64))
   trip = Trip { start: 0, end: 0, errands, departure: 1000 }
   hours: List<Period> =
@@ -109,7 +109,7 @@ test "a refusal isn't worked out all over again for each place that's further aw
   expect work_of(town, trip) <= 2 * work_of(forked_town(1, []), trip)
 }
 
-test "nor is it if a place that has shut for good would have settled the conflict" {
+test "a shut place that would have settled a conflict doesn't triple the work of the refusal" {
   trip = Trip { ..forked_trip(), departure: 1000 }
   shut = Service { node: 55, kind: "y", hours: periods([(0, 500)]) }
   town = forked_town(1, far_away() + [shut])
@@ -166,7 +166,7 @@ test "one long wait doesn't take ten times the work, whatever has to come after 
   expect work_of(town, trip) <= 10 * work_of(small_city(seed, _ => none), trip)
 }
 
-test "nor does it if another errand has to be done early" {
+test "one long wait doesn't take ten times the work if another errand has to be done early" {
   seed = each(0..5)
   trip = small_trip()
   town = small_city(seed, kind => match kind {
@@ -201,24 +201,6 @@ test "places that are hopeless or have shut don't triple the work of a trip with
   town = Town.new(401, roads, city.services + shut + mall(400, trip.errands, 0))
   expect work_of(town, trip) <= 3 * work_of(Town.new(401, roads, city.services), trip)
   expect cheapest_route(town, trip).cost == cost
-}
-
-test "a search that's hurried past a long wait still gives a route with no driving about" {
-  // In this town, the way that the search finds to one of the stops is a roundabout one.
-  town = small_city(3574, kind => match kind {
-    "k0" => late()
-    "k1" => periods([(0, 205), (25_000, 30_000)])
-    "k2" => periods([(228, 657)])
-    else => none
-  })
-
-  route = cheapest_route(town, Trip { start: 42, end: 310, errands: kinds(5) })
-  var position = 0
-  for stop in route.stops {
-    leg = route.roads[position..stop.position].sum(road => Int(town.roads[road].cost))
-    expect leg == travel(town, route.nodes[position], stop.node)
-    position = stop.position
-  }
 }
 
 // Five of the small city's errands fit in before 650, and the rest have to wait.
@@ -276,7 +258,7 @@ test "a mall that's open all day doesn't triple the work of its errands" {
   expect work_of(open_all_day(town), trip) <= 3 * work_of(town, trip)
 }
 
-test "nor do such hours triple the work of a fixed order" {
+test "hours that last all day don't triple the work of a fixed order" {
   var rng = random.new(1)
   services = List.filled_by(128, i => Service { node: rng.below(100), kind: "k{i % 64}", cost: 10 })
   town = Town.new(100, streets(edit rng, 10), services)
@@ -326,7 +308,9 @@ test "a night's closing partway through doesn't take the work of thirty city tri
   expect work_of(town, trip) <= city_trips(30, town)
 }
 
-test "nor do any hours, whenever the trip leaves" (seed: Int) {
+test "no break in the hours takes the work of thirty city trips, whenever the trip leaves" (
+  seed: Int,
+) {
   set_time_limit(120s)
   var rng = random.new(seed)
 
@@ -365,7 +349,7 @@ test "one all-night shop doesn't make a long wait take the work of ten city trip
   expect work_of(town, trip) <= city_trips(10, town)
 }
 
-test "nor does it wherever that shop is, and whatever has to come before or after it" (seed: Int) {
+test "a long wait stays quick wherever an all-night shop is, and whatever the order" (seed: Int) {
   var rng = random.new(seed)
 
   // At a little under 10,000, going there and waiting end at about the same time.
@@ -380,7 +364,7 @@ test "nor does it wherever that shop is, and whatever has to come before or afte
   expect work_of(town, trip) <= limit
 }
 
-test "a hopeless mall doesn't triple the work of choosing between that shop and the wait" {
+test "a hopeless mall doesn't triple the work of choosing between an all-night shop and a wait" {
   town = city_with_an_all_night_shop(each(0..5), 0, each(5000, 9800))
   trip = small_trip()
   roads = town.roads + [Road { from: 0, to: 401, cost: 30_000 }]
