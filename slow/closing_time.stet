@@ -3,8 +3,8 @@
 //
 //     stet build slow/closing_time.stet -o tmp/closing_time && tmp/closing_time
 
-import ../test/shared/cities { check_closing, daily, nine_to_five }
 import ../test/shared/builders { periods }
+import ../test/shared/cities { check_closing, daily, nine_to_five }
 
 fn main() {
   check_closing("at 15:00", nine_to_five(), 54_000, 119_603)

@@ -1,7 +1,7 @@
-// A city of 90,000 nodes, and a way to time its trips.
+// A city of 90,000 nodes, with 100 places for each of eight kinds, and a way to time its trips.
 
 import errands { Period, Road, Service, Town, Trip }
-import ./builders { grid, kinds, periods, with_a_fork, with_hours }
+import ./builders { grid, kinds, periods, with_hours }
 
 pub const city_size = 90_000
 
@@ -34,8 +34,9 @@ pub fn nine_to_five() -> List<Period> { daily(periods([(32_400, 61_200)])) }
 // The city, with these hours for each service's number.
 pub fn city_open(hours_of: fn(Int) -> List<Period>?) -> Town { with_hours(city(), hours_of) }
 
-// One way out of the city passes x, and the other passes y.
-pub fn city_with_a_fork() -> Town { with_a_fork(city(), 45_150, 10) }
+pub fn city_trip(departure: u32 = 0) -> Trip {
+  Trip { start: 30_100, end: 45_150, errands: kinds(8), departure }
+}
 
 fn answer(town: Town, trip: Trip) -> Text {
   route = errands.cheapest_route(town, trip) catch e { return "{e}" }
@@ -52,6 +53,11 @@ pub fn time(name: Str, town: Town, trip: Trip, expected: Str) -> Duration {
   taken
 }
 
+// How long the city trip takes in the city with no hours, which other times are measured against.
+pub fn time_as_usual(always_open: Town) -> Duration {
+  time("the city trip", always_open, city_trip(), "8276")
+}
+
 // It gets three runs, since other work on the machine may slow any one.
 pub fn check_time(name: Str, town: Town, trip: Trip, expected: Str, limit: Duration) {
   for _ in 0..3 {
@@ -64,7 +70,7 @@ pub fn check_time(name: Str, town: Town, trip: Trip, expected: Str, limit: Durat
 // With these hours everywhere, the city trip may take thirty times as long as with none. Each run
 // is so long that the machine's load can change, so the usual trip is timed on both sides of it.
 pub fn check_closing(name: Str, hours: List<Period>, departure: u32, ends: Int) {
-  trip = Trip { start: 30_100, end: 45_150, errands: kinds(8), departure }
+  trip = city_trip(departure)
   (always_open, shops) = (city(), city_open(_ => hours))
   for _ in 0..3 {
     before = time("with no hours", always_open, trip, "8276")
