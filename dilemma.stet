@@ -63,7 +63,7 @@ fn find_dilemma(town: Town, checklist: Checklist, travel: Travel) -> Dilemma? {
   best = alone.best_places(town, checklist, travel, :heeding_hours)
   hardest = try best.find_max_by(choice => choice?.cost else 0)
   going = try alone.best_places(town, checklist, travel, :without_a_wait)[hardest]?.cost
-  if best[hardest]?.cost != going { return none }
+  if best[hardest]?.cost != going { return none }  // Waiting is better than going further.
 
   // The bounds expect all of the services, and the longest way that any one errand needs. These are
   // the services of the places that they'd choose, since a base cost may be that of a hopeless

@@ -1,5 +1,9 @@
 // Finds the cheapest route that passes one place of each required kind, choosing both the places
 // and their order.
+//
+// This is all that a program imports. A trip is checked by checklist.stet and planned by
+// planner.stet. If it has no route, refusal.stet says why, and if it asks to wait at home,
+// home.stet puts off its start.
 
 pub module
 

@@ -26,7 +26,7 @@ import ./trip { Trip, TripError }
 pub data Visit { node: Int, service: Size, errand: Errand, begins: Int }
 
 // The route that makes these stops in turn, and takes a cheapest way to each of them and to the
-// end.
+// end. Each stop begins as soon as it can, which may be before its visit's time.
 internal fn joined(
   town: Town,
   checklist: Checklist,

@@ -51,6 +51,7 @@ internal fn any_route(town: Town, checklist: Checklist, travel: Travel) -> Route
   claim never panics except [plus]
   claim succeeds and (result is not none) == rules.has_time(town, checklist.trip)
 
+  // With no deadline, the search aims for the latest one that a trip could have.
   allowed = Int(checklist.trip.deadline else u32.max_value()) - checklist.trip.departure
   proof plans.all_take_what_they_cost(town, checklist.trip)
   if allowed < 0 { return none }
