@@ -1,10 +1,12 @@
 # Errands Along the Way
 
-A Stet package that finds the cheapest route that passes one place of each required kind. It chooses
-both the places and their order, under conditions such as "the cash machine before the pharmacy",
-and plans around opening hours and a deadline.
+This Stet package finds the cheapest route that does a short list of errands on the way somewhere.
+Say that you need any cash machine, any pharmacy and any mailbox, with the cash before the pharmacy.
+It chooses both the places and their order, and it plans around opening hours and a deadline.
 
-Add it to a program with `stet add PATH/TO/THIS/FOLDER local/errands`.
+## Planning a trip
+Add the package to your program with `stet add PATH/TO/THIS/FOLDER local/errands`. Then build a
+`Town` once, and plan any number of trips in it.
 
 ```stet
 import local/errands { Before, Road, Service, Town, Trip }
@@ -41,12 +43,18 @@ cash at 3 adds 5
 pharmacy at 1 adds 3
 mailbox at 2 adds 0
 ```
-demo/main.stet is a longer example, with named places and a failure.
+Nodes are numbered from 0, and a road goes both ways unless it has `is_one_way: true`. Costs and
+times are whole numbers (`u32`) in one unit of your choice, such as seconds. demo/main.stet is a
+longer example.
 
-## Opening hours and a deadline
-Times are in the same unit as costs, and each road and service takes as long as it costs. You may
-wait for a place to open. That counts in the cost, so the cheapest route is the one that ends
-earliest.
+A `Route` lists its `nodes`, its `roads` and its `stops`, and says when it `sets_out` and `ends`.
+Each stop says where and when its errand is done. What it adds to the trip is its service, its wait,
+and its detour compared with going straight to the end from the stop before. route.stet describes
+every field.
+
+### Opening hours and a deadline
+Each road and service takes as long as it costs. Waiting for a place to open counts too, so the
+cheapest route is the one that ends earliest.
 
 ```stet
 import local/errands { Period, Road, Service, Town, Trip }
@@ -80,14 +88,12 @@ home at 129
 there's no time for pharmacy
 ```
 A service without `hours` is always open, and one with an empty list never is. A stop has to fit
-inside one period, and may begin just as that opens and finish just as it closes. A trip leaves at 0
-unless it gives a `departure`, and reaching the end just at its `deadline` is in time. The route
-takes a cheapest way to each stop and to the end, and each stop begins as early as it can.
+inside one period, but it may begin just as that opens and finish just as it closes. A trip leaves
+at 0 unless it gives a `departure`, and reaching the end just at the `deadline` is in time.
 
-## Waiting at home
-A trip with `waits_at_home: true` sets out later instead of standing at a shut door. It gets the same
-roads and stops as it would without asking, and ends at the same time. Time at home costs nothing, so
-the cost runs from `sets_out` to `ends`.
+### Waiting at home
+A trip with `waits_at_home: true` sets out later instead of standing at a shut door. It gets the
+same roads and stops, and ends at the same time. Time at home costs nothing.
 
 ```stet
 import local/errands { Period, Road, Service, Town, Trip }
@@ -108,184 +114,95 @@ fn main() {
 out from 100 to 127, which costs 27
 out from 116 to 127, which costs 11
 ```
-You set out later by the total of the route's waits, unless that would get you to one of its places
-while it's shut. Then you set out as late as those stops allow without ending later, and the rest of
-the waiting stays on the route. Other places or another order might let you stay at home for longer,
-but asking never changes those. A trip with no route fails just as it would without asking.
+You set out later by the total of the waits, unless that would get you to a place while it's shut.
+Then you set out as late as your stops allow, and the rest of the waiting stays on the route.
 
-## What goes in and comes out
-Build a `Town` once, and plan any number of trips in it. Its nodes are numbered from 0. A road goes
-both ways unless it has `is_one_way: true`. Roads and services have whole-number costs (`u32`) in one
-unit of your choice, such as seconds. The times that you give are `u32` too. A trip can have up to 64
-errands.
+### When there's no route
+`cheapest_route` fails with the first of these that's true. Only the last three heed the clock.
+Except in a circle, errands are named in the order of your list.
 
-| A `Route` has | |
+| Failure | What it means |
 |-|-|
-| `nodes`, `roads` | The way from start to end. Each road is a position in your list of roads. |
-| `stops` | One for each errand, in order, with its `errand`, `node`, `position` in `nodes` and `service` (a position in your list). |
-| `stop.begins`, `stop.wait` | When the service begins, and how long you wait there first. |
-| `stop.added()` | What the errand adds: its `service_cost`, its `wait`, and its `detour` compared with going straight to the end from the stop before. |
-| `cost`, `direct_cost` | The total, and the cost with no errands. The difference is the sum of what the errands add. |
-| `sets_out`, `ends` | When you leave the start, and when you reach the end with every errand done. |
-
-| `cheapest_route` fails with | When |
-|-|-|
-| `:unreachable_errands(kinds)` | These errands have no place on any way from the start to the end. |
-| `:unreachable_end` | There's no such way at all. |
-| `:conflicting_errands(kinds)` | One-way roads rule out doing all of these errands in a permitted order, even with no others. Leave out any one, and a route can do the rest of them. The trip may have other conflicts too. |
+| `:no_such_node`, `:too_many_errands`, `:repeated_errand`, `:unknown_errand` | The trip is malformed. An unknown errand is one that only a condition names. |
 | `:circular_order(kinds)` | The conditions on these errands go in a circle. |
-| `:no_such_node(node)`, `:repeated_errand(kind)`, `:unknown_errand(kind)`, `:too_many_errands` | The trip is malformed. An unknown errand is one that only a condition names. |
-| `:missed_deadline(time)` | Going straight to the end would get there at this time, which is too late. |
-| `:no_time_for_any(kinds)` | None of these errands can be done within its hours and the deadline, even alone. |
-| `:no_time_for_all(kinds)` | No route can do all of these errands in time, but one can do the rest of them if any is left out. |
+| `:unreachable_end` | No roads lead from the start to the end. |
+| `:unreachable_errands(kinds)` | These errands have no place on any way from the start to the end. |
+| `:conflicting_errands(kinds)` | One-way roads rule out doing all of these in a permitted order, but a route can do the rest if any one is left out. |
+| `:missed_deadline(time)` | Even going straight to the end would get there at this time, which is too late. |
+| `:no_time_for_any(kinds)` | None of these errands can be done in time, even alone. |
+| `:no_time_for_all(kinds)` | There's no time for all of these, but there is for the rest if any one is left out. |
 
-Only those last three heed the clock, and a trip that would fail without it gets one of the others.
+`Town.new` fails on the first road that's off the map, or else the first such service, or else the
+first service whose hours are out of order. A period can't close before it opens, and has to open
+later than the one before it closes.
 
-`Town.new` fails with `:road_off_the_map(i)` or `:service_off_the_map(i)` if one names a missing
-node. Otherwise it fails with `:hours_out_of_order(i)` if one of a service's periods closes before
-it opens, or doesn't open later than the one before it closes.
+## Limits
+- A trip can have up to 64 errands, but the package is meant for about eight.
+- Nothing limits a call's time or memory. If strangers choose the errands, limit how many, or call
+  it inside `tasks.isolated` with limits.
+- If several routes are cheapest, or several lists of errands are to blame, the same input always
+  gets the same one. Which one isn't promised, and a list needn't be the shortest.
+- Waiting at home doesn't break such ties, so it needn't give the least time away. Another route
+  that ends at the same time might let you set out much later, or travel less.
+- A call panics if a total doesn't fit in an `Int`, which takes over two billion roads and services.
+- Your program can rely on the package's claims, as in `claim terminates`. But Stet refuses a
+  program that has `must terminate`, which doesn't use them.
 
-## How long it takes
-The search is A* over a node and the errands that are left. Its bounds take up to one pass over the
-whole town for each errand, and two more. At worst its time and memory then double with each errand,
-so it's for lists of up to about eight. Nothing limits the work, so if strangers choose the errands,
-limit how many, or call it inside `tasks.isolated` with limits.
+## What's quick and what's slow
+In a city of 90,000 nodes with 100 places of each kind, eight errands take under half a second and
+about 70 MB. Each further errand can double both.
 
-It tries the nearer places first, and takes in further ones only when they might be needed. A place
-is *hopeless* if the travel alone, from the start to there and on to the end, costs more than twice
-the trip's cheapest route. Whatever such places charge, they don't make a trip take more than about
-three times as long, and usually make no difference. Nor do places that have shut for good before
-you leave, though they can make a quick refusal take as long as a few trips.
+It stays about that quick if the places are open for the whole trip, or if one kind opens late.
+Places that have shut for good, or are much too far away, make little difference. An errand that
+can't be done even alone is named quickly too.
 
-These are the slowest of the three trips that bench/main.stet makes across a grid of streets.
+A trip in that city can take up to about 20 seconds, and hundreds of megabytes, in these cases.
+- The shops close partway through the trip, for the night or for lunch.
+- Each kind has only a few places, which are far apart.
+- A much cheaper place is a little too far away to use, or several kinds open late and each has a
+  far place that's open.
+- Conditions send the route back on itself.
+- The trip is refused because its errands only fail together.
 
-| Nodes | Errands | Places of each kind | Time | Peak memory |
-|-:|-:|-:|-:|-:|
-| 90,000 | 3 | 100 | 0.06 s | 35 MB |
-| 90,000 | 8 | 100 | 0.2 s | 60 MB |
-| 90,000 | 12 | 100 | 3 s | 270 MB |
-| 90,000 | 8 | 1 | 10 s | 520 MB |
-| 90,000 | 10 | 3 | 50 s | 1.8 GB |
-| 1,000,000 | 6 | 100 | 1.5 s | 420 MB |
-
-Rare, scattered places aren't the only thing that slows it. These are on the grid of 90,000 nodes.
-- **A much cheaper place that's too far away to use, but isn't hopeless.** Eight errands took 6 s
-  with one, and 0.25 s without it.
-- **Errands that conflict.** It may try every order of the others before it says so, which took 5 s
-  for eight. Naming them usually adds about as long as a quick trip takes. But with a long list and
-  many one-way forks, that can double with each fork.
-- **Conditions that send the route back on itself.** Two of them took ten errands from 0.25 s to 4 s,
-  though a fixed order for all of the errands is quick.
-
-### With hours
-These are for the city of test/shared/cities.stet, which has 90,000 nodes, 100 places for each of
-eight kinds and services that cost from 600 to 899. Its costs are in seconds, and shop hours are
-from 9:00 to 17:00 each day. The trip leaves at 0, and has all eight errands unless the row says
-otherwise. Waiting at home makes no difference to how long it takes.
-
-| Hours and deadline | Answer | Time | Peak memory |
-|-|-|-:|-:|
-| None | Costs 8,276 | 0.35 s | 70 MB |
-| Shop hours, leaving at noon | Costs 8,276 | 0.35 s | 60 MB |
-| Shop hours, leaving at 15:00, 15:30 or 16:00 | Ends the next morning | 8 s | 150 MB |
-| A lunch break from 12:30 to 14:00, leaving at 11:00 | Ends at 52,880 | 8 s | 150 MB |
-| One kind opens at 20,000 | Costs 21,303 | 0.35 s | 50 MB |
-| The same, but one of its places, across town, is always open | Costs 13,905 | 0.9 s | 100 MB |
-| The same, but that place is too far away to use | Costs 21,303 | 0.35 s | 50 MB |
-| Each place is open for 1,500, at staggered times, and there are five errands | Costs 7,722 | 0.6 s | 60 MB |
-| Shop hours, leaving at 15:30, and an errand that no place offers | It's named | 0.2 s | 40 MB |
-| Shop hours, leaving at 15:30, and one kind is never open | It's named | 0.4 s | 50 MB |
-| A deadline of 8,275 | No time for all eight | 1 s | 60 MB |
-| Everything shuts at 7,000 | No time for seven of them | 15 s | 150 MB |
-| The staggered hours, with all eight | No time for six of them | 15 s | 150 MB |
-
-- **Hours that never matter** cost next to nothing. If every place is open from your departure until
-  the trip ends, it's planned as if there were none. A mall's 24 errands are answered at once, and a
-  fixed order of 64 takes 1.2 s either way.
-- **One long wait** is quick, since the errands that hours hold up are planned first, and any route
-  that fits the others in for no more will do. If a far place would avoid the wait, going there and
-  waiting are planned apart.
-- **A closing partway through the trip** takes up to about 25 times as long as no hours. Any of the
-  errands might be the ones to wait, so the search soon gives up, and one pass over the town is made
-  for each set of errands. That doubles with each errand, so ten took 24 s and 420 MB.
-
-These are still slow.
-- **A refusal where each errand fits alone, but not all together,** may take those passes again for
-  each errand, to see which to name. A conflict that a shut place would have settled took 9 s, against
-  7 s without that place.
-- **Several kinds that open late, each with a far place that's open,** can take as long as a closing.
-- **A mall's errands** aren't done together while one with hours is left, unless they cost nothing
-  or the trip ends before any of its places shuts. So hours that matter can make a list of dozens
-  too slow.
+Dozens of errands can be quick if they're in a fixed order or share a few places, but not if their
+hours matter.
 
 ## What's proved
-These hold for every town and trip. The claims are on `cheapest_route` and the lemma after it in
-errands.stet, and on `Town.new` in town.stet. Their terms are defined in rules.stet, and by the
-`spec fn`s of town.stet and hours.stet.
-- Each call of those two functions ends without a panic, unless a total overflows or memory runs out.
+These hold for every town and trip. The claims are in errands.stet and town.stet, and most of their
+terms are defined in rules.stet.
 - The route goes from the start to the end along the town's roads, and obeys one-way roads.
 - Every errand is done exactly once, at a place on the route that offers it, in a permitted order.
-- The times are the true ones. By them, each stop fits inside one period of its place's hours, and
-  the deadline is met. Once you're at a place, its stop begins as early as the hours allow.
-- No valid route that keeps the hours and the deadline ends earlier, including any that passes a
-  place without stopping, or waits anywhere. With no hours, no valid route is cheaper.
-- The route sets out at the departure time, or no earlier if the trip waits at home. Its `cost` is the
-  time from then to the end.
-- Asking to wait at home doesn't change the roads, the stops, their order or when the route ends. A
-  trip that fails gets the same failure whether or not it asks.
-- A trip that asks sets out later by the total of the waits, and has none left, if every stop then
-  fits its hours. Either way, you couldn't set out any later on the same roads, make the same stops
-  and end as early.
-- The route's `cost` and each stop's `service_cost` are the true ones, and `direct_cost` is the cost
-  of the cheapest way with no errands.
-- Each `detour` is how much more travel it takes to follow the route to that stop and then go
-  straight to the end, than to go straight there from the stop before (or the start). It's never
-  negative.
-- What the errands add is exactly the difference between `cost` and `direct_cost`.
-- A well-formed trip gets a route whenever there's a valid one that keeps the hours and the deadline.
-- Any other trip gets the first of these failures that's true of it. The first five ignore the clock.
-  1. It's malformed. The failure names a fault that it really has.
-  2. `:circular_order`. The errands that are named form a circle, in that order and with none twice.
-  3. `:unreachable_end`.
-  4. `:unreachable_errands`, with exactly those that have no reachable place, in the trip's order.
-  5. `:conflicting_errands`, with two or more of its errands, in its order and with none twice. No
-     route can do those under the conditions between them, and one can if any of them is left out.
-  6. `:missed_deadline`, with the time when the cheapest way with no errands would end.
-  7. `:no_time_for_any`, with exactly those that can't be done in time alone, in the trip's order.
-  8. `:no_time_for_all`, with errands as for a conflict. No route can do those in time, and one can
-     if any of them is left out.
-- `Town.new` keeps the roads and services as they're given, and fails just when one is off the map or
-  has hours that are out of order. It names the first road that's off the map, or else the first such
-  service, or else the first service with such hours.
-
-## Where the proofs stop
-- **Totals are checked at run time.** If one doesn't fit in an `Int`, the call panics, so it never
-  wraps. That takes a total of over two billion roads and services, even at the highest cost.
-- **Nothing limits time or memory.** A call that's proved to end may still take too long, or run out
-  of memory first.
-- **Waiting at home needn't give the least time away.** What's proved is that the route ends earliest.
-  Another that ends at the same time, by other places or in another order, may set out much later and
-  so cost much less, or may travel less.
-- If a trip is malformed in several ways, or has several circles, conflicts or lists that there's no
-  time for, no claim says which one is named.
-- A program of yours can rely on the claims, as in `claim terminates` on a function that calls this
-  package. But Stet refuses a program that has `must terminate`, which doesn't use them.
+- Each stop fits its hours and begins as early as it can once you're there, and the deadline is met.
+- No other route that keeps those rules ends earlier. With no hours, none is cheaper.
+- The route's times, costs and detours are the true ones. No detour is negative, and what the
+  errands add is exactly the difference between `cost` and `direct_cost`.
+- The route sets out at the departure time unless you wait at home. Asking to do that never changes
+  the roads, the stops, the end or a failure, and you couldn't set out any later on that route and
+  still end as early. All of the waiting is done at home if every stop then still fits its hours.
+- A well-formed trip gets a route whenever there is one. Any other trip gets the first true failure
+  in the table above, and the errands that it names are as the table says.
+- `Town.new` keeps the roads and services that it's given, and fails just as described above.
+- Each call ends without a panic, unless a total overflows or memory runs out.
 
 ## What's only tested
-- The words of each failure's message.
-- That the way to each stop is a cheapest one. Before a wait, a longer way would end no later, so the
-  claims don't rule it out. So it's also only tested that no shorter way to the same stops would let
-  you stay at home for longer.
-- The shortcuts that keep the search quick: its bounds, following just one of many equally good
-  routes, doing a mall's errands together, and setting aside places that are cut off. search.tests
-  counts the search's steps for each.
-- How little hopeless places, shut places, hours and asking to wait at home slow a trip, and that a
-  refusal and its names stay quick. tests/speed.tests measures the work of whole calls.
-  test/city.stet, test/shop_hours.stet and slow/closing_time.stet time them on 90,000 nodes.
-- That a program which imports the package can be released. Two scripts in test/ add it to new
-  programs, three of which are the examples above.
+- The route takes a cheapest way to each stop. Before a wait, a longer way would end no later, so
+  the claims don't rule it out. It's therefore also only tested that no shorter way to the same
+  stops would let you stay at home for longer.
+- Everything about speed is only measured, and the words of each failure's message are only tested.
+- A program that imports the package can be released, and the examples above print what's shown.
 
-tests/model.tests also compares the routes, their times, what the errands add and the failures of
-well-formed trips with a model that tries every order and place, on thousands of small towns, both
-with and without waiting at home. It shares nothing with rules.stet, so it's a check on what the
-claims say.
+The tests also compare routes and failures with a slow model on thousands of small towns. It shares
+nothing with the code or the claims, so it's a check on both.
+
+## Working on the package
+Start at errands.stet. NOTES.md has the rules that a change has to keep, and `sh .ci/run` runs the
+proofs, the tests and the scripts.
+
+| Where | What goes there |
+|-|-|
+| The top folder | The code is here. Each x.tests tests x.stet, and can see its private parts. |
+| proofs/ | These are the lemmas behind the claims. |
+| tests/ | These tests use only what a program can import, and cover the clock, the model and the amount of work. |
+| test/ | `stet test --scripts` runs these scripts, which time an optimized build or add the package to a new program. |
+| test/shared/ | These build the towns that tests and scripts share. |
+| slow/, bench/ | These timings take too long for every change, so they're run by hand. |
