@@ -52,7 +52,7 @@ pub fn small_city(seed: Int, hours_of: fn(Text) -> List<Period>?) -> Town {
 
 // The town with some more nodes, roads and services after its own.
 pub fn with_more(town: Town, nodes: Size, roads: List<Road>, services: List<Service>) -> Town {
-  Town.new(town.node_count + nodes, town.roads + roads, town.services + services)
+  Town.new(town.node_count + nodes, copy town.roads + roads, copy town.services + services)
 }
 
 // The town with these hours for each service's position in its list.
