@@ -101,6 +101,7 @@ fn Bounds.places_for(self, town: Town, checklist: Checklist, errand: Errand) -> 
   followers = checklist.followers(errand)
   var places = List<Target>()
   for index, service in town.services {
+    // Each of the errand's places so far is listed, unless no route can finish from it.
     invariant every done in 0..index {
       if checklist.errand_of[done] == errand {
         @account_for(town, checklist, places, done, followers)

@@ -125,7 +125,6 @@ fn Spread.pass_on(edit self, links: [List<Link>], from: Target) {
       and only_fell(old @costs, @costs)
       and @has_queued_the_rest(links, from.node)
     invariant @costs[from.node] == from.cost and came_from(links, from, old @costs, @costs)
-    invariant @work_left() <= (old self).work_left()
     invariant every done in links[from.node][..at] {
       is_at_most(@costs, done.node, from.cost + done.cost)
     }

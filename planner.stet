@@ -53,7 +53,6 @@ internal fn any_route(town: Town, checklist: Checklist, travel: Travel) -> Route
 
   // With no deadline, the search aims for the latest one that a trip could have.
   allowed = Int(checklist.trip.deadline else u32.max_value()) - checklist.trip.departure
-  proof plans.all_take_what_they_cost(town, checklist.trip)
   if allowed < 0 { return none }
   usable = places.usable(town, checklist, travel)
   route = try match try_searching(town, usable, travel, :good_enough(allowed)) {

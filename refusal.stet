@@ -148,12 +148,11 @@ fn plain_suspects(town: Town, trip: Trip, travel: Travel, obstacle: Obstacle) ->
   var suspects = copy trip.errands
   proof selections.all_are_a_selection(town, trip)
   for size in [32, 16, 8, 4, 2, 1] {
+    // The suspects can never all be done.
     invariant is_a_selection(trip, suspects) and not can_do(town, trip, obstacle, suspects)
 
     before = copy suspects
     for batch in before.chunks(size) {
-      invariant is_a_selection(trip, suspects) and not can_do(town, trip, obstacle, suspects)
-
       rest = suspects.filter(kind => not batch.has(kind))
       proof selections.stays_a_selection(trip, suspects, kind => not batch.has(kind))
       if rest.size >= 2 and shows_a_conflict(town, trip, travel, obstacle, rest, :quick) {

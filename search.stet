@@ -205,6 +205,8 @@ fn Search.try_steps(
   for at, service in services {
     // Trying a step only adds to what the search knows.
     invariant @is_sound(town, checklist) and @is_in_order() and @good_enough == old @good_enough
+
+    // Each label that it lowers is queued, and the search comes no further from its end.
     invariant @extends(old self, bounds) and improves(old @labels, @labels)
     invariant @work_left() <= (old self).work_left()
     invariant leads_back_to(@labels, state, cost, depth)

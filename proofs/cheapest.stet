@@ -228,7 +228,6 @@ proof fn rival_meets_the_queue(
         some(entry.estimate - known),
       )
     } else {
-      prove has_tried_steps(town, checklist, bounds, labels, state, known)
       in_step_has_missed_nothing(town, checklist, plan, roads, stops, state.left, known)
       if has_got_ahead(checklist, bounds, labels, state, known) {
         // The search did an errand early, so go on from there with one fewer left.
@@ -291,7 +290,6 @@ proof fn rival_meets_the_queue(
       } else if roads < rival.roads.size {
         // The rival takes a road, which the search has tried too.
         spec road_cost = rules.road_cost(town, rival.roads[roads])
-        rivals.next_road(town, checklist, rival, roads)
         if town.exits[state.node].first_where(
           link => link.node == rival.nodes[roads + 1] and link.cost == road_cost
         ) is some(link) {

@@ -74,10 +74,5 @@ proof fn roads_ignore_the_rest(town: Town, trip: Trip) {
   claim can_do(town, trip, :roads, []) == rules.can_reach_the_end(town, trip)
   claim every errand in trip.errands {
     can_do(town, trip, :roads, [errand]) == rules.is_reachable(town, trip, errand)
-  } by {
-    spec alone = Trip { start: trip.start, end: trip.end, errands: [errand] }
-    prove every route: Route {
-      rules.is_valid(town, alone, route) == rules.is_valid(town, with_only(trip, [errand]), route)
-    }
   }
 }

@@ -222,8 +222,6 @@ proof fn one_stop_back(
 
   spec more = left.adding(errand)
   claim can_come_next(town, checklist, stops, more, from) and left.rank() < more.rank() < 1 << 64
-
-  one_more(left, errand)
 }
 
 // No plan is ahead of the stops that are kept.
